@@ -1,0 +1,64 @@
+# Notes
+
+## Open questions
+- **Is the coordinator "warehouse staff"?** The brief names them separately, so here the coordinator
+  can't sign off a wash. Whoever promises the gear doesn't also certify it.
+- **Does the warehouse close?** The brief gives no opening hours, so recovery is counted in clock
+  hours and a pickup can be at any time. A wash or a chill that falls at night is shown on the desk
+  ahead of time, and a booking is flagged as soon as the work for it slips.
+- **When is an overdue piece back?** Nobody knows, so it isn't promised to anyone until it's checked
+  in, or staff record when to expect it.
+
+## Rules that always hold
+
+### Who may do what
+| | Pantry lead | Warehouse staff | Coordinator |
+|-|-|-|-|
+| Search the catalog, and see how many are free | yes | yes | yes |
+| See, make, change and cancel bookings | their own pantry's | any pantry's | any pantry's |
+| See the desk and the freezer | no | yes | yes |
+| Hand over, check in, chill, record a late return | no | yes | yes |
+| Sign a piece off as washed | no | yes | no |
+| Change the stock, the freezer's size and the pantries | no | no | yes |
+| Give roles, and say who leads which pantry | no | no | yes |
+
+Someone who has joined sees nothing until the coordinator gives them a pantry or a role. A pantry
+never learns who else has borrowed something.
+
+### Booking
+- A booking is accepted exactly when every piece can be clean and cold by pickup without overfilling
+  the freezer, alongside everything that has been promised already.
+- If two pantries ask for the last kit together, one gets it. A refused booking or change saves
+  nothing, so the other's bookings stay as they were.
+- Accepting a booking never puts another at risk.
+- A late return never cancels or changes a booking by itself. It shows which ones will miss their
+  chill and what could substitute, and a person decides.
+
+### The gear
+- Whatever comes back is dirty, and so is whatever is new or has been repaired.
+- Only warehouse staff can sign a piece off as washed.
+- Nothing goes into the freezer dirty or wet, and the freezer never holds more than it has room for.
+- Nothing leaves dirty, wet or warm, and no piece is out on two loans.
+
+## Other rules
+- A booking is for so many of a model. Which pieces go is settled at the door, so a spare of the same
+  model covers a late one without anyone's help.
+- A piece warms up once it's out of the freezer. So its chill is the hours just before pickup, and
+  that's when its freezer room is reserved. Taking it out starts its chill again from nothing.
+- A spare may sit in the freezer, but has no right to its slot. Bookings come first.
+- A portable freezer chills on its own plug, and takes no freezer room.
+- Washing is allowed so many hours from check-in. Drying starts at the sign-off.
+- A pickup is in the future, and within a year. A loan lasts up to 14 days.
+- A booking that isn't collected on time keeps its gear and its freezer room until its return time,
+  and then lapses.
+- When there isn't enough for everyone, the earlier pickup is served first. When there isn't enough
+  freezer room, the earlier booking is.
+- Asking for fewer is always accepted, even if the booking is still short afterward.
+- Staff may hand over early, or fewer than were booked, but never gear that another booking needs.
+- A substitute is the same kind of gear, or a portable freezer for a cooler. It holds at least as
+  much in all, and stays cold as long as the original or for the whole loan.
+- The coordinator may lengthen a recovery time or shrink the freezer, since those are facts. Bookings
+  that no longer fit are then flagged.
+- Times are shown in the time zone of the reader's device.
+- Sample data can be loaded only while there's no stock and no pantry. It starts in the middle of a
+  week, so its pieces and loans don't go through the steps above.

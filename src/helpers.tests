@@ -1,0 +1,40 @@
+// A small desk for scenes to start from. A scene begins on Monday 2027-03-01, just after 09:00 UTC.
+import calls { Edit }
+import server/scenarios { TestClient }
+import ../share/gear { Line, Model, Recovery }
+import ./account { signed_in }
+import ./people { invited }
+import ./stock
+
+pub fn gel_pack() -> Model {
+  recovery = Recovery { wash_hours: 2, dry_hours: 1, chill_hours: 24, freezer_slots: 1 }
+  Model { name: "Gel pack", kind: :ice_pack, liters: 20, cold_hours: 8, recovery }
+}
+
+pub fn ice_plate() -> Model {
+  recovery = Recovery { wash_hours: 2, dry_hours: 1, chill_hours: 12, freezer_slots: 2 }
+  Model { name: "Ice plate", kind: :ice_pack, liters: 40, cold_hours: 18, recovery }
+}
+
+pub fn cooler_with(ice: Line?) -> Model {
+  recovery = Recovery { wash_hours: 2, dry_hours: 4, chill_hours: 0, freezer_slots: 0 }
+  Model { name: "Cooler", kind: :cooler, liters: 45, cold_hours: 12, recovery, ice }
+}
+
+// The staff, and the ids of the models.
+pub data Depot { coordinator: TestClient, washer: TestClient, cooler: Text, gel: Text, plate: Text }
+
+// There are two coolers (C-01…), four gel packs (G-01…) and two plates (P-01…), all of them dirty,
+// and six slots in the freezer. A cooler is packed with two gel packs.
+pub fn stocked() -> Depot {
+  coordinator = signed_in("admin")
+  _ = coordinator.send(Server.stock.resize_freezer(Edit.of(0, 6)))
+  gel = coordinator.send(Server.stock.add_model(gel_pack()))
+  plate = coordinator.send(Server.stock.add_model(ice_plate()))
+  cooler =
+    coordinator.send(Server.stock.add_model(cooler_with(Line { model_id: gel, quantity: 2 })))
+  _ = coordinator.send(Server.stock.add_pieces(cooler, "C", 2))
+  _ = coordinator.send(Server.stock.add_pieces(gel, "G", 4))
+  _ = coordinator.send(Server.stock.add_pieces(plate, "P", 2))
+  Depot { coordinator, washer: invited("wes", :warehouse).0, cooler, gel, plate }
+}

@@ -1,0 +1,44 @@
+// One physical piece of gear, and its round: out, dirty, drying, chilling, ready.
+import ../share/gear { Condition, Note, Recovery }
+
+// The last thing that was done to a piece. Drying and chilling finish by themselves.
+pub type Place =
+  | out(loan_id: Text, expected: Moment)
+  | dirty(since: Moment)
+  | washed(at: Moment)
+  | chilling(since: Moment)
+  | aside(reason: Note)
+
+pub data Piece { model_id: Text, place: Place }
+
+pub fn Place.condition(self, recovery: Recovery, now: Moment) -> Condition {
+  // A piece is ready when it has had all of its chill, or when it needs none and has dried.
+  claim (result is :ready) == match self {
+    :chilling(since) => since + 1h * recovery.chill_hours <= now
+    :washed(at) => recovery.chill_hours == 0 and at + 1h * recovery.dry_hours <= now
+    else => false
+  }
+
+  match self {
+    :out(_, expected) => if expected < now { :overdue } else { :out }
+    :dirty(_) => :dirty
+    :washed(at) if now < at + recovery.drying() => :drying
+    :washed(_) => if recovery.chill_hours == 0 { :ready } else { :warm }
+    :chilling(since) => if now < since + recovery.chilling() { :chilling } else { :ready }
+    :aside(_) => :aside
+  }
+}
+
+// The earliest time from which a piece's chill can count. That's in the past only for one that has
+// been chilling since then. It's none if nobody knows when the piece will be back.
+pub fn Place.free_from(self, recovery: Recovery, now: Moment) -> Moment? {
+  claim if result is some(from) and from < now { self == :chilling(from) }
+
+  match self {
+    :out(_, expected) => if expected < now { none } else { expected + recovery.cleaning() }
+    :dirty(since) => max(now, since + recovery.washing()) + recovery.drying()
+    :washed(at) => max(now, at + recovery.drying())
+    :chilling(since) => since
+    :aside(_) => none
+  }
+}

@@ -25,6 +25,7 @@ pub data Line { model_id: Text, quantity: Quantity }
 
 // What a piece needs between one loan and the next. It takes up `freezer_slots` while it chills.
 pub data Recovery { wash_hours: Hours, dry_hours: Hours, chill_hours: Hours, freezer_slots: Slots }
+  where chill_hours > 0 or freezer_slots == 0, "Gear that isn't chilled takes no freezer slots."
 
 pub fn Recovery.washing(self) -> Duration { 1h * @wash_hours }
 pub fn Recovery.drying(self) -> Duration { 1h * @dry_hours }

@@ -1,0 +1,147 @@
+// Decides whether gear can be clean and cold by a pickup.
+//
+// A piece warms up once it leaves the freezer, so whichever piece goes on a loan has to spend the
+// hours just before pickup in there. That leaves nothing to choose about timing. A loan holds its
+// pieces from the start of that chill until they're back, washed and dry:
+//
+//     chill ────── pickup ────── due ── wash ── dry
+//     └─ freezer room ┘
+//     └─────────────────── pieces ────────────────┘
+//
+// Pieces of one model are interchangeable, so they can be shared out exactly when no moment needs
+// more than are clean by then. schedule.tests compares that with trying every way to share them.
+import ../share/gear { Quantity, Recovery, Slots }
+import ./timeline { Span, held, load, turning_points }
+
+// One line of a booking that hasn't been collected.
+pub data Need {
+  loan_id: Text,
+  model_id: Text,
+  quantity: Quantity,
+  recovery: Recovery,
+  pickup: Moment,
+  due: Moment,
+} where pickup < due
+
+// A piece that can be counted on, and the earliest that its chill can start.
+pub data Supply { tag: Text, model_id: Text, from: Moment }
+
+// All that the decision depends on. It says nothing of who has booked what.
+pub data Outlook { now: Moment, freezer_slots: Slots, supplies: List<Supply>, needs: List<Need> }
+
+// The pieces that a need holds. Once its pickup has passed, it may be collected at any moment.
+pub fn Need.hold(self, now: Moment) -> Span {
+  claim result.from == max(@pickup, now) - 1h * @recovery.chill_hours
+  claim result.until == @due + 1h * (@recovery.wash_hours + @recovery.dry_hours)
+  claim result.amount == @quantity
+
+  from = max(@pickup, now) - @recovery.chilling()
+  Span { from, until: @due + @recovery.cleaning(), amount: @quantity }
+}
+
+// The freezer room that it holds from now on. Gear that's collected late stays in the freezer.
+pub fn Need.chill(self, now: Moment) -> Span {
+  claim result.from == max(now, @pickup - 1h * @recovery.chill_hours)
+  claim result.until == if now < @pickup { @pickup } else { @due }
+  claim result.amount == @quantity * @recovery.freezer_slots
+
+  Span {
+    from: max(now, @pickup - @recovery.chilling()),
+    until: if now < @pickup { @pickup } else { @due },
+    amount: @quantity * @recovery.freezer_slots,
+  }
+}
+
+fn Outlook.holds(self, model_id: Str) -> List<Span> {
+  @needs.filter(need => need.model_id == model_id).map(need => need.hold(@now))
+}
+
+pub fn chills(needs: [Need], now: Moment) -> List<Span> { needs.map(need => need.chill(now)) }
+
+fn Outlook.clean_by(self, model_id: Str, at: Moment) -> Int {
+  @supplies.count(supply => supply.model_id == model_id and supply.from <= at)
+}
+
+// How many pieces of a model are clean and unpromised for the whole of `window`.
+pub fn Outlook.pieces_free(self, model_id: Str, window: Span) -> Int {
+  require window.from < window.until
+  claim any at: Moment {
+    window.covers(at) and result == max(0, @clean_by(model_id, at) - held(@holds(model_id), at))
+  }
+
+  claim every at: Moment {
+    if window.covers(at) {
+      result <= max(0, @clean_by(model_id, at) - held(@holds(model_id), at))
+    }
+  }
+
+  holds = @holds(model_id)
+  points = turning_points(holds, window)
+  max(0, points.map(at => @clean_by(model_id, at) - load(holds, at)).min() else 0)
+}
+
+// The most slots that `spans` take at any moment of `window`.
+pub fn peak(spans: [Span], window: Span) -> Int {
+  claim every at: Moment {
+    if window.covers(at) { held(spans, at) <= result }
+  }
+
+  claim result == 0 or any at: Moment { window.covers(at) and held(spans, at) == result }
+
+  turning_points(spans, window).map(at => load(spans, at)).max() else 0
+}
+
+// At every moment that the need would hold its pieces, enough are clean for it and for the others.
+spec fn Outlook.has_pieces_for(self, need: Need) -> Bool {
+  every at: Moment {
+    if need.hold(@now).covers(at) {
+      need.quantity + held(@holds(need.model_id), at) <= @clean_by(need.model_id, at)
+    }
+  }
+}
+
+// At every moment that the need takes freezer room, all of `spans` fit in the freezer.
+spec fn Outlook.has_room_for(self, need: Need, spans: [Span]) -> Bool {
+  every at: Moment {
+    if need.chill(@now).amount_at(at) > 0 { held(spans, at) <= @freezer_slots }
+  }
+}
+
+fn Outlook.pieces_short(self, need: Need) -> Int {
+  require @now < need.due
+  claim (result == 0) == @has_pieces_for(need)
+
+  max(0, need.quantity - @pieces_free(need.model_id, need.hold(@now)))
+}
+
+// `spans` has the need's own too.
+pub fn Outlook.slots_short(self, need: Need, spans: [Span]) -> Int {
+  claim (result == 0) == @has_room_for(need, spans)
+
+  if need.recovery.freezer_slots == 0 { return 0 }
+  max(0, peak(spans, need.chill(@now)) - @freezer_slots)
+}
+
+pub type Obstacle = too_few(model_id: Text, free: Int) | no_room(slots_short: Int)
+
+// Returns what stops `wanted` from being promised on top of this outlook, or none if nothing does.
+// Each of them has to be for a different model.
+pub fn Outlook.obstacle(self, wanted: [Need]) -> Obstacle? {
+  require every need in wanted { @now < need.due }
+  claim (result is none) == every need in wanted {
+    @has_pieces_for(need) and @has_room_for(need, chills(@needs, @now) + chills(wanted, @now))
+  }
+
+  for need in wanted {
+    short = @pieces_short(need)
+    if short != 0 { return :too_few(need.model_id, need.quantity - short) }
+  }
+
+  all_chills = chills(@needs, @now) + chills(wanted, @now)
+  for need in wanted {
+    short = @slots_short(need, all_chills)
+    if short != 0 { return :no_room(short) }
+  }
+
+  none
+}

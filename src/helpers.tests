@@ -1,8 +1,9 @@
 // A small desk for scenes to start from. A scene begins on Monday 2027-03-01, just after 09:00 UTC.
 import calls { Edit }
 import server/scenarios { TestClient }
-import ../share/gear { Line, Model, Recovery }
+import ../share/gear { Line, Model, Name, Recovery }
 import ./account { signed_in }
+import ./pantries
 import ./people { invited }
 import ./stock
 
@@ -37,4 +38,14 @@ pub fn stocked() -> Depot {
   _ = coordinator.send(Server.stock.add_pieces(gel, "G", 4))
   _ = coordinator.send(Server.stock.add_pieces(plate, "P", 2))
   Depot { coordinator, washer: invited("wes", :warehouse).0, cooler, gel, plate }
+}
+
+pub data Lead { client: TestClient, user_id: Text, pantry_id: Text }
+
+// Adds a pantry, and someone to lead it.
+pub fn lead_of(pantry: Name, name: Str) -> Lead {
+  (coordinator, (client, user_id)) = (signed_in("admin"), invited(name))
+  pantry_id = coordinator.send(Server.pantries.add(pantries.Details { name: pantry }))
+  coordinator.send(Server.pantries.set_lead(user_id, pantry_id))
+  Lead { client, user_id, pantry_id }
 }

@@ -4,13 +4,15 @@ import calls
 import server/members
 import server/saved_state
 import server/store
-import ../share/gear { Model, Slots }
+import ../share/gear { Model, Name, Note, Slots }
 import ../share/roles { Role }
 import ./pieces { Piece }
 
 // A form shows the message that follows each `where`.
 pub type UserName = Text
   where not it.is_blank() and it.char_count() <= 100, "Enter a name of up to 100 characters."
+
+pub data Pantry { name: Name, contact: Note }
 
 pub data PieceIndexes { model: store.Index<Text> }
 
@@ -21,8 +23,10 @@ pub PieceIndexes is store.Indexes<Text, Piece> {
 pub type State {
   // By user id. Show these to others, and not email addresses.
   pub names: store.Table<Text, UserName> = store.Table(),
-  pub models: store.Table<Text, Model> = store.Table(),                                // by id
+  pub models: store.Table<Text, Model> = store.Table(),  // by id
   pub pieces: store.Table<Text, Piece, store.InMemory, PieceIndexes> = store.Table(),  // by tag
+  pub pantries: store.Table<Text, Pantry> = store.Table(),  // by id
+  pub leads: store.Table<Text, Text> = store.Table(),  // each lead's pantry, by user id
   pub freezer_slots: Slots = 0,
 }
 
@@ -30,6 +34,10 @@ pub State is store.Tables
 
 pub fn State.model(self, id: Str) -> Model {
   @models.get(id) else fail calls.not_found("That isn't in the catalog.")
+}
+
+pub fn State.pantry(self, id: Str) -> Pantry {
+  @pantries.get(id) else fail calls.not_found("There's no such pantry.")
 }
 
 pub fn State.pieces_of(self, model_id: Str) -> List<Piece> {
@@ -62,7 +70,7 @@ pub State is saved_state.Stored {
   // This runs after every change, whichever mutation, job or sign-up made it. If a rule is broken,
   // nothing is saved.
   fn rules(before: State, after: State, edit tx: saved_state.Tx) {
-    State { names, models, pieces, freezer_slots } = after
+    State { names, models, pieces, pantries, leads, freezer_slots } = after
     role = roles.with_rank(tx.role)
 
     only_own_name = names.all_changes(before.names, (member_id, _, _) => member_id == tx.user_id)
@@ -77,6 +85,15 @@ pub State is saved_state.Stored {
     kept_stock =
       tx.keeps_rule("only the coordinator can change the stock", role.may(:manage) or is_same_stock)
     proved require kept_stock
+
+    // Warehouse staff can withdraw an invitation, which takes its pantry away too.
+    is_same_network = pantries.all_changes(before.pantries, (_, _, _) => false)
+      and leads.all_changes(before.leads, (_, _, pantry) => pantry is none and role.may(:work_desk))
+    kept_pantries = tx.keeps_rule(
+      "only the coordinator can change the pantries, or give someone one",
+      role.may(:manage) or is_same_network,
+    )
+    proved require kept_pantries
   }
 
   fn invariants(before: State, after: State, edit checks: saved_state.Checks) {

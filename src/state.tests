@@ -37,3 +37,11 @@ test "every piece has a model" {
   expect not is_allowed(:coordinator, db => db.pieces.put("X-01", stray))
   expect not is_allowed(:coordinator, db => db.models.remove("gel"))
 }
+
+test "only the coordinator can change the pantries, or give someone one" {
+  role = each(Role.lead, Role.warehouse, Role.coordinator)
+  may = role is :coordinator
+  expect is_allowed(role, db => db.pantries.put("west", Pantry { name: "West", contact: "" }))
+    == may
+  expect is_allowed(role, db => db.leads.put("ann", "west")) == may
+}

@@ -1,77 +1,156 @@
 // The staff's list of accounts. For anyone else the query is refused, and they get the error page.
-import ../../src/account
-import ../../src/people { Person }
+import fields
+import extra/data_table
+import widgets/dialog
 import ../../share/roles { Role }
+import ../../src/account
+import ../../src/pantries { ListedPantry }
+import ../../src/people { Person }
 import ./layout { Field, Shell }
+
+data PersonRow { name: Text, email: Text, role: Text, pantry: Text, status: Text, person: Person }
+
+PersonRow is fields.Fields
 
 view PeopleScreen() at "/people" in Shell {
   live everyone = await Server.people.list()
+  live pantries = await Server.pantries.list()
   live me = await Server.account.me()
-  live is_admin = @me.role.may(:manage)
+  live may_manage = @me.role.may(:manage)
+  live rows = @everyone.map(person => row_for(person, @pantries))
+  live columns = [
+    data_table.column("name", "Name"),
+    data_table.column("email", "Email"),
+    data_table.column("role", "Role"),
+    data_table.column("pantry", "Pantry"),
+    data_table.column("status", "Account"),
+    data_table.actions_column("Actions", width: 100),
+  ]
+  live table = data_table.table(@rows, row => row.person.id, @columns, default_sort: "name")
+  var is_inviting = false
+  var open_id = ""
 
   <title>"People"</title>
-  <h1>"People"</h1>
-  <ul class="list">
-    for person in @everyone { <PersonRow person={person} is_admin={@is_admin}/> }
-  </ul>
-  <h2>"Invite someone"</h2>
-  <form
-    class="card"
-    on.submit={
-      await Server.people.invite(form)
-      form.reset()
-    }
-  >
-    <Field label="Their name" name="name" required autocomplete="off"/>
-    <Field label="Their email" name="email" type="email" required autocomplete="off"/>
-    <label>
-      "Their role"
-      <select name="role">
-        for role in Role.all.filter(it => @is_admin or it is :lead) key role {
-          <option value={role}>{role.name}</option>
+  <header>
+    <hgroup>
+      <h1>"People"</h1>
+      <p>"A pantry lead can book once the coordinator has given them their pantry."</p>
+    </hgroup>
+    <button class="primary" on.click={@is_inviting = true}>"Invite someone"</button>
+  </header>
+  <data_table.DataTable table={@table} label="People">
+    view cell(row, field) {
+      match field {
+        "pantry"
+          if row.pantry.is_empty() and row.person.role is :lead => <span class="badge warning">
+            "Needs a pantry"
+          </span>
+        "actions" => if row.person.may_change {
+          <button class="small" aria-label="Manage {row.email}" on.click={@open_id = row.person.id}>
+            "Manage"
+          </button>
         }
-      </select>
-    </label>
-    if @is_admin {
-      <p class="muted">"An admin can demote or disable any other admin, including you."</p>
+        else => "{@table.cell_text(row, field)}"
+      }
     }
-    <button class="primary">"Invite"</button>
-  </form>
+  </data_table.DataTable>
+  if @is_inviting {
+    <InviteDialog may_manage={@may_manage} on.close={@is_inviting = false}/>
+  }
+  if @everyone.first_where(it => it.id == @open_id) is some(person) {
+    <PersonDialog
+      person={person}
+      pantries={@pantries}
+      may_manage={@may_manage}
+      on.close={@open_id = ""}
+    />
+  }
 }
 
-view PersonRow(person: Person, is_admin: Bool) {
-  <li tabindex="-1">
-    <div>
-      "{person.name} ({person.email})"
-      <small>
-        {person.role.name}
-        if person.is_invited { ", invited" }
-      </small>
+fn row_for(person: Person, pantries: [ListedPantry]) -> PersonRow {
+  PersonRow {
+    name: person.name,
+    email: person.email,
+    role: person.role.title,
+    pantry: pantries.first_where(it => it.id == person.pantry_id)?.details.name else "",
+    status: if person.is_disabled {
+      "Disabled"
+    } else if person.is_invited {
+      "Invited"
+    } else {
+      "Active"
+    },
+    person,
+  }
+}
+
+view InviteDialog(may_manage: Bool, on.close) {
+  <dialog.Dialog aria-label="Invite someone" on.close={on.close()}>
+    <form
+      on.submit={
+        await Server.people.invite(form)
+        await on.close()
+      }
+    >
+      <h2>"Invite someone"</h2>
+      <Field label="Their name" name="name" required autocomplete="off"/>
+      <Field label="Their email" name="email" type="email" required autocomplete="off"/>
+      <label>
+        "Their role"
+        <select name="role">
+          for role in Role.all.filter(it => may_manage or it is :lead) key role {
+            <option value={role}>{role.title}</option>
+          }
+        </select>
+      </label>
+      <footer>
+        <button type="button" on.click={on.close()}>"Cancel"</button>
+        <button class="primary">"Invite"</button>
+      </footer>
+    </form>
+  </dialog.Dialog>
+}
+
+view PersonDialog(person: Person, pantries: List<ListedPantry>, may_manage: Bool, on.close) {
+  <dialog.Dialog aria-label={person.name} on.close={on.close()}>
+    <div class="stack">
+      <hgroup><h2>{person.name}</h2><p>"{person.role.title}, {person.email}"</p></hgroup>
+      if may_manage and person.role is :lead {
+        <form
+          on.submit={
+            await Server.pantries.set_lead(person.id, form)
+            await on.close()
+          }
+        >
+          <label>
+            "Pantry"
+            <select name="pantry_id" value={person.pantry_id else ""}>
+              <option value="">"None"</option>
+              for pantry in pantries { <option value={pantry.id}>{pantry.details.name}</option> }
+            </select>
+          </label>
+          <button class="primary">"Save pantry"</button>
+        </form>
+      }
+      if may_manage {
+        <div class="row">
+          for role in Role.all.filter(it => it != person.role) key role {
+            <button on.click={await Server.people.set_role(person.id, role)}>
+              "Make {role.title.lower_ascii()}"
+            </button>
+          }
+        </div>
+        <p class="muted">"A coordinator can demote or disable any other, including you."</p>
+      }
+      <div class="row">
+        <button on.click={await Server.people.set_disabled(person.id, not person.is_disabled)}>
+          if person.is_disabled { "Enable" } else { "Disable" }
+        </button>
+        if person.is_invited {
+          <button on.click={await Server.people.withdraw(person.id)}>"Withdraw invitation"</button>
+        }
+        <button class="end" on.click={on.close()}>"Close"</button>
+      </div>
     </div>
-    if person.may_change {
-      for role in Role.all.filter(it => is_admin and it != person.role) key role {
-        <button
-          aria-label="Make {person.email} {role.name}"
-          on.click={await Server.people.set_role(person.id, role)}
-        >
-          "Make {role.name}"
-        </button>
-      }
-      verb = if person.is_disabled { "Enable" } else { "Disable" }
-      <button
-        aria-label="{verb} {person.email}"
-        on.click={await Server.people.set_disabled(person.id, not person.is_disabled)}
-      >
-        {verb}
-      </button>
-      if person.is_invited {
-        <button
-          aria-label="Delete {person.email}"
-          on.click={await Server.people.withdraw(person.id)}
-        >
-          "Delete"
-        </button>
-      }
-    }
-  </li>
+  </dialog.Dialog>
 }

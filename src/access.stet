@@ -1,11 +1,76 @@
 // Who may see and do what. Queries and mutations ask these functions, and don't test the user
 // themselves.
 import calls
+import server/private_rows { Private }
 import ../share/roles { Duty }
+import ../share/terms { Terms }
+import ./state { Loan, State }
 
 // Refuses unless someone of this rank has the duty.
 pub fn permit(rank: Int, duty: Duty) {
   claim succeeds == roles.with_rank(rank).may(duty)
 
   if not roles.with_rank(rank).may(duty) { fail calls.forbidden(duty.refusal) }
+}
+
+// Someone who may use the loan desk. Only `viewer` makes one. Staff have no pantry.
+pub type Viewer { pub readonly pantry_id: Text? }
+
+pub fn viewer(db: State, user_id: Str, rank: Int) -> Viewer {
+  claim if succeeds and roles.with_rank(rank) is :lead {
+    result.pantry_id is not none and result.pantry_id == db.leads.row(user_id)
+  }
+
+  if roles.with_rank(rank).may(:work_desk) { return Viewer { pantry_id: none } }
+  pantry_id = db.leads.get(user_id)
+    else fail calls.forbidden("The coordinator hasn't added you to a pantry yet.")
+
+  Viewer { pantry_id }
+}
+
+// ## Loans
+// They're private rows, which only `read_loan` and `booked_terms` can look inside.
+
+pub fn read_loan(viewer: Viewer, stored: Private<Loan>) -> read Loan? {
+  from stored
+  claim (result is not none) == (viewer.pantry_id is none or viewer.pantry_id == stored.owner)
+
+  stored.read(private_rows.read_as(viewer.pantry_id else stored.owner))
+}
+
+// Returns a loan and its pantry's id. Another pantry's loan seems not to exist.
+pub fn loan(db: State, viewer: Viewer, id: Str) -> (Text, Loan) {
+  if db.loans.get(id) is some(stored) and read_loan(viewer, stored) is some(found) {
+    return (stored.owner, found)
+  }
+
+  fail calls.not_found("There's no such loan.")
+}
+
+// The terms of every booking that still holds gear, oldest first. That's all that availability
+// depends on, and it leaves out whose they are.
+pub fn booked_terms(db: State, now: Moment) -> List<(Text, Terms)> {
+  var booked = List<(Text, Terms)>()
+  for row in db.loans.all_by(it => it.lapses).after(now) {
+    stored = row.value()
+    found = stored.read(private_rows.read_as(stored.owner)) else panic("that's its owner")
+    booked.push((row.key(), found.terms))
+  }
+
+  booked.sorted_by(it => it.0[..])
+}
+
+// A lead books for their own pantry, and staff for the one that they name.
+pub fn pantry_to_book_for(db: State, viewer: Viewer, named: Text?) -> Text {
+  if viewer.pantry_id is some(own) {
+    if named is some(id) and id != own {
+      fail calls.forbidden("You can only book for your own pantry.")
+    }
+
+    return own
+  }
+
+  id = named else fail calls.invalid("Choose the pantry that this is for.")
+  _ = db.pantry(id)
+  id
 }

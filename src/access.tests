@@ -1,9 +1,14 @@
 import server/access_test { Customer }
-import server/scenarios { anonymous }
+import server/scenarios { TestClient, anonymous }
 import server/two_worlds
+import ../share/gear { Model, Name, Note }
 import ./account { joined, signed_in }
+import ./bookings
+import ./helpers { at, book_for, cooler_with, lead_of, line, seen_booking, stocked, terms_for }
 import ./main { play }
+import ./pantries
 import ./people { invited }
+import ./stock
 
 // This fails if a user can see or change what's another's, or use what's only for staff. It finds
 // each export by itself.
@@ -12,6 +17,7 @@ test "each route keeps users apart" with scenarios {
   access_test.run(play, set_up_users, [
     :shared("/_calls/account/join"),
     :shared("/_calls/reset/*"),
+    :shared_input("/_calls/bookings/*", "model_id"),  // The catalog is everyone's.
   ])
 }
 
@@ -30,6 +36,26 @@ test "only staff can tell what a member's email address is" with scenarios {
   })
 }
 
+test "a pantry can't tell who else has booked something, or what they wrote" with scenarios {
+  set_time_limit(5m)
+  two_worlds.run(play, worlds => {
+    depot = stocked()
+    (ann, bo, cy) = (lead_of("Eastside", "ann"), lead_of("Westside", "bo"), lead_of("Hill", "cy"))
+    terms = terms_for(at(3, 9), at(3, 17), [line(depot.cooler, 1), line(depot.gel, 2)])
+    own = book_for(cy.client, terms)
+    _ = worlds.secretly_either(
+      owner: depot.coordinator,
+      outsiders: [cy.client, anonymous()],
+      () => depot.coordinator.post_call(Server.bookings.book(terms, "Turkeys", ann.pantry_id)),
+      () => depot.coordinator.post_call(Server.bookings.book(terms, "Milk", bo.pantry_id)),
+    )
+    expect book_for(cy.client, terms) fails _
+    more = terms_for(at(3, 9), at(3, 17), [line(depot.cooler, 2)])
+    expect cy.client.send(Server.bookings.change(seen_booking(cy.client, own), more)) fails _
+    cy.client.send(Server.bookings.change(seen_booking(cy.client, own), terms))
+  })
+}
+
 // List what a lower role may use after `except`, so that a route that's added later is refused too.
 const only_for_admins = """
   /_calls/people/* /_calls/pantries/* /_calls/stock/* except /_calls/people/list
@@ -37,18 +63,33 @@ const only_for_admins = """
   /_calls/stock/list
   """
 
-// This is called for each of two users, on one server. If the test can't make an export work, it
-// prints a line to add here, and a release waits for that.
+// This is called for each of two pantries, on one server. If the test can't make an export work, it
+// prints a line to add here.
 fn set_up_users(name: Str) -> Customer {
-  (user, signed_out, admin) = (joined(name), joined("old-{name}"), signed_in("admin"))
+  (admin, signed_out) = (signed_in("admin"), joined("old-{name}"))
   expect signed_out.post("/_calls/sign_out", "").status() == 204
-  ((clerk, _), (leaver, leaver_id)) =
-    (invited("clerk-{name}", :warehouse), invited("left-{name}", :warehouse))
+  lead = lead_of(Name.of("{name} pantry") else never, name)
+  ((clerk, _), (leaver, leaver_id)) = (invited("clerk-{name}", :warehouse), invited("left-{name}"))
+  admin.send(Server.pantries.set_lead(leaver_id, lead.pantry_id))
+  use_the_desk(name, lead.client, admin)
   Customer {
-    people: [user],
-    staff: [copy admin, copy clerk],  // They may see every user's data.
+    people: [lead.client],
+    staff: [copy admin, copy clerk],  // They may see every pantry's data.
     staff_only: ["/_calls/people/*", "/_calls/pantries/*", "/_calls/stock/*"],
     refused: [(signed_out, "/_calls/account/me"), (clerk, only_for_admins)],
     leavers: [(leaver, admin.new_call(Server.people.set_disabled(leaver_id, true)))],
   }
+}
+
+// Gives the test a working example of each call whose arguments it couldn't guess.
+fn use_the_desk(name: Str, lead: TestClient, admin: TestClient) {
+  model = Model { ..cooler_with(none), name: Name.of("{name} cooler") else never }
+  cooler = admin.send(Server.stock.add_model(model))
+  _ = admin.send(Server.stock.add_pieces(cooler, "C", 20))
+  terms = terms_for(at(3, 9), at(3, 17), [line(cooler, 1)])
+  _ = lead.send(Server.bookings.book(terms, Note.of("For {name}") else never, none))
+  id = book_for(lead, terms)
+  _ = lead.send(Server.bookings.preview(terms, id))
+  lead.send(Server.bookings.change(seen_booking(lead, id), terms))
+  lead.send(Server.bookings.cancel(seen_booking(lead, book_for(lead, terms))))
 }

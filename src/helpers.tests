@@ -1,8 +1,12 @@
 // A small desk for scenes to start from. A scene begins on Monday 2027-03-01, just after 09:00 UTC.
-import calls { Edit }
+import calls { Edit, Seen }
+import time
 import server/scenarios { TestClient }
-import ../share/gear { Line, Model, Name, Recovery }
+import ../share/gear { Line, Model, Name, Quantity, Recovery }
+import ../share/terms { Terms }
 import ./account { signed_in }
+import ./bookings { Booking }
+import ./loans
 import ./pantries
 import ./people { invited }
 import ./stock
@@ -48,4 +52,23 @@ pub fn lead_of(pantry: Name, name: Str) -> Lead {
   pantry_id = coordinator.send(Server.pantries.add(pantries.Details { name: pantry }))
   coordinator.send(Server.pantries.set_lead(user_id, pantry_id))
   Lead { client, user_id, pantry_id }
+}
+
+// An hour of the day that's `day` days after that Monday.
+pub fn at(day: Int, hour: Int) -> Moment {
+  (time.Date.of(2027, 3, 1) else never).start_of_day() + 24h * day + 1h * hour
+}
+
+pub fn line(model_id: Str, quantity: Quantity) -> Line { Line { model_id, quantity } }
+
+pub fn terms_for(pickup: Moment, due: Moment, lines: [Line]) -> Terms {
+  Terms { pickup, due, lines }
+}
+
+pub fn book_for(lead: TestClient, terms: Terms) -> Text {
+  lead.send(Server.bookings.book(terms, "", none))
+}
+
+pub fn seen_booking(client: TestClient, id: Str) -> Seen<Booking> {
+  Seen.of(client.send(Server.loans.one(id)).booking)
 }

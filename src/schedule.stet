@@ -52,6 +52,10 @@ pub fn Need.chill(self, now: Moment) -> Span {
   }
 }
 
+pub fn Outlook.without(self, loan_id: Str) -> Outlook {
+  Outlook { ..self, needs: @needs.filter(need => need.loan_id != loan_id) }
+}
+
 fn Outlook.holds(self, model_id: Str) -> List<Span> {
   @needs.filter(need => need.model_id == model_id).map(need => need.hold(@now))
 }

@@ -2,17 +2,40 @@
 // synced to a log on disk before the reply is sent.
 import calls
 import server/members
+import server/private_rows { Private }
 import server/saved_state
 import server/store
 import ../share/gear { Model, Name, Note, Slots }
 import ../share/roles { Role }
+import ../share/terms { Event, Happening, Stage, Terms }
 import ./pieces { Piece }
+import ./planning
 
 // A form shows the message that follows each `where`.
 pub type UserName = Text
   where not it.is_blank() and it.char_count() <= 100, "Enter a name of up to 100 characters."
 
 pub data Pantry { name: Name, contact: Note }
+
+// `tags` are the pieces that were handed over.
+pub data Loan {
+  terms: Terms,
+  note: Note,
+  stage: Stage = :booked,
+  tags: List<Text> = [],
+  history: List<Event> = [],
+}
+
+// `lapses` has only the loans that are still to be collected.
+pub data LoanIndexes { pantry: store.Index<Text>, lapses: store.Index<Moment> }
+
+pub LoanIndexes is store.Indexes<Text, Private<Loan>> {
+  fn add_keys(edit self, _id: Text, stored: Private<Loan>) {
+    @pantry.add(stored.owner)
+    loan = stored.read_for_index(@lapses)
+    if loan.stage is :booked { @lapses.add(loan.terms.due) }
+  }
+}
 
 pub data PieceIndexes { model: store.Index<Text> }
 
@@ -27,6 +50,9 @@ pub type State {
   pub pieces: store.Table<Text, Piece, store.InMemory, PieceIndexes> = store.Table(),  // by tag
   pub pantries: store.Table<Text, Pantry> = store.Table(),  // by id
   pub leads: store.Table<Text, Text> = store.Table(),  // each lead's pantry, by user id
+
+  // By id. Each belongs to its pantry.
+  pub loans: store.Table<Text, Private<Loan>, store.InMemory, LoanIndexes> = store.Table(),
   pub freezer_slots: Slots = 0,
 }
 
@@ -34,6 +60,11 @@ pub State is store.Tables
 
 pub fn State.model(self, id: Str) -> Model {
   @models.get(id) else fail calls.not_found("That isn't in the catalog.")
+}
+
+// For an id that comes from a saved row, since a model is never removed.
+pub fn State.known_model(self, id: Str) -> Model {
+  @models.get(id) else panic("a saved row's model is in the catalog")
 }
 
 pub fn State.pantry(self, id: Str) -> Pantry {
@@ -48,6 +79,19 @@ pub fn State.pieces_of(self, model_id: Str) -> List<Piece> {
 pub fn State.slots_in_use(self) -> Int {
   chilling = @pieces.all().values().filter(piece => piece.place is :chilling(_))
   chilling.sum(piece => @models.get(piece.model_id)?.recovery.freezer_slots else 0)
+}
+
+// Saves a loan, with a line in its history for what has just happened.
+pub fn State.save_loan(
+  edit self,
+  tx: saved_state.Tx,
+  id: Str,
+  pantry_id: Str,
+  take loan: Loan,
+  what: Happening,
+) {
+  event = Event { at: tx.now, by: @names.get(tx.user_id) else "", what }
+  @loans.put(id, Private(pantry_id, Loan { ..loan, history: loan.history + [event] }))
 }
 
 pub const database = saved_state.Database<State>.new()
@@ -70,7 +114,7 @@ pub State is saved_state.Stored {
   // This runs after every change, whichever mutation, job or sign-up made it. If a rule is broken,
   // nothing is saved.
   fn rules(before: State, after: State, edit tx: saved_state.Tx) {
-    State { names, models, pieces, pantries, leads, freezer_slots } = after
+    State { names, models, pieces, pantries, leads, loans, freezer_slots } = after
     role = roles.with_rank(tx.role)
 
     only_own_name = names.all_changes(before.names, (member_id, _, _) => member_id == tx.user_id)
@@ -94,6 +138,23 @@ pub State is saved_state.Stored {
       role.may(:manage) or is_same_network,
     )
     proved require kept_pantries
+
+    own_pantry = before.leads.get(tx.user_id)
+    only_own_loans = loans.all_changes(before.loans, (_, was, now) => {
+      (was is none or was?.owner == own_pantry) and now is not none and now?.owner == own_pantry
+    })
+
+    kept_own_loans =
+      tx.keeps_rule("a pantry can only touch its own loans", role.may(:work_desk) or only_own_loans)
+    proved require kept_own_loans
+
+    bookings_fit = loans.all_changes(before.loans, (id, _, now) => {
+      stored = now else return true
+      loan = stored.read(private_rows.read_as(stored.owner)) else return false
+      loan.stage is not :booked or planning.can_promise(before, tx.now, id, loan.terms)
+    })
+
+    tx.guard_rule("a booking is only saved if its gear can be clean and cold", bookings_fit)
   }
 
   fn invariants(before: State, after: State, edit checks: saved_state.Checks) {

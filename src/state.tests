@@ -1,6 +1,7 @@
 // These tests break each rule in `State.rules` on purpose. The mutations never do, so nothing else
 // would notice if a rule were weakened or removed.
-import ./helpers { gel_pack }
+import ../share/gear { Quantity }
+import ./helpers { at, gel_pack, line, terms_for }
 import ./pieces { Place }
 
 // Returns whether the rules let Ann, in this role, make this edit.
@@ -8,7 +9,9 @@ fn is_allowed(role: Role, make_edit: fn(edit State)) -> Bool {
   var before = State { freezer_slots: 1 }
   before.models.insert("gel", gel_pack())
   for tag in ["G-01", "G-02"] { put(edit before, tag, :dirty(Moment.epoch())) }
-  var after = copy before, tx = saved_state.fake_tx("ann", Moment.epoch(), role.rank)
+  before.leads.put("ann", "east")
+  book(edit before, "theirs", "west", day: 20)
+  var after = copy before, tx = saved_state.fake_tx("ann", at(0, 9), role.rank)
   make_edit(edit after)
   saved_state.run_rules(before, after, edit tx)
   tx.broken_rule is none
@@ -18,6 +21,11 @@ test "only staff can set someone else's name" {
   expect is_allowed(:lead, db => db.names.put("ann", "Ann"))
   expect not is_allowed(:lead, db => db.names.put("bo", "Bo"))
   expect is_allowed(:warehouse, db => db.names.put("bo", "Bo"))
+}
+
+fn book(edit db: State, id: Str, pantry_id: Str, day: Int, quantity: Quantity = 1) {
+  booked = terms_for(at(day, 9), at(day, 17), [line("gel", quantity)])
+  db.loans.put(id, Private(pantry_id, Loan { terms: booked, note: "" }))
 }
 
 fn put(edit db: State, tag: Str, place: Place) {
@@ -44,4 +52,17 @@ test "only the coordinator can change the pantries, or give someone one" {
   expect is_allowed(role, db => db.pantries.put("west", Pantry { name: "West", contact: "" }))
     == may
   expect is_allowed(role, db => db.leads.put("ann", "west")) == may
+}
+
+test "a pantry can only touch its own loans" {
+  expect is_allowed(:lead, db => book(edit db, "ours", "east", day: 5))
+  expect not is_allowed(:lead, db => book(edit db, "ours", "west", day: 5))
+  expect not is_allowed(:lead, db => book(edit db, "theirs", each("east", "west"), day: 5))
+  expect not is_allowed(:lead, db => db.loans.remove("theirs"))
+  expect is_allowed(:warehouse, db => book(edit db, "theirs", "west", day: 5))
+}
+
+test "a booking is only saved if its gear can be clean and cold" {
+  expect not is_allowed(:coordinator, db => book(edit db, "ours", "east", day: each(-1, 1, 20)))
+  expect not is_allowed(:coordinator, db => book(edit db, "theirs", "west", day: 20, quantity: 2))
 }

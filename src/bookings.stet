@@ -1,0 +1,93 @@
+// Making, changing and canceling a booking. Each is one transaction, so of two pantries that ask
+// for the last kit together, the second is checked against the first's booking.
+import calls { Seen }
+import server/backend { Now, Tx, User }
+import ../share/gear { Note }
+import ../share/terms { Stage, Terms }
+import ./access
+import ./planning
+import ./schedule { Obstacle }
+import ./state { Loan, State }
+
+// A loan as someone saw it when they decided what to do with it.
+pub data Booking { key id: Text, terms: Terms, stage: Stage }
+
+pub fn Booking.new(id: Str, loan: Loan) -> Booking {
+  Booking { id, terms: loan.terms, stage: loan.stage }
+}
+
+// Staff say which pantry it's for. Returns the new loan's id.
+export mutation book(
+  edit db: State,
+  edit tx: Tx,
+  terms: Terms,
+  note: Note,
+  pantry_id: Text?,
+) -> Text {
+  pantry = access.pantry_to_book_for(db, access.viewer(db, tx.user_id, tx.role), pantry_id)
+  id = tx.new_id()
+  if refusal(db, tx.now, id, terms, none) is some(reason) { fail calls.invalid(reason) }
+  db.save_loan(tx, id, pantry, Loan { terms, note }, :booked)
+  id
+}
+
+export mutation change(edit db: State, edit tx: Tx, seen: Seen<Booking>, terms: Terms) {
+  id = seen.value.id
+  (pantry, loan) = uncollected(db, tx, seen)
+  if terms == loan.terms { return }
+  if refusal(db, tx.now, id, terms, loan.terms.pickup) is some(reason) {
+    fail calls.invalid(reason)
+  }
+
+  db.save_loan(tx, id, pantry, Loan { ..loan, terms }, :changed)
+}
+
+export mutation cancel(edit db: State, edit tx: Tx, seen: Seen<Booking>) {
+  (pantry, loan) = uncollected(db, tx, seen)
+  db.save_loan(tx, seen.value.id, pantry, Loan { ..loan, stage: :canceled }, :canceled)
+}
+
+// Returns the booking that someone saw, and its pantry's id, if it's still waiting as they saw it.
+pub fn uncollected(db: State, tx: Tx, seen: Seen<Booking>) -> (Text, Loan) {
+  id = seen.value.id
+  (pantry, loan) = access.loan(db, access.viewer(db, tx.user_id, tx.role), id)
+  match loan.stage {
+    :booked if loan.terms.due <= tx.now => fail calls.invalid("That booking has lapsed.")
+    :booked => seen.check_unchanged(Booking(id, loan))
+    :canceled => fail calls.invalid("That booking has been canceled.")
+    :out | :returned => fail calls.invalid("That booking has already been collected.")
+  }
+
+  (pantry, loan)
+}
+
+// Says why `book` would refuse these terms just now, or `change` would for the loan `changing`.
+export query preview(user: User, db: State, now: Now, terms: Terms, changing: Text?) -> Text? {
+  viewer = access.viewer(db, user.id, user.role)
+  kept_pickup = if changing is some(id) { access.loan(db, viewer, id).1.terms.pickup } else { none }
+  refusal(db, now, changing else "", terms, kept_pickup)
+}
+
+fn refusal(db: State, now: Moment, id: Str, terms: Terms, kept_pickup: Moment?) -> Text? {
+  if planning.timing_problem(terms.pickup, terms.due, now, kept_pickup) is some(problem) {
+    return Text(problem)
+  }
+
+  if terms.lines.any(line => not db.models.has(line.model_id)) {
+    return "That isn't in the catalog."
+  }
+
+  explain(db, try planning.obstacle(db, planning.outlook(db, now), id, terms))
+}
+
+fn explain(db: State, obstacle: Obstacle) -> Text {
+  match obstacle {
+    :too_few(model_id, free) => {
+      model = db.known_model(model_id)
+      amount: Text = if free == 0 { "No {model.name}" } else { "Only {free} × {model.name}" }
+      state = if model.recovery.chill_hours == 0 { "clean and dry" } else { "clean and cold" }
+      "{amount} can be {state} for those times. Try fewer, other gear or another day."
+    }
+    :no_room(short) => "The freezer would be {short.with_noun("slot", "slots")} short before that pickup. Try less ice or another day."
+  }
+}

@@ -1,0 +1,68 @@
+// Turns the saved rows into what schedule.stet needs, and asks it about a booking.
+import ../share/terms { Terms }
+import ./access
+import ./schedule { Need, Obstacle, Outlook, Supply }
+import ./state { State }
+
+// The pieces that can be counted on, and the bookings that still hold gear, oldest first.
+pub fn outlook(db: State, now: Moment) -> Outlook {
+  var supplies = List<Supply>(), needs = List<Need>()
+  for row in db.pieces.all() {
+    piece = row.value()
+    from = piece.place.free_from(db.known_model(piece.model_id).recovery, now) else continue
+    supplies.push(Supply { tag: row.key(), model_id: piece.model_id, from })
+  }
+
+  for (id, booked) in access.booked_terms(db, now) { needs += needs_of(db, id, booked) }
+
+  Outlook { now, freezer_slots: db.freezer_slots, supplies, needs }
+}
+
+pub fn needs_of(db: State, loan_id: Str, booked: Terms) -> List<Need> {
+  booked.lines.map(line => Need {
+    loan_id,
+    model_id: line.model_id,
+    quantity: line.quantity,
+    recovery: db.known_model(line.model_id).recovery,
+    pickup: booked.pickup,
+    due: booked.due,
+  })
+}
+
+// What stops a loan from having the `wanted` terms, in place of any that it has in `current`. A
+// line that asks for no more than it has already isn't in question, even if it's at risk.
+pub fn obstacle(db: State, current: Outlook, loan_id: Str, wanted: Terms) -> Obstacle? {
+  promised = current.needs.filter(need => need.loan_id == loan_id)
+  var others = current.without(loan_id), more = List<Need>()
+  for need in needs_of(db, loan_id, wanted) {
+    if promised.any(it => is_within(need, it)) { others.needs.push(need) } else { more.push(need) }
+  }
+
+  others.obstacle(more)
+}
+
+pub fn can_promise(db: State, now: Moment, loan_id: Str, wanted: Terms) -> Bool {
+  now < wanted.due and obstacle(db, outlook(db, now), loan_id, wanted) is none
+}
+
+fn is_within(need: Need, promised: Need) -> Bool {
+  need.model_id == promised.model_id
+    and need.quantity <= promised.quantity
+    and need.pickup == promised.pickup
+    and need.due <= promised.due
+}
+
+const longest_loan = 24h * 14
+const furthest_pickup = 24h * 366
+
+// Why a loan can't run at these times. A pickup that's being kept may have passed.
+pub fn timing_problem(pickup: Moment, due: Moment, now: Moment, kept_pickup: Moment?) -> Str? {
+  claim if result is none { pickup < due and now < due }
+
+  if pickup <= now and kept_pickup != pickup { return "That pickup time has already passed." }
+  if due <= pickup { return "The return has to be after the pickup." }
+  if due <= now { return "That return time has already passed." }
+  if due - pickup > longest_loan { return "A loan can last up to 14 days." }
+  if pickup - now > furthest_pickup { return "You can book up to a year ahead." }
+  none
+}

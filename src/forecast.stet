@@ -1,0 +1,72 @@
+// Shares the pieces out among the bookings, to tell staff what to prepare and what will fall short.
+// It's worked out afresh each time and never saved, so it can't change anyone's booking.
+import ./schedule { Need, Outlook, Supply }
+
+// A piece, and a booking that it's meant for.
+pub data Stint { tag: Text, need: Need }
+
+// `ready_at` is when the missing pieces could be ready instead, if anyone knows.
+pub type Cause = not_in_time(ready_at: Moment?) | no_room
+
+// A line of a booking that will be `missing` pieces short at pickup.
+pub data Risk { need: Need, missing: Int, cause: Cause }
+
+// Both lists are in order of pickup.
+pub data Forecast { stints: List<Stint> = [], risks: List<Risk> = [] }
+
+pub fn Forecast.new(outlook: Outlook) -> Forecast {
+  var forecast = Forecast {}, supplies = copy outlook.supplies
+  for need in outlook.needs.sorted_by(need => need.pickup) {
+    forecast.serve(need, edit supplies, outlook.now)
+  }
+
+  forecast.add_crowding(outlook)
+  forecast.risks.sort_by(risk => risk.need.pickup)
+  forecast
+}
+
+// Gives a need the pieces that have been free for longest, which puts those in the freezer first.
+fn Forecast.serve(edit self, need: Need, edit supplies: List<Supply>, now: Moment) {
+  supplies.sort_by(supply => supply.from)
+  hold = need.hold(now)
+  var considered = 0, missing: Int = need.quantity, ready_at: Moment? = none
+  for edit supply in supplies {
+    if supply.model_id != need.model_id { continue }
+    considered += 1
+    if considered == need.quantity { ready_at = supply.from + need.recovery.chilling() }
+    if missing > 0 and supply.from <= hold.from {
+      @stints.push(Stint { tag: supply.tag, need })
+      supply.from = hold.until
+      missing -= 1
+    }
+  }
+
+  if missing > 0 {
+    @risks.push(Risk { need, missing, cause: :not_in_time(ready_at) })
+  }
+}
+
+// No booking overfills the freezer when it's made, but a late pickup or a smaller freezer can.
+// Those that were made first keep their room.
+fn Forecast.add_crowding(edit self, outlook: Outlook) {
+  spans = schedule.chills(outlook.needs, outlook.now)
+  for i, need in outlook.needs {
+    short = outlook.slots_short(need, spans[..i + 1])
+    if short == 0 or @risks.any(risk => risk.need == need) { continue }
+    missing = min(need.quantity, short.ceil_div(need.recovery.freezer_slots))
+    @risks.push(Risk { need, missing, cause: :no_room })
+  }
+}
+
+pub fn Forecast.risks_for(self, loan_id: Str) -> List<Risk> {
+  @risks.filter(risk => risk.need.loan_id == loan_id)
+}
+
+// Whether a booking that's in both is shorter of anything here than it was `before`.
+pub fn Forecast.is_worse_than(self, before: Forecast) -> Bool {
+  @risks.any(risk => {
+    earlier =
+      before.risks_for(risk.need.loan_id).filter(it => it.need.model_id == risk.need.model_id)
+    risk.missing > earlier.sum(it => it.missing)
+  })
+}

@@ -1,0 +1,60 @@
+import ./schedule { Ask, Few, Soon, hour, outlook, packs, small_stock }
+
+fn risks_in(stock: Outlook) -> List<(Text, Int, Cause)> {
+  Forecast(stock).risks.map(risk => (risk.need.loan_id, risk.missing, risk.cause))
+}
+
+test "a spare covers for a late pack, and without one the booking misses its chill" {
+  booked = [packs("a", 2, 10, 12)]
+  expect risks_in(outlook([0, 7, 6], booked)).is_empty()
+  expect risks_in(outlook([0, 7, 9], booked)) == [("a", 1, :not_in_time(hour(11)))]
+  expect risks_in(outlook([0], booked)) == [("a", 1, :not_in_time(none))]
+}
+
+test "the earlier pickup is served first, and then the earlier booking" {
+  late = Cause.not_in_time(hour(19))
+  expect risks_in(outlook([0], [packs("a", 1, 11, 12), packs("b", 1, 10, 12)])) == [("a", 1, late)]
+  expect risks_in(outlook([0], [packs("a", 1, 10, 12), packs("b", 1, 10, 12)])) == [("b", 1, late)]
+}
+
+test "a pack that's in the freezer goes before a warm one" {
+  expect Forecast(outlook([0, -2], [packs("a", 1, 10, 12)])).stints.map(it => it.tag) == ["G1"]
+}
+
+test "when the freezer is too small, the later booking loses its room" {
+  booked = [packs("a", 2, 11, 12), packs("b", 2, 10, 12)]
+  expect risks_in(outlook([0, 0, 0, 0], booked, freezer_slots: 3)) == [("b", 1, :no_room)]
+}
+
+test "an accepted booking is served, and puts no other at risk, even after a late return" (
+  free_from: [Soon; 5],
+  room: Few,
+  earlier: [Ask; 3],
+  ask: Ask,
+) {
+  // The earlier ones aren't checked, so some of them are at risk already.
+  var stock = small_stock(free_from, 2 + 2 * room)
+  for i, other in earlier { stock.needs += other.needs("{i}") }
+  if stock.obstacle(ask.needs("new")) is not none { return }
+  before = Forecast(stock)
+  stock.needs += ask.needs("new")
+  expect not Forecast(stock).is_worse_than(before)
+}
+
+test "every piece that's booked is either planned or reported missing, and none is used twice" (
+  free_from: [Soon; 5],
+  asks: [Ask; 4],
+) {
+  var stock = small_stock(free_from, 99)
+  for i, ask in asks { stock.needs += ask.needs("{i}") }
+  Forecast { stints, risks } = Forecast(stock)
+  expect stints.size + risks.sum(it => it.missing) == stock.needs.sum(it => it.quantity)
+  for i, stint in stints {
+    recovery = stint.need.recovery
+    chill_start = stint.need.pickup - 1h * recovery.chill_hours
+    expect stock.supplies.any(it => it.tag == stint.tag and it.from <= chill_start)
+    for previous in stints[..i].filter(it => it.tag == stint.tag) {
+      expect previous.need.due + 1h * (recovery.wash_hours + recovery.dry_hours) <= chill_start
+    }
+  }
+}

@@ -2,6 +2,7 @@
 // themselves.
 import calls
 import server/private_rows { Private }
+import ../share/moves { Move }
 import ../share/roles { Duty }
 import ../share/terms { Terms }
 import ./state { Loan, State }
@@ -11,6 +12,14 @@ pub fn permit(rank: Int, duty: Duty) {
   claim succeeds == roles.with_rank(rank).may(duty)
 
   if not roles.with_rank(rank).may(duty) { fail calls.forbidden(duty.refusal) }
+}
+
+pub fn duty_for(move: Move) -> Duty {
+  if move is :wash { :wash } else { :work_desk }
+}
+
+pub fn moves_for(rank: Int) -> List<Move> {
+  Move.all.filter(move => roles.with_rank(rank).may(duty_for(move)))
 }
 
 // Someone who may use the loan desk. Only `viewer` makes one. Staff have no pantry.

@@ -1,3 +1,4 @@
+import calls { Edit }
 import server/access_test { Customer }
 import server/scenarios { TestClient, anonymous }
 import server/two_worlds
@@ -70,12 +71,15 @@ fn set_up_users(name: Str) -> Customer {
   expect signed_out.post("/_calls/sign_out", "").status() == 204
   lead = lead_of(Name.of("{name} pantry") else never, name)
   ((clerk, _), (leaver, leaver_id)) = (invited("clerk-{name}", :warehouse), invited("left-{name}"))
-  admin.send(Server.pantries.set_lead(leaver_id, lead.pantry_id))
+  _ = admin.send(Server.pantries.set_lead(leaver_id, Edit.of(none, some(lead.pantry_id))))
   use_the_desk(name, lead.client, admin)
   Customer {
     people: [lead.client],
     staff: [copy admin, copy clerk],  // They may see every pantry's data.
-    staff_only: ["/_calls/people/*", "/_calls/pantries/*", "/_calls/stock/*"],
+    staff_only: [
+      "/_calls/people/*", "/_calls/pantries/*", "/_calls/stock/*", "/_calls/desk/*",
+      "/_calls/handling/*",
+    ],
     refused: [(signed_out, "/_calls/account/me"), (clerk, only_for_admins)],
     leavers: [(leaver, admin.new_call(Server.people.set_disabled(leaver_id, true)))],
   }

@@ -26,6 +26,7 @@ export mutation book(
 ) -> Text {
   pantry = access.pantry_to_book_for(db, access.viewer(db, tx.user_id, tx.role), pantry_id)
   id = tx.new_id()
+  if db.loans.has(id) { panic("a new id is in use") }
   if refusal(db, tx.now, id, terms, none) is some(reason) { fail calls.invalid(reason) }
   db.save_loan(tx, id, pantry, Loan { terms, note }, :booked)
   id

@@ -1,11 +1,14 @@
 // A small desk for scenes to start from. A scene begins on Monday 2027-03-01, just after 09:00 UTC.
 import calls { Edit, Seen }
 import time
-import server/scenarios { TestClient }
+import server/scenarios { TestClient, wait }
 import ../share/gear { Line, Model, Name, Quantity, Recovery }
+import ../share/moves { Move }
 import ../share/terms { Terms }
 import ./account { signed_in }
 import ./bookings { Booking }
+import ./desk { DeskPiece }
+import ./handling
 import ./loans
 import ./pantries
 import ./people { invited }
@@ -50,7 +53,7 @@ pub data Lead { client: TestClient, user_id: Text, pantry_id: Text }
 pub fn lead_of(pantry: Name, name: Str) -> Lead {
   (coordinator, (client, user_id)) = (signed_in("admin"), invited(name))
   pantry_id = coordinator.send(Server.pantries.add(pantries.Details { name: pantry }))
-  coordinator.send(Server.pantries.set_lead(user_id, pantry_id))
+  _ = coordinator.send(Server.pantries.set_lead(user_id, Edit.of(none, some(pantry_id))))
   Lead { client, user_id, pantry_id }
 }
 
@@ -71,4 +74,21 @@ pub fn book_for(lead: TestClient, terms: Terms) -> Text {
 
 pub fn seen_booking(client: TestClient, id: Str) -> Seen<Booking> {
   Seen.of(client.send(Server.loans.one(id)).booking)
+}
+
+pub fn desk_piece(staff: TestClient, tag: Str) -> DeskPiece {
+  staff.send(Server.desk.show()).pieces.first_where(it => it.seen.tag == tag)
+    else panic("no such tag")
+}
+
+pub fn make_move(staff: TestClient, move: Move, tags: [Str]) {
+  staff.send(Server.handling.move(move, tags.map(tag => desk_piece(staff, tag).seen)))
+}
+
+// Washes the pieces and chills those that need it, which takes 25 hours.
+pub fn make_ready(depot: Depot, tags: [Str]) {
+  make_move(depot.washer, :wash, tags)
+  wait(1h)
+  make_move(depot.washer, :chill, tags.filter(tag => not tag.starts_with("C")))
+  wait(24h)
 }

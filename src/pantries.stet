@@ -48,9 +48,16 @@ fn save(edit db: State, id: Str, details: Details) {
 }
 
 // With no pantry, they see nothing until they're given one. Their old pantry keeps its loans.
-export mutation set_lead(_: Staff, edit db: State, edit tx: Tx, user_id: Text, pantry_id: Text?) {
+export mutation set_lead(
+  _: Staff,
+  edit db: State,
+  edit tx: Tx,
+  user_id: Text,
+  change: Edit<Text?>,
+) -> Text? {
   access.permit(tx.role, :manage)
   if not db.names.has(user_id) { fail calls.not_found("That person has no account.") }
+  pantry_id = change.over(db.leads.get(user_id))
   match pantry_id {
     some(id) => {
       _ = db.pantry(id)
@@ -58,4 +65,6 @@ export mutation set_lead(_: Staff, edit db: State, edit tx: Tx, user_id: Text, p
     }
     none => db.leads.remove(user_id)
   }
+
+  pantry_id
 }

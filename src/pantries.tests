@@ -9,7 +9,7 @@ test "the coordinator gives a lead their pantry, and can take it away" with scen
   play(() => {
     (coordinator, ann) = (signed_in("admin"), lead_of("Eastside", "ann"))
     expect ann.client.send(Server.account.me()).pantry == "Eastside"
-    coordinator.send(Server.pantries.set_lead(ann.user_id, none))
+    _ = coordinator.send(Server.pantries.set_lead(ann.user_id, Edit.of(some(ann.pantry_id), none)))
     expect ann.client.send(Server.account.me()).pantry is none
   })
 }
@@ -17,7 +17,7 @@ test "the coordinator gives a lead their pantry, and can take it away" with scen
 test "nobody else can choose a lead's pantry, or list the pantries" with scenarios {
   play(() => {
     (ann, (bo, bo_id)) = (lead_of("Eastside", "ann"), invited("bo"))
-    moving = Server.pantries.set_lead(bo_id, ann.pantry_id)
+    moving = Server.pantries.set_lead(bo_id, Edit.of(none, some(ann.pantry_id)))
     expect bo.send(moving) fails e and e.kind is :forbidden
     expect invited("wes", :warehouse).0.send(moving) fails e and e.kind is :forbidden
     expect joined("cy").send(Server.pantries.list()) fails e and e.kind is :forbidden

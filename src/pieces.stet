@@ -1,5 +1,6 @@
 // One physical piece of gear, and its round: out, dirty, drying, chilling, ready.
-import ../share/gear { Condition, Note, Recovery }
+import ../share/gear { Condition, Recovery }
+import ../share/moves { Move }
 
 // The last thing that was done to a piece. Drying and chilling finish by themselves.
 pub type Place =
@@ -7,7 +8,8 @@ pub type Place =
   | dirty(since: Moment)
   | washed(at: Moment)
   | chilling(since: Moment)
-  | aside(reason: Note)
+  | shelved  // taken out of the freezer
+  | aside    // broken, lost or retired
 
 pub data Piece { model_id: Text, place: Place }
 
@@ -16,6 +18,7 @@ pub fn Place.condition(self, recovery: Recovery, now: Moment) -> Condition {
   claim (result is :ready) == match self {
     :chilling(since) => since + 1h * recovery.chill_hours <= now
     :washed(at) => recovery.chill_hours == 0 and at + 1h * recovery.dry_hours <= now
+    :shelved => recovery.chill_hours == 0
     else => false
   }
 
@@ -23,9 +26,9 @@ pub fn Place.condition(self, recovery: Recovery, now: Moment) -> Condition {
     :out(_, expected) => if expected < now { :overdue } else { :out }
     :dirty(_) => :dirty
     :washed(at) if now < at + recovery.drying() => :drying
-    :washed(_) => if recovery.chill_hours == 0 { :ready } else { :warm }
+    :washed(_) | :shelved => if recovery.chill_hours == 0 { :ready } else { :warm }
     :chilling(since) => if now < since + recovery.chilling() { :chilling } else { :ready }
-    :aside(_) => :aside
+    :aside => :aside
   }
 }
 
@@ -39,6 +42,21 @@ pub fn Place.free_from(self, recovery: Recovery, now: Moment) -> Moment? {
     :dirty(since) => max(now, since + recovery.washing()) + recovery.drying()
     :washed(at) => max(now, at + recovery.drying())
     :chilling(since) => since
-    :aside(_) => none
+    :shelved => now
+    :aside => none
+  }
+}
+
+// Where a move leaves a piece, or none if it can't be made from here.
+pub fn Place.after(self, move: Move, recovery: Recovery, now: Moment) -> Place? {
+  condition = @condition(recovery, now)
+  match move {
+    :check_in if condition is :out | :overdue => :dirty(now)
+    :wash if condition is :dirty => :washed(now)
+    :chill if condition is :warm => :chilling(now)
+    :take_out if self is :chilling(_) => :shelved
+    :soil if condition is not :out | :overdue | :dirty => :dirty(now)
+    :set_aside if condition is not :aside => :aside
+    else => none
   }
 }

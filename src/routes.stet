@@ -4,6 +4,8 @@ import server/http
 import ./account
 import ./account_mail
 import ./bookings
+import ./desk
+import ./handling
 import ./loans
 import ./pantries
 import ./people
@@ -22,6 +24,8 @@ pub fn config() -> http.Config {
 pub fn add(edit router: backend.Router) {
   account.add_routes(edit router)
   bookings.add_routes(edit router)
+  desk.add_routes(edit router)
+  handling.add_routes(edit router)
   loans.add_routes(edit router)
   pantries.add_routes(edit router)
   people.add_routes(edit router)

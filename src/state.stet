@@ -10,6 +10,7 @@ import ../share/roles { Role }
 import ../share/terms { Event, Happening, Stage, Terms }
 import ./pieces { Piece }
 import ./planning
+import ./rules
 
 // A form shows the message that follows each `where`.
 pub type UserName = Text
@@ -37,10 +38,13 @@ pub LoanIndexes is store.Indexes<Text, Private<Loan>> {
   }
 }
 
-pub data PieceIndexes { model: store.Index<Text> }
+pub data PieceIndexes { model: store.Index<Text>, loan: store.Index<Text> }
 
 pub PieceIndexes is store.Indexes<Text, Piece> {
-  fn add_keys(edit self, _tag: Text, piece: Piece) { @model.add(piece.model_id) }
+  fn add_keys(edit self, _tag: Text, piece: Piece) {
+    @model.add(piece.model_id)
+    if piece.place is :out(loan_id, _) { @loan.add(loan_id) }
+  }
 }
 
 pub type State {
@@ -69,6 +73,10 @@ pub fn State.known_model(self, id: Str) -> Model {
 
 pub fn State.pantry(self, id: Str) -> Pantry {
   @pantries.get(id) else fail calls.not_found("There's no such pantry.")
+}
+
+pub fn State.piece(self, tag: Str) -> Piece {
+  @pieces.get(tag) else fail calls.not_found("No piece has that tag.")
 }
 
 pub fn State.pieces_of(self, model_id: Str) -> List<Piece> {
@@ -114,41 +122,52 @@ pub State is saved_state.Stored {
   // This runs after every change, whichever mutation, job or sign-up made it. If a rule is broken,
   // nothing is saved.
   fn rules(before: State, after: State, edit tx: saved_state.Tx) {
-    State { names, models, pieces, pantries, leads, loans, freezer_slots } = after
-    role = roles.with_rank(tx.role)
-
-    only_own_name = names.all_changes(before.names, (member_id, _, _) => member_id == tx.user_id)
     tx.guard_rule(
       "only staff can set someone else's name",
-      only_own_name or tx.role >= Role.warehouse.rank,
+      rules.only_staff_name_others(before, after, tx),
     )
 
-    is_same_stock = freezer_slots == before.freezer_slots
-      and models.all_changes(before.models, (_, _, _) => false)
-      and pieces.all_changes(before.pieces, (_, was, now) => was?.model_id == now?.model_id)
-    kept_stock =
-      tx.keeps_rule("only the coordinator can change the stock", role.may(:manage) or is_same_stock)
+    kept_stock = tx.keeps_rule(
+      "only the coordinator can change the stock",
+      rules.only_coordinator_stocks(before, after, tx),
+    )
     proved require kept_stock
 
-    // Warehouse staff can withdraw an invitation, which takes its pantry away too.
-    is_same_network = pantries.all_changes(before.pantries, (_, _, _) => false)
-      and leads.all_changes(before.leads, (_, _, pantry) => pantry is none and role.may(:work_desk))
     kept_pantries = tx.keeps_rule(
       "only the coordinator can change the pantries, or give someone one",
-      role.may(:manage) or is_same_network,
+      rules.only_coordinator_assigns(before, after, tx),
     )
     proved require kept_pantries
 
-    own_pantry = before.leads.get(tx.user_id)
-    only_own_loans = loans.all_changes(before.loans, (_, was, now) => {
-      (was is none or was?.owner == own_pantry) and now is not none and now?.owner == own_pantry
-    })
+    kept_loans = tx.keeps_rule(
+      "a pantry can only touch its own loans",
+      rules.pantries_keep_to_own_loans(before, after, tx),
+    )
+    proved require kept_loans
 
-    kept_own_loans =
-      tx.keeps_rule("a pantry can only touch its own loans", role.may(:work_desk) or only_own_loans)
-    proved require kept_own_loans
+    kept_moves =
+      tx.keeps_rule("only staff can move a piece", rules.only_staff_move_pieces(before, after, tx))
+    proved require kept_moves
 
-    bookings_fit = loans.all_changes(before.loans, (id, _, now) => {
+    kept_washing = tx.keeps_rule(
+      "only warehouse staff can sign a piece off as washed",
+      rules.only_warehouse_washes(before, after, tx),
+    )
+    proved require kept_washing
+
+    kept_chilling = tx.keeps_rule(
+      "nothing is chilled dirty or wet, and no chill is backdated",
+      rules.chills_clean_and_dry(before, after, tx),
+    )
+    proved require kept_chilling
+
+    kept_leaving = tx.keeps_rule(
+      "nothing leaves dirty, wet or warm, or on two loans",
+      rules.leaves_ready(before, after, tx),
+    )
+    proved require kept_leaving
+
+    bookings_fit = after.loans.all_changes(before.loans, (id, _, now) => {
       stored = now else return true
       loan = stored.read(private_rows.read_as(stored.owner)) else return false
       loan.stage is not :booked or planning.can_promise(before, tx.now, id, loan.terms)

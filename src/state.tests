@@ -6,9 +6,19 @@ import ./pieces { Place }
 
 // Returns whether the rules let Ann, in this role, make this edit.
 fn is_allowed(role: Role, make_edit: fn(edit State)) -> Bool {
+  is_allowed_from(:dirty(at(0, 0)), role, make_edit)
+}
+
+fn may_move(role: Role, from: Place, to: Place) -> Bool {
+  is_allowed_from(from, role, db => put(edit db, "G-01", to))
+}
+
+// It's 09:00 on day 0, and `first` is where G-01 is.
+fn is_allowed_from(first: Place, role: Role, make_edit: fn(edit State)) -> Bool {
   var before = State { freezer_slots: 1 }
   before.models.insert("gel", gel_pack())
-  for tag in ["G-01", "G-02"] { put(edit before, tag, :dirty(Moment.epoch())) }
+  put(edit before, "G-01", first)
+  put(edit before, "G-02", :dirty(at(0, 0)))
   before.leads.put("ann", "east")
   book(edit before, "theirs", "west", day: 20)
   var after = copy before, tx = saved_state.fake_tx("ann", at(0, 9), role.rank)
@@ -65,4 +75,41 @@ test "a pantry can only touch its own loans" {
 test "a booking is only saved if its gear can be clean and cold" {
   expect not is_allowed(:coordinator, db => book(edit db, "ours", "east", day: each(-1, 1, 20)))
   expect not is_allowed(:coordinator, db => book(edit db, "theirs", "west", day: 20, quantity: 2))
+}
+
+test "only staff can move a piece" {
+  expect may_move(:warehouse, :shelved, :aside) and not may_move(:lead, :shelved, :aside)
+}
+
+test "only warehouse staff can sign a piece off as washed" {
+  (dirty, washed) = (Place.dirty(at(0, 0)), Place.washed(at(0, 9)))
+  expect may_move(:warehouse, dirty, washed) and not may_move(:coordinator, dirty, washed)
+  expect not may_move(:warehouse, dirty, each(Place.washed(at(0, 1)), Place.shelved))
+  expect not is_allowed(:coordinator, db => put(edit db, "G-03", washed))
+}
+
+test "nothing is chilled dirty or wet, and no chill is backdated" {
+  expect may_move(:warehouse, :washed(at(0, 8)), :chilling(at(0, 9)))
+  expect not may_move(:warehouse, :washed(at(0, 7)), :chilling(at(0, 8)))
+  expect not may_move(
+    :warehouse,
+    each(Place.washed(at(0, 9)), Place.dirty(at(0, 0))),
+    :chilling(at(0, 9)),
+  )
+}
+
+test "nothing leaves dirty, wet or warm, or on two loans" {
+  out = Place.out("ours", at(1, 9))
+  expect may_move(:warehouse, :chilling(at(-1, 9)), out)
+  unready = each(
+    Place.chilling(at(-1, 10)),
+    Place.shelved,
+    Place.dirty(at(0, 0)),
+    Place.out("theirs", at(1, 9)),
+  )
+  expect not may_move(:warehouse, unready, out)
+}
+
+test "the freezer is never overfilled" {
+  expect not is_allowed_from(:chilling(at(0, 0)), :coordinator, db => { db.freezer_slots = 0 })
 }

@@ -15,7 +15,7 @@ export query list(_: Staff, db: State) -> Stock {
   var models = db.models.all().map(row => StockedModel {
     id: row.key(),
     model: row.value(),
-    pieces: db.pieces_of(row.key()).count(piece => piece.place is not :aside(_)),
+    pieces: db.pieces_of(row.key()).count(piece => piece.place is not :aside),
   })
 
   models.sort_by(it => (Int(it.model.kind), it.model.liters))
@@ -76,13 +76,20 @@ export mutation add_pieces(
 ) -> List<Text> {
   access.permit(tx.role, :manage)
   _ = db.model(model_id)
+  tags = free_tags(db, prefix, count)
+  for tag in tags {
+    db.pieces.insert(tag, Piece { model_id, place: :dirty(tx.now) })
+  }
+
+  tags
+}
+
+fn free_tags(db: State, prefix: TagPrefix, count: Quantity) -> List<Text> {
   var tags = List<Text>(), number = 0
   while tags.size < count {
     number += 1
     tag: Text = "{prefix.upper_ascii()}-{number.zero_pad(2)}"
-    if db.pieces.has(tag) { continue }
-    db.pieces.insert(tag, Piece { model_id, place: :dirty(tx.now) })
-    tags.push(tag)
+    if not db.pieces.has(tag) { tags.push(tag) }
   }
 
   tags

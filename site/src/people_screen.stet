@@ -1,4 +1,5 @@
 // The staff's list of accounts. For anyone else the query is refused, and they get the error page.
+import editing { Draft }
 import fields
 import extra/data_table
 import widgets/dialog
@@ -116,21 +117,7 @@ view PersonDialog(person: Person, pantries: List<ListedPantry>, may_manage: Bool
     <div class="stack">
       <hgroup><h2>{person.name}</h2><p>"{person.role.title}, {person.email}"</p></hgroup>
       if may_manage and person.role is :lead {
-        <form
-          on.submit={
-            await Server.pantries.set_lead(person.id, form)
-            await on.close()
-          }
-        >
-          <label>
-            "Pantry"
-            <select name="pantry_id" value={person.pantry_id else ""}>
-              <option value="">"None"</option>
-              for pantry in pantries { <option value={pantry.id}>{pantry.details.name}</option> }
-            </select>
-          </label>
-          <button class="primary">"Save pantry"</button>
-        </form>
+        <PantryForm person={person} pantries={pantries} on.close={on.close()}/>
       }
       if may_manage {
         <div class="row">
@@ -153,4 +140,26 @@ view PersonDialog(person: Person, pantries: List<ListedPantry>, may_manage: Bool
       </div>
     </div>
   </dialog.Dialog>
+}
+
+view PantryForm(person: Person, pantries: List<ListedPantry>, on.close) {
+  var draft = Draft.of(person.pantry_id)
+
+  <form
+    edits={edit @draft}
+    key={person.id}
+    on.submit={
+      await Server.pantries.set_lead(person.id, form)
+      await on.close()
+    }
+  >
+    <label>
+      "Pantry"
+      <select value={edit @draft}>
+        <option value="">"None"</option>
+        for pantry in pantries { <option value={pantry.id}>{pantry.details.name}</option> }
+      </select>
+    </label>
+    <button class="primary">"Save pantry"</button>
+  </form>
 }

@@ -77,7 +77,7 @@ fn set_up_users(name: Str) -> Customer {
     people: [lead.client],
     staff: [copy admin, copy clerk],  // They may see every pantry's data.
     staff_only: [
-      "/_calls/people/*", "/_calls/pantries/*", "/_calls/stock/*", "/_calls/desk/*",
+      "/_calls/people/*", "/_calls/pantries/*", "/_calls/stock/*", "/_calls/desk/*", "/_calls/counter/*",
       "/_calls/handling/*",
     ],
     refused: [(signed_out, "/_calls/account/me"), (clerk, only_for_admins)],

@@ -7,6 +7,7 @@ import ../share/moves { Move }
 import ../share/terms { Terms }
 import ./account { signed_in }
 import ./bookings { Booking }
+import ./counter
 import ./desk { DeskPiece }
 import ./handling
 import ./loans
@@ -91,4 +92,8 @@ pub fn make_ready(depot: Depot, tags: [Str]) {
   wait(1h)
   make_move(depot.washer, :chill, tags.filter(tag => not tag.starts_with("C")))
   wait(24h)
+}
+
+pub fn hand_out(staff: TestClient, id: Str, tags: [Str]) {
+  staff.send(Server.counter.hand_over(seen_booking(staff, id), tags.map(tag => Text(tag))))
 }

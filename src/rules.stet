@@ -1,9 +1,7 @@
 // The tests behind `State.rules`. Each says whether a change from `before` to `after` keeps one
 // rule.
 import server/saved_state { Tx }
-import ../share/gear { Condition }
 import ../share/roles { Duty }
-import ./pieces { Piece }
 import ./state { State }
 
 fn may(tx: Tx, duty: Duty) -> Bool { roles.with_rank(tx.role).may(duty) }
@@ -58,21 +56,16 @@ pub fn only_warehouse_washes(before: State, after: State, tx: Tx) -> Bool {
 }
 
 pub fn chills_clean_and_dry(before: State, after: State, tx: Tx) -> Bool {
-  after.pieces.all_changes(before.pieces, (_, was, now) => match now?.place {
-    some(:chilling(since)) => since == tx.now and condition(before, was, tx.now) == :warm
+  after.pieces.all_changes(before.pieces, (tag, _, now) => match now?.place {
+    some(:chilling(since)) => since == tx.now and before.condition_of(tag, tx.now) == :warm
     else => true
   })
 }
 
 pub fn leaves_ready(before: State, after: State, tx: Tx) -> Bool {
-  after.pieces.all_changes(before.pieces, (_, was, now) => match (was?.place, now?.place) {
+  after.pieces.all_changes(before.pieces, (tag, was, now) => match (was?.place, now?.place) {
     (some(:out(old_loan, _)), some(:out(new_loan, _))) => old_loan == new_loan
-    (_, some(:out(_, _))) => condition(before, was, tx.now) == :ready
+    (_, some(:out(_, _))) => before.condition_of(tag, tx.now) == :ready
     else => true
   })
-}
-
-fn condition(db: State, piece: Piece?, now: Moment) -> Condition? {
-  found = try piece
-  found.place.condition((try db.models.get(found.model_id)).recovery, now)
 }

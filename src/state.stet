@@ -5,7 +5,7 @@ import server/members
 import server/private_rows { Private }
 import server/saved_state
 import server/store
-import ../share/gear { Model, Name, Note, Slots }
+import ../share/gear { Condition, Model, Name, Note, Slots }
 import ../share/roles { Role }
 import ../share/terms { Event, Happening, Stage, Terms }
 import ./pieces { Piece }
@@ -77,6 +77,11 @@ pub fn State.pantry(self, id: Str) -> Pantry {
 
 pub fn State.piece(self, tag: Str) -> Piece {
   @pieces.get(tag) else fail calls.not_found("No piece has that tag.")
+}
+
+pub fn State.condition_of(self, tag: Str, now: Moment) -> Condition? {
+  piece = try @pieces.get(tag)
+  piece.place.condition((try @models.get(piece.model_id)).recovery, now)
 }
 
 pub fn State.pieces_of(self, model_id: Str) -> List<Piece> {

@@ -1,0 +1,95 @@
+// What happens at the warehouse door: handing a booking over, and hearing that it'll be back late.
+import calls { Seen }
+import server/backend { Now, Staff, Tx }
+import ../share/terms { Terms }
+import ./access
+import ./bookings { Booking }
+import ./forecast { Forecast }
+import ./pieces { Piece }
+import ./planning
+import ./state { Loan, State }
+
+// The pieces of one model that could go out now. The first `quantity` of them are suggested.
+pub data Shelf { key model_id: Text, name: Text, quantity: Int, ready: List<Text> }
+
+export query shelves(staff: Staff, db: State, now: Now, id: Text) -> List<Shelf> {
+  (_, loan) = access.loan(db, access.viewer(db, staff.id, staff.role), id)
+  planned = Forecast(planning.outlook(db, now)).stints.filter(it => it.need.loan_id == id)
+  loan.terms.lines.map(line => {
+    tags = db.pieces.all_with_key(it => it.model, line.model_id).keys()
+    ready = tags.filter(tag => db.condition_of(tag, now) == :ready)
+    Shelf {
+      model_id: line.model_id,
+      name: db.known_model(line.model_id).name,
+      quantity: line.quantity,
+      ready: ready.sorted_by(tag => (not planned.any(it => it.tag == tag), tag[..])),
+    }
+  })
+}
+
+// Any ready pieces will do, and there may be fewer than were booked.
+export mutation hand_over(
+  _: Staff,
+  edit db: State,
+  edit tx: Tx,
+  seen: Seen<Booking>,
+  tags: List<Text>,
+) {
+  access.permit(tx.role, :work_desk)
+  id = seen.value.id
+  (pantry, loan) = bookings.uncollected(db, tx, seen)
+  check_matches(db, loan.terms, tags)
+  before = copy db
+  for tag in tags {
+    piece = before.piece(tag)
+    condition = piece.place.condition(before.known_model(piece.model_id).recovery, tx.now)
+    if condition is not :ready {
+      fail calls.invalid("{tag} is {condition.title.lower_ascii()}, so it can't go out.")
+    }
+
+    db.pieces.put(tag, Piece { ..piece, place: :out(id, loan.terms.due) })
+  }
+
+  db.save_loan(tx, id, pantry, Loan { ..loan, stage: :out, tags }, :handed_over)
+  if Forecast(planning.outlook(db, tx.now))
+      .is_worse_than(Forecast(planning.outlook(before, tx.now))) {
+    fail calls.invalid("Another booking needs that gear first. Hand over fewer, or wait.")
+  }
+}
+
+fn check_matches(db: State, booked: Terms, tags: [Text]) {
+  if tags.is_empty() { fail calls.invalid("Tick the pieces that are going out.") }
+  if Set.of(tags).size < tags.size { fail calls.invalid("List each piece once.") }
+  models = tags.map(tag => db.piece(tag).model_id)
+  for model_id in models {
+    quantity = booked.quantity_of(model_id)
+    if models.count(it => it == model_id) > quantity {
+      fail calls.invalid("The booking is for {quantity} × {db.known_model(model_id).name}.")
+    }
+  }
+}
+
+// Records when a loan that's running late will be back. It's a fact, so it's never refused for
+// what it does to later bookings.
+export mutation expect_back(_: Staff, edit db: State, edit tx: Tx, id: Text, at: Moment) {
+  access.permit(tx.role, :work_desk)
+  (pantry, loan) = access.loan(db, access.viewer(db, tx.user_id, tx.role), id)
+  if loan.stage is not :out { fail calls.invalid("Nothing is out on that loan.") }
+  if at <= tx.now {
+    fail calls.invalid("That time has passed. If the gear is back, check it in.")
+  }
+
+  if at < loan.terms.due {
+    fail calls.invalid("That's before it's due, so it isn't late.")
+  }
+
+  before = copy db
+  for tag in before.pieces.all_with_key(it => it.loan, id).keys() {
+    piece = before.piece(tag)
+    if piece.place is :out(loan_id, _) {
+      db.pieces.put(tag, Piece { ..piece, place: :out(loan_id, at) })
+    }
+  }
+
+  db.save_loan(tx, id, pantry, loan, :expected_back(at))
+}

@@ -1,0 +1,81 @@
+import server/scenarios { wait }
+import ./helpers {
+  at, book_for, desk_piece, hand_out, lead_of, line, make_move, make_ready, seen_booking, stocked,
+  terms_for,
+}
+import ./main { play }
+
+with scenarios
+
+test "a loan goes out ready, comes back dirty, and is over when its last piece is in" {
+  play(() => {
+    (depot, ann) = (stocked(), lead_of("Eastside", "ann").client)
+    wes = depot.washer
+    id = book_for(ann, terms_for(at(1, 13), at(1, 17), [line(depot.cooler, 1), line(depot.gel, 2)]))
+    make_ready(depot, ["C-02", "G-02", "G-03"])
+    expect wes.send(Server.counter.shelves(id)).map(it => it.ready) == [["C-02"], ["G-02", "G-03"]]
+    hand_out(wes, id, ["C-02", "G-02", "G-03"])
+    expect ann.send(Server.bookings.cancel(seen_booking(ann, id))) fails e
+      and e.message == "That booking has already been collected."
+    make_move(wes, :check_in, ["C-02", "G-02"])
+    expect desk_piece(wes, "C-02").condition is :dirty and seen_booking(ann, id).value.stage is :out
+    make_move(wes, :set_aside, ["G-03"])
+    expect seen_booking(ann, id).value.stage is :returned
+  })
+}
+
+test "nothing is handed over dirty, warm, twice or beyond the booking" {
+  play(() => {
+    (depot, ann) = (stocked(), lead_of("Eastside", "ann").client)
+    wes = depot.washer
+    ids = [1, 2].map(_ => book_for(ann, terms_for(at(3, 9), at(3, 17), [line(depot.gel, 1)])))
+    make_ready(depot, ["C-01", "G-01", "G-02"])
+    make_move(wes, :take_out, ["G-02"])
+    for (tags, reason) in [
+      (["G-03"], "G-03 is dirty, so it can't go out."),
+      (["G-02"], "G-02 is warm, so it can't go out."),
+      (["C-01"], "The booking is for 0 × Cooler."),
+      (["G-09"], "No piece has that tag."),
+    ] {
+      expect hand_out(wes, ids[0], tags) fails e and e.message == reason
+    }
+
+    expect hand_out(wes, ids[0], ["G-01", "G-02"]) fails e and e.message.contains("1 × Gel pack")
+    expect hand_out(ann, ids[0], ["G-01"]) fails e and e.kind is :forbidden
+    hand_out(wes, ids[0], ["G-01"])
+    expect hand_out(wes, ids[1], ["G-01"]) fails e
+      and e.message == "G-01 is out, so it can't go out."
+  })
+}
+
+test "an early pickup can't take what an earlier booking needs" {
+  play(() => {
+    (depot, ann) = (stocked(), lead_of("Eastside", "ann").client)
+    _ = book_for(ann, terms_for(at(2, 9), at(2, 17), [line(depot.cooler, 1)]))
+    later = book_for(ann, terms_for(at(5, 9), at(5, 17), [line(depot.cooler, 2)]))
+    make_ready(depot, ["C-01", "C-02"])
+    expect hand_out(depot.washer, later, ["C-01", "C-02"]) fails e
+      and e.message == "Another booking needs that gear first. Hand over fewer, or wait."
+    hand_out(depot.washer, later, ["C-02"])
+  })
+}
+
+test "overdue gear isn't promised until someone says when it'll be back" {
+  play(() => {
+    (depot, ann) = (stocked(), lead_of("Eastside", "ann").client)
+    (wes, both) = (depot.washer, [line(depot.cooler, 2)])
+    id = book_for(ann, terms_for(at(1, 11), at(1, 12), both))
+    make_ready(depot, ["C-01", "C-02"])
+    hand_out(wes, id, ["C-01", "C-02"])
+    expect wes.send(Server.counter.expect_back(id, at(1, 11))) fails e
+      and e.message.contains("isn't late")
+    wait(3h)
+    expect desk_piece(wes, "C-01").condition is :overdue
+    expect book_for(ann, terms_for(at(30, 9), at(30, 17), both)) fails _
+    expect wes.send(Server.counter.expect_back(id, at(1, 12))) fails e
+      and e.message.contains("has passed")
+    wes.send(Server.counter.expect_back(id, at(2, 9)))
+    expect book_for(ann, terms_for(at(2, 14), at(2, 17), both)) fails _
+    _ = book_for(ann, terms_for(at(2, 15), at(2, 17), both))
+  })
+}

@@ -1,9 +1,11 @@
 // What a pantry books, and the stages that its loan goes through.
 import ./gear { Line }
 
+pub const max_lines = 30
+
 pub data Terms { pickup: Moment, due: Moment, lines: List<Line> }
   where pickup < due, "The return has to be after the pickup.",
-    1 <= lines.size <= 30, "Choose from 1 to 30 kinds of gear.",
+    1 <= lines.size <= max_lines, "Choose from 1 to 30 kinds of gear.",
     lines.all(line => lines.count(it => it.model_id == line.model_id) == 1),
     "List each kind of gear once."
 

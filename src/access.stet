@@ -56,6 +56,24 @@ pub fn loan(db: State, viewer: Viewer, id: Str) -> (Text, Loan) {
   fail calls.not_found("There's no such loan.")
 }
 
+pub fn may_see_loan(db: State, viewer: Viewer, id: Str) -> Bool {
+  db.loans.get(id) is some(stored) and read_loan(viewer, stored) is not none
+}
+
+const recent_loans = 300
+
+// The ids of the viewer's open loans, and of their most recent ones, newest first.
+pub fn listed_loans(db: State, viewer: Viewer, now: Moment) -> List<Text> {
+  recent = match viewer.pantry_id {
+    some(id) => db.loans.all_with_key(it => it.pantry, id).reversed().limit(recent_loans).keys()
+    none => db.loans.all().reversed().limit(recent_loans).keys()
+  }
+
+  open = db.loans.all_by(it => it.lapses).after(now).keys() + db.loans.all_by(it => it.out).keys()
+  older = open.filter(id => not recent.has(id) and may_see_loan(db, viewer, id))
+  recent + older.sorted().reversed()
+}
+
 // The terms of every booking that still holds gear, oldest first. That's all that availability
 // depends on, and it leaves out whose they are.
 pub fn booked_terms(db: State, now: Moment) -> List<(Text, Terms)> {

@@ -74,7 +74,7 @@ pub fn book_for(lead: TestClient, terms: Terms) -> Text {
 }
 
 pub fn seen_booking(client: TestClient, id: Str) -> Seen<Booking> {
-  Seen.of(client.send(Server.loans.one(id)).booking)
+  Seen.of(client.send(Server.loans.one(id)).summary.booking)
 }
 
 pub fn desk_piece(staff: TestClient, tag: Str) -> DeskPiece {
@@ -96,4 +96,20 @@ pub fn make_ready(depot: Depot, tags: [Str]) {
 
 pub fn hand_out(staff: TestClient, id: Str, tags: [Str]) {
   staff.send(Server.counter.hand_over(seen_booking(staff, id), tags.map(tag => Text(tag))))
+}
+
+// `out` is Ann's loan for Eastside, and `next` is Bo's for Westside.
+pub data Week { depot: Depot, ann: TestClient, bo: TestClient, out: Text, next: Text }
+
+// It's Tuesday, just after 10:00. Ann has a cooler and three of the four gel packs until 17:00. Bo
+// has booked a cooler and three packs for Thursday at 09:00, so they have to be back by 06:00 on
+// Wednesday.
+pub fn lent_out() -> Week {
+  (depot, ann, bo) = (stocked(), lead_of("Eastside", "ann").client, lead_of("Westside", "bo").client)
+  kit = [line(depot.cooler, 1), line(depot.gel, 3)]
+  out = book_for(ann, terms_for(at(1, 13), at(1, 17), kit))
+  next = book_for(bo, terms_for(at(3, 9), at(3, 17), kit))
+  make_ready(depot, ["C-01", "G-01", "G-02", "G-03"])
+  hand_out(depot.washer, out, ["C-01", "G-01", "G-02", "G-03"])
+  Week { depot, ann, bo, out, next }
 }

@@ -27,14 +27,15 @@ pub data Loan {
   history: List<Event> = [],
 }
 
-// `lapses` has only the loans that are still to be collected.
-pub data LoanIndexes { pantry: store.Index<Text>, lapses: store.Index<Moment> }
+// `lapses` has the loans that are still to be collected, and `out` those that are still to come back.
+pub data LoanIndexes { pantry: store.Index<Text>, lapses: store.Index<Moment>, out: store.Index<Moment> }
 
 pub LoanIndexes is store.Indexes<Text, Private<Loan>> {
   fn add_keys(edit self, _id: Text, stored: Private<Loan>) {
     @pantry.add(stored.owner)
     loan = stored.read_for_index(@lapses)
     if loan.stage is :booked { @lapses.add(loan.terms.due) }
+    if loan.stage is :out { @out.add(loan.terms.due) }
   }
 }
 

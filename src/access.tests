@@ -59,7 +59,7 @@ test "a pantry can't tell who else has booked something, or what they wrote" wit
 
 // List what a lower role may use after `except`, so that a route that's added later is refused too.
 const only_for_admins = """
-  /_calls/people/* /_calls/pantries/* /_calls/stock/* except /_calls/people/list
+  /_calls/people/* /_calls/pantries/* /_calls/stock/* /_calls/sample/* except /_calls/people/list
   /_calls/people/invite /_calls/people/withdraw /_calls/people/set_disabled /_calls/pantries/list
   /_calls/stock/list
   """
@@ -77,7 +77,7 @@ fn set_up_users(name: Str) -> Customer {
     people: [lead.client],
     staff: [copy admin, copy clerk],  // They may see every pantry's data.
     staff_only: [
-      "/_calls/people/*", "/_calls/pantries/*", "/_calls/stock/*", "/_calls/desk/*", "/_calls/counter/*",
+      "/_calls/people/*", "/_calls/pantries/*", "/_calls/stock/*", "/_calls/desk/*", "/_calls/sample/*", "/_calls/counter/*",
       "/_calls/handling/*",
     ],
     refused: [(signed_out, "/_calls/account/me"), (clerk, only_for_admins)],

@@ -11,6 +11,7 @@ import ./loans
 import ./pantries
 import ./people
 import ./reset
+import ./sample
 import ./state { database }
 import ./stock
 
@@ -32,6 +33,7 @@ pub fn add(edit router: backend.Router) {
   pantries.add_routes(edit router)
   people.add_routes(edit router)
   reset.add_routes(edit router)
+  sample.add_routes(edit router)
   stock.add_routes(edit router)
   backend.add_sign_out(edit router, database)
   router.background(() => account_mail.send_codes(database))

@@ -27,8 +27,13 @@ pub data Loan {
   history: List<Event> = [],
 }
 
-// `lapses` has the loans that are still to be collected, and `out` those that are still to come back.
-pub data LoanIndexes { pantry: store.Index<Text>, lapses: store.Index<Moment>, out: store.Index<Moment> }
+// `lapses` has the loans that are still to be collected, and `out` those that are still to come
+// back.
+pub data LoanIndexes {
+  pantry: store.Index<Text>,
+  lapses: store.Index<Moment>,
+  out: store.Index<Moment>,
+}
 
 pub LoanIndexes is store.Indexes<Text, Private<Loan>> {
   fn add_keys(edit self, _id: Text, stored: Private<Loan>) {
@@ -62,6 +67,8 @@ pub type State {
 }
 
 pub State is store.Tables
+
+pub fn State.is_new(self) -> Bool { @models.size() == 0 and @pantries.size() == 0 }
 
 pub fn State.model(self, id: Str) -> Model {
   @models.get(id) else fail calls.not_found("That isn't in the catalog.")
@@ -154,6 +161,9 @@ pub State is saved_state.Stored {
     kept_moves =
       tx.keeps_rule("only staff can move a piece", rules.only_staff_move_pieces(before, after, tx))
     proved require kept_moves
+
+    // The sample starts in the middle of a week. Models are never removed, so this happens once.
+    if before.is_new() and roles.with_rank(tx.role).may(:manage) { return }
 
     kept_washing = tx.keeps_rule(
       "only warehouse staff can sign a piece off as washed",

@@ -27,6 +27,7 @@ pub data Line { model_id: Text, quantity: Quantity }
 pub data Recovery { wash_hours: Hours, dry_hours: Hours, chill_hours: Hours, freezer_slots: Slots }
   where chill_hours > 0 or freezer_slots == 0, "Gear that isn't chilled takes no freezer slots."
 
+pub fn Recovery.hours(self) -> Int { @wash_hours + @dry_hours + @chill_hours }
 pub fn Recovery.washing(self) -> Duration { 1h * @wash_hours }
 pub fn Recovery.drying(self) -> Duration { 1h * @dry_hours }
 pub fn Recovery.cleaning(self) -> Duration { @washing() + @drying() }

@@ -26,5 +26,49 @@
 .sign-in-again::backdrop { background: var(--background) }
 fieldset[name=code] { display: contents }
 
+/* The desk's grid needs more width than the look gives. */
+.shell > main { max-width: 96rem }
+@media (min-width: 60rem) {
+  .shell > main { padding: 1.5rem }
+  .shell > header { padding-inline: max(1.5rem, 50% - 46.5rem) }
+}
+
 .account { display: flex; align-items: center; gap: 0.5rem; color: inherit; text-decoration: none; line-height: 1.2 }
 .account small { display: block; color: var(--muted-foreground) }
+
+/* A screen with a panel beside it, which goes underneath on a narrow window. */
+.with-panel { display: grid; grid-template-columns: minmax(0, 1fr) 21rem; gap: 1.25rem; align-items: start }
+.panel { position: sticky; top: 4.5rem }
+@media (max-width: 60rem) {
+  .with-panel { grid-template-columns: minmax(0, 1fr) }
+  .panel { position: static }
+}
+
+.facts { display: grid; gap: 0.25rem; margin: 0 }
+.facts > div { display: grid; grid-template-columns: 5rem 1fr; gap: 0.5rem }
+.facts dt { color: var(--muted-foreground) }
+.facts dd { margin: 0; overflow-wrap: anywhere }
+
+/* The catalog */
+.period, .filters { display: grid; grid-template-columns: repeat(auto-fit, minmax(9rem, 1fr)); gap: 0.75rem }
+.period { background: color-mix(in oklab, var(--primary) 7%, var(--card)) }
+.period .alert { grid-column: 1 / -1 }
+.offers { display: grid; grid-template-columns: repeat(auto-fill, minmax(17rem, 1fr)); gap: 0.75rem; margin: 0; padding: 0 }
+.offer { display: flex; flex-direction: column; gap: 0.625rem; padding: 1rem }
+.offer > header, .offer > footer { display: flex; align-items: center; gap: 0.625rem }
+.offer > footer { margin-top: auto; gap: 0.25rem; justify-content: end }
+.offer .status { margin-inline-end: auto }
+.offer h2 { font-size: 1rem }
+.offer p { margin: 0; font-size: 0.8125rem }
+.kind { display: grid; place-items: center; flex: none; width: 2.5rem; height: 2.5rem; border-radius: var(--radius); color: var(--tone); background: color-mix(in oklab, var(--tone) 14%, transparent) }
+.kind svg { width: 1.375rem; height: 1.375rem }
+.kind-cooler { --tone: light-dark(#b4530a, #f5b46a) }
+.kind-ice_pack { --tone: light-dark(#0b6aa8, #7cc4f5) }
+.kind-freezer { --tone: light-dark(#6545b8, #bba6f7) }
+.specs { display: flex; gap: 1.5rem; margin: 0 }
+.specs dt { font-size: 0.75rem; color: var(--muted-foreground) }
+.specs dd { margin: 0; font-size: 1.0625rem; font-weight: 600 }
+.lines:empty { display: none }
+.lines > li { gap: 0.25rem; padding-block: 0.375rem }
+.to-basket { position: fixed; inset: auto 1rem 5rem auto; box-shadow: 0 2px 12px #0004 }
+.with-panel:has(#basket:focus-within) .to-basket { display: none }

@@ -62,11 +62,13 @@ pub fn uncollected(db: State, tx: Tx, seen: Seen<Booking>) -> (Text, Loan) {
   (pantry, loan)
 }
 
-// Says why `book` would refuse these terms just now, or `change` would for the loan `changing`.
-export query preview(user: User, db: State, now: Now, terms: Terms, changing: Text?) -> Text? {
+pub type Verdict = fits | refused(reason: Text)
+
+// What `book` would say to these terms just now, or `change` would for the loan `changing`.
+export query preview(user: User, db: State, now: Now, terms: Terms, changing: Text?) -> Verdict {
   viewer = access.viewer(db, user.id, user.role)
   kept_pickup = if changing is some(id) { access.loan(db, viewer, id).1.terms.pickup } else { none }
-  refusal(db, now, changing else "", terms, kept_pickup)
+  :refused(refusal(db, now, changing else "", terms, kept_pickup) else return :fits)
 }
 
 fn refusal(db: State, now: Moment, id: Str, terms: Terms, kept_pickup: Moment?) -> Text? {

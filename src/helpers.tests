@@ -13,6 +13,7 @@ import ./handling
 import ./loans
 import ./pantries
 import ./people { invited }
+import ./sample
 import ./stock
 
 pub fn gel_pack() -> Model {
@@ -112,4 +113,13 @@ pub fn lent_out() -> Week {
   make_ready(depot, ["C-01", "G-01", "G-02", "G-03"])
   hand_out(depot.washer, out, ["C-01", "G-01", "G-02", "G-03"])
   Week { depot, ann, bo, out, next }
+}
+
+// Loads the sample data. It returns the coordinator, a warehouse hand, and the lead of the pantry
+// whose booking is at risk.
+pub fn sample_week() -> (TestClient, TestClient, TestClient) {
+  (coordinator, (lead, lead_id)) = (signed_in("admin"), invited("marisol"))
+  coordinator.send(Server.sample.load(at(0, 0)))
+  _ = coordinator.send(Server.pantries.set_lead(lead_id, Edit.of(none, some(Text("valle")))))
+  (coordinator, invited("wes", :warehouse).0, lead)
 }

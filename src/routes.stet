@@ -4,6 +4,7 @@ import server/http
 import ./account
 import ./account_mail
 import ./bookings
+import ./catalog
 import ./counter
 import ./desk
 import ./handling
@@ -26,6 +27,7 @@ pub fn config() -> http.Config {
 pub fn add(edit router: backend.Router) {
   account.add_routes(edit router)
   bookings.add_routes(edit router)
+  catalog.add_routes(edit router)
   counter.add_routes(edit router)
   desk.add_routes(edit router)
   handling.add_routes(edit router)

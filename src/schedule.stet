@@ -62,7 +62,7 @@ fn Outlook.holds(self, model_id: Str) -> List<Span> {
 
 pub fn chills(needs: [Need], now: Moment) -> List<Span> { needs.map(need => need.chill(now)) }
 
-fn Outlook.clean_by(self, model_id: Str, at: Moment) -> Int {
+pub fn Outlook.clean_by(self, model_id: Str, at: Moment) -> Int {
   @supplies.count(supply => supply.model_id == model_id and supply.from <= at)
 }
 

@@ -2,9 +2,10 @@
 // import that file here.
 import calls { CallError }
 import site
-import ./layout { Layout }
 import ./account_screen
+import ./catalog_screen
 import ./home_screen
+import ./layout { Layout }
 import ./people_screen
 import ./reset_screens
 import ./sign_in { Welcome }

@@ -42,6 +42,9 @@ pub view Shell(children: view()) in Layout {
     <header>
       <a class="brand" href="/"><Icon name={icons.snowflake}/>"Cold Gear"</a>
       <nav>
+        if @me.role.may(:work_desk) or @me.pantry is not none {
+          <NavLink to="catalog"><Icon name={icons.search}/>"Catalog"</NavLink>
+        }
         if @me.role.may(:work_desk) {
           <NavLink to="people"><Icon name={icons.users}/>"People"</NavLink>
         }
@@ -49,7 +52,7 @@ pub view Shell(children: view()) in Layout {
       <div class="row">
         <a class="account" href="/account" aria-label="Your account">
           <Avatar name={@me.name}/>
-          <span class="wide-only">{@me.name} <small>{@me.role.title}</small></span>
+          <span class="wide-only">{@me.name} <small>{@me.pantry else @me.role.title}</small></span>
         </a>
         <button class="ghost small" on.click={Server.sign_out("/")}>"Sign out"</button>
       </div>

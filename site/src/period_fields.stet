@@ -1,0 +1,45 @@
+// Choosing a distribution day, and the times of its pickup and return.
+import locale
+import time
+import ../../src/catalog { Period }
+import ./layout { Field }
+import ./times
+
+// What's in the fields, any of which may be blank for the moment.
+pub data When { day: time.Date?, pickup: time.TimeOfDay?, nights: Int, back: time.TimeOfDay? }
+
+// Three days leaves time to freeze anything.
+pub fn When.suggested(now: Moment) -> When {
+  When { day: times.date_of(now).plus_days(3), pickup: times.on_the_hour(9), nights: 0, back: times.on_the_hour(17) }
+}
+
+pub fn When.period(self) -> Period? {
+  day = try @day
+  Period {
+    pickup: try locale.moment_at(day, try @pickup),
+    due: try locale.moment_at(try day.plus_days(@nights), try @back),
+  }
+}
+
+pub view PeriodFields(edit when: When, problem: Text?) {
+  <div class="card period">
+    <Field label="Distribution day" type="date" value={edit @when.day}/>
+    <Field label="Pick up at" type="time" value={edit @when.pickup}/>
+    <label>
+      "Bring back"
+      <select value={edit @when.nights}>
+        for nights in 0..=14 {
+          <option value={nights}>
+            match nights {
+              0 => "The same day"
+              1 => "The next day"
+              else => "{nights} days later"
+            }
+          </option>
+        }
+      </select>
+    </label>
+    <Field label="Back by" type="time" value={edit @when.back}/>
+    if problem is some(reason) { <p class="alert warning" role="status">{reason}</p> }
+  </div>
+}

@@ -1,0 +1,29 @@
+// Times as the screens write them, in the reader's own zone.
+import locale
+import time
+
+// Such as "Thu, Mar 4".
+pub fn day(at: Moment) -> Text {
+  "{locale.moment_date(at, :short_weekday)}, {locale.moment_date(at, :month_and_day)}"
+}
+
+// Such as "Thu, Mar 4, 9:00 AM".
+pub fn full(at: Moment) -> Text { "{day(at)}, {locale.moment_time(at)}" }
+
+// Such as "Thu 9:00 AM", while that can only mean one Thursday.
+pub fn brief(at: Moment, now: Moment) -> Text {
+  if at < now - 72h or at > now + 72h { return full(at) }
+  "{locale.moment_date(at, :short_weekday)} {locale.moment_time(at)}"
+}
+
+pub fn date_of(at: Moment) -> time.Date { locale.local_date(at) else time.date(at) }
+
+pub fn clock_of(at: Moment) -> time.TimeOfDay {
+  time.time_of_day(at + (locale.utc_offset(at) else 0s))
+}
+
+pub fn on_the_hour(hour: time.Hour) -> time.TimeOfDay { time.TimeOfDay { hour, minute: 0, second: 0, ms: 0 } }
+
+pub fn midnight_before(at: Moment) -> Moment {
+  locale.moment_at(date_of(at), on_the_hour(0)) else at.round_down(24h)
+}

@@ -1,0 +1,60 @@
+// What can be borrowed, and how much of it is free at given times. It never says who has the rest.
+import server/backend { Now, User }
+import ../share/gear { Model }
+import ./access
+import ./planning
+import ./schedule { Need, Outlook }
+import ./state { State }
+
+pub data Period { pickup: Moment, due: Moment }
+
+// What stops there being more.
+pub type Limit = promised | too_soon | freezer_full
+
+pub data Availability { free: Int, limit: Limit }
+pub data Offer { key id: Text, model: Model, availability: Availability? }
+
+// `problem` says why there's no availability for the times that were asked about.
+pub data Catalog { offers: List<Offer>, problem: Text? }
+
+// The loan that's being changed, if any, doesn't count against itself.
+export query search(user: User, db: State, now: Now, period: Period?, changing: Text?) -> Catalog {
+  viewer = access.viewer(db, user.id, user.role)
+  kept_pickup = if changing is some(id) { access.loan(db, viewer, id).1.terms.pickup } else { none }
+  problem = match period {
+    some(asked) => planning.timing_problem(asked.pickup, asked.due, now, kept_pickup)
+    none => "Choose a day and its times to see what's free."
+  }
+
+  outlook = planning.outlook(db, now).without(changing else "")
+  var offers = List<Offer>()
+  for row in db.models.all() {
+    (id, model) = (row.key(), row.value())
+    if db.pieces_of(id).all(piece => piece.place is :aside) { continue }
+    valid_period = if problem is none { period } else { none }
+    offers.push(Offer {
+      id,
+      model,
+      availability: valid_period.map(it => availability(outlook, id, model, it)),
+    })
+  }
+
+  offers.sort_by(offer => (Int(offer.model.kind), offer.model.liters))
+  Catalog { offers, problem: problem.map(it => Text(it)) }
+}
+
+fn availability(outlook: Outlook, model_id: Str, model: Model, period: Period) -> Availability {
+  Period { pickup, due } = period
+  need = Need { loan_id: "", model_id, quantity: 1, recovery: model.recovery, pickup, due }
+  hold = need.hold(outlook.now)
+  free = outlook.pieces_free(model_id, hold)
+  slots = model.recovery.freezer_slots
+  if slots > 0 {
+    taken = schedule.peak(schedule.chills(outlook.needs, outlook.now), need.chill(outlook.now))
+    fitting = max(0, outlook.freezer_slots - taken) / slots
+    if fitting < free { return Availability { free: fitting, limit: :freezer_full } }
+  }
+
+  is_too_soon = outlook.clean_by(model_id, hold.from) == 0
+  Availability { free, limit: if is_too_soon { :too_soon } else { :promised } }
+}

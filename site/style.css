@@ -72,3 +72,24 @@ fieldset[name=code] { display: contents }
 .lines > li { gap: 0.25rem; padding-block: 0.375rem }
 .to-basket { position: fixed; inset: auto 1rem 5rem auto; box-shadow: 0 2px 12px #0004 }
 .with-panel:has(#basket:focus-within) .to-basket { display: none }
+
+/* A loan's status, and a piece's condition. The same color means the same thing on every screen. */
+.loan-booked, .is-chilling { --tone: light-dark(#0b63a0, #7cc4f5) }
+.loan-out, .is-out { --tone: light-dark(#6545b8, #bba6f7) }
+.loan-at_risk, .loan-overdue, .is-overdue { --tone: light-dark(#b91c1c, #fca5a5) }
+.loan-returned, .is-ready { --tone: light-dark(#11713a, #7fdca2) }
+.loan-canceled, .loan-lapsed, .is-aside, .is-warm { --tone: light-dark(#545e68, #aab4bf) }
+.is-dirty { --tone: light-dark(#9a4a08, #f5b46a) }
+.is-drying { --tone: light-dark(#746200, #e3d372) }
+.badge[class*="loan-"], .badge[class*="is-"] { color: var(--tone); background: color-mix(in oklab, var(--tone) 14%, transparent) }
+h1 .badge { vertical-align: middle }
+.tag { font-family: ui-monospace, monospace; font-weight: 600 }
+
+/* Loans */
+.loan { align-items: start }
+.loan h2 { font-size: 1rem }
+.loan .list > li { padding-block: 0.5rem }
+.risk { border-color: light-dark(#f0b4b4, #7a3434); background: color-mix(in oklab, #dc2626 5%, var(--card)) }
+.shortfall { display: flex; flex-wrap: wrap; align-items: center; gap: 0.375rem }
+.shortfall p { flex-basis: 100%; margin: 0 }
+.shortfall button { height: auto; min-height: 1.75rem; white-space: normal; text-align: start; background: var(--card); border: 1px solid var(--border) }

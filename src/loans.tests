@@ -1,12 +1,13 @@
 import calls { Edit }
+import test_tabs { css }
 import server/scenarios { wait }
 import ../share/gear { Model }
+import ./counter
 import ./helpers {
   at, book_for, gel_pack, lead_of, lent_out, line, make_move, seen_booking, stocked, terms_for,
 }
 import ./main { play }
 import ./stock
-import ./counter
 
 with scenarios
 
@@ -98,5 +99,67 @@ test "a smaller freezer puts the later booking at risk" {
     [shown] = ann.send(Server.loans.at_risk()) else panic("just one is at risk")
     expect shown.summary.booking.id == ids[1]
     expect shown.warnings.map(it => (it.missing, it.cause)) == [(1, :no_room)]
+  })
+}
+
+// ## Through the page
+
+test "the list has a pantry's open loans in order, and its past ones apart" with test_tabs {
+  play(() => {
+    week = lent_out()
+    _ = book_for(week.ann, terms_for(at(6, 9), at(7, 12), [line(week.depot.plate, 1)]))
+    dropped = book_for(week.ann, terms_for(at(5, 9), at(5, 12), [line(week.depot.gel, 2)]))
+    tab = week.ann.open_tab("/loans/{dropped}")
+    tab.click("Cancel booking")
+    tab.click("Yes, cancel it")
+    tab.click("Loans")
+    expect tab.texts(css("tbody tr")) == [
+      "Tue, Mar 2, 1:00 PM Out 1 × Cooler, 3 × Gel pack Tue, Mar 2, 5:00 PM",
+      "Sun, Mar 7, 9:00 AM Booked 1 × Ice plate Mon, Mar 8, 12:00 PM",
+    ]
+    tab.click("Past")
+    expect tab.texts(css("tbody tr"))
+      == ["Sat, Mar 6, 9:00 AM Canceled 2 × Gel pack Sat, Mar 6, 12:00 PM"]
+    tab.visit("/loans/{week.next}")
+    expect tab.is_visible("There's no such loan.")
+    expect week.depot.washer.open_tab("/loans").count(css("tbody tr"), showing: "Westside") == 1
+  })
+}
+
+test "a lead is warned that their packs will be late, and takes the substitute" with test_tabs {
+  play(() => {
+    week = lent_out()
+    tab = week.bo.open_tab("/loans/{week.next}")
+    expect tab.texts(css("h1")) == ["Thu, Mar 4 Booked"]
+    week.depot.washer.send(Server.counter.expect_back(week.out, at(2, 8)))
+    wait(5s)
+    expect tab.texts(css(".shortfall p"))
+      == ["2 of 3 × Gel pack won't be ready until Thu, Mar 4, 11:00 AM."]
+    expect not tab.screen().contains("Eastside")
+    tab.click("Substitute 1 × Ice plate")
+    expect tab.texts(css("h1")) == ["Thu, Mar 4 Booked"]
+    expect tab.texts(css(".gear li")) == ["1 × Cooler", "1 × Gel pack", "1 × Ice plate"]
+    expect tab.texts(css(".history li")).last() == "Changed Tue, Mar 2, 10:00 AM, by bo"
+  })
+}
+
+test "a lead moves a booking, and is stopped once if staff have changed it meanwhile"
+    with test_tabs {
+  play(() => {
+    week = lent_out()
+    (wes, tab) = (week.depot.washer, week.bo.open_tab("/loans/{week.next}"))
+    tab.click("Change")
+    expect tab.value("Distribution day") == "2027-03-04"
+    tab.type("Distribution day", "2027-03-05")
+    tab.click("One more Gel pack")
+    smaller = terms_for(at(3, 9), at(3, 17), [line(week.depot.cooler, 1)])
+    wes.send(Server.bookings.change(seen_booking(wes, week.next), smaller))
+    wait(5s)
+    tab.click("Save changes")
+    expect seen_booking(wes, week.next).value.terms == smaller
+    wait(1s)
+    tab.click("Save changes")
+    expect tab.texts(css(".facts dd")) == ["Fri, Mar 5, 9:00 AM", "Fri, Mar 5, 5:00 PM"]
+    expect tab.texts(css(".gear li")) == ["1 × Cooler", "4 × Gel pack"]
   })
 }

@@ -4,8 +4,11 @@ import calls { CallError }
 import site
 import ./account_screen
 import ./catalog_screen
+import ./change_screen
 import ./home_screen
 import ./layout { Layout }
+import ./loan_screen
+import ./loans_screen
 import ./people_screen
 import ./reset_screens
 import ./sign_in { Welcome }

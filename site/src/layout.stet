@@ -44,6 +44,7 @@ pub view Shell(children: view()) in Layout {
       <nav>
         if @me.role.may(:work_desk) or @me.pantry is not none {
           <NavLink to="catalog"><Icon name={icons.search}/>"Catalog"</NavLink>
+          <NavLink to="loans"><Icon name={icons.calendar_days}/>"Loans"</NavLink>
         }
         if @me.role.may(:work_desk) {
           <NavLink to="people"><Icon name={icons.users}/>"People"</NavLink>

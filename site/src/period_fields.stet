@@ -1,6 +1,7 @@
 // Choosing a distribution day, and the times of its pickup and return.
 import locale
 import time
+import ../../share/terms { Terms }
 import ../../src/catalog { Period }
 import ./layout { Field }
 import ./times
@@ -11,6 +12,16 @@ pub data When { day: time.Date?, pickup: time.TimeOfDay?, nights: Int, back: tim
 // Three days leaves time to freeze anything.
 pub fn When.suggested(now: Moment) -> When {
   When { day: times.date_of(now).plus_days(3), pickup: times.on_the_hour(9), nights: 0, back: times.on_the_hour(17) }
+}
+
+pub fn When.of(booked: Terms) -> When {
+  day = times.date_of(booked.pickup)
+  When {
+    day,
+    pickup: times.clock_of(booked.pickup),
+    nights: time.days_between(day, times.date_of(booked.due)),
+    back: times.clock_of(booked.due),
+  }
 }
 
 pub fn When.period(self) -> Period? {

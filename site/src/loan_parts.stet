@@ -1,0 +1,58 @@
+// What's shown of a loan on more than one screen.
+import calls
+import icons { Icon }
+import widgets/toasts
+import ../../share/terms { Status }
+import ../../src/bookings
+import ../../src/loans { Summary, Warning }
+import ../../src/remedies { Fix }
+import ./times
+
+pub view StatusBadge(status: Status) {<span class="badge loan-{status.name}">{status.title}</span>}
+
+pub fn gear_of(loan: Summary) -> Text {
+  loan.items.map(item => "{item.quantity} × {item.name}").join(", ")
+}
+
+// What a booking will be short of, with a button for each way to mend that.
+pub view Shortfall(loan: Summary, warning: Warning) {
+  live decision = calls.deciding_on(loan.booking)
+
+  <div class="shortfall">
+    <p>
+      <strong>"{warning.missing} of {warning.item.quantity} × {warning.item.name}"</strong>
+      match warning.cause {
+        :not_in_time(some(ready)) => " won't be ready until {times.full(ready)}."
+        :not_in_time(none) => " can't be counted on, with gear overdue or set aside."
+        :no_room => " won't fit in the freezer to chill."
+      }
+    </p>
+    for remedy in warning.remedies key label_of(remedy.fix, warning) {
+      <button
+        class="small"
+        on.click={
+          await Server.bookings.change(@decision.seen, remedy.terms)
+          toasts.show("The booking for {loan.pantry} has been changed.", kind: :success)
+        }
+      >
+        match remedy.fix {
+          :substitute(_, _) => <Icon name={icons.replace}/>
+          :pick_up_later(_) => <Icon name={icons.clock}/>
+          :go_without => <Icon name={icons.minus}/>
+        }
+        {label_of(remedy.fix, warning)}
+      </button>
+    }
+    if not warning.remedies.any(it => it.fix is :substitute(_, _)) {
+      <small class="muted">"Nothing else is free to substitute."</small>
+    }
+  </div>
+}
+
+fn label_of(fix: Fix, warning: Warning) -> Text {
+  match fix {
+    :substitute(name, quantity) => "Substitute {quantity} × {name}"
+    :pick_up_later(at) => "Move pickup to {times.full(at)}"
+    :go_without => "Go with {warning.missing} fewer"
+  }
+}

@@ -1,0 +1,102 @@
+// One loan: what's booked, whether it's on track, and what has happened to it.
+import calls
+import widgets/dialog
+import ../../share/terms { Happening }
+import ../../src/bookings
+import ../../src/loans { ShownLoan, Summary }
+import ./layout { Shell }
+import ./loan_parts { Shortfall, StatusBadge }
+import ./times
+
+view LoanScreen(id: Text) at "/loans/{id}" in Shell {
+  live loan = await Server.loans.one(id)
+  live summary = @loan.summary
+
+  <title>"{@summary.pantry}, {times.day(@summary.booking.terms.pickup)}"</title>
+  <header>
+    <hgroup>
+      <h1>"{times.day(@summary.booking.terms.pickup)} " <StatusBadge status={@summary.status}/></h1>
+      <p>{@summary.pantry}</p>
+    </hgroup>
+    if @summary.status is :booked | :at_risk { <BookingButtons loan={@summary}/> }
+  </header>
+  for warning in @loan.warnings key warning.item.model_id {
+    <div class="card risk"><Shortfall loan={@summary} warning={warning}/></div>
+  }
+  <div class="columns loan">
+    <Details loan={@loan}/>
+    <Gear loan={@loan}/>
+    <section class="card stack">
+      <h2>"History"</h2>
+      <ul class="list history">
+        for i, event in @loan.history key i {
+          <li><div>{describe(event.what)} <small>"{times.full(event.at)}, by {event.by}"</small></div></li>
+        }
+      </ul>
+    </section>
+  </div>
+}
+
+view BookingButtons(loan: Summary) {
+  live decision = calls.deciding_on(loan.booking)
+
+  <button
+    class="ghost"
+    on.click={
+      detail = "Its gear will be free for other pantries straight away."
+      if await dialog.confirm("Cancel this booking?", detail: detail, accept: "Yes, cancel it", decline: "Keep it", is_destructive: true) {
+        await Server.bookings.cancel(@decision.seen)
+      }
+    }
+  >
+    "Cancel booking"
+  </button>
+  <a class="button" href="/loans/{loan.booking.id}/change">"Change"</a>
+}
+
+view Details(loan: ShownLoan) {
+  live booked = loan.summary.booking.terms
+
+  <section class="card stack">
+    <h2>"Details"</h2>
+    <dl class="facts">
+      <div><dt>"Pickup"</dt><dd>{times.full(@booked.pickup)}</dd></div>
+      <div><dt>"Return"</dt><dd>{times.full(@booked.due)}</dd></div>
+      if loan.summary.back != @booked.due {
+        <div><dt>"Expected"</dt><dd class="warning">{times.full(loan.summary.back)}</dd></div>
+      }
+      if not loan.contact.is_empty() { <div><dt>"Contact"</dt><dd>{loan.contact}</dd></div> }
+      if not loan.note.is_empty() { <div><dt>"Note"</dt><dd>{loan.note}</dd></div> }
+    </dl>
+  </section>
+}
+
+// Until it's handed over, a loan has no particular pieces.
+view Gear(loan: ShownLoan) {
+  <section class="card stack">
+    <h2>"Gear"</h2>
+    <ul class="list gear">
+      if loan.pieces.is_empty() {
+        for item in loan.summary.items { <li>"{item.quantity} × {item.name}"</li> }
+      }
+      for piece in loan.pieces {
+        <li>
+          <div><span class="tag">{piece.tag}</span>" {piece.name}"</div>
+          if piece.is_out { <span class="badge loan-out">"Out"</span> }
+        </li>
+      }
+    </ul>
+  </section>
+}
+
+fn describe(what: Happening) -> Text {
+  match what {
+    :booked => "Booked"
+    :changed => "Changed"
+    :canceled => "Canceled"
+    :handed_over => "Handed over"
+    :expected_back(at) => "Running late, and expected {times.full(at)}"
+    :checked_in(tags) => "Checked in {tags.join(", ")}"
+    :written_off(tags) => "Written off {tags.join(", ")}"
+  }
+}

@@ -93,3 +93,7 @@ h1 .badge { vertical-align: middle }
 .shortfall { display: flex; flex-wrap: wrap; align-items: center; gap: 0.375rem }
 .shortfall p { flex-basis: 100%; margin: 0 }
 .shortfall button { height: auto; min-height: 1.75rem; white-space: normal; text-align: start; background: var(--card); border: 1px solid var(--border) }
+article.risk { display: grid; gap: 0.5rem; padding: 0.75rem }
+.risk h3 { margin: 0; font-size: 0.9375rem }
+.risk h3 small { display: block; font-weight: normal }
+.shelf { display: flex; flex-flow: row wrap; gap: 0.25rem 1rem }

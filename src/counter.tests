@@ -1,7 +1,8 @@
+import test_tabs { css }
 import server/scenarios { wait }
 import ./helpers {
-  at, book_for, desk_piece, hand_out, lead_of, line, make_move, make_ready, seen_booking, stocked,
-  terms_for,
+  at, book_for, desk_piece, hand_out, lead_of, lent_out, line, make_move, make_ready, seen_booking,
+  stocked, terms_for,
 }
 import ./main { play }
 
@@ -77,5 +78,45 @@ test "overdue gear isn't promised until someone says when it'll be back" {
     wes.send(Server.counter.expect_back(id, at(2, 9)))
     expect book_for(ann, terms_for(at(2, 14), at(2, 17), both)) fails _
     _ = book_for(ann, terms_for(at(2, 15), at(2, 17), both))
+  })
+}
+
+// ## Through the page
+
+test "staff hand over the suggested pieces, or swap one for another that's ready" with test_tabs {
+  play(() => {
+    (depot, ann) = (stocked(), lead_of("Eastside", "ann").client)
+    id = book_for(ann, terms_for(at(1, 13), at(1, 17), [line(depot.gel, 2)]))
+    make_ready(depot, ["G-01", "G-02", "G-04"])
+    expect not ann.open_tab("/loans/{id}").is_visible("Hand over")
+    tab = depot.washer.open_tab("/loans/{id}")
+    tab.click("Hand over")
+    expect tab.texts(css(".shelf label")) == ["G-01", "G-02", "G-04"]
+    tab.click("G-04")
+    tab.click("Hand over 3 pieces")
+    expect tab.is_visible("The booking is for 2 × Gel pack.")
+    tab.click("G-01")
+    tab.click("Hand over 2 pieces")
+    expect tab.texts(css(".gear li")) == ["G-02 Gel pack Out", "G-04 Gel pack Out"]
+    expect tab.is_visible("Handed over to Eastside.") and not tab.is_visible(css("dialog"))
+  })
+}
+
+test "recording a late return shows at once who'll be short, and checking in clears it"
+    with test_tabs {
+  play(() => {
+    week = lent_out()
+    tab = week.depot.coordinator.open_tab("/loans/{week.out}")
+    tab.click("Running late")
+    tab.type("Time", "08:00")
+    tab.click("Record")
+    expect tab.is_visible("Expected back Wed, Mar 3, 8:00 AM. 1 booking will be short.")
+    expect tab.texts(css(".risk h3")) == ["Westside Thu, Mar 4, 9:00 AM"]
+    expect tab.texts(css(".risk button"))
+      == ["Substitute 1 × Ice plate", "Move pickup to Thu, Mar 4, 11:00 AM", "Go with 2 fewer"]
+    tab.click("Check in all")
+    tab.click("Check in")
+    expect tab.is_visible("Checked in. No booking is affected.")
+    expect tab.texts(css("h1")) == ["Tue, Mar 2 Returned"] and tab.count(css(".risk")) == 0
   })
 }

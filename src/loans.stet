@@ -4,6 +4,7 @@ import ../share/terms { Event, Status }
 import ./access { Viewer }
 import ./bookings { Booking }
 import ./forecast { Cause, Forecast }
+import ./handling { Sighting }
 import ./planning
 import ./remedies { Remedy, remedies_for }
 import ./schedule { Outlook }
@@ -15,7 +16,9 @@ pub data Item { key model_id: Text, name: Text, quantity: Int }
 pub data Summary { booking: Booking, pantry: Text, status: Status, back: Moment, items: List<Item> }
 
 pub data Warning { item: Item, missing: Int, cause: Cause, remedies: List<Remedy> }
-pub data LentPiece { key tag: Text, name: Text, is_out: Bool }
+
+// `still_out` is none once it's back, wherever it has gone since.
+pub data LentPiece { key tag: Text, name: Text, still_out: Sighting? }
 
 pub data ShownLoan {
   summary: Summary,
@@ -69,7 +72,8 @@ fn show(db: State, viewer: Viewer, outlook: Outlook, forecast: Forecast, id: Str
     pieces: loan.tags.map(tag => {
       piece = db.piece(tag)
       is_out = piece.place is :out(loan_id, _) and loan_id == id
-      LentPiece { tag, name: db.known_model(piece.model_id).name, is_out }
+      still_out = if is_out { Sighting { tag, place: piece.place } } else { none }
+      LentPiece { tag, name: db.known_model(piece.model_id).name, still_out }
     }),
     history: loan.history,
   }

@@ -2,14 +2,20 @@
 import calls
 import widgets/dialog
 import ../../share/terms { Happening }
+import ../../src/account
 import ../../src/bookings
+import ../../src/handling
 import ../../src/loans { ShownLoan, Summary }
+import ./counter_dialogs { HandOverDialog, LateDialog }
 import ./layout { Shell }
 import ./loan_parts { Shortfall, StatusBadge }
+import ./risks { RiskCard }
 import ./times
 
 view LoanScreen(id: Text) at "/loans/{id}" in Shell {
   live loan = await Server.loans.one(id)
+  live me = await Server.account.me()
+  live is_staff = @me.role.may(:work_desk)
   live summary = @loan.summary
 
   <title>"{@summary.pantry}, {times.day(@summary.booking.terms.pickup)}"</title>
@@ -18,7 +24,8 @@ view LoanScreen(id: Text) at "/loans/{id}" in Shell {
       <h1>"{times.day(@summary.booking.terms.pickup)} " <StatusBadge status={@summary.status}/></h1>
       <p>{@summary.pantry}</p>
     </hgroup>
-    if @summary.status is :booked | :at_risk { <BookingButtons loan={@summary}/> }
+    if @summary.status is :booked | :at_risk { <BookingButtons loan={@summary} is_staff={@is_staff}/> }
+    if @is_staff and @summary.status is :out | :overdue { <ReturnButtons loan={@loan}/> }
   </header>
   for warning in @loan.warnings key warning.item.model_id {
     <div class="card risk"><Shortfall loan={@summary} warning={warning}/></div>
@@ -35,10 +42,12 @@ view LoanScreen(id: Text) at "/loans/{id}" in Shell {
       </ul>
     </section>
   </div>
+  if @is_staff and not @loan.pieces.is_empty() { <KnockOn loan={@summary}/> }
 }
 
-view BookingButtons(loan: Summary) {
+view BookingButtons(loan: Summary, is_staff: Bool) {
   live decision = calls.deciding_on(loan.booking)
+  var is_handing_over = false
 
   <button
     class="ghost"
@@ -52,6 +61,39 @@ view BookingButtons(loan: Summary) {
     "Cancel booking"
   </button>
   <a class="button" href="/loans/{loan.booking.id}/change">"Change"</a>
+  if is_staff { <button class="primary" on.click={@is_handing_over = true}>"Hand over"</button> }
+  if @is_handing_over { <HandOverDialog loan={loan} on.close={@is_handing_over = false}/> }
+}
+
+view ReturnButtons(loan: ShownLoan) {
+  var is_recording = false
+
+  <button on.click={@is_recording = true}>"Running late"</button>
+  <button
+    class="primary"
+    on.click={
+      out = loan.pieces.filter_map(piece => piece.still_out)
+      if await dialog.confirm("Is all of this back?", detail: out.map(it => it.tag).join(", "), accept: "Check in") {
+        await Server.handling.move(:check_in, out)
+        await risks.announce("Checked in.", loan.summary.items.map(item => item.model_id))
+      }
+    }
+  >
+    "Check in all"
+  </button>
+  if @is_recording { <LateDialog loan={loan.summary} on.close={@is_recording = false}/> }
+}
+
+view KnockOn(loan: Summary) {
+  live at_risk = Server.loans.at_risk()
+  live short = risks.short_of(@at_risk else [], loan.items.map(item => item.model_id))
+
+  if not @short.is_empty() {
+    <section class="stack">
+      <h2>"Later bookings that are short of this gear"</h2>
+      for later in @short key later.summary.booking.id { <RiskCard loan={later}/> }
+    </section>
+  }
 }
 
 view Details(loan: ShownLoan) {
@@ -82,7 +124,7 @@ view Gear(loan: ShownLoan) {
       for piece in loan.pieces {
         <li>
           <div><span class="tag">{piece.tag}</span>" {piece.name}"</div>
-          if piece.is_out { <span class="badge loan-out">"Out"</span> }
+          if piece.still_out is not none { <span class="badge loan-out">"Out"</span> }
         </li>
       }
     </ul>

@@ -1,0 +1,31 @@
+// The bookings that will be short, as staff see them.
+import widgets/toasts
+import ../../src/loans { ShownLoan }
+import ./loan_parts { Shortfall }
+import ./times
+
+pub fn short_of(at_risk: [ShownLoan], model_ids: [Text]) -> List<ShownLoan> {
+  at_risk.filter(loan => loan.warnings.any(warning => model_ids.has(warning.item.model_id)))
+}
+
+// Says what's been recorded about some gear, and whether any booking is now short of it.
+pub fn announce(news: Str, model_ids: [Text]) {
+  short = short_of(await Server.loans.at_risk(), model_ids)
+  if short.is_empty() { return toasts.show("{news} No booking is affected.", kind: :success) }
+  toasts.show("{news} {short.size.with_noun("booking", "bookings")} will be short.", kind: :warning, duration: 10s)
+}
+
+pub view RiskCard(loan: ShownLoan) {
+  live summary = loan.summary
+
+  <article class="card risk">
+    <h3>
+      <a href="/loans/{@summary.booking.id}">{@summary.pantry}</a>
+      " "
+      <small>{times.full(@summary.booking.terms.pickup)}</small>
+    </h3>
+    for warning in loan.warnings key warning.item.model_id {
+      <Shortfall loan={@summary} warning={warning}/>
+    }
+  </article>
+}

@@ -1,26 +1,66 @@
-// What the staff's grid shows: every piece, and what can be done with it.
+// What the staff's grid shows: every piece, what it's needed for next, and its week ahead.
 import server/backend { Now, Staff }
-import ../share/gear { Condition }
+import ../share/gear { Condition, Model }
 import ../share/moves { Move }
 import ./access
+import ./forecast { Forecast }
 import ./handling { Sighting }
+import ./outline { Bar, Step }
+import ./pieces { Piece }
+import ./planning
+import ./schedule { Need }
 import ./state { State }
 
-// `moves` are those that this person can make now.
-pub data DeskPiece { seen: Sighting, model: Text, condition: Condition, moves: List<Move> }
-pub data Desk { pieces: List<DeskPiece> }
+// `at` is the return of a loan that's out, or the pickup of one that's to come.
+pub data LoanLink { id: Text, pantry: Text, at: Moment }
+
+// `until` is when its drying or its chill will be done, and `moves` are those that this person can
+// make now.
+pub data DeskPiece {
+  seen: Sighting,
+  model_id: Text,
+  model: Text,
+  freezer_slots: Int,
+  condition: Condition,
+  until: Moment?,
+  moves: List<Move>,
+  out_on: LoanLink?,
+  next: LoanLink?,
+  step: Step?,
+  bars: List<Bar>,
+}
+
+pub data Desk { now: Moment, pieces: List<DeskPiece>, freezer_slots: Int, slots_in_use: Int }
 
 export query show(staff: Staff, db: State, now: Now) -> Desk {
-  allowed = access.moves_for(staff.role)
-  pieces = db.pieces.all().map(row => {
-    (place, model) = (row.value().place, db.known_model(row.value().model_id))
-    DeskPiece {
-      seen: Sighting { tag: row.key(), place },
-      model: model.name,
-      condition: place.condition(model.recovery, now),
-      moves: allowed.filter(move => place.after(move, model.recovery, now) is not none),
-    }
+  stints = Forecast(planning.outlook(db, now)).stints
+  pieces = db.pieces.all().keys().map(tag => {
+    needs = stints.filter(stint => stint.tag == tag).map(stint => stint.need)
+    describe(db, staff, now, tag, needs)
   })
 
-  Desk { pieces }
+  Desk { now, pieces, freezer_slots: db.freezer_slots, slots_in_use: db.slots_in_use() }
+}
+
+fn describe(db: State, staff: Staff, now: Moment, tag: Str, needs: [Need]) -> DeskPiece {
+  Piece { model_id, place } = db.piece(tag)
+  Model { name, recovery, .. } = db.known_model(model_id)
+  DeskPiece {
+    seen: Sighting { tag, place },
+    model_id,
+    model: name,
+    freezer_slots: recovery.freezer_slots,
+    condition: place.condition(recovery, now),
+    until: outline.done_at(place, recovery),
+    moves: access.moves_for(staff.role).filter(move => place.after(move, recovery, now) is not none),
+    out_on: if place is :out(id, expected) { link(db, staff, id, expected) } else { none },
+    next: if needs.first() is some(need) { link(db, staff, need.loan_id, need.pickup) } else { none },
+    step: outline.next_step(place, recovery, needs, now),
+    bars: outline.bars(place, recovery, needs, now),
+  }
+}
+
+fn link(db: State, staff: Staff, id: Str, at: Moment) -> LoanLink {
+  (pantry_id, _) = access.loan(db, access.viewer(db, staff.id, staff.role), id)
+  LoanLink { id, pantry: db.pantry(pantry_id).name, at }
 }

@@ -52,9 +52,14 @@ fn describe(db: State, staff: Staff, now: Moment, tag: Str, needs: [Need]) -> De
     freezer_slots: recovery.freezer_slots,
     condition: place.condition(recovery, now),
     until: outline.done_at(place, recovery),
-    moves: access.moves_for(staff.role).filter(move => place.after(move, recovery, now) is not none),
+    moves: access.moves_for(staff.role)
+      .filter(move => place.after(move, recovery, now) is not none),
     out_on: if place is :out(id, expected) { link(db, staff, id, expected) } else { none },
-    next: if needs.first() is some(need) { link(db, staff, need.loan_id, need.pickup) } else { none },
+    next: if needs.first() is some(need) {
+      link(db, staff, need.loan_id, need.pickup)
+    } else {
+      none
+    },
     step: outline.next_step(place, recovery, needs, now),
     bars: outline.bars(place, recovery, needs, now),
   }

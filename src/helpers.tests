@@ -106,7 +106,8 @@ pub data Week { depot: Depot, ann: TestClient, bo: TestClient, out: Text, next: 
 // has booked a cooler and three packs for Thursday at 09:00, so they have to be back by 06:00 on
 // Wednesday.
 pub fn lent_out() -> Week {
-  (depot, ann, bo) = (stocked(), lead_of("Eastside", "ann").client, lead_of("Westside", "bo").client)
+  (depot, ann, bo) =
+    (stocked(), lead_of("Eastside", "ann").client, lead_of("Westside", "bo").client)
   kit = [line(depot.cooler, 1), line(depot.gel, 3)]
   out = book_for(ann, terms_for(at(1, 13), at(1, 17), kit))
   next = book_for(bo, terms_for(at(3, 9), at(3, 17), kit))

@@ -19,7 +19,10 @@ pub fn remedies_for(db: State, outlook: Outlook, booked: Terms, risk: Risk) -> L
   found.retain(it => is_accepted(db, outlook, risk, it.terms))
   found.truncate(3)
   if later_pickup(db, outlook, booked, risk) is some(later) { found.push(later) }
-  if not kept.is_empty() { found.push(Remedy { fix: :go_without, terms: Terms { ..booked, lines: kept } }) }
+  if not kept.is_empty() {
+    found.push(Remedy { fix: :go_without, terms: Terms { ..booked, lines: kept } })
+  }
+
   found
 }
 
@@ -45,8 +48,10 @@ fn substitutes(db: State, booked: Terms, kept: [Line], risk: Risk) -> List<Remed
 }
 
 fn can_replace(other: Model, original: Model, booked: Terms) -> Bool {
-  does_same_job = other.kind == original.kind or (other.kind is :freezer and original.kind is :cooler)
-  does_same_job and 1h * other.cold_hours >= min(1h * original.cold_hours, booked.due - booked.pickup)
+  does_same_job =
+    other.kind == original.kind or (other.kind is :freezer and original.kind is :cooler)
+  does_same_job
+    and 1h * other.cold_hours >= min(1h * original.cold_hours, booked.due - booked.pickup)
 }
 
 // The lines with `change` more of one model, or none if that's more than a line can hold.
@@ -54,7 +59,9 @@ fn with_more(lines: [Line], model_id: Str, change: Int) -> List<Line>? {
   var changed = List<Line>()
   for line in lines {
     total = if line.model_id == model_id { line.quantity + change } else { line.quantity }
-    if total > 0 { changed.push(Line { ..line, quantity: try Quantity.of(total) }) }
+    if total > 0 {
+      changed.push(Line { ..line, quantity: try Quantity.of(total) })
+    }
   }
 
   if not lines.any(line => line.model_id == model_id) {
@@ -70,7 +77,10 @@ fn later_pickup(db: State, outlook: Outlook, booked: Terms, risk: Risk) -> Remed
   last = min(booked.due - 30m, pickup + longest_delay)
   while pickup <= last {
     later = Terms { ..booked, pickup }
-    if is_accepted(db, outlook, risk, later) { return Remedy { fix: :pick_up_later(pickup), terms: later } }
+    if is_accepted(db, outlook, risk, later) {
+      return Remedy { fix: :pick_up_later(pickup), terms: later }
+    }
+
     pickup += 30m
   }
 

@@ -19,7 +19,12 @@ pub view Basket(
 ) {
   live wanted = terms_of(period, @lines)
 
-  <form id="basket" class="card panel" aria-label="Your booking" on.submit={if @wanted is some(chosen) { await on.submit(chosen) }}>
+  <form
+    id="basket"
+    class="card panel"
+    aria-label="Your booking"
+    on.submit={if @wanted is some(chosen) { await on.submit(chosen) }}
+  >
     <h2>"Your booking"</h2>
     if period is some(times_chosen) {
       <dl class="facts">
@@ -27,16 +32,28 @@ pub view Basket(
         <div><dt>"Return"</dt><dd>{times.full(times_chosen.due)}</dd></div>
       </dl>
     }
-    if @lines.is_empty() { <p class="empty">"Add a kit or some gear from the catalog."</p> }
+    if @lines.is_empty() {
+      <p class="empty">"Add a kit or some gear from the catalog."</p>
+    }
     <ul class="list lines" tabindex="-1">
       for line in @lines key line.model_id {
         name = listed.first_where(it => it.id == line.model_id)?.model.name else "Withdrawn gear"
         <li>
           <div>"{line.quantity} × {name}"</div>
-          <button type="button" class="icon small" aria-label="One fewer {name}" on.click={add(edit @lines, line.model_id, -1)}>
+          <button
+            type="button"
+            class="icon small"
+            aria-label="One fewer {name}"
+            on.click={add(edit @lines, line.model_id, -1)}
+          >
             <Icon name={icons.minus}/>
           </button>
-          <button type="button" class="icon small" aria-label="One more {name}" on.click={add(edit @lines, line.model_id, 1)}>
+          <button
+            type="button"
+            class="icon small"
+            aria-label="One more {name}"
+            on.click={add(edit @lines, line.model_id, 1)}
+          >
             <Icon name={icons.plus}/>
           </button>
         </li>
@@ -67,5 +84,9 @@ view Verdict(wanted: Terms, changing: Text?) {
 
 fn terms_of(period: Period?, lines: [Line]) -> Terms? {
   Period { pickup, due } = try period
-  if pickup < due and 1 <= lines.size <= terms.max_lines { Terms { pickup, due, lines } } else { none }
+  if pickup < due and 1 <= lines.size <= terms.max_lines {
+    Terms { pickup, due, lines }
+  } else {
+    none
+  }
 }

@@ -41,13 +41,19 @@ view CatalogScreen() at "/catalog" in Shell {
         changing={none}
         verb="Book"
         on.submit={
-          id = await Server.bookings.book(value, @note, if @pantry_id.is_empty() { none } else { @pantry_id })
+          id = await Server.bookings.book(
+            value,
+            @note,
+            if @pantry_id.is_empty() { none } else { @pantry_id },
+          )
           toasts.show("Booked.", kind: :success)
           router.push("/loans/{id}")
         }
       >
         if @me.role.may(:work_desk) { <PantryField pantry_id={edit @pantry_id}/> }
-        <label>"Note for the warehouse" <textarea maxlength="300" value={edit @note}></textarea></label>
+        <label>
+          "Note for the warehouse" <textarea maxlength="300" value={edit @note}></textarea>
+        </label>
       </Basket>
     </div>
   }

@@ -22,7 +22,9 @@ pub view HandOverDialog(loan: Summary, on.close) {
 
 view HandOverForm(loan: Summary, shelves: List<Shelf>, on.close) {
   live decision = calls.deciding_on(loan.booking)
-  var ticked = shelves.flat_map(shelf => shelf.ready[..min(shelf.quantity, shelf.ready.size)].map(tag => Text(tag)))
+  var ticked = shelves.flat_map(
+    shelf => shelf.ready[..min(shelf.quantity, shelf.ready.size)].map(tag => Text(tag))
+  )
 
   // A piece may stop being ready while this is open.
   live going = @ticked.filter(tag => shelves.any(shelf => shelf.ready.has(tag)))
@@ -41,7 +43,9 @@ view HandOverForm(loan: Summary, shelves: List<Shelf>, on.close) {
     for shelf in shelves {
       count = shelf.ready.count(tag => @going.has(tag))
       <fieldset class="shelf">
-        <legend class.danger={count != shelf.quantity}>"{shelf.name}: {count} of {shelf.quantity}"</legend>
+        <legend class.danger={count != shelf.quantity}>
+          "{shelf.name}: {count} of {shelf.quantity}"
+        </legend>
         if shelf.ready.is_empty() { <p class="muted">"None is ready yet."</p> }
         for tag in shelf.ready {
           <label>
@@ -57,7 +61,9 @@ view HandOverForm(loan: Summary, shelves: List<Shelf>, on.close) {
     }
     <footer>
       <button type="button" on.click={on.close()}>"Cancel"</button>
-      <button class="primary" autofocus>"Hand over {@going.size.with_noun("piece", "pieces")}"</button>
+      <button class="primary" autofocus>
+        "Hand over {@going.size.with_noun("piece", "pieces")}"
+      </button>
     </footer>
   </form>
 }

@@ -8,7 +8,9 @@ import ../../src/loans { Summary, Warning }
 import ../../src/remedies { Fix }
 import ./times
 
-pub view StatusBadge(status: Status) {<span class="badge loan-{status.name}">{status.title}</span>}
+pub view StatusBadge(status: Status) {
+  <span class="badge loan-{status.name}">{status.title}</span>
+}
 
 pub fn gear_of(loan: Summary) -> Text {
   loan.items.map(item => "{item.quantity} × {item.name}").join(", ")

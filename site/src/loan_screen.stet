@@ -24,7 +24,9 @@ view LoanScreen(id: Text) at "/loans/{id}" in Shell {
       <h1>"{times.day(@summary.booking.terms.pickup)} " <StatusBadge status={@summary.status}/></h1>
       <p>{@summary.pantry}</p>
     </hgroup>
-    if @summary.status is :booked | :at_risk { <BookingButtons loan={@summary} is_staff={@is_staff}/> }
+    if @summary.status is :booked | :at_risk {
+      <BookingButtons loan={@summary} is_staff={@is_staff}/>
+    }
     if @is_staff and @summary.status is :out | :overdue { <ReturnButtons loan={@loan}/> }
   </header>
   for warning in @loan.warnings key warning.item.model_id {
@@ -37,7 +39,9 @@ view LoanScreen(id: Text) at "/loans/{id}" in Shell {
       <h2>"History"</h2>
       <ul class="list history">
         for i, event in @loan.history key i {
-          <li><div>{describe(event.what)} <small>"{times.full(event.at)}, by {event.by}"</small></div></li>
+          <li>
+            <div>{describe(event.what)} <small>"{times.full(event.at)}, by {event.by}"</small></div>
+          </li>
         }
       </ul>
     </section>
@@ -53,7 +57,13 @@ view BookingButtons(loan: Summary, is_staff: Bool) {
     class="ghost"
     on.click={
       detail = "Its gear will be free for other pantries straight away."
-      if await dialog.confirm("Cancel this booking?", detail: detail, accept: "Yes, cancel it", decline: "Keep it", is_destructive: true) {
+      if await dialog.confirm(
+        "Cancel this booking?",
+        detail: detail,
+        accept: "Yes, cancel it",
+        decline: "Keep it",
+        is_destructive: true,
+      ) {
         await Server.bookings.cancel(@decision.seen)
       }
     }
@@ -61,8 +71,12 @@ view BookingButtons(loan: Summary, is_staff: Bool) {
     "Cancel booking"
   </button>
   <a class="button" href="/loans/{loan.booking.id}/change">"Change"</a>
-  if is_staff { <button class="primary" on.click={@is_handing_over = true}>"Hand over"</button> }
-  if @is_handing_over { <HandOverDialog loan={loan} on.close={@is_handing_over = false}/> }
+  if is_staff {
+    <button class="primary" on.click={@is_handing_over = true}>"Hand over"</button>
+  }
+  if @is_handing_over {
+    <HandOverDialog loan={loan} on.close={@is_handing_over = false}/>
+  }
 }
 
 view ReturnButtons(loan: ShownLoan) {
@@ -73,7 +87,11 @@ view ReturnButtons(loan: ShownLoan) {
     class="primary"
     on.click={
       out = loan.pieces.filter_map(piece => piece.still_out)
-      if await dialog.confirm("Is all of this back?", detail: out.map(it => it.tag).join(", "), accept: "Check in") {
+      if await dialog.confirm(
+        "Is all of this back?",
+        detail: out.map(it => it.tag).join(", "),
+        accept: "Check in",
+      ) {
         await Server.handling.move(:check_in, out)
         await risks.announce("Checked in.", loan.summary.items.map(item => item.model_id))
       }
@@ -81,7 +99,9 @@ view ReturnButtons(loan: ShownLoan) {
   >
     "Check in all"
   </button>
-  if @is_recording { <LateDialog loan={loan.summary} on.close={@is_recording = false}/> }
+  if @is_recording {
+    <LateDialog loan={loan.summary} on.close={@is_recording = false}/>
+  }
 }
 
 view KnockOn(loan: Summary) {

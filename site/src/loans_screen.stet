@@ -24,6 +24,7 @@ view LoansScreen(edit past: Bool = false) at "/loans" in Shell {
     back: loan.back,
     status: loan.status,
   })
+
   live columns = [
     data_table.column("pickup", "Pickup"),
     data_table.column("status", "Status", cell_class: "card-top"),
@@ -31,18 +32,29 @@ view LoansScreen(edit past: Bool = false) at "/loans" in Shell {
     data_table.column("gear", "Gear", cell_class: "wrap"),
     data_table.column("back", "Return"),
   ]
-  live table = data_table.table(@rows, row => row.id, @columns, default_sort: if @past { "-pickup" } else { "pickup" })
+  live table = data_table.table(
+    @rows,
+    row => row.id,
+    @columns,
+    default_sort: if @past { "-pickup" } else { "pickup" },
+  )
 
   <title>"Loans"</title>
   <header>
-    <h1>if @is_staff { "Loans" } else { "Your loans" }</h1>
+    <h1>
+      if @is_staff { "Loans" } else { "Your loans" }
+    </h1>
     <div class="segmented">
       <button aria-pressed={not @past} on.click={@past = false}>"Open"</button>
       <button aria-pressed={@past} on.click={@past = true}>"Past"</button>
     </div>
     <a class="button primary" href="/catalog">"Book gear"</a>
   </header>
-  <data_table.DataTable table={@table} label="Loans" empty={if @past { "No loans have ended yet." } else { "Nothing is booked or out." }}>
+  <data_table.DataTable
+    table={@table}
+    label="Loans"
+    empty={if @past { "No loans have ended yet." } else { "Nothing is booked or out." }}
+  >
     view cell(row, field) {
       match field {
         "pickup" => <a class="row-link" href="/loans/{row.id}">{times.full(row.pickup)}</a>

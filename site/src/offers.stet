@@ -27,8 +27,20 @@ pub view Offers(offers: List<Offer>, edit lines: List<Line>) {
         for choice in Kind.all { <option value={choice.name}>{choice.plural}</option> }
       </select>
     </label>
-    <Field label="Liters, at least" type="number" min="0" placeholder="Any" value={edit @least_liters}/>
-    <Field label="Hours cold, at least" type="number" min="0" placeholder="Any" value={edit @least_hours}/>
+    <Field
+      label="Liters, at least"
+      type="number"
+      min="0"
+      placeholder="Any"
+      value={edit @least_liters}
+    />
+    <Field
+      label="Hours cold, at least"
+      type="number"
+      min="0"
+      placeholder="Any"
+      value={edit @least_hours}
+    />
   </search>
   if offers.is_empty() {
     <p class="empty">"The food bank hasn't listed any gear yet."</p>
@@ -37,7 +49,11 @@ pub view Offers(offers: List<Offer>, edit lines: List<Line>) {
   }
   <ul class="offers">
     for offer in @matching {
-      <OfferCard offer={offer} ice={offers.first_where(it => it.id == offer.model.ice?.model_id)} lines={edit @lines}/>
+      <OfferCard
+        offer={offer}
+        ice={offers.first_where(it => it.id == offer.model.ice?.model_id)}
+        lines={edit @lines}
+      />
     }
   </ul>
 }
@@ -52,22 +68,38 @@ view OfferCard(offer: Offer, ice: Offer?, edit lines: List<Line>) {
       <span class="kind kind-{@model.kind.name}"><KindIcon kind={@model.kind}/></span>
       <hgroup>
         <h2>{@model.name}</h2>
-        <p>if ice is some(pack) { "Kit with {@packs} × {pack.model.name}" } else { {@model.kind.title} }</p>
+        <p>
+          if ice is some(pack) {
+            "Kit with {@packs} × {pack.model.name}"
+          } else {
+            {@model.kind.title}
+          }
+        </p>
       </hgroup>
     </header>
     <dl class="specs">
       <div>
-        <dt>if @model.kind is :ice_pack { "Cools" } else { "Holds" }</dt>
+        <dt>
+          if @model.kind is :ice_pack { "Cools" } else { "Holds" }
+        </dt>
         <dd>"{@model.liters} L"</dd>
       </div>
       <div><dt>"Cold for"</dt><dd>"{@model.cold_hours} h"</dd></div>
-      <div><dt>"Recovers in"</dt><dd title={steps_of(@model.recovery)}>"{@model.recovery.hours()} h"</dd></div>
+      <div>
+        <dt>"Recovers in"</dt>
+        <dd title={steps_of(@model.recovery)}>"{@model.recovery.hours()} h"</dd>
+      </div>
     </dl>
     <p class="muted">{@model.description}</p>
     <footer>
       <Stock offer={offer} ice={ice} packs={@packs} lines={@lines}/>
       if ice is some(pack) {
-        <button class="small ghost" aria-label="Add {@model.name}, cooler only" disabled={left(offer, @lines) < 1} on.click={add(edit @lines, offer.id, 1)}>
+        <button
+          class="small ghost"
+          aria-label="Add {@model.name}, cooler only"
+          disabled={left(offer, @lines) < 1}
+          on.click={add(edit @lines, offer.id, 1)}
+        >
           "Cooler only"
         </button>
         <button
@@ -82,7 +114,12 @@ view OfferCard(offer: Offer, ice: Offer?, edit lines: List<Line>) {
           "Add kit"
         </button>
       } else {
-        <button class="small" aria-label="Add {@model.name}" disabled={left(offer, @lines) < 1} on.click={add(edit @lines, offer.id, 1)}>
+        <button
+          class="small"
+          aria-label="Add {@model.name}"
+          disabled={left(offer, @lines) < 1}
+          on.click={add(edit @lines, offer.id, 1)}
+        >
           "Add"
         </button>
       }
@@ -95,6 +132,7 @@ view Stock(offer: Offer, ice: Offer?, packs: Int, lines: List<Line>) {
   own = offer.availability else return
   free = left(offer, lines)
   kits = min(free, (ice.map(pack => left(pack, lines)) else 0) / packs)
+
   if own.free == 0 {
     <span class="status danger">{why_none(own.limit)}</span>
   } else if free <= 0 {
@@ -109,8 +147,8 @@ view Stock(offer: Offer, ice: Offer?, packs: Int, lines: List<Line>) {
 }
 
 table why_none(limit: Limit) -> Str {
-  :promised => "All booked"
-  :too_soon => "Not ready in time"
+  :promised     => "All booked"
+  :too_soon     => "Not ready in time"
   :freezer_full => "No freezer room"
 }
 
@@ -128,7 +166,8 @@ pub fn steps_of(recovery: Recovery) -> Text {
 
 // How many more of an offer could be added.
 fn left(offer: Offer, lines: [Line]) -> Int {
-  (offer.availability?.free else 0) - lines.filter(it => it.model_id == offer.id).sum(it => it.quantity)
+  (offer.availability?.free else 0)
+    - lines.filter(it => it.model_id == offer.id).sum(it => it.quantity)
 }
 
 // Adds to a line, or takes from it, and removes one that falls to nothing.

@@ -11,7 +11,12 @@ pub data When { day: time.Date?, pickup: time.TimeOfDay?, nights: Int, back: tim
 
 // Three days leaves time to freeze anything.
 pub fn When.suggested(now: Moment) -> When {
-  When { day: times.date_of(now).plus_days(3), pickup: times.on_the_hour(9), nights: 0, back: times.on_the_hour(17) }
+  When {
+    day: times.date_of(now).plus_days(3),
+    pickup: times.on_the_hour(9),
+    nights: 0,
+    back: times.on_the_hour(17),
+  }
 }
 
 pub fn When.of(booked: Terms) -> When {

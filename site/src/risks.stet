@@ -11,8 +11,15 @@ pub fn short_of(at_risk: [ShownLoan], model_ids: [Text]) -> List<ShownLoan> {
 // Says what's been recorded about some gear, and whether any booking is now short of it.
 pub fn announce(news: Str, model_ids: [Text]) {
   short = short_of(await Server.loans.at_risk(), model_ids)
-  if short.is_empty() { return toasts.show("{news} No booking is affected.", kind: :success) }
-  toasts.show("{news} {short.size.with_noun("booking", "bookings")} will be short.", kind: :warning, duration: 10s)
+  if short.is_empty() {
+    return toasts.show("{news} No booking is affected.", kind: :success)
+  }
+
+  toasts.show(
+    "{news} {short.size.with_noun("booking", "bookings")} will be short.",
+    kind: :warning,
+    duration: 10s,
+  )
 }
 
 pub view RiskCard(loan: ShownLoan) {

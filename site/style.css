@@ -97,3 +97,38 @@ article.risk { display: grid; gap: 0.5rem; padding: 0.75rem }
 .risk h3 { margin: 0; font-size: 0.9375rem }
 .risk h3 small { display: block; font-weight: normal }
 .shelf { display: flex; flex-flow: row wrap; gap: 0.25rem 1rem }
+
+/* The desk */
+.desk { display: grid; grid-template-columns: minmax(0, 1fr); gap: 0.75rem }
+.desk .with-panel { grid-template-columns: minmax(0, 1fr) 18rem }
+@media (max-width: 72rem) { .desk .with-panel { grid-template-columns: minmax(0, 1fr) } }
+.views { display: flex; flex-wrap: wrap; align-items: center; gap: 0.375rem }
+.views .is-everything { --tone: var(--foreground) }
+.views button { display: block; width: auto; padding: 0.25rem 0.75rem; border: 1px solid var(--border); border-radius: var(--radius) }
+.views button strong { font-size: 1.125rem; color: var(--tone) }
+.views button[aria-pressed=true] { border-color: var(--tone); background: color-mix(in oklab, var(--tone) 10%, transparent) }
+.desk-grid { display: grid; grid-template-columns: minmax(0, 1fr); gap: 0.5rem }
+.commands { --gap: 0.125rem }
+.views input { width: 10rem; margin-inline-start: 0.5rem }
+.desk-grid .pin-first { max-height: max(20rem, 100dvh - var(--look-bars) - 11rem); font-size: 0.8125rem }
+.desk-grid td, .desk-grid th { height: 1.75rem; padding: 0 0.4rem }
+.desk-grid td.day { position: relative; padding: 0; border-inline-start: 1px solid var(--border) }
+.chore { font-weight: 600; color: light-dark(#9a4a08, #f5b46a) }
+.bar { position: absolute; inset-block: 28% }
+.bar-chilling { background: light-dark(#6dbbf0, #4a9fd8) }
+.bar-out { background: light-dark(#7454c9, #a08ae6) }
+.bar-cleaning { background: light-dark(#f0a53f, #d9953a) }
+.bar-overdue { background: repeating-linear-gradient(135deg, #e5737399 0 3px, #e5737333 3px 6px) }
+.legend { font-size: 0.75rem; color: var(--muted-foreground) }
+.legend i { display: inline-block; width: 1rem; height: 0.625rem; margin-inline-end: 0.375rem }
+.desk-panel, .desk-panel section { display: grid; gap: 0.5rem; align-content: start }
+.desk-panel { gap: 1.25rem; font-size: 0.8125rem }
+.desk-panel h2 { font-size: 0.9375rem }
+.desk-panel .list > li { flex-wrap: nowrap; padding-block: 0.5rem }
+@media (max-width: 40rem) {
+  .views { flex-wrap: nowrap; overflow-x: auto }
+  .views > * { flex: none }
+  .commands { min-height: 2rem }
+  .commands kbd, .commands :disabled, .legend button { display: none }
+  .toasts { --toasts-inset: auto 1rem 5rem auto }
+}

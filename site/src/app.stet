@@ -5,6 +5,7 @@ import site
 import ./account_screen
 import ./catalog_screen
 import ./change_screen
+import ./desk_screen
 import ./home_screen
 import ./layout { Layout }
 import ./loan_screen

@@ -10,7 +10,7 @@ view Home() at "/" in Shell {
   task move_on {
     run while not @is_waiting
 
-    router.replace("/catalog")
+    if @me.role.may(:work_desk) { router.replace("/desk") } else { router.replace("/catalog") }
   }
 
   if @is_waiting {

@@ -42,6 +42,9 @@ pub view Shell(children: view()) in Layout {
     <header>
       <a class="brand" href="/"><Icon name={icons.snowflake}/>"Cold Gear"</a>
       <nav>
+        if @me.role.may(:work_desk) {
+          <NavLink to="desk"><Icon name={icons.layout_grid}/>"Desk"</NavLink>
+        }
         if @me.role.may(:work_desk) or @me.pantry is not none {
           <NavLink to="catalog"><Icon name={icons.search}/>"Catalog"</NavLink>
           <NavLink to="loans"><Icon name={icons.calendar_days}/>"Loans"</NavLink>

@@ -22,8 +22,10 @@ pub fn clock_of(at: Moment) -> time.TimeOfDay {
   time.time_of_day(at + (locale.utc_offset(at) else 0s))
 }
 
-pub fn on_the_hour(hour: time.Hour) -> time.TimeOfDay { time.TimeOfDay { hour, minute: 0, second: 0, ms: 0 } }
+pub fn on_the_hour(hour: time.Hour) -> time.TimeOfDay {
+  time.TimeOfDay { hour, minute: 0, second: 0, ms: 0 }
+}
 
-pub fn midnight_before(at: Moment) -> Moment {
-  locale.moment_at(date_of(at), on_the_hour(0)) else at.round_down(24h)
+pub fn start_of(date: time.Date) -> Moment {
+  locale.moment_at(date, on_the_hour(0)) else date.start_of_day()
 }

@@ -1,0 +1,150 @@
+import test_tabs { BrowserTab, css }
+import server/scenarios { wait }
+import ./account { signed_in }
+import ./helpers { desk_piece, lead_of, lent_out, make_move, make_ready, stocked }
+import ./main { play }
+import ./people { invited }
+
+with scenarios, test_tabs
+
+fn rows(tab: BrowserTab) -> List<Text> { tab.texts(css("tbody tr:has(.tag)")) }
+fn counts(tab: BrowserTab) -> Text { tab.texts(css(".views button")).join(", ") }
+
+fn press_each(tab: BrowserTab, keys: [Str]) {
+  for key in keys { tab.press(key) }
+}
+
+test "the grid shows where each piece is, and what it needs next" {
+  set_time_limit(3m)
+  play(() => {
+    week = lent_out()
+    make_move(week.depot.washer, :wash, ["P-01"])
+    tab = week.depot.coordinator.open_tab("/")
+    expect rows(tab) == [
+      "C-01 Cooler Out Due Tue 5:00 PM Eastside",
+      "C-02 Cooler Dirty Wash by Thu 5:00 AM Westside",
+      "G-01 Gel pack Out Due Tue 5:00 PM Eastside",
+      "G-02 Gel pack Out Due Tue 5:00 PM Eastside",
+      "G-03 Gel pack Out Due Tue 5:00 PM Eastside",
+      "G-04 Gel pack Dirty Wash by Wed 8:00 AM Westside",
+      "P-01 Ice plate Drying Dry at Tue 11:00 AM",
+      "P-02 Ice plate Dirty",
+    ]
+    expect counts(tab)
+      == "8 All, 4 Out, 3 Dirty, 1 Drying, 0 Warm, 0 Chilling, 0 Ready, 0 Set aside"
+    expect tab.texts(css(".pickups li"))
+      == ["Westside Thu 9:00 AM 1 × Cooler, 3 × Gel pack Hand over"]
+
+    // G-04 chills from 09:00 on Wednesday, which is the second day, and is out on the third.
+    day = "tbody tr:has([title^='chilling']):has(.is-dirty) .day:nth-last-child"
+    expect tab.attribute(css("{day}(6) .bar-chilling"), "style") == "left: 37%; width: 63%;"
+    expect tab.attribute(css("{day}(5) .bar-out"), "style") == "left: 37%; width: 33%;"
+
+    // Nothing is saved as gear dries or falls overdue, but the grid keeps up.
+    wait(7h + 2m)
+    expect rows(tab)[0] == "C-01 Cooler Overdue Was due Tue 5:00 PM Eastside"
+    expect counts(tab).starts_with("8 All, 4 Out, 3 Dirty, 0 Drying, 1 Warm")
+    expect tab.texts(css(".overdue a")) == ["Eastside"]
+  })
+}
+
+test "warehouse staff wash and chill with the keys alone" {
+  set_time_limit(3m)
+  play(() => {
+    tab = stocked().washer.open_tab("/desk")
+    press_each(tab, ["2", "down", "down", "shift+down", "w"])
+    expect tab.is_visible("G-01, G-02 signed off as washed.")
+    expect rows(tab).map(row => Text(row[..4])) == ["C-01", "C-02", "G-03", "G-04", "P-01", "P-02"]
+    wait(62m)
+    press_each(tab, ["4", "space", "down", "space", "c"])
+    expect counts(tab).contains("0 Warm, 2 Chilling")
+    expect tab.has_text(css(".views"), "Freezer: 2 of 6 slots")
+    press_each(tab, ["0", "/"])
+    tab.type("Find", "p-02")
+    press_each(tab, ["enter", "c"])
+    expect rows(tab) == ["P-02 Ice plate Dirty"]
+    expect tab.has_text(css("body"), "P-02 is dirty, so it can't be put in to chill.")
+  })
+}
+
+test "holding W down signs off just one piece" {
+  set_time_limit(3m)
+  play(() => {
+    tab = stocked().washer.open_tab("/desk?show=dirty")
+    tab.key_down("w")
+    tab.key_repeat("w")
+    expect counts(tab).contains("7 Dirty")
+  })
+}
+
+test "the coordinator's W is refused, with the reason" {
+  set_time_limit(3m)
+  play(() => {
+    coordinator = stocked().coordinator
+    tab = coordinator.open_tab("/desk")
+    expect tab.is_disabled("Washed")
+    tab.press("w")
+    expect tab.has_text(css("body"), "Only warehouse staff can sign a piece off as washed.")
+    expect desk_piece(coordinator, "C-01").condition is :dirty
+  })
+}
+
+test "a late return is recorded from the grid, and a substitute is chosen beside it" {
+  set_time_limit(3m)
+  play(() => {
+    week = lent_out()
+    (tab, other) = (week.depot.coordinator.open_tab("/desk"), week.depot.washer.open_tab("/desk"))
+    expect tab.is_visible("Every booking is on track.")
+    press_each(tab, ["l", "enter"])
+    expect tab.texts(css(".risk p"))
+      == ["2 of 3 × Gel pack won't be ready until Thu, Mar 4, 12:00 PM."]
+    wait(5s)
+    expect other.texts(css(".risk h3")) == ["Westside Thu, Mar 4, 9:00 AM"]
+    tab.click("Substitute 1 × Ice plate")
+    expect tab.is_visible("Every booking is on track.")
+    expect rows(tab).has("P-01 Ice plate Dirty Wash by Wed 8:00 PM Westside")
+  })
+}
+
+test "checking in a late pack asks first, and then says who'll be short" {
+  set_time_limit(3m)
+  play(() => {
+    week = lent_out()
+    wait(23h)
+    tab = week.depot.washer.open_tab("/desk")
+    press_each(tab, ["down", "down", "i", "escape"])
+    expect desk_piece(week.depot.washer, "G-01").condition is :overdue
+    press_each(tab, ["i", "enter"])
+    expect tab.is_visible("G-01 checked in. 1 booking will be short.")
+    expect desk_piece(week.depot.washer, "G-01").condition is :dirty
+  })
+}
+
+test "H hands over the booking that a piece is meant for" {
+  set_time_limit(3m)
+  play(() => {
+    week = lent_out()
+    make_ready(week.depot, ["C-02"])
+    tab = week.depot.washer.open_tab("/desk")
+    press_each(tab, ["down", "h"])
+    expect tab.texts(css("legend")) == ["Cooler: 1 of 1", "Gel pack: 0 of 3"]
+    tab.click("Hand over 1 piece")
+    expect rows(tab)[1] == "C-02 Cooler Out Due Thu 5:00 PM Westside"
+    tab.press("enter")
+    expect tab.address() == "/loans/{week.next}"
+  })
+}
+
+test "an empty desk offers the coordinator the sample, and a lead can't open it" {
+  set_time_limit(3m)
+  play(() => {
+    expect not invited("wes", :warehouse).0.open_tab("/desk").is_visible("Load sample data")
+    tab = signed_in("admin").open_tab("/desk")
+    tab.click("Load sample data")
+    expect counts(tab)
+      == "38 All, 9 Out, 4 Dirty, 2 Drying, 10 Warm, 4 Chilling, 8 Ready, 1 Set aside"
+    expect lead_of("Hill", "ann").client
+      .open_tab("/desk")
+      .is_visible("You don't have permission to do that.")
+  })
+}

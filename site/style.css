@@ -132,3 +132,14 @@ article.risk { display: grid; gap: 0.5rem; padding: 0.75rem }
   .commands kbd, .commands :disabled, .legend button { display: none }
   .toasts { --toasts-inset: auto 1rem 5rem auto }
 }
+
+/* The freezer */
+.chart { display: grid; grid-template-columns: repeat(7, minmax(0, 1fr)); margin-inline: 0 }
+.chart p { margin: 0.375rem 0 0; text-align: center }
+.chart small { display: block; color: var(--muted-foreground) }
+.plot { position: relative; height: 11rem; border-block-end: 1px solid var(--muted-foreground); box-shadow: 1px 0 var(--border) }
+.level { position: absolute; bottom: 0; background: light-dark(#6dbbf0, #4a9fd8) }
+.level.over { background: light-dark(#dc2626, #f87171) }
+.capacity { position: absolute; inset-inline: 0; height: 0; border-block-start: 1px dashed var(--muted-foreground); font-size: 0.75rem; color: var(--muted-foreground) }
+.freezer-lists { align-items: start }
+.freezer-lists .list > li { padding-block: 0.5rem }

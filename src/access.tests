@@ -78,7 +78,7 @@ fn set_up_users(name: Str) -> Customer {
     staff: [copy admin, copy clerk],  // They may see every pantry's data.
     staff_only: [
       "/_calls/people/*", "/_calls/pantries/*", "/_calls/stock/*", "/_calls/desk/*",
-      "/_calls/sample/*", "/_calls/counter/*", "/_calls/handling/*",
+      "/_calls/freezer/*", "/_calls/sample/*", "/_calls/counter/*", "/_calls/handling/*",
     ],
     refused: [(signed_out, "/_calls/account/me"), (clerk, only_for_admins)],
     leavers: [(leaver, admin.new_call(Server.people.set_disabled(leaver_id, true)))],

@@ -26,6 +26,7 @@ pub data DeskPiece {
   moves: List<Move>,
   out_on: LoanLink?,
   next: LoanLink?,
+  chill_from: Moment?,  // when it has to be chilling by, for the next loan
   step: Step?,
   bars: List<Bar>,
 }
@@ -60,6 +61,7 @@ fn describe(db: State, staff: Staff, now: Moment, tag: Str, needs: [Need]) -> De
     } else {
       none
     },
+    chill_from: if recovery.chill_hours > 0 { needs.first()?.hold(now).from } else { none },
     step: outline.next_step(place, recovery, needs, now),
     bars: outline.bars(place, recovery, needs, now),
   }

@@ -7,6 +7,7 @@ import ./bookings
 import ./catalog
 import ./counter
 import ./desk
+import ./freezer
 import ./handling
 import ./loans
 import ./pantries
@@ -30,6 +31,7 @@ pub fn add(edit router: backend.Router) {
   catalog.add_routes(edit router)
   counter.add_routes(edit router)
   desk.add_routes(edit router)
+  freezer.add_routes(edit router)
   handling.add_routes(edit router)
   loans.add_routes(edit router)
   pantries.add_routes(edit router)

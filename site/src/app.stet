@@ -6,6 +6,7 @@ import ./account_screen
 import ./catalog_screen
 import ./change_screen
 import ./desk_screen
+import ./freezer_screen
 import ./home_screen
 import ./layout { Layout }
 import ./loan_screen

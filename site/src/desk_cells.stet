@@ -51,6 +51,11 @@ fn news_of(piece: DeskPiece) -> (Text, Moment?) {
 // One of the seven days that the grid has a column for.
 pub data Day { field: Text, label: Text, from: Moment, until: Moment }
 
+// How far through the day a moment is, from 0 to 100.
+pub fn Day.percent_at(self, at: Moment) -> Int {
+  ((at - @from) * 100 / (@until - @from)).clamp(0, 100)
+}
+
 pub fn week_from(today: time.Date) -> List<Day> {
   var week = List<Day>()
   for i in 0..7 {
@@ -100,7 +105,7 @@ pub view PieceCell(row: PieceRow, field: Str, week: List<Day>, now: Moment) {
 
 view DayBars(bars: List<Bar>, day: Day) {
   for i, bar in bars.filter(it => it.from < day.until and day.from < it.until) key i {
-    (start, end) = (percent_of(day, bar.from), percent_of(day, bar.until))
+    (start, end) = (day.percent_at(bar.from), day.percent_at(bar.until))
     <span
       class="bar bar-{bar.phase.name}"
       title="{bar.phase.name}, {times.full(bar.from)} to {times.full(bar.until)}"
@@ -108,8 +113,4 @@ view DayBars(bars: List<Bar>, day: Day) {
       style.width="{end - start}%"
     ></span>
   }
-}
-
-fn percent_of(day: Day, at: Moment) -> Int {
-  ((at - day.from) * 100 / (day.until - day.from)).clamp(0, 100)
 }

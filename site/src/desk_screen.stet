@@ -136,7 +136,9 @@ view DeskScreen(edit show: View = :everything) at "/desk" in Shell {
           on.keydown.enter.prevent={run(:to_grid)}
           on.keydown.down.prevent={run(:to_grid)}
         />
-        <span class="end">"Freezer: {@board.slots_in_use} of {@board.freezer_slots} slots"</span>
+        <a class="end" href="/freezer">
+          "Freezer: {@board.slots_in_use} of {@board.freezer_slots} slots"
+        </a>
       </div>
       <div class="with-panel">
         <div class="desk-grid">

@@ -44,6 +44,7 @@ pub view Shell(children: view()) in Layout {
       <nav>
         if @me.role.may(:work_desk) {
           <NavLink to="desk"><Icon name={icons.layout_grid}/>"Desk"</NavLink>
+          <NavLink to="freezer"><Icon name={icons.refrigerator}/>"Freezer"</NavLink>
         }
         if @me.role.may(:work_desk) or @me.pantry is not none {
           <NavLink to="catalog"><Icon name={icons.search}/>"Catalog"</NavLink>

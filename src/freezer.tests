@@ -1,0 +1,43 @@
+import test_tabs { css }
+import server/scenarios
+import ./helpers { at, book_for, lead_of, line, make_move, make_ready, stocked, terms_for }
+import ./main { play }
+
+with scenarios, test_tabs
+
+test "the freezer's screen shows the booked room, what goes in next and what's spare" {
+  set_time_limit(3m)
+  play(() => {
+    (depot, ann) = (stocked(), lead_of("Eastside", "ann").client)
+    _ = book_for(ann, terms_for(at(1, 18), at(1, 20), [line(depot.gel, 1)]))
+    _ = book_for(ann, terms_for(at(3, 12), at(3, 17), [line(depot.gel, 1)]))
+    _ = book_for(ann, terms_for(at(3, 18), at(3, 20), [line(depot.plate, 2)]))
+    make_move(depot.washer, :wash, ["P-01"])
+    make_ready(depot, ["G-01", "G-02", "G-03"])
+
+    tab = depot.washer.open_tab("/freezer")
+    expect tab.texts(css(".stats dd")) == ["3 of 6", "2", "5 of 6"]
+    expect tab.texts(css(".chart p"))[..4]
+      == ["Tue up to 1", "Wed up to 1", "Thu up to 5", "Fri up to 0"]
+    expect tab.attribute(css(".level[title^='5 slots']"), "style")
+      == "left: 25%; width: 25%; height: 83%;"
+    expect tab.texts(css(".inside small"))
+      == ["Has to stay in, for Eastside", "Spare until Wed 12:00 PM, for Eastside", "Spare"]
+    expect tab.texts(css(".waiting small"))
+      == List.filled(2, Text("In by Thu 6:00 AM, for Eastside"))
+    expect tab.is_disabled("Chill P-02")
+
+    tab.click("Chill P-01")
+    tab.click("Take out G-03")
+    tab.click("Yes")
+    expect tab.texts(css(".stats dd")) == ["4 of 6", "3", "5 of 6"]
+  })
+}
+
+test "an unused freezer's screen says so" {
+  play(() => {
+    tab = stocked().washer.open_tab("/freezer")
+    expect tab.texts(css(".stats dd")) == ["0 of 6", "0", "0 of 6"]
+      and tab.is_visible("It's empty.")
+  })
+}

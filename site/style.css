@@ -143,3 +143,8 @@ article.risk { display: grid; gap: 0.5rem; padding: 0.75rem }
 .capacity { position: absolute; inset-inline: 0; height: 0; border-block-start: 1px dashed var(--muted-foreground); font-size: 0.75rem; color: var(--muted-foreground) }
 .freezer-lists { align-items: start }
 .freezer-lists .list > li { padding-block: 0.5rem }
+
+/* The stock */
+.numbers { display: grid; grid-template-columns: repeat(auto-fit, minmax(7rem, 1fr)); gap: 0.75rem }
+.freezer-size { align-items: end }
+.freezer-size > div { flex: 0 0 11rem }

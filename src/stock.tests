@@ -1,3 +1,4 @@
+import test_tabs { css, role }
 import server/scenarios { anonymous }
 import ../share/gear { Line }
 import ./account { joined, signed_in }
@@ -42,5 +43,50 @@ test "a model needs a name of its own, and a cooler's ice has to be ice" with sc
     nested = Model { ..cooler_with(Line { model_id: cooler, quantity: 1 }), name: "Big cooler" }
     expect coordinator.send(Server.stock.add_model(nested)) fails e
       and e.message == "Choose an ice pack."
+  })
+}
+
+test "the coordinator adds a kit and its pieces, and edits it" with scenarios, test_tabs {
+  set_time_limit(3m)
+  play(() => {
+    depot = stocked()
+    tab = depot.coordinator.open_tab("/stock")
+    tab.click("Add a model")
+    tab.type(css("dialog select"), "cooler")
+    tab.type(role(:field, "Name"), "Tote")
+    for (label, number) in [
+      ("Liters", 25),
+      ("Hours of cold", 6),
+      ("Freezer slots", 1),
+      ("Hours to wash", 2),
+      ("Hours to dry", 8),
+      ("Hours to chill", 0),
+    ] {
+      tab.type(role(:field, label), "{number}")
+    }
+
+    tab.click("Offer it as a kit, with ice")
+    tab.type("Ice pack", depot.plate)
+    tab.type("Packs in a kit", "1")
+    tab.click("Save")
+    expect tab.has_text(css("dialog"), "Gear that isn't chilled takes no freezer slots.")
+    tab.type("Freezer slots", "0")
+    tab.click("Save")
+    tab.type("Letters on the tag", "t")
+    tab.type("How many", "3")
+    tab.click("Add")
+    expect tab.is_visible("Added T-01, T-02, T-03.")
+
+    tab.click("Edit Tote")
+    tab.type("Hours to dry", "9")
+    tab.click("Save")
+    expect tab.texts(css("tbody tr", showing: "Tote"))
+      == ["Tote Cooler 3 25 6 2 9 0 0 Edit Add pieces"]
+    tab.type("Slots in the freezer", "12")
+    tab.click("Save size")
+    saved = depot.washer.send(Server.stock.list())
+    expect saved.freezer_slots == 12
+      and saved.models[0].model.ice == Line { model_id: depot.plate, quantity: 1 }
+    expect not depot.washer.open_tab("/stock").is_visible("Edit Tote")
   })
 }

@@ -14,6 +14,7 @@ import ./loans_screen
 import ./people_screen
 import ./reset_screens
 import ./sign_in { Welcome }
+import ./stock_screen
 
 // The page's settings, which an ordinary app leaves as they are.
 const config = site.Config {}

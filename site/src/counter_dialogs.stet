@@ -6,7 +6,7 @@ import widgets/dialog
 import widgets/toasts
 import ../../src/counter { Shelf }
 import ../../src/loans { Summary }
-import ./layout { Field }
+import ./layout { DialogButtons, Field }
 import ./risks
 import ./times
 
@@ -89,10 +89,7 @@ pub view LateDialog(loan: Summary, on.close) {
       </hgroup>
       <Field label="Day" type="date" required autofocus value={edit @day}/>
       <Field label="Time" type="time" required value={edit @clock}/>
-      <footer>
-        <button type="button" on.click={on.close()}>"Cancel"</button>
-        <button class="primary">"Record"</button>
-      </footer>
+      <DialogButtons verb="Record" on.cancel={on.close()}/>
     </form>
   </dialog.Dialog>
 }

@@ -51,6 +51,7 @@ pub view Shell(children: view()) in Layout {
           <NavLink to="loans"><Icon name={icons.calendar_days}/>"Loans"</NavLink>
         }
         if @me.role.may(:work_desk) {
+          <NavLink to="stock"><Icon name={icons.boxes}/>"Stock"</NavLink>
           <NavLink to="people"><Icon name={icons.users}/>"People"</NavLink>
         }
       </nav>
@@ -75,3 +76,11 @@ view NavLink(to: Str, children: view()) {
 // An input and its label. If what's typed is refused, Stet puts the reason after the label, inside
 // the div.
 pub view Field(label: Str, ...input) {<div><label>{label} <input .../></label></div>}
+
+// The end of a form that's in a dialog.
+pub view DialogButtons(verb: Str, on.cancel) {
+  <footer>
+    <button type="button" on.click={on.cancel()}>"Cancel"</button>
+    <button class="primary">{verb}</button>
+  </footer>
+}

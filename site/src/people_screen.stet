@@ -7,7 +7,7 @@ import ../../share/roles { Role }
 import ../../src/account
 import ../../src/pantries { ListedPantry }
 import ../../src/people { Person }
-import ./layout { Field, Shell }
+import ./layout { DialogButtons, Field, Shell }
 
 data PersonRow { name: Text, email: Text, role: Text, pantry: Text, status: Text, person: Person }
 
@@ -104,10 +104,7 @@ view InviteDialog(may_manage: Bool, on.close) {
           }
         </select>
       </label>
-      <footer>
-        <button type="button" on.click={on.close()}>"Cancel"</button>
-        <button class="primary">"Invite"</button>
-      </footer>
+      <DialogButtons verb="Invite" on.cancel={on.close()}/>
     </form>
   </dialog.Dialog>
 }

@@ -148,3 +148,6 @@ article.risk { display: grid; gap: 0.5rem; padding: 0.75rem }
 .numbers { display: grid; grid-template-columns: repeat(auto-fit, minmax(7rem, 1fr)); gap: 0.75rem }
 .freezer-size { align-items: end }
 .freezer-size > div { flex: 0 0 11rem }
+
+/* People */
+.pantries .list > li { flex-wrap: nowrap; padding-block: 0.5rem }

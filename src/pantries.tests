@@ -44,3 +44,17 @@ test "a newcomer is marked until the coordinator picks their pantry" with scenar
     expect bo.send(Server.account.me()).pantry == "Eastside"
   })
 }
+
+test "the coordinator adds a pantry and corrects it" with scenarios, test_tabs {
+  play(() => {
+    tab = signed_in("admin").open_tab("/people")
+    tab.click("Add a pantry")
+    tab.type("Pantry's name", "Eastsid")
+    tab.type("Who to call", "Andre, 555-0117")
+    tab.click("Save")
+    tab.click("Edit Eastsid")
+    tab.type("Pantry's name", "Eastside")
+    tab.click("Save")
+    expect tab.texts(css(".pantries li")) == ["Eastside Andre, 555-0117 Edit"]
+  })
+}

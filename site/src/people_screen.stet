@@ -8,6 +8,7 @@ import ../../src/account
 import ../../src/pantries { ListedPantry }
 import ../../src/people { Person }
 import ./layout { DialogButtons, Field, Shell }
+import ./pantry_list { PantryList }
 
 data PersonRow { name: Text, email: Text, role: Text, pantry: Text, status: Text, person: Person }
 
@@ -39,22 +40,29 @@ view PeopleScreen() at "/people" in Shell {
     </hgroup>
     <button class="primary" on.click={@is_inviting = true}>"Invite someone"</button>
   </header>
-  <data_table.DataTable table={@table} label="People">
-    view cell(row, field) {
-      match field {
-        "pantry"
-          if row.pantry.is_empty() and row.person.role is :lead => <span class="badge warning">
-            "Needs a pantry"
-          </span>
-        "actions" => if row.person.may_change {
-          <button class="small" aria-label="Manage {row.email}" on.click={@open_id = row.person.id}>
-            "Manage"
-          </button>
+  <div class="with-panel">
+    <data_table.DataTable table={@table} label="People">
+      view cell(row, field) {
+        match field {
+          "pantry"
+            if row.pantry.is_empty() and row.person.role is :lead => <span class="badge warning">
+              "Needs a pantry"
+            </span>
+          "actions" => if row.person.may_change {
+            <button
+              class="small"
+              aria-label="Manage {row.email}"
+              on.click={@open_id = row.person.id}
+            >
+              "Manage"
+            </button>
+          }
+          else => "{@table.cell_text(row, field)}"
         }
-        else => "{@table.cell_text(row, field)}"
       }
-    }
-  </data_table.DataTable>
+    </data_table.DataTable>
+    <PantryList pantries={@pantries} may_manage={@may_manage}/>
+  </div>
   if @is_inviting {
     <InviteDialog may_manage={@may_manage} on.close={@is_inviting = false}/>
   }

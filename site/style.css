@@ -46,7 +46,7 @@ fieldset[name=code] { display: contents }
 
 .facts { display: grid; gap: 0.25rem; margin: 0 }
 .facts > div { display: grid; grid-template-columns: 5rem 1fr; gap: 0.5rem }
-.facts dt { color: var(--muted-foreground) }
+.facts dt { font-size: inherit; color: var(--muted-foreground) }
 .facts dd { margin: 0; overflow-wrap: anywhere }
 
 /* The catalog */
@@ -91,7 +91,7 @@ h1 .badge { vertical-align: middle }
 .loan .list > li { padding-block: 0.5rem }
 .risk { border-color: light-dark(#f0b4b4, #7a3434); background: color-mix(in oklab, #dc2626 5%, var(--card)) }
 .shortfall { display: flex; flex-wrap: wrap; align-items: center; gap: 0.375rem }
-.shortfall p { flex-basis: 100%; margin: 0 }
+.shortfall p { flex-basis: 100%; max-width: none; margin: 0 }
 .shortfall button { height: auto; min-height: 1.75rem; white-space: normal; text-align: start; background: var(--card); border: 1px solid var(--border) }
 article.risk { display: grid; gap: 0.5rem; padding: 0.75rem }
 .risk h3 { margin: 0; font-size: 0.9375rem }
@@ -113,6 +113,9 @@ article.risk { display: grid; gap: 0.5rem; padding: 0.75rem }
 .desk-grid .pin-first { max-height: max(20rem, 100dvh - var(--look-bars) - 11rem); font-size: 0.8125rem }
 .desk-grid td, .desk-grid th { height: 1.75rem; padding: 0 0.4rem }
 .desk-grid td.day { position: relative; padding: 0; border-inline-start: 1px solid var(--border) }
+.desk > .empty { justify-items: center; max-width: 34rem; margin: 4rem auto }
+dialog.keys { width: 46rem }
+dialog.keys dl.shortcuts { display: grid; grid-template-columns: repeat(auto-fit, minmax(16rem, 1fr)); gap: 0 2rem }
 .chore { font-weight: 600; color: light-dark(#9a4a08, #f5b46a) }
 .bar { position: absolute; inset-block: 28% }
 .bar-chilling { background: light-dark(#6dbbf0, #4a9fd8) }
@@ -136,7 +139,7 @@ article.risk { display: grid; gap: 0.5rem; padding: 0.75rem }
 /* The freezer */
 .chart { display: grid; grid-template-columns: repeat(7, minmax(0, 1fr)); margin-inline: 0 }
 .chart p { margin: 0.375rem 0 0; text-align: center }
-.chart small { display: block; color: var(--muted-foreground) }
+.chart small { display: block; font-size: 0.6875rem; color: var(--muted-foreground) }
 .plot { position: relative; height: 11rem; border-block-end: 1px solid var(--muted-foreground); box-shadow: 1px 0 var(--border) }
 .level { position: absolute; bottom: 0; background: light-dark(#6dbbf0, #4a9fd8) }
 .level.over { background: light-dark(#dc2626, #f87171) }
@@ -146,7 +149,7 @@ article.risk { display: grid; gap: 0.5rem; padding: 0.75rem }
 
 /* The stock */
 .numbers { display: grid; grid-template-columns: repeat(auto-fit, minmax(7rem, 1fr)); gap: 0.75rem }
-.freezer-size { align-items: end }
+.freezer-size > button { align-self: end }
 .freezer-size > div { flex: 0 0 11rem }
 
 /* People */

@@ -2,7 +2,7 @@
 import ../share/gear { Line, Model, Recovery }
 import ./state { Pantry }
 
-pub const freezer_slots = 20
+pub const freezer_slots = 14
 
 // `prefix` is both the model's id and the start of its pieces' tags.
 pub data Entry { prefix: Text, count: Int, model: Model }

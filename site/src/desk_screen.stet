@@ -120,6 +120,11 @@ view DeskScreen(edit show: View = :everything) at "/desk" in Shell {
     if @board.pieces.is_empty() {
       <EmptyDesk may_manage={@me.role.may(:manage)}/>
     } else {
+      if not @at_risk.is_empty() {
+        <a class="alert danger narrow-only" href="#attention">
+          "{@at_risk.size.with_noun("booking", "bookings")} will be short"
+        </a>
+      }
       <div class="views">
         for view in View.all {
           <button class="plain is-{view.name}" aria-pressed={@show == view} on.click={@show = view}>
@@ -231,7 +236,7 @@ view Legend(on.help) {
 }
 
 view Help(on.close) {
-  <dialog.Dialog aria-label="Keys" on.close={on.close()}>
+  <dialog.Dialog class="keys" aria-label="Keys" on.close={on.close()}>
     <div class="stack">
       <h2>"Keys"</h2>
       <p>

@@ -17,7 +17,8 @@ view FreezerScreen() at "/freezer" in Shell {
       piece => piece.seen.place is not :chilling(_) | :out(_, _) and piece.chill_from is not none
     )
     .sorted_by(piece => piece.chill_from else @board.now)
-  live peak = @levels.map(level => level.slots).max() else 0
+  live week = desk_cells.week_from(times.date_of(@board.now))
+  live peak = @week.map(day => most_on(day, @levels)).max() else 0
 
   <title>"Freezer"</title>
   <hgroup>
@@ -34,11 +35,12 @@ view FreezerScreen() at "/freezer" in Shell {
       <dd class.danger={@peak > @board.freezer_slots}>"{@peak} of {@board.freezer_slots}"</dd>
     </div>
   </dl>
+  <h2>"Slots booked"</h2>
   <Chart
     levels={@levels}
     slots={@board.freezer_slots}
     top={max(max(@peak, @board.freezer_slots), 1)}
-    week={desk_cells.week_from(times.date_of(@board.now))}
+    week={@week}
   />
   <div class="columns freezer-lists">
     <section class="waiting">
@@ -115,10 +117,9 @@ view PieceLine(piece: DeskPiece, move: Move, children: view()) {
 view Chart(levels: List<Level>, slots: Int, top: Int, week: List<Day>) {
   <figure class="chart" aria-label="Slots booked over the next seven days">
     for day in week key day.field {
-      today = levels.filter(level => level.from < day.until and day.from < level.until)
       <div class="chart-day">
         <div class="plot">
-          for i, level in today key i {
+          for i, level in levels_on(day, levels) key i {
             (start, end) = (day.percent_at(level.from), day.percent_at(level.until))
             <span
               class="level"
@@ -133,8 +134,16 @@ view Chart(levels: List<Level>, slots: Int, top: Int, week: List<Day>) {
             if day == week[0] { "Full: {slots}" }
           </span>
         </div>
-        <p>"{day.label} " <small>"up to {today.map(level => level.slots).max() else 0}"</small></p>
+        <p>"{day.label} " <small>"up to {most_on(day, levels)}"</small></p>
       </div>
     }
   </figure>
+}
+
+fn levels_on(day: Day, levels: [Level]) -> List<Level> {
+  levels.filter(level => level.from < day.until and day.from < level.until)
+}
+
+fn most_on(day: Day, levels: [Level]) -> Int {
+  levels_on(day, levels).map(it => it.slots).max() else 0
 }

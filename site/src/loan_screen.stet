@@ -32,6 +32,7 @@ view LoanScreen(id: Text) at "/loans/{id}" in Shell {
   for warning in @loan.warnings key warning.item.model_id {
     <div class="card risk"><Shortfall loan={@summary} warning={warning}/></div>
   }
+  if @is_staff and not @loan.pieces.is_empty() { <KnockOn loan={@summary}/> }
   <div class="columns loan">
     <Details loan={@loan}/>
     <Gear loan={@loan}/>
@@ -46,7 +47,6 @@ view LoanScreen(id: Text) at "/loans/{id}" in Shell {
       </ul>
     </section>
   </div>
-  if @is_staff and not @loan.pieces.is_empty() { <KnockOn loan={@summary}/> }
 }
 
 view BookingButtons(loan: Summary, is_staff: Bool) {
@@ -109,10 +109,10 @@ view KnockOn(loan: Summary) {
   live short = risks.short_of(@at_risk else [], loan.items.map(item => item.model_id))
 
   if not @short.is_empty() {
-    <section class="stack">
+    <div class="stack">
       <h2>"Later bookings that are short of this gear"</h2>
       for later in @short key later.summary.booking.id { <RiskCard loan={later}/> }
-    </section>
+    </div>
   }
 }
 

@@ -40,7 +40,7 @@ view StockScreen() at "/stock" in Shell {
     data_table.column("model.recovery.freezer_slots", "Slots"),
     data_table.actions_column("Actions", width: 180),
   ]
-  live table = data_table.table(@rows, row => row.id, @columns, is_paged: false)
+  live table = data_table.table(@rows, row => row.id, @columns)
   var overlay = Overlay.nothing
 
   <title>"Stock"</title>
@@ -56,7 +56,7 @@ view StockScreen() at "/stock" in Shell {
     }
   </header>
   if @may_manage { <FreezerSize slots={@owned.freezer_slots}/> }
-  <data_table.Table
+  <data_table.DataTable
     table={@table}
     label="Models"
     empty="Add your ice packs first, and then the coolers that go with them."
@@ -82,7 +82,7 @@ view StockScreen() at "/stock" in Shell {
         </button>
       }
     }
-  </data_table.Table>
+  </data_table.DataTable>
   match @overlay {
     :nothing => {}
     :new_model => <NewModelDialog

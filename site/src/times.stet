@@ -10,9 +10,12 @@ pub fn day(at: Moment) -> Text {
 // Such as "Thu, Mar 4, 9:00 AM".
 pub fn full(at: Moment) -> Text { "{day(at)}, {locale.moment_time(at)}" }
 
-// Such as "Thu 9:00 AM", while that can only mean one Thursday.
+// Such as "Thu 9:00 AM", or "Mar 18, 9:00 AM" if that's not within the week.
 pub fn brief(at: Moment, now: Moment) -> Text {
-  if at < now - 72h or at > now + 72h { return full(at) }
+  if (at - now).abs() > 24h * 5 {
+    return "{locale.moment_date(at, :month_and_day)}, {locale.moment_time(at)}"
+  }
+
   "{locale.moment_date(at, :short_weekday)} {locale.moment_time(at)}"
 }
 

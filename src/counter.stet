@@ -79,6 +79,10 @@ export mutation expect_back(_: Staff, edit db: State, edit tx: Tx, id: Text, at:
     fail calls.invalid("That time has passed. If the gear is back, check it in.")
   }
 
+  if at > tx.now + 24h * 366 {
+    fail calls.invalid("That's over a year away. If it's lost, set it aside.")
+  }
+
   if at < loan.terms.due {
     fail calls.invalid("That's before it's due, so it isn't late.")
   }

@@ -75,6 +75,8 @@ test "overdue gear isn't promised until someone says when it'll be back" {
     expect book_for(ann, terms_for(at(30, 9), at(30, 17), both)) fails _
     expect wes.send(Server.counter.expect_back(id, at(1, 12))) fails e
       and e.message.contains("has passed")
+    expect wes.send(Server.counter.expect_back(id, at(400, 9))) fails e
+      and e.message.contains("a year")
     wes.send(Server.counter.expect_back(id, at(2, 9)))
     expect book_for(ann, terms_for(at(2, 14), at(2, 17), both)) fails _
     _ = book_for(ann, terms_for(at(2, 15), at(2, 17), both))

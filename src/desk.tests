@@ -1,7 +1,7 @@
 import test_tabs { BrowserTab, css }
 import server/scenarios { wait }
 import ./account { signed_in }
-import ./helpers { desk_piece, lead_of, lent_out, make_move, make_ready, stocked }
+import ./helpers { desk_piece, hand_out, lead_of, lent_out, make_move, make_ready, stocked }
 import ./main { play }
 import ./people { invited }
 
@@ -39,9 +39,19 @@ test "the grid shows where each piece is, and what it needs next" {
     day = "tbody tr:has([title^='chilling']):has(.is-dirty) .day:nth-last-child"
     expect tab.attribute(css("{day}(6) .bar-chilling"), "style") == "left: 37%; width: 63%;"
     expect tab.attribute(css("{day}(5) .bar-out"), "style") == "left: 37%; width: 33%;"
+  })
+}
 
-    // Nothing is saved as gear dries or falls overdue, but the grid keeps up.
-    wait(7h + 2m)
+test "the grid keeps up as gear dries or falls overdue, though nothing is saved" {
+  set_time_limit(3m)
+  play(() => {
+    week = lent_out()
+    wait(5h + 59m)
+    make_move(week.depot.washer, :wash, ["P-01"])
+    wait(59m)
+    tab = week.depot.coordinator.open_tab("/desk")
+    expect rows(tab)[0].contains("Out Due") and counts(tab).contains("1 Drying")
+    wait(3m)
     expect rows(tab)[0] == "C-01 Cooler Overdue Was due Tue 5:00 PM Eastside"
     expect counts(tab).starts_with("8 All, 4 Out, 3 Dirty, 0 Drying, 1 Warm")
     expect tab.texts(css(".overdue a")) == ["Eastside"]
@@ -51,11 +61,15 @@ test "the grid shows where each piece is, and what it needs next" {
 test "warehouse staff wash and chill with the keys alone" {
   set_time_limit(3m)
   play(() => {
-    tab = stocked().washer.open_tab("/desk")
-    press_each(tab, ["2", "down", "down", "shift+down", "w"])
-    expect tab.is_visible("G-01, G-02 signed off as washed.")
-    expect rows(tab).map(row => Text(row[..4])) == ["C-01", "C-02", "G-03", "G-04", "P-01", "P-02"]
-    wait(62m)
+    wes = stocked().washer
+    first = wes.open_tab("/desk")
+    press_each(first, ["2", "down", "down", "shift+down", "w"])
+    expect first.is_visible("G-01, G-02 signed off as washed.")
+    expect rows(first).map(row => Text(row[..4]))
+      == ["C-01", "C-02", "G-03", "G-04", "P-01", "P-02"]
+    first.close()
+    wait(1h)
+    tab = wes.open_tab("/desk")
     press_each(tab, ["4", "space", "down", "space", "c"])
     expect counts(tab).contains("0 Warm, 2 Chilling")
     expect tab.has_text(css(".views"), "Freezer: 2 of 6 slots")
@@ -128,10 +142,26 @@ test "H hands over the booking that a piece is meant for" {
     tab = week.depot.washer.open_tab("/desk")
     press_each(tab, ["down", "h"])
     expect tab.texts(css("legend")) == ["Cooler: 1 of 1", "Gel pack: 0 of 3"]
+    expect tab.is_visible("This isn't due to be collected until Thu, Mar 4, 9:00 AM.")
     tab.click("Hand over 1 piece")
     expect rows(tab)[1] == "C-02 Cooler Out Due Thu 5:00 PM Westside"
     tab.press("enter")
     expect tab.address() == "/loans/{week.next}"
+  })
+}
+
+test "of two people who hand over the same booking, the second is told" {
+  set_time_limit(3m)
+  play(() => {
+    week = lent_out()
+    make_ready(week.depot, ["C-02"])
+    tab = week.depot.coordinator.open_tab("/desk")
+    tab.click("Hand over for Westside")
+    tab.set_network(:late_request(1s))
+    tab.click("Hand over 1 piece")
+    hand_out(week.depot.washer, week.next, ["C-02"])
+    wait(5s)
+    expect tab.has_text(css("dialog"), "That booking has already been collected.")
   })
 }
 

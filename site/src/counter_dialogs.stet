@@ -22,6 +22,7 @@ pub view HandOverDialog(loan: Summary, on.close) {
 
 view HandOverForm(loan: Summary, shelves: List<Shelf>, on.close) {
   live decision = calls.deciding_on(loan.booking)
+  var is_early = loan.booking.terms.pickup > Clock.now() + 2h
   var ticked = shelves.flat_map(
     shelf => shelf.ready[..min(shelf.quantity, shelf.ready.size)].map(tag => Text(tag))
   )
@@ -40,6 +41,11 @@ view HandOverForm(loan: Summary, shelves: List<Shelf>, on.close) {
       <h2>"Hand over to {loan.pantry}"</h2>
       <p>"Only clean, cold pieces are listed. Tick the ones that are going."</p>
     </hgroup>
+    if @is_early {
+      <p class="alert warning">
+        "This isn't due to be collected until {times.full(loan.booking.terms.pickup)}."
+      </p>
+    }
     for shelf in shelves {
       count = shelf.ready.count(tag => @going.has(tag))
       <fieldset class="shelf">

@@ -8,7 +8,8 @@ pub view DeskPanel(
   at_risk: List<ShownLoan>,
   loans: List<Summary>,
   now: Moment,
-  on.open_loan: Text,
+  on.hand_over: Text,
+  on.late: Text,
 ) {
   live overdue = loans.filter(loan => loan.status is :overdue).sorted_by(loan => loan.back)
   live pickups = loans
@@ -30,7 +31,7 @@ pub view DeskPanel(
               loan={loan}
               when="Was due {times.brief(loan.back, now)}"
               verb="New time"
-              on.press={on.open_loan(loan.booking.id)}
+              on.press={on.late(loan.booking.id)}
             />
           }
         </ul>
@@ -47,7 +48,7 @@ pub view DeskPanel(
             loan={loan}
             when={times.brief(loan.booking.terms.pickup, now)}
             verb="Hand over"
-            on.press={on.open_loan(loan.booking.id)}
+            on.press={on.hand_over(loan.booking.id)}
           />
         }
       </ul>

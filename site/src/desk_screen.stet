@@ -9,8 +9,8 @@ import widgets/shortcuts
 import widgets/toasts
 import ../../share/moves { Move }
 import ../../src/account
-import ../../src/desk { DeskPiece, LoanLink }
-import ../../src/loans
+import ../../src/desk { DeskPiece }
+import ../../src/loans { Summary }
 import ./counter_dialogs { HandOverDialog, LateDialog }
 import ./desk_cells { PieceCell, PieceRow }
 import ./desk_keys { Action, View }
@@ -24,7 +24,8 @@ type Overlay =
   | nothing
   | help
   | palette
-  | loan(id: Text)
+  | hand_over(id: Text)
+  | late(id: Text)
   | question(move: Move, pieces: List<DeskPiece>)
 
 view DeskScreen(edit show: View = :everything) at "/desk" in Shell {
@@ -78,8 +79,14 @@ view DeskScreen(edit show: View = :everything) at "/desk" in Shell {
   fn run(wanted: Action) {
     match wanted {
       :move(move) => begin(move)
-      :hand_over => open(@chosen.first()?.next, "That piece isn't planned for a booking.")
-      :running_late => open(@chosen.first()?.out_on, "That piece isn't out.")
+      :hand_over => match @chosen.first()?.next {
+        some(loan) => @overlay = :hand_over(loan.id)
+        none => toasts.show("That piece isn't planned for a booking.")
+      }
+      :running_late => match @chosen.first()?.out_on {
+        some(loan) => @overlay = :late(loan.id)
+        none => toasts.show("That piece isn't out.")
+      }
       :show(view) => @show = view
       :search => Window.focus("find")
       :attention => Window.focus("attention")
@@ -94,9 +101,7 @@ view DeskScreen(edit show: View = :everything) at "/desk" in Shell {
     if @listener.press(key, desk_keys.all_commands()) is some(id) and not key.repeat { run(id) }
   }
 
-  fn open(link: LoanLink?, otherwise: Str) {
-    if link is some(found) { @overlay = :loan(found.id) } else { toasts.show(otherwise) }
-  }
+  fn loan_with(id: Str) -> Summary? { @open_loans.first_where(it => it.booking.id == id) }
 
   fn begin(move: Move) {
     if @chosen.is_empty() { return }
@@ -180,7 +185,8 @@ view DeskScreen(edit show: View = :everything) at "/desk" in Shell {
           at_risk={@at_risk}
           loans={@open_loans}
           now={@board.now}
-          on.open_loan={@overlay = :loan(value)}
+          on.hand_over={@overlay = :hand_over(value)}
+          on.late={@overlay = :late(value)}
         />
       </div>
     }
@@ -200,12 +206,11 @@ view DeskScreen(edit show: View = :everything) at "/desk" in Shell {
           @overlay = :nothing
         }
       />
-      :loan(id) => if @open_loans.first_where(it => it.booking.id == id) is some(loan) {
-        if loan.booking.stage is :booked {
-          <HandOverDialog loan={loan} on.close={@overlay = :nothing}/>
-        } else {
-          <LateDialog loan={loan} on.close={@overlay = :nothing}/>
-        }
+      :hand_over(id) => if loan_with(id) is some(loan) {
+        <HandOverDialog loan={loan} on.close={@overlay = :nothing}/>
+      }
+      :late(id) => if loan_with(id) is some(loan) {
+        <LateDialog loan={loan} on.close={@overlay = :nothing}/>
       }
     }
   </div>

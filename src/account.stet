@@ -14,7 +14,8 @@ pub data Me { name: Text, role: Role, pantry: Text? }
 
 export query me(user: User, db: State) -> Me {
   pantry = db.pantries.get(db.leads.get(user.id) else "")
-  Me { name: name_of(db, user.id), role: roles.with_rank(user.role), pantry: pantry?.name }
+  role = roles.with_rank(user.role)
+  Me { name: name_of(db, user.id), role, pantry: if role is :lead { pantry?.name } else { none } }
 }
 
 // The page calls this twice: the first call mails a code, and the second brings it. Without that, a

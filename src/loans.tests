@@ -136,6 +136,10 @@ test "a lead is warned that their packs will be late, and takes the substitute" 
     expect tab.texts(css(".shortfall p"))
       == ["2 of 3 × Gel pack won't be ready until Thu, Mar 4, 11:00 AM."]
     expect not tab.screen().contains("Eastside")
+    expect week.ann.open_tab("/").count(css(".notice")) == 0
+    tab.visit("/")
+    expect tab.has_text(css(".notice"), "Some of your gear for Thu, Mar 4 won't be ready in time.")
+    tab.click("See what could substitute")
     tab.click("Substitute 1 × Ice plate")
     expect tab.texts(css("h1")) == ["Thu, Mar 4 Booked"]
     expect tab.texts(css(".gear li")) == ["1 × Cooler", "1 × Gel pack", "1 × Ice plate"]

@@ -6,11 +6,13 @@ import ../../share/gear { Line }
 import ../../src/account
 import ../../src/bookings
 import ../../src/catalog
+import ../../src/loans
 import ../../src/pantries
 import ./basket { Basket }
 import ./layout { Shell }
 import ./offers { Offers }
 import ./period_fields { PeriodFields, When }
+import ./times
 
 view CatalogScreen() at "/catalog" in Shell {
   live me = await Server.account.me()
@@ -26,6 +28,7 @@ view CatalogScreen() at "/catalog" in Shell {
     <h1>"Book cold gear"</h1>
     <p>"What's shown as free can be washed, dried and frozen by the time you come."</p>
   </hgroup>
+  if @me.pantry is not none { <RiskNotices/> }
   if @found.failure is some(refusal) {
     <p class="alert warning">{refusal.message}</p>
   } else if @shown.value is some(result) {
@@ -56,6 +59,21 @@ view CatalogScreen() at "/catalog" in Shell {
         </label>
       </Basket>
     </div>
+  }
+}
+
+// A lead arrives at this screen, so it's where they hear of a booking that needs them.
+view RiskNotices() {
+  live at_risk = Server.loans.at_risk()
+
+  for loan in @at_risk else [] key loan.summary.booking.id {
+    booking = loan.summary.booking
+    <p class="alert danger notice">
+      <span>
+        "Some of your gear for {times.day(booking.terms.pickup)} won't be ready in time. "
+        <a href="/loans/{booking.id}">"See what could substitute"</a>
+      </span>
+    </p>
   }
 }
 

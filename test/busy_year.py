@@ -1,0 +1,109 @@
+#!/usr/bin/env python3
+"""Runs the built server at the size of a large food bank: about 400 pieces and a year of bookings.
+
+It checks that each screen's query stays quick, even with most of the ice lost, and that of many
+pantries that ask for the last freezer at the same moment, just one gets it.
+"""
+import json
+import os
+import subprocess
+import time
+import urllib.error
+import urllib.request
+import uuid
+from concurrent.futures import ThreadPoolExecutor
+from datetime import datetime, timedelta, timezone
+
+URL = os.environ["URL"]
+LOGIN = {"email": "admin@example.com", "password": "a-long-password"}
+SLOWEST_SECONDS = 3
+TODAY = datetime.now(timezone.utc).replace(hour=0, minute=0, second=0, microsecond=0)
+opener = urllib.request.build_opener(urllib.request.HTTPCookieProcessor())
+
+
+def post(name, **args):
+    headers = {"content-type": "application/json", "origin": URL, "idempotency-key": str(uuid.uuid4())}
+    request = urllib.request.Request(f"{URL}/_calls/{name}", json.dumps(args).encode(), headers)
+    try:
+        with opener.open(request, timeout=30) as reply:
+            return reply.status, json.load(reply)
+    except urllib.error.HTTPError as refusal:
+        return refusal.code, json.load(refusal)
+
+
+def call(name, **args):
+    status, body = post(name, **args)
+    assert status == 200, (name, status, body)
+    return body
+
+
+def at(day, hour):
+    return (TODAY + timedelta(days=day, hours=hour)).strftime("%Y-%m-%dT%H:%M:%SZ")
+
+
+def booking(day, hour, **gear):
+    lines = [{"model_id": model, "quantity": quantity} for model, quantity in gear.items()]
+    terms = {"pickup": at(day, hour), "due": at(day, 17), "lines": lines}
+    return {"terms": terms, "note": "", "pantry_id": "eastside"}
+
+
+def wait_until_up():
+    for _ in range(300):
+        try:
+            return opener.open(f"{URL}/healthz", timeout=5)
+        except OSError:
+            time.sleep(0.1)
+    raise TimeoutError("the server didn't start")
+
+
+def fill_the_year():
+    call("sample/load", today=at(0, 0))
+    call("stock/resize_freezer", slots={"was": 14, "now": 200})
+    for model in ["CC", "ST", "GP", "IB"]:
+        call("stock/add_pieces", model_id=model, prefix=model, count=90)
+    for day in range(7, 360):
+        for hour in range(8, 16 if day < 60 else 9):
+            call("bookings/book", **booking(day, hour, CC=3, GP=6))
+
+
+def race_for_the_last_freezer():
+    with ThreadPoolExecutor(8) as pool:
+        replies = pool.map(lambda _: post("bookings/book", **booking(20, 9, VF=1)), range(8))
+        assert sorted(status for status, _ in replies) == [200] + [400] * 7
+
+
+def time_the_screens():
+    period = {"pickup": at(30, 9), "due": at(30, 17)}
+    for name, args in [
+        ("desk/show", {}),
+        ("loans/list", {}),
+        ("loans/at_risk", {}),
+        ("freezer/levels", {}),
+        ("catalog/search", {"period": period}),
+    ]:
+        start = time.monotonic()
+        call(name, **args)
+        seconds = time.monotonic() - start
+        print(f"{name}: {seconds:.3f} s")
+        assert seconds < SLOWEST_SECONDS, name
+
+
+def lose_most_of_the_ice():
+    packs = [piece["seen"] for piece in call("desk/show")["pieces"] if piece["model_id"] == "GP"]
+    call("handling/move", move="set_aside", seen=packs[20:])
+    assert len(call("loans/at_risk")) > 200
+
+
+settings = {"ADMIN_EMAIL": LOGIN["email"], "ADMIN_PASSWORD": LOGIN["password"], "DATA": "data"}
+server = subprocess.Popen([os.environ["PROGRAM"]], env=os.environ | settings, stderr=subprocess.DEVNULL)
+try:
+    wait_until_up()
+    call("account/sign_in", **LOGIN)
+    fill_the_year()
+    race_for_the_last_freezer()
+    time_the_screens()
+    lose_most_of_the_ice()
+    time_the_screens()
+finally:
+    server.terminate()
+    server.wait()

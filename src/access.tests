@@ -5,6 +5,7 @@ import server/two_worlds
 import ../share/gear { Model, Name, Note }
 import ./account { joined, signed_in }
 import ./bookings
+import ./catalog { Period }
 import ./helpers { at, book_for, cooler_with, lead_of, line, seen_booking, stocked, terms_for }
 import ./main { play }
 import ./pantries
@@ -18,7 +19,10 @@ test "each route keeps users apart" with scenarios {
   access_test.run(play, set_up_users, [
     :shared("/_calls/account/join"),
     :shared("/_calls/reset/*"),
-    :shared_input("/_calls/bookings/*", "model_id"),  // The catalog is everyone's.
+
+    // The catalog is everyone's. The last test shows that it doesn't tell who has booked.
+    :shared_reply("/_calls/catalog/search"),
+    :shared_input("/_calls/bookings/*", "model_id"),
   ])
 }
 
@@ -50,6 +54,7 @@ test "a pantry can't tell who else has booked something, or what they wrote" wit
       () => depot.coordinator.post_call(Server.bookings.book(terms, "Turkeys", ann.pantry_id)),
       () => depot.coordinator.post_call(Server.bookings.book(terms, "Milk", bo.pantry_id)),
     )
+    _ = cy.client.send(Server.catalog.search(Period { pickup: terms.pickup, due: terms.due }, own))
     expect book_for(cy.client, terms) fails _
     more = terms_for(at(3, 9), at(3, 17), [line(depot.cooler, 2)])
     expect cy.client.send(Server.bookings.change(seen_booking(cy.client, own), more)) fails _
@@ -94,6 +99,8 @@ fn use_the_desk(name: Str, lead: TestClient, admin: TestClient) {
   _ = lead.send(Server.bookings.book(terms, Note.of("For {name}") else never, none))
   id = book_for(lead, terms)
   _ = lead.send(Server.bookings.preview(terms, id))
-  lead.send(Server.bookings.change(seen_booking(lead, id), terms))
+  _ = lead.send(Server.catalog.search(Period { pickup: terms.pickup, due: terms.due }, id))
+  longer = terms_for(at(3, 9), at(3, 18), [line(cooler, 1)])
+  lead.send(Server.bookings.change(seen_booking(lead, book_for(lead, terms)), longer))
   lead.send(Server.bookings.cancel(seen_booking(lead, book_for(lead, terms))))
 }

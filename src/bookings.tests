@@ -3,6 +3,7 @@ import server/scenarios { TestClient, anonymous, kill, start, wait }
 import ../share/gear { Name }
 import ./account { joined }
 import ./helpers { at, book_for, lead_of, line, seen_booking, stocked, terms_for }
+import ./loans
 import ./main { play }
 
 with scenarios
@@ -131,5 +132,17 @@ test "a booking is made once, even if it's sent again after the server is killed
     start([])
     expect book_for(same_call, terms) == id
     expect refusal_for(ann, terms) == "accepted" and refusal_for(ann, terms) != "accepted"
+  })
+}
+
+test "a booking is saved whole and once, even if the server crashes or its disk fails" {
+  set_time_limit(3m)
+  play(() => {
+    (depot, ann) = (stocked(), lead_of("Eastside", "ann").client)
+    terms = terms_for(at(3, 9), at(3, 17), [line(depot.cooler, 1), line(depot.gel, 2)])
+    same_call = ann.with_header("idempotency-key", "first")
+    _ = simulate(() => same_call.post_call(Server.bookings.book(terms, "", none)))
+    _ = book_for(same_call, terms)
+    expect ann.send(Server.loans.list()).map(it => it.booking.terms) == [terms]
   })
 }

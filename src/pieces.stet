@@ -37,6 +37,18 @@ pub fn Place.condition(self, recovery: Recovery, now: Moment) -> Condition {
 pub fn Place.free_from(self, recovery: Recovery, now: Moment) -> Moment? {
   claim if result is some(from) and from < now { self == :chilling(from) }
 
+  // Nothing is counted on while it would still be away, dirty or wet.
+  claim if result is some(from) {
+    match self {
+      :out(_, expected) =>
+        now <= expected and from >= expected + 1h * (recovery.wash_hours + recovery.dry_hours)
+      :dirty(_) => from >= now + 1h * recovery.dry_hours
+      :washed(at) => from >= at + 1h * recovery.dry_hours
+      :aside => false
+      else => true
+    }
+  }
+
   match self {
     :out(_, expected) => if expected < now { none } else { expected + recovery.cleaning() }
     :dirty(since) => max(now, since + recovery.washing()) + recovery.drying()

@@ -56,8 +56,9 @@ fieldset[name=code] { display: contents }
 .offers { display: grid; grid-template-columns: repeat(auto-fill, minmax(17rem, 1fr)); gap: 0.75rem; margin: 0; padding: 0 }
 .offer { display: flex; flex-direction: column; gap: 0.625rem; padding: 1rem }
 .offer > header, .offer > footer { display: flex; align-items: center; gap: 0.625rem }
-.offer > footer { margin-top: auto; gap: 0.25rem; justify-content: end }
-.offer .status { margin-inline-end: auto }
+.offer > footer { margin-top: auto; gap: 0.125rem; flex-wrap: nowrap; justify-content: end }
+.offer > footer button { flex: none; padding-inline: 0.5rem }
+.offer .status { margin-inline-end: auto; font-size: 0.8125rem; white-space: normal }
 .offer h2 { font-size: 1rem }
 .offer p { margin: 0; font-size: 0.8125rem }
 .kind { display: grid; place-items: center; flex: none; width: 2.5rem; height: 2.5rem; border-radius: var(--radius); color: var(--tone); background: color-mix(in oklab, var(--tone) 14%, transparent) }
@@ -113,7 +114,7 @@ article.risk { display: grid; gap: 0.5rem; padding: 0.75rem }
 .desk-grid .pin-first { max-height: max(20rem, 100dvh - var(--look-bars) - 11rem); font-size: 0.8125rem }
 .desk-grid td, .desk-grid th { height: 1.75rem; padding: 0 0.4rem }
 .desk-grid td.day { position: relative; padding: 0; border-inline-start: 1px solid var(--border) }
-.desk > .empty { justify-items: center; max-width: 34rem; margin: 4rem auto }
+.desk > .empty { align-items: center; max-width: 34rem; margin: 4rem auto }
 dialog.keys { width: 46rem }
 dialog.keys dl.shortcuts { display: grid; grid-template-columns: repeat(auto-fit, minmax(16rem, 1fr)); gap: 0 2rem }
 .chore { font-weight: 600; color: light-dark(#9a4a08, #f5b46a) }

@@ -36,7 +36,7 @@ test "the grid shows where each piece is, and what it needs next" {
       == ["Westside Thu 9:00 AM 1 × Cooler, 3 × Gel pack Hand over"]
 
     // G-04 chills from 09:00 on Wednesday, which is the second day, and is out on the third.
-    day = "tbody tr:has([title^='chilling']):has(.is-dirty) .day:nth-last-child"
+    day = "tbody tr:has(.bar-chilling):has(.is-dirty) .day:nth-last-child"
     expect tab.attribute(css("{day}(6) .bar-chilling"), "style") == "left: 37%; width: 63%;"
     expect tab.attribute(css("{day}(5) .bar-out"), "style") == "left: 37%; width: 33%;"
   })

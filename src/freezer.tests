@@ -19,7 +19,7 @@ test "the freezer's screen shows the booked room, what goes in next and what's s
     expect tab.texts(css(".stats dd")) == ["3 of 6", "2", "5 of 6"]
     expect tab.texts(css(".chart p"))[..4]
       == ["Tue up to 1", "Wed up to 1", "Thu up to 5", "Fri up to 0"]
-    expect tab.attribute(css(".level[title^='5 slots']"), "style")
+    expect tab.attribute(css(".level[data-tip^='5 slots']"), "style")
       == "left: 25%; width: 25%; height: 83%;"
     expect tab.texts(css(".inside small"))
       == ["Has to stay in, for Eastside", "Spare until Wed 12:00 PM, for Eastside", "Spare"]

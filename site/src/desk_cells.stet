@@ -108,9 +108,19 @@ view DayBars(bars: List<Bar>, day: Day) {
     (start, end) = (day.percent_at(bar.from), day.percent_at(bar.until))
     <span
       class="bar bar-{bar.phase.name}"
-      title="{bar.phase.name}, {times.full(bar.from)} to {times.full(bar.until)}"
+      data-tip={tip_for(bar)}
       style.left="{start}%"
       style.width="{end - start}%"
     ></span>
+  }
+}
+
+fn tip_for(bar: Bar) -> Text {
+  until = times.full(bar.until)
+  match bar.phase {
+    :out => "Out from {times.full(bar.from)} to {until}"
+    :overdue => "Overdue, and not counted on"
+    :cleaning => "Washed and dry by {until}"
+    :chilling => "Chilling from {times.full(bar.from)} to {until}"
   }
 }

@@ -124,7 +124,7 @@ view Chart(levels: List<Level>, slots: Int, top: Int, week: List<Day>) {
             <span
               class="level"
               class.over={level.slots > slots}
-              title="{level.slots} slots, {times.full(level.from)} to {times.full(level.until)}"
+              data-tip="{level.slots} slots, {times.full(level.from)} to {times.full(level.until)}"
               style.left="{start}%"
               style.width="{end - start}%"
               style.height="{level.slots * 100 / top}%"

@@ -87,7 +87,7 @@ view OfferCard(offer: Offer, ice: Offer?, edit lines: List<Line>) {
       <div><dt>"Cold for"</dt><dd>"{@model.cold_hours} h"</dd></div>
       <div>
         <dt>"Recovers in"</dt>
-        <dd title={steps_of(@model.recovery)}>"{@model.recovery.hours()} h"</dd>
+        <dd data-tip={steps_of(@model.recovery)}>"{@model.recovery.hours()} h"</dd>
       </div>
     </dl>
     <p class="muted">{@model.description}</p>

@@ -20,6 +20,7 @@
 | Hand over, check in, chill, record a late return | no | yes | yes |
 | Sign a piece off as washed | no | yes | no |
 | Change the stock, the freezer's size and the pantries | no | no | yes |
+| Invite a pantry lead, or disable one | no | yes | yes |
 | Give roles, and say who leads which pantry | no | no | yes |
 
 Someone who has joined sees nothing until the coordinator gives them a pantry or a role. A pantry
@@ -53,12 +54,16 @@ never learns who else has borrowed something.
   and then lapses.
 - When there isn't enough for everyone, the earlier pickup is served first. When there isn't enough
   freezer room, the earlier booking is.
+- A later pickup is offered only if it's within about 8 hours of the one that was booked.
 - Asking for fewer is always accepted, even if the booking is still short afterward.
 - Staff may hand over early, or fewer than were booked, but never gear that another booking needs.
 - A substitute is the same kind of gear, or a portable freezer for a cooler. It holds at least as
   much in all, and stays cold as long as the original or for the whole loan.
 - The coordinator may lengthen a recovery time or shrink the freezer, since those are facts. Bookings
   that no longer fit are then flagged.
+- A piece that's broken, lost or retired is set aside, and is never deleted. Setting aside one that's
+  out writes it off its loan.
+- The list of loans has every open one, and the 300 that were booked most recently.
 - Times are shown in the time zone of the reader's device.
 - Sample data can be loaded only while there's no stock and no pantry. It starts in the middle of a
   week, so its pieces and loans don't go through the steps above.

@@ -18,8 +18,8 @@ The server is in src/, the page in site/, and what they share in share/. Start r
 ## What's proved
 - Given the pieces that can be counted on and the bookings so far, the booking check says yes exactly when enough pieces are clean, and the freezer has room, at every moment that the new booking needs them. Reading those from the saved rows is only tested.
 - A piece's earliest free time is never while it would still be away, dirty or wet. It's ready only after its whole chill, or once it's dry if it needs none.
-- No mutation lets anyone but warehouse staff sign off a wash, chills a piece that's dirty or wet, or sends out one that isn't ready or is out already. The exception is the coordinator's first change to an empty desk, which is how the sample is loaded.
-- No mutation lets a lead touch another pantry's loan or move a piece, or lets anyone but the coordinator change the stock or give someone a pantry.
+- No mutation lets anyone but warehouse staff sign off a wash, chills a piece that's dirty or wet, or sends out one that isn't ready or is out already. The exception is the coordinator's change to a desk that has no models or pantries yet, which is how the sample is loaded.
+- No mutation lets a lead touch another pantry's loan or move a piece, or lets anyone but the coordinator add gear, edit a model, resize the freezer or give someone a pantry.
 - Only two functions and the store's rules can look inside a saved loan. One function opens it just for staff or its own pantry. The other gives the times and quantities that availability needs, and that those don't leak is only tested.
 
 ## What's checked on every save

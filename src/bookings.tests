@@ -74,6 +74,17 @@ test "a booking can move over its own times, and stays as it was if a change is 
   })
 }
 
+test "an earlier pickup is checked like a new booking" {
+  play(() => {
+    (depot, ann) = (stocked(), lead_of("Eastside", "ann").client)
+    packs = [line(depot.gel, 1)]
+    id = book_for(ann, terms_for(at(1, 13), at(1, 17), packs))
+    sooner = terms_for(at(1, 12), at(1, 17), packs)
+    expect ann.send(Server.bookings.change(seen_booking(ann, id), sooner)) fails e
+      and e.message.starts_with("No Gel pack can be clean and cold")
+  })
+}
+
 test "only its own pantry or staff can cancel a booking, which frees its gear" {
   play(() => {
     (depot, ann, bo) = (stocked(), lead_of("Eastside", "ann"), lead_of("Westside", "bo").client)
@@ -119,6 +130,7 @@ test "odd times and unknown gear are refused, and an uncollected booking lapses"
     wait(9h)
     expect ann.send(Server.bookings.cancel(seen_booking(ann, id))) fails e
       and e.message == "That booking has lapsed."
+    expect ann.send(Server.loans.one(id)).summary.status is :lapsed
   })
 }
 

@@ -74,6 +74,16 @@ test "a lead books two kits overnight, in their own time zone, once, though the 
   })
 }
 
+test "a booking that's being changed doesn't count against itself" {
+  play(() => {
+    (depot, ann) = (stocked(), lead_of("Eastside", "ann").client)
+    id = book_for(ann, terms_for(at(3, 9), at(3, 17), [line(depot.gel, 3)]))
+    tab = ann.open_tab("/loans/{id}/change")
+    expect stock_shown(tab) == ["2 free, no ice", "1 free", "2 free"]
+    expect tab.is_visible("All of this can be clean and cold by pickup.")
+  })
+}
+
 test "the basket warns when its gear would overfill the freezer together" {
   play(() => {
     _ = stocked()

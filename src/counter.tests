@@ -113,6 +113,7 @@ test "recording a late return shows at once who'll be short, and checking in cle
     tab.type("Time", "08:00")
     tab.click("Record")
     expect tab.is_visible("Expected back Wed, Mar 3, 8:00 AM. 1 booking will be short.")
+    expect tab.texts(css(".facts div")).has("Expected Wed, Mar 3, 8:00 AM")
     expect tab.texts(css(".risk h3")) == ["Westside Thu, Mar 4, 9:00 AM"]
     expect tab.texts(css(".risk button"))
       == ["Substitute 1 × Ice plate", "Move pickup to Thu, Mar 4, 11:00 AM", "Go with 2 fewer"]

@@ -4,7 +4,8 @@ import server/scenarios { wait }
 import ../share/gear { Model }
 import ./counter
 import ./helpers {
-  at, book_for, gel_pack, lead_of, lent_out, line, make_move, seen_booking, stocked, terms_for,
+  at, book_for, gel_pack, hand_out, lead_of, lent_out, line, make_move, make_ready, seen_booking,
+  stocked, terms_for,
 }
 import ./main { play }
 import ./stock
@@ -86,6 +87,17 @@ test "a pantry sees only its own loans and risks" {
     expect week.ann.send(Server.loans.one(week.next)) fails e and e.kind is :not_found
     expect week.bo.send(Server.loans.at_risk()).size == 1
     expect week.depot.washer.send(Server.loans.list()).size == 2
+  })
+}
+
+test "an old loan doesn't show where its pieces have gone since" {
+  play(() => {
+    week = lent_out()
+    make_move(week.depot.washer, :check_in, ["C-01"])
+    make_ready(week.depot, ["C-01"])
+    hand_out(week.depot.washer, week.next, ["C-01"])
+    pieces = week.ann.send(Server.loans.one(week.out)).pieces
+    expect pieces.map(it => it.still_out is not none) == [false, true, true, true]
   })
 }
 

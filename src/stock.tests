@@ -2,7 +2,7 @@ import test_tabs { css, role }
 import server/scenarios { anonymous }
 import ../share/gear { Line }
 import ./account { joined, signed_in }
-import ./helpers { Depot, cooler_with, gel_pack, stocked }
+import ./helpers { Depot, cooler_with, gel_pack, make_move, stocked }
 import ./main { play }
 
 test "a new desk has no stock, and only staff can look" with scenarios {
@@ -13,12 +13,13 @@ test "a new desk has no stock, and only staff can look" with scenarios {
   })
 }
 
-test "new pieces get the next free tags" with scenarios {
+test "new pieces get the next free tags, and those set aside aren't counted" with scenarios {
   play(() => {
     depot = stocked()
     expect depot.coordinator.send(Server.stock.add_pieces(depot.gel, "g", 2)) == ["G-05", "G-06"]
+    make_move(depot.washer, :set_aside, ["P-01"])
     counts = depot.washer.send(Server.stock.list()).models.map(it => "{it.model.name} {it.pieces}")
-    expect counts == ["Cooler 2", "Gel pack 6", "Ice plate 2"]
+    expect counts == ["Cooler 2", "Gel pack 6", "Ice plate 1"]
   })
 }
 

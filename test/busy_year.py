@@ -65,6 +65,9 @@ def fill_the_year():
         for hour in range(8, 16 if day < 60 else 9):
             call("bookings/book", **booking(day, hour, CC=3, GP=6))
 
+    # Every open loan is listed, however old. The sample has eight.
+    assert len(call("loans/list")) == 8 + 53 * 8 + 300
+
 
 def race_for_the_last_freezer():
     with ThreadPoolExecutor(8) as pool:

@@ -55,6 +55,8 @@ never learns who else has borrowed something.
 - When there isn't enough for everyone, the earlier pickup is served first. When there isn't enough
   freezer room, the earlier booking is.
 - A later pickup is offered only if it's within about 8 hours of the one that was booked.
+- A booking that's at risk keeps its whole claim, so no new booking can take the gear that it's
+  waiting for.
 - Asking for fewer is always accepted, even if the booking is still short afterward.
 - Staff may hand over early, or fewer than were booked, but never gear that another booking needs.
 - A substitute is the same kind of gear, or a portable freezer for a cooler. It holds at least as

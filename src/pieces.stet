@@ -22,6 +22,17 @@ pub fn Place.condition(self, recovery: Recovery, now: Moment) -> Condition {
     else => false
   }
 
+  // It's warm, and so may go into the freezer, when it's clean and dry and needs a chill.
+  claim (result is :warm) == match self {
+    :washed(at) => recovery.chill_hours > 0 and at + 1h * recovery.dry_hours <= now
+    :shelved => recovery.chill_hours > 0
+    else => false
+  }
+
+  claim (result is :dirty) == (self is :dirty(_))
+  claim (result is :out | :overdue) == (self is :out(_, _))
+  claim (result is :overdue) == (self is :out(_, expected) and expected < now)
+
   match self {
     :out(_, expected) => if expected < now { :overdue } else { :out }
     :dirty(_) => :dirty

@@ -1,7 +1,9 @@
 // The tests behind `State.rules`. Each says whether a change from `before` to `after` keeps one
 // rule.
 import server/saved_state { Tx }
+import ../share/gear { Recovery }
 import ../share/roles { Duty }
+import ./pieces { Place }
 import ./state { State }
 
 fn may(tx: Tx, duty: Duty) -> Bool { roles.with_rank(tx.role).may(duty) }
@@ -55,17 +57,30 @@ pub fn only_warehouse_washes(before: State, after: State, tx: Tx) -> Bool {
   })
 }
 
+// This and the next don't ask `Place.condition`, as the mutations do. A slip there would change the
+// rule along with the code.
 pub fn chills_clean_and_dry(before: State, after: State, tx: Tx) -> Bool {
-  after.pieces.all_changes(before.pieces, (tag, _, now) => match now?.place {
-    some(:chilling(since)) => since == tx.now and before.condition_of(tag, tx.now) == :warm
-    else => true
+  after.pieces.all_changes(before.pieces, (_, was, now) => {
+    some(:chilling(since)) = now?.place else return true
+    piece = was else return false
+    recovery = before.models.get(piece.model_id)?.recovery else return false
+    since == tx.now and recovery.chill_hours > 0 and is_clean_and_dry(piece.place, recovery, tx.now)
   })
 }
 
 pub fn leaves_ready(before: State, after: State, tx: Tx) -> Bool {
-  after.pieces.all_changes(before.pieces, (tag, was, now) => match (was?.place, now?.place) {
-    (some(:out(old_loan, _)), some(:out(new_loan, _))) => old_loan == new_loan
-    (_, some(:out(_, _))) => before.condition_of(tag, tx.now) == :ready
-    else => true
+  after.pieces.all_changes(before.pieces, (_, was, now) => {
+    some(:out(loan_id, _)) = now?.place else return true
+    piece = was else return false
+    if piece.place is :out(old_loan_id, _) { return old_loan_id == loan_id }
+    recovery = before.models.get(piece.model_id)?.recovery else return false
+    match piece.place {
+      :chilling(since) => since + 1h * recovery.chill_hours <= tx.now
+      else => recovery.chill_hours == 0 and is_clean_and_dry(piece.place, recovery, tx.now)
+    }
   })
+}
+
+fn is_clean_and_dry(place: Place, recovery: Recovery, now: Moment) -> Bool {
+  place is :shelved or (place is :washed(at) and at + 1h * recovery.dry_hours <= now)
 }

@@ -93,9 +93,18 @@ test "nothing is chilled dirty or wet, and no chill is backdated" {
   expect not may_move(:warehouse, :washed(at(0, 7)), :chilling(at(0, 8)))
   expect not may_move(
     :warehouse,
-    each(Place.washed(at(0, 9)), Place.dirty(at(0, 0))),
+    each(Place.washed(at(0, 8) + 1s), Place.washed(at(0, 9)), Place.dirty(at(0, 0))),
     :chilling(at(0, 9)),
   )
+  expect may_move(:warehouse, :shelved, :chilling(at(0, 9)))
+}
+
+test "whatever comes back, is repaired or is new starts out dirty" {
+  away = each(Place.out("theirs", at(1, 9)), Place.aside)
+  expect may_move(:warehouse, away, :dirty(at(0, 9)))
+  clean = each(Place.washed(at(0, 9)), Place.shelved, Place.chilling(at(0, 9)))
+  expect not may_move(:warehouse, away, clean)
+  expect not is_allowed(:coordinator, db => put(edit db, "G-03", clean))
 }
 
 test "nothing leaves dirty, wet or warm, or on two loans" {
@@ -104,7 +113,9 @@ test "nothing leaves dirty, wet or warm, or on two loans" {
   unready = each(
     Place.chilling(at(-1, 10)),
     Place.shelved,
+    Place.washed(at(-9, 0)),
     Place.dirty(at(0, 0)),
+    Place.aside,
     Place.out("theirs", at(1, 9)),
   )
   expect not may_move(:warehouse, unready, out)

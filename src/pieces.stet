@@ -43,12 +43,32 @@ pub fn Place.condition(self, recovery: Recovery, now: Moment) -> Condition {
   }
 }
 
+// Whether a piece can be back, washed and dry by `at`, with its chill counting from then. A wash is
+// allowed its hours from check-in, and one that hasn't been signed off can't end before `now`.
+pub spec fn Place.is_free_by(self, at: Moment, recovery: Recovery, now: Moment) -> Bool {
+  cleaning = 1h * (recovery.wash_hours + recovery.dry_hours)
+  drying = 1h * recovery.dry_hours
+  match self {
+    :out(_, expected) => now <= expected and expected + cleaning <= at
+    :dirty(since) => since + cleaning <= at and now + drying <= at
+    :washed(signed_off) => signed_off + drying <= at and now <= at
+    :chilling(since) => since <= at
+    :shelved => now <= at
+    :aside => false
+  }
+}
+
 // The earliest time from which a piece's chill can count. That's in the past only for one that has
 // been chilling since then. It's none if nobody knows when the piece will be back.
 pub fn Place.free_from(self, recovery: Recovery, now: Moment) -> Moment? {
-  claim if result is some(from) and from < now { self == :chilling(from) }
+  claim (result is none) == (self is :aside or (self is :out(_, expected) and expected < now))
+  claim every at: Moment {
+    (result is some(from) and from <= at) == @is_free_by(at, recovery, now)
+  }
 
-  // Nothing is counted on while it would still be away, dirty or wet.
+  // Nothing is counted on while it would still be away, dirty or wet, or for a chill that it
+  // hasn't had.
+  claim if result is some(from) and from < now { self == :chilling(from) }
   claim if result is some(from) {
     match self {
       :out(_, expected) =>

@@ -15,6 +15,7 @@ import server/saved_state
 import ./access
 import ./people
 import ./routes
+import ./sample
 import ./state { database }
 
 // Nothing else can look inside a saved loan.
@@ -23,6 +24,9 @@ claim never uses private_rows.read_as except [
   access.booked_terms,
   state.State.rules,
 ]
+
+// Nothing else is let off the rules on a piece's round and a booking's fit.
+claim never uses state.State.mark_as_sample except [sample.load]
 
 fn main() {
   system.private_file_modes()  // so that this machine's other users can't read what it saves

@@ -18,6 +18,7 @@ export mutation load(_: Staff, edit db: State, edit tx: Tx, today: Moment) {
 
   if (tx.now - today).abs() > 26h { fail calls.invalid("Your device's date seems to be wrong.") }
 
+  db.mark_as_sample()
   db.freezer_slots = sample_stock.freezer_slots
   for (id, pantry) in sample_stock.pantries { db.pantries.put(id, pantry) }
   add_stock(edit db, tx.now.round_down(15m))

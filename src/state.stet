@@ -64,11 +64,18 @@ pub type State {
   // By id. Each belongs to its pantry.
   pub loans: store.Table<Text, Private<Loan>, store.InMemory, LoanIndexes> = store.Table(),
   pub freezer_slots: Slots = 0,
+  is_sample: Bool = false,
 }
 
 pub State is store.Tables
 
-pub fn State.is_new(self) -> Bool { @models.size() == 0 and @pantries.size() == 0 }
+pub fn State.is_new(self) -> Bool {
+  @models.size() == 0 and @pantries.size() == 0 and not @is_sample
+}
+
+// Lets this one change put pieces and loans in the middle of their rounds. main.stet keeps it for
+// `sample.load`.
+pub fn State.mark_as_sample(edit self) { @is_sample = true }
 
 pub fn State.model(self, id: Str) -> Model {
   @models.get(id) else fail calls.not_found("That isn't in the catalog.")
@@ -162,8 +169,8 @@ pub State is saved_state.Stored {
       tx.keeps_rule("only staff can move a piece", rules.only_staff_move_pieces(before, after, tx))
     proved require kept_moves
 
-    // The sample starts in the middle of a week. Models are never removed, so this happens once.
-    if before.is_new() and roles.with_rank(tx.role).may(:manage) { return }
+    // The sample starts in the middle of a week. The mark stays, so this happens once.
+    if before.is_new() and after.is_sample and roles.with_rank(tx.role).may(:manage) { return }
 
     kept_washing = tx.keeps_rule(
       "only warehouse staff can sign a piece off as washed",

@@ -21,6 +21,10 @@ fn is_allowed_from(first: Place, role: Role, make_edit: fn(edit State)) -> Bool 
   put(edit before, "G-02", :dirty(at(0, 0)))
   before.leads.put("ann", "east")
   book(edit before, "theirs", "west", day: 20)
+  is_allowed_on(before, role, make_edit)
+}
+
+fn is_allowed_on(before: State, role: Role, make_edit: fn(edit State)) -> Bool {
   var after = copy before, tx = saved_state.fake_tx("ann", at(0, 9), role.rank)
   make_edit(edit after)
   saved_state.run_rules(before, after, edit tx)
@@ -123,4 +127,19 @@ test "nothing leaves dirty, wet or warm, or on two loans" {
 
 test "the freezer is never overfilled" {
   expect not is_allowed_from(:chilling(at(0, 0)), :coordinator, db => { db.freezer_slots = 0 })
+}
+
+fn add_clean_stock(edit db: State, as_sample: Bool) {
+  if as_sample { db.mark_as_sample() }
+  db.models.put("gel", gel_pack())
+  put(edit db, "G-03", :shelved)
+}
+
+test "only the sample's load, into an empty desk, may skip a piece's steps" {
+  expect is_allowed_on(State {}, :coordinator, db => add_clean_stock(edit db, true))
+  expect not is_allowed_on(State {}, :coordinator, db => add_clean_stock(edit db, false))
+  expect not is_allowed_on(State {}, :warehouse, db => add_clean_stock(edit db, true))
+  expect not is_allowed(:coordinator, db => add_clean_stock(edit db, true))
+  marked = State { is_sample: true }
+  expect not is_allowed_on(marked, :coordinator, db => add_clean_stock(edit db, true))
 }

@@ -41,6 +41,11 @@ export mutation hand_over(
   check_matches(db, loan.terms, tags)
   before = copy db
   for tag in tags {
+    invariant every other: Text {
+      identical(db.pieces.row(other), before.pieces.row(other))
+        or (db.pieces.row(other)?.place is some(:out(loan_id, _)) and loan_id == id)
+    }
+
     piece = before.piece(tag)
     condition = piece.place.condition(before.known_model(piece.model_id).recovery, tx.now)
     if condition is not :ready {

@@ -1,10 +1,11 @@
 // The tests behind `State.rules`. Each says whether a change from `before` to `after` keeps one
 // rule.
+import server/private_rows { Private }
 import server/saved_state { Tx }
 import ../share/gear { Recovery }
 import ../share/roles { Duty }
 import ./pieces { Place }
-import ./state { State }
+import ./state { Loan, State }
 
 fn may(tx: Tx, duty: Duty) -> Bool { roles.with_rank(tx.role).may(duty) }
 
@@ -83,4 +84,50 @@ pub fn leaves_ready(before: State, after: State, tx: Tx) -> Bool {
 
 fn is_clean_and_dry(place: Place, recovery: Recovery, now: Moment) -> Bool {
   place is :shelved or (place is :washed(at) and at + 1h * recovery.dry_hours <= now)
+}
+
+pub fn pieces_keep_their_model(before: State, after: State) -> Bool {
+  after.pieces.all_changes(before.pieces, (_, was, now) => {
+    was is none or was?.model_id == now?.model_id
+  })
+}
+
+// ## A loan's course
+
+// main.stet lets only `State.rules` reach this.
+fn opened(stored: Private<Loan>?) -> Loan? {
+  row = try stored
+  row.read(private_rows.read_as(row.owner))
+}
+
+pub fn loans_stay_with_their_pantry(before: State, after: State) -> Bool {
+  after.loans.all_changes(before.loans, (_, was, now) => was is none or was?.owner == now?.owner)
+}
+
+pub fn loans_move_forward(before: State, after: State) -> Bool {
+  after.loans.all_changes(before.loans, (_, was, now) => {
+    loan = opened(now) else return false
+    earlier = opened(was) else return loan.stage is :booked
+    match (earlier.stage, loan.stage) {
+      (:booked, :booked) => true
+      (:booked, :out | :canceled) | (:out, :out | :returned) => loan.terms == earlier.terms
+      else => false
+    }
+  })
+}
+
+// A change that makes a booking, or touches one that's waiting, does nothing else, except that a
+// hand-over moves pieces. So a late return, a check-in, a change to the stock and someone else's
+// booking all leave it as it was.
+pub fn bookings_change_alone(before: State, after: State) -> Bool {
+  after.loans.all_changes(before.loans, (id, was, now) => {
+    if was is not none and opened(was)?.stage != :booked { return true }
+    is_handed_over = opened(now)?.stage == :out
+    after.loans.all_changes(before.loans, (other_id, _, _) => other_id == id)
+      and after.freezer_slots == before.freezer_slots
+      and after.models.all_changes(before.models, (_, _, _) => false)
+      and after.pieces.all_changes(before.pieces, (_, _, piece) => {
+        is_handed_over and piece?.place is some(:out(loan_id, _)) and loan_id == id
+      })
+  })
 }

@@ -94,7 +94,7 @@ fn returned(loan: Loan) -> Loan {
 }
 
 fn add_loan(edit db: State, id: Str, pantry_id: Str, loan: Loan) {
-  db.loans.put(id, Private(pantry_id, loan))
+  db.loans.insert(id, Private(pantry_id, loan))
   if loan.stage is not :out { return }
   for tag in loan.tags {
     db.pieces.put(tag, Piece { ..db.piece(tag), place: :out(id, loan.terms.due) })

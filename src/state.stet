@@ -90,6 +90,11 @@ pub fn State.pantry(self, id: Str) -> Pantry {
   @pantries.get(id) else fail calls.not_found("There's no such pantry.")
 }
 
+// What's inside a saved loan. Only claims can call this.
+pub spec fn inside(stored: Private<Loan>) -> Loan {
+  stored.read(private_rows.read_as(stored.owner)) else never
+}
+
 pub fn State.piece(self, tag: Str) -> Piece {
   @pieces.get(tag) else fail calls.not_found("No piece has that tag.")
 }
@@ -169,6 +174,12 @@ pub State is saved_state.Stored {
       tx.keeps_rule("only staff can move a piece", rules.only_staff_move_pieces(before, after, tx))
     proved require kept_moves
 
+    kept_owners = tx.keeps_rule(
+      "a loan is never removed, or given to another pantry",
+      rules.loans_stay_with_their_pantry(before, after),
+    )
+    proved require kept_owners
+
     // The sample starts in the middle of a week. The mark stays, so this happens once.
     if before.is_new() and after.is_sample and roles.with_rank(tx.role).may(:manage) { return }
 
@@ -189,6 +200,24 @@ pub State is saved_state.Stored {
       rules.leaves_ready(before, after, tx),
     )
     proved require kept_leaving
+
+    kept_pieces = tx.keeps_rule(
+      "a piece is never removed, or made another model",
+      rules.pieces_keep_their_model(before, after),
+    )
+    proved require kept_pieces
+
+    kept_course = tx.keeps_rule(
+      "a loan only moves forward, and its terms only change while it's waiting",
+      rules.loans_move_forward(before, after),
+    )
+    proved require kept_course
+
+    kept_alone = tx.keeps_rule(
+      "a booking never changes as a side effect",
+      rules.bookings_change_alone(before, after),
+    )
+    proved require kept_alone
 
     bookings_fit = after.loans.all_changes(before.loans, (id, _, now) => {
       stored = now else return true

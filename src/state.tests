@@ -2,6 +2,7 @@
 // would notice if a rule were weakened or removed. Each names the rule that has to refuse, so that
 // another can't cover for it.
 import ../share/gear { Quantity }
+import ../share/terms { Stage }
 import ./helpers { at, gel_pack, line, terms_for }
 import ./pieces { Place }
 
@@ -35,9 +36,16 @@ fn small_desk(first: Place) -> State {
   db
 }
 
-fn book(edit db: State, id: Str, pantry_id: Str, day: Int, quantity: Quantity = 1) {
+fn book(
+  edit db: State,
+  id: Str,
+  pantry_id: Str,
+  day: Int,
+  quantity: Quantity = 1,
+  stage: Stage = :booked,
+) {
   booked = terms_for(at(day, 9), at(day, 17), [line("gel", quantity)])
-  db.loans.put(id, Private(pantry_id, Loan { terms: booked, note: "" }))
+  db.loans.put(id, Private(pantry_id, Loan { terms: booked, note: "", stage }))
 }
 
 fn put(edit db: State, tag: Str, place: Place) {
@@ -58,6 +66,13 @@ test "only the coordinator can change the stock" {
   expect ruling(role, db => db.models.put("more", gel_pack())) == answer
   expect ruling(role, db => put(edit db, "G-03", :dirty(Moment.epoch()))) == answer
   expect ruling(role, db => { db.freezer_slots = 9 }) == answer
+}
+
+test "a piece is never removed, or made another model" {
+  rule = "a piece is never removed, or made another model"
+  expect ruling(:coordinator, db => db.pieces.remove("G-01")) == rule
+  relabeled = Piece { model_id: "other", place: :dirty(at(0, 0)) }
+  expect ruling(:coordinator, db => db.pieces.put("G-01", relabeled)) == rule
 }
 
 test "every piece has a model" {
@@ -160,4 +175,62 @@ test "a booking is only saved if its gear can be clean and cold" {
   rule = "a booking is only saved if its gear can be clean and cold"
   expect ruling(:coordinator, db => book(edit db, "ours", "east", day: each(-1, 1, 20))) == rule
   expect ruling(:coordinator, db => book(edit db, "theirs", "west", day: 20, quantity: 2)) == rule
+}
+
+test "not even staff can remove a loan, or give it to another pantry" {
+  (role, rule) =
+    (each(Role.warehouse, Role.coordinator), "a loan is never removed, or given to another pantry")
+  expect ruling(role, db => db.loans.remove("theirs")) == rule
+  expect ruling(role, db => book(edit db, "theirs", "east", day: 20)) == rule
+}
+
+test "a loan only moves forward, and its terms only change while it's waiting" {
+  rule = "a loan only moves forward, and its terms only change while it's waiting"
+  (from, to, day) = (each(Stage.all), each(Stage.all), each(5, 6))
+  var before = small_desk(:shelved)
+  book(edit before, "ours", "east", day: 5, stage: from)
+  forward: List<(Stage, Stage)> = [(:booked, :out), (:booked, :canceled), (:out, :returned)]
+  may = if day == 5 {
+    from == to or forward.has((from, to))
+  } else {
+    from is :booked and to is :booked
+  }
+
+  expect ruling_on(before, :warehouse, db => book(edit db, "ours", "east", day, stage: to))
+    == if may { allowed } else { rule }
+  expect ruling(:warehouse, db => book(edit db, "new", "east", day, stage: to))
+    == if to is :booked { allowed } else { rule }
+}
+
+type Occasion =
+  | late_return
+  | check_in
+  | other_booking
+  | other_cancellation
+  | smaller_freezer
+  | slower_chill
+
+fn bring_about(edit db: State, occasion: Occasion) {
+  match occasion {
+    :late_return => put(edit db, "G-01", :out("lent", at(2, 9)))
+    :check_in => put(edit db, "G-01", :dirty(at(0, 9)))
+    :other_booking => book(edit db, "new", "east", day: 10)
+    :other_cancellation => book(edit db, "ours", "east", day: 5, stage: :canceled)
+    :smaller_freezer => db.freezer_slots = 0
+    :slower_chill => _ = db.models.update("gel", model => { model.recovery.chill_hours = 48 })
+  }
+}
+
+test "nothing else that happens can change, cancel or hand over a booking along the way" {
+  var before = small_desk(:out("lent", at(1, 9)))
+  book(edit before, "lent", "east", day: 0, stage: :out)
+  book(edit before, "ours", "east", day: 5)
+  occasion = each(Occasion.all)
+  expect ruling_on(before, :coordinator, db => bring_about(edit db, occasion)) == allowed
+
+  (day, stage) = each((21, Stage.booked), (20, Stage.canceled), (20, Stage.out))
+  expect ruling_on(before, :coordinator, db => {
+    bring_about(edit db, occasion)
+    book(edit db, "theirs", "west", day, stage: stage)
+  }) == "a booking never changes as a side effect"
 }

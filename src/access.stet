@@ -5,7 +5,7 @@ import server/private_rows { Private }
 import ../share/moves { Move }
 import ../share/roles { Duty }
 import ../share/terms { Terms }
-import ./state { Loan, State }
+import ./state { Loan, State, inside, is_waiting }
 
 // Refuses unless someone of this rank has the duty.
 pub fn permit(rank: Int, duty: Duty) {
@@ -77,14 +77,45 @@ pub fn listed_loans(db: State, viewer: Viewer, now: Moment) -> List<Text> {
 // The terms of every booking that still holds gear, oldest first. That's all that availability
 // depends on, and it leaves out whose they are.
 pub fn booked_terms(db: State, now: Moment) -> List<(Text, Terms)> {
-  var booked = List<(Text, Terms)>()
-  for row in db.loans.all_by(it => it.lapses).after(now) {
-    stored = row.value()
+  claim identical(result, db.waiting(now))
+
+  booked = waiting_ids(db, now).map(id => {
+    stored = db.loans.get(id) else panic("the index has it")
     found = stored.read(private_rows.read_as(stored.owner)) else panic("that's its owner")
-    booked.push((row.key(), found.terms))
+    (id, found.terms)
+  })
+
+  prove booked.size == db.waiting(now).size
+  prove every i in 0..booked.size { identical(booked[i], db.waiting(now)[i]) }
+  booked
+}
+
+fn waiting_ids(db: State, now: Moment) -> List<Text> {
+  spec waiting = db.loans.entries().filter(row => is_waiting(row.1, now))
+  claim identical(result, waiting.map(row => row.0))
+
+  var ids = db.loans.all_by(it => it.lapses).after(now).keys()
+  prove every id in ids { db.loans.row(id) is some(stored) and is_waiting(stored, now) }
+  prove every id: Text {
+    if db.loans.row(id) is some(stored) and is_waiting(stored, now) { ids.has(id) }
   }
 
-  booked.sorted_by(it => it.0[..])
+  spec walked = ids
+  ids.sort()
+  ids.dedup()  // The index has each once, but a proof doesn't know that.
+  prove every id in ids { walked.has(id) }
+  prove every id in walked { ids.has(id) }
+  prove ids.strictly_sorted((a, b) => a < b)
+  spec wanted = waiting.map(row => row.0)
+  prove every j in 0..waiting.size {
+    every i in 0..j { waiting[i].0 < waiting[j].0 }
+  }
+
+  prove wanted.strictly_sorted((a, b) => a < b)
+  prove every id in wanted { ids.has(id) }
+  prove every id in ids { wanted.has(id) }
+  proof same_members_sorted(ids, wanted, (a, b) => a < b)
+  ids
 }
 
 // A lead books for their own pantry, and staff for the one that they name.

@@ -1,24 +1,54 @@
 // Turns the saved rows into what schedule.stet needs, and asks it about a booking.
 import ../share/terms { Terms }
 import ./access
+import ./fit
 import ./schedule { Need, Obstacle, Outlook, Supply }
 import ./state { State }
 
 // The pieces that can be counted on, and the bookings that still hold gear, oldest first.
 pub fn outlook(db: State, now: Moment) -> Outlook {
-  var supplies = List<Supply>(), needs = List<Need>()
-  for row in db.pieces.all() {
-    piece = row.value()
-    from = piece.place.free_from(db.known_model(piece.model_id).recovery, now) else continue
-    supplies.push(Supply { tag: row.key(), model_id: piece.model_id, from })
+  claim result.now == now and result.freezer_slots == db.freezer_slots
+  claim identical(result.needs, fit.promised(db, now))
+  claim every model_id: Text {
+    every at: Moment {
+      result.clean_by(model_id, at) == fit.clean_pieces(db, now, model_id, at)
+    }
   }
 
-  for (id, booked) in access.booked_terms(db, now) { needs += needs_of(db, id, booked) }
+  needs = access.booked_terms(db, now).flat_map(((id, booked)) => needs_of(db, id, booked))
+  Outlook { now, freezer_slots: db.freezer_slots, supplies: supplies(db, now), needs }
+}
 
-  Outlook { now, freezer_slots: db.freezer_slots, supplies, needs }
+fn supplies(db: State, now: Moment) -> List<Supply> {
+  claim every model_id: Text {
+    every at: Moment {
+      result.count(it => it.model_id == model_id and it.from <= at)
+        == fit.clean_pieces(db, now, model_id, at)
+    }
+  }
+
+  var found = List<Supply>()
+  rows = db.pieces.all().to_list()
+  for done, (tag, piece) in rows {
+    invariant every model_id: Text {
+      every at: Moment {
+        found.count(it => it.model_id == model_id and it.from <= at) == rows[..done].count(row => {
+          row.1.model_id == model_id
+            and row.1.place.is_free_by(at, fit.recovery_of(db.models, model_id), now)
+        })
+      }
+    }
+
+    from = piece.place.free_from(db.known_model(piece.model_id).recovery, now) else continue
+    found.push(Supply { tag, model_id: piece.model_id, from })
+  }
+
+  found
 }
 
 pub fn needs_of(db: State, loan_id: Str, booked: Terms) -> List<Need> {
+  claim identical(result, fit.needs_in(db.models, loan_id, booked))
+
   booked.lines.map(line => Need {
     loan_id,
     model_id: line.model_id,

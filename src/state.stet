@@ -53,6 +53,8 @@ pub PieceIndexes is store.Indexes<Text, Piece> {
   }
 }
 
+pub type Models = store.Table<Text, Model>
+
 pub type State {
   // By user id. Show these to others, and not email addresses.
   pub names: store.Table<Text, UserName> = store.Table(),
@@ -93,6 +95,16 @@ pub fn State.pantry(self, id: Str) -> Pantry {
 // What's inside a saved loan. Only claims can call this.
 pub spec fn inside(stored: Private<Loan>) -> Loan {
   stored.read(private_rows.read_as(stored.owner)) else never
+}
+
+// A booking holds its gear until it's collected, is canceled or lapses.
+pub spec fn is_waiting(stored: Private<Loan>, now: Moment) -> Bool {
+  inside(stored).stage is :booked and now < inside(stored).terms.due
+}
+
+// Each such booking's id and terms, oldest first.
+pub spec fn State.waiting(self, now: Moment) -> [(Text, Terms)] {
+  @loans.entries().filter(row => is_waiting(row.1, now)).map(row => (row.0, inside(row.1).terms))
 }
 
 pub fn State.piece(self, tag: Str) -> Piece {

@@ -2,7 +2,7 @@
 // planning.stet and bookings.stet hold the code to it, so don't have it call that code.
 import ../share/gear { Line, Recovery }
 import ../share/terms { Terms }
-import ./schedule { Need }
+import ./schedule { Need, Outlook }
 import ./state { Models, State }
 
 // One need for each line, with its model's recovery.
@@ -38,4 +38,57 @@ pub spec fn clean_pieces(db: State, now: Moment, model_id: Str, at: Moment) -> I
   db.pieces.entries().count(row => {
     row.1.model_id == model_id and row.1.place.is_free_by(at, recovery, now)
   })
+}
+
+pub spec fn pieces_held(needs: [Need], now: Moment, model_id: Str, at: Moment) -> Int {
+  needs.sum(need => pieces_of(need, now, model_id, at))
+}
+
+pub spec fn pieces_of(need: Need, now: Moment, model_id: Str, at: Moment) -> Int {
+  if need.model_id == model_id and need.hold(now).covers(at) { need.quantity } else { 0 }
+}
+
+pub spec fn slots_held(needs: [Need], now: Moment, at: Moment) -> Int {
+  needs.sum(need => need.chill(now).amount_at(at))
+}
+
+// The same gear from the same pickup, and no more of it and for no longer.
+pub spec fn asks_no_more(need: Need, than: Need) -> Bool {
+  (need.model_id, need.pickup) == (than.model_id, than.pickup)
+    and not (need.quantity > than.quantity or need.due > than.due)
+}
+
+pub spec fn has_already(needs: [Need], need: Need) -> Bool {
+  any it in needs { it.loan_id == need.loan_id and asks_no_more(need, it) }
+}
+
+// What would be promised if this loan had the `wanted` terms, in place of any that it has.
+pub spec fn afterward(db: State, now: Moment, loan_id: Str, wanted: Terms) -> [Need] {
+  promised(db, now).filter(it => it.loan_id != loan_id) + needs_in(db.models, loan_id, wanted)
+}
+
+// Each line asks for no more than the loan has already, or else there are enough clean pieces for
+// everyone whenever it holds some, and enough freezer room for everyone whenever it takes some.
+pub spec fn fits(db: State, now: Moment, loan_id: Str, wanted: Terms) -> Bool {
+  all = afterward(db, now, loan_id, wanted)
+  every need in needs_in(db.models, loan_id, wanted) {
+    has_already(promised(db, now), need) or every at: Moment {
+      has_pieces =
+        pieces_held(all, now, need.model_id, at) <= clean_pieces(db, now, need.model_id, at)
+      has_room = slots_held(all, now, at) <= db.freezer_slots
+      (has_pieces or not need.hold(now).covers(at))
+        and (has_room or need.chill(now).amount_at(at) == 0)
+    }
+  }
+}
+
+// Whether an outlook says just what the rows do.
+pub spec fn is_outlook_of(outlook: Outlook, db: State) -> Bool {
+  outlook.freezer_slots == db.freezer_slots
+    and identical(outlook.needs, promised(db, outlook.now))
+    and every model_id: Text {
+      every at: Moment {
+        outlook.clean_by(model_id, at) == clean_pieces(db, outlook.now, model_id, at)
+      }
+    }
 }

@@ -2,18 +2,13 @@
 import ../share/terms { Terms }
 import ./access
 import ./fit
+import ./fit_proofs
 import ./schedule { Need, Obstacle, Outlook, Supply }
 import ./state { State }
 
 // The pieces that can be counted on, and the bookings that still hold gear, oldest first.
 pub fn outlook(db: State, now: Moment) -> Outlook {
-  claim result.now == now and result.freezer_slots == db.freezer_slots
-  claim identical(result.needs, fit.promised(db, now))
-  claim every model_id: Text {
-    every at: Moment {
-      result.clean_by(model_id, at) == fit.clean_pieces(db, now, model_id, at)
-    }
-  }
+  claim result.now == now and fit.is_outlook_of(result, db)
 
   needs = access.booked_terms(db, now).flat_map(((id, booked)) => needs_of(db, id, booked))
   Outlook { now, freezer_slots: db.freezer_slots, supplies: supplies(db, now), needs }
@@ -62,20 +57,56 @@ pub fn needs_of(db: State, loan_id: Str, booked: Terms) -> List<Need> {
 // What stops a loan from having the `wanted` terms, in place of any that it has in `current`. A
 // line that asks for no more than it has already isn't in question, even if it's at risk.
 pub fn obstacle(db: State, current: Outlook, loan_id: Str, wanted: Terms) -> Obstacle? {
+  claim if fit.is_outlook_of(current, db) {
+    (result is none) == fit.fits(db, current.now, loan_id, wanted)
+  }
+
   promised = current.needs.filter(need => need.loan_id == loan_id)
-  var others = current.without(loan_id), more = List<Need>()
-  for need in needs_of(db, loan_id, wanted) {
-    if promised.any(it => is_within(need, it)) { others.needs.push(need) } else { more.push(need) }
+  asked = needs_of(db, loan_id, wanted)
+  kept = asked.filter(need => promised.any(it => is_within(need, it)))
+  more = asked.filter(need => not promised.any(it => is_within(need, it)))
+  spec now = current.now
+  spec rest = current.needs.filter(it => it.loan_id != loan_id)
+  var others = current.without(loan_id)
+  others.needs += kept
+  prove identical(others.needs, rest + kept)
+  prove every need in asked { more.has(need) == not fit.has_already(current.needs, need) }
+  prove every need in more { asked.has(need) }
+  proof fit_proofs.lines_are_different_models(db.models, loan_id, wanted)
+  prove is_permutation(asked, kept + more)
+  prove is_permutation(rest + asked, others.needs + more)
+  prove every need in more { more.count(it => it.model_id == need.model_id) == 1 }
+  prove every need in more {
+    (others.has_pieces_for(need) == every at: Moment {
+      if need.hold(now).covers(at) {
+        fit.pieces_held(rest + asked, now, need.model_id, at) <= current.clean_by(need.model_id, at)
+      }
+    })
+      and (others.has_room_for(
+        need,
+        schedule.chills(others.needs, now) + schedule.chills(more, now),
+      )
+        == every at: Moment {
+          if need.chill(now).amount_at(at) > 0 {
+            fit.slots_held(rest + asked, now, at) <= current.freezer_slots
+          }
+        })
+  } by {
+    fit_proofs.checks_agree(others, more, rest + asked, need)
   }
 
   others.obstacle(more)
 }
 
 pub fn can_promise(db: State, now: Moment, loan_id: Str, wanted: Terms) -> Bool {
+  claim result == (now < wanted.due and fit.fits(db, now, loan_id, wanted))
+
   now < wanted.due and obstacle(db, outlook(db, now), loan_id, wanted) is none
 }
 
 fn is_within(need: Need, promised: Need) -> Bool {
+  claim result == fit.asks_no_more(need, promised)
+
   need.model_id == promised.model_id
     and need.quantity <= promised.quantity
     and need.pickup == promised.pickup

@@ -56,7 +56,7 @@ pub fn Outlook.without(self, loan_id: Str) -> Outlook {
   Outlook { ..self, needs: @needs.filter(need => need.loan_id != loan_id) }
 }
 
-fn Outlook.holds(self, model_id: Str) -> List<Span> {
+pub fn Outlook.holds(self, model_id: Str) -> List<Span> {
   @needs.filter(need => need.model_id == model_id).map(need => need.hold(@now))
 }
 
@@ -96,7 +96,7 @@ pub fn peak(spans: [Span], window: Span) -> Int {
 }
 
 // At every moment that the need would hold its pieces, enough are clean for it and for the others.
-spec fn Outlook.has_pieces_for(self, need: Need) -> Bool {
+pub spec fn Outlook.has_pieces_for(self, need: Need) -> Bool {
   every at: Moment {
     if need.hold(@now).covers(at) {
       need.quantity + held(@holds(need.model_id), at) <= @clean_by(need.model_id, at)
@@ -105,7 +105,7 @@ spec fn Outlook.has_pieces_for(self, need: Need) -> Bool {
 }
 
 // At every moment that the need takes freezer room, all of `spans` fit in the freezer.
-spec fn Outlook.has_room_for(self, need: Need, spans: [Span]) -> Bool {
+pub spec fn Outlook.has_room_for(self, need: Need, spans: [Span]) -> Bool {
   every at: Moment {
     if need.chill(@now).amount_at(at) > 0 { held(spans, at) <= @freezer_slots }
   }

@@ -1,0 +1,62 @@
+// The lemmas that take the booking check from schedule.stet's terms to fit.stet's.
+import ../share/terms { Terms }
+import ./fit { needs_in, pieces_held, pieces_of, slots_held }
+import ./schedule { Need, Outlook, chills }
+import ./state { Models }
+import ./timeline { held }
+
+pub spec fn are_different_models(needs: [Need]) -> Bool {
+  every need in needs { needs.count(it => it.model_id == need.model_id) == 1 }
+}
+
+pub proof fn lines_are_different_models(models: Models, loan_id: Str, booked: Terms) {
+  claim are_different_models(needs_in(models, loan_id, booked))
+}
+
+// Checking `more` on top of `others` is checking `all`, if those are the same needs in all.
+pub proof fn checks_agree(others: Outlook, more: [Need], all: [Need], need: Need) {
+  require is_permutation(all, others.needs + more)
+  require more.has(need) and more.count(it => it.model_id == need.model_id) == 1
+
+  spec now = others.now
+  claim others.has_pieces_for(need) == every at: Moment {
+    if need.hold(now).covers(at) {
+      pieces_held(all, now, need.model_id, at) <= others.clean_by(need.model_id, at)
+    }
+  }
+
+  claim others.has_room_for(need, chills(others.needs, now) + chills(more, now))
+    == every at: Moment {
+      if need.chill(now).amount_at(at) > 0 { slots_held(all, now, at) <= others.freezer_slots }
+    }
+
+  prove every at: Moment {
+    pieces_held(all, now, need.model_id, at)
+      == pieces_of(need, now, need.model_id, at) + held(others.holds(need.model_id), at)
+  } by {
+    permutation_sum(all, others.needs + more, it => pieces_of(it, now, need.model_id, at))
+    only_need_holds_its_model(more, need, now, at)
+    holds_add_up(others, need.model_id, at)
+  }
+
+  prove every at: Moment {
+    slots_held(all, now, at) == held(chills(others.needs, now) + chills(more, now), at)
+  } by {
+    permutation_sum(all, others.needs + more, it => it.chill(now).amount_at(at))
+  }
+}
+
+proof fn only_need_holds_its_model(needs: [Need], need: Need, now: Moment, at: Moment) {
+  require needs.has(need) and needs.count(it => it.model_id == need.model_id) == 1
+  claim pieces_held(needs, now, need.model_id, at) == pieces_of(need, now, need.model_id, at)
+
+  same = needs.filter(it => it.model_id == need.model_id)
+  prove same.size == 1 and same.has(need)
+  filter_sum(needs, it => it.model_id == need.model_id, it => pieces_of(it, now, need.model_id, at))
+  prove same.sum(it => pieces_of(it, now, need.model_id, at))
+    == pieces_of(need, now, need.model_id, at)
+}
+
+proof fn holds_add_up(outlook: Outlook, model_id: Str, at: Moment) {
+  claim held(outlook.holds(model_id), at) == pieces_held(outlook.needs, outlook.now, model_id, at)
+}

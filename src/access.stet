@@ -118,6 +118,16 @@ fn waiting_ids(db: State, now: Moment) -> List<Text> {
   ids
 }
 
+// The pantry that someone's booking is for, or none if they may not make it.
+pub spec fn books_for(db: State, user_id: Str, rank: Int, named: Text?) -> Text? {
+  if roles.with_rank(rank) is :lead {
+    own = db.leads.row(user_id)
+    return if named is none or named == own { own } else { none }
+  }
+
+  if db.pantries.row(try named) is not none { named } else { none }
+}
+
 // A lead books for their own pantry, and staff for the one that they name.
 pub fn pantry_to_book_for(db: State, viewer: Viewer, named: Text?) -> Text {
   if viewer.pantry_id is some(own) {

@@ -3,11 +3,13 @@
 import calls { Seen }
 import server/backend { Now, Tx, User }
 import ../share/gear { Note }
+import ../share/roles
 import ../share/terms { Stage, Terms }
 import ./access
+import ./fit
 import ./planning
 import ./schedule { Obstacle }
-import ./state { Loan, State }
+import ./state { Loan, State, inside, is_waiting }
 
 // A loan as someone saw it when they decided what to do with it.
 pub data Booking { key id: Text, terms: Terms, stage: Stage }
@@ -24,6 +26,24 @@ export mutation book(
   note: Note,
   pantry_id: Text?,
 ) -> Text {
+  // It's accepted only if it fits, and then it's saved as it was asked for.
+  claim if succeeds {
+    fit.is_acceptable(old db, old tx.now, result, terms, none)
+      and (old db).loans.row(result) is none
+      and db.loans.row(result) is some(saved)
+      and is_waiting(saved, old tx.now)
+      and identical(inside(saved).terms, terms)
+      and access.books_for(old db, old tx.user_id, old tx.role, pantry_id) == saved.owner
+  }
+
+  // Someone who may book is refused only if it doesn't fit, for which any new id does as well as
+  // another (`fit_proofs.new_id_makes_no_difference`).
+  claim if fails and access.books_for(old db, old tx.user_id, old tx.role, pantry_id) is not none {
+    any id: Text {
+      (old db).loans.row(id) is none and not fit.is_acceptable(old db, old tx.now, id, terms, none)
+    }
+  }
+
   pantry = access.pantry_to_book_for(db, access.viewer(db, tx.user_id, tx.role), pantry_id)
   id = tx.new_id()
   if db.loans.has(id) { panic("a new id is in use") }
@@ -33,6 +53,15 @@ export mutation book(
 }
 
 export mutation change(edit db: State, edit tx: Tx, seen: Seen<Booking>, terms: Terms) {
+  // If someone may change a booking, new terms are accepted exactly when they fit.
+  claim if uncollected(old db, old tx, seen) returns (_, loan) and terms != loan.terms {
+    succeeds == fit.is_acceptable(old db, old tx.now, seen.value.id, terms, loan.terms.pickup)
+  }
+
+  claim if succeeds {
+    db.loans.row(seen.value.id) is some(saved) and inside(saved).terms == terms
+  }
+
   id = seen.value.id
   (pantry, loan) = uncollected(db, tx, seen)
   if terms == loan.terms { return }
@@ -50,6 +79,12 @@ export mutation cancel(edit db: State, edit tx: Tx, seen: Seen<Booking>) {
 
 // Returns the booking that someone saw, and its pantry's id, if it's still waiting as they saw it.
 pub fn uncollected(db: State, tx: Tx, seen: Seen<Booking>) -> (Text, Loan) {
+  claim succeeds
+    == (db.loans.row(seen.value.id) is some(stored)
+      and (roles.with_rank(tx.role) is not :lead or db.leads.row(tx.user_id) == stored.owner)
+      and is_waiting(stored, tx.now)
+      and seen.value == Booking(seen.value.id, inside(stored)))
+
   id = seen.value.id
   (pantry, loan) = access.loan(db, access.viewer(db, tx.user_id, tx.role), id)
   match loan.stage {
@@ -72,6 +107,8 @@ export query preview(user: User, db: State, now: Now, terms: Terms, changing: Te
 }
 
 fn refusal(db: State, now: Moment, id: Str, terms: Terms, kept_pickup: Moment?) -> Text? {
+  claim (result is none) == fit.is_acceptable(db, now, id, terms, kept_pickup)
+
   if planning.timing_problem(terms.pickup, terms.due, now, kept_pickup) is some(problem) {
     return Text(problem)
   }

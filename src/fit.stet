@@ -92,3 +92,24 @@ pub spec fn is_outlook_of(outlook: Outlook, db: State) -> Bool {
       }
     }
 }
+
+// A pickup is in the future, unless it's being kept, and within a year. A loan lasts up to 14 days.
+pub spec fn has_good_times(pickup: Moment, due: Moment, now: Moment, kept_pickup: Moment?) -> Bool {
+  (now < pickup or kept_pickup == pickup)
+    and pickup < due
+    and now < due
+    and pickup - now <= 24h * 366
+    and due - pickup <= 24h * 14
+}
+
+pub spec fn is_acceptable(
+  db: State,
+  now: Moment,
+  loan_id: Str,
+  wanted: Terms,
+  kept_pickup: Moment?,
+) -> Bool {
+  has_good_times(wanted.pickup, wanted.due, now, kept_pickup)
+    and wanted.lines.all(line => db.models.row(line.model_id) is not none)
+    and fits(db, now, loan_id, wanted)
+}

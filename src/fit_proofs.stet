@@ -2,7 +2,7 @@
 import ../share/terms { Terms }
 import ./fit { needs_in, pieces_held, pieces_of, slots_held }
 import ./schedule { Need, Outlook, chills }
-import ./state { Models }
+import ./state { Models, State }
 import ./timeline { held }
 
 pub spec fn are_different_models(needs: [Need]) -> Bool {
@@ -59,4 +59,29 @@ proof fn only_need_holds_its_model(needs: [Need], need: Need, now: Moment, at: M
 
 proof fn holds_add_up(outlook: Outlook, model_id: Str, at: Moment) {
   claim held(outlook.holds(model_id), at) == pieces_held(outlook.needs, outlook.now, model_id, at)
+}
+
+pub proof fn new_id_makes_no_difference(
+  db: State,
+  now: Moment,
+  wanted: Terms,
+  id: Str,
+  other_id: Str,
+) {
+  require db.loans.row(id) is none and db.loans.row(other_id) is none
+  claim fit.fits(db, now, id, wanted) == fit.fits(db, now, other_id, wanted)
+
+  promised = fit.promised(db, now)
+  prove every need in promised { need.loan_id != id and need.loan_id != other_id }
+  filter_all(promised, it => it.loan_id != id)
+  filter_all(promised, it => it.loan_id != other_id)
+  (asked, other) = (needs_in(db.models, id, wanted), needs_in(db.models, other_id, wanted))
+  prove every at: Moment { slots_held(asked, now, at) == slots_held(other, now, at) }
+  prove every model_id: Text {
+    every at: Moment {
+      pieces_held(asked, now, model_id, at) == pieces_held(other, now, model_id, at)
+    }
+  }
+
+  prove every i in 0..asked.size { identical(other[i], Need { ..asked[i], loan_id: other_id }) }
 }

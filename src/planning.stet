@@ -118,7 +118,7 @@ const furthest_pickup = 24h * 366
 
 // Why a loan can't run at these times. A pickup that's being kept may have passed.
 pub fn timing_problem(pickup: Moment, due: Moment, now: Moment, kept_pickup: Moment?) -> Str? {
-  claim if result is none { pickup < due and now < due }
+  claim (result is none) == fit.has_good_times(pickup, due, now, kept_pickup)
 
   if pickup <= now and kept_pickup != pickup { return "That pickup time has already passed." }
   if due <= pickup { return "The return has to be after the pickup." }

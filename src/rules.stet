@@ -5,6 +5,7 @@ import server/saved_state { Tx }
 import ../share/gear { Recovery }
 import ../share/roles { Duty }
 import ./pieces { Place }
+import ./planning
 import ./state { Loan, State }
 
 fn may(tx: Tx, duty: Duty) -> Bool { roles.with_rank(tx.role).may(duty) }
@@ -129,5 +130,12 @@ pub fn bookings_change_alone(before: State, after: State) -> Bool {
       and after.pieces.all_changes(before.pieces, (_, _, piece) => {
         is_handed_over and piece?.place is some(:out(loan_id, _)) and loan_id == id
       })
+  })
+}
+
+pub fn bookings_fit(before: State, after: State, tx: Tx) -> Bool {
+  after.loans.all_changes(before.loans, (id, _, now) => {
+    loan = opened(now) else return true
+    loan.stage is not :booked or planning.can_promise(before, tx.now, id, loan.terms)
   })
 }

@@ -9,7 +9,6 @@ import ../share/gear { Condition, Model, Name, Note, Slots }
 import ../share/roles { Role }
 import ../share/terms { Event, Happening, Stage, Terms }
 import ./pieces { Piece }
-import ./planning
 import ./rules
 
 // A form shows the message that follows each `where`.
@@ -231,13 +230,11 @@ pub State is saved_state.Stored {
     )
     proved require kept_alone
 
-    bookings_fit = after.loans.all_changes(before.loans, (id, _, now) => {
-      stored = now else return true
-      loan = stored.read(private_rows.read_as(stored.owner)) else return false
-      loan.stage is not :booked or planning.can_promise(before, tx.now, id, loan.terms)
-    })
-
-    tx.guard_rule("a booking is only saved if its gear can be clean and cold", bookings_fit)
+    kept_promises = tx.keeps_rule(
+      "a booking is only saved if its gear can be clean and cold",
+      rules.bookings_fit(before, after, tx),
+    )
+    proved require kept_promises
   }
 
   fn invariants(before: State, after: State, edit checks: saved_state.Checks) {

@@ -121,6 +121,12 @@ pub fn State.pieces_of(self, model_id: Str) -> List<Piece> {
 
 // The room that's taken by what is in the freezer right now.
 pub fn State.slots_in_use(self) -> Int {
+  // The mutations and the freezer's invariant both call this.
+  claim result == @pieces.entries().sum(row => match (row.1.place, @models.row(row.1.model_id)) {
+    (:chilling(_), some(model)) => model.recovery.freezer_slots
+    else => 0
+  })
+
   chilling = @pieces.all().values().filter(piece => piece.place is :chilling(_))
   chilling.sum(piece => @models.get(piece.model_id)?.recovery.freezer_slots else 0)
 }

@@ -47,13 +47,16 @@ fn Forecast.serve(edit self, need: Need, edit supplies: List<Supply>, now: Momen
 }
 
 // No booking overfills the freezer when it's made, but a late pickup or a smaller freezer can.
-// Those that were made first keep their room.
+// Those that were made first keep their room. A line that's short of pieces too gets the worse of
+// the two.
 fn Forecast.add_crowding(edit self, outlook: Outlook) {
   spans = schedule.chills(outlook.needs, outlook.now)
   for i, need in outlook.needs {
     short = outlook.slots_short(need, spans[..i + 1])
-    if short == 0 or @risks.any(risk => risk.need == need) { continue }
+    if short == 0 { continue }
     missing = min(need.quantity, short.ceil_div(need.recovery.freezer_slots))
+    if @risks.any(risk => risk.need == need and risk.missing >= missing) { continue }
+    @risks.retain(risk => risk.need != need)
     @risks.push(Risk { need, missing, cause: :no_room })
   }
 }

@@ -26,6 +26,12 @@ test "when the freezer is too small, the later booking loses its room" {
   expect risks_in(outlook([0, 0, 0, 0], booked, freezer_slots: 3)) == [("b", 1, :no_room)]
 }
 
+test "a line that's short of both packs and room is as short as the worse of them makes it" {
+  booked = [packs("a", 3, 10, 12)]
+  expect risks_in(outlook([0, 0], booked, freezer_slots: 1)) == [("a", 2, :no_room)]
+  expect risks_in(outlook([0], booked, freezer_slots: each(1, 2))) == [("a", 2, :not_in_time(none))]
+}
+
 test "an accepted booking is served, and puts no other at risk, even after a late return" (
   free_from: [Soon; 5],
   room: Few,

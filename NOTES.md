@@ -1,6 +1,10 @@
 # Notes
 
 ## Open questions
+- **May gear that's given up leave a third booking short?** It can today, if another booking is
+  short already. What a cancellation, a change or a remedy frees goes to the earliest pickup that
+  lacks it, and that loan may then keep it past the turn of a later one, which is flagged. Stopping
+  that would mean refusing to let a pantry ask for fewer, or serving the later pickup first.
 - **Is the coordinator "warehouse staff"?** The brief names them separately, so here the coordinator
   can't sign off a wash. Whoever promises the gear doesn't also certify it.
 - **Does the warehouse close?** The brief gives no opening hours, so recovery is counted in clock
@@ -31,7 +35,8 @@ never learns who else has borrowed something.
   the freezer, alongside everything that has been promised already.
 - If two pantries ask for the last kit together, one gets it. A refused booking or change saves
   nothing, so the other's bookings stay as they were.
-- Accepting a booking never puts another at risk.
+- Accepting a booking never puts another at risk, and nor does anything that a change or a remedy
+  takes. For what one gives up, see the first open question.
 - A late return never cancels or changes a booking by itself. It shows which ones will miss their
   chill and what could substitute, and a person decides.
 
@@ -54,7 +59,9 @@ never learns who else has borrowed something.
   and then lapses.
 - When there isn't enough for everyone, the earlier pickup is served first. When there isn't enough
   freezer room, the earlier booking is.
-- A later pickup is offered only if it's within about 8 hours of the one that was booked.
+- A later pickup is offered only if it's within about 8 hours of the one that was booked, or of now
+  if that has passed.
+- A line that lacks both pieces and freezer room is shown with the worse of the two shortages.
 - A booking that's at risk keeps its whole claim, so no new booking can take the gear that it's
   waiting for.
 - Asking for fewer is always accepted, even if the booking is still short afterward.

@@ -27,7 +27,8 @@ pub fn remedies_for(db: State, outlook: Outlook, booked: Terms, risk: Risk) -> L
 }
 
 fn is_accepted(db: State, outlook: Outlook, risk: Risk, wanted: Terms) -> Bool {
-  planning.obstacle(db, outlook, risk.need.loan_id, wanted) is none
+  planning.timing_problem(wanted.pickup, wanted.due, outlook.now, risk.need.pickup) is none
+    and planning.obstacle(db, outlook, risk.need.loan_id, wanted) is none
 }
 
 fn substitutes(db: State, booked: Terms, kept: [Line], risk: Risk) -> List<Remedy> {

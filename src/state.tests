@@ -25,6 +25,8 @@ fn ruling_on(before: State, role: Role, make_edit: fn(edit State)) -> Text {
   if tx.broken_rule is some(rule) { "{rule.text()}" } else { allowed }
 }
 
+pub fn empty_desk() -> State { State {} }
+
 // `first` is where G-01 is.
 fn small_desk(first: Place) -> State {
   var db = State { freezer_slots: 1 }

@@ -1,0 +1,155 @@
+// Changes and remedies on generated desks, where several bookings may be short at once.
+import calls { Seen }
+import server/private_rows { Private }
+import server/saved_state
+import ../share/gear { Recovery }
+import ../share/roles { Role }
+import ./bookings { Booking }
+import ./forecast { Forecast }
+import ./helpers { at, gel_pack, ice_plate, line, terms_for }
+import ./pieces { Piece, Place }
+import ./schedule { Need }
+import ./state { Loan, empty_desk }
+
+type Hour = Int where 0 <= it <= 12
+type Length = Int where 1 <= it <= 8
+type Count = Int where 0 <= it <= 3
+type Room = Int where 2 <= it <= 9
+type Index = Int where 0 <= it <= 3
+
+type Spot = shelved | frozen | dirty | lost | back_at(Hour)
+
+// It's hour 2, so a pickup may have passed. With no plates, there's at least one pack.
+data Ask { packs: Count, plates: Count, pickup: Hour, length: Length }
+
+fn Ask.terms(self) -> Terms {
+  var lines = List<Line>()
+  if Quantity.of(@plates) is some(plates) { lines.push(line("plate", plates)) }
+  if Quantity.of(@packs) is some(packs) { lines.push(line("gel", packs)) }
+  if lines.is_empty() { lines.push(line("gel", 1)) }
+  terms_for(at(0, @pickup), at(0, @pickup + @length), lines)
+}
+
+// The bookings aren't checked, as if gear had been lost or the freezer had shrunk since.
+data Desk { packs: [Spot; 4], plates: [Spot; 3], room: Room, asks: [Ask; 4] }
+
+fn now() -> Moment { at(0, 2) }
+
+fn Desk.saved(self) -> State {
+  var db = empty_desk()
+  db.freezer_slots = @room
+  quick = Recovery { wash_hours: 1, dry_hours: 0, chill_hours: 2, freezer_slots: 1 }
+  db.models.put("gel", Model { ..gel_pack(), recovery: quick })
+  db.models.put("plate", Model {
+    ..ice_plate(),
+    recovery: Recovery { ..quick, chill_hours: 1, freezer_slots: 2 },
+  })
+
+  for i, spot in @packs {
+    db.pieces.put("G-{i}", Piece { model_id: "gel", place: spot.place() })
+  }
+
+  for i, spot in @plates {
+    db.pieces.put("P-{i}", Piece { model_id: "plate", place: spot.place() })
+  }
+
+  for i, ask in @asks {
+    db.loans.put("{i}", Private("east", Loan { terms: ask.terms(), note: "" }))
+  }
+
+  db
+}
+
+fn Spot.place(self) -> Place {
+  match self {
+    :shelved => :shelved
+    :frozen => :chilling(at(0, 0))
+    :dirty => :dirty(now())
+    :lost => :aside
+    :back_at(hour) => :out("late", at(0, hour))
+  }
+}
+
+fn forecast_of(db: State) -> Forecast { Forecast(planning.outlook(db, now())) }
+
+fn missing(forecast: Forecast, loan_id: Str, model_id: Str) -> Int {
+  forecast.risks_for(loan_id).filter(it => it.need.model_id == model_id).sum(it => it.missing)
+}
+
+// Returns the desk after staff have made the change, or none if it's refused.
+fn changed(before: State, id: Str, booked: Terms, wanted: Terms) -> State? {
+  var db = copy before, tx = saved_state.fake_tx("wes", now(), Role.warehouse.rank)
+  seen = Seen.of(Booking { id, terms: booked, stage: :booked })
+  bookings.change(edit db, edit tx, seen, wanted) catch _ { return none }
+  db
+}
+
+// No other booking is shorter than it was. The one exception is that gear which was given up goes
+// to an earlier pickup that was short of it, and that may then hold it past a later one's turn.
+fn expect_takes_nothing(before: State, after: State, id: Str) {
+  (earlier, later) = (forecast_of(before), forecast_of(after))
+  others = planning.outlook(after, now()).without(id).needs
+  for need in others {
+    ahead = others.filter(it => it.model_id == need.model_id and it.pickup <= need.pickup)
+    gained = ahead.sum(it => max(0, planned(later, it) - planned(earlier, it)))
+    expect missing(later, need.loan_id, need.model_id)
+      <= missing(earlier, need.loan_id, need.model_id) + gained
+  }
+}
+
+fn planned(forecast: Forecast, need: Need) -> Int { forecast.stints.count(it => it.need == need) }
+
+test "an accepted change takes nothing from another booking" (
+  desk: Desk,
+  which: Index,
+  ask: Ask,
+  keeps_pickup: Bool,
+) {
+  (before, booked) = (desk.saved(), desk.asks[which])
+  wanted = Ask { ..ask, pickup: if keeps_pickup { booked.pickup } else { ask.pickup } }
+  after = changed(before, "{which}", booked.terms(), wanted.terms()) else return
+  expect_takes_nothing(before, after, "{which}")
+}
+
+test "every remedy is accepted, ends its shortage and takes nothing from another booking" (
+  desk: Desk,
+) {
+  before = desk.saved()
+  for risk in forecast_of(before).risks {
+    id = risk.need.loan_id
+    booked = desk.asks[id.to_int() else never].terms()
+    for remedy in remedies_for(before, planning.outlook(before, now()), booked, risk) {
+      after = changed(before, id, booked, remedy.terms) else panic("a remedy was refused")
+      expect missing(forecast_of(after), id, risk.need.model_id) == 0
+      expect_takes_nothing(before, after, id)
+    }
+  }
+}
+
+test "a pack that's given up goes to the earlier pickup, though a later one then falls short" {
+  two = Ask { packs: 2, plates: 0, pickup: 4, length: 1 }
+  long = Ask { packs: 1, plates: 0, pickup: 5, length: 8 }
+  late = Ask { packs: 2, plates: 0, pickup: 9, length: 1 }
+  apart = Ask { packs: 0, plates: 1, pickup: 12, length: 1 }
+  packs = [Spot.shelved, :shelved, :lost, :lost]
+  before =
+    Desk { packs, plates: [Spot.shelved; 3], room: 9, asks: [two, long, late, apart] }.saved()
+  expect forecast_of(before).risks.map(it => (it.need.loan_id, it.missing)) == [("1", 1)]
+  after =
+    changed(before, "0", two.terms(), Ask { ..two, packs: 1 }.terms()) else panic("fewer fits")
+  expect forecast_of(after).risks.map(it => (it.need.loan_id, it.missing)) == [("2", 1)]
+}
+
+test "a later pickup isn't offered if it would be over a year ahead" {
+  var db = empty_desk()
+  db.freezer_slots = 1
+  db.models.put("gel", gel_pack())
+  pickup = now() + 24h * 366 - each(0m, 30m)
+  db.pieces.put("G-01", Piece { model_id: "gel", place: :out("late", pickup - 26h - 30m) })
+  booked = terms_for(pickup, pickup + 8h, [line("gel", 1)])
+  db.loans.put("far", Private("east", Loan { terms: booked, note: "" }))
+  [risk] = forecast_of(db).risks else panic("it's half an hour short")
+  offered = remedies_for(db, planning.outlook(db, now()), booked, risk)
+  expect offered.all(it => changed(db, "far", booked, it.terms) is not none)
+  expect offered.size == if pickup < now() + 24h * 366 { 1 } else { 0 }
+}

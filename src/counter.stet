@@ -1,13 +1,15 @@
 // What happens at the warehouse door: handing a booking over, and hearing that it'll be back late.
 import calls { Seen }
 import server/backend { Now, Staff, Tx }
+import ../share/gear { Quantity }
 import ../share/terms { Terms }
 import ./access
 import ./bookings { Booking }
 import ./forecast { Forecast }
 import ./pieces { Piece }
 import ./planning
-import ./state { Loan, State }
+import ./schedule { Need, Outlook }
+import ./state { Loan, State, inside }
 
 // The pieces of one model that could go out now. The first `quantity` of them are suggested.
 pub data Shelf { key model_id: Text, name: Text, quantity: Int, ready: List<Text> }
@@ -35,12 +37,21 @@ export mutation hand_over(
   seen: Seen<Booking>,
   tags: List<Text>,
 ) {
+  // The loan stops holding gear, so each of its pieces has to stop being counted on until it's due.
+  claim if succeeds {
+    db.loans.row(seen.value.id) is some(saved) and inside(saved).stage is :out
+      and every tag in tags {
+        db.pieces.row(tag)?.place == :out(seen.value.id, inside(saved).terms.due)
+      }
+  }
+
   access.permit(tx.role, :work_desk)
   id = seen.value.id
   (pantry, loan) = bookings.uncollected(db, tx, seen)
   check_matches(db, loan.terms, tags)
   before = copy db
-  for tag in tags {
+  for done, tag in tags {
+    invariant every it in tags[..done] { db.pieces.row(it)?.place == :out(id, loan.terms.due) }
     invariant every other: Text {
       identical(db.pieces.row(other), before.pieces.row(other))
         or (db.pieces.row(other)?.place is some(:out(loan_id, _)) and loan_id == id)
@@ -56,10 +67,23 @@ export mutation hand_over(
   }
 
   db.save_loan(tx, id, pantry, Loan { ..loan, stage: :out, tags }, :handed_over)
-  if Forecast(planning.outlook(db, tx.now))
-      .is_worse_than(Forecast(planning.outlook(before, tx.now))) {
+  if takes_needed_gear(before, db, tx.now, id, tags) {
     fail calls.invalid("Another booking needs that gear first. Hand over fewer, or wait.")
   }
+}
+
+// What's left behind goes to the earliest pickup that lacks it, which can leave a later one short.
+// That isn't the doing of the pieces that go out, since asking for fewer would do the same.
+fn takes_needed_gear(before: State, after: State, now: Moment, id: Str, tags: [Text]) -> Bool {
+  (outlook, forecast) = (planning.outlook(before, now), Forecast(planning.outlook(after, now)))
+  if not forecast.is_worse_than(Forecast(outlook)) { return false }
+  models = tags.map(tag => before.piece(tag).model_id)
+  needs = outlook.needs.filter_map(need => {
+    if need.loan_id != id { return copy need }
+    Need { ..need, quantity: try Quantity.of(models.count(it => it == need.model_id)) }
+  })
+
+  forecast.is_worse_than(Forecast(Outlook { ..outlook, needs }))
 }
 
 fn check_matches(db: State, booked: Terms, tags: [Text]) {

@@ -4,7 +4,9 @@ import ./helpers {
   at, book_for, desk_piece, hand_out, lead_of, lent_out, line, make_move, make_ready, seen_booking,
   stocked, terms_for,
 }
+import ./loans
 import ./main { play }
+import ./stock
 
 with scenarios
 
@@ -58,6 +60,21 @@ test "an early pickup can't take what an earlier booking needs" {
     expect hand_out(depot.washer, later, ["C-01", "C-02"]) fails e
       and e.message == "Another booking needs that gear first. Hand over fewer, or wait."
     hand_out(depot.washer, later, ["C-02"])
+  })
+}
+
+test "handing over fewer isn't refused for where the piece that's left goes" {
+  play(() => {
+    (depot, ann) = (stocked(), lead_of("Eastside", "ann").client)
+    spares = depot.coordinator.send(Server.stock.add_pieces(depot.cooler, "C", 2))
+    first = book_for(ann, terms_for(at(1, 11), at(1, 12), [line(depot.cooler, 2)]))
+    long = book_for(ann, terms_for(at(1, 13), at(2, 12), [line(depot.cooler, 1)]))
+    last = book_for(ann, terms_for(at(1, 18), at(1, 19), [line(depot.cooler, 2)]))
+    make_move(depot.washer, :set_aside, [spares[0][..], spares[1][..]])
+    make_ready(depot, ["C-01", "C-02"])
+    expect ann.send(Server.loans.at_risk()).map(it => it.summary.booking.id) == [long]
+    hand_out(depot.washer, first, ["C-01"])
+    expect ann.send(Server.loans.at_risk()).map(it => it.summary.booking.id) == [last]
   })
 }
 

@@ -2,11 +2,11 @@
 import calls { Seen }
 import server/private_rows { Private }
 import server/saved_state
-import ../share/gear { Recovery }
+import ../share/gear { Kind, Recovery }
 import ../share/roles { Role }
 import ./bookings { Booking }
 import ./forecast { Forecast }
-import ./helpers { at, gel_pack, ice_plate, line, terms_for }
+import ./helpers { at, cooler_with, gel_pack, ice_plate, line, terms_for }
 import ./pieces { Piece, Place }
 import ./schedule { Need }
 import ./state { Loan, empty_desk }
@@ -152,4 +152,39 @@ test "a later pickup isn't offered if it would be over a year ahead" {
   offered = remedies_for(db, planning.outlook(db, now()), booked, risk)
   expect offered.all(it => changed(db, "far", booked, it.terms) is not none)
   expect offered.size == if pickup < now() + 24h * 366 { 1 } else { 0 }
+}
+
+// What's offered for two coolers of 45 liters that keep cold for 12 hours, when there are plenty of
+// `other` and the loan lasts `hours`.
+fn substitute_for_coolers(other: Model, hours: Int) -> Fix? {
+  var db = empty_desk()
+  db.freezer_slots = 99
+  db.models.put("cooler", cooler_with(none))
+  db.models.put("other", Model { ..other, name: "Other" })
+  for i in 0..9 {
+    db.pieces.put("O-{i}", Piece { model_id: "other", place: :shelved })
+  }
+
+  booked = terms_for(at(3, 0), at(3, hours), [line("cooler", 2)])
+  db.loans.put("short", Private("east", Loan { terms: booked, note: "" }))
+  [risk] = forecast_of(db).risks else panic("there are no coolers")
+  remedies_for(db, planning.outlook(db, now()), booked, risk).first()?.fix
+}
+
+test "a substitute is the same kind or a freezer for a cooler, holds as much and lasts as long" {
+  cooler = Model { ..cooler_with(none), kind: each(Kind.cooler, Kind.freezer) }
+  expect substitute_for_coolers(Model { ..cooler, liters: 90 }, 20) == :substitute("Other", 1)
+  expect substitute_for_coolers(Model { ..cooler, liters: 89 }, 20) == :substitute("Other", 2)
+  expect substitute_for_coolers(Model { ..cooler, liters: 44 }, 20) == :substitute("Other", 3)
+  expect substitute_for_coolers(Model { ..cooler, cold_hours: 11 }, 20) is none
+  expect substitute_for_coolers(Model { ..cooler, cold_hours: 8 }, 8) == :substitute("Other", 2)
+  expect substitute_for_coolers(Model { ..cooler, cold_hours: 7 }, 8) is none
+  expect substitute_for_coolers(Model { ..cooler, kind: :ice_pack }, 8) is none
+}
+
+test "nothing else stands in for a portable freezer or an ice pack" {
+  (kind, other_kind) = (each(Kind.freezer, Kind.ice_pack), each(Kind.all))
+  booked = terms_for(at(3, 0), at(3, 8), [line("gel", 1)])
+  expect can_replace(Model { ..gel_pack(), kind: other_kind }, Model { ..gel_pack(), kind }, booked)
+    == (other_kind == kind)
 }

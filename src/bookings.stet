@@ -9,7 +9,7 @@ import ./access
 import ./fit
 import ./planning
 import ./schedule { Obstacle }
-import ./state { Loan, State, inside, is_waiting }
+import ./state { Loan, Models, State, inside, is_waiting, known_model }
 
 // A loan as someone saw it when they decided what to do with it.
 pub data Booking { key id: Text, terms: Terms, stage: Stage }
@@ -84,6 +84,11 @@ pub fn uncollected(db: State, tx: Tx, seen: Seen<Booking>) -> (Text, Loan) {
       and (roles.with_rank(tx.role) is not :lead or db.leads.row(tx.user_id) == stored.owner)
       and is_waiting(stored, tx.now)
       and seen.value == Booking(seen.value.id, inside(stored)))
+  claim if succeeds {
+    db.loans.row(seen.value.id) is some(stored)
+      and result.0 == stored.owner
+      and identical(result.1, inside(stored))
+  }
 
   id = seen.value.id
   (pantry, loan) = access.loan(db, access.viewer(db, tx.user_id, tx.role), id)
@@ -117,13 +122,13 @@ fn refusal(db: State, now: Moment, id: Str, terms: Terms, kept_pickup: Moment?) 
     return "That isn't in the catalog."
   }
 
-  explain(db, try planning.obstacle(db, planning.outlook(db, now), id, terms))
+  explain(db.models, try planning.obstacle(db.models, planning.outlook(db, now), id, terms))
 }
 
-fn explain(db: State, obstacle: Obstacle) -> Text {
+fn explain(models: Models, obstacle: Obstacle) -> Text {
   match obstacle {
     :too_few(model_id, free) => {
-      model = db.known_model(model_id)
+      model = known_model(models, model_id)
       amount: Text = if free == 0 { "No {model.name}" } else { "Only {free} × {model.name}" }
       state = if model.recovery.chill_hours == 0 { "clean and dry" } else { "clean and cold" }
       "{amount} can be {state} for those times. Try fewer, other gear or another day."

@@ -4,7 +4,7 @@ import ../share/gear { Model }
 import ./access
 import ./planning
 import ./schedule { Need, Outlook }
-import ./state { State }
+import ./state { Models, Pieces, State }
 
 pub data Period { pickup: Moment, due: Moment }
 
@@ -27,20 +27,28 @@ export query search(user: User, db: State, now: Now, period: Period?, changing: 
   }
 
   outlook = planning.outlook(db, now).without(changing else "")
+  valid_period = if problem is none { period } else { none }
+  Catalog {
+    offers: offers_in(db.models, db.pieces, outlook, valid_period),
+    problem: problem.map(it => Text(it)),
+  }
+}
+
+fn offers_in(models: Models, pieces: Pieces, outlook: Outlook, period: Period?) -> List<Offer> {
   var offers = List<Offer>()
-  for row in db.models.all() {
+  for row in models.all() {
     (id, model) = (row.key(), row.value())
-    if db.pieces_of(id).all(piece => piece.place is :aside) { continue }
-    valid_period = if problem is none { period } else { none }
+    stocked = pieces.all_with_key(it => it.model, id).values()
+    if stocked.all(piece => piece.place is :aside) { continue }
     offers.push(Offer {
       id,
       model,
-      availability: valid_period.map(it => availability(outlook, id, model, it)),
+      availability: period.map(it => availability(outlook, id, model, it)),
     })
   }
 
   offers.sort_by(offer => (Int(offer.model.kind), offer.model.liters))
-  Catalog { offers, problem: problem.map(it => Text(it)) }
+  offers
 }
 
 fn availability(outlook: Outlook, model_id: Str, model: Model, period: Period) -> Availability {

@@ -39,7 +39,8 @@ export mutation hand_over(
 ) {
   // The loan stops holding gear, so each of its pieces has to stop being counted on until it's due.
   claim if succeeds {
-    db.loans.row(seen.value.id) is some(saved) and inside(saved).stage is :out
+    db.loans.row(seen.value.id) is some(saved)
+      and inside(saved).stage is :out
       and every tag in tags {
         db.pieces.row(tag)?.place == :out(seen.value.id, inside(saved).terms.due)
       }

@@ -3,7 +3,7 @@
 import ../share/gear { Line, Recovery }
 import ../share/terms { Terms }
 import ./schedule { Need, Outlook }
-import ./state { Models, State }
+import ./state { Models, Pieces, State }
 
 // One need for each line, with its model's recovery.
 pub spec fn needs_in(models: Models, loan_id: Str, booked: Terms) -> [Need] {
@@ -33,9 +33,15 @@ pub spec fn promised(db: State, now: Moment) -> [Need] {
 }
 
 // How many pieces of a model can be back, washed and dry by `at`.
-pub spec fn clean_pieces(db: State, now: Moment, model_id: Str, at: Moment) -> Int {
-  recovery = recovery_of(db.models, model_id)
-  db.pieces.entries().count(row => {
+pub spec fn clean_pieces(
+  pieces: Pieces,
+  models: Models,
+  now: Moment,
+  model_id: Str,
+  at: Moment,
+) -> Int {
+  recovery = recovery_of(models, model_id)
+  pieces.entries().count(row => {
     row.1.model_id == model_id and row.1.place.is_free_by(at, recovery, now)
   })
 }
@@ -73,8 +79,8 @@ pub spec fn fits(db: State, now: Moment, loan_id: Str, wanted: Terms) -> Bool {
   all = afterward(db, now, loan_id, wanted)
   every need in needs_in(db.models, loan_id, wanted) {
     has_already(promised(db, now), need) or every at: Moment {
-      has_pieces =
-        pieces_held(all, now, need.model_id, at) <= clean_pieces(db, now, need.model_id, at)
+      has_pieces = pieces_held(all, now, need.model_id, at)
+        <= clean_pieces(db.pieces, db.models, now, need.model_id, at)
       has_room = slots_held(all, now, at) <= db.freezer_slots
       (has_pieces or not need.hold(now).covers(at))
         and (has_room or need.chill(now).amount_at(at) == 0)
@@ -88,7 +94,8 @@ pub spec fn is_outlook_of(outlook: Outlook, db: State) -> Bool {
     and identical(outlook.needs, promised(db, outlook.now))
     and every model_id: Text {
       every at: Moment {
-        outlook.clean_by(model_id, at) == clean_pieces(db, outlook.now, model_id, at)
+        outlook.clean_by(model_id, at)
+          == clean_pieces(db.pieces, db.models, outlook.now, model_id, at)
       }
     }
 }

@@ -67,7 +67,7 @@ fn show(db: State, viewer: Viewer, outlook: Outlook, forecast: Forecast, id: Str
       item: item(db, risk.need.model_id, risk.need.quantity),
       missing: risk.missing,
       cause: risk.cause,
-      remedies: remedies_for(db, outlook, loan.terms, risk),
+      remedies: remedies_for(db.models, outlook, loan.terms, risk),
     }),
     pieces: loan.tags.map(tag => {
       piece = db.piece(tag)

@@ -22,8 +22,10 @@ pub proof fn never_overbooks(
 
   spec before = promised(db, now)
   spec after = afterward(db, now, loan_id, wanted)
-  claim pieces_held(after, now, model_id, at)
-    <= max(pieces_held(before, now, model_id, at), clean_pieces(db, now, model_id, at))
+  claim pieces_held(after, now, model_id, at) <= max(
+    pieces_held(before, now, model_id, at),
+    clean_pieces(db.pieces, db.models, now, model_id, at),
+  )
   claim slots_held(after, now, at) <= max(slots_held(before, now, at), db.freezer_slots)
 
   asked = needs_in(db.models, loan_id, wanted)

@@ -4,51 +4,56 @@ import ./access
 import ./fit
 import ./fit_proofs
 import ./schedule { Need, Obstacle, Outlook, Supply }
-import ./state { State }
+import ./state { Models, Pieces, State, known_model }
 
 // The pieces that can be counted on, and the bookings that still hold gear, oldest first.
 pub fn outlook(db: State, now: Moment) -> Outlook {
   claim result.now == now and fit.is_outlook_of(result, db)
 
-  needs = access.booked_terms(db, now).flat_map(((id, booked)) => needs_of(db, id, booked))
-  Outlook { now, freezer_slots: db.freezer_slots, supplies: supplies(db, now), needs }
+  needs = access.booked_terms(db, now).flat_map(((id, booked)) => needs_of(db.models, id, booked))
+  Outlook {
+    now,
+    freezer_slots: db.freezer_slots,
+    supplies: supplies(db.pieces, db.models, now),
+    needs,
+  }
 }
 
-fn supplies(db: State, now: Moment) -> List<Supply> {
+fn supplies(pieces: Pieces, models: Models, now: Moment) -> List<Supply> {
   claim every model_id: Text {
     every at: Moment {
       result.count(it => it.model_id == model_id and it.from <= at)
-        == fit.clean_pieces(db, now, model_id, at)
+        == fit.clean_pieces(pieces, models, now, model_id, at)
     }
   }
 
   var found = List<Supply>()
-  rows = db.pieces.all().to_list()
+  rows = pieces.all().to_list()
   for done, (tag, piece) in rows {
     invariant every model_id: Text {
       every at: Moment {
         found.count(it => it.model_id == model_id and it.from <= at) == rows[..done].count(row => {
           row.1.model_id == model_id
-            and row.1.place.is_free_by(at, fit.recovery_of(db.models, model_id), now)
+            and row.1.place.is_free_by(at, fit.recovery_of(models, model_id), now)
         })
       }
     }
 
-    from = piece.place.free_from(db.known_model(piece.model_id).recovery, now) else continue
+    from = piece.place.free_from(known_model(models, piece.model_id).recovery, now) else continue
     found.push(Supply { tag, model_id: piece.model_id, from })
   }
 
   found
 }
 
-pub fn needs_of(db: State, loan_id: Str, booked: Terms) -> List<Need> {
-  claim identical(result, fit.needs_in(db.models, loan_id, booked))
+pub fn needs_of(models: Models, loan_id: Str, booked: Terms) -> List<Need> {
+  claim identical(result, fit.needs_in(models, loan_id, booked))
 
   booked.lines.map(line => Need {
     loan_id,
     model_id: line.model_id,
     quantity: line.quantity,
-    recovery: db.known_model(line.model_id).recovery,
+    recovery: known_model(models, line.model_id).recovery,
     pickup: booked.pickup,
     due: booked.due,
   })
@@ -56,13 +61,15 @@ pub fn needs_of(db: State, loan_id: Str, booked: Terms) -> List<Need> {
 
 // What stops a loan from having the `wanted` terms, in place of any that it has in `current`. A
 // line that asks for no more than it has already isn't in question, even if it's at risk.
-pub fn obstacle(db: State, current: Outlook, loan_id: Str, wanted: Terms) -> Obstacle? {
-  claim if fit.is_outlook_of(current, db) {
-    (result is none) == fit.fits(db, current.now, loan_id, wanted)
+pub fn obstacle(models: Models, current: Outlook, loan_id: Str, wanted: Terms) -> Obstacle? {
+  claim every db: State {
+    if identical(db.models, models) and fit.is_outlook_of(current, db) {
+      (result is none) == fit.fits(db, current.now, loan_id, wanted)
+    }
   }
 
   promised = current.needs.filter(need => need.loan_id == loan_id)
-  asked = needs_of(db, loan_id, wanted)
+  asked = needs_of(models, loan_id, wanted)
   kept = asked.filter(need => promised.any(it => is_within(need, it)))
   more = asked.filter(need => not promised.any(it => is_within(need, it)))
   spec now = current.now
@@ -72,7 +79,7 @@ pub fn obstacle(db: State, current: Outlook, loan_id: Str, wanted: Terms) -> Obs
   prove identical(others.needs, rest + kept)
   prove every need in asked { more.has(need) == not fit.has_already(current.needs, need) }
   prove every need in more { asked.has(need) }
-  proof fit_proofs.lines_are_different_models(db.models, loan_id, wanted)
+  proof fit_proofs.lines_are_different_models(models, loan_id, wanted)
   prove is_permutation(asked, kept + more)
   prove is_permutation(rest + asked, others.needs + more)
   prove every need in more { more.count(it => it.model_id == need.model_id) == 1 }
@@ -101,7 +108,7 @@ pub fn obstacle(db: State, current: Outlook, loan_id: Str, wanted: Terms) -> Obs
 pub fn can_promise(db: State, now: Moment, loan_id: Str, wanted: Terms) -> Bool {
   claim result == (now < wanted.due and fit.fits(db, now, loan_id, wanted))
 
-  now < wanted.due and obstacle(db, outlook(db, now), loan_id, wanted) is none
+  now < wanted.due and obstacle(db.models, outlook(db, now), loan_id, wanted) is none
 }
 
 fn is_within(need: Need, promised: Need) -> Bool {

@@ -5,7 +5,7 @@ import ../share/terms { Terms }
 import ./forecast { Risk }
 import ./planning
 import ./schedule { Outlook }
-import ./state { State }
+import ./state { Models, known_model }
 
 pub type Fix = substitute(name: Text, quantity: Int) | pick_up_later(at: Moment) | go_without
 
@@ -13,12 +13,12 @@ pub type Fix = substitute(name: Text, quantity: Int) | pick_up_later(at: Moment)
 pub data Remedy { fix: Fix, terms: Terms }
 
 // The closest substitutes come first.
-pub fn remedies_for(db: State, outlook: Outlook, booked: Terms, risk: Risk) -> List<Remedy> {
+pub fn remedies_for(models: Models, outlook: Outlook, booked: Terms, risk: Risk) -> List<Remedy> {
   kept = with_more(booked.lines, risk.need.model_id, -risk.missing) else panic("fewer always fits")
-  var found = substitutes(db, booked, kept, risk)
-  found.retain(it => is_accepted(db, outlook, risk, it.terms))
+  var found = substitutes(models, booked, kept, risk)
+  found.retain(it => is_accepted(models, outlook, risk, it.terms))
   found.truncate(3)
-  if later_pickup(db, outlook, booked, risk) is some(later) { found.push(later) }
+  if later_pickup(models, outlook, booked, risk) is some(later) { found.push(later) }
   if not kept.is_empty() {
     found.push(Remedy { fix: :go_without, terms: Terms { ..booked, lines: kept } })
   }
@@ -26,16 +26,16 @@ pub fn remedies_for(db: State, outlook: Outlook, booked: Terms, risk: Risk) -> L
   found
 }
 
-fn is_accepted(db: State, outlook: Outlook, risk: Risk, wanted: Terms) -> Bool {
+fn is_accepted(models: Models, outlook: Outlook, risk: Risk, wanted: Terms) -> Bool {
   planning.timing_problem(wanted.pickup, wanted.due, outlook.now, risk.need.pickup) is none
-    and planning.obstacle(db, outlook, risk.need.loan_id, wanted) is none
+    and planning.obstacle(models, outlook, risk.need.loan_id, wanted) is none
 }
 
-fn substitutes(db: State, booked: Terms, kept: [Line], risk: Risk) -> List<Remedy> {
-  original = db.known_model(risk.need.model_id)
+fn substitutes(models: Models, booked: Terms, kept: [Line], risk: Risk) -> List<Remedy> {
+  original = known_model(models, risk.need.model_id)
   liters = risk.missing * original.liters
   var found = List<(Int, Remedy)>()
-  for row in db.models.all() {
+  for row in models.all() {
     other = row.value()
     if row.key() == risk.need.model_id or not can_replace(other, original, booked) { continue }
     quantity = liters.ceil_div(other.liters)
@@ -73,12 +73,12 @@ fn with_more(lines: [Line], model_id: Str, change: Int) -> List<Line>? {
 }
 
 // The first half hour at which the whole booking would be ready, if that's before its return.
-fn later_pickup(db: State, outlook: Outlook, booked: Terms, risk: Risk) -> Remedy? {
+fn later_pickup(models: Models, outlook: Outlook, booked: Terms, risk: Risk) -> Remedy? {
   var pickup = max(booked.pickup, outlook.now).round_down(30m) + 30m
   last = min(booked.due - 30m, pickup + longest_delay)
   while pickup <= last {
     later = Terms { ..booked, pickup }
-    if is_accepted(db, outlook, risk, later) {
+    if is_accepted(models, outlook, risk, later) {
       return Remedy { fix: :pick_up_later(pickup), terms: later }
     }
 

@@ -9,7 +9,7 @@ import ./forecast { Forecast }
 import ./helpers { at, cooler_with, gel_pack, ice_plate, line, terms_for }
 import ./pieces { Piece, Place }
 import ./schedule { Need }
-import ./state { Loan, empty_desk }
+import ./state { Loan, State, empty_desk }
 
 type Hour = Int where 0 <= it <= 12
 type Length = Int where 1 <= it <= 8
@@ -118,7 +118,7 @@ test "every remedy is accepted, ends its shortage and takes nothing from another
   for risk in forecast_of(before).risks {
     id = risk.need.loan_id
     booked = desk.asks[id.to_int() else never].terms()
-    for remedy in remedies_for(before, planning.outlook(before, now()), booked, risk) {
+    for remedy in remedies_for(before.models, planning.outlook(before, now()), booked, risk) {
       after = changed(before, id, booked, remedy.terms) else panic("a remedy was refused")
       expect missing(forecast_of(after), id, risk.need.model_id) == 0
       expect_takes_nothing(before, after, id)
@@ -149,7 +149,7 @@ test "a later pickup isn't offered if it would be over a year ahead" {
   booked = terms_for(pickup, pickup + 8h, [line("gel", 1)])
   db.loans.put("far", Private("east", Loan { terms: booked, note: "" }))
   [risk] = forecast_of(db).risks else panic("it's half an hour short")
-  offered = remedies_for(db, planning.outlook(db, now()), booked, risk)
+  offered = remedies_for(db.models, planning.outlook(db, now()), booked, risk)
   expect offered.all(it => changed(db, "far", booked, it.terms) is not none)
   expect offered.size == if pickup < now() + 24h * 366 { 1 } else { 0 }
 }
@@ -168,7 +168,7 @@ fn substitute_for_coolers(other: Model, hours: Int) -> Fix? {
   booked = terms_for(at(3, 0), at(3, hours), [line("cooler", 2)])
   db.loans.put("short", Private("east", Loan { terms: booked, note: "" }))
   [risk] = forecast_of(db).risks else panic("there are no coolers")
-  remedies_for(db, planning.outlook(db, now()), booked, risk).first()?.fix
+  remedies_for(db.models, planning.outlook(db, now()), booked, risk).first()?.fix
 }
 
 test "a substitute is the same kind or a freezer for a cooler, holds as much and lasts as long" {

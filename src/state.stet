@@ -52,7 +52,9 @@ pub PieceIndexes is store.Indexes<Text, Piece> {
   }
 }
 
+// Code that works out availability takes these in place of the State, so it can't reach a loan.
 pub type Models = store.Table<Text, Model>
+pub type Pieces = store.Table<Text, Piece, store.InMemory, PieceIndexes>
 
 pub type State {
   // By user id. Show these to others, and not email addresses.
@@ -83,9 +85,11 @@ pub fn State.model(self, id: Str) -> Model {
 }
 
 // For an id that comes from a saved row, since a model is never removed.
-pub fn State.known_model(self, id: Str) -> Model {
-  @models.get(id) else panic("a saved row's model is in the catalog")
+pub fn known_model(models: Models, id: Str) -> Model {
+  models.get(id) else panic("a saved row's model is in the catalog")
 }
+
+pub fn State.known_model(self, id: Str) -> Model { known_model(@models, id) }
 
 pub fn State.pantry(self, id: Str) -> Pantry {
   @pantries.get(id) else fail calls.not_found("There's no such pantry.")
@@ -140,6 +144,13 @@ pub fn State.save_loan(
   take loan: Loan,
   what: Happening,
 ) {
+  claim identical(self, State { ..old self, loans: @loans })
+    and @loans.differs_only_at(old @loans, id)
+  claim @loans.row(id) is some(saved)
+    and saved.owner == pantry_id
+    and identical(inside(saved).terms, (old loan).terms)
+    and inside(saved).stage == (old loan).stage
+
   event = Event { at: tx.now, by: @names.get(tx.user_id) else "", what }
   @loans.put(id, Private(pantry_id, Loan { ..loan, history: loan.history + [event] }))
 }

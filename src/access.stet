@@ -5,7 +5,7 @@ import server/private_rows { Private }
 import ../share/moves { Move }
 import ../share/roles { Duty }
 import ../share/terms { Terms }
-import ./state { Loan, State, inside, is_waiting }
+import ./state { Loan, Pantry, State, inside, is_waiting }
 
 // Refuses unless someone of this rank has the duty.
 pub fn permit(rank: Int, duty: Duty) {
@@ -56,22 +56,96 @@ pub fn loan(db: State, viewer: Viewer, id: Str) -> (Text, Loan) {
   fail calls.not_found("There's no such loan.")
 }
 
-pub fn may_see_loan(db: State, viewer: Viewer, id: Str) -> Bool {
-  db.loans.get(id) is some(stored) and read_loan(viewer, stored) is not none
+// A loan that someone may see, with its pantry.
+pub data Visible { id: Text, pantry: Pantry, loan: Loan }
+
+pub spec fn visible_to(db: State, viewer: Viewer, id: Str) -> Visible? {
+  stored = try db.loans.row(id)
+  if viewer.pantry_id is some(own) and own != stored.owner { return none }
+  Visible { id, pantry: try db.pantries.row(stored.owner), loan: inside(stored) }
+}
+
+pub fn visible(db: State, viewer: Viewer, id: Str) -> Visible? {
+  claim identical(result, visible_to(db, viewer, id))
+
+  stored = try db.loans.get(id)
+  found = try read_loan(viewer, stored)
+  pantry = db.pantries.get(stored.owner) else panic("a pantry is never removed")
+  Visible { id, pantry, loan: found }
+}
+
+// Leaves out those that the viewer may not see.
+pub fn all_visible(db: State, viewer: Viewer, ids: [Text]) -> List<Visible> {
+  claim identical(result, ids.filter_map(id => visible_to(db, viewer, id)))
+
+  ids.filter_map(id => visible(db, viewer, id))
 }
 
 const recent_loans = 300
 
-// The ids of the viewer's open loans, and of their most recent ones, newest first.
+pub spec fn is_open(row: Private<Loan>?, now: Moment) -> Bool {
+  row is some(stored) and (is_waiting(stored, now) or inside(stored).stage is :out)
+}
+
+// Oldest first.
+pub spec fn ids_for(db: State, viewer: Viewer) -> [Text] {
+  db.loans.entries()
+    .filter(row => viewer.pantry_id is none or viewer.pantry_id == row.1.owner)
+    .map(row => row.0)
+}
+
+// The ids of the viewer's 300 most recent loans, and of their older ones that are open, newest
+// first.
+pub spec fn listing(db: State, viewer: Viewer, now: Moment) -> [Text] {
+  ids = ids_for(db, viewer)
+  older = max(0, ids.size - 300)
+  (ids[..older].filter(id => is_open(db.loans.row(id), now)) + ids[older..]).reversed()
+}
+
 pub fn listed_loans(db: State, viewer: Viewer, now: Moment) -> List<Text> {
-  recent = match viewer.pantry_id {
-    some(id) => db.loans.all_with_key(it => it.pantry, id).reversed().limit(recent_loans).keys()
-    none => db.loans.all().reversed().limit(recent_loans).keys()
+  claim identical(result, listing(db, viewer, now))
+
+  ids = loan_ids(db, viewer)
+  open = open_ids(db, now)
+  older = max(0, ids.size - recent_loans)
+  proof filter_same(ids[..older], id => open.has(id), id => is_open(db.loans.row(id), now))
+  (ids[..older].filter(id => open.has(id)) + ids[older..]).reversed()
+}
+
+fn loan_ids(db: State, viewer: Viewer) -> List<Text> {
+  claim identical(result, ids_for(db, viewer))
+
+  spec rows =
+    db.loans.entries().filter(row => viewer.pantry_id is none or viewer.pantry_id == row.1.owner)
+  pantry_id = viewer.pantry_id else return db.loans.all().keys()
+  ids = db.loans.all_with_key(it => it.pantry, pantry_id).keys()
+  spec wanted = rows.map(row => row.0)
+  prove ids.strictly_sorted((a, b) => a < b)
+  prove every j in 0..rows.size {
+    every i in 0..j { rows[i].0 < rows[j].0 }
   }
 
-  open = db.loans.all_by(it => it.lapses).after(now).keys() + db.loans.all_by(it => it.out).keys()
-  older = open.filter(id => not recent.has(id) and may_see_loan(db, viewer, id))
-  recent + older.sorted().reversed()
+  prove every id in ids { db.loans.row(id)?.owner == pantry_id }
+  prove every id in wanted { db.loans.row(id)?.owner == pantry_id }
+  prove every id in wanted { ids.has(id) }
+  prove every id in ids { wanted.has(id) }
+  proof same_members_sorted(ids, wanted, (a, b) => a < b)
+  ids
+}
+
+fn open_ids(db: State, now: Moment) -> Set<Text> {
+  claim every id: Text { result.has(id) == is_open(db.loans.row(id), now) }
+
+  (waiting, out) = (waiting_ids(db, now), db.loans.all_by(it => it.out).keys())
+  prove every id: Text {
+    waiting.has(id) == (db.loans.row(id) is some(stored) and is_waiting(stored, now))
+  }
+
+  prove every id: Text {
+    out.has(id) == (db.loans.row(id) is some(stored) and inside(stored).stage is :out)
+  }
+
+  Set.of(waiting + out)
 }
 
 // The terms of every booking that still holds gear, oldest first. That's all that availability

@@ -61,6 +61,11 @@ fn Forecast.add_crowding(edit self, outlook: Outlook) {
   }
 }
 
+// Their ids, in order of pickup.
+pub fn Forecast.loans_at_risk(self) -> List<Text> {
+  Set.of(@risks.map(risk => risk.need.loan_id)).keys()
+}
+
 pub fn Forecast.risks_for(self, loan_id: Str) -> List<Risk> {
   @risks.filter(risk => risk.need.loan_id == loan_id)
 }

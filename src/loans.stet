@@ -1,14 +1,15 @@
 // The loans that someone may see, and how each is getting on.
+import calls
 import server/backend { Now, User }
 import ../share/terms { Event, Status }
-import ./access { Viewer }
+import ./access { Visible }
 import ./bookings { Booking }
 import ./forecast { Cause, Forecast }
 import ./handling { Sighting }
 import ./planning
 import ./remedies { Remedy, remedies_for }
 import ./schedule { Outlook }
-import ./state { Loan, State }
+import ./state { Models, Pieces, State, known_model }
 
 pub data Item { key model_id: Text, name: Text, quantity: Int }
 
@@ -32,16 +33,15 @@ pub data ShownLoan {
 // Every open loan, and the most recent of the others.
 export query list(user: User, db: State, now: Now) -> List<Summary> {
   viewer = access.viewer(db, user.id, user.role)
-  forecast = Forecast(planning.outlook(db, now))
-  access.listed_loans(db, viewer, now).map(id => {
-    (pantry_id, loan) = access.loan(db, viewer, id)
-    summarize(db, forecast, now, id, pantry_id, loan)
-  })
+  listed = access.all_visible(db, viewer, access.listed_loans(db, viewer, now))
+  summaries(db.models, db.pieces, planning.outlook(db, now), listed)
 }
 
 export query one(user: User, db: State, now: Now, id: Text) -> ShownLoan {
+  found = access.visible(db, access.viewer(db, user.id, user.role), id)
+    else fail calls.not_found("There's no such loan.")
   outlook = planning.outlook(db, now)
-  show(db, access.viewer(db, user.id, user.role), outlook, Forecast(outlook), id)
+  show(db.models, db.pieces, outlook, Forecast(outlook), found)
 }
 
 // The bookings that will be short, in order of pickup.
@@ -49,45 +49,64 @@ export query at_risk(user: User, db: State, now: Now) -> List<ShownLoan> {
   viewer = access.viewer(db, user.id, user.role)
   outlook = planning.outlook(db, now)
   forecast = Forecast(outlook)
-  var shown = List<ShownLoan>()
-  for id in Set.of(forecast.risks.map(risk => risk.need.loan_id)) {
-    if access.may_see_loan(db, viewer, id) { shown.push(show(db, viewer, outlook, forecast, id)) }
-  }
-
-  shown
+  short = access.all_visible(db, viewer, forecast.loans_at_risk())
+  show_all(db.models, db.pieces, outlook, forecast, short)
 }
 
-fn show(db: State, viewer: Viewer, outlook: Outlook, forecast: Forecast, id: Str) -> ShownLoan {
-  (pantry_id, loan) = access.loan(db, viewer, id)
+// The rest isn't given the State, so it can show no loan but those that it's handed.
+
+fn show_all(
+  models: Models,
+  pieces: Pieces,
+  outlook: Outlook,
+  forecast: Forecast,
+  loans: [Visible],
+) -> List<ShownLoan> {
+  loans.map(it => show(models, pieces, outlook, forecast, it))
+}
+
+fn show(
+  models: Models,
+  pieces: Pieces,
+  outlook: Outlook,
+  forecast: Forecast,
+  visible: Visible,
+) -> ShownLoan {
+  Visible { id, pantry, loan } = visible
   ShownLoan {
-    summary: summarize(db, forecast, outlook.now, id, pantry_id, loan),
-    contact: db.pantry(pantry_id).contact,
+    summary: summarize(models, pieces, forecast, outlook.now, visible),
+    contact: pantry.contact,
     note: loan.note,
     warnings: forecast.risks_for(id).map(risk => Warning {
-      item: item(db, risk.need.model_id, risk.need.quantity),
+      item: item(models, risk.need.model_id, risk.need.quantity),
       missing: risk.missing,
       cause: risk.cause,
-      remedies: remedies_for(db.models, outlook, loan.terms, risk),
+      remedies: remedies_for(models, outlook, loan.terms, risk),
     }),
     pieces: loan.tags.map(tag => {
-      piece = db.piece(tag)
+      piece = pieces.get(tag) else panic("a piece is never removed")
       is_out = piece.place is :out(loan_id, _) and loan_id == id
       still_out = if is_out { Sighting { tag, place: piece.place } } else { none }
-      LentPiece { tag, name: db.known_model(piece.model_id).name, still_out }
+      LentPiece { tag, name: known_model(models, piece.model_id).name, still_out }
     }),
     history: loan.history,
   }
 }
 
+fn summaries(models: Models, pieces: Pieces, outlook: Outlook, loans: [Visible]) -> List<Summary> {
+  forecast = Forecast(outlook)
+  loans.map(it => summarize(models, pieces, forecast, outlook.now, it))
+}
+
 fn summarize(
-  db: State,
+  models: Models,
+  pieces: Pieces,
   forecast: Forecast,
   now: Moment,
-  id: Str,
-  pantry_id: Str,
-  loan: Loan,
+  visible: Visible,
 ) -> Summary {
-  back = expected_back(db, id) else loan.terms.due
+  Visible { id, pantry, loan } = visible
+  back = expected_back(pieces, id) else loan.terms.due
   status: Status = match loan.stage {
     :booked if loan.terms.due <= now => :lapsed
     :booked => if forecast.risks_for(id).is_empty() { :booked } else { :at_risk }
@@ -96,16 +115,16 @@ fn summarize(
     :canceled => :canceled
   }
 
-  items = loan.terms.lines.map(line => item(db, line.model_id, line.quantity))
-  Summary { booking: Booking(id, loan), pantry: db.pantry(pantry_id).name, status, back, items }
+  items = loan.terms.lines.map(line => item(models, line.model_id, line.quantity))
+  Summary { booking: Booking(id, loan), pantry: pantry.name, status, back, items }
 }
 
-fn item(db: State, model_id: Str, quantity: Int) -> Item {
-  Item { model_id, name: db.known_model(model_id).name, quantity }
+fn item(models: Models, model_id: Str, quantity: Int) -> Item {
+  Item { model_id, name: known_model(models, model_id).name, quantity }
 }
 
 // A loan's pieces that are still out are all expected together.
-fn expected_back(db: State, id: Str) -> Moment? {
-  still_out = db.pieces.all_with_key(it => it.loan, id).values()
+fn expected_back(pieces: Pieces, id: Str) -> Moment? {
+  still_out = pieces.all_with_key(it => it.loan, id).values()
   if (try still_out.first()).place is :out(_, expected) { expected } else { none }
 }

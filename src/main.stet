@@ -15,6 +15,7 @@ import server/saved_state
 import ./access
 import ./overbooking  // so that its claims are proved
 import ./people
+import ./privacy  // so that its claims are proved
 import ./routes
 import ./sample
 import ./state { database }

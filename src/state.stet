@@ -150,6 +150,14 @@ pub fn State.save_loan(
     and saved.owner == pantry_id
     and identical(inside(saved).terms, (old loan).terms)
     and inside(saved).stage == (old loan).stage
+  claim identical(
+    @loans.row(id),
+    some(Private(pantry_id, Loan {
+      ..old loan,
+      history: (old loan).history
+        + [Event { at: tx.now, by: @names.row(tx.user_id) else "", what }],
+    })),
+  )
 
   event = Event { at: tx.now, by: @names.get(tx.user_id) else "", what }
   @loans.put(id, Private(pantry_id, Loan { ..loan, history: loan.history + [event] }))

@@ -1,15 +1,21 @@
 import calls { Edit }
 import server/access_test { Customer }
-import server/scenarios { TestClient, anonymous }
+import server/scenarios { Reply, TestClient, anonymous, wait }
 import server/two_worlds
 import ../share/gear { Model, Name, Note }
 import ./account { joined, signed_in }
 import ./bookings
 import ./catalog { Period }
-import ./helpers { at, book_for, cooler_with, lead_of, line, seen_booking, stocked, terms_for }
+import ./counter
+import ./helpers {
+  Depot, at, book_for, cooler_with, hand_out, lead_of, line, make_move, make_ready, seen_booking,
+  stocked, terms_for,
+}
+import ./loans
 import ./main { play }
 import ./pantries
 import ./people { invited }
+import ./remedies { Remedy }
 import ./stock
 
 // This fails if a user can see or change what's another's, or use what's only for staff. It finds
@@ -20,7 +26,7 @@ test "each route keeps users apart" with scenarios {
     :shared("/_calls/account/join"),
     :shared("/_calls/reset/*"),
 
-    // The catalog is everyone's. The last test shows that it doesn't tell who has booked.
+    // The catalog is everyone's. The last two tests show that it doesn't tell who has booked.
     :shared_reply("/_calls/catalog/search"),
     :shared_input("/_calls/bookings/*", "model_id"),
   ])
@@ -59,6 +65,64 @@ test "a pantry can't tell who else has booked something, or what they wrote" wit
     more = terms_for(at(3, 9), at(3, 17), [line(depot.cooler, 2)])
     expect cy.client.send(Server.bookings.change(seen_booking(cy.client, own), more)) fails _
     cy.client.send(Server.bookings.change(seen_booking(cy.client, own), terms))
+  })
+}
+
+// A lead takes three packs on Tuesday, and has three more booked for Thursday evening.
+fn borrow_twice(depot: Depot, lead: TestClient, note: Note) -> Reply {
+  packs = [line(depot.gel, 3)]
+  _ = lead.send(Server.bookings.book(terms_for(at(1, 13), at(1, 17), packs), note, none))
+  lead.post_call(Server.bookings.book(terms_for(at(4, 21), at(4, 23), packs), note, none))
+}
+
+// Reads every screen that a lead has, and returns what's offered for their booking, if it's short.
+fn look_around(lead: TestClient, own: Text, others: [Text]) -> List<Remedy> {
+  shown = lead.send(Server.loans.one(own))
+  booked = shown.summary.booking.terms
+  _ = lead.send(Server.catalog.search(Period { pickup: booked.pickup, due: booked.due }, own))
+  _ = lead.send(Server.bookings.preview(booked, none))
+  expect lead.send(Server.loans.list()).size == 1
+  expect lead.send(Server.loans.at_risk()).size == shown.warnings.size
+  for id in others {
+    expect lead.send(Server.loans.one(id)) fails e and e.kind is :not_found
+    expect lead.send(Server.counter.expect_back(id, at(9, 9))) fails e and e.kind is :forbidden
+  }
+
+  shown.warnings.flat_map(it => it.remedies)
+}
+
+test "a pantry can't tell whose loan is out, late or at risk, even as it's warned" with scenarios {
+  set_time_limit(5m)
+  two_worlds.run(play, worlds => {
+    depot = stocked()
+    (ann, bo, cy) = (lead_of("Eastside", "ann"), lead_of("Westside", "bo"), lead_of("Hill", "cy"))
+    (wes, tags) = (depot.washer, ["G-01", "G-02", "G-03"])
+    own = book_for(cy.client, terms_for(at(3, 9), at(3, 17), [line(depot.gel, 3)]))
+    _ = worlds.secretly_either(
+      owner: depot.coordinator,
+      outsiders: [cy.client],
+      () => borrow_twice(depot, ann.client, "Turkeys"),
+      () => borrow_twice(depot, bo.client, "Milk"),
+    )
+    [later, lent, _] =
+      wes.send(Server.loans.list()).map(it => it.booking.id) else panic("there are three")
+    make_ready(depot, tags)
+    hand_out(wes, lent, tags)
+    expect look_around(cy.client, own, [lent, later]).is_empty()
+
+    wait(8h)
+    expect wes.send(Server.loans.list()).map(it => it.status) == [:at_risk, :overdue, :at_risk]
+    expect look_around(cy.client, own, [lent, later]).size == 2
+
+    wes.send(Server.counter.expect_back(lent, at(2, 8)))
+    offered = look_around(cy.client, own, [lent, later])
+    expect offered.map(it => it.fix)
+      == [:substitute("Ice plate", 1), :pick_up_later(at(3, 11)), :go_without]
+    cy.client.send(Server.bookings.change(seen_booking(cy.client, own), offered[0].terms))
+
+    // The scene ends with both pantries short, which is when every route is tried.
+    make_move(wes, :set_aside, ["G-03", "G-04", "P-01", "P-02"])
+    expect wes.send(Server.loans.at_risk()).map(it => it.summary.booking.id) == [own, later]
   })
 }
 

@@ -8,6 +8,8 @@ pub table Role | rank: Int | title: Str {
 }
 
 pub fn with_rank(rank: Int) -> Role {
+  claim every role: Role { role.rank != rank or result == role }
+
   if rank >= Role.coordinator.rank { return :coordinator }
   if rank >= Role.warehouse.rank { :warehouse } else { :lead }
 }
@@ -25,4 +27,7 @@ pub table Role.may(self, duty: Duty) -> Bool {
   _            | _                     => false
 }
 
+// The exports and the store's rules both ask this table, so only these would notice a slip in it.
 claim every role: Role { role.may(:wash) == (role is :warehouse) }
+claim every role: Role { role.may(:manage) == (role is :coordinator) }
+claim every role: Role { role.may(:work_desk) == (role is not :lead) }

@@ -2,15 +2,34 @@ import calls { Edit }
 import test_tabs { BrowserTab, css, open_blank_tab }
 import server/scenarios { wait }
 import ./account { joined, sign_in_by_form }
-import ./helpers { at, book_for, lead_of, line, stocked, terms_for }
+import ./helpers { at, book_for, gel_pack, lead_of, line, stocked, terms_for }
 import ./loans
 import ./main { play }
+import ./schedule { Ask, Few, Soon, small_stock }
 import ./stock
 
 with scenarios, test_tabs
 
 fn names(tab: BrowserTab) -> List<Text> { tab.texts(css(".offer h2")) }
 fn stock_shown(tab: BrowserTab) -> List<Text> { tab.texts(css(".offer .status")) }
+
+test "the catalog shows as free the most that would be accepted" (
+  free_from: [Soon; 5],
+  room: Few,
+  earlier: [Ask; 3],
+  ask: Ask,
+) {
+  var outlook = small_stock(free_from, 2 + 2 * room)
+  for i, other in earlier { outlook.needs += other.needs("{i}") }
+  for need in ask.needs("new") {
+    model = Model { ..gel_pack(), recovery: need.recovery }
+    shown =
+      availability(outlook, need.model_id, model, Period { pickup: need.pickup, due: need.due })
+    for quantity in 1..=4 {
+      expect (outlook.obstacle([Need { ..need, quantity }]) is none) == (quantity <= shown.free)
+    }
+  }
+}
 
 test "a lead searches by capacity, hours of cold, kind and name" {
   play(() => {

@@ -268,6 +268,9 @@ pub State is saved_state.Stored {
     checks.guard_rule("a piece's model is in the catalog", has_model)
     models_stay = after.models.all_changes(before.models, (_, _, model) => model is not none)
     checks.guard_rule("a model is never removed", models_stay)
+    pantries_stay =
+      after.pantries.all_changes(before.pantries, (_, _, pantry) => pantry is not none)
+    checks.guard_rule("a pantry is never removed", pantries_stay)
     checks.guard_rule(
       "the freezer is never overfilled",
       after.slots_in_use() <= after.freezer_slots,

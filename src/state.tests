@@ -92,6 +92,13 @@ test "only the coordinator can change the pantries, or give someone one" {
   expect ruling(role, db => db.leads.put("ann", "west")) == answer
 }
 
+test "a pantry is never removed, since its loans name it" {
+  var before = small_desk(:shelved)
+  before.pantries.put("west", Pantry { name: "West", contact: "" })
+  expect ruling_on(before, :coordinator, db => db.pantries.remove("west"))
+    == "a pantry is never removed"
+}
+
 test "a pantry can only touch its own loans" {
   rule = "a pantry can only touch its own loans"
   expect ruling(:lead, db => book(edit db, "ours", "east", day: 5)) == allowed

@@ -125,9 +125,7 @@ fn loan_ids(db: State, viewer: Viewer) -> List<Text> {
     every i in 0..j { rows[i].0 < rows[j].0 }
   }
 
-  prove every id in ids { db.loans.row(id)?.owner == pantry_id }
   prove every id in wanted { db.loans.row(id)?.owner == pantry_id }
-  prove every id in wanted { ids.has(id) }
   prove every id in ids { wanted.has(id) }
   proof same_members_sorted(ids, wanted, (a, b) => a < b)
   ids
@@ -153,15 +151,11 @@ fn open_ids(db: State, now: Moment) -> Set<Text> {
 pub fn booked_terms(db: State, now: Moment) -> List<(Text, Terms)> {
   claim identical(result, db.waiting(now))
 
-  booked = waiting_ids(db, now).map(id => {
+  waiting_ids(db, now).map(id => {
     stored = db.loans.get(id) else panic("the index has it")
     found = stored.read(private_rows.read_as(stored.owner)) else panic("that's its owner")
     (id, found.terms)
   })
-
-  prove booked.size == db.waiting(now).size
-  prove every i in 0..booked.size { identical(booked[i], db.waiting(now)[i]) }
-  booked
 }
 
 fn waiting_ids(db: State, now: Moment) -> List<Text> {

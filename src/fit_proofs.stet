@@ -13,22 +13,26 @@ pub proof fn lines_are_different_models(models: Models, loan_id: Str, booked: Te
   claim are_different_models(needs_in(models, loan_id, booked))
 }
 
-// Checking `more` on top of `others` is checking `all`, if those are the same needs in all.
+// Whenever this need holds pieces or freezer room, an outlook has enough for `all`.
+pub spec fn is_served(outlook: Outlook, all: [Need], need: Need) -> Bool {
+  now = outlook.now
+  every at: Moment {
+    has_pieces = pieces_held(all, now, need.model_id, at) <= outlook.clean_by(need.model_id, at)
+    has_room = slots_held(all, now, at) <= outlook.freezer_slots
+    (has_pieces or not need.hold(now).covers(at))
+      and (has_room or need.chill(now).amount_at(at) == 0)
+  }
+}
+
+// Checking a need, as one of `more` on top of `others`, is the same as counting all of them.
 pub proof fn checks_agree(others: Outlook, more: [Need], all: [Need], need: Need) {
   require is_permutation(all, others.needs + more)
   require more.has(need) and more.count(it => it.model_id == need.model_id) == 1
 
   spec now = others.now
-  claim others.has_pieces_for(need) == every at: Moment {
-    if need.hold(now).covers(at) {
-      pieces_held(all, now, need.model_id, at) <= others.clean_by(need.model_id, at)
-    }
-  }
-
-  claim others.has_room_for(need, chills(others.needs, now) + chills(more, now))
-    == every at: Moment {
-      if need.chill(now).amount_at(at) > 0 { slots_held(all, now, at) <= others.freezer_slots }
-    }
+  spec spans = chills(others.needs, now) + chills(more, now)
+  claim (others.has_pieces_for(need) and others.has_room_for(need, spans))
+    == is_served(others, all, need)
 
   prove every at: Moment {
     pieces_held(all, now, need.model_id, at)
@@ -49,12 +53,6 @@ pub proof fn checks_agree(others: Outlook, more: [Need], all: [Need], need: Need
 proof fn only_need_holds_its_model(needs: [Need], need: Need, now: Moment, at: Moment) {
   require needs.has(need) and needs.count(it => it.model_id == need.model_id) == 1
   claim pieces_held(needs, now, need.model_id, at) == pieces_of(need, now, need.model_id, at)
-
-  same = needs.filter(it => it.model_id == need.model_id)
-  prove same.size == 1 and same.has(need)
-  filter_sum(needs, it => it.model_id == need.model_id, it => pieces_of(it, now, need.model_id, at))
-  prove same.sum(it => pieces_of(it, now, need.model_id, at))
-    == pieces_of(need, now, need.model_id, at)
 }
 
 proof fn holds_add_up(outlook: Outlook, model_id: Str, at: Moment) {

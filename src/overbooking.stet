@@ -32,9 +32,6 @@ pub proof fn never_overbooks(
   own = before.filter(it => it.loan_id == loan_id)
   lines_are_different_models(db.models, loan_id, wanted)
   prove every need in before { need.recovery == fit.recovery_of(db.models, need.model_id) }
-  prove every need in asked {
-    need.loan_id == loan_id and need.recovery == fit.recovery_of(db.models, need.model_id)
-  }
 
   filter_sum(before, it => it.loan_id == loan_id, it => pieces_of(it, now, model_id, at))
   filter_sum(before, it => it.loan_id == loan_id, it => it.chill(now).amount_at(at))
@@ -96,9 +93,6 @@ proof fn weighs_no_more(asked: [Need], own: [Need], weight: fn(Need) -> Int) {
   if asked.first() is some(first) {
     same = own.filter(it => it.model_id == first.model_id)
     others = own.filter(it => it.model_id != first.model_id)
-    prove asked[1..].count(it => it.model_id == first.model_id) == 0
-    prove every need in asked[1..] { need.model_id != first.model_id }
-    prove are_different_models(asked[1..])
     weighs_no_more(asked[1..], others, weight)
     filter_sum(own, it => it.model_id == first.model_id, weight)
     prove weight(first) <= same.sum(weight)

@@ -93,7 +93,9 @@ pub fn Place.free_from(self, recovery: Recovery, now: Moment) -> Moment? {
 // Where a move leaves a piece, or none if it can't be made from here.
 pub fn Place.after(self, move: Move, recovery: Recovery, now: Moment) -> Place? {
   // Whatever is out can be checked in, and its washing hours then start.
-  claim if move is :check_in { result == if self is :out(_, _) { some(Place.dirty(now)) } else { none } }
+  claim if move is :check_in {
+    result == if self is :out(_, _) { some(Place.dirty(now)) } else { none }
+  }
 
   condition = @condition(recovery, now)
   match move {

@@ -72,37 +72,28 @@ pub fn obstacle(models: Models, current: Outlook, loan_id: Str, wanted: Terms) -
   asked = needs_of(models, loan_id, wanted)
   kept = asked.filter(need => promised.any(it => is_within(need, it)))
   more = asked.filter(need => not promised.any(it => is_within(need, it)))
-  spec now = current.now
-  spec rest = current.needs.filter(it => it.loan_id != loan_id)
   var others = current.without(loan_id)
   others.needs += kept
-  prove identical(others.needs, rest + kept)
+
+  // Checking `more` on top of `others` counts the same needs as `fit.afterward` does.
+  spec all = current.needs.filter(it => it.loan_id != loan_id) + asked
   prove every need in asked { more.has(need) == not fit.has_already(current.needs, need) }
   prove every need in more { asked.has(need) }
-  proof fit_proofs.lines_are_different_models(models, loan_id, wanted)
   prove is_permutation(asked, kept + more)
-  prove is_permutation(rest + asked, others.needs + more)
+  prove is_permutation(all, others.needs + more)
+  proof fit_proofs.lines_are_different_models(models, loan_id, wanted)
   prove every need in more { more.count(it => it.model_id == need.model_id) == 1 }
+  spec chills = schedule.chills(others.needs, others.now) + schedule.chills(more, others.now)
   prove every need in more {
-    (others.has_pieces_for(need) == every at: Moment {
-      if need.hold(now).covers(at) {
-        fit.pieces_held(rest + asked, now, need.model_id, at) <= current.clean_by(need.model_id, at)
-      }
-    })
-      and (others.has_room_for(
-        need,
-        schedule.chills(others.needs, now) + schedule.chills(more, now),
-      )
-        == every at: Moment {
-          if need.chill(now).amount_at(at) > 0 {
-            fit.slots_held(rest + asked, now, at) <= current.freezer_slots
-          }
-        })
+    (others.has_pieces_for(need) and others.has_room_for(need, chills))
+      == fit_proofs.is_served(current, all, need)
   } by {
-    fit_proofs.checks_agree(others, more, rest + asked, need)
+    fit_proofs.checks_agree(others, more, all, need)
   }
 
-  others.obstacle(more)
+  found = others.obstacle(more)
+  prove (found is none) == every need in more { fit_proofs.is_served(current, all, need) }
+  found
 }
 
 pub fn can_promise(db: State, now: Moment, loan_id: Str, wanted: Terms) -> Bool {

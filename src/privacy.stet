@@ -150,7 +150,6 @@ pub fn cancel_tells_nothing(
   proved require look_alike(a, b, tx.user_id, tx.role, tx.now)
   claim result
 
-  proof same_waiting(a, b, tx.now)
   var other_tx = copy tx
   one = outcome(() => bookings.cancel(edit a, edit tx, seen))
 

@@ -10,8 +10,6 @@ proof fn same_waiting(a: State, b: State, now: Moment) {
 
   waiting_is_in_order(a, now)
   waiting_is_in_order(b, now)
-  prove every it in a.waiting(now) { identical(held_terms(b.loans.row(it.0), now), some(it.1)) }
-  prove every it in b.waiting(now) { identical(held_terms(a.loans.row(it.0), now), some(it.1)) }
   same_members_sorted(a.waiting(now), b.waiting(now), (x, y) => x.0 < y.0)
 }
 

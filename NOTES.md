@@ -38,7 +38,10 @@ never learns who else has borrowed something.
 - Accepting a booking never puts another at risk, and nor does anything that a change or a remedy
   takes. For what one gives up, see the first open question.
 - A late return never cancels or changes a booking by itself. It shows which ones will miss their
-  chill and what could substitute, and a person decides.
+  chill and what could substitute, and a person decides. Nor does a check-in, a change to the stock
+  or someone else's booking.
+- A loan is never removed or given to another pantry, and its terms are fixed once it's collected or
+  canceled.
 
 ### The gear
 - Whatever comes back is dirty, and so is whatever is new or has been repaired.

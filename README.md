@@ -13,22 +13,40 @@ A food bank's catalog of coolers, ice packs and portable freezers, which pantrie
 
 That needs Node 22.15 or later. Sign in at http://127.0.0.1:8081 and press **Load sample data**. On People, invite someone as warehouse staff, since only they can sign off a wash, and invite a lead and give them a pantry. `stet run` prints the mail that it would send.
 
-The server is in src/, the page in site/, and what they share in share/. Start reading at src/schedule.stet, which decides whether a booking fits, and src/state.stet, which has the data and its rules. To check a change, run `stet prove --thorough` and `stet test --thorough --scripts`.
+The server is in src/, the page in site/, and what they share in share/. Start reading at src/schedule.stet, which decides whether a booking fits, src/fit.stet, which says what that has to mean, and src/state.stet, which has the data and its rules. To check a change, run `stet prove --thorough` and `stet test --thorough --scripts`.
 
 ## What's proved
-- Given the pieces that can be counted on and the bookings so far, the booking check says yes exactly when enough pieces are clean, and the freezer has room, at every moment that the new booking needs them. Reading those from the saved rows is only tested.
-- A piece's earliest free time is never while it would still be away, dirty or wet. It's ready only after its whole chill, or once it's dry if it needs none.
-- No mutation lets anyone but warehouse staff sign off a wash, chills a piece that's dirty or wet, or sends out one that isn't ready or is out already. The exception is the coordinator's change to a desk that has no models or pantries yet, which is how the sample is loaded.
-- No mutation lets a lead touch another pantry's loan or move a piece, or lets anyone but the coordinator add gear, edit a model, resize the freezer or give someone a pantry.
-- Only two functions and the store's rules can look inside a saved loan. One function opens it just for staff or its own pantry. The other gives the times and quantities that availability needs, and that those don't leak is only tested.
+A proof is about the calls that return, so a call that panics saves nothing and is outside it. The proofs take Stet's word for how its store and its sign-in work.
 
-## What's checked on every save
-A new or changed booking passes the booking check, with the same exception for the sample, and the freezer's contents fit in it.
+**Booking.** src/fit.stet says what it means to fit, in terms of the saved rows.
+- If someone may make or change a booking, it's accepted exactly when its times are allowed, its gear is in the catalog, and it fits. It fits when enough pieces can be clean, and the freezer has room, at every moment that it needs them, alongside every booking that's waiting. That's a count of pieces. That they can then be shared out is only tested.
+- A line that asks for no more than the booking has already isn't questioned, so asking for fewer always fits. Even so, no booking or change promises more pieces or freezer room than there will be, or adds to a shortage.
+- A piece is counted on exactly from when it can be back, washed and dry, and not at all if it's overdue or set aside. It's ready only after its whole chill, or once it's dry if it needs none.
+
+**Every save,** by any mutation, including one that's added later. These are checked as it runs too.
+- A lead can't touch another pantry's loan or move a piece. Only the coordinator can add gear, edit a model or a pantry, resize the freezer or give someone a pantry. Nobody can remove a loan, or give it to another pantry.
+- Only warehouse staff sign off a wash. Nothing is chilled dirty or wet, and nothing goes out unready or while it's out already. No piece is removed or made another model.
+- A new or changed booking fits. A loan's stage only moves forward, and its terms are fixed once it's collected or canceled.
+- A save that touches a booking that's waiting touches no other loan, no model and not the freezer's size, and moves no piece except to hand it over on that booking. So a late return, a check-in or someone else's booking leaves it as it was.
+
+The last three leave out one save, which loads the fixed sample into an empty desk. The compiler lets no other code use that exemption. None of them says anything of rows that an earlier release saved.
+
+**Privacy.** src/privacy.stet has the first of these.
+- When a lead searches, previews, books, changes or cancels, or reads one loan, their list or their warnings, the reply or refusal doesn't depend on whose the other loans are, on their notes or history, or on other pantries' details. It may depend on where each piece is, and on the order, times and quantities of the bookings that are waiting, so a lead can work out how much is booked and when. The proof covers just those eight calls, and not how long they take.
+- The list of loans has the 300 most recent that someone may see, and their older ones that are open.
+- Only two functions, the loans' indexes and the store's rules can look inside a saved loan. One function opens it just for staff or its own pantry, and the other gives just the ids and terms of the bookings that are waiting.
+
+## What's only checked on every save
+- The freezer's contents fit in it. That they're counted correctly is proved.
+- Every piece's model is in the catalog, and no model or pantry is removed.
+- Only staff set someone else's name.
 
 ## What's only tested
-- That counting pieces gives the same answer as searching every way to share them out, and that an accepted booking puts no other at risk. Both use generated bookings.
-- Which bookings a late return affects, the substitutes, and the deadlines on the desk.
-- That a pantry can't tell who else has booked, and that it can't call what's for staff.
+- That counting pieces gives the same answer as searching every way to share them out, and that the catalog shows as free the most that would be accepted. Both use generated bookings.
+- That an accepted booking, change or remedy takes nothing from another booking, and that each remedy is accepted and ends its shortage, on generated desks. Gear that's given up can still leave a booking short, as the first question in NOTES.md explains.
+- Which bookings a late return affects, what may substitute, which hand-overs are refused for another booking's sake, and the deadlines on the desk.
+- That a loan is over when its last piece is back.
+- That no other route tells a pantry who else has booked, and that it can't call what's for staff. One scene has loans that are out, overdue, late and at risk. Also who may invite people, disable them and give roles.
 - Races for the last kit and the last freezer slot, stale screens, lost replies and crashes.
 - Everything on the page. The tests read back its figures, lists and drawings.
 - Speed. test/busy_year.py runs the built server with about 400 pieces and 700 bookings.

@@ -91,6 +91,22 @@ test "holding W down signs off just one piece" {
   })
 }
 
+test "W doesn't sign off the next cooler when a colleague has just signed off the ticked one" {
+  set_time_limit(3m)
+  play(() => {
+    wes = stocked().washer
+    tab = invited("val", :warehouse).0.open_tab("/desk?show=dirty")
+    tab.press("space")
+    make_move(wes, :wash, ["C-01"])
+    wait(5s)
+    tab.press("w")
+    expect desk_piece(wes, "C-02").condition is :dirty
+    expect tab.is_visible("Washed: C-02?")
+    tab.press("enter")
+    expect desk_piece(wes, "C-02").condition is :drying
+  })
+}
+
 test "the coordinator's W is refused, with the reason" {
   set_time_limit(3m)
   play(() => {

@@ -1,5 +1,6 @@
 import test_tabs { BrowserTab, css }
 import server/scenarios { wait }
+import ../share/moves { Move }
 import ./account { signed_in }
 import ./helpers { desk_piece, hand_out, lead_of, lent_out, make_move, make_ready, stocked }
 import ./main { play }
@@ -104,6 +105,47 @@ test "W doesn't sign off the next cooler when a colleague has just signed off th
     expect tab.is_visible("Washed: C-02?")
     tab.press("enter")
     expect desk_piece(wes, "C-02").condition is :drying
+  })
+}
+
+test "unless it asks first, a key moves just the pieces that were chosen, whichever row has left" {
+  set_time_limit(5m)
+  tags = ["G-01", "G-02", "G-03"]
+  (move, list) = each((Move.wash, "dirty"), (Move.chill, "warm"))
+  (keys, chosen) = each(("down", "G-02"), ("space down", "G-01"), ("shift+down", "G-01 G-02"))
+  gone = each("G-01", "G-02")
+  play(() => {
+    wes = stocked().washer
+    make_move(wes, :set_aside, ["C-01", "C-02"])
+    if move is :chill { make_move(wes, :wash, tags) }
+    wait(1h)
+    tab = wes.open_tab("/desk?show={list}")
+    press_each(tab, keys.words().list())
+    make_move(wes, move, [gone])
+    wait(5s)
+    tab.press(move.key)
+    is_asking = tab.is_visible(css("dialog"))
+    expect chosen.contains(gone) or not is_asking
+    for tag in tags.filter(it => it != gone) {
+      is_moved = desk_piece(wes, tag).condition.name != list
+      expect is_moved == (chosen.contains(tag) and not is_asking)
+    }
+  })
+}
+
+test "W works down the dirty list with no questions, and asks none once a row is chosen afresh" {
+  set_time_limit(3m)
+  play(() => {
+    wes = stocked().washer
+    tab = wes.open_tab("/desk?show=dirty")
+    press_each(tab, ["w", "w"])
+    wait(2m)
+    tab.press("w")
+    expect counts(tab).contains("5 Dirty")
+    make_move(wes, :wash, ["G-02"])
+    wait(5s)
+    press_each(tab, ["down", "w"])
+    expect rows(tab).map(row => Text(row[..4])) == ["G-03", "P-01", "P-02"]
   })
 }
 

@@ -57,6 +57,8 @@ never learns who else has borrowed something.
 - A spare may sit in the freezer, but has no right to its slot. Bookings come first.
 - A portable freezer chills on its own plug, and takes no freezer room.
 - Washing is allowed so many hours from check-in. Drying starts at the sign-off.
+- On the desk, a wash or a chill takes one key. It asks first if the rows that were chosen have
+  changed without this person's doing, as when a colleague signs one off.
 - A pickup is in the future, and within a year. A loan lasts up to 14 days.
 - A booking that isn't collected on time keeps its gear and its freezer room until its return time,
   and then lapses.

@@ -138,7 +138,7 @@ test "W works down the dirty list with no questions, and asks none once a row is
   play(() => {
     wes = stocked().washer
     tab = wes.open_tab("/desk?show=dirty")
-    press_each(tab, ["w", "w"])
+    press_each(tab, each("w w", "space w w").words().list())
     wait(2m)
     tab.press("w")
     expect counts(tab).contains("5 Dirty")

@@ -13,13 +13,14 @@ pub fn make_move(move: Move, pieces: List<DeskPiece>) {
   await risks.announce(news, pieces.map(piece => piece.model_id))
 }
 
-// A move that can't be made is sent with no question, so that the server says why not.
-pub fn needs_question(move: Move, pieces: [DeskPiece]) -> Bool {
-  caution(move) is not none and pieces.all(piece => piece.moves.has(move))
+// A wash or a chill gets a question only if it's in doubt which pieces were meant. A move that
+// can't be made is sent with no question, so that the server says why not.
+pub fn needs_question(move: Move, pieces: [DeskPiece], is_in_doubt: Bool = false) -> Bool {
+  (is_in_doubt or move is not :wash | :chill) and pieces.all(piece => piece.moves.has(move))
 }
 
-table caution(move: Move) -> Str? {
-  :wash or :chill => none
+table caution(move: Move) -> Str {
+  :wash or :chill => "The list has changed, so check that this is what you meant."
   :check_in       => "It comes off its loan, and waits for a wash."
   :take_out       => "It will warm up, and need its whole chill again."
   :soil           => "It can't go out until warehouse staff have signed off a wash."
@@ -30,7 +31,7 @@ table caution(move: Move) -> Str? {
 pub view MoveQuestion(move: Move, pieces: List<DeskPiece>, on.answer: Bool) {
   <dialog.AlertDialog aria-label={move.label} on.close={on.answer(false)}>
     <form on.submit={on.answer(true)}>
-      <hgroup><h2>"{move.label}: {tags_of(pieces)}?"</h2><p>{caution(move) else ""}</p></hgroup>
+      <hgroup><h2>"{move.label}: {tags_of(pieces)}?"</h2><p>{caution(move)}</p></hgroup>
       <footer>
         <button type="button" on.click={on.answer(false)}>"Cancel"</button>
         <button class="primary" autofocus>"Yes"</button>

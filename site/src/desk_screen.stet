@@ -67,6 +67,13 @@ view DeskScreen(edit show: View = :everything) at "/desk" in Shell {
     @table.selected_rows().map(row => row.piece)
   }
 
+  live chosen_tags = @chosen.map(piece => piece.seen.tag)
+
+  // Whether news from elsewhere has changed which rows are chosen, as when a colleague signs one off
+  // and the cursor falls on the next.
+  var has_slipped = false
+  var last_choice: (List<Text>, Moment)? = none
+
   fn applies(wanted: Action) -> Bool {
     match wanted {
       :move(move) => not @chosen.is_empty() and @chosen.all(piece => piece.moves.has(move))
@@ -105,7 +112,7 @@ view DeskScreen(edit show: View = :everything) at "/desk" in Shell {
 
   fn begin(move: Move) {
     if @chosen.is_empty() { return }
-    if desk_moves.needs_question(move, @chosen) {
+    if desk_moves.needs_question(move, @chosen, is_in_doubt: @has_slipped) {
       @overlay = :question(move, @chosen)
     } else {
       apply(move, @chosen)
@@ -115,6 +122,9 @@ view DeskScreen(edit show: View = :everything) at "/desk" in Shell {
   action apply(move: Move, pieces: List<DeskPiece>) {
     queue if running
 
+    // What this move does to the list is no surprise.
+    @has_slipped = false
+    @last_choice = none
     await desk_moves.make_move(move, pieces)
     @table.clear_selection()
   }
@@ -219,6 +229,16 @@ view DeskScreen(edit show: View = :everything) at "/desk" in Shell {
     run while not @board.pieces.is_empty()
 
     Window.focus(@cursor.id)
+  }
+
+  task notice_slips {
+    restart on @chosen_tags, @board.now
+
+    if @last_choice is some((tags, fetched_at)) and tags != @chosen_tags {
+      @has_slipped = fetched_at != @board.now
+    }
+
+    @last_choice = (@chosen_tags, @board.now)
   }
 
   // A key mustn't act on ticks that can no longer be seen.

@@ -192,6 +192,17 @@ test "checking in a late pack asks first, and then says who'll be short" {
   })
 }
 
+test "after a check-in by its button, Down and W sign off the next row" {
+  set_time_limit(3m)
+  play(() => {
+    wes = lent_out().depot.washer
+    tab = wes.open_tab("/desk")
+    tab.click("Check in")
+    press_each(tab, ["enter", "down", "w"])
+    expect ["C-01", "C-02"].map(tag => desk_piece(wes, tag).condition) == [:dirty, :drying]
+  })
+}
+
 test "H hands over the booking that a piece is meant for" {
   set_time_limit(3m)
   play(() => {

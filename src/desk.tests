@@ -203,6 +203,31 @@ test "after a check-in by its button, Down and W sign off the next row" {
   })
 }
 
+test "the grid has the keys again after any of its buttons, whether it's answered yes or no" {
+  set_time_limit(5m)
+  answer = each("enter", "escape")
+  play(() => {
+    week = lent_out()
+    make_ready(week.depot, ["C-02", "G-04"])
+    tab = week.depot.washer.open_tab("/desk")
+    uses = [
+      ("Hand over", "C-02"),
+      ("Running late", "C-01"),
+      ("Check in", "C-01"),
+      ("Take out", "G-04"),
+      ("Needs a wash", "G-04"),
+      ("Set aside", "P-01"),
+      ("Washed", "P-02"),
+    ]
+    for (button, tag) in uses {
+      tab.click(css(".tag", text: tag))
+      tab.click(button)
+      if tab.is_visible(css("dialog")) { tab.press(answer) }
+      expect tab.is_focused(css("[role=grid]"))
+    }
+  })
+}
+
 test "H hands over the booking that a piece is meant for" {
   set_time_limit(3m)
   play(() => {

@@ -211,10 +211,10 @@ test "the grid has the keys again after any of its buttons, whether it's answere
     make_ready(week.depot, ["C-02", "G-04"])
     tab = week.depot.washer.open_tab("/desk")
     uses = [
+      ("Take out", "G-04"),
       ("Hand over", "C-02"),
       ("Running late", "C-01"),
       ("Check in", "C-01"),
-      ("Take out", "G-04"),
       ("Needs a wash", "G-04"),
       ("Set aside", "P-01"),
       ("Washed", "P-02"),

@@ -169,8 +169,10 @@ view DeskScreen(edit show: View = :everything) at "/desk" in Shell {
                 aria-label={command.label}
                 disabled={not applies(command.id)}
                 on.click={
-                  run(command.id)
+                  // A dialog gives the focus back to whatever had it as it opened.
                   run(:to_grid)
+                  await next_draw()
+                  run(command.id)
                 }
               >
                 <shortcuts.KeyCaps keys={command.keys}/>

@@ -114,6 +114,23 @@ test "a smaller freezer puts the later booking at risk" {
   })
 }
 
+test "a pantry that's late to collect keeps its freezer room, and whoever needed that is warned" {
+  play(() => {
+    (depot, ann) = (stocked(), lead_of("Eastside", "ann").client)
+    next = book_for(ann, terms_for(at(2, 2), at(2, 17), [line(depot.plate, 2)]))
+    tardy = book_for(ann, terms_for(at(1, 13), at(1, 20), [line(depot.gel, 4)]))
+    tags = ["G-01", "G-02", "G-03", "G-04"]
+    make_move(depot.washer, :wash, ["P-01", "P-02"])
+    make_ready(depot, tags)
+    wait(3h + 1m)
+    [shown] = ann.send(Server.loans.at_risk()) else panic("just one is at risk")
+    expect shown.summary.booking.id == next
+    expect shown.warnings.map(it => (it.missing, it.cause)) == [(1, :no_room)]
+    hand_out(depot.washer, tardy, tags)
+    expect ann.send(Server.loans.at_risk()).is_empty()
+  })
+}
+
 // ## Through the page
 
 test "the list has a pantry's open loans in order, and its past ones apart" with test_tabs {

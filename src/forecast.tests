@@ -64,3 +64,29 @@ test "every piece that's booked is either planned or reported missing, and none 
     }
   }
 }
+
+test "uncollected gear never loses its room to a later pickup, and what isn't flagged fits" (
+  room: Few,
+  asks: [Ask; 5],
+  hours_later: Soon,
+) {
+  // There are frozen packs to spare, so only room can be lacking.
+  var stock = outlook(List.filled(15, -9), [], freezer_slots: 3 + room)
+  for i, ask in asks {
+    need = packs("{i}", ask.packs + 1, ask.pickup + 1, 20)
+    if stock.obstacle([need]) is none { stock.needs.push(need) }
+  }
+
+  stock.now = hour(hours_later)
+  forecast = Forecast(stock)
+  for risk in forecast.risks.filter(it => it.need.pickup <= stock.now) {
+    expect stock.needs.filter(it => it.pickup <= risk.need.pickup).sum(it => it.quantity)
+      > stock.freezer_slots
+  }
+
+  for n in hours_later..20 {
+    inside = stock.needs.filter(it => it.pickup <= stock.now or hour(n) < it.pickup <= hour(n + 4))
+    expect inside.sum(it => it.quantity - forecast.risks_for(it.loan_id).sum(risk => risk.missing))
+      <= stock.freezer_slots
+  }
+}

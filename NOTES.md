@@ -63,7 +63,7 @@ never learns who else has borrowed something.
 - A booking that isn't collected on time keeps its gear and its freezer room until its return time,
   and then lapses.
 - When there isn't enough for everyone, the earlier pickup is served first. When there isn't enough
-  freezer room, the earlier booking is.
+  freezer room, gear that's past its pickup time stays in, and then the earlier booking is served.
 - A later pickup is offered only if it's within about 8 hours of the one that was booked, or of now
   if that has passed.
 - A line that lacks both pieces and freezer room is shown with the worse of the two shortages.

@@ -47,11 +47,13 @@ fn Forecast.serve(edit self, need: Need, edit supplies: List<Supply>, now: Momen
 }
 
 // No booking overfills the freezer when it's made, but a late pickup or a smaller freezer can.
-// Those that were made first keep their room. A line that's short of pieces too gets the worse of
-// the two.
+// Gear that's waiting to be collected keeps its room, and then the bookings that were made first
+// do. A line that's short of pieces too gets the worse of the two.
 fn Forecast.add_crowding(edit self, outlook: Outlook) {
-  spans = schedule.chills(outlook.needs, outlook.now)
-  for i, need in outlook.needs {
+  uncollected = outlook.needs.filter(it => it.pickup <= outlook.now).sorted_by(it => it.pickup)
+  needs = uncollected + outlook.needs.filter(it => it.pickup > outlook.now)
+  spans = schedule.chills(needs, outlook.now)
+  for i, need in needs {
     short = outlook.slots_short(need, spans[..i + 1])
     if short == 0 { continue }
     missing = min(need.quantity, short.ceil_div(need.recovery.freezer_slots))

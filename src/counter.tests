@@ -63,6 +63,22 @@ test "an early pickup can't take what an earlier booking needs" {
   })
 }
 
+test "an early pickup can't take a booking's packs while that's short of freezer room" {
+  play(() => {
+    (depot, ann) = (stocked(), lead_of("Eastside", "ann").client)
+    tardy = book_for(ann, terms_for(at(1, 11), at(1, 20), [line(depot.plate, 2)]))
+    crowded = book_for(ann, terms_for(at(2, 13), at(2, 17), [line(depot.gel, 4)]))
+    early = book_for(ann, terms_for(at(5, 9), at(5, 17), [line(depot.gel, 2)]))
+    make_ready(depot, ["G-01", "G-02", "P-01", "P-02"])
+    wait(65m)
+    expect ann.send(Server.loans.one(crowded)).warnings.map(it => it.cause) == [:no_room]
+    expect hand_out(depot.washer, early, ["G-01", "G-02"]) fails e
+      and e.message == "Another booking needs that gear first. Hand over fewer, or wait."
+    hand_out(depot.washer, tardy, ["P-01", "P-02"])
+    expect ann.send(Server.loans.at_risk()).is_empty()
+  })
+}
+
 test "handing over fewer isn't refused for where the piece that's left goes" {
   play(() => {
     (depot, ann) = (stocked(), lead_of("Eastside", "ann").client)

@@ -1,4 +1,5 @@
 import test_tabs { css }
+import server/private_rows { Private }
 import server/scenarios { wait }
 import ./helpers {
   at, book_for, desk_piece, hand_out, lead_of, lent_out, line, make_move, make_ready, seen_booking,
@@ -9,6 +10,25 @@ import ./main { play }
 import ./stock
 
 with scenarios
+
+// The desk once all that's ready for a booking has gone, or none if another booking needs it.
+pub fn after_hand_over(before: State, id: Str, booked: Terms, now: Moment) -> State? {
+  var db = copy before
+  for wanted in booked.lines {
+    tags = before.pieces.all_with_key(it => it.model, wanted.model_id).keys()
+    for i, tag in tags.filter(it => before.condition_of(it, now) == :ready) {
+      if i == wanted.quantity { break }
+      db.pieces.put(tag, Piece { model_id: wanted.model_id, place: :out(id, booked.due) })
+    }
+  }
+
+  db.loans.put(id, Private("east", Loan { terms: booked, note: "", stage: :out }))
+  if takes_needed_gear(before, db, now, id, db.pieces.all_with_key(it => it.loan, id).keys()) {
+    return none
+  }
+
+  db
+}
 
 test "a loan goes out ready, comes back dirty, and is over when its last piece is in" {
   play(() => {

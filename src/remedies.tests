@@ -1,10 +1,11 @@
-// Changes and remedies on generated desks, where several bookings may be short at once.
+// Changes, remedies and hand-overs on generated desks, where several bookings may be short at once.
 import calls { Seen }
 import server/private_rows { Private }
 import server/saved_state
 import ../share/gear { Kind, Recovery }
 import ../share/roles { Role }
 import ./bookings { Booking }
+import ./counter
 import ./forecast { Forecast }
 import ./helpers { at, cooler_with, gel_pack, ice_plate, line, terms_for }
 import ./pieces { Piece, Place }
@@ -123,6 +124,18 @@ test "every remedy is accepted, ends its shortage and takes nothing from another
       expect missing(forecast_of(after), id, risk.need.model_id) == 0
       expect_takes_nothing(before, after, id)
     }
+  }
+}
+
+// Room that's lacking may come free at any moment, so this judges with plenty.
+test "a hand-over that's allowed takes no piece from another booking" (desk: Desk) {
+  for which, ask in desk.asks {
+    if ask.terms().due <= now() { continue }
+    var before = desk.saved()
+    var after = counter.after_hand_over(before, "{which}", ask.terms(), now()) else continue
+    before.freezer_slots = 99
+    after.freezer_slots = 99
+    expect_takes_nothing(before, after, "{which}")
   }
 }
 

@@ -75,16 +75,20 @@ export mutation hand_over(
 
 // What's left behind goes to the earliest pickup that lacks it, which can leave a later one short.
 // That isn't the doing of the pieces that go out, since asking for fewer would do the same.
+//
+// A hand-over only frees room, and a lack of room would hide the loss of a piece, so that's left
+// out.
 fn takes_needed_gear(before: State, after: State, now: Moment, id: Str, tags: [Text]) -> Bool {
-  (outlook, forecast) = (planning.outlook(before, now), Forecast(planning.outlook(after, now)))
-  if not forecast.is_worse_than(Forecast(outlook)) { return false }
+  outlook = planning.outlook(before, now)
+  forecast = Forecast.of_pieces(planning.outlook(after, now))
+  if not forecast.is_worse_than(Forecast.of_pieces(outlook)) { return false }
   models = tags.map(tag => before.piece(tag).model_id)
   needs = outlook.needs.filter_map(need => {
     if need.loan_id != id { return copy need }
     Need { ..need, quantity: try Quantity.of(models.count(it => it == need.model_id)) }
   })
 
-  forecast.is_worse_than(Forecast(Outlook { ..outlook, needs }))
+  forecast.is_worse_than(Forecast.of_pieces(Outlook { ..outlook, needs }))
 }
 
 fn check_matches(db: State, booked: Terms, tags: [Text]) {

@@ -15,13 +15,19 @@ pub data Risk { need: Need, missing: Int, cause: Cause }
 pub data Forecast { stints: List<Stint> = [], risks: List<Risk> = [] }
 
 pub fn Forecast.new(outlook: Outlook) -> Forecast {
+  var forecast = Forecast.of_pieces(outlook)
+  forecast.add_crowding(outlook)
+  forecast.risks.sort_by(risk => risk.need.pickup)
+  forecast
+}
+
+// As if the freezer had room for everything.
+pub fn Forecast.of_pieces(outlook: Outlook) -> Forecast {
   var forecast = Forecast {}, supplies = copy outlook.supplies
   for need in outlook.needs.sorted_by(need => need.pickup) {
     forecast.serve(need, edit supplies, outlook.now)
   }
 
-  forecast.add_crowding(outlook)
-  forecast.risks.sort_by(risk => risk.need.pickup)
   forecast
 }
 

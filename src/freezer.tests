@@ -1,5 +1,5 @@
 import test_tabs { css }
-import server/scenarios
+import server/scenarios { wait }
 import ./helpers { at, book_for, lead_of, line, make_move, make_ready, stocked, terms_for }
 import ./main { play }
 
@@ -31,6 +31,24 @@ test "the freezer's screen shows the booked room, what goes in next and what's s
     tab.click("Take out G-03")
     tab.click("Yes")
     expect tab.texts(css(".stats dd")) == ["4 of 6", "3", "5 of 6"]
+  })
+}
+
+test "packs that are late for their chill are still wanted, and aren't planned for the next pantry" {
+  set_time_limit(3m)
+  play(() => {
+    (depot, ann, bo) = (stocked(), lead_of("Eastside", "ann"), lead_of("Westside", "bo"))
+    _ = book_for(ann.client, terms_for(at(1, 13), at(1, 20), [line(depot.gel, 2)]))
+    _ = book_for(bo.client, terms_for(at(1, 15), at(1, 20), [line(depot.gel, 1)]))
+    make_move(depot.washer, :wash, ["G-01", "G-02", "G-03"])
+    wait(4h + 5m)
+    tab = depot.washer.open_tab("/freezer")
+    (late, next) = ("In by Mon 1:05 PM, for Eastside", "In by Mon 3:00 PM, for Westside")
+    expect tab.texts(css(".waiting small")) == [late, late, next]
+    tab.click("Chill G-01")
+    tab.click("Chill G-02")
+    expect tab.texts(css(".inside small")) == List.filled(2, Text("Has to stay in, for Eastside"))
+    expect tab.texts(css(".waiting small")) == [next]
   })
 }
 

@@ -86,3 +86,6 @@ pub fn Forecast.is_worse_than(self, before: Forecast) -> Bool {
     risk.missing > earlier.sum(it => it.missing)
   })
 }
+
+// What staff should get ready, in order of pickup.
+pub fn work_plan(outlook: Outlook) -> List<Stint> { Forecast(outlook).stints }

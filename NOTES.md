@@ -68,7 +68,8 @@ never learns who else has borrowed something.
   if that has passed.
 - A line that lacks both pieces and freezer room is shown with the worse of the two shortages.
 - A booking that's at risk keeps its whole claim, so no new booking can take the gear that it's
-  waiting for.
+  waiting for. A late piece is still planned for it, ahead of any later pickup, if it can be ready
+  before the booking's return time.
 - Asking for fewer is always accepted, even if the booking is still short afterward.
 - Staff may hand over early, or fewer than were booked, but never gear that another booking needs.
 - A substitute is the same kind of gear, or a portable freezer for a cooler. It holds at least as

@@ -5,7 +5,7 @@ import ../share/gear { Quantity }
 import ../share/terms { Terms }
 import ./access
 import ./bookings { Booking }
-import ./forecast { Forecast, work_plan }
+import ./forecast { Forecast }
 import ./pieces { Piece }
 import ./planning
 import ./schedule { Need, Outlook }
@@ -16,7 +16,7 @@ pub data Shelf { key model_id: Text, name: Text, quantity: Int, ready: List<Text
 
 export query shelves(staff: Staff, db: State, now: Now, id: Text) -> List<Shelf> {
   (_, loan) = access.loan(db, access.viewer(db, staff.id, staff.role), id)
-  planned = work_plan(planning.outlook(db, now)).filter(it => it.need.loan_id == id)
+  planned = Forecast(planning.outlook(db, now)).stints.filter(it => it.need.loan_id == id)
   loan.terms.lines.map(line => {
     tags = db.pieces.all_with_key(it => it.model, line.model_id).keys()
     ready = tags.filter(tag => db.condition_of(tag, now) == :ready)

@@ -104,11 +104,13 @@ test "handing over fewer isn't refused for where the piece that's left goes" {
     (depot, ann) = (stocked(), lead_of("Eastside", "ann").client)
     spares = depot.coordinator.send(Server.stock.add_pieces(depot.cooler, "C", 2))
     first = book_for(ann, terms_for(at(1, 11), at(1, 12), [line(depot.cooler, 2)]))
-    long = book_for(ann, terms_for(at(1, 13), at(2, 12), [line(depot.cooler, 1)]))
+    due = each(at(1, 18), at(2, 12))
+    long = book_for(ann, terms_for(at(1, 13), due, [line(depot.cooler, 1)]))
     last = book_for(ann, terms_for(at(1, 18), at(1, 19), [line(depot.cooler, 2)]))
     make_move(depot.washer, :set_aside, [spares[0][..], spares[1][..]])
     make_ready(depot, ["C-01", "C-02"])
-    expect ann.send(Server.loans.at_risk()).map(it => it.summary.booking.id) == [long]
+    short: List<Text> = if due == at(1, 18) { [long] } else { [long, last] }
+    expect ann.send(Server.loans.at_risk()).map(it => it.summary.booking.id) == short
     hand_out(depot.washer, first, ["C-01"])
     expect ann.send(Server.loans.at_risk()).map(it => it.summary.booking.id) == [last]
   })

@@ -3,7 +3,7 @@ import server/backend { Now, Staff }
 import ../share/gear { Condition, Model }
 import ../share/moves { Move }
 import ./access
-import ./forecast { work_plan }
+import ./forecast { Forecast }
 import ./handling { Sighting }
 import ./outline { Bar, Step }
 import ./pieces { Piece }
@@ -34,7 +34,7 @@ pub data DeskPiece {
 pub data Desk { now: Moment, pieces: List<DeskPiece>, freezer_slots: Int, slots_in_use: Int }
 
 export query show(staff: Staff, db: State, now: Now) -> Desk {
-  stints = work_plan(planning.outlook(db, now))
+  stints = Forecast(planning.outlook(db, now)).stints
   pieces = db.pieces.all().keys().map(tag => {
     needs = stints.filter(stint => stint.tag == tag).map(stint => stint.need)
     describe(db, staff, now, tag, needs)

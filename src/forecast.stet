@@ -2,7 +2,7 @@
 // It's worked out afresh each time and never saved, so it can't change anyone's booking.
 import ./schedule { Need, Outlook, Supply }
 
-// A piece, and a booking that it's meant for.
+// A piece, and a booking that it's meant for. If it's late, the pickup is when it can be ready.
 pub data Stint { tag: Text, need: Need }
 
 // `ready_at` is when the missing pieces could be ready instead, if anyone knows.
@@ -11,7 +11,7 @@ pub type Cause = not_in_time(ready_at: Moment?) | no_room
 // A line of a booking that will be `missing` pieces short at pickup.
 pub data Risk { need: Need, missing: Int, cause: Cause }
 
-// Both lists are in order of pickup.
+// Both lists are in order of the pickups that were booked.
 pub data Forecast { stints: List<Stint> = [], risks: List<Risk> = [] }
 
 pub fn Forecast.new(outlook: Outlook) -> Forecast {
@@ -32,18 +32,25 @@ pub fn Forecast.of_pieces(outlook: Outlook) -> Forecast {
 }
 
 // Gives a need the pieces that have been free for longest, which puts those in the freezer first.
+// It gets late ones too, as it would at the door, unless it will have lapsed by then.
 fn Forecast.serve(edit self, need: Need, edit supplies: List<Supply>, now: Moment) {
   supplies.sort_by(supply => supply.from)
   hold = need.hold(now)
   var considered = 0, missing: Int = need.quantity, ready_at: Moment? = none
   for edit supply in supplies {
     if supply.model_id != need.model_id { continue }
-    considered += 1
-    if considered == need.quantity { ready_at = supply.from + need.recovery.chilling() }
-    if missing > 0 and supply.from <= hold.from {
-      @stints.push(Stint { tag: supply.tag, need })
+    (ready, is_late) = (supply.from + need.recovery.chilling(), supply.from > hold.from)
+    if not is_late { missing -= 1 }
+    if ready < need.due {
+      pickup = if is_late { ready } else { need.pickup }
+      @stints.push(Stint { tag: supply.tag, need: Need { ..need, pickup } })
       supply.from = hold.until
-      missing -= 1
+    }
+
+    considered += 1
+    if considered == need.quantity {
+      ready_at = ready
+      break
     }
   }
 
@@ -86,6 +93,3 @@ pub fn Forecast.is_worse_than(self, before: Forecast) -> Bool {
     risk.missing > earlier.sum(it => it.missing)
   })
 }
-
-// What staff should get ready, in order of pickup.
-pub fn work_plan(outlook: Outlook) -> List<Stint> { Forecast(outlook).stints }

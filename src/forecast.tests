@@ -18,6 +18,13 @@ test "the earlier pickup is served first, and then the earlier booking" {
   expect risks_in(outlook([0], [packs("a", 1, 10, 12), packs("b", 1, 10, 12)])) == [("b", 1, late)]
 }
 
+test "a late pack is kept for the earlier pickup, unless that will have lapsed by then" {
+  (late, next) = (Cause.not_in_time(hour(11)), packs("b", 1, 12, 30))
+  expect risks_in(outlook([7], [packs("a", 1, 10, 12), next]))
+    == [("a", 1, late), ("b", 1, :not_in_time(hour(19)))]
+  expect risks_in(outlook([7], [packs("a", 1, 10, 11), next])) == [("a", 1, late)]
+}
+
 test "a pack that's in the freezer goes before a warm one" {
   expect Forecast(outlook([0, -2], [packs("a", 1, 10, 12)])).stints.map(it => it.tag) == ["G1"]
 }
@@ -48,14 +55,19 @@ test "an accepted booking is served, and puts no other at risk, even after a lat
   expect not Forecast(stock).is_worse_than(before)
 }
 
-test "every piece that's booked is either planned or reported missing, and none is used twice" (
+test "every piece that's booked is planned in time or reported missing, and none is used twice" (
   free_from: [Soon; 5],
   asks: [Ask; 4],
 ) {
   var stock = small_stock(free_from, 99)
   for i, ask in asks { stock.needs += ask.needs("{i}") }
   Forecast { stints, risks } = Forecast(stock)
-  expect stints.size + risks.sum(it => it.missing) == stock.needs.sum(it => it.quantity)
+  for need in stock.needs {
+    own = stints.filter(it => it.need.loan_id == need.loan_id and it.need.model_id == need.model_id)
+    missing = risks.filter(it => it.need == need).sum(it => it.missing)
+    expect own.count(it => it.need == need) + missing == need.quantity and own.size <= need.quantity
+  }
+
   for i, stint in stints {
     recovery = stint.need.recovery
     chill_start = stint.need.pickup - 1h * recovery.chill_hours
@@ -128,7 +140,7 @@ test "if staff follow the plan, a chill that they start late holds up no other b
       }
     }
 
-    plan = work_plan(outlook_at(now, places, waiting))
+    plan = Forecast(outlook_at(now, places, waiting)).stints
     for need in copy waiting {
       tags = plan.filter(it => it.need.loan_id == need.loan_id).map(it => it.tag)
       chill_start = working.first_where(at => at >= need.pickup - 4h) else panic("staff come back")

@@ -98,7 +98,9 @@ fn expect_takes_nothing(before: State, after: State, id: Str) {
   }
 }
 
-fn planned(forecast: Forecast, need: Need) -> Int { forecast.stints.count(it => it.need == need) }
+fn planned(forecast: Forecast, need: Need) -> Int {
+  forecast.stints.count(it => it.need.loan_id == need.loan_id and it.need.model_id == need.model_id)
+}
 
 test "an accepted change takes nothing from another booking" (
   desk: Desk,
@@ -141,13 +143,16 @@ test "a hand-over that's allowed takes no piece from another booking" (desk: Des
 
 test "a pack that's given up goes to the earlier pickup, though a later one then falls short" {
   two = Ask { packs: 2, plates: 0, pickup: 4, length: 1 }
-  long = Ask { packs: 1, plates: 0, pickup: 5, length: 8 }
+  long = Ask { packs: 1, plates: 0, pickup: 5, length: each(3, 8) }
   late = Ask { packs: 2, plates: 0, pickup: 9, length: 1 }
   apart = Ask { packs: 0, plates: 1, pickup: 12, length: 1 }
   packs = [Spot.shelved, :shelved, :lost, :lost]
   before =
     Desk { packs, plates: [Spot.shelved; 3], room: 9, asks: [two, long, late, apart] }.saved()
-  expect forecast_of(before).risks.map(it => (it.need.loan_id, it.missing)) == [("1", 1)]
+
+  // If it lasts until the first one's packs are cold again, the later one is short from the start.
+  short: List<(Text, Int)> = if long.length == 3 { [("1", 1)] } else { [("1", 1), ("2", 1)] }
+  expect forecast_of(before).risks.map(it => (it.need.loan_id, it.missing)) == short
   after =
     changed(before, "0", two.terms(), Ask { ..two, packs: 1 }.terms()) else panic("fewer fits")
   expect forecast_of(after).risks.map(it => (it.need.loan_id, it.missing)) == [("2", 1)]

@@ -69,8 +69,8 @@ view DeskScreen(edit show: View = :everything) at "/desk" in Shell {
 
   live chosen_tags = @chosen.map(piece => piece.seen.tag)
 
-  // Whether news from elsewhere has changed which rows are chosen, as when a colleague signs one off
-  // and the cursor falls on the next.
+  // Whether news from elsewhere has changed which rows are chosen, as when a colleague signs one
+  // off and the cursor falls on the next.
   var has_slipped = false
   var last_choice: (List<Text>, Moment)? = none
 

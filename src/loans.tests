@@ -155,6 +155,16 @@ test "the list has a pantry's open loans in order, and its past ones apart" with
   })
 }
 
+test "a pantry that went without its packs isn't listed as having them" with test_tabs {
+  play(() => {
+    week = lent_out()
+    make_ready(week.depot, ["C-02"])
+    hand_out(week.depot.washer, week.next, ["C-02"])
+    expect week.bo.open_tab("/loans").texts(css("tbody tr"))
+      == ["Thu, Mar 4, 9:00 AM Out 1 × Cooler Thu, Mar 4, 5:00 PM"]
+  })
+}
+
 test "a lead is warned that their packs will be late, and takes the substitute" with test_tabs {
   play(() => {
     week = lent_out()

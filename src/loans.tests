@@ -101,6 +101,25 @@ test "an old loan doesn't show where its pieces have gone since" {
   })
 }
 
+test "a collected loan is listed with just what went, whether it's out, overdue or back" {
+  (coolers, packs) = (each(0..=1), each(0..=3))
+  if coolers + packs == 0 { return }
+  play(() => {
+    (depot, ann) = (stocked(), lead_of("Eastside", "ann").client)
+    id = book_for(ann, terms_for(at(1, 13), at(1, 17), [line(depot.cooler, 1), line(depot.gel, 3)]))
+    tags = ["C-01"][..coolers] + ["G-01", "G-02", "G-03"][..packs]
+    went = [("Cooler", coolers), ("Gel pack", packs)].filter(it => it.1 > 0)
+    make_ready(depot, tags)
+    hand_out(depot.washer, id, tags)
+    for status in [Status.out, :overdue, :returned] {
+      if status is :overdue { wait(8h) }
+      if status is :returned { make_move(depot.washer, :check_in, tags) }
+      [listed] = ann.send(Server.loans.list()) else panic("there's one loan")
+      expect listed.status == status and listed.items.map(it => (it.name[..], it.quantity)) == went
+    }
+  })
+}
+
 test "a smaller freezer puts the later booking at risk" {
   play(() => {
     (depot, ann) = (stocked(), lead_of("Eastside", "ann").client)

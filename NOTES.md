@@ -78,7 +78,8 @@ never learns who else has borrowed something.
   that no longer fit are then flagged.
 - A piece that's broken, lost or retired is set aside, and is never deleted. Setting aside one that's
   out writes it off its loan.
-- The list of loans has every open one, and the 300 that were booked most recently.
+- The list of loans has every open one, and the 300 that were booked most recently. A loan that has
+  been collected is listed with what was handed over.
 - Times are shown in the time zone of the reader's device.
 - Sample data can be loaded only while there's no stock and no pantry. It starts in the middle of a
   week, so its pieces and loans don't go through the steps above.

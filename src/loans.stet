@@ -6,6 +6,7 @@ import ./access { Visible }
 import ./bookings { Booking }
 import ./forecast { Cause, Forecast }
 import ./handling { Sighting }
+import ./pieces { Piece }
 import ./planning
 import ./remedies { Remedy, remedies_for }
 import ./schedule { Outlook }
@@ -13,7 +14,8 @@ import ./state { Models, Pieces, State, known_model }
 
 pub data Item { key model_id: Text, name: Text, quantity: Int }
 
-// `back` is when it's due, or when it's now expected if it's running late.
+// `back` is when it's due, or when it's now expected if it's running late. `items` are what's
+// booked, and once it has been collected, what was handed over.
 pub data Summary { booking: Booking, pantry: Text, status: Status, back: Moment, items: List<Item> }
 
 pub data Warning { item: Item, missing: Int, cause: Cause, remedies: List<Remedy> }
@@ -84,7 +86,7 @@ fn show(
       remedies: remedies_for(models, outlook, loan.terms, risk),
     }),
     pieces: loan.tags.map(tag => {
-      piece = pieces.get(tag) else panic("a piece is never removed")
+      piece = known_piece(pieces, tag)
       is_out = piece.place is :out(loan_id, _) and loan_id == id
       still_out = if is_out { Sighting { tag, place: piece.place } } else { none }
       LentPiece { tag, name: known_model(models, piece.model_id).name, still_out }
@@ -115,12 +117,26 @@ fn summarize(
     :canceled => :canceled
   }
 
-  items = loan.terms.lines.map(line => item(models, line.model_id, line.quantity))
+  lent = loan.tags.map(tag => known_piece(pieces, tag).model_id)
+  items = loan.terms.lines.filter_map(line => {
+    quantity = if lent.is_empty() {
+      Int(line.quantity)
+    } else {
+      lent.count(it => it == line.model_id)
+    }
+
+    if quantity > 0 { item(models, line.model_id, quantity) } else { none }
+  })
+
   Summary { booking: Booking(id, loan), pantry: pantry.name, status, back, items }
 }
 
 fn item(models: Models, model_id: Str, quantity: Int) -> Item {
   Item { model_id, name: known_model(models, model_id).name, quantity }
+}
+
+fn known_piece(pieces: Pieces, tag: Str) -> Piece {
+  pieces.get(tag) else panic("a piece is never removed")
 }
 
 // A loan's pieces that are still out are all expected together.

@@ -2,7 +2,7 @@ import calls { Edit }
 import test_tabs { BrowserTab, css, open_blank_tab }
 import server/scenarios { wait }
 import ./account { joined, sign_in_by_form }
-import ./helpers { at, book_for, gel_pack, lead_of, line, stocked, terms_for }
+import ./helpers { at, book_for, gel_pack, lead_of, line, make_move, stocked, terms_for }
 import ./loans
 import ./main { play }
 import ./schedule { Ask, Few, Soon, small_stock }
@@ -67,6 +67,15 @@ test "the catalog counts what's free on the chosen day, and says why something i
     tab.type("Distribution day", "2027-02-28")
     expect stock_shown(tab).is_empty() and tab.is_visible("That pickup time has already passed.")
     expect tab.is_disabled("Add Ice plate")
+  })
+}
+
+test "a cooler whose packs have all been set aside is shown as having no ice" {
+  play(() => {
+    make_move(stocked().washer, :set_aside, ["G-01", "G-02", "G-03", "G-04"])
+    tab = lead_of("Eastside", "ann").client.open_tab("/catalog")
+    expect names(tab) == ["Cooler", "Ice plate"]
+    expect stock_shown(tab) == ["2 free, no ice", "2 free"]
   })
 }
 

@@ -2,6 +2,7 @@ import calls { Edit }
 import test_tabs { BrowserTab, css, open_blank_tab }
 import server/scenarios { wait }
 import ./account { joined, sign_in_by_form }
+import ./bookings
 import ./helpers { at, book_for, gel_pack, lead_of, line, make_move, stocked, terms_for }
 import ./loans
 import ./main { play }
@@ -76,6 +77,29 @@ test "a cooler whose packs have all been set aside is shown as having no ice" {
     tab = lead_of("Eastside", "ann").client.open_tab("/catalog")
     expect names(tab) == ["Cooler", "Ice plate"]
     expect stock_shown(tab) == ["2 free, no ice", "2 free"]
+  })
+}
+
+test "a cooler's card counts the kits that could be booked, however many packs are left" {
+  play(() => {
+    (depot, ann) = (stocked(), lead_of("Eastside", "ann").client)
+    tab = ann.open_tab("/catalog")
+    is_lost = each(false, true)
+    for tag in ["G-01", "G-02", "G-03", "G-04"] {
+      if is_lost {
+        make_move(depot.washer, :set_aside, [tag])
+      } else {
+        _ = book_for(ann, terms_for(at(3, 9), at(3, 17), [line(depot.gel, 1)]))
+      }
+
+      wait(5s)
+      kits = [1, 2].count(n => {
+        wanted = terms_for(at(3, 9), at(3, 17), [line(depot.cooler, n), line(depot.gel, 2 * n)])
+        ann.send(Server.bookings.preview(wanted, none)) is :fits
+      })
+
+      expect stock_shown(tab)[0] == ["2 free, no ice", "1 kit free", "2 kits free"][kits]
+    }
   })
 }
 

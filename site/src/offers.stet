@@ -58,7 +58,7 @@ pub view Offers(offers: List<Offer>, edit lines: List<Line>) {
   </ul>
 }
 
-// `ice` is what a cooler is packed with to make a kit.
+// `ice` is what a cooler is packed with to make a kit, if any of that is in service.
 view OfferCard(offer: Offer, ice: Offer?, edit lines: List<Line>) {
   live model = offer.model
   live packs = @model.ice?.quantity else 1
@@ -137,7 +137,7 @@ view Stock(offer: Offer, ice: Offer?, packs: Int, lines: List<Line>) {
     <span class="status danger">{why_none(own.limit)}</span>
   } else if free <= 0 {
     <span class="status primary">"All in your booking"</span>
-  } else if ice is none {
+  } else if offer.model.ice is none {
     <span class="status success">"{free} free"</span>
   } else if kits <= 0 {
     <span class="status warning">"{free} free, no ice"</span>

@@ -1,6 +1,8 @@
 import test_tabs { css }
 import server/scenarios { wait }
-import ./helpers { at, book_for, lead_of, line, make_move, make_ready, stocked, terms_for }
+import ./helpers {
+  at, book_for, lead_of, line, make_move, make_ready, sample_week, stocked, terms_for,
+}
 import ./main { play }
 
 with scenarios, test_tabs
@@ -49,6 +51,14 @@ test "packs that are late for their chill are still wanted, and aren't planned f
     tab.click("Chill G-02")
     expect tab.texts(css(".inside small")) == List.filled(2, Text("Has to stay in, for Eastside"))
     expect tab.texts(css(".waiting small")) == [next]
+  })
+}
+
+test "the sample's van freezer isn't listed as going into the freezer" {
+  set_time_limit(3m)
+  play(() => {
+    tags = sample_week().0.open_tab("/freezer").texts(css(".waiting .tag"))
+    expect tags.has("GP-05") and not tags.has("VF-01")
   })
 }
 

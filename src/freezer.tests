@@ -1,5 +1,6 @@
 import test_tabs { css }
 import server/scenarios { wait }
+import ./desk
 import ./helpers {
   at, book_for, lead_of, line, make_move, make_ready, sample_week, stocked, terms_for,
 }
@@ -59,6 +60,24 @@ test "the sample's van freezer isn't listed as going into the freezer" {
   play(() => {
     tags = sample_week().0.open_tab("/freezer").texts(css(".waiting .tag"))
     expect tags.has("GP-05") and not tags.has("VF-01")
+  })
+}
+
+test "whatever is said to go in next is in the freezer, and takes room, once it's chilling" {
+  set_time_limit(3m)
+  play(() => {
+    (_, wes, _) = sample_week()
+    tab = wes.open_tab("/freezer")
+    warm = tab.texts(css(".waiting li:has(.is-warm) .tag"))
+    expect not warm.is_empty()
+    for tag in warm {
+      used = wes.send(Server.desk.show()).slots_in_use
+      tab.click("Chill {tag}")
+      expect tab.texts(css(".inside .tag")).has(tag)
+      expect wes.send(Server.desk.show()).slots_in_use > used
+      tab.click("Take out {tag}")
+      tab.click("Yes")
+    }
   })
 }
 

@@ -72,10 +72,10 @@ test "whatever is said to go in next is in the freezer, and takes room, once it'
     expect not warm.is_empty()
     for tag in warm {
       used = wes.send(Server.desk.show()).slots_in_use
-      tab.click("Chill {tag}")
+      tab.press_in("Chill {tag}", "enter")
       expect tab.texts(css(".inside .tag")).has(tag)
       expect wes.send(Server.desk.show()).slots_in_use > used
-      tab.click("Take out {tag}")
+      tab.press_in("Take out {tag}", "enter")
       tab.click("Yes")
     }
   })

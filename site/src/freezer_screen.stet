@@ -10,9 +10,10 @@ import ./times
 view FreezerScreen() at "/freezer" in Shell {
   live board = await Server.desk.show()
   live levels = await Server.freezer.levels()
-  live inside = @board.pieces.filter(it => it.seen.place is :chilling(_) and it.freezer_slots > 0)
+  live freezable = @board.pieces.filter(piece => piece.freezer_slots > 0)
+  live inside = @freezable.filter(piece => piece.seen.place is :chilling(_))
   live spare = @inside.filter(piece => is_spare(piece, @board.now))
-  live waiting = @board.pieces
+  live waiting = @freezable
     .filter(
       piece => piece.seen.place is not :chilling(_) | :out(_, _) and piece.chill_from is not none
     )

@@ -11,7 +11,17 @@
   hours and a pickup can be at any time. A wash or a chill that falls at night is shown on the desk
   ahead of time, and a booking is flagged as soon as the work for it slips.
 - **When is an overdue piece back?** Nobody knows, so it isn't promised to anyone until it's checked
-  in, or staff record when to expect it.
+  in, or staff record when to expect it. Until then, even a booking that's months off can be refused.
+- **Does a wash take its hours, or are they a deadline?** They run from check-in, so a cooler that
+  has sat dirty for two days can be promised for as soon as it could dry, with no time to wash it.
+  The booking is flagged minutes later. Always leaving the whole wash would refuse it, but would
+  also flag bookings while their wash is under way.
+- **How early may a booking be handed over?** There's a warning but no limit, so one that's 300 days
+  off can go today, and isn't overdue until then. The 14 days could count from the hand-over instead.
+- **How much may one pantry book?** There's no limit, so one lead can hold all the ice for a year, and
+  staff would have to cancel each booking. Some 6,000 open bookings slow the desk to a few seconds.
+- **Should a lead be mailed when their booking falls at risk?** Nobody is, so one who doesn't sign in
+  again, and isn't phoned, finds out at the door.
 
 ## Rules that always hold
 
@@ -55,11 +65,12 @@ never learns who else has borrowed something.
 - A piece warms up once it's out of the freezer. So its chill is the hours just before pickup, and
   that's when its freezer room is reserved. Taking it out starts its chill again from nothing.
 - A spare may sit in the freezer, but has no right to its slot. Bookings come first.
-- A portable freezer chills on its own plug, and takes no freezer room.
+- A portable freezer chills on its own plug, and takes no freezer room unless the coordinator gives
+  its model some slots.
 - Washing is allowed so many hours from check-in. Drying starts at the sign-off.
 - On the desk, a wash or a chill takes one key. It asks first if the rows that were chosen have
   changed without this person's doing, as when a colleague signs one off.
-- A pickup is in the future, and within a year. A loan lasts up to 14 days.
+- A pickup is in the future, and within a year. A loan is booked for up to 14 days.
 - A booking that isn't collected on time keeps its gear and its freezer room until its return time,
   and then lapses.
 - When there isn't enough for everyone, the earlier pickup is served first. When there isn't enough

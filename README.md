@@ -21,7 +21,7 @@ A proof is about the calls that return, so a call that panics saves nothing and 
 **Booking.** src/fit.stet says what it means to fit, in terms of the saved rows.
 - If someone may make or change a booking, it's accepted exactly when its times are allowed, its gear is in the catalog, and it fits. It fits when enough pieces can be clean, and the freezer has room, at every moment that it needs them, alongside every booking that's waiting. That's a count of pieces. That they can then be shared out is only tested.
 - A line that asks for no more than the booking has already isn't questioned, so asking for fewer always fits. Even so, no booking or change promises more pieces or freezer room than there will be, or adds to a shortage.
-- A piece is counted on exactly from when it can be back, washed and dry, and not at all if it's overdue or set aside. It's ready only after its whole chill, or once it's dry if it needs none.
+- A piece is counted on exactly from when it can be back, washed and dry, and not at all if it's overdue or set aside. Its washing hours run from check-in, so once they've passed, a piece that's still dirty is only given time to dry. It's ready only after its whole chill, or once it's dry if it needs none.
 
 **Every save,** by any mutation, including one that's added later. These are checked as it runs too.
 - A lead can't touch another pantry's loan or move a piece. Only the coordinator can add gear, edit a model or a pantry, resize the freezer or give someone a pantry. Nobody can remove a loan, or give it to another pantry.
@@ -33,7 +33,7 @@ The last three leave out one save, which loads the fixed sample into an empty de
 
 **Privacy.** src/privacy.stet has the first of these.
 - When a lead searches, previews, books, changes or cancels, or reads one loan, their list or their warnings, the reply or refusal doesn't depend on whose the other loans are, on their notes or history, or on other pantries' details. It may depend on where each piece is, and on the order, times and quantities of the bookings that are waiting, so a lead can work out how much is booked and when. The proof covers just those eight calls, and not how long they take.
-- The list of loans has the 300 most recent that someone may see, and their older ones that are open.
+- The loans that are picked for someone's list are the 300 most recent that they may see, and their older ones that are open. What the list then shows of them is only tested.
 - Only two functions, the loans' indexes and the store's rules can look inside a saved loan. One function opens it just for staff or its own pantry, and the other gives just the ids and terms of the bookings that are waiting.
 
 ## What's only checked on every save
@@ -43,9 +43,10 @@ The last three leave out one save, which loads the fixed sample into an empty de
 
 ## What's only tested
 - That counting pieces gives the same answer as searching every way to share them out, and that the catalog shows as free the most that would be accepted. Both use generated bookings.
-- That an accepted booking, change or remedy takes nothing from another booking, and that each remedy is accepted and ends its shortage, on generated desks. Gear that's given up can still leave a booking short, as the first question in NOTES.md explains.
+- That an accepted booking, change, remedy or hand-over takes nothing from another booking, and that each remedy is accepted and ends its shortage, on generated desks. Gear that's given up can still leave a booking short, as the first question in NOTES.md explains.
 - Which bookings a late return affects, what may substitute, which hand-overs are refused for another booking's sake, and the deadlines on the desk.
-- That a loan is over when its last piece is back.
+- That staff who follow the desk's plan have each booking ready, and that a chill which they start late holds up no other, on generated days. Also who loses freezer room when a pickup is late.
+- That a late return's new time is saved, and that a loan is over when its last piece is back.
 - That no other route tells a pantry who else has booked, and that it can't call what's for staff. One scene has loans that are out, overdue, late and at risk. Also who may invite people, disable them and give roles.
 - Races for the last kit and the last freezer slot, stale screens, lost replies and crashes.
 - Everything on the page. The tests read back its figures, lists and drawings.

@@ -1,15 +1,6 @@
 # Notes
 
 ## Open questions
-- **May gear that's given up leave a third booking short?** It can today, if another booking is
-  short already. What a cancellation, a change or a remedy frees goes to the earliest pickup that
-  lacks it, and that loan may then keep it past the turn of a later one, which is flagged. Stopping
-  that would mean refusing to let a pantry ask for fewer, or serving the later pickup first.
-- **Is the coordinator "warehouse staff"?** The brief names them separately, so here the coordinator
-  can't sign off a wash. Whoever promises the gear doesn't also certify it.
-- **Does the warehouse close?** The brief gives no opening hours, so recovery is counted in clock
-  hours and a pickup can be at any time. A wash or a chill that falls at night is shown on the desk
-  ahead of time, and a booking is flagged as soon as the work for it slips.
 - **When is an overdue piece back?** Nobody knows, so it isn't promised to anyone until it's checked
   in, or staff record when to expect it. Until then, even a booking that's months off can be refused.
 - **Does a wash take its hours, or are they a deadline?** They run from check-in, so a cooler that
@@ -18,10 +9,6 @@
   also flag bookings while their wash is under way.
 - **How early may a booking be handed over?** There's a warning but no limit, so one that's 300 days
   off can go today, and isn't overdue until then. The 14 days could count from the hand-over instead.
-- **How much may one pantry book?** There's no limit, so one lead can hold all the ice for a year, and
-  staff would have to cancel each booking. Some 6,000 open bookings slow the desk to a few seconds.
-- **Should a lead be mailed when their booking falls at risk?** Nobody is, so one who doesn't sign in
-  again, and isn't phoned, finds out at the door.
 
 ## Rules that always hold
 
@@ -46,7 +33,9 @@ never learns who else has borrowed something.
 - If two pantries ask for the last kit together, one gets it. A refused booking or change saves
   nothing, so the other's bookings stay as they were.
 - Accepting a booking never puts another at risk, and nor does anything that a change or a remedy
-  takes. For what one gives up, see the first open question.
+  takes.
+- Gear that's given up, by a cancellation, a change or a remedy, goes to the earliest pickup that
+  lacks it, even if a later booking is then flagged.
 - A late return never cancels or changes a booking by itself. It shows which ones will miss their
   chill and what could substitute, and a person decides. Nor does a check-in, a change to the stock
   or someone else's booking.
@@ -55,7 +44,7 @@ never learns who else has borrowed something.
 
 ### The gear
 - Whatever comes back is dirty, and so is whatever is new or has been repaired.
-- Only warehouse staff can sign a piece off as washed.
+- Only warehouse staff can sign a piece off as washed. The coordinator isn't warehouse staff.
 - Nothing goes into the freezer dirty or wet, and the freezer never holds more than it has room for.
 - Nothing leaves dirty, wet or warm, and no piece is out on two loans.
 
@@ -71,6 +60,10 @@ never learns who else has borrowed something.
 - On the desk, a wash or a chill takes one key. It asks first if the rows that were chosen have
   changed without this person's doing, as when a colleague signs one off.
 - A pickup is in the future, and within a year. A loan is booked for up to 14 days.
+- A pantry may book as much as fits.
+- For now, the warehouse has no opening hours. Recovery is counted in clock hours, and a pickup can
+  be at any time.
+- For now, nobody is mailed about a booking at risk.
 - A booking that isn't collected on time keeps its gear and its freezer room until its return time,
   and then lapses.
 - When there isn't enough for everyone, the earlier pickup is served first. When there isn't enough

@@ -43,7 +43,7 @@ The last three leave out one save, which loads the fixed sample into an empty de
 
 ## What's only tested
 - That counting pieces gives the same answer as searching every way to share them out, and that the catalog shows as free the most that would be accepted. Both use generated bookings.
-- That an accepted booking, change, remedy or hand-over takes nothing from another booking, and that each remedy is accepted and ends its shortage, on generated desks. Gear that's given up can still leave a booking short, as the first question in NOTES.md explains.
+- That an accepted booking, change, remedy or hand-over takes nothing from another booking, and that each remedy is accepted and ends its shortage, on generated desks. Gear that's given up goes to the earliest pickup that lacks it, which can leave a later booking short.
 - Which bookings a late return affects, what may substitute, which hand-overs are refused for another booking's sake, and the deadlines on the desk.
 - That staff who follow the desk's plan have each booking ready, and that a chill which they start late holds up no other, on generated days. Also who loses freezer room when a pickup is late.
 - That a late return's new time is saved, and that a loan is over when its last piece is back.

@@ -64,6 +64,8 @@ pub fn at(day: Int, hour: Int) -> Moment {
   (time.Date.of(2027, 3, 1) else never).start_of_day() + 24h * day + 1h * hour
 }
 
+pub fn wait_until(moment: Moment) { wait(moment - Clock.now()) }
+
 pub fn line(model_id: Str, quantity: Quantity) -> Line { Line { model_id, quantity } }
 
 pub fn terms_for(pickup: Moment, due: Moment, lines: [Line]) -> Terms {

@@ -43,14 +43,14 @@ pub fn Place.condition(self, recovery: Recovery, now: Moment) -> Condition {
   }
 }
 
-// Whether a piece can be back, washed and dry by `at`, with its chill counting from then. A wash is
-// allowed its hours from check-in, and one that hasn't been signed off can't end before `now`.
+// Whether a piece can be back, washed and dry by `at`, with its chill counting from then. A wash that
+// hasn't been signed off still takes all of its hours, however long the piece has been dirty.
 pub spec fn Place.is_free_by(self, at: Moment, recovery: Recovery, now: Moment) -> Bool {
   cleaning = 1h * (recovery.wash_hours + recovery.dry_hours)
   drying = 1h * recovery.dry_hours
   match self {
     :out(_, expected) => now <= expected and expected + cleaning <= at
-    :dirty(since) => since + cleaning <= at and now + drying <= at
+    :dirty(since) => since + cleaning <= at and now + cleaning <= at
     :washed(signed_off) => signed_off + drying <= at and now <= at
     :chilling(since) => since <= at
     :shelved => now <= at
@@ -73,7 +73,7 @@ pub fn Place.free_from(self, recovery: Recovery, now: Moment) -> Moment? {
     match self {
       :out(_, expected) =>
         now <= expected and from >= expected + 1h * (recovery.wash_hours + recovery.dry_hours)
-      :dirty(_) => from >= now + 1h * recovery.dry_hours
+      :dirty(_) => from >= now + 1h * (recovery.wash_hours + recovery.dry_hours)
       :washed(at) => from >= at + 1h * recovery.dry_hours
       :aside => false
       else => true

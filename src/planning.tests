@@ -1,14 +1,17 @@
 // When a piece that's dirty or overdue is counted on, for a new promise and for a warning.
 import server/scenarios { TestClient }
+import ../share/gear { Model, Recovery }
 import ../share/terms { Status }
 import ./bookings
 import ./catalog { Period }
 import ./helpers {
-  Depot, at, book_for, hand_out, lead_of, line, make_move, seen_booking, stocked, terms_for,
-  wait_until,
+  Depot, at, book_for, gel_pack, hand_out, lead_of, line, make_move, seen_booking, stocked,
+  terms_for, wait_until,
 }
 import ./loans
 import ./main { play }
+import ./pieces { Piece, Place }
+import ./state { empty_desk }
 
 with scenarios
 
@@ -21,6 +24,50 @@ fn shown_free(client: TestClient, wanted: Terms) -> Int? {
   period = Period { pickup: wanted.pickup, due: wanted.due }
   offers = client.send(Server.catalog.search(period, none)).offers
   offers.first_where(it => it.id == wanted.lines[0].model_id)?.availability?.free
+}
+
+// ## Against a rehearsal of the work
+
+type Hours = Int where 0 <= it <= 4
+type Ago = Int where 0 <= it <= 6
+
+// Staff start on a piece now, take each step's full time and never pause. Returns when it's ready.
+fn rehearse(start: Place, recovery: Recovery, now: Moment) -> Moment? {
+  var place = copy start, clock = now
+  loop {
+    match place.condition(recovery, clock) {
+      :ready => return clock
+      :aside | :overdue => return none
+      :out if place == :out("lent", clock) => place = :dirty(clock)
+      :dirty => {
+        clock += 1h * recovery.wash_hours
+        place = :washed(clock)
+      }
+      :warm => place = :chilling(clock)
+      :out | :drying | :chilling => clock += 1h
+    }
+  }
+}
+
+test "a piece is promised for just the pickups that staff could have it ready for" (
+  wash_hours: Hours,
+  dry_hours: Hours,
+  chill_hours: Hours,
+  ago: Ago,
+) {
+  (now, then) = (at(0, 9), at(0, 9 - ago))
+  recovery = Recovery { wash_hours, dry_hours, chill_hours, freezer_slots: 0 }
+  var db = empty_desk()
+  db.models.put("gel", Model { ..gel_pack(), recovery })
+  away = Place.out("lent", now + 1h * ago)
+  for place in [away, :dirty(then), :washed(then), :chilling(then), :shelved, :aside] {
+    db.pieces.put("G-01", Piece { model_id: "gel", place })
+    ready = rehearse(place, recovery, now)
+    for hour in 10..30 {
+      wanted = terms_for(at(0, hour), at(0, hour + 1), [line("gel", 1)])
+      expect can_promise(db, now, "new", wanted) == (ready is some(from) and from <= wanted.pickup)
+    }
+  }
 }
 
 // ## Dirty pieces

@@ -3,10 +3,6 @@
 ## Open questions
 - **When is an overdue piece back?** Nobody knows, so it isn't promised to anyone until it's checked
   in, or staff record when to expect it. Until then, even a booking that's months off can be refused.
-- **Does a wash take its hours, or are they a deadline?** They run from check-in, so a cooler that
-  has sat dirty for two days can be promised for as soon as it could dry, with no time to wash it.
-  The booking is flagged minutes later. Always leaving the whole wash would refuse it, but would
-  also flag bookings while their wash is under way.
 - **How early may a booking be handed over?** There's a warning but no limit, so one that's 300 days
   off can go today, and isn't overdue until then. The 14 days could count from the hand-over instead.
 
@@ -30,6 +26,9 @@ never learns who else has borrowed something.
 ### Booking
 - A booking is accepted exactly when every piece can be clean and cold by pickup without overfilling
   the freezer, alongside everything that has been promised already.
+- A new promise counts on a dirty piece only after its whole wash, counted from now, however long
+  ago it was checked in. That goes for a booking, a change, a remedy and what the catalog shows as
+  free. A line that asks for no more than the booking has already isn't questioned.
 - If two pantries ask for the last kit together, one gets it. A refused booking or change saves
   nothing, so the other's bookings stay as they were.
 - Accepting a booking never puts another at risk, and nor does anything that a change or a remedy
@@ -56,7 +55,9 @@ never learns who else has borrowed something.
 - A spare may sit in the freezer, but has no right to its slot. Bookings come first.
 - A portable freezer chills on its own plug, and takes no freezer room unless the coordinator gives
   its model some slots.
-- Washing is allowed so many hours from check-in. Drying starts at the sign-off.
+- For warnings, the desk's plan and hand-overs, a wash's hours run from check-in, and it may be
+  signed off at any moment after that. So a booking isn't flagged while its wash is under way.
+  Drying starts at the sign-off.
 - On the desk, a wash or a chill takes one key. It asks first if the rows that were chosen have
   changed without this person's doing, as when a colleague signs one off.
 - A pickup is in the future, and within a year. A loan is booked for up to 14 days.

@@ -21,7 +21,7 @@ A proof is about the calls that return, so a call that panics saves nothing and 
 **Booking.** src/fit.stet says what it means to fit, in terms of the saved rows.
 - If someone may make or change a booking, it's accepted exactly when its times are allowed, its gear is in the catalog, and it fits. It fits when enough pieces can be clean, and the freezer has room, at every moment that it needs them, alongside every booking that's waiting. That's a count of pieces. That they can then be shared out is only tested.
 - A line that asks for no more than the booking has already isn't questioned, so asking for fewer always fits. Even so, no booking or change promises more pieces or freezer room than there will be, or adds to a shortage.
-- A piece is counted on exactly from when it can be back, washed and dry, and not at all if it's overdue or set aside. Its washing hours run from check-in, so once they've passed, a piece that's still dirty is only given time to dry. It's ready only after its whole chill, or once it's dry if it needs none.
+- A new promise counts on a piece exactly from when it can be back, washed and dry, and not at all if it's overdue or set aside. A dirty piece is given its whole wash from now, however long ago it was checked in. It's ready only after its whole chill, or once it's dry if it needs none.
 
 **Every save,** by any mutation, including one that's added later. These are checked as it runs too.
 - A lead can't touch another pantry's loan or move a piece. Only the coordinator can add gear, edit a model or a pantry, resize the freezer or give someone a pantry. Nobody can remove a loan, or give it to another pantry.

@@ -34,17 +34,18 @@ pub fn Forecast.of_pieces(outlook: Outlook) -> Forecast {
 // Gives a need the pieces that have been free for longest, which puts those in the freezer first.
 // It gets late ones too, as it would at the door, unless it will have lapsed by then.
 fn Forecast.serve(edit self, need: Need, edit supplies: List<Supply>, now: Moment) {
-  supplies.sort_by(supply => supply.from)
+  supplies.sort_by(supply => supply.planned_from)
   hold = need.hold(now)
   var considered = 0, missing: Int = need.quantity, ready_at: Moment? = none
   for edit supply in supplies {
     if supply.model_id != need.model_id { continue }
-    (ready, is_late) = (supply.from + need.recovery.chilling(), supply.from > hold.from)
+    (ready, is_late) =
+      (supply.planned_from + need.recovery.chilling(), supply.planned_from > hold.from)
     if not is_late { missing -= 1 }
     if ready < need.due {
       pickup = if is_late { ready } else { need.pickup }
       @stints.push(Stint { tag: supply.tag, need: Need { ..need, pickup } })
-      supply.from = hold.until
+      supply.planned_from = hold.until
     }
 
     considered += 1

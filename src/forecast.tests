@@ -1,4 +1,5 @@
-import ./pieces { Place }
+import ./pieces { Piece, Place }
+import ./planning
 import ./schedule { Ask, Few, Soon, hour, outlook, pack, packs, small_stock }
 
 fn risks_in(stock: Outlook) -> List<(Text, Int, Cause)> {
@@ -109,7 +110,8 @@ test "uncollected gear never loses its room to a later pickup, and what isn't fl
 fn outlook_at(now: Moment, places: Map<Text, Place>, needs: List<Need>) -> Outlook {
   var supplies = List<Supply>()
   for tag, place in places {
-    supplies.push(Supply { tag, model_id: "pack", from: place.free_from(pack, now) else continue })
+    piece = Piece { model_id: "pack", place }
+    supplies.push(planning.supply_of(tag, piece, pack, now) else continue)
   }
 
   Outlook { now, freezer_slots: 99, supplies, needs }

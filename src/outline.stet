@@ -50,7 +50,7 @@ fn present_bars(place: Place, recovery: Recovery, now: Moment) -> List<Bar> {
     ]
     :out(_, expected) => loan_bars(now, expected, recovery)
     :dirty(_) | :washed(_) => [
-      Bar { phase: :cleaning, from: now, until: place.free_from(recovery, now) else now },
+      Bar { phase: :cleaning, from: now, until: place.planned_from(recovery, now) else now },
     ]
     :chilling(since) => [Bar { phase: :chilling, from: now, until: since + recovery.chilling() }]
     :shelved | :aside => []

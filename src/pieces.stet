@@ -43,8 +43,8 @@ pub fn Place.condition(self, recovery: Recovery, now: Moment) -> Condition {
   }
 }
 
-// Whether a piece can be back, washed and dry by `at`, with its chill counting from then. A wash that
-// hasn't been signed off still takes all of its hours, however long the piece has been dirty.
+// Whether a piece can be back, washed and dry by `at`, with its chill counting from then. A wash
+// that hasn't been signed off still takes all of its hours, however long the piece has been dirty.
 pub spec fn Place.is_free_by(self, at: Moment, recovery: Recovery, now: Moment) -> Bool {
   cleaning = 1h * (recovery.wash_hours + recovery.dry_hours)
   drying = 1h * recovery.dry_hours
@@ -58,8 +58,8 @@ pub spec fn Place.is_free_by(self, at: Moment, recovery: Recovery, now: Moment) 
   }
 }
 
-// The earliest time from which a piece's chill can count. That's in the past only for one that has
-// been chilling since then. It's none if nobody knows when the piece will be back.
+// The earliest time from which a new promise can count a piece's chill. That's in the past only for
+// one that has been chilling since then. It's none if nobody knows when the piece will be back.
 pub fn Place.free_from(self, recovery: Recovery, now: Moment) -> Moment? {
   claim (result is none) == (self is :aside or (self is :out(_, expected) and expected < now))
   claim every at: Moment {
@@ -82,11 +82,31 @@ pub fn Place.free_from(self, recovery: Recovery, now: Moment) -> Moment? {
 
   match self {
     :out(_, expected) => if expected < now { none } else { expected + recovery.cleaning() }
-    :dirty(since) => max(now, since + recovery.washing()) + recovery.drying()
+    :dirty(since) => max(now, since) + recovery.cleaning()
     :washed(at) => max(now, at + recovery.drying())
     :chilling(since) => since
     :shelved => now
     :aside => none
+  }
+}
+
+// The same, for warnings and the desk's plan. A dirty piece's wash may be under way, so its hours
+// run from check-in, and it can be signed off at any moment after that.
+pub fn Place.planned_from(self, recovery: Recovery, now: Moment) -> Moment? {
+  claim if self is :dirty(since) {
+    result == max(now, since + 1h * recovery.wash_hours) + 1h * recovery.dry_hours
+  } else {
+    result == @free_from(recovery, now)
+  }
+
+  // A piece that a booking was just accepted on is never too late for the plan.
+  claim every at: Moment {
+    if @is_free_by(at, recovery, now) { result is some(from) and from <= at }
+  }
+
+  match self {
+    :dirty(since) => max(now, since + recovery.washing()) + recovery.drying()
+    else => @free_from(recovery, now)
   }
 }
 

@@ -23,8 +23,12 @@ test "a piece that's out is counted on until it's overdue" {
 }
 
 test "a wash that's put off puts off the chill" {
-  expect Place.dirty(hour(10)).free_from(pack, hour(11)) == hour(13)
-  expect Place.dirty(hour(10)).free_from(pack, hour(20)) == hour(21)
+  expect Place.dirty(hour(10)).planned_from(pack, hour(11)) == hour(13)
+  expect Place.dirty(hour(10)).planned_from(pack, hour(20)) == hour(21)
+}
+
+test "a new promise leaves the whole wash, however long a pack has been dirty" {
+  expect Place.dirty(hour(each(0, 19, 20))).free_from(pack, hour(20)) == hour(23)
 }
 
 test "hours on the shelf don't count as chill, but hours in the freezer do" {

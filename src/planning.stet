@@ -1,8 +1,10 @@
 // Turns the saved rows into what schedule.stet needs, and asks it about a booking.
+import ../share/gear { Recovery }
 import ../share/terms { Terms }
 import ./access
 import ./fit
 import ./fit_proofs
+import ./pieces { Piece }
 import ./schedule { Need, Obstacle, Outlook, Supply }
 import ./state { Models, Pieces, State, known_model }
 
@@ -39,11 +41,20 @@ fn supplies(pieces: Pieces, models: Models, now: Moment) -> List<Supply> {
       }
     }
 
-    from = piece.place.free_from(known_model(models, piece.model_id).recovery, now) else continue
-    found.push(Supply { tag, model_id: piece.model_id, from })
+    recovery = known_model(models, piece.model_id).recovery
+    found.push(supply_of(tag, piece, recovery, now) else continue)
   }
 
   found
+}
+
+pub fn supply_of(tag: Str, piece: Piece, recovery: Recovery, now: Moment) -> Supply? {
+  Supply {
+    tag,
+    model_id: piece.model_id,
+    from: try piece.place.free_from(recovery, now),
+    planned_from: try piece.place.planned_from(recovery, now),
+  }
 }
 
 pub fn needs_of(models: Models, loan_id: Str, booked: Terms) -> List<Need> {

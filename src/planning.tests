@@ -1,6 +1,6 @@
 // When a piece that's dirty or overdue is counted on, for a new promise and for a warning.
 import server/scenarios { TestClient }
-import ../share/gear { Model, Recovery }
+import ../share/gear { Model }
 import ../share/terms { Status }
 import ./bookings
 import ./catalog { Period }
@@ -10,7 +10,7 @@ import ./helpers {
 }
 import ./loans
 import ./main { play }
-import ./pieces { Piece, Place }
+import ./pieces { Place }
 import ./state { empty_desk }
 
 with scenarios

@@ -18,7 +18,7 @@ type Count = Int where 0 <= it <= 3
 type Room = Int where 2 <= it <= 9
 type Index = Int where 0 <= it <= 3
 
-type Spot = shelved | frozen | dirty | lost | back_at(Hour)
+type Spot = shelved | frozen | dirty | long_dirty | lost | back_at(Hour)
 
 // It's hour 2, so a pickup may have passed. With no plates, there's at least one pack.
 data Ask { packs: Count, plates: Count, pickup: Hour, length: Length }
@@ -66,6 +66,7 @@ fn Spot.place(self) -> Place {
     :shelved => :shelved
     :frozen => :chilling(at(0, 0))
     :dirty => :dirty(now())
+    :long_dirty => :dirty(at(0, 0))
     :lost => :aside
     :back_at(hour) => :out("late", at(0, hour))
   }
@@ -100,6 +101,14 @@ fn expect_takes_nothing(before: State, after: State, id: Str) {
 
 fn planned(forecast: Forecast, need: Need) -> Int {
   forecast.stints.count(it => it.need.loan_id == need.loan_id and it.need.model_id == need.model_id)
+}
+
+test "an accepted booking is on track, and puts no other at risk" (desk: Desk, ask: Ask) {
+  before = desk.saved()
+  if not planning.can_promise(before, now(), "new", ask.terms()) { return }
+  var after = copy before
+  after.loans.put("new", Private("east", Loan { terms: ask.terms(), note: "" }))
+  expect not forecast_of(after).is_worse_than(forecast_of(before))
 }
 
 test "an accepted change takes nothing from another booking" (

@@ -11,7 +11,12 @@ pub fn packs(loan_id: Str, quantity: Quantity, pickup: Int, due: Int) -> Need {
 pub fn outlook(free_from: [Int], needs: List<Need>, freezer_slots: Slots = 9) -> Outlook {
   var supplies = List<Supply>()
   for i, from in free_from {
-    supplies.push(Supply { tag: "G{i}", model_id: "pack", from: hour(from) })
+    supplies.push(Supply {
+      tag: "G{i}",
+      model_id: "pack",
+      from: hour(from),
+      planned_from: hour(from),
+    })
   }
 
   Outlook { now: hour(0), freezer_slots, supplies, needs }

@@ -4,9 +4,11 @@ import ../share/gear { Model }
 import ../share/terms { Status }
 import ./bookings
 import ./catalog { Period }
+import ./counter
+import ./forecast { Cause }
 import ./helpers {
-  Depot, at, book_for, gel_pack, hand_out, lead_of, line, make_move, seen_booking, stocked,
-  terms_for, wait_until,
+  Depot, at, book_for, desk_piece, gel_pack, hand_out, lead_of, line, make_move, make_ready,
+  seen_booking, stocked, terms_for, wait_until,
 }
 import ./loans
 import ./main { play }
@@ -156,5 +158,93 @@ test "a later pickup that's offered leaves time for the whole wash" {
     [warning] = ann.send(Server.loans.one(id)).warnings else panic("its cooler is late")
     expect warning.cause is :not_in_time(some(ready)) and ready.round_down(1m) == at(2, 15) + 35m
     expect warning.remedies.map(it => it.fix) == [:pick_up_later(at(2, 18))]
+  })
+}
+
+// ## Overdue pieces
+
+// A pack can't be out on a scene's first Monday, so these count their days from its second.
+fn on(day: Int, hour: Int) -> Moment { at(7 + day, hour) }
+
+fn pack_from(depot: Depot, pickup: Moment) -> Terms {
+  terms_for(pickup, pickup + 8h, [line(depot.gel, 1)])
+}
+
+// G-01 is the only pack, and Ann has it until 17:00 on that Monday. Returns her loan's id too.
+fn one_pack_out() -> (Depot, TestClient, Text) {
+  (depot, ann) = (stocked(), lead_of("Eastside", "ann").client)
+  make_move(depot.washer, :set_aside, ["G-02", "G-03", "G-04"])
+  out = book_for(ann, pack_from(depot, on(0, 9)))
+  make_ready(depot, ["G-01"])
+  hand_out(depot.washer, out, ["G-01"])
+  (depot, ann, out)
+}
+
+fn warnings(staff: TestClient) -> List<(Text, Cause)> {
+  staff.send(Server.loans.at_risk()).map(it => (it.summary.booking.id, it.warnings[0].cause))
+}
+
+test "an overdue pack puts a booking at risk a week ahead, with no ready time until staff give one" {
+  play(() => {
+    (depot, ann, out) = one_pack_out()
+    (wes, unknown) = (depot.washer, Cause.not_in_time(none))
+    ids = [3, 10, 17].map(day => book_for(ann, pack_from(depot, on(day, 9))))
+    as_booked = ids.map(id => seen_booking(ann, id).value)
+    for moment in [on(0, 17) + 5m, on(2, 5) + 55m] {
+      wait_until(moment)
+      expect warnings(wes) == [(ids[0], unknown)]
+    }
+
+    wait_until(on(2, 6) + 5m)
+    expect warnings(wes) == [(ids[0], unknown), (ids[1], unknown)]
+    expect status_of(ann, out) is :overdue
+      and ann.send(Server.loans.one(out)).summary.back == on(0, 17)
+    wes.send(Server.counter.expect_back(out, on(2, 12)))
+    expect warnings(wes) == [(ids[0], :not_in_time(on(3, 15)))]
+    wait_until(on(2, 12) + 5m)
+    expect warnings(wes) == [(ids[0], unknown), (ids[1], unknown)]
+    expect ids.map(id => seen_booking(ann, id).value) == as_booked
+  })
+}
+
+test "an overdue pack can be booked for after a week and its recovery, but not once it's lost" {
+  play(() => {
+    (depot, ann, _) = one_pack_out()
+    wait_until(on(0, 17) + 5m)
+    (too_soon, in_time) = (pack_from(depot, on(8, 20)), pack_from(depot, on(8, 20) + 30m))
+    expect shown_free(ann, too_soon) == 0 and shown_free(ann, in_time) == 1
+    expect book_for(ann, too_soon) fails e
+      and e.message.starts_with("No Gel pack can be clean and cold")
+    id = book_for(ann, in_time)
+    expect status_of(ann, id) is :booked
+    make_move(depot.washer, :set_aside, ["G-01"])
+    expect status_of(ann, id) is :at_risk
+  })
+}
+
+test "a loan that's a minute overdue flags one of 26 weekly bookings, and December stays open" {
+  play(() => {
+    (depot, ann, _) = one_pack_out()
+    ids = List.filled_by(26, week => book_for(ann, pack_from(depot, on(3 + 7 * week, 9))))
+    wait_until(on(0, 17) + 1m)
+    expect warnings(depot.washer).map(it => it.0) == [ids[0]]
+    _ = book_for(ann, pack_from(depot, on(280, 9)))
+  })
+}
+
+test "the desk plans an overdue pack for its next booking, and shows no time for its return" {
+  play(() => {
+    (depot, ann, _) = one_pack_out()
+
+    // The first of these is late by the guess, though it would still be ready before its return.
+    pickup = each(on(3, 9), on(10, 9))
+    id = book_for(ann, terms_for(pickup, on(12, 9), [line(depot.gel, 1)]))
+    wait_until(on(0, 17) + 5m)
+    shown = desk_piece(depot.washer, "G-01")
+    expect shown.condition is :overdue and shown.out_on?.at == on(0, 17)
+    expect shown.next?.id == id and shown.next?.at == pickup and shown.chill_from == pickup - 24h
+    expect shown.until is none
+      and shown.step is none
+      and shown.bars.map(it => it.phase) == [:overdue]
   })
 }

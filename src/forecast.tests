@@ -159,3 +159,49 @@ test "if staff follow the plan, a chill that they start late holds up no other b
     }
   }
 }
+
+// ## Overdue packs
+
+type Away = overdue | back_at(Soon)
+
+// It's a week before `guess`, and an overdue pack was expected at `expected`.
+fn week_ahead(guess: Moment, lent: [Away], asks: [Ask], expected: Moment) -> Forecast {
+  var places = Map<Text, Place>(), needs = List<Need>()
+  for i, away in lent {
+    places["G{i}"] = :out("lent", if away is :back_at(n) { hour(n) } else { expected })
+  }
+
+  for i, ask in asks {
+    needs.push(packs("{i}", ask.packs + 1, 2 * ask.pickup, 2 * ask.pickup + 1 + 4 * ask.length))
+  }
+
+  Forecast(outlook_at(guess - 24h * 7, places, needs))
+}
+
+test "an overdue pack is planned and missed just as if it were expected in 7 days" (
+  guess: Soon,
+  lent: [Away; 4],
+  asks: [Ask; 4],
+) {
+  overdue = week_ahead(hour(guess), lent, asks, hour(-999))
+  expected = week_ahead(hour(guess), lent, asks, hour(guess))
+  expect overdue.risks.map(it => (it.need, it.missing))
+    == expected.risks.map(it => (it.need, it.missing))
+  expect overdue.stints.map(it => (it.tag, it.need.loan_id))
+    == expected.stints.map(it => (it.tag, it.need.loan_id))
+}
+
+// The guess is at a minute past, and all that's booked or recorded is on the hour.
+test "no time in a plan or a warning comes from the guess, or counts on an overdue pack" (
+  guess: Soon,
+  lent: [Away; 4],
+  asks: [Ask; 4],
+) {
+  Forecast { stints, risks } = week_ahead(hour(guess) + 1m, lent, asks, hour(-999))
+  expect stints.all(it => it.need.pickup == it.need.pickup.round_down(1h))
+  for risk in risks {
+    :not_in_time(some(ready)) = risk.cause else continue
+    expect ready == ready.round_down(1h)
+    expect lent.count(it => it is :back_at(n) and hour(n + 7) <= ready) >= risk.missing
+  }
+}

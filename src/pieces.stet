@@ -45,11 +45,13 @@ pub fn Place.condition(self, recovery: Recovery, now: Moment) -> Condition {
 
 // Whether a piece can be back, washed and dry by `at`, with its chill counting from then. A wash
 // that hasn't been signed off still takes all of its hours, however long the piece has been dirty.
+// An overdue piece is taken to be back 7 days from now.
 pub spec fn Place.is_free_by(self, at: Moment, recovery: Recovery, now: Moment) -> Bool {
   cleaning = 1h * (recovery.wash_hours + recovery.dry_hours)
   drying = 1h * recovery.dry_hours
   match self {
-    :out(_, expected) => now <= expected and expected + cleaning <= at
+    :out(_, expected) if expected < now => now + 24h * 7 + cleaning <= at
+    :out(_, expected) => expected + cleaning <= at
     :dirty(since) => since + cleaning <= at and now + cleaning <= at
     :washed(signed_off) => signed_off + drying <= at and now <= at
     :chilling(since) => since <= at
@@ -61,7 +63,7 @@ pub spec fn Place.is_free_by(self, at: Moment, recovery: Recovery, now: Moment) 
 // The earliest time from which a new promise can count a piece's chill. That's in the past only for
 // one that has been chilling since then. It's none if nobody knows when the piece will be back.
 pub fn Place.free_from(self, recovery: Recovery, now: Moment) -> Moment? {
-  claim (result is none) == (self is :aside or (self is :out(_, expected) and expected < now))
+  claim (result is none) == (self is :aside)
   claim every at: Moment {
     (result is some(from) and from <= at) == @is_free_by(at, recovery, now)
   }
@@ -71,8 +73,9 @@ pub fn Place.free_from(self, recovery: Recovery, now: Moment) -> Moment? {
   claim if result is some(from) and from < now { self == :chilling(from) }
   claim if result is some(from) {
     match self {
-      :out(_, expected) =>
-        now <= expected and from >= expected + 1h * (recovery.wash_hours + recovery.dry_hours)
+      :out(_, expected) if expected < now =>
+        from >= now + 24h * 7 + 1h * (recovery.wash_hours + recovery.dry_hours)
+      :out(_, expected) => from >= expected + 1h * (recovery.wash_hours + recovery.dry_hours)
       :dirty(_) => from >= now + 1h * (recovery.wash_hours + recovery.dry_hours)
       :washed(at) => from >= at + 1h * recovery.dry_hours
       :aside => false

@@ -39,7 +39,8 @@ fn rehearse(start: Place, recovery: Recovery, now: Moment) -> Moment? {
   loop {
     match place.condition(recovery, clock) {
       :ready => return clock
-      :aside | :overdue => return none
+      :aside => return none
+      :overdue => place = :out("lent", now + 24h * 7)
       :out if place == :out("lent", clock) => place = :dirty(clock)
       :dirty => {
         clock += 1h * recovery.wash_hours
@@ -61,12 +62,14 @@ test "a piece is promised for just the pickups that staff could have it ready fo
   recovery = Recovery { wash_hours, dry_hours, chill_hours, freezer_slots: 0 }
   var db = empty_desk()
   db.models.put("gel", Model { ..gel_pack(), recovery })
-  away = Place.out("lent", now + 1h * ago)
-  for place in [away, :dirty(then), :washed(then), :chilling(then), :shelved, :aside] {
+  (today, next_week) =
+    (List.filled_by(20, i => at(0, 10 + i)), List.filled_by(20, i => at(7, 5 + i)))
+  (away, overdue) = (Place.out("lent", now + 1h * ago), Place.out("lent", then - 1m))
+  for place in [away, overdue, :dirty(then), :washed(then), :chilling(then), :shelved, :aside] {
     db.pieces.put("G-01", Piece { model_id: "gel", place })
     ready = rehearse(place, recovery, now)
-    for hour in 10..30 {
-      wanted = terms_for(at(0, hour), at(0, hour + 1), [line("gel", 1)])
+    for pickup in today + next_week {
+      wanted = terms_for(pickup, pickup + 1h, [line("gel", 1)])
       expect can_promise(db, now, "new", wanted) == (ready is some(from) and from <= wanted.pickup)
     }
   }

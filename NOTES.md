@@ -1,8 +1,9 @@
 # Notes
 
 ## Open questions
-- **When is an overdue piece back?** Nobody knows, so it isn't promised to anyone until it's checked
-  in, or staff record when to expect it. Until then, even a booking that's months off can be refused.
+- **Should a promise that rests on an overdue piece have a margin?** It has none. The 7 days move with
+  the clock, so a booking at the first time that fits is flagged within the half hour. So is one that
+  takes the later pickup that's offered.
 - **How early may a booking be handed over?** There's a warning but no limit, so one that's 300 days
   off can go today, and isn't overdue until then. The 14 days could count from the hand-over instead.
 
@@ -29,6 +30,12 @@ never learns who else has borrowed something.
 - A new promise counts on a dirty piece only after its whole wash, counted from now, however long
   ago it was checked in. That goes for a booking, a change, a remedy and what the catalog shows as
   free. A line that asks for no more than the booking has already isn't questioned.
+- An overdue piece is counted on as if it will be back 7 days from now, and will then need its whole
+  recovery. That goes for bookings, changes, remedies, the catalog, warnings and the desk's plan. A
+  time that staff record replaces the guess, until that time passes too. A piece that's set aside is
+  never counted on.
+- The guess is never shown as a time when gear will be back or ready. The piece and its loan show as
+  overdue.
 - If two pantries ask for the last kit together, one gets it. A refused booking or change saves
   nothing, so the other's bookings stay as they were.
 - Accepting a booking never puts another at risk, and nor does anything that a change or a remedy
@@ -36,8 +43,8 @@ never learns who else has borrowed something.
 - Gear that's given up, by a cancellation, a change or a remedy, goes to the earliest pickup that
   lacks it, even if a later booking is then flagged.
 - A late return never cancels or changes a booking by itself. It shows which ones will miss their
-  chill and what could substitute, and a person decides. Nor does a check-in, a change to the stock
-  or someone else's booking.
+  chill and what could substitute, and a person decides. Nor does an overdue piece, a check-in, a
+  change to the stock or someone else's booking.
 - A loan is never removed or given to another pantry, and its terms are fixed once it's collected or
   canceled.
 
@@ -71,12 +78,15 @@ never learns who else has borrowed something.
   freezer room, gear that's past its pickup time stays in, and then the earlier booking is served.
 - A later pickup is offered only if it's within about 8 hours of the one that was booked, or of now
   if that has passed.
+- A warning gives no ready time if any of the pieces that it's missing is overdue. It says that the
+  gear can't be counted on.
 - A line that lacks both pieces and freezer room is shown with the worse of the two shortages.
 - A booking that's at risk keeps its whole claim, so no new booking can take the gear that it's
   waiting for. A late piece is still planned for it, ahead of any later pickup, if it can be ready
   before the booking's return time.
 - Asking for fewer is always accepted, even if the booking is still short afterward.
 - Staff may hand over early, or fewer than were booked, but never gear that another booking needs.
+  That's judged as the warnings are, so an overdue piece can cover a pickup that's over a week off.
 - A substitute is the same kind of gear, or a portable freezer for a cooler. It holds at least as
   much in all, and stays cold as long as the original or for the whole loan.
 - The coordinator may lengthen a recovery time or shrink the freezer, since those are facts. Bookings

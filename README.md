@@ -6,6 +6,8 @@ A food bank's catalog of coolers, ice packs and portable freezers, which pantrie
 - **Staff** work from a grid of every piece, with one key for each job (`?` lists them). A late return shows at once which bookings will miss their chill, with substitutes that would fit.
 - **The coordinator** also keeps the stock, the pantries and the people. Any coordinator can demote or disable another.
 
+Nobody knows when an overdue piece will be back, so it's counted on as if that will be 7 days from now. That's a guess: a booking can be accepted, and shown as on track, on a piece that never returns. The 7 days move with the clock, so such a booking is flagged at least a week before its pickup. Its warning gives no ready time, and says that the gear can't be counted on, until staff record when to expect it.
+
 [NOTES.md](NOTES.md) has the rules, and the open questions.
 
 ## Starting it
@@ -21,7 +23,7 @@ A proof is about the calls that return, so a call that panics saves nothing and 
 **Booking.** src/fit.stet says what it means to fit, in terms of the saved rows.
 - If someone may make or change a booking, it's accepted exactly when its times are allowed, its gear is in the catalog, and it fits. It fits when enough pieces can be clean, and the freezer has room, at every moment that it needs them, alongside every booking that's waiting. That's a count of pieces. That they can then be shared out is only tested.
 - A line that asks for no more than the booking has already isn't questioned, so asking for fewer always fits. Even so, no booking or change promises more pieces or freezer room than there will be, or adds to a shortage.
-- A new promise counts on a piece exactly from when it can be back, washed and dry, and not at all if it's overdue or set aside. A dirty piece is given its whole wash from now, however long ago it was checked in. It's ready only after its whole chill, or once it's dry if it needs none.
+- A new promise counts on a piece exactly from when it can be back, washed and dry, and not at all if it's set aside. A dirty piece is given its whole wash from now, however long ago it was checked in. An overdue one is given 7 days from now to come back. It's ready only after its whole chill, or once it's dry if it needs none.
 
 **Every save,** by any mutation, including one that's added later. These are checked as it runs too.
 - A lead can't touch another pantry's loan or move a piece. Only the coordinator can add gear, edit a model or a pantry, resize the freezer or give someone a pantry. Nobody can remove a loan, or give it to another pantry.
@@ -45,6 +47,7 @@ The last three leave out one save, which loads the fixed sample into an empty de
 - That counting pieces gives the same answer as searching every way to share them out, and that the catalog shows as free the most that would be accepted. Both use generated bookings.
 - That an accepted booking, change, remedy or hand-over takes nothing from another booking, and that each remedy is accepted and ends its shortage, on generated desks. Gear that's given up goes to the earliest pickup that lacks it, which can leave a later booking short.
 - Which bookings a late return affects, what may substitute, which hand-overs are refused for another booking's sake, and the deadlines on the desk.
+- That warnings and the desk's plan give an overdue piece its 7 days, and never show that guess as a time, on generated bookings.
 - That staff who follow the desk's plan have each booking ready, and that a chill which they start late holds up no other, on generated days. Also who loses freezer room when a pickup is late.
 - That a late return's new time is saved, and that a loan is over when its last piece is back.
 - That no other route tells a pantry who else has booked, and that it can't call what's for staff. One scene has loans that are out, overdue, late and at risk. Also who may invite people, disable them and give roles.

@@ -116,7 +116,7 @@ test "handing over fewer isn't refused for where the piece that's left goes" {
   })
 }
 
-test "overdue gear isn't promised until someone says when it'll be back" {
+test "overdue gear isn't promised for this week until someone says when it'll be back" {
   play(() => {
     (depot, ann) = (stocked(), lead_of("Eastside", "ann").client)
     (wes, both) = (depot.washer, [line(depot.cooler, 2)])
@@ -127,7 +127,8 @@ test "overdue gear isn't promised until someone says when it'll be back" {
       and e.message.contains("isn't late")
     wait(3h)
     expect desk_piece(wes, "C-01").condition is :overdue
-    expect book_for(ann, terms_for(at(30, 9), at(30, 17), both)) fails _
+    expect book_for(ann, terms_for(at(8, 9), at(8, 17), both)) fails _
+    _ = book_for(ann, terms_for(at(30, 9), at(30, 17), both))
     expect wes.send(Server.counter.expect_back(id, at(1, 12))) fails e
       and e.message.contains("has passed")
     expect wes.send(Server.counter.expect_back(id, at(400, 9))) fails e

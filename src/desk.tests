@@ -56,6 +56,9 @@ test "the grid keeps up as gear dries or falls overdue, though nothing is saved"
     expect rows(tab)[0] == "C-01 Cooler Overdue Was due Tue 5:00 PM Eastside"
     expect counts(tab).starts_with("8 All, 4 Out, 3 Dirty, 0 Drying, 1 Warm")
     expect tab.texts(css(".overdue a")) == ["Eastside"]
+    expect tab.count(css(".bar[data-tip='Overdue, and not counted on this week']")) == 4 * 7
+    expect tab.texts(css(".risk p"))
+      == ["2 of 3 × Gel pack can't be counted on, with gear overdue or set aside."]
   })
 }
 

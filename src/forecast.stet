@@ -2,10 +2,12 @@
 // It's worked out afresh each time and never saved, so it can't change anyone's booking.
 import ./schedule { Need, Outlook, Supply }
 
-// A piece, and a booking that it's meant for. If it's late, the pickup is when it can be ready.
+// A piece, and a booking that it's meant for. If it's late, the pickup is when it can be ready,
+// unless it's overdue and so nobody knows.
 pub data Stint { tag: Text, need: Need }
 
-// `ready_at` is when the missing pieces could be ready instead, if anyone knows.
+// `ready_at` is when the missing pieces could be ready instead. Nobody knows that if one of them is
+// overdue or set aside.
 pub type Cause = not_in_time(ready_at: Moment?) | no_room
 
 // A line of a booking that will be `missing` pieces short at pickup.
@@ -36,21 +38,22 @@ pub fn Forecast.of_pieces(outlook: Outlook) -> Forecast {
 fn Forecast.serve(edit self, need: Need, edit supplies: List<Supply>, now: Moment) {
   supplies.sort_by(supply => supply.planned_from)
   hold = need.hold(now)
-  var considered = 0, missing: Int = need.quantity, ready_at: Moment? = none
+  var considered = 0, missing: Int = need.quantity, ready_at: Moment? = none, is_guess = false
   for edit supply in supplies {
     if supply.model_id != need.model_id { continue }
     (ready, is_late) =
       (supply.planned_from + need.recovery.chilling(), supply.planned_from > hold.from)
     if not is_late { missing -= 1 }
+    if is_late and supply.is_overdue { is_guess = true }
     if ready < need.due {
-      pickup = if is_late { ready } else { need.pickup }
+      pickup = if is_late and not supply.is_overdue { ready } else { need.pickup }
       @stints.push(Stint { tag: supply.tag, need: Need { ..need, pickup } })
       supply.planned_from = hold.until
     }
 
     considered += 1
     if considered == need.quantity {
-      ready_at = ready
+      if not is_guess { ready_at = ready }
       break
     }
   }

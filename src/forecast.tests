@@ -178,6 +178,14 @@ fn week_ahead(guess: Moment, lent: [Away], asks: [Ask], expected: Moment) -> For
   Forecast(outlook_at(guess - 24h * 7, places, needs))
 }
 
+test "a warning gives a time only if none of the packs that it's missing is overdue" {
+  var stock = outlook([each(0, 7), 9], [packs("a", 2, 10, 20)])
+  stock.supplies[0].is_overdue = true
+  is_in_time = stock.supplies[0].from == hour(0)
+  expect risks_in(stock)
+    == if is_in_time { [("a", 1, :not_in_time(hour(13)))] } else { [("a", 2, :not_in_time(none))] }
+}
+
 test "an overdue pack is planned and missed just as if it were expected in 7 days" (
   guess: Soon,
   lent: [Away; 4],

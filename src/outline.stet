@@ -31,6 +31,10 @@ pub const horizon = 24h * 7
 
 // What it will be doing from now to the horizon, in order.
 pub fn bars(place: Place, recovery: Recovery, needs: [Need], now: Moment) -> List<Bar> {
+  if place.condition(recovery, now) is :overdue {
+    return [Bar { phase: :overdue, from: now, until: now + horizon }]
+  }
+
   var all = present_bars(place, recovery, now)
   for need in needs {
     pickup = max(need.pickup, now)
@@ -45,9 +49,6 @@ pub fn bars(place: Place, recovery: Recovery, needs: [Need], now: Moment) -> Lis
 
 fn present_bars(place: Place, recovery: Recovery, now: Moment) -> List<Bar> {
   match place {
-    :out(_, expected) if expected < now => [
-      Bar { phase: :overdue, from: now, until: now + horizon },
-    ]
     :out(_, expected) => loan_bars(now, expected, recovery)
     :dirty(_) | :washed(_) => [
       Bar { phase: :cleaning, from: now, until: place.planned_from(recovery, now) else now },

@@ -60,8 +60,11 @@ pub spec fn Place.is_free_by(self, at: Moment, recovery: Recovery, now: Moment) 
   }
 }
 
+// Nobody knows when an overdue piece will be back, so it's always taken to be this far off.
+const overdue_guess = 24h * 7
+
 // The earliest time from which a new promise can count a piece's chill. That's in the past only for
-// one that has been chilling since then. It's none if nobody knows when the piece will be back.
+// one that has been chilling since then. It's none if the piece is set aside.
 pub fn Place.free_from(self, recovery: Recovery, now: Moment) -> Moment? {
   claim (result is none) == (self is :aside)
   claim every at: Moment {
@@ -84,7 +87,8 @@ pub fn Place.free_from(self, recovery: Recovery, now: Moment) -> Moment? {
   }
 
   match self {
-    :out(_, expected) => if expected < now { none } else { expected + recovery.cleaning() }
+    :out(_, expected) if expected < now => now + overdue_guess + recovery.cleaning()
+    :out(_, expected) => expected + recovery.cleaning()
     :dirty(since) => max(now, since) + recovery.cleaning()
     :washed(at) => max(now, at + recovery.drying())
     :chilling(since) => since

@@ -16,10 +16,12 @@ test "a cooler is ready once it's dry, and never while it's dirty" {
   expect Place.dirty(hour(10)).condition(cooler, hour(500)) is :dirty
 }
 
-test "a piece that's out is counted on until it's overdue" {
+test "a piece that's out is counted on from when it's expected, or if it's overdue, from a week off" {
   place = Place.out("loan", hour(10))
   expect place.condition(pack, hour(10)) is :out and place.free_from(pack, hour(10)) == hour(13)
-  expect place.condition(pack, hour(11)) is :overdue and place.free_from(pack, hour(11)) is none
+  n = each(11, 500)
+  expect place.condition(pack, hour(n)) is :overdue
+  expect place.free_from(pack, hour(n)) == hour(n + 168 + 3)
 }
 
 test "a wash that's put off puts off the chill" {

@@ -54,6 +54,7 @@ pub fn supply_of(tag: Str, piece: Piece, recovery: Recovery, now: Moment) -> Sup
     model_id: piece.model_id,
     from: try piece.place.free_from(recovery, now),
     planned_from: try piece.place.planned_from(recovery, now),
+    is_overdue: piece.place.condition(recovery, now) is :overdue,
   }
 }
 

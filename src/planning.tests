@@ -200,6 +200,8 @@ test "an overdue pack puts a booking at risk a week ahead, with no ready time un
 
     wait_until(on(2, 6) + 5m)
     expect warnings(wes) == [(ids[0], unknown), (ids[1], unknown)]
+    expect ann.send(Server.loans.one(ids[1])).warnings[0].remedies.map(it => it.fix)
+      == [:substitute("Ice plate", 1), :pick_up_later(on(10, 9) + 30m)]
     expect status_of(ann, out) is :overdue
       and ann.send(Server.loans.one(out)).summary.back == on(0, 17)
     wes.send(Server.counter.expect_back(out, on(2, 12)))

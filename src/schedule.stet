@@ -24,8 +24,9 @@ pub data Need {
 } where pickup < due
 
 // A piece that can be counted on, and the earliest that its chill can start. A new promise goes by
-// `from`, and the forecast by `planned_from`, which is sooner if its wash may be under way.
-pub data Supply { tag: Text, model_id: Text, from: Moment, planned_from: Moment }
+// `from`, and the forecast by `planned_from`, which is sooner if its wash may be under way. If it's
+// overdue, both are a guess, which mustn't be shown.
+pub data Supply { tag: Text, model_id: Text, from: Moment, planned_from: Moment, is_overdue: Bool }
 
 // All that the decision depends on. It says nothing of who has booked what.
 pub data Outlook { now: Moment, freezer_slots: Slots, supplies: List<Supply>, needs: List<Need> }

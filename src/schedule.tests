@@ -16,6 +16,7 @@ pub fn outlook(free_from: [Int], needs: List<Need>, freezer_slots: Slots = 9) ->
       model_id: "pack",
       from: hour(from),
       planned_from: hour(from),
+      is_overdue: false,
     })
   }
 

@@ -119,7 +119,7 @@ fn tip_for(bar: Bar) -> Text {
   until = times.full(bar.until)
   match bar.phase {
     :out => "Out from {times.full(bar.from)} to {until}"
-    :overdue => "Overdue, and not counted on"
+    :overdue => "Overdue, and not counted on this week"
     :cleaning => "Washed and dry by {until}"
     :chilling => "Chilling from {times.full(bar.from)} to {until}"
   }

@@ -116,6 +116,27 @@ test "handing over fewer isn't refused for where the piece that's left goes" {
   })
 }
 
+const too_long = "That's due back more than 15 days from now. Change the booking's times first."
+
+test "a booking that's due back in over 15 days isn't handed over until its times are changed" {
+  play(() => {
+    (depot, ann) = (stocked(), lead_of("Eastside", "ann").client)
+    (wes, one) = (depot.washer, [line(depot.cooler, 1)])
+    december = book_for(ann, terms_for(at(300, 9), at(300, 17), one))
+    id = book_for(ann, terms_for(at(16, 8), at(16, 17), one))
+    make_ready(depot, ["C-01"])
+    (booking, cooler) = (seen_booking(wes, id), desk_piece(wes, "C-01").seen)
+    expect hand_out(wes, each(december, id), ["C-01"]) fails e and e.message == too_long
+    expect seen_booking(wes, id).value == booking.value and desk_piece(wes, "C-01").seen == cooler
+    wes.send(Server.bookings.change(booking, terms_for(at(16, 8), at(16, 9), one)))
+    hand_out(wes, id, ["C-01"])
+
+    // A late return is a fact, so it has no such limit.
+    wes.send(Server.counter.expect_back(id, at(40, 9)))
+    expect desk_piece(wes, "C-01").out_on?.at == at(40, 9)
+  })
+}
+
 test "overdue gear isn't promised for this week until someone says when it'll be back" {
   play(() => {
     (depot, ann) = (stocked(), lead_of("Eastside", "ann").client)
@@ -157,6 +178,19 @@ test "staff hand over the suggested pieces, or swap one for another that's ready
     tab.click("Hand over 2 pieces")
     expect tab.texts(css(".gear li")) == ["G-02 Gel pack Out", "G-04 Gel pack Out"]
     expect tab.is_visible("Handed over to Eastside.") and not tab.is_visible(css("dialog"))
+  })
+}
+
+test "staff are told to change the times of a booking that's too far off to hand over"
+    with test_tabs {
+  play(() => {
+    (depot, ann) = (stocked(), lead_of("Eastside", "ann").client)
+    id = book_for(ann, terms_for(at(300, 9), at(300, 17), [line(depot.cooler, 1)]))
+    make_ready(depot, ["C-01"])
+    tab = depot.washer.open_tab("/loans/{id}")
+    tab.click("Hand over")
+    tab.click("Hand over 1 piece")
+    expect tab.is_visible(too_long) and seen_booking(ann, id).value.stage is :booked
   })
 }
 

@@ -139,3 +139,16 @@ pub fn bookings_fit(before: State, after: State, tx: Tx) -> Bool {
     loan.stage is not :booked or planning.can_promise(before, tx.now, id, loan.terms)
   })
 }
+
+// Both the loan and its pieces say when they're due. Once they're out, they may run late.
+pub fn goes_out_briefly(before: State, after: State, tx: Tx) -> Bool {
+  latest = tx.now + 24h * 15
+  after.loans.all_changes(before.loans, (_, was, now) => {
+    loan = opened(now) else return true
+    loan.stage is not :out or opened(was)?.stage == :out or loan.terms.due <= latest
+  })
+    and after.pieces.all_changes(before.pieces, (_, was, now) => {
+      some(:out(_, expected)) = now?.place else return true
+      was?.place is some(:out(_, _)) or expected <= latest
+    })
+}

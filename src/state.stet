@@ -260,6 +260,12 @@ pub State is saved_state.Stored {
       rules.bookings_fit(before, after, tx),
     )
     proved require kept_promises
+
+    kept_length = tx.keeps_rule(
+      "nothing is handed over that's due back more than 15 days later",
+      rules.goes_out_briefly(before, after, tx),
+    )
+    proved require kept_length
   }
 
   fn invariants(before: State, after: State, edit checks: saved_state.Checks) {

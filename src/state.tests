@@ -211,6 +211,21 @@ test "a loan only moves forward, and its terms only change while it's waiting" {
     == if to is :booked { allowed } else { rule }
 }
 
+test "nothing is handed over that's due back more than 15 days later" {
+  (rule, cold) =
+    ("nothing is handed over that's due back more than 15 days later", Place.chilling(at(-1, 9)))
+  due = at(15, 9) + each(0ms, 1ms)
+  answer = if due == at(15, 9) { allowed } else { rule }
+  expect moving(:warehouse, cold, :out("ours", due)) == answer
+  expect moving(:warehouse, :out("ours", at(1, 9)), :out("ours", at(300, 9))) == allowed
+
+  loan = Loan { terms: terms_for(at(14, 9), due, [line("gel", 1)]), note: "" }
+  var before = small_desk(cold)
+  before.loans.put("ours", Private("east", loan))
+  handed_over = Private("east", Loan { ..loan, stage: :out })
+  expect ruling_on(before, :warehouse, db => db.loans.put("ours", handed_over)) == answer
+}
+
 type Occasion =
   | late_return
   | check_in

@@ -4,8 +4,6 @@
 - **Should a promise that rests on an overdue piece have a margin?** It has none. The 7 days move with
   the clock, so a booking at the first time that fits is flagged within the half hour. So is one that
   takes the later pickup that's offered.
-- **How early may a booking be handed over?** There's a warning but no limit, so one that's 300 days
-  off can go today, and isn't overdue until then. The 14 days could count from the hand-over instead.
 
 ## Rules that always hold
 
@@ -53,6 +51,8 @@ never learns who else has borrowed something.
 - Only warehouse staff can sign a piece off as washed. The coordinator isn't warehouse staff.
 - Nothing goes into the freezer dirty or wet, and the freezer never holds more than it has room for.
 - Nothing leaves dirty, wet or warm, and no piece is out on two loans.
+- Nothing is handed over that's due back more than 15 days later. Exactly 15 days is allowed, and
+  staff are otherwise told to change the booking's times first. A late return isn't held to that.
 
 ## Other rules
 - A booking is for so many of a model. Which pieces go is settled at the door, so a spare of the same

@@ -27,7 +27,7 @@ A proof is about the calls that return, so a call that panics saves nothing and 
 
 **Every save,** by any mutation, including one that's added later. These are checked as it runs too.
 - A lead can't touch another pantry's loan or move a piece. Only the coordinator can add gear, edit a model or a pantry, resize the freezer or give someone a pantry. Nobody can remove a loan, or give it to another pantry.
-- Only warehouse staff sign off a wash. Nothing is chilled dirty or wet, and nothing goes out unready or while it's out already. No piece is removed or made another model.
+- Only warehouse staff sign off a wash. Nothing is chilled dirty or wet, and nothing goes out unready or while it's out already. Nothing is handed over that's due back more than 15 days later. No piece is removed or made another model.
 - A new or changed booking fits. A loan's stage only moves forward, and its terms are fixed once it's collected or canceled.
 - A save that touches a booking that's waiting touches no other loan, no model and not the freezer's size, and moves no piece except to hand it over on that booking. So a late return, a check-in or someone else's booking leaves it as it was.
 
@@ -49,6 +49,7 @@ The last three leave out one save, which loads the fixed sample into an empty de
 - Which bookings a late return affects, what may substitute, which hand-overs are refused for another booking's sake, and the deadlines on the desk.
 - That warnings and the desk's plan give an overdue piece its 7 days, and never show that guess as a time, on generated bookings.
 - That staff who follow the desk's plan have each booking ready, and that a chill which they start late holds up no other, on generated days. Also who loses freezer room when a pickup is late.
+- That a hand-over is allowed at exactly 15 days.
 - That a late return's new time is saved, and that a loan is over when its last piece is back.
 - That no other route tells a pantry who else has booked, and that it can't call what's for staff. One scene has loans that are out, overdue, late and at risk. Also who may invite people, disable them and give roles.
 - Races for the last kit and the last freezer slot, stale screens, lost replies and crashes.

@@ -49,6 +49,7 @@ export mutation hand_over(
   access.permit(tx.role, :work_desk)
   id = seen.value.id
   (pantry, loan) = bookings.uncollected(db, tx, seen)
+  check_due_soon(loan.terms.due, tx.now)
   check_matches(db, loan.terms, tags)
   before = copy db
   for done, tag in tags {
@@ -89,6 +90,17 @@ fn takes_needed_gear(before: State, after: State, now: Moment, id: Str, tags: [T
   })
 
   forecast.is_worse_than(Forecast.of_pieces(Outlook { ..outlook, needs }))
+}
+
+// A loan lasts up to 14 days, and this allows a day for coming early.
+const furthest_return = 24h * 15
+
+fn check_due_soon(due: Moment, now: Moment) {
+  if due - now > furthest_return {
+    fail calls.invalid(
+      "That's due back more than 15 days from now. Change the booking's times first."
+    )
+  }
 }
 
 fn check_matches(db: State, booked: Terms, tags: [Text]) {

@@ -137,6 +137,11 @@ test "a booking that's due back in over 15 days isn't handed over until its time
   })
 }
 
+test "exactly 15 days is allowed" {
+  check_due_soon(at(16, 10), at(1, 10))
+  expect check_due_soon(at(16, 10) + 1ms, at(1, 10)) fails e and e.message == too_long
+}
+
 test "overdue gear isn't promised for this week until someone says when it'll be back" {
   play(() => {
     (depot, ann) = (stocked(), lead_of("Eastside", "ann").client)

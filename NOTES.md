@@ -1,9 +1,9 @@
 # Notes
 
 ## Open questions
-- **Should a promise that rests on an overdue piece have a margin?** It has none. The 7 days move with
-  the clock, so a booking at the first time that fits is flagged within the half hour. So is one that
-  takes the later pickup that's offered.
+- **Should a promise that rests on an overdue piece have a margin?** It has none. The 7 days move
+  with the clock, so a booking at the first time that fits is flagged soon afterward. That includes
+  the later pickup that's offered as a remedy, which is flagged again within half an hour.
 
 ## Rules that always hold
 
@@ -85,6 +85,8 @@ never learns who else has borrowed something.
   waiting for. A late piece is still planned for it, ahead of any later pickup, if it can be ready
   before the booking's return time.
 - Asking for fewer is always accepted, even if the booking is still short afterward.
+- While a booking is being changed, the catalog still shows what could be newly promised. So it may
+  say that a dirty piece isn't ready in time, though the booking is on track and can keep it.
 - Staff may hand over early, or fewer than were booked, but never gear that another booking needs.
   That's judged as the warnings are, so an overdue piece can cover a pickup that's over a week off.
 - A substitute is the same kind of gear, or a portable freezer for a cooler. It holds at least as

@@ -44,9 +44,9 @@ The last three leave out one save, which loads the fixed sample into an empty de
 - Only staff set someone else's name.
 
 ## What's only tested
-- That counting pieces gives the same answer as searching every way to share them out, and that the catalog shows as free the most that would be accepted. Both use generated bookings.
+- That counting pieces gives the same answer as searching every way to share them out, and that the catalog shows as free the most that a new booking could have. Both use generated bookings.
 - That an accepted booking, change, remedy or hand-over takes nothing from another booking, and that each remedy is accepted and ends its shortage, on generated desks. Gear that's given up goes to the earliest pickup that lacks it, which can leave a later booking short.
-- Which bookings a late return affects, what may substitute, which hand-overs are refused for another booking's sake, and the deadlines on the desk.
+- Which bookings a late return affects, what may substitute, which hand-overs are refused for another booking's sake, and the deadlines on the desk. These allow that a dirty piece's wash may be under way.
 - That warnings and the desk's plan give an overdue piece its 7 days, and never show that guess as a time, on generated bookings.
 - That staff who follow the desk's plan have each booking ready, and that a chill which they start late holds up no other, on generated days. Also who loses freezer room when a pickup is late.
 - That a hand-over is allowed at exactly 15 days.

@@ -1,21 +1,20 @@
 # Notes
 
 ## Open questions
-- **Should a promise that rests on an overdue piece have a margin?** It has none. The 7 days move
-  with the clock, so a booking at the first time that fits is flagged soon afterward. That includes
-  the later pickup that's offered as a remedy, which is flagged again within half an hour.
+There are none.
 
 ## Rules that always hold
 
 ### Who may do what
 | | Pantry lead | Warehouse staff | Coordinator |
 |-|-|-|-|
-| Search the catalog, and see how many are free | yes | yes | yes |
+| Search the catalog, and see the hours and how many are free | yes | yes | yes |
 | See, make, change and cancel bookings | their own pantry's | any pantry's | any pantry's |
 | See the desk and the freezer | no | yes | yes |
 | Hand over, check in, chill, record a late return | no | yes | yes |
 | Sign a piece off as washed | no | yes | no |
 | Change the stock, the freezer's size and the pantries | no | no | yes |
+| Change the opening hours | no | no | yes |
 | Invite a pantry lead, or disable one | no | yes | yes |
 | Give roles, and say who leads which pantry | no | no | yes |
 
@@ -23,15 +22,16 @@ Someone who has joined sees nothing until the coordinator gives them a pantry or
 never learns who else has borrowed something.
 
 ### Booking
-- A booking is accepted exactly when every piece can be clean and cold by pickup without overfilling
-  the freezer, alongside everything that has been promised already.
+- A booking is accepted exactly when its times are allowed, and staff who work only in open hours can
+  have every piece clean and cold by pickup without overfilling the freezer, alongside everything
+  that has been promised already.
 - A new promise counts on a dirty piece only after its whole wash, counted from now, however long
   ago it was checked in. That goes for a booking, a change, a remedy and what the catalog shows as
   free. A line that asks for no more than the booking has already isn't questioned.
 - An overdue piece is counted on as if it will be back 7 days from now, and will then need its whole
   recovery. That goes for bookings, changes, remedies, the catalog, warnings and the desk's plan. A
   time that staff record replaces the guess, until that time passes too. A piece that's set aside is
-  never counted on.
+  never counted on. A promise that rests on the guess has no margin.
 - The guess is never shown as a time when gear will be back or ready. The piece and its loan show as
   overdue.
 - If two pantries ask for the last kit together, one gets it. A refused booking or change saves
@@ -46,6 +46,27 @@ never learns who else has borrowed something.
 - A loan is never removed or given to another pantry, and its terms are fixed once it's collected or
   canceled.
 
+### Opening hours
+- No promise or deadline needs anyone in the warehouse while it's closed. Until hours are set, it's
+  always open.
+- The hours are a time zone, an opening and a later closing for each day of the week that's open,
+  and closed dates. They follow the zone's clock changes, and the moments of opening and closing
+  both count as open. An unknown zone is refused, and so is a week with no open day.
+- A pickup and a return must each fall when we're open, unless a change leaves that time as it was.
+  A loan may run across closed days.
+- A wash counts open hours only, and its sign-off needs an open moment. Drying and chilling carry on
+  while we're closed.
+- A chill can only be started while we're open, even a portable freezer's. If it would have to start
+  at a closed time, the piece must be dry and go in by the last closing before that, and its freezer
+  room is reserved from then. A piece that's chilling already counts from when it really went in.
+- Those two rules go for bookings, changes, remedies, the catalog, warnings, hand-overs and the
+  desk's plan. Each "Wash by", "Chill by" and "In by" is the last open moment that will do.
+- Staff can record anything at any hour, and what they record counts.
+- Changing the hours never changes or cancels a loan, and is never refused for a booking's sake. The
+  coordinator is first shown which bookings it would newly put at risk.
+- A waiting booking whose pickup or return is at a closed time is at risk. It says why, and keeps
+  its gear until someone changes it.
+
 ### The gear
 - Whatever comes back is dirty, and so is whatever is new or has been repaired.
 - Only warehouse staff can sign a piece off as washed. The coordinator isn't warehouse staff.
@@ -57,27 +78,29 @@ never learns who else has borrowed something.
 ## Other rules
 - A booking is for so many of a model. Which pieces go is settled at the door, so a spare of the same
   model covers a late one without anyone's help.
-- A piece warms up once it's out of the freezer. So its chill is the hours just before pickup, and
-  that's when its freezer room is reserved. Taking it out starts its chill again from nothing.
+- A piece warms up once it's out of the freezer. So its chill runs up to its pickup, and that's when
+  its freezer room is reserved. Taking it out starts its chill again from nothing.
 - A spare may sit in the freezer, but has no right to its slot. Bookings come first.
 - A portable freezer chills on its own plug, and takes no freezer room unless the coordinator gives
   its model some slots.
 - For warnings, the desk's plan and hand-overs, a wash's hours run from check-in, and it may be
-  signed off at any moment after that. So a booking isn't flagged while its wash is under way.
+  signed off at any open moment after that. So a booking isn't flagged while its wash is under way.
   Drying starts at the sign-off.
 - On the desk, a wash or a chill takes one key. It asks first if the rows that were chosen have
   changed without this person's doing, as when a colleague signs one off.
 - A pickup is in the future, and within a year. A loan is booked for up to 14 days.
 - A pantry may book as much as fits.
-- For now, the warehouse has no opening hours. Recovery is counted in clock hours, and a pickup can
-  be at any time.
+- A refusal for a closed time says whether that's the pickup or the return, and gives that day's
+  hours or says that we're closed.
+- The catalog shows the hours, their zone and the coming closed dates, and first suggests times at
+  which we're open. The desk's week and the freezer's chart shade the closed times.
 - For now, nobody is mailed about a booking at risk.
 - A booking that isn't collected on time keeps its gear and its freezer room until its return time,
   and then lapses.
 - When there isn't enough for everyone, the earlier pickup is served first. When there isn't enough
   freezer room, gear that's past its pickup time stays in, and then the earlier booking is served.
-- A later pickup is offered only if it's within about 8 hours of the one that was booked, or of now
-  if that has passed.
+- A later pickup is offered only at an open time that's within about 8 hours of the one that was
+  booked, or of now if that has passed.
 - A warning gives no ready time if any of the pieces that it's missing is overdue. It says that the
   gear can't be counted on.
 - A line that lacks both pieces and freezer room is shown with the worse of the two shortages.
@@ -97,6 +120,6 @@ never learns who else has borrowed something.
   out writes it off its loan.
 - The list of loans has every open one, and the 300 that were booked most recently. A loan that has
   been collected is listed with what was handed over.
-- Times are shown in the time zone of the reader's device.
+- The hours are shown in the warehouse's time zone, and other times in that of the reader's device.
 - Sample data can be loaded only while there's no stock and no pantry. It starts in the middle of a
-  week, so its pieces and loans don't go through the steps above.
+  week, so its pieces and loans don't go through the steps above. It leaves the hours alone.

@@ -4,6 +4,7 @@ import time
 import server/scenarios { TestClient, wait }
 import ../share/gear { Line, Model, Name, Quantity, Recovery }
 import ../share/moves { Move }
+import ../share/opening { ClockTime, OpeningHours, Shift }
 import ../share/terms { Terms }
 import ./account { signed_in }
 import ./bookings { Booking }
@@ -62,6 +63,20 @@ pub fn lead_of(pantry: Name, name: Str) -> Lead {
 // An hour of the day that's `day` days after that Monday.
 pub fn at(day: Int, hour: Int) -> Moment {
   (time.Date.of(2027, 3, 1) else never).start_of_day() + 24h * day + 1h * hour
+}
+
+pub fn date(day: Int) -> time.Date { time.date(at(day, 0)) }
+
+pub fn shift(opens: Str, closes: Str) -> Shift {
+  Shift { opens: clock(opens), closes: clock(closes) }
+}
+
+fn clock(text: Str) -> ClockTime { time.TimeOfDay.parse(text) else panic("it's a time") }
+
+// Monday to Friday, from 08:00 to 17:00.
+pub fn office_hours(zone: Str = "UTC", closed: List<time.Date> = []) -> OpeningHours {
+  week = List.filled_by(7, day => if day < 5 { some(shift("08:00", "17:00")) } else { none })
+  OpeningHours { zone, week, closed_dates: closed }
 }
 
 pub fn wait_until(moment: Moment) { wait(moment - Clock.now()) }

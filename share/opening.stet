@@ -1,5 +1,6 @@
 // The warehouse's opening hours, as the coordinator sets them. Their times and dates are the ones
 // on the warehouse's own clock.
+import json { Json }
 import time { Date, TimeOfDay }
 
 pub type ClockTime = TimeOfDay where it.second == 0 and it.ms == 0, "Give it in whole minutes."
@@ -23,3 +24,6 @@ pub type Week = List<Shift?>
 
 // `zone` is a name such as America/Chicago.
 pub data OpeningHours { zone: Text, week: Week, closed_dates: List<Date> }
+
+// All of it is shown in the catalog, and the coordinator sets all of it.
+pub OpeningHours is Json

@@ -8,8 +8,8 @@ import ./bookings
 import ./catalog { Period }
 import ./counter
 import ./helpers {
-  Depot, at, book_for, cooler_with, hand_out, lead_of, line, make_move, make_ready, seen_booking,
-  stocked, terms_for,
+  Depot, at, book_for, cooler_with, hand_out, lead_of, line, make_move, make_ready, office_hours,
+  seen_booking, set_hours, stocked, terms_for,
 }
 import ./loans
 import ./main { play }
@@ -29,6 +29,7 @@ test "each route keeps users apart" with scenarios {
     // The catalog is everyone's. The last two tests show that it doesn't tell who has booked.
     :shared_reply("/_calls/catalog/search"),
     :shared_input("/_calls/bookings/*", "model_id"),
+    :shared_reply("/_calls/hours/show"),
   ])
 }
 
@@ -128,7 +129,8 @@ test "a pantry can't tell whose loan is out, late or at risk, even as it's warne
 
 // List what a lower role may use after `except`, so that a route that's added later is refused too.
 const only_for_admins = """
-  /_calls/people/* /_calls/pantries/* /_calls/stock/* /_calls/sample/* except /_calls/people/list
+  /_calls/people/* /_calls/pantries/* /_calls/stock/* /_calls/sample/* /_calls/hours/*
+  except /_calls/hours/show /_calls/people/list
   /_calls/people/invite /_calls/people/withdraw /_calls/people/set_disabled /_calls/pantries/list
   /_calls/stock/list
   """
@@ -146,8 +148,15 @@ fn set_up_users(name: Str) -> Customer {
     people: [lead.client],
     staff: [copy admin, copy clerk],  // They may see every pantry's data.
     staff_only: [
-      "/_calls/people/*", "/_calls/pantries/*", "/_calls/stock/*", "/_calls/desk/*",
-      "/_calls/freezer/*", "/_calls/sample/*", "/_calls/counter/*", "/_calls/handling/*",
+      "/_calls/people/*",
+      "/_calls/pantries/*",
+      "/_calls/stock/*",
+      "/_calls/desk/*",
+      "/_calls/freezer/*",
+      "/_calls/sample/*",
+      "/_calls/counter/*",
+      "/_calls/handling/*",
+      "/_calls/hours/* except /_calls/hours/show",
     ],
     refused: [(signed_out, "/_calls/account/me"), (clerk, only_for_admins)],
     leavers: [(leaver, admin.new_call(Server.people.set_disabled(leaver_id, true)))],
@@ -156,6 +165,7 @@ fn set_up_users(name: Str) -> Customer {
 
 // Gives the test a working example of each call whose arguments it couldn't guess.
 fn use_the_desk(name: Str, lead: TestClient, admin: TestClient) {
+  set_hours(admin, office_hours())
   model = Model { ..cooler_with(none), name: Name.of("{name} cooler") else never }
   cooler = admin.send(Server.stock.add_model(model))
   _ = admin.send(Server.stock.add_pieces(cooler, "C", 20))
@@ -164,7 +174,7 @@ fn use_the_desk(name: Str, lead: TestClient, admin: TestClient) {
   id = book_for(lead, terms)
   _ = lead.send(Server.bookings.preview(terms, id))
   _ = lead.send(Server.catalog.search(Period { pickup: terms.pickup, due: terms.due }, id))
-  longer = terms_for(at(3, 9), at(3, 18), [line(cooler, 1)])
+  longer = terms_for(at(3, 9), at(4, 9), [line(cooler, 1)])
   lead.send(Server.bookings.change(seen_booking(lead, book_for(lead, terms)), longer))
   lead.send(Server.bookings.cancel(seen_booking(lead, book_for(lead, terms))))
 }

@@ -11,6 +11,7 @@ import ./bookings { Booking }
 import ./counter
 import ./desk { DeskPiece }
 import ./handling
+import ./hours
 import ./loans
 import ./pantries
 import ./people { invited }
@@ -77,6 +78,10 @@ fn clock(text: Str) -> ClockTime { time.TimeOfDay.parse(text) else panic("it's a
 pub fn office_hours(zone: Str = "UTC", closed: List<time.Date> = []) -> OpeningHours {
   week = List.filled_by(7, day => if day < 5 { some(shift("08:00", "17:00")) } else { none })
   OpeningHours { zone, week, closed_dates: closed }
+}
+
+pub fn set_hours(client: TestClient, wanted: OpeningHours) {
+  _ = client.send(Server.hours.change(Edit.of(client.send(Server.hours.show())?.hours, some(wanted))))
 }
 
 pub fn wait_until(moment: Moment) { wait(moment - Clock.now()) }

@@ -13,6 +13,11 @@ pub fn LocalDays.of(hours: OpeningHours) -> LocalDays? {
   LocalDays { zone, week: hours.week, closed_dates: Set.of(hours.closed_dates) }
 }
 
+// For hours that have been saved, whose zone was checked then.
+pub fn known(hours: OpeningHours) -> LocalDays {
+  LocalDays.of(hours) else panic("a saved zone is known")
+}
+
 pub fn LocalDays.date_of(self, at: Moment) -> Date { @zone.to_local(at).date }
 
 pub fn LocalDays.shift_on(self, date: Date) -> Shift? {

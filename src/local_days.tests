@@ -1,7 +1,7 @@
 import ./helpers { at, date, office_hours, shift }
 
 pub fn calendar_for(hours: OpeningHours, now: Moment = at(0, 9)) -> Calendar {
-  (LocalDays.of(hours) else panic("the zone is known")).calendar(now)
+  known(hours).calendar(now)
 }
 
 fn daily(zone_name: Str, hours: Shift) -> OpeningHours {

@@ -9,6 +9,7 @@ import ./counter
 import ./desk
 import ./freezer
 import ./handling
+import ./hours
 import ./loans
 import ./pantries
 import ./people
@@ -33,6 +34,7 @@ pub fn add(edit router: backend.Router) {
   desk.add_routes(edit router)
   freezer.add_routes(edit router)
   handling.add_routes(edit router)
+  hours.add_routes(edit router)
   loans.add_routes(edit router)
   pantries.add_routes(edit router)
   people.add_routes(edit router)

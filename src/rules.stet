@@ -24,6 +24,10 @@ pub fn only_coordinator_stocks(before: State, after: State, tx: Tx) -> Bool {
   may(tx, :manage) or is_same_stock
 }
 
+pub fn only_coordinator_sets_hours(before: State, after: State, tx: Tx) -> Bool {
+  may(tx, :manage) or after.hours == before.hours
+}
+
 // Warehouse staff can withdraw an invitation, which takes its pantry away too.
 pub fn only_coordinator_assigns(before: State, after: State, tx: Tx) -> Bool {
   is_same_network = after.pantries.all_changes(before.pantries, (_, _, _) => false)
@@ -131,6 +135,11 @@ pub fn bookings_change_alone(before: State, after: State) -> Bool {
         is_handed_over and piece?.place is some(:out(loan_id, _)) and loan_id == id
       })
   })
+}
+
+pub fn hours_change_alone(before: State, after: State) -> Bool {
+  after.hours == before.hours
+    or (after.loans.all_changes(before.loans, (_, _, _) => false) and after.pieces.all_changes(before.pieces, (_, _, _) => false))
 }
 
 pub fn bookings_fit(before: State, after: State, tx: Tx) -> Bool {

@@ -6,6 +6,7 @@ import server/private_rows { Private }
 import server/saved_state
 import server/store
 import ../share/gear { Condition, Model, Name, Note, Slots }
+import ../share/opening { OpeningHours }
 import ../share/roles { Role }
 import ../share/terms { Event, Happening, Stage, Terms }
 import ./pieces { Piece }
@@ -67,6 +68,7 @@ pub type State {
   // By id. Each belongs to its pantry.
   pub loans: store.Table<Text, Private<Loan>, store.InMemory, LoanIndexes> = store.Table(),
   pub freezer_slots: Slots = 0,
+  pub hours: OpeningHours? = none,  // Until they're set, the warehouse is always open.
   is_sample: Bool = false,
 }
 
@@ -215,6 +217,16 @@ pub State is saved_state.Stored {
       rules.loans_stay_with_their_pantry(before, after),
     )
     proved require kept_owners
+
+    kept_hours = tx.keeps_rule(
+      "only the coordinator can change the hours",
+      rules.only_coordinator_sets_hours(before, after, tx),
+    )
+    proved require kept_hours
+
+    kept_apart =
+      tx.keeps_rule("changing the hours changes no loan", rules.hours_change_alone(before, after))
+    proved require kept_apart
 
     // The sample starts in the middle of a week. The mark stays, so this happens once.
     if before.is_new() and after.is_sample and roles.with_rank(tx.role).may(:manage) { return }

@@ -3,7 +3,7 @@
 // another can't cover for it.
 import ../share/gear { Quantity }
 import ../share/terms { Stage }
-import ./helpers { at, gel_pack, line, terms_for }
+import ./helpers { at, gel_pack, line, office_hours, terms_for }
 import ./pieces { Place }
 
 const allowed = "allowed"
@@ -68,6 +68,12 @@ test "only the coordinator can change the stock" {
   expect ruling(role, db => db.models.put("more", gel_pack())) == answer
   expect ruling(role, db => put(edit db, "G-03", :dirty(Moment.epoch()))) == answer
   expect ruling(role, db => { db.freezer_slots = 9 }) == answer
+}
+
+test "only the coordinator can change the hours" {
+  role = each(Role.lead, Role.warehouse, Role.coordinator)
+  expect ruling(role, db => { db.hours = office_hours() })
+    == if role is :coordinator { allowed } else { "only the coordinator can change the hours" }
 }
 
 test "a piece is never removed, or made another model" {
@@ -224,6 +230,20 @@ test "nothing is handed over that's due back more than 15 days later" {
   before.loans.put("ours", Private("east", loan))
   handed_over = Private("east", Loan { ..loan, stage: :out })
   expect ruling_on(before, :warehouse, db => db.loans.put("ours", handed_over)) == answer
+}
+
+test "changing the hours changes no loan, whether it's waiting or out" {
+  var before = small_desk(:out("lent", at(1, 9)))
+  book(edit before, "lent", "east", day: 0, stage: :out)
+  which = each(0, 1, 2)
+  expect ruling_on(before, :coordinator, db => {
+    db.hours = office_hours()
+    match which {
+      0 => book(edit db, "theirs", "west", day: 20, stage: :canceled)
+      1 => book(edit db, "lent", "east", day: 0, stage: :returned)
+      else => put(edit db, "G-01", :out("lent", at(2, 9)))
+    }
+  }) == "changing the hours changes no loan"
 }
 
 type Occasion =

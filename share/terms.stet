@@ -13,6 +13,12 @@ pub fn Terms.quantity_of(self, model_id: Str) -> Int {
   @lines.first_where(line => line.model_id == model_id)?.quantity else 0
 }
 
+// The two times at which a loan needs someone at the door.
+pub table End | word: Str {
+  pickup      | "pickup"
+  due         | "return"
+}
+
 pub type Stage = booked | out | returned | canceled
 
 // A stage, along with what the clock has made of it.

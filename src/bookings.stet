@@ -55,7 +55,7 @@ export mutation book(
 export mutation change(edit db: State, edit tx: Tx, seen: Seen<Booking>, terms: Terms) {
   // If someone may change a booking, new terms are accepted exactly when they fit.
   claim if uncollected(old db, old tx, seen) returns (_, loan) and terms != loan.terms {
-    succeeds == fit.is_acceptable(old db, old tx.now, seen.value.id, terms, loan.terms.pickup)
+    succeeds == fit.is_acceptable(old db, old tx.now, seen.value.id, terms, loan.terms)
   }
 
   claim if succeeds {
@@ -65,9 +65,7 @@ export mutation change(edit db: State, edit tx: Tx, seen: Seen<Booking>, terms: 
   id = seen.value.id
   (pantry, loan) = uncollected(db, tx, seen)
   if terms == loan.terms { return }
-  if refusal(db, tx.now, id, terms, loan.terms.pickup) is some(reason) {
-    fail calls.invalid(reason)
-  }
+  if refusal(db, tx.now, id, terms, loan.terms) is some(reason) { fail calls.invalid(reason) }
 
   db.save_loan(tx, id, pantry, Loan { ..loan, terms }, :changed)
 }
@@ -107,22 +105,23 @@ pub type Verdict = fits | refused(reason: Text)
 // What `book` would say to these terms just now, or `change` would for the loan `changing`.
 export query preview(user: User, db: State, now: Now, terms: Terms, changing: Text?) -> Verdict {
   viewer = access.viewer(db, user.id, user.role)
-  kept_pickup = if changing is some(id) { access.loan(db, viewer, id).1.terms.pickup } else { none }
-  :refused(refusal(db, now, changing else "", terms, kept_pickup) else return :fits)
+  kept = if changing is some(id) { access.loan(db, viewer, id).1.terms } else { none }
+  :refused(refusal(db, now, changing else "", terms, kept) else return :fits)
 }
 
-fn refusal(db: State, now: Moment, id: Str, terms: Terms, kept_pickup: Moment?) -> Text? {
-  claim (result is none) == fit.is_acceptable(db, now, id, terms, kept_pickup)
+fn refusal(db: State, now: Moment, id: Str, terms: Terms, kept: Terms?) -> Text? {
+  claim (result is none) == fit.is_acceptable(db, now, id, terms, kept)
 
-  if planning.timing_problem(terms.pickup, terms.due, now, kept_pickup) is some(problem) {
-    return Text(problem)
+  outlook = planning.outlook(db, now)
+  if planning.times_refusal(db.hours, outlook, terms.pickup, terms.due, kept) is some(problem) {
+    return problem
   }
 
   if terms.lines.any(line => not db.models.has(line.model_id)) {
     return "That isn't in the catalog."
   }
 
-  explain(db.models, try planning.obstacle(db.models, planning.outlook(db, now), id, terms))
+  explain(db.models, try planning.obstacle(db.models, outlook, id, terms))
 }
 
 fn explain(models: Models, obstacle: Obstacle) -> Text {

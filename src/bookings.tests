@@ -8,7 +8,7 @@ import ./main { play }
 
 with scenarios
 
-fn refusal_for(client: TestClient, terms: Terms) -> Text {
+pub fn refusal_for(client: TestClient, terms: Terms) -> Text {
   _ = book_for(client, terms) catch error { return error.message }
   "accepted"
 }

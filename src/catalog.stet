@@ -20,18 +20,15 @@ pub data Catalog { offers: List<Offer>, problem: Text? }
 // The loan that's being changed, if any, doesn't count against itself.
 export query search(user: User, db: State, now: Now, period: Period?, changing: Text?) -> Catalog {
   viewer = access.viewer(db, user.id, user.role)
-  kept_pickup = if changing is some(id) { access.loan(db, viewer, id).1.terms.pickup } else { none }
-  problem = match period {
-    some(asked) => planning.timing_problem(asked.pickup, asked.due, now, kept_pickup)
+  kept = if changing is some(id) { access.loan(db, viewer, id).1.terms } else { none }
+  outlook = planning.outlook(db, now).without(changing else "")
+  problem: Text? = match period {
+    some(asked) => planning.times_refusal(db.hours, outlook, asked.pickup, asked.due, kept)
     none => "Choose a day and its times to see what's free."
   }
 
-  outlook = planning.outlook(db, now).without(changing else "")
   valid_period = if problem is none { period } else { none }
-  Catalog {
-    offers: offers_in(db.models, db.pieces, outlook, valid_period),
-    problem: problem.map(it => Text(it)),
-  }
+  Catalog { offers: offers_in(db.models, db.pieces, outlook, valid_period), problem }
 }
 
 fn offers_in(models: Models, pieces: Pieces, outlook: Outlook, period: Period?) -> List<Offer> {

@@ -2,6 +2,7 @@
 // planning.stet and bookings.stet hold the code to it, so don't have it call that code.
 import ../share/gear { Line, Recovery }
 import ../share/terms { Terms }
+import ./calendar { Calendar }
 import ./schedule { Need, Outlook }
 import ./state { Models, Pieces, State }
 
@@ -91,6 +92,7 @@ pub spec fn fits(db: State, now: Moment, loan_id: Str, wanted: Terms) -> Bool {
 // Whether an outlook says just what the rows do.
 pub spec fn is_outlook_of(outlook: Outlook, db: State) -> Bool {
   outlook.freezer_slots == db.freezer_slots
+    and identical(outlook.calendar, db.calendar(outlook.now))
     and identical(outlook.needs, promised(db, outlook.now))
     and every model_id: Text {
       every at: Moment {
@@ -109,14 +111,20 @@ pub spec fn has_good_times(pickup: Moment, due: Moment, now: Moment, kept_pickup
     and due - pickup <= 24h * 14
 }
 
+// The pickup and the return each fall when the warehouse is open, unless they're being kept.
+pub spec fn has_open_times(calendar: Calendar, pickup: Moment, due: Moment, kept: Terms?) -> Bool {
+  (calendar.is_open(pickup) or kept?.pickup == pickup) and (calendar.is_open(due) or kept?.due == due)
+}
+
 pub spec fn is_acceptable(
   db: State,
   now: Moment,
   loan_id: Str,
   wanted: Terms,
-  kept_pickup: Moment?,
+  kept: Terms?,
 ) -> Bool {
-  has_good_times(wanted.pickup, wanted.due, now, kept_pickup)
+  has_good_times(wanted.pickup, wanted.due, now, kept?.pickup)
+    and has_open_times(db.calendar(now), wanted.pickup, wanted.due, kept)
     and wanted.lines.all(line => db.models.row(line.model_id) is not none)
     and fits(db, now, loan_id, wanted)
 }

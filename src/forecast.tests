@@ -1,3 +1,4 @@
+import ./calendar { Calendar }
 import ./pieces { Piece, Place }
 import ./planning
 import ./schedule { Ask, Few, Soon, hour, outlook, pack, packs, small_stock }
@@ -114,7 +115,7 @@ fn outlook_at(now: Moment, places: Map<Text, Place>, needs: List<Need>) -> Outlo
     supplies.push(planning.supply_of(tag, piece, pack, now) else continue)
   }
 
-  Outlook { now, freezer_slots: 99, supplies, needs }
+  Outlook { now, calendar: Calendar.always_open(), freezer_slots: 99, supplies, needs }
 }
 
 // Staff never put a pack in until the plan says so, and they skip that in the `busy_hours`. A

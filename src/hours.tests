@@ -1,14 +1,33 @@
 // Setting the hours, and what they do to bookings. The numbered cases are the owner's.
 import json
 import server/scenarios { TestClient, kill, start }
+import ../share/terms { Terms }
 import ./account { joined, signed_in }
-import ./helpers { at, date, lead_of, office_hours, set_hours, stocked }
+import ./bookings { refusal_for }
+import ./catalog { Period }
+import ./helpers {
+  Depot, at, book_for, date, lead_of, line, make_move, office_hours, seen_booking, set_hours,
+  stocked, terms_for,
+}
 import ./main { play }
 import ./sample
 
 with scenarios
 
 fn saved_hours(client: TestClient) -> OpeningHours? { client.send(Server.hours.show())?.hours }
+
+// There's one cooler, which is washed, and one gel pack, which is dirty. Returns a lead too.
+pub fn one_of_each(hours: OpeningHours? = office_hours()) -> (Depot, TestClient) {
+  depot = stocked()
+  make_move(depot.washer, :set_aside, ["C-02", "G-02", "G-03", "G-04", "P-01", "P-02"])
+  make_move(depot.washer, :wash, ["C-01"])
+  if hours is some(wanted) { set_hours(depot.coordinator, wanted) }
+  (depot, lead_of("Eastside", "ann").client)
+}
+
+pub fn one(model_id: Str, pickup: Moment, due: Moment) -> Terms {
+  terms_for(pickup, due, [line(model_id, 1)])
+}
 
 // ## Setting them
 
@@ -60,5 +79,65 @@ test "the sample still loads once hours are set, and leaves them alone" {
     set_hours(coordinator, office_hours("America/Chicago"))
     coordinator.send(Server.sample.load(at(0, 0)))
     expect saved_hours(coordinator) == office_hours("America/Chicago")
+  })
+}
+
+// ## Pickups and returns
+
+const thursday = "On Thursday, March 4, we're open from 08:00 to 17:00 (UTC time)."
+const saturday = "We're closed on Saturday, March 6 (UTC time)."
+
+test "case 1: a pickup and a return must each fall when we're open, once there are hours" {
+  has_hours = each(true, false)
+  (pickup, due, answer) = each(
+    (at(3, 7) + 30m, at(3, 17), Text("The pickup has to be while we're open. {thursday}")),
+    (at(3, 9), at(3, 17) + 30m, Text("The return has to be while we're open. {thursday}")),
+    (at(5, 10), at(7, 10), Text("The pickup has to be while we're open. {saturday}")),
+    (at(3, 8), at(3, 17), Text("accepted")),
+    (at(4, 9), at(7, 9), Text("accepted")),
+  )
+  play(() => {
+    (depot, ann) = one_of_each(if has_hours { office_hours() } else { none })
+    expected: Text = if has_hours { answer } else { "accepted" }
+    shown = ann.send(Server.catalog.search(Period { pickup, due }, none))
+    expect (shown.problem else "accepted") == expected
+    expect refusal_for(ann, one(depot.cooler, pickup, due)) == expected
+  })
+}
+
+test "a refusal gives both reasons if both times are closed" {
+  play(() => {
+    (depot, ann) = one_of_each()
+    expect refusal_for(ann, one(depot.cooler, at(3, 18), at(5, 9)))
+      == "The pickup has to be while we're open. {thursday} The return has to be while we're open. {saturday}"
+  })
+}
+
+test "case 8: the hours follow the zone's clocks" {
+  play(() => {
+    (depot, ann) = one_of_each(office_hours("America/Chicago"))
+    expect refusal_for(ann, one(depot.cooler, at(11, 13) + 30m, at(11, 20)))
+      .ends_with("On Friday, March 12, we're open from 08:00 to 17:00 (America/Chicago time).")
+    expect refusal_for(ann, one(depot.cooler, at(14, 13) + 30m, at(14, 20))) == "accepted"
+  })
+}
+
+test "a change may keep a closed time, but not move to one" {
+  play(() => {
+    (depot, ann) = one_of_each(none)
+    booked = one(depot.cooler, at(3, 6), at(3, 20))
+    id = book_for(ann, booked)
+    set_hours(depot.coordinator, office_hours())
+    seen = seen_booking(ann, id)
+    for wanted in [Terms { ..booked, pickup: at(3, 7) }, Terms { ..booked, due: at(3, 19) }] {
+      expect ann.send(Server.bookings.change(seen, wanted)) fails e
+        and e.message.ends_with(thursday)
+    }
+
+    wanted = each(Terms { ..booked, pickup: at(3, 9) }, Terms { ..booked, due: at(3, 17) })
+    period = Period { pickup: wanted.pickup, due: wanted.due }
+    expect ann.send(Server.catalog.search(period, id)).problem is none
+    expect ann.send(Server.bookings.preview(wanted, id)) is :fits
+    ann.send(Server.bookings.change(seen, wanted))
   })
 }

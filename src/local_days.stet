@@ -24,6 +24,16 @@ pub fn LocalDays.shift_on(self, date: Date) -> Shift? {
   if @closed_dates.has(date) { none } else { @week[date.weekday() - 1] }
 }
 
+// Gives the hours of the day that `at` falls on, or says that it's closed.
+pub fn describe_day(hours: OpeningHours, at: Moment) -> Text {
+  days = known(hours)
+  day = days.zone.format("%A, %B %-d", at)
+  match days.shift_on(days.date_of(at)) {
+    some(shift) => "On {day}, we're open from {shift.words()} ({hours.zone} time)."
+    none => "We're closed on {day} ({hours.zone} time)."
+  }
+}
+
 fn LocalDays.opening_on(self, date: Date) -> Opening? {
   Shift { opens, closes } = try @shift_on(date)
   closing_date = if is_midnight(closes) { try date.plus_days(1) } else { date }

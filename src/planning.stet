@@ -1,9 +1,12 @@
 // Turns the saved rows into what schedule.stet needs, and asks it about a booking.
 import ../share/gear { Recovery }
-import ../share/terms { Terms }
+import ../share/opening { OpeningHours }
+import ../share/terms { End, Terms }
 import ./access
+import ./calendar { Calendar }
 import ./fit
 import ./fit_proofs
+import ./local_days
 import ./pieces { Piece }
 import ./schedule { Need, Obstacle, Outlook, Supply }
 import ./state { Models, Pieces, State, known_model }
@@ -15,6 +18,7 @@ pub fn outlook(db: State, now: Moment) -> Outlook {
   needs = access.booked_terms(db, now).flat_map(((id, booked)) => needs_of(db.models, id, booked))
   Outlook {
     now,
+    calendar: db.calendar(now),
     freezer_slots: db.freezer_slots,
     supplies: supplies(db.pieces, db.models, now),
     needs,
@@ -126,7 +130,7 @@ fn is_within(need: Need, promised: Need) -> Bool {
 const longest_loan = 24h * 14
 const furthest_pickup = 24h * 366
 
-// Why a loan can't run at these times. A pickup that's being kept may have passed.
+// Why a loan can't run at these times, whatever the hours. A pickup that's being kept may have passed.
 pub fn timing_problem(pickup: Moment, due: Moment, now: Moment, kept_pickup: Moment?) -> Str? {
   claim (result is none) == fit.has_good_times(pickup, due, now, kept_pickup)
 
@@ -136,4 +140,30 @@ pub fn timing_problem(pickup: Moment, due: Moment, now: Moment, kept_pickup: Mom
   if due - pickup > longest_loan { return "A loan can last up to 14 days." }
   if pickup - now > furthest_pickup { return "You can book up to a year ahead." }
   none
+}
+
+// Which of a loan's times are closed. One that's as it was in `kept` isn't in question.
+pub fn closed_ends(calendar: Calendar, pickup: Moment, due: Moment, kept: Terms?) -> List<End> {
+  claim result.is_empty() == fit.has_open_times(calendar, pickup, due, kept)
+
+  var ends = List<End>()
+  if kept?.pickup != pickup and not calendar.is_open(pickup) { ends.push(:pickup) }
+  if kept?.due != due and not calendar.is_open(due) { ends.push(:due) }
+  ends
+}
+
+// What someone is told if either of those two checks refuses their times.
+pub fn times_refusal(hours: OpeningHours?, outlook: Outlook, pickup: Moment, due: Moment, kept: Terms?) -> Text? {
+  claim (result is none) == (fit.has_good_times(pickup, due, outlook.now, kept?.pickup) and fit.has_open_times(outlook.calendar, pickup, due, kept))
+
+  if timing_problem(pickup, due, outlook.now, kept?.pickup) is some(problem) { return Text(problem) }
+  ends = closed_ends(outlook.calendar, pickup, due, kept)
+  if ends.is_empty() { return none }
+  saved = hours else panic("it's always open until there are hours")
+  reasons = ends.map(end => {
+    day = local_days.describe_day(saved, if end is :pickup { pickup } else { due })
+    Text("The {end.word} has to be while we're open. {day}")
+  })
+
+  reasons.join(" ")
 }

@@ -35,6 +35,7 @@ pub spec fn look_alike(a: State, b: State, user_id: Str, rank: Int, now: Moment)
     and identical(b.leads.row(user_id), own)
     and identical(a.names.row(user_id), b.names.row(user_id))
     and identical((a.models, a.pieces, a.freezer_slots), (b.models, b.pieces, b.freezer_slots))
+    and identical(a.hours, b.hours)
     and (own is none or own is some(id) and identical(a.pantries.row(id), b.pantries.row(id)))
     and every id: Text {
       (one, other) = (a.loans.row(id), b.loans.row(id))

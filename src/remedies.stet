@@ -16,7 +16,7 @@ pub data Remedy { fix: Fix, terms: Terms }
 pub fn remedies_for(models: Models, outlook: Outlook, booked: Terms, risk: Risk) -> List<Remedy> {
   kept = with_more(booked.lines, risk.need.model_id, -risk.missing) else panic("fewer always fits")
   var found = substitutes(models, booked, kept, risk)
-  found.retain(it => is_accepted(models, outlook, risk, it.terms))
+  found.retain(it => is_accepted(models, outlook, booked, risk, it.terms))
   found.truncate(3)
   if later_pickup(models, outlook, booked, risk) is some(later) { found.push(later) }
   if not kept.is_empty() {
@@ -26,8 +26,9 @@ pub fn remedies_for(models: Models, outlook: Outlook, booked: Terms, risk: Risk)
   found
 }
 
-fn is_accepted(models: Models, outlook: Outlook, risk: Risk, wanted: Terms) -> Bool {
-  planning.timing_problem(wanted.pickup, wanted.due, outlook.now, risk.need.pickup) is none
+fn is_accepted(models: Models, outlook: Outlook, booked: Terms, risk: Risk, wanted: Terms) -> Bool {
+  planning.timing_problem(wanted.pickup, wanted.due, outlook.now, booked.pickup) is none
+    and planning.closed_ends(outlook.calendar, wanted.pickup, wanted.due, booked).is_empty()
     and planning.obstacle(models, outlook, risk.need.loan_id, wanted) is none
 }
 
@@ -72,13 +73,13 @@ fn with_more(lines: [Line], model_id: Str, change: Int) -> List<Line>? {
   changed
 }
 
-// The first half hour at which the whole booking would be ready, if that's before its return.
+// The first open half hour at which the whole booking would be ready, if that's before its return.
 fn later_pickup(models: Models, outlook: Outlook, booked: Terms, risk: Risk) -> Remedy? {
   var pickup = max(booked.pickup, outlook.now).round_down(30m) + 30m
   last = min(booked.due - 30m, pickup + longest_delay)
   while pickup <= last {
     later = Terms { ..booked, pickup }
-    if is_accepted(models, outlook, risk, later) {
+    if is_accepted(models, outlook, booked, risk, later) {
       return Remedy { fix: :pick_up_later(pickup), terms: later }
     }
 

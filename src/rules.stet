@@ -149,6 +149,17 @@ pub fn bookings_fit(before: State, after: State, tx: Tx) -> Bool {
   })
 }
 
+pub fn booked_while_open(before: State, after: State, tx: Tx) -> Bool {
+  after.loans.all_changes(before.loans, (_, was, now) => {
+    terms = opened(now)?.terms else return true
+    earlier = opened(was)?.terms
+    if earlier?.pickup == terms.pickup and earlier?.due == terms.due { return true }
+    calendar = before.calendar(tx.now)
+    (earlier?.pickup == terms.pickup or calendar.is_open(terms.pickup))
+      and (earlier?.due == terms.due or calendar.is_open(terms.due))
+  })
+}
+
 // Both the loan and its pieces say when they're due. Once they're out, they may run late.
 pub fn goes_out_briefly(before: State, after: State, tx: Tx) -> Bool {
   latest = tx.now + 24h * 15

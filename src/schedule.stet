@@ -11,6 +11,7 @@
 // Pieces of one model are interchangeable, so they can be shared out exactly when no moment needs
 // more than are clean by then. schedule.tests compares that with trying every way to share them.
 import ../share/gear { Quantity, Recovery, Slots }
+import ./calendar { Calendar }
 import ./timeline { Span, held, load, turning_points }
 
 // One line of a booking that hasn't been collected.
@@ -29,7 +30,7 @@ pub data Need {
 pub data Supply { tag: Text, model_id: Text, from: Moment, planned_from: Moment, is_overdue: Bool }
 
 // All that the decision depends on. It says nothing of who has booked what.
-pub data Outlook { now: Moment, freezer_slots: Slots, supplies: List<Supply>, needs: List<Need> }
+pub data Outlook { now: Moment, calendar: Calendar, freezer_slots: Slots, supplies: List<Supply>, needs: List<Need> }
 
 // The pieces that a need holds. Once its pickup has passed, it may be collected at any moment.
 pub fn Need.hold(self, now: Moment) -> Span {

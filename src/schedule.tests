@@ -20,7 +20,7 @@ pub fn outlook(free_from: [Int], needs: List<Need>, freezer_slots: Slots = 9) ->
     })
   }
 
-  Outlook { now: hour(0), freezer_slots, supplies, needs }
+  Outlook { now: hour(0), calendar: Calendar.always_open(), freezer_slots, supplies, needs }
 }
 
 test "a warm pack needs its whole chill, and one in the freezer has a head start" {

@@ -9,6 +9,8 @@ import ../share/gear { Condition, Model, Name, Note, Slots }
 import ../share/opening { OpeningHours }
 import ../share/roles { Role }
 import ../share/terms { Event, Happening, Stage, Terms }
+import ./calendar { Calendar }
+import ./local_days
 import ./pieces { Piece }
 import ./rules
 
@@ -95,6 +97,10 @@ pub fn State.known_model(self, id: Str) -> Model { known_model(@models, id) }
 
 pub fn State.pantry(self, id: Str) -> Pantry {
   @pantries.get(id) else fail calls.not_found("There's no such pantry.")
+}
+
+pub fn State.calendar(self, now: Moment) -> Calendar {
+  local_days.known(@hours else return Calendar.always_open()).calendar(now)
 }
 
 // What's inside a saved loan. Only claims can call this.
@@ -272,6 +278,12 @@ pub State is saved_state.Stored {
       rules.bookings_fit(before, after, tx),
     )
     proved require kept_promises
+
+    kept_times = tx.keeps_rule(
+      "a pickup or a return is only set for when the warehouse is open",
+      rules.booked_while_open(before, after, tx),
+    )
+    proved require kept_times
 
     kept_length = tx.keeps_rule(
       "nothing is handed over that's due back more than 15 days later",

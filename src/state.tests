@@ -192,6 +192,26 @@ test "a booking is only saved if its gear can be clean and cold" {
   expect ruling(:coordinator, db => book(edit db, "theirs", "west", day: 20, quantity: 2)) == rule
 }
 
+test "a pickup or a return is only set for when the warehouse is open" {
+  rule = "a pickup or a return is only set for when the warehouse is open"
+  var before = small_desk(:shelved)
+  before.hours = office_hours()
+
+  // Their booking is on a Sunday.
+  (id, pickup, due) = (
+    each("theirs", "new"),
+    each(at(18, 9), at(20, 9), at(20, 10)),
+    each(at(20, 17), at(20, 18), at(21, 9)),
+  )
+  is_kept = id == "theirs"
+  may = (pickup == at(18, 9) or (is_kept and pickup == at(20, 9)))
+    and (due == at(21, 9) or (is_kept and due == at(20, 17)))
+  loan = Private("west", Loan { terms: terms_for(pickup, due, [line("gel", 1)]), note: "" })
+  before.freezer_slots = 2
+  expect ruling_on(before, :warehouse, db => db.loans.put(id, loan))
+    == if may { allowed } else { rule }
+}
+
 test "not even staff can remove a loan, or give it to another pantry" {
   (role, rule) =
     (each(Role.warehouse, Role.coordinator), "a loan is never removed, or given to another pantry")

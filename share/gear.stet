@@ -30,7 +30,6 @@ pub data Recovery { wash_hours: Hours, dry_hours: Hours, chill_hours: Hours, fre
 pub fn Recovery.hours(self) -> Int { @wash_hours + @dry_hours + @chill_hours }
 pub fn Recovery.washing(self) -> Duration { 1h * @wash_hours }
 pub fn Recovery.drying(self) -> Duration { 1h * @dry_hours }
-pub fn Recovery.cleaning(self) -> Duration { @washing() + @drying() }
 pub fn Recovery.chilling(self) -> Duration { 1h * @chill_hours }
 
 // An entry in the catalog. An ice pack's `liters` is how much it keeps cold. A cooler and its `ice`

@@ -1,6 +1,6 @@
 // What can be borrowed, and how much of it is free at given times. It never says who has the rest.
 import server/backend { Now, User }
-import ../share/gear { Model }
+import ../share/gear { Line, Model }
 import ./access
 import ./planning
 import ./schedule { Need, Outlook }
@@ -50,7 +50,7 @@ fn offers_in(models: Models, pieces: Pieces, outlook: Outlook, period: Period?) 
 
 fn availability(outlook: Outlook, model_id: Str, model: Model, period: Period) -> Availability {
   Period { pickup, due } = period
-  need = Need { loan_id: "", model_id, quantity: 1, recovery: model.recovery, pickup, due }
+  need = Need(outlook.calendar, "", Line { model_id, quantity: 1 }, model.recovery, pickup, due)
   hold = need.hold(outlook.now)
   free = outlook.pieces_free(model_id, hold)
   slots = model.recovery.freezer_slots

@@ -3,6 +3,7 @@ import server/backend { Now, Staff }
 import ../share/gear { Condition, Model }
 import ../share/moves { Move }
 import ./access
+import ./calendar { Calendar }
 import ./forecast { Forecast }
 import ./handling { Sighting }
 import ./outline { Bar, Step }
@@ -34,16 +35,24 @@ pub data DeskPiece {
 pub data Desk { now: Moment, pieces: List<DeskPiece>, freezer_slots: Int, slots_in_use: Int }
 
 export query show(staff: Staff, db: State, now: Now) -> Desk {
-  stints = Forecast(planning.outlook(db, now)).stints
+  outlook = planning.outlook(db, now)
+  stints = Forecast(outlook).stints
   pieces = db.pieces.all().keys().map(tag => {
     needs = stints.filter(stint => stint.tag == tag).map(stint => stint.need)
-    describe(db, staff, now, tag, needs)
+    describe(db, staff, outlook.calendar, now, tag, needs)
   })
 
   Desk { now, pieces, freezer_slots: db.freezer_slots, slots_in_use: db.slots_in_use() }
 }
 
-fn describe(db: State, staff: Staff, now: Moment, tag: Str, needs: [Need]) -> DeskPiece {
+fn describe(
+  db: State,
+  staff: Staff,
+  calendar: Calendar,
+  now: Moment,
+  tag: Str,
+  needs: [Need],
+) -> DeskPiece {
   Piece { model_id, place } = db.piece(tag)
   Model { name, recovery, .. } = db.known_model(model_id)
   DeskPiece {
@@ -61,9 +70,13 @@ fn describe(db: State, staff: Staff, now: Moment, tag: Str, needs: [Need]) -> De
     } else {
       none
     },
-    chill_from: if recovery.chill_hours > 0 { needs.first()?.hold(now).from } else { none },
-    step: outline.next_step(place, recovery, needs, now),
-    bars: outline.bars(place, recovery, needs, now),
+    chill_from: if needs.first() is some(need) {
+      outline.chill_by(need, calendar, now)
+    } else {
+      none
+    },
+    step: outline.next_step(place, calendar, recovery, needs, now),
+    bars: outline.bars(place, calendar, recovery, needs, now),
   }
 }
 

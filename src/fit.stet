@@ -3,22 +3,32 @@
 import ../share/gear { Line, Recovery }
 import ../share/terms { Terms }
 import ./calendar { Calendar }
+import ./pieces { washed_and_free }
 import ./schedule { Need, Outlook }
 import ./state { Models, Pieces, State }
 
 // One need for each line, with its model's recovery.
-pub spec fn needs_in(models: Models, loan_id: Str, booked: Terms) -> [Need] {
-  booked.lines.map(line => need_for(models, loan_id, booked, line))
+pub spec fn needs_in(models: Models, calendar: Calendar, loan_id: Str, booked: Terms) -> [Need] {
+  booked.lines.map(line => need_for(models, calendar, loan_id, booked, line))
 }
 
-spec fn need_for(models: Models, loan_id: Str, booked: Terms, line: Line) -> Need {
+spec fn need_for(
+  models: Models,
+  calendar: Calendar,
+  loan_id: Str,
+  booked: Terms,
+  line: Line,
+) -> Need {
+  recovery = recovery_of(models, line.model_id)
   Need {
     loan_id,
     model_id: line.model_id,
     quantity: line.quantity,
-    recovery: recovery_of(models, line.model_id),
+    recovery,
     pickup: booked.pickup,
     due: booked.due,
+    in_by: calendar.last_open(booked.pickup - 1h * recovery.chill_hours),
+    recovered: washed_and_free(booked.due, calendar, recovery),
   }
 }
 
@@ -30,20 +40,21 @@ pub spec fn recovery_of(models: Models, model_id: Str) -> Recovery {
 
 // Every line of every booking that's waiting.
 pub spec fn promised(db: State, now: Moment) -> [Need] {
-  db.waiting(now).flat_map(it => needs_in(db.models, it.0, it.1))
+  db.waiting(now).flat_map(it => needs_in(db.models, db.calendar(now), it.0, it.1))
 }
 
-// How many pieces of a model can be back, washed and dry by `at`.
+// How many pieces of a model can be back, washed and dry by `at`, and have started any chill.
 pub spec fn clean_pieces(
   pieces: Pieces,
   models: Models,
+  calendar: Calendar,
   now: Moment,
   model_id: Str,
   at: Moment,
 ) -> Int {
   recovery = recovery_of(models, model_id)
   pieces.entries().count(row => {
-    row.1.model_id == model_id and row.1.place.is_free_by(at, recovery, now)
+    row.1.model_id == model_id and row.1.place.is_free_by(at, calendar, recovery, now)
   })
 }
 
@@ -71,17 +82,18 @@ pub spec fn has_already(needs: [Need], need: Need) -> Bool {
 
 // What would be promised if this loan had the `wanted` terms, in place of any that it has.
 pub spec fn afterward(db: State, now: Moment, loan_id: Str, wanted: Terms) -> [Need] {
-  promised(db, now).filter(it => it.loan_id != loan_id) + needs_in(db.models, loan_id, wanted)
+  promised(db, now).filter(it => it.loan_id != loan_id)
+    + needs_in(db.models, db.calendar(now), loan_id, wanted)
 }
 
 // Each line asks for no more than the loan has already, or else there are enough clean pieces for
 // everyone whenever it holds some, and enough freezer room for everyone whenever it takes some.
 pub spec fn fits(db: State, now: Moment, loan_id: Str, wanted: Terms) -> Bool {
   all = afterward(db, now, loan_id, wanted)
-  every need in needs_in(db.models, loan_id, wanted) {
+  every need in needs_in(db.models, db.calendar(now), loan_id, wanted) {
     has_already(promised(db, now), need) or every at: Moment {
       has_pieces = pieces_held(all, now, need.model_id, at)
-        <= clean_pieces(db.pieces, db.models, now, need.model_id, at)
+        <= clean_pieces(db.pieces, db.models, db.calendar(now), now, need.model_id, at)
       has_room = slots_held(all, now, at) <= db.freezer_slots
       (has_pieces or not need.hold(now).covers(at))
         and (has_room or need.chill(now).amount_at(at) == 0)
@@ -97,7 +109,7 @@ pub spec fn is_outlook_of(outlook: Outlook, db: State) -> Bool {
     and every model_id: Text {
       every at: Moment {
         outlook.clean_by(model_id, at)
-          == clean_pieces(db.pieces, db.models, outlook.now, model_id, at)
+          == clean_pieces(db.pieces, db.models, outlook.calendar, outlook.now, model_id, at)
       }
     }
 }
@@ -113,7 +125,8 @@ pub spec fn has_good_times(pickup: Moment, due: Moment, now: Moment, kept_pickup
 
 // The pickup and the return each fall when the warehouse is open, unless they're being kept.
 pub spec fn has_open_times(calendar: Calendar, pickup: Moment, due: Moment, kept: Terms?) -> Bool {
-  (calendar.is_open(pickup) or kept?.pickup == pickup) and (calendar.is_open(due) or kept?.due == due)
+  (calendar.is_open(pickup) or kept?.pickup == pickup)
+    and (calendar.is_open(due) or kept?.due == due)
 }
 
 pub spec fn is_acceptable(

@@ -1,5 +1,6 @@
 // The lemmas that take the booking check from schedule.stet's terms to fit.stet's.
 import ../share/terms { Terms }
+import ./calendar { Calendar }
 import ./fit { needs_in, pieces_held, pieces_of, slots_held }
 import ./schedule { Need, Outlook, chills }
 import ./state { Models, State }
@@ -9,8 +10,13 @@ pub spec fn are_different_models(needs: [Need]) -> Bool {
   every need in needs { needs.count(it => it.model_id == need.model_id) == 1 }
 }
 
-pub proof fn lines_are_different_models(models: Models, loan_id: Str, booked: Terms) {
-  claim are_different_models(needs_in(models, loan_id, booked))
+pub proof fn lines_are_different_models(
+  models: Models,
+  calendar: Calendar,
+  loan_id: Str,
+  booked: Terms,
+) {
+  claim are_different_models(needs_in(models, calendar, loan_id, booked))
 }
 
 // Whenever this need holds pieces or freezer room, an outlook has enough for `all`.
@@ -73,7 +79,10 @@ pub proof fn new_id_makes_no_difference(
   prove every need in promised { need.loan_id != id and need.loan_id != other_id }
   filter_all(promised, it => it.loan_id != id)
   filter_all(promised, it => it.loan_id != other_id)
-  (asked, other) = (needs_in(db.models, id, wanted), needs_in(db.models, other_id, wanted))
+  (asked, other) = (
+    needs_in(db.models, db.calendar(now), id, wanted),
+    needs_in(db.models, db.calendar(now), other_id, wanted),
+  )
   prove every at: Moment { slots_held(asked, now, at) == slots_held(other, now, at) }
   prove every model_id: Text {
     every at: Moment {

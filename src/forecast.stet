@@ -1,8 +1,10 @@
 // Shares the pieces out among the bookings, to tell staff what to prepare and what will fall short.
 // It's worked out afresh each time and never saved, so it can't change anyone's booking.
+import ../share/gear { Line }
+import ./calendar { Calendar }
 import ./schedule { Need, Outlook, Supply }
 
-// A piece, and a booking that it's meant for. If it's late, the pickup is when it can be ready,
+// A piece, and a booking that it's meant for. If it's late, the pickup is when it can be collected,
 // unless it's overdue and so nobody knows.
 pub data Stint { tag: Text, need: Need }
 
@@ -27,7 +29,7 @@ pub fn Forecast.new(outlook: Outlook) -> Forecast {
 pub fn Forecast.of_pieces(outlook: Outlook) -> Forecast {
   var forecast = Forecast {}, supplies = copy outlook.supplies
   for need in outlook.needs.sorted_by(need => need.pickup) {
-    forecast.serve(need, edit supplies, outlook.now)
+    forecast.serve(need, edit supplies, outlook.calendar, outlook.now)
   }
 
   forecast
@@ -35,7 +37,13 @@ pub fn Forecast.of_pieces(outlook: Outlook) -> Forecast {
 
 // Gives a need the pieces that have been free for longest, which puts those in the freezer first.
 // It gets late ones too, as it would at the door, unless it will have lapsed by then.
-fn Forecast.serve(edit self, need: Need, edit supplies: List<Supply>, now: Moment) {
+fn Forecast.serve(
+  edit self,
+  need: Need,
+  edit supplies: List<Supply>,
+  calendar: Calendar,
+  now: Moment,
+) {
   supplies.sort_by(supply => supply.planned_from)
   hold = need.hold(now)
   var considered = 0, missing: Int = need.quantity, ready_at: Moment? = none, is_guess = false
@@ -46,8 +54,13 @@ fn Forecast.serve(edit self, need: Need, edit supplies: List<Supply>, now: Momen
     if not is_late { missing -= 1 }
     if is_late and supply.is_overdue { is_guess = true }
     if ready < need.due {
-      pickup = if is_late and not supply.is_overdue { ready } else { need.pickup }
-      @stints.push(Stint { tag: supply.tag, need: Need { ..need, pickup } })
+      planned = if is_late and not supply.is_overdue {
+        put_off(need, ready, calendar)
+      } else {
+        copy need
+      }
+
+      @stints.push(Stint { tag: supply.tag, need: planned })
       supply.planned_from = hold.until
     }
 
@@ -61,6 +74,21 @@ fn Forecast.serve(edit self, need: Need, edit supplies: List<Supply>, now: Momen
   if missing > 0 {
     @risks.push(Risk { need, missing, cause: :not_in_time(ready_at) })
   }
+}
+
+// The need, as it would be if it were collected at the first open moment from `ready` on. If it
+// will have lapsed by then, its piece is still wanted as soon as it can be ready.
+fn put_off(need: Need, ready: Moment, calendar: Calendar) -> Need {
+  Need { loan_id, model_id, quantity, recovery, due, .. } = need
+  opening = calendar.next_open(ready)
+  Need(
+    calendar,
+    loan_id,
+    Line { model_id, quantity },
+    recovery,
+    if opening < due { opening } else { ready },
+    due,
+  )
 }
 
 // No booking overfills the freezer when it's made, but a late pickup or a smaller freezer can.

@@ -1,7 +1,6 @@
-import ./calendar { Calendar }
 import ./pieces { Piece, Place }
 import ./planning
-import ./schedule { Ask, Few, Soon, hour, outlook, pack, packs, small_stock }
+import ./schedule { Ask, Few, Soon, always, hour, outlook, pack, packs, small_stock }
 
 fn risks_in(stock: Outlook) -> List<(Text, Int, Cause)> {
   Forecast(stock).risks.map(risk => (risk.need.loan_id, risk.missing, risk.cause))
@@ -112,10 +111,10 @@ fn outlook_at(now: Moment, places: Map<Text, Place>, needs: List<Need>) -> Outlo
   var supplies = List<Supply>()
   for tag, place in places {
     piece = Piece { model_id: "pack", place }
-    supplies.push(planning.supply_of(tag, piece, pack, now) else continue)
+    supplies.push(planning.supply_of(tag, piece, always(), pack, now) else continue)
   }
 
-  Outlook { now, calendar: Calendar.always_open(), freezer_slots: 99, supplies, needs }
+  Outlook { now, calendar: always(), freezer_slots: 99, supplies, needs }
 }
 
 // Staff never put a pack in until the plan says so, and they skip that in the `busy_hours`. A

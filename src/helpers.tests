@@ -81,7 +81,9 @@ pub fn office_hours(zone: Str = "UTC", closed: List<time.Date> = []) -> OpeningH
 }
 
 pub fn set_hours(client: TestClient, wanted: OpeningHours) {
-  _ = client.send(Server.hours.change(Edit.of(client.send(Server.hours.show())?.hours, some(wanted))))
+  _ = client.send(
+    Server.hours.change(Edit.of(client.send(Server.hours.show())?.hours, some(wanted)))
+  )
 }
 
 pub fn wait_until(moment: Moment) { wait(moment - Clock.now()) }

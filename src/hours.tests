@@ -5,11 +5,16 @@ import ../share/terms { Terms }
 import ./account { joined, signed_in }
 import ./bookings { refusal_for }
 import ./catalog { Period }
+import ./counter
+import ./forecast { Cause }
+import ./freezer { Level }
 import ./helpers {
-  Depot, at, book_for, date, lead_of, line, make_move, office_hours, seen_booking, set_hours,
-  stocked, terms_for,
+  Depot, at, book_for, date, desk_piece, hand_out, wait_until, lead_of, line, make_move,
+  office_hours, seen_booking, set_hours, stocked, terms_for,
 }
+import ./loans
 import ./main { play }
+import ./planning { shown_free, status_of }
 import ./sample
 
 with scenarios
@@ -139,5 +144,82 @@ test "a change may keep a closed time, but not move to one" {
     expect ann.send(Server.catalog.search(period, id)).problem is none
     expect ann.send(Server.bookings.preview(wanted, id)) is :fits
     ann.send(Server.bookings.change(seen, wanted))
+  })
+}
+
+// ## Recovery
+
+test "case 2: a wash pauses at closing, and drying carries on" {
+  play(() => {
+    (depot, ann) = one_of_each()
+    due = each(at(1, 16), at(1, 15))
+    _ = book_for(ann, one(depot.cooler, at(1, 9), due))
+    if due == at(1, 16) {
+      too_soon = one(depot.cooler, at(2, 12) + 30m, at(2, 17))
+      expect shown_free(ann, too_soon) == 0
+      expect refusal_for(ann, too_soon).starts_with("No Cooler can be clean and dry")
+    }
+
+    in_time = one(depot.cooler, if due == at(1, 16) { at(2, 13) } else { at(2, 8) }, at(2, 17))
+    expect shown_free(ann, in_time) == 1 and refusal_for(ann, in_time) == "accepted"
+  })
+}
+
+test "case 3: a pack for Monday has to be dry by Friday's closing" {
+  play(() => {
+    (depot, ann) = one_of_each()
+    due = at(4, 14) + each(0m, 30m)
+    _ = book_for(ann, one(depot.gel, at(4, 9), due))
+    if due > at(4, 14) {
+      for pickup in [at(7, 8), at(7, 16)] {
+        expect refusal_for(ann, one(depot.gel, pickup, at(7, 17)))
+          .starts_with("No Gel pack can be clean and cold")
+      }
+    }
+
+    day = if due > at(4, 14) { 8 } else { 7 }
+    expect refusal_for(ann, one(depot.gel, at(day, 8), at(day, 17))) == "accepted"
+  })
+}
+
+test "case 4: deadlines are at open times, and a chill that's started after hours counts" {
+  play(() => {
+    (depot, ann) = one_of_each()
+    (wes, id) = (depot.washer, book_for(ann, one(depot.gel, at(7, 9), at(7, 17))))
+    expect desk_piece(wes, "G-01").step == :wash_by(at(4, 16))
+    wait_until(at(1, 9))
+    make_move(wes, :wash, ["G-01"])
+    wait_until(at(1, 11))
+    expect desk_piece(wes, "G-01").step == :chill_by(at(4, 17))
+    expect wes.send(Server.freezer.levels())
+      == [Level { from: at(4, 17), until: at(7, 9), slots: 1 }]
+    wait_until(at(4, 16) + 55m)
+    expect status_of(ann, id) is :booked
+    wait_until(at(4, 17) + 5m)
+    expect status_of(ann, id) is :at_risk
+    expect ann.send(Server.loans.one(id)).warnings.map(it => it.cause) == [:not_in_time(at(8, 8))]
+    wait_until(at(4, 17) + 10m)
+    make_move(wes, :chill, ["G-01"])
+    expect status_of(ann, id) is :booked
+    wait_until(at(7, 9))
+    hand_out(wes, id, ["G-01"])
+  })
+}
+
+test "case 5: a late return may be for a closed time, but a later pickup may not" {
+  play(() => {
+    (depot, ann) = one_of_each()
+    (wes, out) = (depot.washer, book_for(ann, one(depot.cooler, at(1, 9), at(1, 15))))
+    next = book_for(ann, one(depot.cooler, at(2, 12), at(3, 17)))
+    wait_until(at(1, 9))
+    hand_out(wes, out, ["C-01"])
+    wes.send(Server.counter.expect_back(out, at(1, 18) + 30m))
+    expect ann.send(Server.loans.one(next)).warnings
+        .map(it => (it.cause, it.remedies.map(remedy => remedy.fix)))
+      == [(Cause.not_in_time(at(2, 14)), [:pick_up_later(at(2, 14))])]
+    wes.send(Server.counter.expect_back(out, at(2, 13)))
+    [warning] = ann.send(Server.loans.one(next)).warnings else panic("it's still at risk")
+    expect warning.cause == :not_in_time(at(2, 19)) and warning.remedies.is_empty()
+    expect desk_piece(wes, "C-01").next?.at == at(3, 8)
   })
 }

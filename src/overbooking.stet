@@ -24,13 +24,13 @@ pub proof fn never_overbooks(
   spec after = afterward(db, now, loan_id, wanted)
   claim pieces_held(after, now, model_id, at) <= max(
     pieces_held(before, now, model_id, at),
-    clean_pieces(db.pieces, db.models, now, model_id, at),
+    clean_pieces(db.pieces, db.models, db.calendar(now), now, model_id, at),
   )
   claim slots_held(after, now, at) <= max(slots_held(before, now, at), db.freezer_slots)
 
-  asked = needs_in(db.models, loan_id, wanted)
+  asked = needs_in(db.models, db.calendar(now), loan_id, wanted)
   own = before.filter(it => it.loan_id == loan_id)
-  lines_are_different_models(db.models, loan_id, wanted)
+  lines_are_different_models(db.models, db.calendar(now), loan_id, wanted)
   prove every need in before { need.recovery == fit.recovery_of(db.models, need.model_id) }
 
   filter_sum(before, it => it.loan_id == loan_id, it => pieces_of(it, now, model_id, at))
@@ -71,9 +71,12 @@ pub proof fn fewer_always_fits(db: State, now: Moment, loan_id: Str, booked: Ter
   claim fit.fits(db, now, loan_id, wanted)
 
   prove any it in db.waiting(now) { it.0 == loan_id and identical(it.1, booked) }
-  prove every need in needs_in(db.models, loan_id, booked) { promised(db, now).has(need) }
-  prove every need in needs_in(db.models, loan_id, wanted) {
-    any it in needs_in(db.models, loan_id, booked) {
+  prove every need in needs_in(db.models, db.calendar(now), loan_id, booked) {
+    promised(db, now).has(need)
+  }
+
+  prove every need in needs_in(db.models, db.calendar(now), loan_id, wanted) {
+    any it in needs_in(db.models, db.calendar(now), loan_id, booked) {
       it.loan_id == need.loan_id and fit.asks_no_more(need, it)
     }
   }

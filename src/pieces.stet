@@ -1,6 +1,7 @@
 // One physical piece of gear, and its round: out, dirty, drying, chilling, ready.
 import ../share/gear { Condition, Recovery }
 import ../share/moves { Move }
+import ./calendar { Calendar }
 
 // The last thing that was done to a piece. Drying and chilling finish by themselves.
 pub type Place =
@@ -43,19 +44,45 @@ pub fn Place.condition(self, recovery: Recovery, now: Moment) -> Condition {
   }
 }
 
-// Whether a piece can be back, washed and dry by `at`, with its chill counting from then. A wash
-// that hasn't been signed off still takes all of its hours, however long the piece has been dirty.
-// An overdue piece is taken to be back 7 days from now.
-pub spec fn Place.is_free_by(self, at: Moment, recovery: Recovery, now: Moment) -> Bool {
-  cleaning = 1h * (recovery.wash_hours + recovery.dry_hours)
+// When a piece is dry, if staff start its wash as soon as they can from `start` on.
+pub fn dry_after(start: Moment, calendar: Calendar, recovery: Recovery) -> Moment {
+  calendar.after_work(start, recovery.washing()) + recovery.drying()
+}
+
+// When a piece that's dry at `dry` can start its chill, for which someone has to be in. If it needs
+// none, it's free at once.
+pub fn free_after(dry: Moment, calendar: Calendar, recovery: Recovery) -> Moment {
+  if recovery.chill_hours == 0 { dry } else { calendar.next_open(dry) }
+}
+
+// The same two, for claims. calendar.stet says what `after_work` and `next_open` mean.
+pub spec fn washed_and_free(start: Moment, calendar: Calendar, recovery: Recovery) -> Moment {
+  signed_off = calendar.after_work(start, 1h * recovery.wash_hours)
+  dry_and_free(signed_off + 1h * recovery.dry_hours, calendar, recovery)
+}
+
+pub spec fn dry_and_free(dry: Moment, calendar: Calendar, recovery: Recovery) -> Moment {
+  if recovery.chill_hours > 0 { calendar.next_open(dry) } else { dry }
+}
+
+// Whether staff who work only in open hours can have a piece back, washed and dry by `at`, with its
+// chill counting from then. A wash that hasn't been signed off still takes all of its hours,
+// however long the piece has been dirty. An overdue piece is taken to be back 7 days from now.
+pub spec fn Place.is_free_by(
+  self,
+  at: Moment,
+  calendar: Calendar,
+  recovery: Recovery,
+  now: Moment,
+) -> Bool {
   drying = 1h * recovery.dry_hours
   match self {
-    :out(_, expected) if expected < now => now + 24h * 7 + cleaning <= at
-    :out(_, expected) => expected + cleaning <= at
-    :dirty(since) => since + cleaning <= at and now + cleaning <= at
-    :washed(signed_off) => signed_off + drying <= at and now <= at
+    :out(_, expected) if expected < now => washed_and_free(now + 24h * 7, calendar, recovery) <= at
+    :out(_, expected) => washed_and_free(expected, calendar, recovery) <= at
+    :dirty(since) => washed_and_free(max(since, now), calendar, recovery) <= at
+    :washed(signed_off) => dry_and_free(max(signed_off + drying, now), calendar, recovery) <= at
     :chilling(since) => since <= at
-    :shelved => now <= at
+    :shelved => dry_and_free(now, calendar, recovery) <= at
     :aside => false
   }
 }
@@ -65,10 +92,10 @@ const overdue_guess = 24h * 7
 
 // The earliest time from which a new promise can count a piece's chill. That's in the past only for
 // one that has been chilling since then. It's none if the piece is set aside.
-pub fn Place.free_from(self, recovery: Recovery, now: Moment) -> Moment? {
+pub fn Place.free_from(self, calendar: Calendar, recovery: Recovery, now: Moment) -> Moment? {
   claim (result is none) == (self is :aside)
   claim every at: Moment {
-    (result is some(from) and from <= at) == @is_free_by(at, recovery, now)
+    (result is some(from) and from <= at) == @is_free_by(at, calendar, recovery, now)
   }
 
   // Nothing is counted on while it would still be away, dirty or wet, or for a chill that it
@@ -86,34 +113,47 @@ pub fn Place.free_from(self, recovery: Recovery, now: Moment) -> Moment? {
     }
   }
 
-  match self {
-    :out(_, expected) if expected < now => now + overdue_guess + recovery.cleaning()
-    :out(_, expected) => expected + recovery.cleaning()
-    :dirty(since) => max(now, since) + recovery.cleaning()
-    :washed(at) => max(now, at + recovery.drying())
-    :chilling(since) => since
-    :shelved => now
-    :aside => none
+  // Nobody has to come in to start a chill.
+  claim if result is some(from) and recovery.chill_hours > 0 {
+    calendar.is_open(from) or self == :chilling(from)
   }
+
+  dry = match self {
+    :out(_, expected) if expected < now => dry_after(now + overdue_guess, calendar, recovery)
+    :out(_, expected) => dry_after(expected, calendar, recovery)
+    :dirty(since) => dry_after(max(now, since), calendar, recovery)
+    :washed(at) => max(now, at + recovery.drying())
+    :chilling(since) => return since
+    :shelved => now
+    :aside => return none
+  }
+
+  free_after(dry, calendar, recovery)
 }
 
-// The same, for warnings and the desk's plan. A dirty piece's wash may be under way, so its hours
-// run from check-in, and it can be signed off at any moment after that.
-pub fn Place.planned_from(self, recovery: Recovery, now: Moment) -> Moment? {
+// For warnings and the desk's plan, a dirty piece's wash may be under way. So its hours run from
+// check-in, and it can be signed off at any open moment after that.
+pub fn planned_dry(since: Moment, calendar: Calendar, recovery: Recovery, now: Moment) -> Moment {
+  calendar.next_open(max(now, calendar.after_work(since, recovery.washing()))) + recovery.drying()
+}
+
+// The same as `free_from`, for warnings and the desk's plan.
+pub fn Place.planned_from(self, calendar: Calendar, recovery: Recovery, now: Moment) -> Moment? {
   claim if self is :dirty(since) {
-    result == max(now, since + 1h * recovery.wash_hours) + 1h * recovery.dry_hours
+    signed_off = calendar.next_open(max(now, calendar.after_work(since, 1h * recovery.wash_hours)))
+    result == dry_and_free(signed_off + 1h * recovery.dry_hours, calendar, recovery)
   } else {
-    result == @free_from(recovery, now)
+    result == @free_from(calendar, recovery, now)
   }
 
   // A piece that a booking was just accepted on is never too late for the plan.
   claim every at: Moment {
-    if @is_free_by(at, recovery, now) { result is some(from) and from <= at }
+    if @is_free_by(at, calendar, recovery, now) { result is some(from) and from <= at }
   }
 
   match self {
-    :dirty(since) => max(now, since + recovery.washing()) + recovery.drying()
-    else => @free_from(recovery, now)
+    :dirty(since) => free_after(planned_dry(since, calendar, recovery, now), calendar, recovery)
+    else => @free_from(calendar, recovery, now)
   }
 }
 

@@ -1,3 +1,5 @@
+import ./schedule { always }
+
 const pack = Recovery { wash_hours: 2, dry_hours: 1, chill_hours: 24, freezer_slots: 1 }
 const cooler = Recovery { wash_hours: 2, dry_hours: 6, chill_hours: 0, freezer_slots: 0 }
 
@@ -18,22 +20,23 @@ test "a cooler is ready once it's dry, and never while it's dirty" {
 
 test "a piece that's out is counted on from when it's expected, or if it's overdue, from a week off" {
   place = Place.out("loan", hour(10))
-  expect place.condition(pack, hour(10)) is :out and place.free_from(pack, hour(10)) == hour(13)
+  expect place.condition(pack, hour(10)) is :out
+    and place.free_from(always(), pack, hour(10)) == hour(13)
   n = each(11, 500)
   expect place.condition(pack, hour(n)) is :overdue
-  expect place.free_from(pack, hour(n)) == hour(n + 168 + 3)
+  expect place.free_from(always(), pack, hour(n)) == hour(n + 168 + 3)
 }
 
 test "a wash that's put off puts off the chill" {
-  expect Place.dirty(hour(10)).planned_from(pack, hour(11)) == hour(13)
-  expect Place.dirty(hour(10)).planned_from(pack, hour(20)) == hour(21)
+  expect Place.dirty(hour(10)).planned_from(always(), pack, hour(11)) == hour(13)
+  expect Place.dirty(hour(10)).planned_from(always(), pack, hour(20)) == hour(21)
 }
 
 test "a new promise leaves the whole wash, however long a pack has been dirty" {
-  expect Place.dirty(hour(each(0, 19, 20))).free_from(pack, hour(20)) == hour(23)
+  expect Place.dirty(hour(each(0, 19, 20))).free_from(always(), pack, hour(20)) == hour(23)
 }
 
 test "hours on the shelf don't count as chill, but hours in the freezer do" {
-  expect Place.washed(hour(10)).free_from(pack, hour(50)) == hour(50)
-  expect Place.chilling(hour(10)).free_from(pack, hour(50)) == hour(10)
+  expect Place.washed(hour(10)).free_from(always(), pack, hour(50)) == hour(50)
+  expect Place.chilling(hour(10)).free_from(always(), pack, hour(50)) == hour(10)
 }

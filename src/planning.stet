@@ -15,21 +15,23 @@ import ./state { Models, Pieces, State, known_model }
 pub fn outlook(db: State, now: Moment) -> Outlook {
   claim result.now == now and fit.is_outlook_of(result, db)
 
-  needs = access.booked_terms(db, now).flat_map(((id, booked)) => needs_of(db.models, id, booked))
+  calendar = db.calendar(now)
+  needs = access.booked_terms(db, now)
+    .flat_map(((id, booked)) => needs_of(db.models, calendar, id, booked))
   Outlook {
     now,
-    calendar: db.calendar(now),
+    calendar,
     freezer_slots: db.freezer_slots,
-    supplies: supplies(db.pieces, db.models, now),
+    supplies: supplies(db.pieces, db.models, calendar, now),
     needs,
   }
 }
 
-fn supplies(pieces: Pieces, models: Models, now: Moment) -> List<Supply> {
+fn supplies(pieces: Pieces, models: Models, calendar: Calendar, now: Moment) -> List<Supply> {
   claim every model_id: Text {
     every at: Moment {
       result.count(it => it.model_id == model_id and it.from <= at)
-        == fit.clean_pieces(pieces, models, now, model_id, at)
+        == fit.clean_pieces(pieces, models, calendar, now, model_id, at)
     }
   }
 
@@ -40,38 +42,40 @@ fn supplies(pieces: Pieces, models: Models, now: Moment) -> List<Supply> {
       every at: Moment {
         found.count(it => it.model_id == model_id and it.from <= at) == rows[..done].count(row => {
           row.1.model_id == model_id
-            and row.1.place.is_free_by(at, fit.recovery_of(models, model_id), now)
+            and row.1.place.is_free_by(at, calendar, fit.recovery_of(models, model_id), now)
         })
       }
     }
 
     recovery = known_model(models, piece.model_id).recovery
-    found.push(supply_of(tag, piece, recovery, now) else continue)
+    found.push(supply_of(tag, piece, calendar, recovery, now) else continue)
   }
 
   found
 }
 
-pub fn supply_of(tag: Str, piece: Piece, recovery: Recovery, now: Moment) -> Supply? {
+pub fn supply_of(
+  tag: Str,
+  piece: Piece,
+  calendar: Calendar,
+  recovery: Recovery,
+  now: Moment,
+) -> Supply? {
   Supply {
     tag,
     model_id: piece.model_id,
-    from: try piece.place.free_from(recovery, now),
-    planned_from: try piece.place.planned_from(recovery, now),
+    from: try piece.place.free_from(calendar, recovery, now),
+    planned_from: try piece.place.planned_from(calendar, recovery, now),
     is_overdue: piece.place.condition(recovery, now) is :overdue,
   }
 }
 
-pub fn needs_of(models: Models, loan_id: Str, booked: Terms) -> List<Need> {
-  claim identical(result, fit.needs_in(models, loan_id, booked))
+pub fn needs_of(models: Models, calendar: Calendar, loan_id: Str, booked: Terms) -> List<Need> {
+  claim identical(result, fit.needs_in(models, calendar, loan_id, booked))
 
-  booked.lines.map(line => Need {
-    loan_id,
-    model_id: line.model_id,
-    quantity: line.quantity,
-    recovery: known_model(models, line.model_id).recovery,
-    pickup: booked.pickup,
-    due: booked.due,
+  booked.lines.map(line => {
+    recovery = known_model(models, line.model_id).recovery
+    Need(calendar, loan_id, line, recovery, booked.pickup, booked.due)
   })
 }
 
@@ -85,7 +89,7 @@ pub fn obstacle(models: Models, current: Outlook, loan_id: Str, wanted: Terms) -
   }
 
   promised = current.needs.filter(need => need.loan_id == loan_id)
-  asked = needs_of(models, loan_id, wanted)
+  asked = needs_of(models, current.calendar, loan_id, wanted)
   kept = asked.filter(need => promised.any(it => is_within(need, it)))
   more = asked.filter(need => not promised.any(it => is_within(need, it)))
   var others = current.without(loan_id)
@@ -97,7 +101,7 @@ pub fn obstacle(models: Models, current: Outlook, loan_id: Str, wanted: Terms) -
   prove every need in more { asked.has(need) }
   prove is_permutation(asked, kept + more)
   prove is_permutation(all, others.needs + more)
-  proof fit_proofs.lines_are_different_models(models, loan_id, wanted)
+  proof fit_proofs.lines_are_different_models(models, current.calendar, loan_id, wanted)
   prove every need in more { more.count(it => it.model_id == need.model_id) == 1 }
   spec chills = schedule.chills(others.needs, others.now) + schedule.chills(more, others.now)
   prove every need in more {
@@ -130,7 +134,8 @@ fn is_within(need: Need, promised: Need) -> Bool {
 const longest_loan = 24h * 14
 const furthest_pickup = 24h * 366
 
-// Why a loan can't run at these times, whatever the hours. A pickup that's being kept may have passed.
+// Why a loan can't run at these times, whatever the hours. A pickup that's being kept may have
+// passed.
 pub fn timing_problem(pickup: Moment, due: Moment, now: Moment, kept_pickup: Moment?) -> Str? {
   claim (result is none) == fit.has_good_times(pickup, due, now, kept_pickup)
 
@@ -153,10 +158,21 @@ pub fn closed_ends(calendar: Calendar, pickup: Moment, due: Moment, kept: Terms?
 }
 
 // What someone is told if either of those two checks refuses their times.
-pub fn times_refusal(hours: OpeningHours?, outlook: Outlook, pickup: Moment, due: Moment, kept: Terms?) -> Text? {
-  claim (result is none) == (fit.has_good_times(pickup, due, outlook.now, kept?.pickup) and fit.has_open_times(outlook.calendar, pickup, due, kept))
+pub fn times_refusal(
+  hours: OpeningHours?,
+  outlook: Outlook,
+  pickup: Moment,
+  due: Moment,
+  kept: Terms?,
+) -> Text? {
+  claim (result is none)
+    == (fit.has_good_times(pickup, due, outlook.now, kept?.pickup)
+      and fit.has_open_times(outlook.calendar, pickup, due, kept))
 
-  if timing_problem(pickup, due, outlook.now, kept?.pickup) is some(problem) { return Text(problem) }
+  if timing_problem(pickup, due, outlook.now, kept?.pickup) is some(problem) {
+    return Text(problem)
+  }
+
   ends = closed_ends(outlook.calendar, pickup, due, kept)
   if ends.is_empty() { return none }
   saved = hours else panic("it's always open until there are hours")

@@ -17,12 +17,12 @@ import ./state { empty_desk }
 
 with scenarios
 
-fn status_of(client: TestClient, id: Str) -> Status {
+pub fn status_of(client: TestClient, id: Str) -> Status {
   client.send(Server.loans.one(id)).summary.status
 }
 
 // How many of the booking's first line the catalog shows as free.
-fn shown_free(client: TestClient, wanted: Terms) -> Int? {
+pub fn shown_free(client: TestClient, wanted: Terms) -> Int? {
   period = Period { pickup: wanted.pickup, due: wanted.due }
   offers = client.send(Server.catalog.search(period, none)).offers
   offers.first_where(it => it.id == wanted.lines[0].model_id)?.availability?.free

@@ -139,7 +139,8 @@ pub fn bookings_change_alone(before: State, after: State) -> Bool {
 
 pub fn hours_change_alone(before: State, after: State) -> Bool {
   after.hours == before.hours
-    or (after.loans.all_changes(before.loans, (_, _, _) => false) and after.pieces.all_changes(before.pieces, (_, _, _) => false))
+    or (after.loans.all_changes(before.loans, (_, _, _) => false)
+      and after.pieces.all_changes(before.pieces, (_, _, _) => false))
 }
 
 pub fn bookings_fit(before: State, after: State, tx: Tx) -> Bool {

@@ -8,13 +8,19 @@
 //     └─ freezer room ┘
 //     └─────────────────── pieces ────────────────┘
 //
+// Closed times stretch both. The wash pauses, and a dry piece waits for someone to put it in. If
+// nobody is in when a chill has to start, it starts at the closing before, and takes room from
+// then.
+//
 // Pieces of one model are interchangeable, so they can be shared out exactly when no moment needs
 // more than are clean by then. schedule.tests compares that with trying every way to share them.
-import ../share/gear { Quantity, Recovery, Slots }
+import ../share/gear { Line, Quantity, Recovery, Slots }
 import ./calendar { Calendar }
+import ./pieces { dry_after, free_after }
 import ./timeline { Span, held, load, turning_points }
 
-// One line of a booking that hasn't been collected.
+// One line of a booking that hasn't been collected. `in_by` is the last open moment at which its
+// chill can start, and `recovered` is when its pieces can start their next one.
 pub data Need {
   loan_id: Text,
   model_id: Text,
@@ -22,7 +28,29 @@ pub data Need {
   recovery: Recovery,
   pickup: Moment,
   due: Moment,
-} where pickup < due
+  in_by: Moment,
+  recovered: Moment,
+} where pickup < due <= recovered
+
+pub fn Need.new(
+  calendar: Calendar,
+  loan_id: Str,
+  line: Line,
+  recovery: Recovery,
+  pickup: Moment,
+  due: Moment,
+) -> Need {
+  Need {
+    loan_id,
+    model_id: line.model_id,
+    quantity: line.quantity,
+    recovery,
+    pickup,
+    due,
+    in_by: calendar.last_open(pickup - recovery.chilling()),
+    recovered: free_after(dry_after(due, calendar, recovery), calendar, recovery),
+  }
+}
 
 // A piece that can be counted on, and the earliest that its chill can start. A new promise goes by
 // `from`, and the forecast by `planned_from`, which is sooner if its wash may be under way. If it's
@@ -30,26 +58,32 @@ pub data Need {
 pub data Supply { tag: Text, model_id: Text, from: Moment, planned_from: Moment, is_overdue: Bool }
 
 // All that the decision depends on. It says nothing of who has booked what.
-pub data Outlook { now: Moment, calendar: Calendar, freezer_slots: Slots, supplies: List<Supply>, needs: List<Need> }
+pub data Outlook {
+  now: Moment,
+  calendar: Calendar,
+  freezer_slots: Slots,
+  supplies: List<Supply>,
+  needs: List<Need>,
+}
 
 // The pieces that a need holds. Once its pickup has passed, it may be collected at any moment.
 pub fn Need.hold(self, now: Moment) -> Span {
   claim result.from == max(@pickup, now) - 1h * @recovery.chill_hours
-  claim result.until == @due + 1h * (@recovery.wash_hours + @recovery.dry_hours)
+  claim result.until == @recovered
   claim result.amount == @quantity
 
   from = max(@pickup, now) - @recovery.chilling()
-  Span { from, until: @due + @recovery.cleaning(), amount: @quantity }
+  Span { from, until: @recovered, amount: @quantity }
 }
 
 // The freezer room that it holds from now on. Gear that's collected late stays in the freezer.
 pub fn Need.chill(self, now: Moment) -> Span {
-  claim result.from == max(now, @pickup - 1h * @recovery.chill_hours)
+  claim result.from == max(now, @in_by)
   claim result.until == if now < @pickup { @pickup } else { @due }
   claim result.amount == @quantity * @recovery.freezer_slots
 
   Span {
-    from: max(now, @pickup - @recovery.chilling()),
+    from: max(now, @in_by),
     until: if now < @pickup { @pickup } else { @due },
     amount: @quantity * @recovery.freezer_slots,
   }

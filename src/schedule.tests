@@ -3,8 +3,10 @@ const plate = Recovery { wash_hours: 1, dry_hours: 0, chill_hours: 2, freezer_sl
 
 pub fn hour(n: Int) -> Moment { Moment.epoch() + 1h * n }
 
+pub fn always() -> Calendar { Calendar.always_open() }
+
 pub fn packs(loan_id: Str, quantity: Quantity, pickup: Int, due: Int) -> Need {
-  Need { loan_id, model_id: "pack", quantity, recovery: pack, pickup: hour(pickup), due: hour(due) }
+  Need(always(), loan_id, Line { model_id: "pack", quantity }, pack, hour(pickup), hour(due))
 }
 
 // It's hour 0, and each pack is free from the hour that's given.
@@ -20,7 +22,7 @@ pub fn outlook(free_from: [Int], needs: List<Need>, freezer_slots: Slots = 9) ->
     })
   }
 
-  Outlook { now: hour(0), calendar: Calendar.always_open(), freezer_slots, supplies, needs }
+  Outlook { now: hour(0), calendar: always(), freezer_slots, supplies, needs }
 }
 
 test "a warm pack needs its whole chill, and one in the freezer has a head start" {
@@ -62,11 +64,11 @@ pub type Soon = Int where 0 <= it <= 15
 pub data Ask { packs: Few, plates: Few, pickup: Soon, length: Few }
 
 pub fn Ask.needs(self, loan_id: Str) -> List<Need> {
-  base = packs(loan_id, 1, @pickup + 1, @pickup + 2 + @length)
+  (pickup, due) = (hour(@pickup + 1), hour(@pickup + 2 + @length))
   var needs = List<Need>()
-  if Quantity.of(@packs) is some(quantity) { needs.push(Need { ..base, quantity }) }
-  if Quantity.of(@plates) is some(quantity) {
-    needs.push(Need { ..base, quantity, model_id: "plate", recovery: plate })
+  for (model_id, count, recovery) in [("pack", @packs, pack), ("plate", @plates, plate)] {
+    quantity = Quantity.of(count) else continue
+    needs.push(Need(always(), loan_id, Line { model_id, quantity }, recovery, pickup, due))
   }
 
   needs

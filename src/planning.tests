@@ -1,19 +1,22 @@
 // When a piece that's dirty or overdue is counted on, for a new promise and for a warning.
+import time
+import server/private_rows { Private }
 import server/scenarios { TestClient }
 import ../share/gear { Model }
+import ../share/opening { Shift }
 import ../share/terms { Status }
 import ./bookings
 import ./catalog { Period }
 import ./counter
 import ./forecast { Cause }
 import ./helpers {
-  Depot, at, book_for, desk_piece, gel_pack, hand_out, lead_of, line, make_move, make_ready,
+  Depot, at, book_for, date, desk_piece, gel_pack, hand_out, lead_of, line, make_move, make_ready,
   seen_booking, stocked, terms_for, wait_until,
 }
 import ./loans
 import ./main { play }
 import ./pieces { Place }
-import ./state { empty_desk }
+import ./state { Loan, empty_desk }
 
 with scenarios
 
@@ -33,21 +36,44 @@ pub fn shown_free(client: TestClient, wanted: Terms) -> Int? {
 type Hours = Int where 0 <= it <= 4
 type Ago = Int where 0 <= it <= 6
 
-// Staff start on a piece now, take each step's full time and never pause. Returns when it's ready.
-fn rehearse(start: Place, recovery: Recovery, now: Moment) -> Moment? {
-  var place = copy start, clock = now
+type Opens = Int where 0 <= it <= 12
+type Length = Int where 1 <= it <= 12
+
+// The same hours every day, in UTC, except that it may be closed on the first Tuesday.
+pub data Rota { opens: Opens, length: Length, has_holiday: Bool }
+
+pub fn Rota.hours(self) -> OpeningHours {
+  (opens, closes) = (time.time_of_day(at(0, @opens)), time.time_of_day(at(0, @opens + @length)))
+  week = List.filled(7, some(Shift { opens, closes }))
+  OpeningHours { zone: "UTC", week, closed_dates: if @has_holiday { [date(1)] } else { [] } }
+}
+
+// Whether anyone is in, without asking the code that's under test.
+pub fn is_in(rota: Rota?, moment: Moment) -> Bool {
+  Rota { opens, length, has_holiday } = rota else return true
+  day = (moment - at(0, 0)) / 24h
+  [day - 1, day].any(
+    it => not (has_holiday and it == 1) and at(it, opens) <= moment <= at(it, opens + length)
+  )
+}
+
+// Staff start on a piece now, take each step's full time and pause only while they're not in.
+// Returns when it's ready.
+pub fn rehearse(start: Place, recovery: Recovery, rota: Rota?, now: Moment) -> Moment? {
+  var place = copy start, clock = now, washed_hours = 0
   loop {
     match place.condition(recovery, clock) {
       :ready => return clock
       :aside => return none
       :overdue => place = :out("lent", now + 24h * 7)
       :out if place == :out("lent", clock) => place = :dirty(clock)
+      :dirty if washed_hours >= recovery.wash_hours and is_in(rota, clock) => place = :washed(clock)
       :dirty => {
-        clock += 1h * recovery.wash_hours
-        place = :washed(clock)
+        if is_in(rota, clock + 30m) { washed_hours += 1 }
+        clock += 1h
       }
-      :warm => place = :chilling(clock)
-      :out | :drying | :chilling => clock += 1h
+      :warm if is_in(rota, clock) => place = :chilling(clock)
+      :out | :drying | :warm | :chilling => clock += 1h
     }
   }
 }
@@ -57,20 +83,132 @@ test "a piece is promised for just the pickups that staff could have it ready fo
   dry_hours: Hours,
   chill_hours: Hours,
   ago: Ago,
+  some_rota: Rota,
 ) {
-  (now, then) = (at(0, 9), at(0, 9 - ago))
+  (now, then, rota) = (at(0, 9), at(0, 9 - ago), each(none, some(some_rota)))
   recovery = Recovery { wash_hours, dry_hours, chill_hours, freezer_slots: 0 }
   var db = empty_desk()
+  db.hours = rota.map(it => it.hours())
   db.models.put("gel", Model { ..gel_pack(), recovery })
-  (today, next_week) =
-    (List.filled_by(20, i => at(0, 10 + i)), List.filled_by(20, i => at(7, 5 + i)))
+  (this_week, next_week) =
+    (List.filled_by(60, i => at(0, 10 + i)), List.filled_by(60, i => at(7, 5 + i)))
   (away, overdue) = (Place.out("lent", now + 1h * ago), Place.out("lent", then - 1m))
   for place in [away, overdue, :dirty(then), :washed(then), :chilling(then), :shelved, :aside] {
     db.pieces.put("G-01", Piece { model_id: "gel", place })
-    ready = rehearse(place, recovery, now)
-    for pickup in today + next_week {
+    (ready, current) = (rehearse(place, recovery, rota, now), outlook(db, now))
+    for pickup in this_week + next_week {
       wanted = terms_for(pickup, pickup + 1h, [line("gel", 1)])
-      expect can_promise(db, now, "new", wanted) == (ready is some(from) and from <= wanted.pickup)
+      expect (obstacle(db.models, current, "new", wanted) is none)
+        == (ready is some(from) and from <= wanted.pickup)
+    }
+  }
+}
+
+// ## Against a search of every plan, in opening hours
+
+type Few = Int where 1 <= it <= 3
+type Turn = Int where 0 <= it <= 15
+type Spot = shelved | dirty | drying | chilling(Ago) | back_in(Turn)
+
+// Its times count open hours from now.
+data Ask { is_double: Bool, pickup: Turn, length: Few }
+
+pub data Workshop {
+  rota: Rota,
+  wash: Hours,
+  dry: Hours,
+  chill: Ago,
+  room: Few,
+  hour: Turn,
+  spots: [Spot; 3],
+  asks: [Ask; 5],
+}
+
+pub fn Workshop.now(self) -> Moment { at(0, 8 + @hour) }
+
+pub fn Workshop.recovery(self) -> Recovery {
+  Recovery {
+    wash_hours: @wash,
+    dry_hours: @dry,
+    chill_hours: @chill,
+    freezer_slots: min(@chill, 1),
+  }
+}
+
+fn Workshop.place(self, piece: Int) -> Place {
+  match @spots[piece] {
+    :dirty => :dirty(@now())
+    :drying => :washed(@now())
+    :chilling(ago) if @chill > 0 => :chilling(@now() - 1h * ago)
+    :shelved | :chilling(_) => :shelved
+    :back_in(hours) => :out("lent", @now() + 1h * hours)
+  }
+}
+
+pub fn Workshop.saved(self) -> State {
+  var db = empty_desk()
+  db.hours = @rota.hours()
+  db.freezer_slots = @room
+  db.models.put("gel", Model { ..gel_pack(), recovery: @recovery() })
+  for i in 0..3 {
+    db.pieces.put("G-{i}", Piece { model_id: "gel", place: @place(i) })
+  }
+
+  db
+}
+
+pub fn Workshop.wanted(self) -> List<Terms> {
+  open = List.filled_by(24 * 12, n => @now() + 1h * (n + 1)).filter(it => is_in(@rota, it))
+  @asks.map(ask => {
+    terms_for(open[ask.pickup], open[ask.pickup + ask.length], [
+      line("gel", if ask.is_double { 2 } else { 1 }),
+    ])
+  })
+}
+
+// Tries every piece for each of `units`, which are for one piece each and in order of pickup.
+// `given` has the pieces of the first few.
+fn Workshop.has_plan(self, units: [Terms], given: List<Int>) -> Bool {
+  unit = units.get(given.size) else return true
+  any piece in 0..3 {
+    place = match given.find_last_where(it => it == piece) {
+      some(i) => Place.out("lent", units[i].due)
+      none => @place(piece)
+    }
+
+    rehearse(place, @recovery(), @rota, @now()) is some(ready)
+      and ready <= unit.pickup
+      and @has_plan(units, given + [piece])
+  }
+}
+
+// Staff put each piece in as late as they can, which takes the least room.
+fn Workshop.has_room(self, units: [Terms]) -> Bool {
+  var taken = Map<Moment, Int>()
+  for unit in units.filter(_ => @chill > 0) {
+    var clock = unit.pickup
+    while clock > @now() and not (is_in(@rota, clock) and clock + 1h * @chill <= unit.pickup) {
+      clock -= 1h
+      taken.get_or_insert(clock, 0) += 1
+    }
+  }
+
+  taken.all((_, slots) => slots <= @room)
+}
+
+test "a booking is accepted exactly when staff who keep the hours could serve it and the rest" (
+  shop: Workshop,
+) {
+  var db = shop.saved(), promised = List<Terms>()
+  for i, wanted in shop.wanted() {
+    units = (promised + [wanted])
+      .flat_map(it => List.filled(it.quantity_of("gel"), it))
+      .sorted_by(it => it.pickup)
+    is_accepted = can_promise(db, shop.now(), "{i}", wanted)
+    expect is_accepted == (shop.has_plan(units, []) and shop.has_room(units))
+    if is_accepted {
+      promised.push(wanted)
+      db.loans.put("{i}", Private("east", Loan { terms: wanted, note: "" }))
     }
   }
 }

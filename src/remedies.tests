@@ -9,6 +9,7 @@ import ./counter
 import ./forecast { Forecast }
 import ./helpers { at, cooler_with, gel_pack, ice_plate, line, terms_for }
 import ./pieces { Piece, Place }
+import ./planning { Rota, is_in }
 import ./schedule { Need }
 import ./state { Loan, State, empty_desk }
 
@@ -31,14 +32,16 @@ fn Ask.terms(self) -> Terms {
   terms_for(at(0, @pickup), at(0, @pickup + @length), lines)
 }
 
-// The bookings aren't checked, as if gear had been lost or the freezer had shrunk since.
-data Desk { packs: [Spot; 4], plates: [Spot; 3], room: Room, asks: [Ask; 4] }
+// The bookings aren't checked, as if gear had been lost or the freezer had shrunk, or the hours
+// had changed since.
+data Desk { packs: [Spot; 4], plates: [Spot; 3], room: Room, asks: [Ask; 4], rota: Rota? = none }
 
 fn now() -> Moment { at(0, 2) }
 
 fn Desk.saved(self) -> State {
   var db = empty_desk()
   db.freezer_slots = @room
+  db.hours = @rota.map(it => it.hours())
   quick = Recovery { wash_hours: 1, dry_hours: 0, chill_hours: 2, freezer_slots: 1 }
   db.models.put("gel", Model { ..gel_pack(), recovery: quick })
   db.models.put("plate", Model {
@@ -133,6 +136,7 @@ test "every remedy is accepted, ends its shortage and takes nothing from another
     for remedy in remedies_for(before.models, planning.outlook(before, now()), booked, risk) {
       after = changed(before, id, booked, remedy.terms) else panic("a remedy was refused")
       expect missing(forecast_of(after), id, risk.need.model_id) == 0
+      if remedy.fix is :pick_up_later(later) { expect is_in(desk.rota, later) }
       expect_takes_nothing(before, after, id)
     }
   }

@@ -19,6 +19,9 @@ pub table End | word: Str {
   due         | "return"
 }
 
+// Such as "pickup and return".
+pub fn name_ends(ends: [End]) -> Text { ends.map(end => end.word).join(" and ") }
+
 pub type Stage = booked | out | returned | canceled
 
 // A stage, along with what the clock has made of it.

@@ -91,6 +91,7 @@ h1 .badge { vertical-align: middle }
 .loan h2 { font-size: 1rem }
 .loan .list > li { padding-block: 0.5rem }
 .risk { border-color: light-dark(#f0b4b4, #7a3434); background: color-mix(in oklab, #dc2626 5%, var(--card)) }
+.closed-times { max-width: none; margin: 0 }
 .shortfall { display: flex; flex-wrap: wrap; align-items: center; gap: 0.375rem }
 .shortfall p { flex-basis: 100%; max-width: none; margin: 0 }
 .shortfall button { height: auto; min-height: 1.75rem; white-space: normal; text-align: start; background: var(--card); border: 1px solid var(--border) }

@@ -17,6 +17,7 @@ import ./pantries
 import ./people { invited }
 import ./remedies { Remedy }
 import ./stock
+import ./hours
 
 // This fails if a user can see or change what's another's, or use what's only for staff. It finds
 // each export by itself.
@@ -166,6 +167,7 @@ fn set_up_users(name: Str) -> Customer {
 // Gives the test a working example of each call whose arguments it couldn't guess.
 fn use_the_desk(name: Str, lead: TestClient, admin: TestClient) {
   set_hours(admin, office_hours())
+  _ = admin.send(Server.hours.preview(office_hours()))
   model = Model { ..cooler_with(none), name: Name.of("{name} cooler") else never }
   cooler = admin.send(Server.stock.add_model(model))
   _ = admin.send(Server.stock.add_pieces(cooler, "C", 20))

@@ -1,7 +1,9 @@
 // Shares the pieces out among the bookings, to tell staff what to prepare and what will fall short.
 // It's worked out afresh each time and never saved, so it can't change anyone's booking.
 import ../share/gear { Line }
+import ../share/terms { End }
 import ./calendar { Calendar }
+import ./planning
 import ./schedule { Need, Outlook, Supply }
 
 // A piece, and a booking that it's meant for. If it's late, the pickup is when it can be collected,
@@ -15,13 +17,27 @@ pub type Cause = not_in_time(ready_at: Moment?) | no_room
 // A line of a booking that will be `missing` pieces short at pickup.
 pub data Risk { need: Need, missing: Int, cause: Cause }
 
-// Both lists are in order of the pickups that were booked.
-pub data Forecast { stints: List<Stint> = [], risks: List<Risk> = [] }
+// A booking whose `ends` fall while the warehouse is closed. It keeps its gear all the same.
+pub data LockedOut { pickup: Moment, ends: List<End> }
+
+// Both lists are in order of the pickups that were booked, and `locked_out` is by loan id.
+pub data Forecast {
+  stints: List<Stint> = [],
+  risks: List<Risk> = [],
+  locked_out: Map<Text, LockedOut> = Map(),
+}
 
 pub fn Forecast.new(outlook: Outlook) -> Forecast {
   var forecast = Forecast.of_pieces(outlook)
   forecast.add_crowding(outlook)
   forecast.risks.sort_by(risk => risk.need.pickup)
+  for need in outlook.needs {
+    ends = planning.closed_ends(outlook.calendar, need.pickup, need.due, none)
+    if not ends.is_empty() {
+      forecast.locked_out[need.loan_id] = LockedOut { pickup: need.pickup, ends }
+    }
+  }
+
   forecast
 }
 
@@ -110,7 +126,17 @@ fn Forecast.add_crowding(edit self, outlook: Outlook) {
 
 // Their ids, in order of pickup.
 pub fn Forecast.loans_at_risk(self) -> List<Text> {
-  Set.of(@risks.map(risk => risk.need.loan_id)).keys()
+  short = @risks.map(risk => (risk.need.loan_id, risk.need.pickup))
+  all = short + @locked_out.map((id, locked) => (id, locked.pickup))
+  Set.of(all.sorted_by(it => it.1).map(it => it.0)).keys()
+}
+
+pub fn Forecast.is_at_risk(self, loan_id: Str) -> Bool {
+  @locked_out.has(loan_id) or @risks.any(risk => risk.need.loan_id == loan_id)
+}
+
+pub fn Forecast.closed_ends(self, loan_id: Str) -> List<End> {
+  @locked_out.get(loan_id)?.ends else []
 }
 
 pub fn Forecast.risks_for(self, loan_id: Str) -> List<Risk> {

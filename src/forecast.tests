@@ -62,7 +62,7 @@ test "every piece that's booked is planned in time or reported missing, and none
 ) {
   var stock = small_stock(free_from, 99)
   for i, ask in asks { stock.needs += ask.needs("{i}") }
-  Forecast { stints, risks } = Forecast(stock)
+  Forecast { stints, risks, .. } = Forecast(stock)
   for need in stock.needs {
     own = stints.filter(it => it.need.loan_id == need.loan_id and it.need.model_id == need.model_id)
     missing = risks.filter(it => it.need == need).sum(it => it.missing)
@@ -205,7 +205,7 @@ test "no time in a plan or a warning comes from the guess, or counts on an overd
   lent: [Away; 4],
   asks: [Ask; 4],
 ) {
-  Forecast { stints, risks } = week_ahead(hour(guess) + 1m, lent, asks, hour(-999))
+  Forecast { stints, risks, .. } = week_ahead(hour(guess) + 1m, lent, asks, hour(-999))
   expect stints.all(it => it.need.pickup == it.need.pickup.round_down(1h))
   for risk in risks {
     :not_in_time(some(ready)) = risk.cause else continue

@@ -3,8 +3,11 @@ import calls { Edit }
 import time { Date }
 import server/backend { Now, Staff, Tx, User }
 import ../share/opening { OpeningHours }
+import ../share/terms { End }
 import ./access
+import ./forecast { Forecast }
 import ./local_days { LocalDays }
+import ./planning
 import ./state { State }
 
 // `today` is the date at the warehouse.
@@ -15,6 +18,33 @@ export query show(user: User, db: State, now: Now) -> ShownHours? {
   _ = access.viewer(db, user.id, user.role)
   hours = try db.hours
   ShownHours { hours, today: local_days.known(hours).date_of(now) }
+}
+
+// A booking that other hours would put at risk.
+pub data Affected {
+  key id: Text,
+  pantry: Text,
+  pickup: Moment,
+  closed_ends: List<End>,
+  is_short: Bool,
+}
+
+// The bookings that are on track now and wouldn't be with these hours, in order of pickup.
+// allow(mass-assignment): nothing is saved.
+export query preview(staff: Staff, db: State, now: Now, hours: OpeningHours) -> List<Affected> {
+  access.permit(staff.role, :manage)
+  check_zone(hours)
+  var trial = copy db
+  trial.hours = hours
+  (before, after) = (Forecast(planning.outlook(db, now)), Forecast(planning.outlook(trial, now)))
+  ids = after.loans_at_risk().filter(id => not before.is_at_risk(id))
+  access.all_visible(db, access.viewer(db, staff.id, staff.role), ids).map(it => Affected {
+    id: it.id,
+    pantry: it.pantry.name,
+    pickup: it.loan.terms.pickup,
+    closed_ends: after.closed_ends(it.id),
+    is_short: not after.risks_for(it.id).is_empty(),
+  })
 }
 
 // The hours are a fact, so they're never refused for what they do to a booking.

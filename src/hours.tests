@@ -1,5 +1,6 @@
 // Setting the hours, and what they do to bookings. The numbered cases are the owner's.
 import json
+import test_tabs { css }
 import server/scenarios { TestClient, kill, start }
 import ../share/terms { Terms }
 import ./account { joined, signed_in }
@@ -53,6 +54,7 @@ test "case 7: only the coordinator sets the hours, in a known zone, and they out
     set_hours(depot.coordinator, office_hours())
     for client in [copy depot.washer, copy ann] {
       expect set_hours(client, office_hours("Europe/Berlin")) fails e and e.kind is :forbidden
+      expect client.send(Server.hours.preview(office_hours())) fails e and e.kind is :forbidden
     }
 
     expect set_hours(depot.coordinator, office_hours(each("Mars/Olympus", ""))) fails e
@@ -221,5 +223,84 @@ test "case 5: a late return may be for a closed time, but a later pickup may not
     [warning] = ann.send(Server.loans.one(next)).warnings else panic("it's still at risk")
     expect warning.cause == :not_in_time(at(2, 19)) and warning.remedies.is_empty()
     expect desk_piece(wes, "C-01").next?.at == at(3, 8)
+  })
+}
+
+// ## Changing them
+
+// A has the cooler on Tuesday and B on Thursday, and C has both packs on Wednesday.
+fn three_bookings() -> (Depot, TestClient, List<Text>) {
+  (depot, ann) = one_of_each()
+  make_move(depot.washer, :soil, ["G-02"])
+  (
+    depot,
+    ann,
+    [
+      book_for(ann, one(depot.cooler, at(1, 9), at(1, 17))),
+      book_for(ann, one(depot.cooler, at(3, 9), at(3, 17))),
+      book_for(ann, terms_for(at(2, 10), at(2, 15), [line(depot.gel, 2)])),
+    ],
+  )
+}
+
+test "case 6: a closed date puts bookings at risk, and changes none of them" {
+  play(() => {
+    (depot, ann, ids) = three_bookings()
+    [_, b, c] = ids else never
+    (as_booked, holiday) =
+      (ids.map(id => seen_booking(ann, id).value), office_hours(closed: [date(2)]))
+    shown = depot.coordinator.send(Server.hours.preview(holiday))
+    expect shown.map(it => (it.id, it.closed_ends, it.is_short))
+      == [(c, [:pickup, :due], false), (b, [], true)]
+    expect ids.all(id => status_of(ann, id) is :booked)
+
+    set_hours(depot.coordinator, holiday)
+    expect ids.map(id => seen_booking(ann, id).value) == as_booked
+    expect ids.map(id => status_of(ann, id)) == [:booked, :at_risk, :at_risk]
+    expect ann.send(Server.loans.one(b)).warnings.map(it => it.cause) == [:not_in_time(at(3, 14))]
+    expect ann.send(Server.loans.one(c)).closed_ends == [:pickup, :due]
+    expect depot.coordinator.send(Server.hours.preview(holiday)).is_empty()
+
+    // It keeps its packs, which would otherwise be cold for Friday at 08:00.
+    expect shown_free(ann, one(depot.gel, at(4, 8), at(4, 17))) == 0
+    ann.send(Server.bookings.change(seen_booking(ann, c), one(depot.gel, at(2, 10), at(2, 15))))
+    expect status_of(ann, c) is :at_risk
+    set_hours(depot.coordinator, office_hours())
+    expect ids.all(id => status_of(ann, id) is :booked)
+  })
+}
+
+test "a loan that's out keeps its return time, and a closed booking can still be handed over" {
+  play(() => {
+    (depot, ann, ids) = three_bookings()
+    set_hours(depot.coordinator, office_hours(closed: [date(1)]))
+    wait_until(at(1, 9))
+    hand_out(depot.washer, ids[0], ["C-01"])
+    set_hours(depot.coordinator, office_hours(closed: [date(1), date(9)]))
+    shown = ann.send(Server.loans.one(ids[0]))
+    expect shown.summary.status is :out and shown.summary.back == at(1, 17)
+    expect shown.closed_ends.is_empty()
+  })
+}
+
+test "a booking at a closed time says why, to its pantry and on the desk" with test_tabs {
+  set_time_limit(3m)
+  play(() => {
+    (depot, ann, _) = three_bookings()
+    set_hours(depot.coordinator, office_hours(closed: [date(2)]))
+    why = "The warehouse is closed at this booking's pickup and return. Change its times"
+    desk = depot.washer.open_tab("/desk")
+    expect desk.texts(css(".desk-panel h2"))[0] == "At risk"
+    expect desk.texts(css(".risk p"))
+      == [why, "1 of 1 × Cooler won't be ready until Thu, Mar 4, 2:00 PM."]
+    tab = ann.open_tab("/catalog")
+    expect tab.texts(css(".notice")) == [
+      "The warehouse is closed at the pickup and return of your booking for Wed, Mar 3. Change its times",
+      "Some of your gear for Thu, Mar 4 won't be ready in time. See what could substitute",
+    ]
+    tab.click("Change its times")
+    tab.click("One fewer Gel pack")
+    tab.click("Save changes")
+    expect tab.texts(css("h1")) == ["Wed, Mar 3 At risk"] and tab.texts(css(".risk")) == [why]
   })
 }

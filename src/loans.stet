@@ -1,7 +1,7 @@
 // The loans that someone may see, and how each is getting on.
 import calls
 import server/backend { Now, User }
-import ../share/terms { Event, Status }
+import ../share/terms { End, Event, Status }
 import ./access { Visible }
 import ./bookings { Booking }
 import ./forecast { Cause, Forecast }
@@ -23,10 +23,12 @@ pub data Warning { item: Item, missing: Int, cause: Cause, remedies: List<Remedy
 // `still_out` is none once it's back, wherever it has gone since.
 pub data LentPiece { key tag: Text, name: Text, still_out: Sighting? }
 
+// `closed_ends` are the times of a waiting booking at which the warehouse is closed.
 pub data ShownLoan {
   summary: Summary,
   contact: Text,
   note: Text,
+  closed_ends: List<End>,
   warnings: List<Warning>,
   pieces: List<LentPiece>,
   history: List<Event>,
@@ -46,7 +48,7 @@ export query one(user: User, db: State, now: Now, id: Text) -> ShownLoan {
   show(db.models, db.pieces, outlook, Forecast(outlook), found)
 }
 
-// The bookings that will be short, in order of pickup.
+// The bookings that will be short or are for a closed time, in order of pickup.
 export query at_risk(user: User, db: State, now: Now) -> List<ShownLoan> {
   viewer = access.viewer(db, user.id, user.role)
   outlook = planning.outlook(db, now)
@@ -79,6 +81,7 @@ fn show(
     summary: summarize(models, pieces, forecast, outlook.now, visible),
     contact: pantry.contact,
     note: loan.note,
+    closed_ends: forecast.closed_ends(id),
     warnings: forecast.risks_for(id).map(risk => Warning {
       item: item(models, risk.need.model_id, risk.need.quantity),
       missing: risk.missing,
@@ -111,7 +114,7 @@ fn summarize(
   back = expected_back(pieces, id) else loan.terms.due
   status: Status = match loan.stage {
     :booked if loan.terms.due <= now => :lapsed
-    :booked => if forecast.risks_for(id).is_empty() { :booked } else { :at_risk }
+    :booked => if forecast.is_at_risk(id) { :at_risk } else { :booked }
     :out => if back < now { :overdue } else { :out }
     :returned => :returned
     :canceled => :canceled

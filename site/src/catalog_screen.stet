@@ -3,6 +3,7 @@ import calls
 import router
 import widgets/toasts
 import ../../share/gear { Line }
+import ../../share/terms { name_ends }
 import ../../src/account
 import ../../src/bookings
 import ../../src/catalog
@@ -68,10 +69,18 @@ view RiskNotices() {
 
   for loan in @at_risk else [] key loan.summary.booking.id {
     booking = loan.summary.booking
+    day = times.day(booking.terms.pickup)
     <p class="alert danger notice">
       <span>
-        "Some of your gear for {times.day(booking.terms.pickup)} won't be ready in time. "
-        <a href="/loans/{booking.id}">"See what could substitute"</a>
+        if not loan.closed_ends.is_empty() {
+          "The warehouse is closed at the {name_ends(loan.closed_ends)} of your booking for {day}. "
+          <a href="/loans/{booking.id}/change">"Change its times"</a>
+          " "
+        }
+        if not loan.warnings.is_empty() {
+          "Some of your gear for {day} won't be ready in time. "
+          <a href="/loans/{booking.id}">"See what could substitute"</a>
+        }
       </span>
     </p>
   }

@@ -1,7 +1,7 @@
-// What's beside the grid: bookings that will be short, overdue loans, and the next pickups.
+// What's beside the grid: bookings that are at risk, overdue loans, and the next pickups.
 import ../../src/loans { ShownLoan, Summary }
 import ./loan_parts { gear_of }
-import ./risks { RiskCard }
+import ./risks { RiskCard, are_just_short }
 import ./times
 
 pub view DeskPanel(
@@ -18,7 +18,7 @@ pub view DeskPanel(
 
   <aside id="attention" class="desk-panel" tabindex="-1" aria-label="Needs attention">
     <section>
-      <h2>"Will miss their chill"</h2>
+      <h2>if are_just_short(at_risk) { "Will miss their chill" } else { "At risk" }</h2>
       if at_risk.is_empty() { <p class="status success">"Every booking is on track."</p> }
       for loan in at_risk key loan.summary.booking.id { <RiskCard loan={loan}/> }
     </section>

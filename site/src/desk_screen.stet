@@ -18,6 +18,7 @@ import ./desk_moves { MoveQuestion }
 import ./desk_panel { DeskPanel }
 import ./empty_desk { EmptyDesk }
 import ./layout { Shell }
+import ./risks
 import ./times
 
 type Overlay =
@@ -137,7 +138,8 @@ view DeskScreen(edit show: View = :everything) at "/desk" in Shell {
     } else {
       if not @at_risk.is_empty() {
         <a class="alert danger narrow-only" href="#attention">
-          "{@at_risk.size.with_noun("booking", "bookings")} will be short"
+          "{@at_risk.size.with_noun("booking", "bookings")} "
+          if risks.are_just_short(@at_risk) { "will be short" } else { "at risk" }
         </a>
       }
       <div class="views">

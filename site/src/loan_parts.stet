@@ -2,9 +2,9 @@
 import calls
 import icons { Icon }
 import widgets/toasts
-import ../../share/terms { Status }
+import ../../share/terms { Status, name_ends }
 import ../../src/bookings
-import ../../src/loans { Summary, Warning }
+import ../../src/loans { ShownLoan, Summary, Warning }
 import ../../src/remedies { Fix }
 import ./times
 
@@ -14,6 +14,14 @@ pub view StatusBadge(status: Status) {
 
 pub fn gear_of(loan: Summary) -> Text {
   loan.items.map(item => "{item.quantity} × {item.name}").join(", ")
+}
+
+pub view ClosedTimes(loan: ShownLoan) {
+  <p class="closed-times">
+    <strong>"The warehouse is closed"</strong>
+    " at this booking's {name_ends(loan.closed_ends)}. "
+    <a href="/loans/{loan.summary.booking.id}/change">"Change its times"</a>
+  </p>
 }
 
 // What a booking will be short of, with a button for each way to mend that.

@@ -8,7 +8,7 @@ import ../../src/handling
 import ../../src/loans { ShownLoan, Summary }
 import ./counter_dialogs { HandOverDialog, LateDialog }
 import ./layout { Shell }
-import ./loan_parts { Shortfall, StatusBadge }
+import ./loan_parts { ClosedTimes, Shortfall, StatusBadge }
 import ./risks { RiskCard }
 import ./times
 
@@ -29,6 +29,7 @@ view LoanScreen(id: Text) at "/loans/{id}" in Shell {
     }
     if @is_staff and @summary.status is :out | :overdue { <ReturnButtons loan={@loan}/> }
   </header>
+  if not @loan.closed_ends.is_empty() { <div class="card risk"><ClosedTimes loan={@loan}/></div> }
   for warning in @loan.warnings key warning.item.model_id {
     <div class="card risk"><Shortfall loan={@summary} warning={warning}/></div>
   }

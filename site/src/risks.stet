@@ -1,12 +1,14 @@
-// The bookings that will be short, as staff see them.
+// The bookings that are at risk, as staff see them.
 import widgets/toasts
 import ../../src/loans { ShownLoan }
-import ./loan_parts { Shortfall }
+import ./loan_parts { ClosedTimes, Shortfall }
 import ./times
 
 pub fn short_of(at_risk: [ShownLoan], model_ids: [Text]) -> List<ShownLoan> {
   at_risk.filter(loan => loan.warnings.any(warning => model_ids.has(warning.item.model_id)))
 }
+
+pub fn are_just_short(at_risk: [ShownLoan]) -> Bool { at_risk.all(loan => loan.closed_ends.is_empty()) }
 
 // Says what's been recorded about some gear, and whether any booking is now short of it.
 pub fn announce(news: Str, model_ids: [Text]) {
@@ -31,6 +33,7 @@ pub view RiskCard(loan: ShownLoan) {
       " "
       <small>{times.full(@summary.booking.terms.pickup)}</small>
     </h3>
+    if not loan.closed_ends.is_empty() { <ClosedTimes loan={loan}/> }
     for warning in loan.warnings key warning.item.model_id {
       <Shortfall loan={@summary} warning={warning}/>
     }

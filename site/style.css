@@ -154,5 +154,15 @@ dialog.keys dl.shortcuts { display: grid; grid-template-columns: repeat(auto-fit
 .freezer-size > button { align-self: end }
 .freezer-size > div { flex: 0 0 11rem }
 
+/* The hours */
+.hours-form { max-width: 60rem }
+.hours-form .zone { max-width: 22rem }
+.hours-form :is([type=time], [type=date]) { width: auto }
+.shift { min-height: 2.25rem }
+.shift > label { width: 6.5rem }
+.shift > .row { flex-wrap: nowrap; gap: 0.375rem }
+.affected { max-height: 50dvh; overflow-y: auto }
+.affected > li { padding-block: 0.5rem }
+
 /* People */
 .pantries .list > li { flex-wrap: nowrap; padding-block: 0.5rem }

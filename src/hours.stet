@@ -1,6 +1,7 @@
 // The warehouse's opening hours, which the coordinator keeps up to date.
 import calls { Edit }
 import time { Date }
+import tzdata
 import server/backend { Now, Staff, Tx, User }
 import ../share/opening { OpeningHours }
 import ../share/terms { End }
@@ -18,6 +19,11 @@ export query show(user: User, db: State, now: Now) -> ShownHours? {
   _ = access.viewer(db, user.id, user.role)
   hours = try db.hours
   ShownHours { hours, today: local_days.known(hours).date_of(now) }
+}
+
+export query zones(staff: Staff) -> List<Text> {
+  access.permit(staff.role, :manage)
+  tzdata.names()
 }
 
 // A booking that other hours would put at risk.

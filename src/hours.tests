@@ -1,7 +1,7 @@
 // Setting the hours, and what they do to bookings. The numbered cases are the owner's.
 import json
 import test_tabs { css }
-import server/scenarios { TestClient, kill, start }
+import server/scenarios { TestClient, kill, start, wait }
 import ../share/terms { Terms }
 import ./account { joined, signed_in }
 import ./bookings { refusal_for }
@@ -11,7 +11,7 @@ import ./forecast { Cause }
 import ./freezer { Level }
 import ./helpers {
   Depot, at, book_for, date, desk_piece, hand_out, wait_until, lead_of, line, make_move,
-  office_hours, seen_booking, set_hours, stocked, terms_for,
+  office_hours, seen_booking, set_hours, shift, stocked, terms_for,
 }
 import ./loans
 import ./main { play }
@@ -302,5 +302,65 @@ test "a booking at a closed time says why, to its pantry and on the desk" with t
     tab.click("One fewer Gel pack")
     tab.click("Save changes")
     expect tab.texts(css("h1")) == ["Wed, Mar 3 At risk"] and tab.texts(css(".risk")) == [why]
+  })
+}
+
+// ## The coordinator's screen
+
+test "the coordinator sets the first hours, and is told what's wrong with them" with test_tabs {
+  set_time_limit(3m)
+  play(() => {
+    depot = stocked()
+    expect not depot.washer.open_tab("/stock").is_visible("Hours")
+    expect depot.washer.open_tab("/hours").is_visible("Only the coordinator can do that.")
+    tab = depot.coordinator.open_tab("/stock")
+    tab.click("Hours")
+    expect tab.is_visible("Until you save some hours, the warehouse counts as always open.")
+
+    tab.type("Time zone", "Mars/Olympus")
+    expect tab.has_text(css(".panel"), "That time zone isn't known.")
+      and tab.is_disabled("Save hours")
+    tab.type("Time zone", "chicago")
+    tab.click(css("[role=option]", text: "America/Chicago"))
+    tab.type("Monday opens", "17:00")
+    tab.type("Monday closes", "08:00")
+    tab.click("Save hours")
+    expect tab.is_visible("The closing time has to be after the opening time.")
+    for day in ["Monday", "Tuesday", "Wednesday", "Thursday", "Friday"] { tab.click(day) }
+    tab.click("Save hours")
+    expect tab.is_visible("Open on at least one of the seven days.")
+    expect saved_hours(depot.washer) is none
+
+    tab.click("Saturday")
+    tab.type("Saturday closes", "00:00")
+    tab.click("Save hours")
+    week = List.filled_by(7, day => if day == 5 { some(shift("08:00", "00:00")) } else { none })
+    expect saved_hours(depot.washer)
+      == OpeningHours { zone: "America/Chicago", week, closed_dates: [] }
+  })
+}
+
+test "the coordinator is shown who a closed date puts at risk before saving it" with test_tabs {
+  set_time_limit(3m)
+  play(() => {
+    (depot, ann, ids) = three_bookings()
+    tab = depot.coordinator.open_tab("/hours")
+    expect tab.is_visible("No booking would be newly put at risk.")
+    tab.click("Add a closed date")
+    tab.set_network(:late_request(1s), only: "hours/preview")
+    tab.type("Closed date 1", "2027-03-03")
+    expect tab.is_disabled("Save hours")
+    tab.set_network(:ok)
+    wait(2s)
+    expect tab.texts(css(".affected li")) == [
+      "Eastside Wed, Mar 3, 10:00 AM Closed at its pickup and return",
+      "Eastside Thu, Mar 4, 9:00 AM Short of gear that's ready in time",
+    ]
+    expect saved_hours(ann) == office_hours()
+    tab.click("Save hours")
+    expect saved_hours(ann) == office_hours(closed: [date(2)])
+    tab.click("Remove closed date 1")
+    tab.click("Save hours")
+    expect saved_hours(ann) == office_hours() and ids.all(id => status_of(ann, id) is :booked)
   })
 }

@@ -8,6 +8,7 @@ import ./change_screen
 import ./desk_screen
 import ./freezer_screen
 import ./home_screen
+import ./hours_screen
 import ./layout { Layout }
 import ./loan_screen
 import ./loans_screen

@@ -18,7 +18,9 @@ pub view DeskPanel(
 
   <aside id="attention" class="desk-panel" tabindex="-1" aria-label="Needs attention">
     <section>
-      <h2>if are_just_short(at_risk) { "Will miss their chill" } else { "At risk" }</h2>
+      <h2>
+        if are_just_short(at_risk) { "Will miss their chill" } else { "At risk" }
+      </h2>
       if at_risk.is_empty() { <p class="status success">"Every booking is on track."</p> }
       for loan in at_risk key loan.summary.booking.id { <RiskCard loan={loan}/> }
     </section>

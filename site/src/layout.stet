@@ -56,6 +56,9 @@ pub view Shell(children: view()) in Layout {
           <NavLink to="stock"><Icon name={icons.boxes}/>"Stock"</NavLink>
           <NavLink to="people"><Icon name={icons.users}/>"People"</NavLink>
         }
+        if @me.role.may(:manage) {
+          <NavLink to="hours"><Icon name={icons.clock}/>"Hours"</NavLink>
+        }
       </nav>
       <div class="row">
         <a class="account" href="/account" aria-label="Your account">

@@ -8,7 +8,9 @@ pub fn short_of(at_risk: [ShownLoan], model_ids: [Text]) -> List<ShownLoan> {
   at_risk.filter(loan => loan.warnings.any(warning => model_ids.has(warning.item.model_id)))
 }
 
-pub fn are_just_short(at_risk: [ShownLoan]) -> Bool { at_risk.all(loan => loan.closed_ends.is_empty()) }
+pub fn are_just_short(at_risk: [ShownLoan]) -> Bool {
+  at_risk.all(loan => loan.closed_ends.is_empty())
+}
 
 // Says what's been recorded about some gear, and whether any booking is now short of it.
 pub fn announce(news: Str, model_ids: [Text]) {

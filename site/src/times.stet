@@ -19,6 +19,9 @@ pub fn brief(at: Moment, now: Moment) -> Text {
   "{locale.moment_date(at, :short_weekday)} {locale.moment_time(at)}"
 }
 
+// Monday is 0.
+pub fn weekday(index: Int) -> Text { locale.weekday_name(index + 1) }
+
 pub fn date_of(at: Moment) -> time.Date { locale.local_date(at) else time.date(at) }
 
 pub fn clock_of(at: Moment) -> time.TimeOfDay {

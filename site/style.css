@@ -53,6 +53,10 @@ fieldset[name=code] { display: contents }
 .period, .filters { display: grid; grid-template-columns: repeat(auto-fit, minmax(9rem, 1fr)); gap: 0.75rem }
 .period { background: color-mix(in oklab, var(--primary) 7%, var(--card)) }
 .period .alert { grid-column: 1 / -1 }
+.opening-times { grid-column: 1 / -1; display: grid; gap: 0.375rem; font-size: 0.8125rem }
+.opening-times p { max-width: none; margin: 0 }
+.opening-times dl { display: grid; grid-template-columns: repeat(auto-fill, minmax(6.25rem, 1fr)); gap: 0.375rem; margin: 0 }
+.opening-times dd { margin: 0 }
 .offers { display: grid; grid-template-columns: repeat(auto-fill, minmax(17rem, 1fr)); gap: 0.75rem; margin: 0; padding: 0 }
 .offer { display: flex; flex-direction: column; gap: 0.625rem; padding: 1rem }
 .offer > header, .offer > footer { display: flex; align-items: center; gap: 0.625rem }

@@ -6,19 +6,28 @@ import server/backend { Now, Staff, Tx, User }
 import ../share/opening { OpeningHours }
 import ../share/terms { End }
 import ./access
+import ./catalog { Period }
 import ./forecast { Forecast }
 import ./local_days { LocalDays }
 import ./planning
 import ./state { State }
 
-// `today` is the date at the warehouse.
-pub data ShownHours { hours: OpeningHours, today: Date }
+// `today` is the date at the warehouse, and `suggested` is a day's loan at times that it's open.
+pub data ShownHours { hours: OpeningHours, today: Date, suggested: Period? }
 
 // It's none until the hours have been set.
 export query show(user: User, db: State, now: Now) -> ShownHours? {
   _ = access.viewer(db, user.id, user.role)
   hours = try db.hours
-  ShownHours { hours, today: local_days.known(hours).date_of(now) }
+  days = local_days.known(hours)
+  today = days.date_of(now)
+  ShownHours { hours, today, suggested: suggest(days, today) }
+}
+
+// Three days on, as it is when there are no hours.
+fn suggest(days: LocalDays, today: Date) -> Period? {
+  open = try days.daytime_from(try today.plus_days(3))
+  Period { pickup: open.from, due: open.until }
 }
 
 export query zones(staff: Staff) -> List<Text> {

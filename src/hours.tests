@@ -1,9 +1,9 @@
 // Setting the hours, and what they do to bookings. The numbered cases are the owner's.
 import json
-import test_tabs { css }
+import test_tabs { css, open_blank_tab }
 import server/scenarios { TestClient, kill, start, wait }
 import ../share/terms { Terms }
-import ./account { joined, signed_in }
+import ./account { joined, sign_in_by_form, signed_in }
 import ./bookings { refusal_for }
 import ./catalog { Period }
 import ./counter
@@ -362,5 +362,59 @@ test "the coordinator is shown who a closed date puts at risk before saving it" 
     tab.click("Remove closed date 1")
     tab.click("Save hours")
     expect saved_hours(ann) == office_hours() and ids.all(id => status_of(ann, id) is :booked)
+  })
+}
+
+// ## The catalog
+
+test "the catalog shows the hours and the coming closed dates, and suggests open times"
+    with test_tabs {
+  play(() => {
+    var wanted = office_hours("America/Chicago", closed: [date(-1), date(0), date(3), date(4)])
+    wanted.week[5] = shift("10:30", "00:00")
+    (depot, ann) = one_of_each(wanted)
+    tab = ann.open_tab("/catalog")
+    expect tab.texts(css(".opening-times p")) == [
+      "Warehouse hours, in America/Chicago time",
+      "Also closed on Mar 1, 2027; Mar 4, 2027; Mar 5, 2027",
+    ]
+    expect tab.texts(css(".opening-times dl div"))[4..]
+      == ["Friday 08:00 to 17:00", "Saturday 10:30 to midnight", "Sunday Closed"]
+
+    // The tab is in UTC.
+    expect tab.texts(css("#basket dd")) == ["Sat, Mar 6, 4:30 PM", "Sat, Mar 6, 11:00 PM"]
+    expect tab.texts(css(".offer .status"))[0] == "1 free, no ice"
+    set_hours(depot.coordinator, office_hours())
+    wait(5s)
+    expect tab.has_text(css(".period .alert"), saturday)
+  })
+}
+
+test "the suggestion is the whole shift if that's outside the usual day" {
+  week = List.filled(7, some(shift("18:00", "00:00")))
+  days = local_days.known(OpeningHours { ..office_hours(), week })
+  expect suggest(days, date(0)) == Period { pickup: at(3, 18), due: at(4, 0) }
+}
+
+test "case 8: the answer is the same whatever zone the lead's device is in" with test_tabs {
+  (device, pickup, back) = each(("UTC", "13:30", "20:00"), ("Asia/Tokyo", "22:30", "05:00"))
+  play(() => {
+    ann = one_of_each(office_hours("America/Chicago")).1
+    tab = open_blank_tab()
+    tab.set_time_zone(device)
+    tab.visit("/catalog")
+    sign_in_by_form(tab, "ann", "a-password")
+    expect tab.count(css(".period .alert")) == 0
+    tab.click("Add Cooler, cooler only")
+    tab.type("Distribution day", "2027-03-12")
+    tab.type("Pick up at", pickup)
+    tab.type("Bring back", if back < pickup { "1" } else { "0" })
+    tab.type("Back by", back)
+    tab.click("Book")
+    expect tab.has_text(css(".verdict"), "The pickup has to be while we're open.")
+    tab.type("Distribution day", "2027-03-15")
+    tab.click("Book")
+    expect ann.send(Server.loans.list()).map(it => (it.booking.terms.pickup, it.back))
+      == [(at(14, 13) + 30m, at(14, 20))]
   })
 }

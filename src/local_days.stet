@@ -40,6 +40,21 @@ fn LocalDays.opening_on(self, date: Date) -> Opening? {
   Opening { from: @reached(date, opens), until: @reached(closing_date, closes) }
 }
 
+// The first day from `first` on that's open, with as much of 09:00 to 17:00 as it has, or else all
+// of its hours.
+pub fn LocalDays.daytime_from(self, first: Date) -> Opening? {
+  var date = first
+  loop {
+    if @opening_on(date) is some(all) and all.from < all.until {
+      from = max(all.from, @reached(date, TimeOfDay { hour: 9, minute: 0, second: 0, ms: 0 }))
+      until = min(all.until, @reached(date, TimeOfDay { hour: 17, minute: 0, second: 0, ms: 0 }))
+      return if from < until { Opening { from, until } } else { all }
+    }
+
+    date = try date.plus_days(1)
+  }
+}
+
 // When the clock first shows this time, or jumps past it.
 fn LocalDays.reached(self, date: Date, clock: TimeOfDay) -> Moment {
   match @zone.to_moment(LocalTime { date, time: clock }) {

@@ -14,6 +14,7 @@ import ../share/terms { Terms }
 import ./access { Viewer }
 import ./bookings { Booking }
 import ./catalog { Period }
+import ./hours
 import ./loans
 import ./state { Loan, State, inside, is_waiting }
 
@@ -77,6 +78,16 @@ pub fn preview_tells_nothing(
   proof same_waiting(a, b, now)
   one = outcome(() => bookings.preview(user, a, now, terms, changing))
   other = outcome(() => bookings.preview(user, b, now, terms, changing))
+  proof_only(identical(one, other))
+}
+
+pub fn hours_tell_nothing(a: State, b: State, user: User, now: Now) -> ProofOnly<Bool>
+    fails nothing {
+  proved require look_alike(a, b, user.id, user.role, now)
+  claim result
+
+  one = outcome(() => hours.show(user, a, now))
+  other = outcome(() => hours.show(user, b, now))
   proof_only(identical(one, other))
 }
 

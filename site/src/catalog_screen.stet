@@ -7,6 +7,7 @@ import ../../share/terms { name_ends }
 import ../../src/account
 import ../../src/bookings
 import ../../src/catalog
+import ../../src/hours
 import ../../src/loans
 import ../../src/pantries
 import ./basket { Basket }
@@ -17,7 +18,8 @@ import ./times
 
 view CatalogScreen() at "/catalog" in Shell {
   live me = await Server.account.me()
-  var when = When.suggested(Clock.now())
+  live open = await Server.hours.show()
+  var when = When.suggested(Clock.now(), @open)
   var lines: List<Line> = []
   var note = ""
   var pantry_id = ""
@@ -35,7 +37,7 @@ view CatalogScreen() at "/catalog" in Shell {
   } else if @shown.value is some(result) {
     <div class="with-panel">
       <div class="stack">
-        <PeriodFields when={edit @when} problem={result.problem}/>
+        <PeriodFields when={edit @when} open={@open} problem={result.problem}/>
         <Offers offers={result.offers} lines={edit @lines}/>
       </div>
       <Basket

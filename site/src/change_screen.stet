@@ -4,6 +4,7 @@ import router
 import widgets/toasts
 import ../../src/bookings
 import ../../src/catalog
+import ../../src/hours
 import ../../src/loans
 import ./basket { Basket }
 import ./layout { Shell }
@@ -12,8 +13,9 @@ import ./period_fields { PeriodFields, When }
 
 view ChangeScreen(id: Text) at "/loans/{id}/change" in Shell {
   live loan = await Server.loans.one(id)
+  live open = await Server.hours.show()
   live decision = calls.deciding_on(@loan.summary.booking)
-  var when = When.of(@loan.summary.booking.terms)
+  var when = When.of(@loan.summary.booking.terms.pickup, @loan.summary.booking.terms.due)
   var lines = @loan.summary.booking.terms.lines
   live found = Server.catalog.search(@when.period(), id)
   live shown = calls.keep_previous(@found)
@@ -29,7 +31,7 @@ view ChangeScreen(id: Text) at "/loans/{id}/change" in Shell {
   if @shown.value is some(result) {
     <div class="with-panel">
       <div class="stack">
-        <PeriodFields when={edit @when} problem={result.problem}/>
+        <PeriodFields when={edit @when} open={@open} problem={result.problem}/>
         <Offers offers={result.offers} lines={edit @lines}/>
       </div>
       <Basket

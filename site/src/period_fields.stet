@@ -1,8 +1,8 @@
 // Choosing a distribution day, and the times of its pickup and return.
 import locale
 import time
-import ../../share/terms { Terms }
 import ../../src/catalog { Period }
+import ../../src/hours { ShownHours }
 import ./layout { Field }
 import ./times
 
@@ -10,7 +10,8 @@ import ./times
 pub data When { day: time.Date?, pickup: time.TimeOfDay?, nights: Int, back: time.TimeOfDay? }
 
 // Three days leaves time to freeze anything.
-pub fn When.suggested(now: Moment) -> When {
+pub fn When.suggested(now: Moment, open: ShownHours?) -> When {
+  if open?.suggested is some(period) { return When.of(period.pickup, period.due) }
   When {
     day: times.date_of(now).plus_days(3),
     pickup: times.on_the_hour(9),
@@ -19,13 +20,13 @@ pub fn When.suggested(now: Moment) -> When {
   }
 }
 
-pub fn When.of(booked: Terms) -> When {
-  day = times.date_of(booked.pickup)
+pub fn When.of(pickup: Moment, due: Moment) -> When {
+  day = times.date_of(pickup)
   When {
     day,
-    pickup: times.clock_of(booked.pickup),
-    nights: time.days_between(day, times.date_of(booked.due)),
-    back: times.clock_of(booked.due),
+    pickup: times.clock_of(pickup),
+    nights: time.days_between(day, times.date_of(due)),
+    back: times.clock_of(due),
   }
 }
 
@@ -37,7 +38,7 @@ pub fn When.period(self) -> Period? {
   }
 }
 
-pub view PeriodFields(edit when: When, problem: Text?) {
+pub view PeriodFields(edit when: When, open: ShownHours?, problem: Text?) {
   <div class="card period">
     <Field label="Distribution day" type="date" value={edit @when.day}/>
     <Field label="Pick up at" type="time" value={edit @when.pickup}/>
@@ -57,5 +58,22 @@ pub view PeriodFields(edit when: When, problem: Text?) {
     </label>
     <Field label="Back by" type="time" value={edit @when.back}/>
     if problem is some(reason) { <p class="alert warning" role="status">{reason}</p> }
+    if open is some(shown) { <OpeningTimes shown={shown}/> }
+  </div>
+}
+
+view OpeningTimes(shown: ShownHours) {
+  live coming = shown.hours.closed_dates.filter(date => date >= shown.today)
+
+  <div class="opening-times">
+    <p><strong>"Warehouse hours"</strong>", in {shown.hours.zone} time"</p>
+    <dl>
+      for i, day in shown.hours.week key i {
+        <div><dt>{times.weekday(i)}</dt><dd>{day?.words() else "Closed"}</dd></div>
+      }
+    </dl>
+    if not @coming.is_empty() {
+      <p>"Also closed on {@coming.map(date => locale.date(date)).join("; ")}"</p>
+    }
   </div>
 }

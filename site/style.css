@@ -128,6 +128,8 @@ dialog.keys dl.shortcuts { display: grid; grid-template-columns: repeat(auto-fit
 .bar-out { background: light-dark(#7454c9, #a08ae6) }
 .bar-cleaning { background: light-dark(#f0a53f, #d9953a) }
 .bar-overdue { background: repeating-linear-gradient(135deg, #e5737399 0 3px, #e5737333 3px 6px) }
+.shade { position: absolute; inset-block: 0 }
+.shade, .shade-key { background: color-mix(in oklab, var(--foreground) 10%, transparent) }
 .legend { font-size: 0.75rem; color: var(--muted-foreground) }
 .legend i { display: inline-block; width: 1rem; height: 0.625rem; margin-inline-end: 0.375rem }
 .desk-panel, .desk-panel section { display: grid; gap: 0.5rem; align-content: start }
@@ -146,7 +148,8 @@ dialog.keys dl.shortcuts { display: grid; grid-template-columns: repeat(auto-fit
 .chart { display: grid; grid-template-columns: repeat(7, minmax(0, 1fr)); margin-inline: 0 }
 .chart p { margin: 0.375rem 0 0; text-align: center }
 .chart small { display: block; font-size: 0.6875rem; color: var(--muted-foreground) }
-.plot { position: relative; height: 11rem; border-block-end: 1px solid var(--muted-foreground); box-shadow: 1px 0 var(--border) }
+.plot { position: relative; isolation: isolate; height: 11rem; border-block-end: 1px solid var(--muted-foreground); box-shadow: 1px 0 var(--border) }
+.plot .shade { z-index: 1; pointer-events: none }
 .level { position: absolute; bottom: 0; background: light-dark(#6dbbf0, #4a9fd8) }
 .level.over { background: light-dark(#dc2626, #f87171) }
 .capacity { position: absolute; inset-inline: 0; height: 0; border-block-start: 1px dashed var(--muted-foreground); font-size: 0.75rem; color: var(--muted-foreground) }

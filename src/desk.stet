@@ -3,7 +3,7 @@ import server/backend { Now, Staff }
 import ../share/gear { Condition, Model }
 import ../share/moves { Move }
 import ./access
-import ./calendar { Calendar }
+import ./calendar { Calendar, Closure }
 import ./forecast { Forecast }
 import ./handling { Sighting }
 import ./outline { Bar, Step }
@@ -32,7 +32,14 @@ pub data DeskPiece {
   bars: List<Bar>,
 }
 
-pub data Desk { now: Moment, pieces: List<DeskPiece>, freezer_slots: Int, slots_in_use: Int }
+// `closures` covers the week ahead, from the start of the reader's day, whatever their zone.
+pub data Desk {
+  now: Moment,
+  pieces: List<DeskPiece>,
+  closures: List<Closure>,
+  freezer_slots: Int,
+  slots_in_use: Int,
+}
 
 export query show(staff: Staff, db: State, now: Now) -> Desk {
   outlook = planning.outlook(db, now)
@@ -42,7 +49,10 @@ export query show(staff: Staff, db: State, now: Now) -> Desk {
     describe(db, staff, outlook.calendar, now, tag, needs)
   })
 
-  Desk { now, pieces, freezer_slots: db.freezer_slots, slots_in_use: db.slots_in_use() }
+  closures = outlook.calendar.closures.filter(
+    it => now - 48h < it.until and it.from < now + outline.horizon + 24h
+  )
+  Desk { now, pieces, closures, freezer_slots: db.freezer_slots, slots_in_use: db.slots_in_use() }
 }
 
 fn describe(

@@ -36,6 +36,8 @@ test "the grid shows where each piece is, and what it needs next" {
     expect tab.texts(css(".pickups li"))
       == ["Westside Thu 9:00 AM 1 × Cooler, 3 × Gel pack Hand over"]
 
+    expect tab.count(css(".shade")) == 0
+
     // G-04 chills from 09:00 on Wednesday, which is the second day, and is out on the third.
     day = "tbody tr:has(.bar-chilling):has(.is-dirty) .day:nth-last-child"
     expect tab.attribute(css("{day}(6) .bar-chilling"), "style") == "left: 37%; width: 63%;"

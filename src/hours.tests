@@ -418,3 +418,29 @@ test "case 8: the answer is the same whatever zone the lead's device is in" with
       == [(at(14, 13) + 30m, at(14, 20))]
   })
 }
+
+// ## The desk and the freezer
+
+test "case 4: the desk and the freezer show open deadlines, and shade the closed times"
+    with test_tabs {
+  set_time_limit(3m)
+  play(() => {
+    (depot, ann) = one_of_each()
+    _ = book_for(ann, one(depot.gel, at(7, 9), at(7, 17)))
+    (tab, row) = (depot.washer.open_tab("/desk?show=dirty"), "tbody tr:has(.is-dirty)")
+    expect tab.texts(css(row)) == ["G-01 Gel pack Dirty Wash by Fri 4:00 PM Eastside"]
+    expect tab.count(css("{row} .shade")) == 5 * 2 + 2
+    monday = "{row} .day:nth-last-child(7) .shade"
+    expect tab.attribute(css("{monday}:first-child"), "style") == "left: 0%; width: 33%;"
+    expect tab.attribute(css("{monday}:nth-child(2)"), "style") == "left: 70%; width: 30%;"
+    expect tab.attribute(css("{row} .day:nth-last-child(3) .bar-chilling"), "style")
+      == "left: 70%; width: 30%;"
+
+    tab.click("Freezer")
+    expect tab.texts(css(".waiting small")) == ["In by Fri 5:00 PM, for Eastside"]
+    expect tab.attribute(css(".chart-day:nth-child(5) .level"), "style")
+      == "left: 70%; width: 30%; height: 16%;"
+    expect tab.count(css(".chart .shade")) == 5 * 2 + 2
+    expect tab.attribute(css(".chart-day:nth-child(6) .shade"), "style") == "left: 0%; width: 100%;"
+  })
+}

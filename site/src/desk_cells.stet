@@ -4,6 +4,7 @@ import locale
 import time
 import extra/data_table { Column }
 import ../../share/gear { Condition }
+import ../../src/calendar { Closure }
 import ../../src/desk { DeskPiece }
 import ../../src/outline { Bar }
 import ./times
@@ -49,24 +50,26 @@ fn news_of(piece: DeskPiece) -> (Text, Moment?) {
 }
 
 // One of the seven days that the grid has a column for.
-pub data Day { field: Text, label: Text, from: Moment, until: Moment }
+pub data Day { field: Text, label: Text, from: Moment, until: Moment, closures: List<Closure> }
 
 // How far through the day a moment is, from 0 to 100.
 pub fn Day.percent_at(self, at: Moment) -> Int {
   ((at - @from) * 100 / (@until - @from)).clamp(0, 100)
 }
 
-pub fn week_from(today: time.Date) -> List<Day> {
+pub fn week_from(today: time.Date, closures: [Closure]) -> List<Day> {
   var week = List<Day>()
   for i in 0..7 {
     date = today.plus_days(i) else break
     next = date.plus_days(1) else break
     label = locale.weekday_name(date.weekday(), short: true)
+    (from, until) = (times.start_of(date), times.start_of(next))
     week.push(Day {
       field: "day{i}",
       label,
-      from: times.start_of(date),
-      until: times.start_of(next),
+      from,
+      until,
+      closures: closures.filter(it => it.from < until and from < it.until),
     })
   }
 
@@ -98,8 +101,16 @@ pub view PieceCell(row: PieceRow, field: Str, week: List<Day>, now: Moment) {
     }
     "pantry" => <span class.muted={row.piece.out_on is none}>{row.pantry}</span>
     else => if week.first_where(day => day.field == field) is some(day) {
+      <ClosedShades day={day}/>
       <DayBars bars={row.piece.bars} day={day}/>
     }
+  }
+}
+
+pub view ClosedShades(day: Day) {
+  for i, closure in day.closures key i {
+    (start, end) = (day.percent_at(closure.from), day.percent_at(closure.until))
+    <span class="shade" style.left="{start}%" style.width="{end - start}%"></span>
   }
 }
 

@@ -37,7 +37,7 @@ view DeskScreen(edit show: View = :everything) at "/desk" in Shell {
   var words = ""
   var overlay = Overlay.nothing
   var listener = shortcuts.Listener()
-  live week = desk_cells.week_from(times.date_of(@board.now))
+  live week = desk_cells.week_from(times.date_of(@board.now), @board.closures)
   live rows = @board.pieces.map(piece => PieceRow(piece)).filter(row => {
     @show.includes(row.condition)
       and text_search.contains("{row.tag} {row.model} {row.pantry}", @words.trim())
@@ -193,7 +193,7 @@ view DeskScreen(edit show: View = :everything) at "/desk" in Shell {
               <PieceCell row={row} field={field} week={@week} now={@board.now}/>
             }
           </grid.Grid>
-          <Legend on.help={run(:help)}/>
+          <Legend has_closures={not @board.closures.is_empty()} on.help={run(:help)}/>
         </div>
         <DeskPanel
           at_risk={@at_risk}
@@ -254,13 +254,14 @@ view DeskScreen(edit show: View = :everything) at "/desk" in Shell {
   }
 }
 
-view Legend(on.help) {
+view Legend(has_closures: Bool, on.help) {
   <div class="row legend">
     <button class="link" on.click={on.help()}>"All keys (?)"</button>
     <span class="end"><i class="bar-chilling"></i>"Chilling"</span>
     <span><i class="bar-out"></i>"Out"</span>
     <span><i class="bar-cleaning"></i>"Washing and drying"</span>
     <span><i class="bar-overdue"></i>"Overdue"</span>
+    if has_closures { <span><i class="shade-key"></i>"Closed"</span> }
   </div>
 }
 

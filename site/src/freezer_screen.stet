@@ -2,7 +2,7 @@
 import ../../share/moves { Move }
 import ../../src/desk { DeskPiece }
 import ../../src/freezer { Level }
-import ./desk_cells { Day }
+import ./desk_cells { ClosedShades, Day }
 import ./desk_moves { MoveQuestion }
 import ./layout { Shell }
 import ./times
@@ -18,7 +18,7 @@ view FreezerScreen() at "/freezer" in Shell {
       piece => piece.seen.place is not :chilling(_) | :out(_, _) and piece.chill_from is not none
     )
     .sorted_by(piece => piece.chill_from else @board.now)
-  live week = desk_cells.week_from(times.date_of(@board.now))
+  live week = desk_cells.week_from(times.date_of(@board.now), @board.closures)
   live peak = @week.map(day => most_on(day, @levels)).max() else 0
 
   <title>"Freezer"</title>
@@ -43,6 +43,9 @@ view FreezerScreen() at "/freezer" in Shell {
     top={max(max(@peak, @board.freezer_slots), 1)}
     week={@week}
   />
+  if not @board.closures.is_empty() {
+    <p class="legend"><i class="shade-key"></i>"Closed"</p>
+  }
   <div class="columns freezer-lists">
     <section class="waiting">
       <h2>"Goes in next"</h2>
@@ -120,6 +123,7 @@ view Chart(levels: List<Level>, slots: Int, top: Int, week: List<Day>) {
     for day in week key day.field {
       <div class="chart-day">
         <div class="plot">
+          <ClosedShades day={day}/>
           for i, level in levels_on(day, levels) key i {
             (start, end) = (day.percent_at(level.from), day.percent_at(level.until))
             <span

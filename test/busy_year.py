@@ -1,8 +1,9 @@
 #!/usr/bin/env python3
 """Runs the built server at the size of a large food bank: about 400 pieces and a year of bookings.
 
-It checks that each screen's query stays quick, even with most of the ice lost, and that of many
-pantries that ask for the last freezer at the same moment, just one gets it.
+It checks that each screen's query stays quick, even with most of the ice lost and with opening
+hours that put most bookings at risk, and that of many pantries that ask for the last freezer at the
+same moment, just one gets it.
 """
 import json
 import os
@@ -75,8 +76,18 @@ def race_for_the_last_freezer():
         assert sorted(status for status, _ in replies) == [200] + [400] * 7
 
 
+def timed(name, **args):
+    start = time.monotonic()
+    reply = call(name, **args)
+    seconds = time.monotonic() - start
+    print(f"{name}: {seconds:.3f} s")
+    assert seconds < SLOWEST_SECONDS, name
+    return reply
+
+
 def time_the_screens():
-    period = {"pickup": at(30, 9), "due": at(30, 17)}
+    wednesday = 30 + (2 - TODAY.weekday() - 30) % 7
+    period = {"pickup": at(wednesday, 15), "due": at(wednesday, 17)}
     for name, args in [
         ("desk/show", {}),
         ("loans/list", {}),
@@ -84,17 +95,23 @@ def time_the_screens():
         ("freezer/levels", {}),
         ("catalog/search", {"period": period}),
     ]:
-        start = time.monotonic()
-        call(name, **args)
-        seconds = time.monotonic() - start
-        print(f"{name}: {seconds:.3f} s")
-        assert seconds < SLOWEST_SECONDS, name
+        timed(name, **args)
 
 
 def lose_most_of_the_ice():
     packs = [piece["seen"] for piece in call("desk/show")["pieces"] if piece["model_id"] == "GP"]
     call("handling/move", move="set_aside", seen=packs[20:])
     assert len(call("loans/at_risk")) > 200
+
+
+def set_hours(week):
+    holidays = [at(day, 0)[:10] for day in range(100, 3650, 10)]
+    hours = {"zone": "America/Chicago", "week": week, "closed_dates": holidays}
+    shown = call("hours/show")
+    before = {loan["summary"]["booking"]["id"] for loan in call("loans/at_risk")}
+    warned = {booking["id"] for booking in timed("hours/preview", hours=hours)}
+    timed("hours/change", change={"was": shown and shown["hours"], "now": hours})
+    assert warned == {loan["summary"]["booking"]["id"] for loan in call("loans/at_risk")} - before
 
 
 settings = {"ADMIN_EMAIL": LOGIN["email"], "ADMIN_PASSWORD": LOGIN["password"], "DATA": "data"}
@@ -106,6 +123,10 @@ try:
     race_for_the_last_freezer()
     time_the_screens()
     lose_most_of_the_ice()
+    time_the_screens()
+    set_hours([{"opens": "08:00", "closes": "17:00"}] * 5 + [None] * 2)
+    time_the_screens()
+    set_hours([{"opens": "08:00", "closes": "08:01"}] + [None] * 6)  # the fewest that are allowed
     time_the_screens()
 finally:
     server.terminate()

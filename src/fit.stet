@@ -5,7 +5,7 @@ import ../share/terms { Terms }
 import ./calendar { Calendar }
 import ./pieces { washed_and_free }
 import ./schedule { Need, Outlook }
-import ./state { Models, Pieces, State }
+import ./state { Models, Pieces, State, calendar_for }
 
 // One need for each line, with its model's recovery.
 pub spec fn needs_in(models: Models, calendar: Calendar, loan_id: Str, booked: Terms) -> [Need] {
@@ -40,7 +40,7 @@ pub spec fn recovery_of(models: Models, model_id: Str) -> Recovery {
 
 // Every line of every booking that's waiting.
 pub spec fn promised(db: State, now: Moment) -> [Need] {
-  db.waiting(now).flat_map(it => needs_in(db.models, db.calendar(now), it.0, it.1))
+  db.waiting(now).flat_map(it => needs_in(db.models, calendar_for(db.hours, now), it.0, it.1))
 }
 
 // How many pieces of a model can be back, washed and dry by `at`, and have started any chill.
@@ -83,17 +83,17 @@ pub spec fn has_already(needs: [Need], need: Need) -> Bool {
 // What would be promised if this loan had the `wanted` terms, in place of any that it has.
 pub spec fn afterward(db: State, now: Moment, loan_id: Str, wanted: Terms) -> [Need] {
   promised(db, now).filter(it => it.loan_id != loan_id)
-    + needs_in(db.models, db.calendar(now), loan_id, wanted)
+    + needs_in(db.models, calendar_for(db.hours, now), loan_id, wanted)
 }
 
 // Each line asks for no more than the loan has already, or else there are enough clean pieces for
 // everyone whenever it holds some, and enough freezer room for everyone whenever it takes some.
 pub spec fn fits(db: State, now: Moment, loan_id: Str, wanted: Terms) -> Bool {
   all = afterward(db, now, loan_id, wanted)
-  every need in needs_in(db.models, db.calendar(now), loan_id, wanted) {
+  every need in needs_in(db.models, calendar_for(db.hours, now), loan_id, wanted) {
     has_already(promised(db, now), need) or every at: Moment {
       has_pieces = pieces_held(all, now, need.model_id, at)
-        <= clean_pieces(db.pieces, db.models, db.calendar(now), now, need.model_id, at)
+        <= clean_pieces(db.pieces, db.models, calendar_for(db.hours, now), now, need.model_id, at)
       has_room = slots_held(all, now, at) <= db.freezer_slots
       (has_pieces or not need.hold(now).covers(at))
         and (has_room or need.chill(now).amount_at(at) == 0)
@@ -104,7 +104,7 @@ pub spec fn fits(db: State, now: Moment, loan_id: Str, wanted: Terms) -> Bool {
 // Whether an outlook says just what the rows do.
 pub spec fn is_outlook_of(outlook: Outlook, db: State) -> Bool {
   outlook.freezer_slots == db.freezer_slots
-    and identical(outlook.calendar, db.calendar(outlook.now))
+    and identical(outlook.calendar, calendar_for(db.hours, outlook.now))
     and identical(outlook.needs, promised(db, outlook.now))
     and every model_id: Text {
       every at: Moment {
@@ -137,7 +137,7 @@ pub spec fn is_acceptable(
   kept: Terms?,
 ) -> Bool {
   has_good_times(wanted.pickup, wanted.due, now, kept?.pickup)
-    and has_open_times(db.calendar(now), wanted.pickup, wanted.due, kept)
+    and has_open_times(calendar_for(db.hours, now), wanted.pickup, wanted.due, kept)
     and wanted.lines.all(line => db.models.row(line.model_id) is not none)
     and fits(db, now, loan_id, wanted)
 }

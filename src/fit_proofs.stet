@@ -3,7 +3,7 @@ import ../share/terms { Terms }
 import ./calendar { Calendar }
 import ./fit { needs_in, pieces_held, pieces_of, slots_held }
 import ./schedule { Need, Outlook, chills }
-import ./state { Models, State }
+import ./state { Models, State, calendar_for }
 import ./timeline { held }
 
 pub spec fn are_different_models(needs: [Need]) -> Bool {
@@ -80,8 +80,8 @@ pub proof fn new_id_makes_no_difference(
   filter_all(promised, it => it.loan_id != id)
   filter_all(promised, it => it.loan_id != other_id)
   (asked, other) = (
-    needs_in(db.models, db.calendar(now), id, wanted),
-    needs_in(db.models, db.calendar(now), other_id, wanted),
+    needs_in(db.models, calendar_for(db.hours, now), id, wanted),
+    needs_in(db.models, calendar_for(db.hours, now), other_id, wanted),
   )
   prove every at: Moment { slots_held(asked, now, at) == slots_held(other, now, at) }
   prove every model_id: Text {

@@ -69,9 +69,12 @@ const days_ahead = 381
 // Enough for the longest wash and the longest drying, or for a chill before a pickup that's passed.
 const margin = 24h * 30
 
+// It's none if the zone is unknown.
+pub fn lay_out(hours: OpeningHours, now: Moment) -> Calendar? { LocalDays.of(hours)?.calendar(now) }
+
 // Covers every time that a booking, a deadline or a wash that's under way can depend on. That's
 // from today to the furthest return, with a margin of open time on each side.
-pub fn LocalDays.calendar(self, now: Moment) -> Calendar {
+fn LocalDays.calendar(self, now: Moment) -> Calendar {
   today = @date_of(now)
   var openings = @margin_beyond(today, step: -1).reversed(), last = today
   for n in 0..=days_ahead {

@@ -1,6 +1,6 @@
 import ./helpers { at, date, office_hours, shift }
 
-pub fn calendar_for(hours: OpeningHours, now: Moment = at(0, 9)) -> Calendar {
+fn calendar_for(hours: OpeningHours, now: Moment = at(0, 9)) -> Calendar {
   known(hours).calendar(now)
 }
 

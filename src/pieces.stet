@@ -1,7 +1,7 @@
 // One physical piece of gear, and its round: out, dirty, drying, chilling, ready.
 import ../share/gear { Condition, Recovery }
 import ../share/moves { Move }
-import ./calendar { Calendar }
+import ./calendar { Calendar, later_start }
 
 // The last thing that was done to a piece. Drying and chilling finish by themselves.
 pub type Place =
@@ -57,12 +57,24 @@ pub fn free_after(dry: Moment, calendar: Calendar, recovery: Recovery) -> Moment
 
 // The same two, for claims. calendar.stet says what `after_work` and `next_open` mean.
 pub spec fn washed_and_free(start: Moment, calendar: Calendar, recovery: Recovery) -> Moment {
+  opaque
+
+  claim start <= result
+
   signed_off = calendar.after_work(start, 1h * recovery.wash_hours)
   dry_and_free(signed_off + 1h * recovery.dry_hours, calendar, recovery)
 }
 
 pub spec fn dry_and_free(dry: Moment, calendar: Calendar, recovery: Recovery) -> Moment {
   if recovery.chill_hours > 0 { calendar.next_open(dry) } else { dry }
+}
+
+// A piece that's back sooner is never free later.
+pub proof fn later_return(start: Moment, later: Moment, calendar: Calendar, recovery: Recovery) {
+  require start <= later
+  claim washed_and_free(start, calendar, recovery) <= washed_and_free(later, calendar, recovery)
+
+  later_start(calendar, start, later, 1h * recovery.wash_hours)
 }
 
 // Whether staff who work only in open hours can have a piece back, washed and dry by `at`, with its
@@ -149,6 +161,10 @@ pub fn Place.planned_from(self, calendar: Calendar, recovery: Recovery, now: Mom
   // A piece that a booking was just accepted on is never too late for the plan.
   claim every at: Moment {
     if @is_free_by(at, calendar, recovery, now) { result is some(from) and from <= at }
+  }
+
+  proof if self is :dirty(since) {
+    later_start(calendar, since, max(since, now), recovery.washing())
   }
 
   match self {

@@ -99,8 +99,22 @@ pub fn State.pantry(self, id: Str) -> Pantry {
   @pantries.get(id) else fail calls.not_found("There's no such pantry.")
 }
 
+// The code panics at saved hours whose zone is unknown, so those never count as always open.
+pub spec fn calendar_for(hours: OpeningHours?, now: Moment) -> Calendar {
+  opaque
+
+  if hours is some(saved) and local_days.lay_out(saved, now) is some(found) {
+    found
+  } else {
+    Calendar.always_open()
+  }
+}
+
 pub fn State.calendar(self, now: Moment) -> Calendar {
-  local_days.known(@hours else return Calendar.always_open()).calendar(now)
+  claim identical(result, calendar_for(@hours, now))
+
+  hours = @hours else return Calendar.always_open()
+  local_days.lay_out(hours, now) else panic("a saved zone is known")
 }
 
 // What's inside a saved loan. Only claims can call this.

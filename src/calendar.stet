@@ -135,7 +135,5 @@ proof fn closed_at_most_throughout(closures: [Closure], start: Moment, end: Mome
 
   if closures.first() is some(first) {
     closed_at_most_throughout(closures[1..], max(start, first.until), end)
-    prove closed_time(closures[1..], start, end)
-      == closed_time(closures[1..], max(start, first.until), end)
   }
 }

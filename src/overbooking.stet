@@ -35,7 +35,6 @@ pub proof fn never_overbooks(
   own = before.filter(it => it.loan_id == loan_id)
   lines_are_different_models(db.models, calendar, loan_id, wanted)
   prove every need in before { is_timed_by(db.models, calendar, need) }
-  prove every need in asked { is_timed_by(db.models, calendar, need) }
   prove every need in asked {
     every it in own {
       if fit.asks_no_more(need, it) { holds_no_more(need, it) }

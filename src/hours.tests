@@ -1,5 +1,6 @@
 // Setting the hours, and what they do to bookings. The numbered cases are the owner's.
 import json
+import tasks
 import test_tabs { css, open_blank_tab }
 import server/scenarios { TestClient, kill, start, wait }
 import ../share/terms { Terms }
@@ -226,6 +227,20 @@ test "case 5: a late return may be for a closed time, but a later pickup may not
   })
 }
 
+test "an early hand-over can't count on a wash that nobody is in to sign off" {
+  play(() => {
+    (depot, ann) = one_of_each()
+    make_move(depot.washer, :soil, ["C-02"])
+    _ = book_for(ann, one(depot.cooler, at(1, 8), at(1, 17)))
+    early = book_for(ann, one(depot.cooler, at(3, 9), at(3, 17)))
+    wait_until(at(0, 18))
+    expect hand_out(depot.washer, early, ["C-01"]) fails e
+      and e.message.starts_with("Another booking needs that gear first.")
+    make_move(depot.washer, :wash, ["C-02"])
+    hand_out(depot.washer, early, ["C-01"])
+  })
+}
+
 // ## Changing them
 
 // A has the cooler on Tuesday and B on Thursday, and C has both packs on Wednesday.
@@ -267,6 +282,29 @@ test "case 6: a closed date puts bookings at risk, and changes none of them" {
     expect status_of(ann, c) is :at_risk
     set_hours(depot.coordinator, office_hours())
     expect ids.all(id => status_of(ann, id) is :booked)
+  })
+}
+
+test "a booking that races the closing of its day is refused, or else is kept and flagged" {
+  play(() => {
+    (depot, ann) = one_of_each()
+    closing = Edit.of(some(office_hours()), some(office_hours(closed: [date(3)])))
+    wanted = one(depot.cooler, at(3, 9), at(3, 17))
+    simulate(only: [], () => {
+      replies = tasks.map_index(2, i => if i == 0 {
+        depot.coordinator.post_call(Server.hours.change(closing))
+      } else {
+        ann.post_call(Server.bookings.book(wanted, "", none))
+      })
+
+      listed = ann.send(Server.loans.list()).map(it => (it.booking.terms, it.status))
+      expect replies[0].status() == 200
+      if replies[1].status() == 200 {
+        expect listed == [(wanted, :at_risk)]
+      } else {
+        expect replies[1].contains("closed on Thursday, March 4") and listed.is_empty()
+      }
+    })
   })
 }
 

@@ -92,8 +92,19 @@ never learns who else has borrowed something.
 - A pantry may book as much as fits.
 - A refusal for a closed time says whether that's the pickup or the return, and gives that day's
   hours or says that we're closed.
-- The catalog shows the hours, their zone and the coming closed dates, and first suggests times at
-  which we're open. The desk's week and the freezer's chart shade the closed times.
+- The catalog shows the hours, their zone and the coming closed dates. It first suggests the first
+  open day that's at least 3 days off, and as much of 09:00 to 17:00 there as is open, or else that
+  day's whole hours. The desk's week and the freezer's chart shade the closed times.
+- Hours are in whole minutes, and a closing at 00:00 is the midnight that ends the day. They can be
+  changed but not unset, so to be always open again, open every day from 00:00 to midnight.
+- On the night that the clocks change, a time that comes twice counts the first time, and one that's
+  skipped counts at the jump.
+- Before hours are saved, the coordinator isn't shown a booking that's at risk already, even if they
+  would make it worse.
+- A booking that's at risk only for a closed time is offered no remedy, just a link to change it.
+  Staff can still hand it over.
+- A warning says when the gear will be ready, even if that's a closed time. The desk plans for it to
+  be collected at the next opening, if that's before its return.
 - For now, nobody is mailed about a booking at risk.
 - A booking that isn't collected on time keeps its gear and its freezer room until its return time,
   and then lapses.
@@ -122,4 +133,5 @@ never learns who else has borrowed something.
   been collected is listed with what was handed over.
 - The hours are shown in the warehouse's time zone, and other times in that of the reader's device.
 - Sample data can be loaded only while there's no stock and no pantry. It starts in the middle of a
-  week, so its pieces and loans don't go through the steps above. It leaves the hours alone.
+  week, so its pieces and loans don't go through the steps above. It leaves the hours alone, so
+  any of its bookings that fall at closed times are flagged.

@@ -4,11 +4,13 @@ A food bank's catalog of coolers, ice packs and portable freezers, which pantrie
 
 - **Pantry leads** search by capacity and hours of cold, see what's free on their distribution day, and book it.
 - **Staff** work from a grid of every piece, with one key for each job (`?` lists them). A late return shows at once which bookings will miss their chill, with substitutes that would fit.
-- **The coordinator** also keeps the stock, the pantries and the people. Any coordinator can demote or disable another.
+- **The coordinator** also keeps the stock, the pantries, the people and the opening hours. Any coordinator can demote or disable another.
+
+Once the coordinator has set hours, on the Hours screen, everything is planned around them. Pickups and returns fall at open times, a wash pauses at closing, and a chill that would start at a closed time starts at the closing before. Until then the warehouse is always open.
 
 Nobody knows when an overdue piece will be back, so it's counted on as if that will be 7 days from now. That's a guess: a booking can be accepted, and shown as on track, on a piece that never returns. The 7 days move with the clock, so such a booking is flagged at least a week before its pickup. Its warning gives no ready time, and says that the gear can't be counted on, until staff record when to expect it.
 
-[NOTES.md](NOTES.md) has the rules, and the open questions.
+[NOTES.md](NOTES.md) has the rules, and any open questions.
 
 ## Starting it
     ADMIN_EMAIL=you@example.com ADMIN_PASSWORD=a-long-password stet run --watch
@@ -20,21 +22,23 @@ The server is in src/, the page in site/, and what they share in share/. Start r
 ## What's proved
 A proof is about the calls that return, so a call that panics saves nothing and is outside it. The proofs take Stet's word for how its store and its sign-in work.
 
-**Booking.** src/fit.stet says what it means to fit, in terms of the saved rows.
-- If someone may make or change a booking, it's accepted exactly when its times are allowed, its gear is in the catalog, and it fits. It fits when enough pieces can be clean, and the freezer has room, at every moment that it needs them, alongside every booking that's waiting. That's a count of pieces. That they can then be shared out is only tested.
+**Booking.** src/fit.stet says what it means to fit, in terms of the saved rows and a list of the times when the warehouse is closed. Working out that list from the zone, the week and the closed dates is only tested, and the proofs assume that it returns.
+- If someone may make or change a booking, it's accepted exactly when its times are allowed, its gear is in the catalog, and it fits. A pickup or a return is allowed only at an open time, unless a change keeps it. It fits when enough pieces can be clean, and the freezer has room, at every moment that it needs them, alongside every booking that's waiting. That's a count of pieces. That they can then be shared out is only tested.
 - A line that asks for no more than the booking has already isn't questioned, so asking for fewer always fits. Even so, no booking or change promises more pieces or freezer room than there will be, or adds to a shortage.
 - A new promise counts on a piece exactly from when it can be back, washed and dry, and not at all if it's set aside. A dirty piece is given its whole wash from now, however long ago it was checked in. An overdue one is given 7 days from now to come back. It's ready only after its whole chill, or once it's dry if it needs none.
+- A wash is given its hours in open time, and ends at the first open moment by which it has had them. A chill that hasn't started is counted only from an open moment, and its freezer room from the last open moment that leaves time for it.
+- The times that are worked out for "Wash by", "Chill by" and "In by" are open ones. That each is the last that will do is only tested.
 
 **Every save,** by any mutation, including one that's added later. These are checked as it runs too.
-- A lead can't touch another pantry's loan or move a piece. Only the coordinator can add gear, edit a model or a pantry, resize the freezer or give someone a pantry. Nobody can remove a loan, or give it to another pantry.
+- A lead can't touch another pantry's loan or move a piece. Only the coordinator can add gear, edit a model or a pantry, resize the freezer, change the hours or give someone a pantry. Nobody can remove a loan, or give it to another pantry. A save that changes the hours touches no loan and no piece.
 - Only warehouse staff sign off a wash. Nothing is chilled dirty or wet, and nothing goes out unready or while it's out already. Nothing is handed over that's due back more than 15 days later. No piece is removed or made another model.
-- A new or changed booking fits. A loan's stage only moves forward, and its terms are fixed once it's collected or canceled.
+- A new or changed booking fits, and any pickup or return time that's new is an open one. A loan's stage only moves forward, and its terms are fixed once it's collected or canceled.
 - A save that touches a booking that's waiting touches no other loan, no model and not the freezer's size, and moves no piece except to hand it over on that booking. So a late return, a check-in or someone else's booking leaves it as it was.
 
 The last three leave out one save, which loads the fixed sample into an empty desk. The compiler lets no other code use that exemption. None of them says anything of rows that an earlier release saved.
 
 **Privacy.** src/privacy.stet has the first of these.
-- When a lead searches, previews, books, changes or cancels, or reads one loan, their list or their warnings, the reply or refusal doesn't depend on whose the other loans are, on their notes or history, or on other pantries' details. It may depend on where each piece is, and on the order, times and quantities of the bookings that are waiting, so a lead can work out how much is booked and when. The proof covers just those eight calls, and not how long they take.
+- When a lead searches, reads the hours, previews, books, changes or cancels, or reads one loan, their list or their warnings, the reply or refusal doesn't depend on whose the other loans are, on their notes or history, or on other pantries' details. It may depend on where each piece is, and on the order, times and quantities of the bookings that are waiting, so a lead can work out how much is booked and when. The proof covers just those nine calls, and not how long they take.
 - The loans that are picked for someone's list are the 300 most recent that they may see, and their older ones that are open. What the list then shows of them is only tested.
 - Only two functions, the loans' indexes and the store's rules can look inside a saved loan. One function opens it just for staff or its own pantry, and the other gives just the ids and terms of the bookings that are waiting.
 
@@ -45,6 +49,9 @@ The last three leave out one save, which loads the fixed sample into an empty de
 
 ## What's only tested
 - That counting pieces gives the same answer as searching every way to share them out, and that the catalog shows as free the most that a new booking could have. Both use generated bookings.
+- That a booking is accepted exactly when staff who work only in open hours could serve it, against a search of every plan. Also that staff who do each job at the desk's deadline have everything ready, and never overfill the freezer. Both use generated hours and bookings.
+- Which times are closed, across clock changes, midnight and closed dates, and that bad hours are refused. The zones' rules are built into the program, so if a country changes its clocks, build it again with a newer Stet.
+- That a booking at a closed time is flagged, which bookings the coordinator is shown before saving hours, and that a later pickup is offered only at an open time.
 - That an accepted booking, change, remedy or hand-over takes nothing from another booking, and that each remedy is accepted and ends its shortage, on generated desks. Gear that's given up goes to the earliest pickup that lacks it, which can leave a later booking short.
 - Which bookings a late return affects, what may substitute, which hand-overs are refused for another booking's sake, and the deadlines on the desk. These allow that a dirty piece's wash may be under way.
 - That warnings and the desk's plan give an overdue piece its 7 days, and never show that guess as a time, on generated bookings.
@@ -52,15 +59,15 @@ The last three leave out one save, which loads the fixed sample into an empty de
 - That a hand-over is allowed at exactly 15 days.
 - That a late return's new time is saved, and that a loan is over when its last piece is back.
 - That no other route tells a pantry who else has booked, and that it can't call what's for staff. One scene has loans that are out, overdue, late and at risk. Also who may invite people, disable them and give roles.
-- Races for the last kit and the last freezer slot, stale screens, lost replies and crashes.
+- Races for the last kit and the last freezer slot, a booking that races a change of hours, stale screens, lost replies and crashes.
 - Everything on the page. The tests read back its figures, lists and drawings.
-- Speed. test/busy_year.py runs the built server with about 400 pieces and 700 bookings.
+- Speed. test/busy_year.py runs the built server with about 400 pieces and 700 bookings, with and without opening hours.
 
 Nobody is mailed when their booking falls at risk. A lead sees it on signing in, and staff have the pantry's contact on the loan's screen.
 
 ## Stet's parts
-The page uses the look, data_table and its grid, shortcuts, dialog, toasts, tooltips, icons and avatar. It leaves out these:
-- combobox and menus, since each choice is from a short list, and the desk's commands are always in view.
+The page uses the look, data_table and its grid, shortcuts, dialog, toasts, tooltips, combobox, icons and avatar. It leaves out these:
+- menus, since the desk's commands are always in view.
 - tabs, since the desk's states and the Open and Past buttons filter one table, and have no panels.
 - panes, since the desk's side panel has to drop below the grid on a narrow screen.
 - `dialog.confirm` on the desk, since it starts on Cancel, and Enter should answer yes there.

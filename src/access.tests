@@ -8,8 +8,8 @@ import ./bookings
 import ./catalog { Period }
 import ./counter
 import ./helpers {
-  Depot, at, book_for, cooler_with, hand_out, lead_of, line, make_move, make_ready, office_hours,
-  seen_booking, set_hours, stocked, terms_for,
+  Depot, at, book_for, cooler_with, date, hand_out, lead_of, line, make_move, make_ready,
+  office_hours, seen_booking, set_hours, stocked, terms_for,
 }
 import ./loans
 import ./main { play }
@@ -167,7 +167,7 @@ fn set_up_users(name: Str) -> Customer {
 // Gives the test a working example of each call whose arguments it couldn't guess.
 fn use_the_desk(name: Str, lead: TestClient, admin: TestClient) {
   set_hours(admin, office_hours())
-  _ = admin.send(Server.hours.preview(office_hours()))
+  _ = admin.send(Server.hours.preview(office_hours(closed: [date(40), date(41)])))
   model = Model { ..cooler_with(none), name: Name.of("{name} cooler") else never }
   cooler = admin.send(Server.stock.add_model(model))
   _ = admin.send(Server.stock.add_pieces(cooler, "C", 20))

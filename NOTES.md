@@ -1,7 +1,10 @@
 # Notes
 
 ## Open questions
-There are none.
+- Should a pantry lead be told whom to ring? The owner asked for the loans that hold a booking up to
+  be named on its own screen, which its lead can open too. But a pantry never learns who else has
+  borrowed something, and that rule wins. So staff see every such loan, and a lead only their own
+  pantry's.
 
 ## Rules that always hold
 
@@ -43,6 +46,8 @@ never learns who else has borrowed something.
 - A late return never cancels or changes a booking by itself. It shows which ones will miss their
   chill and what could substitute, and a person decides. Nor does an overdue piece, a check-in, a
   change to the stock or someone else's booking.
+- Each loan that's named under a warning has, or will have first, a piece that the booking is waiting
+  for. Naming them changes no booking, and no warning's count, ready time or remedies.
 - A loan is never removed or given to another pantry, and its terms are fixed once it's collected or
   canceled.
 
@@ -92,6 +97,7 @@ never learns who else has borrowed something.
 - A pantry may book as much as fits.
 - A refusal for a closed time says whether that's the pickup or the return, and gives that day's
   hours or says that we're closed.
+- The day that's chosen in the catalog is the "Pickup day", which may be before the distribution day.
 - The catalog shows the hours, their zone and the coming closed dates. It first suggests the first
   open day that's at least 3 days off, and as much of 09:00 to 17:00 there as is open, or else that
   day's whole hours. The desk's week and the freezer's chart shade the closed times.
@@ -115,6 +121,19 @@ never learns who else has borrowed something.
 - A warning gives no ready time if any of the pieces that it's missing is overdue. It says that the
   gear can't be counted on.
 - A line that lacks both pieces and freezer room is shown with the worse of the two shortages.
+- A line waits for the late pieces that could be ready soonest, as many as it's missing, with ties as
+  in the desk's plan. Its warning names the loan that has each of them last before this booking,
+  whether that's out or still to be collected. So if an overdue piece is planned for an earlier
+  booking, it's that booking that is named.
+- Each such loan is named once for the line, with its pantry, the pantry's contact, how many of those
+  pieces it has, when they're due back and a link. A later return that staff have recorded replaces
+  that time, and an overdue loan is overdue since the last time that it was expected. The earliest
+  time comes first, and then the pantry's name, ignoring case.
+- No loan is named for a piece that's in the warehouse with no loan to go on first, for one that's
+  set aside, or under a warning about freezer room or a closed time.
+- Those loans are named wherever the warning is: on the desk, on the booking's screen, and among the
+  later bookings on the screen of a loan that has been collected. A lead is shown just their own
+  pantry's, and nothing in place of the others.
 - A booking that's at risk keeps its whole claim, so no new booking can take the gear that it's
   waiting for. A late piece is still planned for it, ahead of any later pickup, if it can be ready
   before the booking's return time.

@@ -2,7 +2,7 @@
 
 A food bank's catalog of coolers, ice packs and portable freezers, which pantries book with the washing, drying and refreezing counted in.
 
-- **Pantry leads** search by capacity and hours of cold, see what's free on their distribution day, and book it.
+- **Pantry leads** search by capacity and hours of cold, see what's free on their pickup day, and book it.
 - **Staff** work from a grid of every piece, with one key for each job (`?` lists them). A late return shows at once which bookings will miss their chill, with substitutes that would fit.
 - **The coordinator** also keeps the stock, the pantries, the people and the opening hours. Any coordinator can demote or disable another.
 

@@ -63,9 +63,9 @@ test "the catalog counts what's free on the chosen day, and says why something i
     _ = depot.coordinator.send(Server.stock.resize_freezer(Edit.of(6, 5)))
     wait(5s)
     expect stock_shown(tab)[1] == "No freezer room"
-    tab.type("Distribution day", "2027-03-02")
+    tab.type("Pickup day", "2027-03-02")
     expect stock_shown(tab) == ["2 free, no ice", "Not ready in time", "2 free"]
-    tab.type("Distribution day", "2027-02-28")
+    tab.type("Pickup day", "2027-02-28")
     expect stock_shown(tab).is_empty() and tab.is_visible("That pickup time has already passed.")
     expect tab.is_disabled("Add Ice plate")
   })

@@ -444,13 +444,13 @@ test "case 8: the answer is the same whatever zone the lead's device is in" with
     sign_in_by_form(tab, "ann", "a-password")
     expect tab.count(css(".period .alert")) == 0
     tab.click("Add Cooler, cooler only")
-    tab.type("Distribution day", "2027-03-12")
+    tab.type("Pickup day", "2027-03-12")
     tab.type("Pick up at", pickup)
     tab.type("Bring back", if back < pickup { "1" } else { "0" })
     tab.type("Back by", back)
     tab.click("Book")
     expect tab.has_text(css(".verdict"), "The pickup has to be while we're open.")
-    tab.type("Distribution day", "2027-03-15")
+    tab.type("Pickup day", "2027-03-15")
     tab.click("Book")
     expect ann.send(Server.loans.list()).map(it => (it.booking.terms.pickup, it.back))
       == [(at(14, 13) + 30m, at(14, 20))]

@@ -211,8 +211,8 @@ test "a lead moves a booking, and is stopped once if staff have changed it meanw
     week = lent_out()
     (wes, tab) = (week.depot.washer, week.bo.open_tab("/loans/{week.next}"))
     tab.click("Change")
-    expect tab.value("Distribution day") == "2027-03-04"
-    tab.type("Distribution day", "2027-03-05")
+    expect tab.value("Pickup day") == "2027-03-04"
+    tab.type("Pickup day", "2027-03-05")
     tab.click("One more Gel pack")
     smaller = terms_for(at(3, 9), at(3, 17), [line(week.depot.cooler, 1)])
     wes.send(Server.bookings.change(seen_booking(wes, week.next), smaller))

@@ -1,4 +1,4 @@
-// Searching the catalog for a distribution day, and booking from it.
+// Searching the catalog for a pickup day, and booking from it.
 import calls
 import router
 import widgets/toasts

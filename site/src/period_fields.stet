@@ -1,4 +1,4 @@
-// Choosing a distribution day, and the times of its pickup and return.
+// Choosing the day of a pickup, and the times of that and the return.
 import locale
 import time
 import ../../src/catalog { Period }
@@ -40,7 +40,7 @@ pub fn When.period(self) -> Period? {
 
 pub view PeriodFields(edit when: When, open: ShownHours?, problem: Text?) {
   <div class="card period">
-    <Field label="Distribution day" type="date" value={edit @when.day}/>
+    <Field label="Pickup day" type="date" value={edit @when.day}/>
     <Field label="Pick up at" type="time" value={edit @when.pickup}/>
     <label>
       "Bring back"

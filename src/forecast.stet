@@ -14,8 +14,10 @@ pub data Stint { tag: Text, need: Need }
 // overdue or set aside.
 pub type Cause = not_in_time(ready_at: Moment?) | no_room
 
-// A line of a booking that will be `missing` pieces short at pickup.
-pub data Risk { need: Need, missing: Int, cause: Cause }
+// A line of a booking that will be `missing` pieces short at pickup. `held_by` counts the late
+// pieces that it's waiting for, by the id of the loan that has them last. Those may be any
+// pantry's.
+pub data Risk { need: Need, missing: Int, cause: Cause, held_by: Map<Text, Int> = Map() }
 
 // A booking whose `ends` fall while the warehouse is closed. It keeps its gear all the same.
 pub data LockedOut { pickup: Moment, ends: List<End> }
@@ -63,12 +65,14 @@ fn Forecast.serve(
   supplies.sort_by(supply => supply.planned_from)
   hold = need.hold(now)
   var considered = 0, missing: Int = need.quantity, ready_at: Moment? = none, is_guess = false
+  var held_by = Map<Text, Int>()
   for edit supply in supplies {
     if supply.model_id != need.model_id { continue }
     (ready, is_late) =
       (supply.planned_from + need.recovery.chilling(), supply.planned_from > hold.from)
     if not is_late { missing -= 1 }
     if is_late and supply.is_overdue { is_guess = true }
+    if is_late and supply.last_loan is some(id) { held_by.get_or_insert(id, 0) += 1 }
     if ready < need.due {
       planned = if is_late and not supply.is_overdue {
         put_off(need, ready, calendar)
@@ -78,6 +82,7 @@ fn Forecast.serve(
 
       @stints.push(Stint { tag: supply.tag, need: planned })
       supply.planned_from = hold.until
+      supply.last_loan = need.loan_id
     }
 
     considered += 1
@@ -88,7 +93,7 @@ fn Forecast.serve(
   }
 
   if missing > 0 {
-    @risks.push(Risk { need, missing, cause: :not_in_time(ready_at) })
+    @risks.push(Risk { need, missing, cause: :not_in_time(ready_at), held_by })
   }
 }
 

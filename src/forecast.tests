@@ -193,8 +193,8 @@ test "an overdue pack is planned and missed just as if it were expected in 7 day
 ) {
   overdue = week_ahead(hour(guess), lent, asks, hour(-999))
   expected = week_ahead(hour(guess), lent, asks, hour(guess))
-  expect overdue.risks.map(it => (it.need, it.missing))
-    == expected.risks.map(it => (it.need, it.missing))
+  expect overdue.risks.map(it => (it.need, it.missing, it.held_by))
+    == expected.risks.map(it => (it.need, it.missing, it.held_by))
   expect overdue.stints.map(it => (it.tag, it.need.loan_id))
     == expected.stints.map(it => (it.tag, it.need.loan_id))
 }
@@ -212,4 +212,142 @@ test "no time in a plan or a warning comes from the guess, or counts on an overd
     expect ready == ready.round_down(1h)
     expect lent.count(it => it is :back_at(n) and hour(n + 7) <= ready) >= risk.missing
   }
+}
+
+// ## Who has the pieces that a line is waiting for
+
+fn holders_in(places: [Place], needs: List<Need>) -> List<(Text, List<(Text, Int)>)> {
+  Forecast(outlook_at(hour(0), tagged(places), needs)).risks.map(risk => {
+    (risk.need.loan_id, risk.held_by.map((id, count) => (id, count)))
+  })
+}
+
+fn tagged(places: [Place]) -> Map<Text, Place> {
+  var found = Map<Text, Place>()
+  for i, place in places { found["G{i}"] = place }
+  found
+}
+
+fn lent(id: Str, until: Int) -> Place { :out(id, hour(until)) }
+
+test "a line waits for the soonest of the late packs, and a tie goes as in the plan" {
+  places = [lent("x", 6), lent("y", 5), lent("in time", 3), lent("z", 5), lent("y", 4)]
+  expect holders_in(places, [packs("a", 1, 10, 20)]).is_empty()
+  expect holders_in(places, [packs("a", 3, 10, 20)]) == [("a", [("y", 2)])]
+  expect holders_in(places, [packs("a", 4, 10, 20)]) == [("a", [("y", 2), ("z", 1)])]
+}
+
+test "an earlier booking has a late pack last, unless it will have lapsed by then" {
+  next = packs("b", 1, 11, 30)
+  expect holders_in([lent("x", 5)], [packs("a", 1, 10, 13), next])
+    == [("a", [("x", 1)]), ("b", [("a", 1)])]
+  expect holders_in([lent("x", 5)], [packs("a", 1, 10, 12), next])
+    == [("a", [("x", 1)]), ("b", [("x", 1)])]
+}
+
+test "nobody has a pack that's in the warehouse or set aside" {
+  places = [Place.dirty(hour(0)), :aside, lent("x", 5)]
+  expect holders_in(places, [packs("a", 3, 5, 20)]) == [("a", [("x", 1)])]
+}
+
+test "a line that's shown as short of room names nobody, though its packs are late too" {
+  var stock =
+    outlook_at(hour(0), tagged([Place.shelved, :shelved, lent("x", 5)]), [packs("a", 3, 10, 20)])
+  stock.freezer_slots = each(1, 2)
+  expect Forecast(stock).risks.map(it => (it.cause is :no_room, it.held_by.keys()))
+    == if stock.freezer_slots == 1 { [(true, [])] } else { [(false, ["x"])] }
+}
+
+type Whereabouts = shelved | dirty | aside | overdue(loan: Few) | out(loan: Few, until: Soon)
+
+fn scattered(spots: [Whereabouts], asks: [Ask]) -> (Map<Text, Place>, Outlook) {
+  places = tagged(spots.map(spot => match spot {
+    :shelved => Place.shelved
+    :dirty => :dirty(hour(0))
+    :aside => :aside
+    :overdue(loan) => lent("overdue {loan}", -1)
+    :out(loan, until) => lent("out {loan}", until)
+  }))
+
+  var needs = List<Need>()
+  for i, ask in asks {
+    needs.push(packs("{i}", ask.packs + 1, 2 * ask.pickup, 2 * ask.pickup + 1 + 6 * ask.length))
+  }
+
+  stock = outlook_at(hour(0), places, needs)
+  (places, stock)
+}
+
+data LatePack { tag: Text, ready: Moment, loan_id: Text? }
+
+// Works out from the places and the desk's plan which packs would be late for a need, soonest
+// first.
+fn late_packs(
+  places: Map<Text, Place>,
+  needs: [Need],
+  plan: [Stint],
+  need: Need,
+) -> List<LatePack> {
+  queue = needs.sorted_by(it => it.pickup).map(it => it.loan_id)
+  ahead = queue[..queue.find(need.loan_id) else never]
+  var found = List<LatePack>()
+  for tag, place in places {
+    if plan.last_where(it => it.tag == tag and ahead.has(it.need.loan_id)) is some(last) {
+      found.push(LatePack { tag, ready: last.need.due + 7h, loan_id: last.need.loan_id })
+      continue
+    }
+
+    found.push(match place {
+      :out(id, back) if back < hour(0) => LatePack { tag, ready: hour(24 * 7 + 7), loan_id: id }
+      :out(id, back) => LatePack { tag, ready: back + 7h, loan_id: id }
+      :dirty(_) => LatePack { tag, ready: hour(7), loan_id: none }
+      :shelved => LatePack { tag, ready: hour(4), loan_id: none }
+      else => continue
+    })
+  }
+
+  found.filter(it => it.ready > need.pickup).sorted_by(it => it.ready)
+}
+
+test "the loans that are named are those that have the awaited packs last, in the desk's plan" (
+  spots: [Whereabouts; 5],
+  asks: [Ask; 4],
+) {
+  (places, stock) = scattered(spots, asks)
+  Forecast { stints, risks, .. } = Forecast(stock)
+  for risk in risks {
+    late = late_packs(places, stock.needs, stints, risk.need)
+    last = late[..min(risk.missing, late.size)].last()
+    expect risk.held_by.values().sum() <= risk.missing
+    expect risk.held_by.all((id, count) => count > 0 and late.any(it => it.loan_id == id))
+    for id in late.filter_map(it => it.loan_id) {
+      (named, own) = (risk.held_by.get(id) else 0, late.filter(it => it.loan_id == id))
+      cutoff = last?.ready else never
+      if cutoff < risk.need.due {
+        expect named == own.count(piece => {
+          stints.any(it => it.tag == piece.tag and it.need.loan_id == risk.need.loan_id)
+        })
+      }
+
+      // The plan doesn't show how a tie went if the booking will have lapsed by then.
+      expect own.count(it => it.ready < cutoff) <= named <= own.count(it => it.ready <= cutoff)
+    }
+
+    unnamed = min(risk.missing, late.size) - risk.held_by.values().sum()
+    expect unnamed <= late.count(it => it.loan_id is none)
+  }
+}
+
+test "who has the packs makes no difference to the plan, or to a warning's count or time" (
+  spots: [Whereabouts; 5],
+  asks: [Ask; 4],
+) {
+  (_, stock) = scattered(spots, asks)
+  nameless = Outlook {
+    ..stock,
+    supplies: stock.supplies.map(it => Supply { ..it, last_loan: none }),
+  }
+
+  expect risks_in(stock) == risks_in(nameless)
+  expect Forecast(stock).stints == Forecast(nameless).stints
 }

@@ -67,6 +67,7 @@ pub fn supply_of(
     from: try piece.place.free_from(calendar, recovery, now),
     planned_from: try piece.place.planned_from(calendar, recovery, now),
     is_overdue: piece.place.condition(recovery, now) is :overdue,
+    last_loan: if piece.place is :out(loan_id, _) { loan_id } else { none },
   }
 }
 

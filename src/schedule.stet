@@ -54,8 +54,16 @@ pub fn Need.new(
 
 // A piece that can be counted on, and the earliest that its chill can start. A new promise goes by
 // `from`, and the forecast by `planned_from`, which is sooner if its wash may be under way. If it's
-// overdue, both are a guess, which mustn't be shown.
-pub data Supply { tag: Text, model_id: Text, from: Moment, planned_from: Moment, is_overdue: Bool }
+// overdue, both are a guess, which mustn't be shown. `last_loan` has it before `planned_from`, and
+// is none if it's in the warehouse until then.
+pub data Supply {
+  tag: Text,
+  model_id: Text,
+  from: Moment,
+  planned_from: Moment,
+  is_overdue: Bool,
+  last_loan: Text?,
+}
 
 // All that the decision depends on. It says nothing of who has booked what.
 pub data Outlook {

@@ -19,6 +19,7 @@ pub fn outlook(free_from: [Int], needs: List<Need>, freezer_slots: Slots = 9) ->
       from: hour(from),
       planned_from: hour(from),
       is_overdue: false,
+      last_loan: none,
     })
   }
 

@@ -148,6 +148,11 @@ pub fn Forecast.risks_for(self, loan_id: Str) -> List<Risk> {
   @risks.filter(risk => risk.need.loan_id == loan_id)
 }
 
+// The ids of the loans that any of `risks` is waiting for, once each.
+pub fn loans_holding_up(risks: [Risk]) -> List<Text> {
+  Set.of(risks.flat_map(risk => risk.held_by.keys())).keys()
+}
+
 // Whether a booking that's in both is shorter of anything here than it was `before`.
 pub fn Forecast.is_worse_than(self, before: Forecast) -> Bool {
   @risks.any(risk => {

@@ -2,7 +2,7 @@
 import calls { Edit, Seen }
 import time
 import server/scenarios { TestClient, wait }
-import ../share/gear { Line, Model, Name, Quantity, Recovery }
+import ../share/gear { Line, Model, Name, Note, Quantity, Recovery }
 import ../share/moves { Move }
 import ../share/opening { ClockTime, OpeningHours, Shift }
 import ../share/terms { Terms }
@@ -54,9 +54,9 @@ pub fn stocked() -> Depot {
 pub data Lead { client: TestClient, user_id: Text, pantry_id: Text }
 
 // Adds a pantry, and someone to lead it.
-pub fn lead_of(pantry: Name, name: Str) -> Lead {
+pub fn lead_of(pantry: Name, name: Str, contact: Note = "") -> Lead {
   (coordinator, (client, user_id)) = (signed_in("admin"), invited(name))
-  pantry_id = coordinator.send(Server.pantries.add(pantries.Details { name: pantry }))
+  pantry_id = coordinator.send(Server.pantries.add(pantries.Details { name: pantry, contact }))
   _ = coordinator.send(Server.pantries.set_lead(user_id, Edit.of(none, some(pantry_id))))
   Lead { client, user_id, pantry_id }
 }

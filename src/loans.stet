@@ -1,10 +1,11 @@
 // The loans that someone may see, and how each is getting on.
 import calls
+import unicode
 import server/backend { Now, User }
 import ../share/terms { End, Event, Status }
 import ./access { Visible }
 import ./bookings { Booking }
-import ./forecast { Cause, Forecast }
+import ./forecast { Cause, Forecast, Risk, loans_holding_up }
 import ./handling { Sighting }
 import ./pieces { Piece }
 import ./planning
@@ -18,7 +19,28 @@ pub data Item { key model_id: Text, name: Text, quantity: Int }
 // booked, and once it has been collected, what was handed over.
 pub data Summary { booking: Booking, pantry: Text, status: Status, back: Moment, items: List<Item> }
 
-pub data Warning { item: Item, missing: Int, cause: Cause, remedies: List<Remedy> }
+// A loan is running late once staff have recorded a later return, until that time passes too.
+pub type Progress = to_collect | out | running_late | overdue
+
+// A loan that has `quantity` of the pieces that a line is waiting for, or will have them first.
+// `back` is as in its Summary.
+pub data Holder {
+  key loan_id: Text,
+  pantry: Text,
+  contact: Text,
+  quantity: Int,
+  progress: Progress,
+  back: Moment,
+}
+
+// `holders` has only the loans that this person may see.
+pub data Warning {
+  item: Item,
+  missing: Int,
+  cause: Cause,
+  holders: List<Holder>,
+  remedies: List<Remedy>,
+}
 
 // `still_out` is none once it's back, wherever it has gone since.
 pub data LentPiece { key tag: Text, name: Text, still_out: Sighting? }
@@ -42,10 +64,12 @@ export query list(user: User, db: State, now: Now) -> List<Summary> {
 }
 
 export query one(user: User, db: State, now: Now, id: Text) -> ShownLoan {
-  found = access.visible(db, access.viewer(db, user.id, user.role), id)
-    else fail calls.not_found("There's no such loan.")
+  viewer = access.viewer(db, user.id, user.role)
+  found = access.visible(db, viewer, id) else fail calls.not_found("There's no such loan.")
   outlook = planning.outlook(db, now)
-  show(db.models, db.pieces, outlook, Forecast(outlook), found)
+  forecast = Forecast(outlook)
+  holding = access.all_visible(db, viewer, loans_holding_up(forecast.risks_for(id)))
+  show(db.models, db.pieces, outlook, forecast, holding, found)
 }
 
 // The bookings that will be short or are for a closed time, in order of pickup.
@@ -54,7 +78,8 @@ export query at_risk(user: User, db: State, now: Now) -> List<ShownLoan> {
   outlook = planning.outlook(db, now)
   forecast = Forecast(outlook)
   short = access.all_visible(db, viewer, forecast.loans_at_risk())
-  show_all(db.models, db.pieces, outlook, forecast, short)
+  holding = access.all_visible(db, viewer, loans_holding_up(forecast.risks))
+  show_all(db.models, db.pieces, outlook, forecast, holding, short)
 }
 
 // The rest isn't given the State, so it can show no loan but those that it's handed.
@@ -64,9 +89,10 @@ fn show_all(
   pieces: Pieces,
   outlook: Outlook,
   forecast: Forecast,
+  holding: [Visible],
   loans: [Visible],
 ) -> List<ShownLoan> {
-  loans.map(it => show(models, pieces, outlook, forecast, it))
+  loans.map(it => show(models, pieces, outlook, forecast, holding, it))
 }
 
 fn show(
@@ -74,6 +100,7 @@ fn show(
   pieces: Pieces,
   outlook: Outlook,
   forecast: Forecast,
+  holding: [Visible],
   visible: Visible,
 ) -> ShownLoan {
   Visible { id, pantry, loan } = visible
@@ -86,6 +113,7 @@ fn show(
       item: item(models, risk.need.model_id, risk.need.quantity),
       missing: risk.missing,
       cause: risk.cause,
+      holders: holders_of(risk, holding, pieces, outlook.now),
       remedies: remedies_for(models, outlook, loan.terms, risk),
     }),
     pieces: loan.tags.map(tag => {
@@ -96,6 +124,25 @@ fn show(
     }),
     history: loan.history,
   }
+}
+
+// Those of `holding` that this line is waiting for, in the order that they're expected back.
+fn holders_of(risk: Risk, holding: [Visible], pieces: Pieces, now: Moment) -> List<Holder> {
+  found = holding.filter_map(visible => {
+    Visible { id, pantry, loan } = visible
+    quantity = try risk.held_by.get(id)
+    back = expected_back(pieces, id) else loan.terms.due
+    progress: Progress = match loan.stage {
+      :booked => :to_collect
+      _ if back < now => :overdue
+      _ if back > loan.terms.due => :running_late
+      else => :out
+    }
+
+    Holder { loan_id: id, pantry: pantry.name, contact: pantry.contact, quantity, progress, back }
+  })
+
+  found.sorted_by(it => (it.back, unicode.lower(it.pantry), it.loan_id[..]))
 }
 
 fn summaries(models: Models, pieces: Pieces, outlook: Outlook, loans: [Visible]) -> List<Summary> {

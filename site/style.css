@@ -99,6 +99,9 @@ h1 .badge { vertical-align: middle }
 .shortfall { display: flex; flex-wrap: wrap; align-items: center; gap: 0.375rem }
 .shortfall p { flex-basis: 100%; max-width: none; margin: 0 }
 .shortfall button { height: auto; min-height: 1.75rem; white-space: normal; text-align: start; background: var(--card); border: 1px solid var(--border) }
+.holders { flex-basis: 100%; display: grid; gap: 0.375rem; min-width: 0; margin: 0; padding: 0; list-style: none }
+.holders > li { margin: 0; padding-inline-start: 0.5rem; border-inline-start: 2px solid light-dark(#f0b4b4, #7a3434); overflow-wrap: anywhere }
+.holders span { white-space: nowrap }
 article.risk { display: grid; gap: 0.5rem; padding: 0.75rem }
 .risk h3 { margin: 0; font-size: 0.9375rem }
 .risk h3 small { display: block; font-weight: normal }

@@ -1,6 +1,6 @@
 // The loans that are named under a warning. The numbered cases are the owner's.
-import calls { Edit }
-import server/scenarios { TestClient }
+import test_tabs { css }
+import server/scenarios { TestClient, wait }
 import ../share/gear { Quantity }
 import ./counter
 import ./forecast { Cause }
@@ -190,5 +190,70 @@ test "a lead is told of their own pantry's loans and of no other, in the same wa
     expect town.warning_for(town.depot.coordinator) == for_staff
     expect town.warning_for(town.west.client)
       == Warning { ..for_staff, holders: for_staff.holders[1..] }
+  })
+}
+
+// ## Through the page
+
+test "the desk and the booking's screen say whom to ring, and link to the loan" with test_tabs {
+  set_time_limit(3m)
+  play(() => {
+    town = town_with(3, 3)
+    ids = town.lend([(town.east, ["C-01", "C-02"]), (town.north, ["C-03"])])
+    town.expect_back(ids[0], at(2, 7))
+    town.expect_back(ids[1], at(2, 5))
+    tab = if each(true, false) {
+      town.wes.open_tab("/desk")
+    } else {
+      town.wes.open_tab("/loans/{town.booking}")
+    }
+
+    east = Text("East has 2 pieces, now expected Wed, Mar 3, 7:00 AM. Eve, 555-0101")
+    expect tab.texts(css(".shortfall p"))
+      == ["3 of 3 × Cooler won't be ready until Wed, Mar 3, 1:00 PM."]
+    expect tab.texts(css(".holders li"))
+      == ["North has 1 piece, now expected Wed, Mar 3, 5:00 AM. Ned, 555-0102", east]
+
+    town.expect_back(ids[1], at(1, 20))
+    wait(5s)
+    expect tab.texts(css(".holders li")) == [east]
+    tab.click(css(".holders a"))
+    expect tab.address() == "/loans/{ids[0]}" and tab.texts(css("hgroup p")) == ["East"]
+  })
+}
+
+test "the list follows a loan from its booking until it's checked in" with test_tabs {
+  play(() => {
+    town = town_with(1, 1)
+    earlier = town.book_tuesday(town.east, 1, due: 17)
+    set_hours(town.depot.coordinator, office_hours())
+    wait_until(at(1, 16) + 55m)
+    tab = town.wes.open_tab("/loans/{town.booking}")
+    expect tab.texts(css(".holders li"))
+      == ["East will have 1 piece first, due back Tue, Mar 2, 5:00 PM. Eve, 555-0101"]
+
+    hand_out(town.wes, earlier, ["C-01"])
+    wait(5s)
+    expect tab.texts(css(".holders li"))
+      == ["East has 1 piece, due back Tue, Mar 2, 5:00 PM. Eve, 555-0101"]
+
+    wait(10m)
+    expect tab.texts(css(".holders li"))
+      == ["East has 1 piece, overdue since Tue, Mar 2, 5:00 PM. Eve, 555-0101"]
+
+    make_move(town.wes, :check_in, ["C-01"])
+    wait(5s)
+    expect tab.count(css(".shortfall")) == 1 and tab.count(css(".holders")) == 0
+  })
+}
+
+test "a lead's screen has the warning, and nothing of the other pantry" with test_tabs {
+  play(() => {
+    town = town_with(1, 1)
+    town.expect_back(town.lend([(town.east, ["C-01"])])[0], at(2, 7))
+    tab = town.west.client.open_tab("/loans/{town.booking}")
+    expect tab.texts(css(".shortfall p"))
+      == ["1 of 1 × Cooler won't be ready until Wed, Mar 3, 1:00 PM."]
+    expect tab.count(css(".holders")) == 0 and not tab.screen().contains("East")
   })
 }

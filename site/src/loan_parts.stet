@@ -4,7 +4,7 @@ import icons { Icon }
 import widgets/toasts
 import ../../share/terms { Status, name_ends }
 import ../../src/bookings
-import ../../src/loans { ShownLoan, Summary, Warning }
+import ../../src/loans { Holder, ShownLoan, Summary, Warning }
 import ../../src/remedies { Fix }
 import ./times
 
@@ -24,7 +24,7 @@ pub view ClosedTimes(loan: ShownLoan) {
   </p>
 }
 
-// What a booking will be short of, with a button for each way to mend that.
+// What a booking will be short of and who has it, with a button for each way to mend that.
 pub view Shortfall(loan: Summary, warning: Warning) {
   live decision = calls.deciding_on(loan.booking)
 
@@ -37,6 +37,11 @@ pub view Shortfall(loan: Summary, warning: Warning) {
         :no_room => " won't fit in the freezer to chill."
       }
     </p>
+    if not warning.holders.is_empty() {
+      <ul class="holders" aria-label="Who has this gear">
+        for holder in warning.holders { <HolderLine holder={holder}/> }
+      </ul>
+    }
     for remedy in warning.remedies key label_of(remedy.fix, warning) {
       <button
         class="small"
@@ -57,6 +62,22 @@ pub view Shortfall(loan: Summary, warning: Warning) {
       <small class="muted">"Nothing else is free to substitute."</small>
     }
   </div>
+}
+
+view HolderLine(holder: Holder) {
+  live pieces = holder.quantity.with_noun("piece", "pieces")
+
+  <li>
+    <a href="/loans/{holder.loan_id}">{holder.pantry}</a>
+    match holder.progress {
+      :to_collect => " will have {@pieces} first, due back "
+      :out => " has {@pieces}, due back "
+      :running_late => " has {@pieces}, now expected "
+      :overdue => " has {@pieces}, overdue since "
+    }
+    <span>"{times.full(holder.back)}."</span>
+    if not holder.contact.is_empty() { <div>{holder.contact}</div> }
+  </li>
 }
 
 fn label_of(fix: Fix, warning: Warning) -> Text {

@@ -97,11 +97,19 @@ def time_the_screens():
     ]:
         timed(name, **args)
 
+    for shown in call("loans/at_risk")[-1:]:
+        assert timed("loans/one", id=shown["summary"]["booking"]["id"])["warnings"] == shown["warnings"]
+
 
 def lose_most_of_the_ice():
     packs = [piece["seen"] for piece in call("desk/show")["pieces"] if piece["model_id"] == "GP"]
     call("handling/move", move="set_aside", seen=packs[20:])
-    assert len(call("loans/at_risk")) > 200
+    at_risk = call("loans/at_risk")
+    assert len(at_risk) > 200
+    warnings = [warning for loan in at_risk for warning in loan["warnings"]]
+    assert sum(1 for warning in warnings if warning["holders"]) > 200
+    for warning in warnings:
+        assert sum(holder["quantity"] for holder in warning["holders"]) <= warning["missing"]
 
 
 def set_hours(week):

@@ -97,6 +97,7 @@ pub fn loan_tells_nothing(a: State, b: State, user: User, now: Now, id: Text) ->
   claim result
 
   proof same_waiting(a, b, now)
+  proof same_visible(a, b, user.id, user.role, now)
   one = outcome(() => loans.one(user, a, now, id))
   other = outcome(() => loans.one(user, b, now, id))
   proof_only(identical(one, other))

@@ -3,7 +3,7 @@
 A food bank's catalog of coolers, ice packs and portable freezers, which pantries book with the washing, drying and refreezing counted in.
 
 - **Pantry leads** search by capacity and hours of cold, see what's free on their pickup day, and book it.
-- **Staff** work from a grid of every piece, with one key for each job (`?` lists them). A late return shows at once which bookings will miss their chill, with substitutes that would fit.
+- **Staff** work from a grid of every piece, with one key for each job (`?` lists them). A late return shows at once which bookings will miss their chill, with substitutes that would fit. Each warning names the loans that have the gear, and whom to ring. A lead who reads it is shown only their own pantry's loans.
 - **The coordinator** also keeps the stock, the pantries, the people and the opening hours. Any coordinator can demote or disable another.
 
 Once the coordinator has set hours, on the Hours screen, everything is planned around them. Pickups and returns fall at open times, a wash pauses at closing, and a chill that would start at a closed time starts at the closing before. Until then the warehouse is always open.
@@ -38,7 +38,7 @@ A proof is about the calls that return, so a call that panics saves nothing and 
 The last three leave out one save, which loads the fixed sample into an empty desk. The compiler lets no other code use that exemption. None of them says anything of rows that an earlier release saved.
 
 **Privacy.** src/privacy.stet has the first of these.
-- When a lead searches, reads the hours, previews, books, changes or cancels, or reads one loan, their list or their warnings, the reply or refusal doesn't depend on whose the other loans are, on their notes or history, or on other pantries' details. It may depend on where each piece is, and on the order, times and quantities of the bookings that are waiting, so a lead can work out how much is booked and when. The proof covers just those nine calls, and not how long they take.
+- When a lead searches, reads the hours, previews, books, changes or cancels, or reads one loan, their list or their warnings, the reply or refusal doesn't depend on whose the other loans are, on their notes or history, or on other pantries' details. That includes the loans that are named under a warning. It may depend on where each piece is, and on the order, times and quantities of the bookings that are waiting, so a lead can work out how much is booked and when. The proof covers just those nine calls, and not how long they take.
 - The loans that are picked for someone's list are the 300 most recent that they may see, and their older ones that are open. What the list then shows of them is only tested.
 - Only two functions, the loans' indexes and the store's rules can look inside a saved loan. One function opens it just for staff or its own pantry, and the other gives just the ids and terms of the bookings that are waiting.
 
@@ -54,6 +54,7 @@ The last three leave out one save, which loads the fixed sample into an empty de
 - That a booking at a closed time is flagged, which bookings the coordinator is shown before saving hours, and that a later pickup is offered only at an open time.
 - That an accepted booking, change, remedy or hand-over takes nothing from another booking, and that each remedy is accepted and ends its shortage, on generated desks. Gear that's given up goes to the earliest pickup that lacks it, which can leave a later booking short.
 - Which bookings a late return affects, what may substitute, which hand-overs are refused for another booking's sake, and the deadlines on the desk. These allow that a dirty piece's wash may be under way.
+- That the loans under a warning are those that have the awaited pieces last in the desk's plan, and that naming them changes no plan, count or ready time, on generated bookings. Their times, contacts and order are tested with examples.
 - That warnings and the desk's plan give an overdue piece its 7 days, and never show that guess as a time, on generated bookings.
 - That staff who follow the desk's plan have each booking ready, and that a chill which they start late holds up no other, on generated days. Also who loses freezer room when a pickup is late.
 - That a hand-over is allowed at exactly 15 days.

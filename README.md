@@ -22,25 +22,32 @@ The server is in src/, the page in site/, and what they share in share/. Start r
 ## What's proved
 A proof is about the calls that return, so a call that panics saves nothing and is outside it. The proofs take Stet's word for how its store and its sign-in work.
 
-**Booking.** src/fit.stet says what it means to fit, in terms of the saved rows and a list of the times when the warehouse is closed. Working out that list from the zone, the week and the closed dates is only tested, and the proofs assume that it returns.
-- If someone may make or change a booking, it's accepted exactly when its times are allowed, its gear is in the catalog, and it fits. A pickup or a return is allowed only at an open time, unless a change keeps it. It fits when enough pieces can be clean, and the freezer has room, at every moment that it needs them, alongside every booking that's waiting. That's a count of pieces. That they can then be shared out is only tested.
-- A line that asks for no more than the booking has already isn't questioned, so asking for fewer always fits. Even so, no booking or change promises more pieces or freezer room than there will be, or adds to a shortage.
-- A new promise counts on a piece exactly from when it can be back, washed and dry, and not at all if it's set aside. A dirty piece is given its whole wash from now, however long ago it was checked in. An overdue one is given 7 days from now to come back. It's ready only after its whole chill, or once it's dry if it needs none.
-- A wash is given its hours in open time, and ends at the first open moment by which it has had them. A chill that hasn't started is counted only from an open moment, and its freezer room from the last open moment that leaves time for it.
+**Booking.** src/fit.stet says what it means to fit.
+- If someone may make or change a booking, it's accepted exactly when its times are allowed, its gear is in the catalog, and it fits. A pickup or a return has to be at an open time, unless a change leaves it as it was.
+- A booking fits when there are enough clean pieces, and enough freezer room, for it and for every booking that's waiting, at each moment that it needs them.
+- Asking for fewer always fits, since gear that a booking has already isn't checked again. Even so, no booking or change reserves more pieces or freezer room than there are, or adds to a shortage.
+- A new promise counts on a piece exactly from when it can be back, washed and dry, and not at all if it's set aside. A dirty piece is given its whole wash from now, however long ago it was checked in. An overdue one is given 7 days from now to come back.
+- A piece is ready only after its whole chill, or once it's dry if it needs none.
+- A wash is planned in open hours only, and ends at the first open moment by which it has had all of them. A chill is planned to start at an open moment, and its freezer room is reserved from the last one that leaves time for it.
 - The times that are worked out for "Wash by", "Chill by" and "In by" are open ones. That each is the last that will do is only tested.
 
-**Every save,** by any mutation, including one that's added later. These are checked as it runs too.
+These rules share three gaps.
+- They're about the freezer room that's reserved, which ends at the booked pickup until that time has passed. Gear that's back late may have to chill for longer, and that room can be promised to another booking ([REVIEWS.md](REVIEWS.md), bug 1).
+- They count pieces. That the pieces can then be shared out among the bookings is only tested.
+- They start from a list of the times when the warehouse is closed. Working that out from the saved hours is only tested, and the proofs assume that it finishes.
+
+**Every save,** including any kind that's added later. These are checked as it runs too.
 - A lead can't touch another pantry's loan or move a piece. Only the coordinator can add gear, edit a model or a pantry, resize the freezer, change the hours or give someone a pantry. Nobody can remove a loan, or give it to another pantry. A save that changes the hours touches no loan and no piece.
-- Only warehouse staff sign off a wash. Nothing is chilled dirty or wet, and nothing goes out unready or while it's out already. Nothing is handed over that's due back more than 15 days later. No piece is removed or made another model.
+- Only warehouse staff sign off a wash, and they may do so before its planned hours are up. Nothing is chilled dirty or wet, and nothing goes out unready or while it's out already. Nothing is handed over that's due back more than 15 days later. No piece is removed or made another model.
 - A new or changed booking fits, and any pickup or return time that's new is an open one. A loan's stage only moves forward, and its terms are fixed once it's collected or canceled.
-- A save that touches a booking that's waiting touches no other loan, no model and not the freezer's size, and moves no piece except to hand it over on that booking. So a late return, a check-in or someone else's booking leaves it as it was.
+- A booking that's waiting is never edited or canceled as a side effect of a late return, a check-in, a change to the stock or someone else's booking. It can still fall at risk, and the warnings about that are only tested.
 
 The last three leave out one save, which loads the fixed sample into an empty desk. The compiler lets no other code use that exemption. None of them says anything of rows that an earlier release saved.
 
 **Privacy.** src/privacy.stet has the first of these.
-- When a lead searches, reads the hours, previews, books, changes or cancels, or reads one loan, their list or their warnings, the reply or refusal doesn't depend on whose the other loans are, on their notes or history, or on other pantries' details. That includes the loans that are named under a warning. It may depend on where each piece is, and on the order, times and quantities of the bookings that are waiting, so a lead can work out how much is booked and when. The proof covers just those nine calls, and not how long they take.
+- A lead's replies and refusals don't depend on whose the other loans are, on their notes or history, or on other pantries' details. That includes the loans that are named under a warning. They may depend on where each piece is, and on the order, times and quantities of the bookings that are waiting, so a lead can work out how much is booked and when. This covers nine calls, and not how long they take: searching, previewing, booking, changing, canceling, and reading the hours, one loan, their list or their warnings.
 - The loans that are picked for someone's list are the 300 most recent that they may see, and their older ones that are open. What the list then shows of them is only tested.
-- Only two functions, the loans' indexes and the store's rules can look inside a saved loan. One function opens it just for staff or its own pantry, and the other gives just the ids and terms of the bookings that are waiting.
+- Apart from the store's own indexes and rules, only two functions can look inside a saved loan. One opens it just for staff or its own pantry, and the other gives just the ids and terms of the bookings that are waiting.
 
 ## What's only checked on every save
 - The freezer's contents fit in it. That they're counted correctly is proved.

@@ -5,6 +5,7 @@ import ./account { signed_in }
 import ./helpers { desk_piece, hand_out, lead_of, lent_out, make_move, make_ready, stocked }
 import ./main { play }
 import ./people { invited }
+import ./stock
 
 with scenarios, test_tabs
 
@@ -275,5 +276,36 @@ test "an empty desk offers the coordinator the sample, and a lead can't open it"
     expect lead_of("Hill", "ann").client
       .open_tab("/desk")
       .is_visible("You don't have permission to do that.")
+  })
+}
+
+// ## Tags
+
+// Whether the piece's row can be found, with its tag inside its cell and inside the window.
+fn shows_whole(tab: BrowserTab, tag: Str, width: Int) -> Bool {
+  tab.type("Find", tag)
+  cell = "tbody tr:nth-child(1 of :has(.tag)) td:has(.tag)"
+  box = tab.bounding_box(css("{cell} .tag"))
+  tab.texts(css(cell)) == [tag]
+    and not tab.overflows_horizontally(css(cell))
+    and 0.0 <= box.x
+    and box.x + box.width <= F64(width)
+}
+
+test "a tag with four letters can be read whole, in a wide window and on a phone" {
+  set_time_limit(3m)
+  width = each(1400, 390)
+  play(() => {
+    depot = stocked()
+    _ = depot.coordinator.send(Server.stock.add_pieces(depot.cooler, "COOL", 4))
+    for _ in 0..2 {
+      _ = depot.coordinator.send(Server.stock.add_pieces(depot.cooler, "WWWW", 51))
+    }
+
+    tab = depot.washer.open_tab("/desk")
+    tab.resize(width, 800)
+    for tag in ["COOL-01", "COOL-02", "COOL-03", "COOL-04", "WWWW-102"] {
+      expect shows_whole(tab, tag, width)
+    }
   })
 }

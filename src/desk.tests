@@ -1,5 +1,6 @@
 import test_tabs { BrowserTab, css }
 import server/scenarios { wait }
+import ../share/gear { TagPrefix }
 import ../share/moves { Move }
 import ./account { signed_in }
 import ./helpers { desk_piece, hand_out, lead_of, lent_out, make_move, make_ready, stocked }
@@ -306,6 +307,24 @@ test "a tag with four letters can be read whole, in a wide window and on a phone
     tab.resize(width, 800)
     for tag in ["COOL-01", "COOL-02", "COOL-03", "COOL-04", "WWWW-102"] {
       expect shows_whole(tab, tag, width)
+    }
+  })
+}
+
+test "a tag of any length is whole, and so are the shorter ones beside it" {
+  set_time_limit(5m)
+  (prefix, batches) = (TagPrefix.of("W".repeat(each(1..=4))) else never, each(1, 2))
+  play(() => {
+    depot = stocked()
+    var tags = List<Text>()
+    for _ in 0..batches {
+      tags += depot.coordinator.send(Server.stock.add_pieces(depot.cooler, prefix, 50))
+    }
+
+    tab = depot.washer.open_tab("/desk")
+    for width in [1400, 390] {
+      tab.resize(width, 800)
+      expect shows_whole(tab, "C-01", width) and shows_whole(tab, tags.last() else never, width)
     }
   })
 }

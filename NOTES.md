@@ -93,6 +93,7 @@ never learns who else has borrowed something.
   Drying starts at the sign-off.
 - On the desk, a wash or a chill takes one key. It asks first if the rows that were chosen have
   changed without this person's doing, as when a colleague signs one off.
+- The desk shows every tag whole, on a phone too.
 - A pickup is in the future, and within a year. A loan is booked for up to 14 days.
 - A pantry may book as much as fits.
 - A refusal for a closed time says whether that's the pickup or the return, and gives that day's

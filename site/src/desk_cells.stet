@@ -2,7 +2,7 @@
 import fields
 import locale
 import time
-import extra/data_table { Column }
+import extra/data_table { Column, Width }
 import ../../share/gear { Condition }
 import ../../src/calendar { Closure }
 import ../../src/desk { DeskPiece }
@@ -76,9 +76,15 @@ pub fn week_from(today: time.Date, closures: [Closure]) -> List<Day> {
   week
 }
 
-pub fn columns_for(week: [Day]) -> List<Column> {
+// Tags are in a monospace font, whose characters are just under 8 pixels wide.
+fn tag_width(pieces: [DeskPiece]) -> Width {
+  longest = pieces.map(piece => piece.seen.tag.size).max() else 0
+  max(64, 8 * longest + 20)
+}
+
+pub fn columns_for(pieces: [DeskPiece], week: [Day]) -> List<Column> {
   facts: List<Column> = [
-    data_table.column("tag", "Tag", width: 64),
+    data_table.column("tag", "Tag", width: tag_width(pieces)),
     data_table.column("model", "Item", width: 108),
     data_table.column("condition", "State", width: 80),
     data_table.column("when", "Next", width: 172),

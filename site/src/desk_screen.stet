@@ -43,7 +43,7 @@ view DeskScreen(edit show: View = :everything) at "/desk" in Shell {
       and text_search.contains("{row.tag} {row.model} {row.pantry}", @words.trim())
   })
 
-  live columns = desk_cells.columns_for(@week)
+  live columns = desk_cells.columns_for(@board.pieces, @week)
   live table = data_table.table(
     @rows,
     row => row.tag,

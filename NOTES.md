@@ -1,10 +1,7 @@
 # Notes
 
 ## Open questions
-- Should a pantry lead be told whom to ring? The owner asked for the loans that hold a booking up to
-  be named on its own screen, which its lead can open too. But a pantry never learns who else has
-  borrowed something, and that rule wins. So staff see every such loan, and a lead only their own
-  pantry's.
+There are none.
 
 ## Rules that always hold
 
@@ -133,8 +130,8 @@ never learns who else has borrowed something.
 - No loan is named for a piece that's in the warehouse with no loan to go on first, for one that's
   set aside, or under a warning about freezer room or a closed time.
 - Those loans are named wherever the warning is: on the desk, on the booking's screen, and among the
-  later bookings on the screen of a loan that has been collected. A lead is shown just their own
-  pantry's, and nothing in place of the others.
+  later bookings on the screen of a loan that has been collected. Staff see every one. A lead is
+  shown just their own pantry's, and nothing in place of the others.
 - A booking that's at risk keeps its whole claim, so no new booking can take the gear that it's
   waiting for. A late piece is still planned for it, ahead of any later pickup, if it can be ready
   before the booking's return time.

@@ -1,5 +1,6 @@
+import test_server
 import test_tabs { BrowserTab, css }
-import server/scenarios { wait }
+import server/scenarios { TestClient, wait }
 import ../share/gear { TagPrefix }
 import ../share/moves { Move }
 import ./account { signed_in }
@@ -153,6 +154,62 @@ test "W works down the dirty list with no questions, and asks none once a row is
     wait(5s)
     press_each(tab, ["down", "w"])
     expect rows(tab).map(row => Text(row[..4])) == ["G-03", "P-01", "P-02"]
+  })
+}
+
+type Mishap = outage | beaten_to_it | reply_lost
+
+// Presses a key for the piece `tag`, and has that reported as failed. The colleague does the same
+// job, unless it was saved after all. Returns once the page has caught up.
+fn press_in_vain(tab: BrowserTab, move: Move, mishap: Mishap, colleague: TestClient, tag: Str) {
+  tab.set_network(match mishap {
+    :outage => :offline
+    :beaten_to_it => :late_request(1s)
+    :reply_lost => :lost_reply(test_server.every_time)
+  })
+
+  tab.press(move.key)
+  if mishap is not :reply_lost { make_move(colleague, move, [tag]) }
+  wait(if mishap is :beaten_to_it { 5s } else { 2m })
+  expect tab.has_text(css("body"), match mishap {
+    :outage => "The server can't be reached."
+    :beaten_to_it => "{tag} has changed since you saw it"
+    :reply_lost => "may not have been saved"
+  })
+
+  tab.set_network(:ok)
+  wait(1m)
+}
+
+test "after a W that fails, the next W asks before it signs off the next cooler" {
+  set_time_limit(3m)
+  mishap = each(Mishap.all)
+  play(() => {
+    wes = stocked().washer
+    tab = invited("val", :warehouse).0.open_tab("/desk?show=dirty")
+    press_in_vain(tab, :wash, mishap, wes, "C-01")
+    expect rows(tab)[0].starts_with("C-02")
+    tab.press("w")
+    expect desk_piece(wes, "C-02").condition is :dirty
+    expect tab.is_visible("Washed: C-02?")
+    tab.press("enter")
+    expect desk_piece(wes, "C-02").condition is :drying
+  })
+}
+
+test "after a W that fails, the next W asks nothing if that cooler is still dirty" {
+  set_time_limit(3m)
+  play(() => {
+    wes = stocked().washer
+    tab = invited("val", :warehouse).0.open_tab("/desk?show=dirty")
+    tab.set_network(:offline)
+    tab.press("w")
+    wait(2m)
+    tab.set_network(:ok)
+    wait(1m)
+    expect desk_piece(wes, "C-01").condition is :dirty
+    tab.press("w")
+    expect ["C-01", "C-02"].map(tag => desk_piece(wes, tag).condition) == [:drying, :dirty]
   })
 }
 

@@ -1,3 +1,4 @@
+import calls { Edit }
 import test_server
 import test_tabs { BrowserTab, css }
 import server/scenarios { TestClient, wait }
@@ -210,6 +211,40 @@ test "after a W that fails, the next W asks nothing if that cooler is still dirt
     expect desk_piece(wes, "C-01").condition is :dirty
     tab.press("w")
     expect ["C-01", "C-02"].map(tag => desk_piece(wes, tag).condition) == [:drying, :dirty]
+  })
+}
+
+fn listed_tags(tab: BrowserTab) -> List<Text> { tab.texts(css("tbody .tag")) }
+
+test "whatever went wrong before, a key that doesn't ask moves only what this person chose" {
+  set_time_limit(5m)
+  (move, list) = each((Move.wash, "dirty"), (Move.chill, "warm"))
+  mishap = each(Mishap.all)
+  play(() => {
+    depot = stocked()
+    (wes, packs) =
+      (depot.washer, depot.coordinator.send(Server.stock.add_pieces(depot.gel, "A", 14)))
+    _ = depot.coordinator.send(Server.stock.resize_freezer(Edit.of(6, 20)))
+    if move is :chill { make_move(wes, :wash, packs.map(tag => tag[..])) }
+    wait(1h)
+    tab = invited("val", :warehouse).0.open_tab("/desk?show={list}")
+
+    // She chooses the second row before the failure, and afterward she may choose afresh.
+    for (before, after, row) in [
+      ("down", "", none),
+      ("down space up", "", none),
+      ("down", "down", some(2)),
+      ("down", "space", some(1)),
+    ] {
+      press_each(tab, ["ctrl+home"] + before.words().list())
+      press_in_vain(tab, move, mishap, wes, listed_tags(tab)[1])
+      press_each(tab, after.words().list())
+      listed = listed_tags(tab)
+      tab.press(move.key)
+      expect tab.is_visible(css("dialog")) == (row is none)
+      expect listed_tags(tab) == listed.filter(tag => tag != row.map(i => listed[i]))
+      if row is none { tab.press("escape") }
+    }
   })
 }
 

@@ -72,6 +72,7 @@ never learns who else has borrowed something.
 ### The gear
 - Whatever comes back is dirty, and so is whatever is new or has been repaired.
 - Only warehouse staff can sign a piece off as washed. The coordinator isn't warehouse staff.
+- A key never signs off a piece that this person didn't choose, without asking.
 - Nothing goes into the freezer dirty or wet, and the freezer never holds more than it has room for.
 - Nothing leaves dirty, wet or warm, and no piece is out on two loans.
 - Nothing is handed over that's due back more than 15 days later. Exactly 15 days is allowed, and
@@ -89,7 +90,9 @@ never learns who else has borrowed something.
   signed off at any open moment after that. So a booking isn't flagged while its wash is under way.
   Drying starts at the sign-off.
 - On the desk, a wash or a chill takes one key. It asks first if the rows that were chosen have
-  changed without this person's doing, as when a colleague signs one off.
+  changed without this person's doing, as when a colleague signs one off. So after one that's
+  reported as failed, for any reason, it asks before acting on any other piece, unless they've
+  chosen a row afresh. The same piece can be tried again with no question.
 - The desk shows every tag whole, on a phone too.
 - A pickup is in the future, and within a year. A loan is booked for up to 14 days.
 - A pantry may book as much as fits.

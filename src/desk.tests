@@ -214,6 +214,32 @@ test "after a W that fails, the next W asks nothing if that cooler is still dirt
   })
 }
 
+test "after a W that fails, a click on the row that the cursor fell on chooses it" {
+  set_time_limit(3m)
+  play(() => {
+    wes = stocked().washer
+    tab = invited("val", :warehouse).0.open_tab("/desk?show=dirty")
+    press_in_vain(tab, :wash, :beaten_to_it, wes, "C-01")
+    tab.click(css(".tag", text: "C-02"))
+    tab.press("w")
+    expect desk_piece(wes, "C-02").condition is :drying
+  })
+}
+
+test "W asks if a colleague signed off the next cooler while the last W was being saved" {
+  set_time_limit(3m)
+  play(() => {
+    wes = stocked().washer
+    tab = invited("val", :warehouse).0.open_tab("/desk?show=dirty")
+    tab.set_network(:late_request(1s))
+    tab.press("w")
+    make_move(wes, :wash, ["C-02"])
+    wait(5s)
+    tab.press("w")
+    expect tab.is_visible("Washed: G-01?")
+  })
+}
+
 fn listed_tags(tab: BrowserTab) -> List<Text> { tab.texts(css("tbody .tag")) }
 
 test "whatever went wrong before, a key that doesn't ask moves only what this person chose" {

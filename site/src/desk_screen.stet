@@ -70,10 +70,10 @@ view DeskScreen(edit show: View = :everything) at "/desk" in Shell {
 
   live chosen_tags = @chosen.map(piece => piece.seen.tag)
 
-  // Whether news from elsewhere has changed which rows are chosen, as when a colleague signs one
-  // off and the cursor falls on the next.
-  var has_slipped = false
-  var last_choice: (List<Text>, Moment)? = none
+  // The rows that this person chose. News from elsewhere can leave others chosen, as when a
+  // colleague signs one off and the cursor falls on the next.
+  var meant: List<Text> = []
+  var fetched_at = @board.now
 
   fn applies(wanted: Action) -> Bool {
     match wanted {
@@ -113,7 +113,7 @@ view DeskScreen(edit show: View = :everything) at "/desk" in Shell {
 
   fn begin(move: Move) {
     if @chosen.is_empty() { return }
-    if desk_moves.needs_question(move, @chosen, is_in_doubt: @has_slipped) {
+    if desk_moves.needs_question(move, @chosen, is_in_doubt: @chosen_tags != @meant) {
       @overlay = :question(move, @chosen)
     } else {
       apply(move, @chosen)
@@ -123,11 +123,17 @@ view DeskScreen(edit show: View = :everything) at "/desk" in Shell {
   action apply(move: Move, pieces: List<DeskPiece>) {
     queue if running
 
-    // What this move does to the list is no surprise.
-    @has_slipped = false
-    @last_choice = none
+    tags = pieces.map(piece => piece.seen.tag)
+    others = rows_besides(tags)
     await desk_moves.make_move(move, pieces)
     @table.clear_selection()
+
+    // Where the cursor falls is no surprise if the move was saved, and nothing else has happened.
+    if @meant == tags and rows_besides(tags) == others { @meant = @chosen_tags }
+  }
+
+  fn rows_besides(tags: [Text]) -> List<Text> {
+    @rows.map(row => row.tag).filter(tag => not tags.has(tag))
   }
 
   <div class="desk" on.keydown={press(event)}>
@@ -190,7 +196,10 @@ view DeskScreen(edit show: View = :everything) at "/desk" in Shell {
             class="pin-first"
           >
             view cell(row, field) {
-              <PieceCell row={row} field={field} week={@week} now={@board.now}/>
+              // A click chooses a row even if the cursor has already fallen on it.
+              <span on.pointerup={@meant = @chosen_tags}>
+                <PieceCell row={row} field={field} week={@week} now={@board.now}/>
+              </span>
             }
           </grid.Grid>
           <Legend has_closures={not @board.closures.is_empty()} on.help={run(:help)}/>
@@ -216,7 +225,11 @@ view DeskScreen(edit show: View = :everything) at "/desk" in Shell {
         move={move}
         pieces={pieces}
         on.answer={
-          if value { apply(move, pieces) }
+          if value {
+            @meant = pieces.map(piece => piece.seen.tag)
+            apply(move, pieces)
+          }
+
           @overlay = :nothing
         }
       />
@@ -235,14 +248,12 @@ view DeskScreen(edit show: View = :everything) at "/desk" in Shell {
     Window.focus(@cursor.id)
   }
 
-  task notice_slips {
-    restart on @chosen_tags, @board.now
+  // A change that didn't come with news from the server is this person's own.
+  task follow_choice {
+    restart on @chosen_tags, @table.selected, @board.now
 
-    if @last_choice is some((tags, fetched_at)) and tags != @chosen_tags {
-      @has_slipped = fetched_at != @board.now
-    }
-
-    @last_choice = (@chosen_tags, @board.now)
+    if @fetched_at == @board.now { @meant = @chosen_tags }
+    @fetched_at = @board.now
   }
 
   // A key mustn't act on ticks that can no longer be seen.

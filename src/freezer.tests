@@ -1,10 +1,16 @@
+import calls { Edit }
 import test_tabs { css }
-import server/scenarios { wait }
+import server/scenarios { TestClient, wait }
+import ../share/gear { Slots }
 import ./desk
+import ./forecast { Cause }
 import ./helpers {
-  at, book_for, lead_of, line, make_move, make_ready, sample_week, stocked, terms_for,
+  Depot, at, book_for, desk_piece, hand_out, lead_of, line, make_move, make_ready, sample_week,
+  stocked, terms_for, wait_until,
 }
+import ./loans
 import ./main { play }
+import ./stock
 
 with scenarios, test_tabs
 
@@ -86,5 +92,133 @@ test "an unused freezer's screen says so" {
     tab = stocked().washer.open_tab("/freezer")
     expect tab.texts(css(".stats dd")) == ["0 of 6", "0", "0 of 6"]
       and tab.is_visible("It's empty.")
+  })
+}
+
+// ## Who has the room
+// The numbered cases are the owner's.
+
+// Each warning's pantry, count and cause.
+fn warnings(staff: TestClient) -> List<(Text, Int, Cause)> {
+  staff.send(Server.loans.at_risk())
+    .flat_map(loan => loan.warnings.map(it => (loan.summary.pantry, it.missing, it.cause)))
+}
+
+// The tags and the words of one of the Freezer screen's two lists.
+fn listed(staff: TestClient, list: Str) -> (List<Text>, List<Text>) {
+  tab = staff.open_tab("/freezer")
+  found = (tab.texts(css(".{list} .tag")), tab.texts(css(".{list} small")))
+  tab.close()
+  found
+}
+
+fn chill(staff: TestClient, tags: [Text]) { make_move(staff, :chill, tags.map(tag => tag[..])) }
+
+fn collect(staff: TestClient, id: Str, tags: [Text]) {
+  hand_out(staff, id, tags.map(tag => tag[..]))
+}
+
+fn shrink_freezer(depot: Depot, slots: Slots) {
+  _ = depot.coordinator.send(Server.stock.resize_freezer(Edit.of(6, slots)))
+}
+
+// East books two packs for Thursday at 12:00, and then West two for 09:00. Returns their ids.
+fn book_east_and_west(depot: Depot, west_due: Moment = at(3, 17)) -> (Text, Text) {
+  (east, west, two) = (lead_of("East", "eve"), lead_of("West", "wyn"), [line(depot.gel, 2)])
+  (
+    book_for(east.client, terms_for(at(3, 12), at(3, 17), two)),
+    book_for(west.client, terms_for(at(3, 9), west_due, two)),
+  )
+}
+
+const packs = ["G-01", "G-02", "G-03", "G-04"]
+
+test "cases 1 and 2: the booking that's on track has the room, and keeps the packs in it" {
+  set_time_limit(3m)
+  is_shrunk = each(true, false)
+  play(() => {
+    depot = stocked()
+    wes = depot.washer
+    make_move(wes, :wash, packs + ["P-01", "P-02"])
+    if not is_shrunk {
+      north = lead_of("North", "ned").client
+      _ = book_for(north, terms_for(at(2, 8), at(4, 17), [line(depot.plate, 2)]))
+    }
+
+    (east, west) = book_east_and_west(depot)
+    if is_shrunk {
+      shrink_freezer(depot, 2)
+    } else {
+      wait_until(at(1, 19) + 55m)
+      make_move(wes, :chill, ["P-01", "P-02"])
+      wait_until(at(2, 8) + 5m)
+    }
+
+    expect warnings(wes) == [("West", 2, :no_room)]
+    (tags, words) = listed(wes, "waiting")
+    expect words == List.filled(2, Text("In by Wed 12:00 PM, for East"))
+    wait_until(at(2, 11) + 55m)
+    chill(wes, tags)
+    for moment in [at(2, 11) + 56m, at(3, 9) + 5m, at(3, 11) + 58m] {
+      wait_until(moment)
+      expect warnings(wes) == [("West", 2, :no_room)]
+      expect tags.all(tag => desk_piece(wes, tag).next?.id == east)
+      expect listed(wes, "waiting").0.is_empty()
+    }
+
+    expect collect(wes, west, tags) fails e and e.message.starts_with("Another booking needs")
+    wait_until(at(3, 12))
+    collect(wes, east, tags)
+  })
+}
+
+test "case 3: staff chill as many of the flagged booking's packs as fit" {
+  set_time_limit(3m)
+  has_west_come = each(true, false)
+  play(() => {
+    depot = stocked()
+    wes = depot.washer
+    make_move(wes, :wash, packs)
+    (east, west) = book_east_and_west(depot)
+    shrink_freezer(depot, 3)
+    expect warnings(wes) == [("West", 1, :no_room)]
+    (tags, words) = listed(wes, "waiting")
+    expect words
+      == ["In by Wed 9:00 AM, for West"] + List.filled(2, Text("In by Wed 12:00 PM, for East"))
+    wait_until(at(2, 8) + 55m)
+    chill(wes, tags[..1])
+    wait_until(at(2, 11) + 55m)
+    expect listed(wes, "waiting").0 == tags[1..]
+    chill(wes, tags[1..])
+    wait_until(at(3, 9))
+    expect warnings(wes) == [("West", 1, :no_room)]
+    if has_west_come { collect(wes, west, tags[..1]) }
+    wait_until(at(3, 12))
+    expect warnings(wes).all(it => it.0 == "West")
+    collect(wes, east, tags[1..])
+  })
+}
+
+test "packs that don't fit are still listed for washing, and for chilling once room comes free" {
+  play(() => {
+    depot = stocked()
+    wes = depot.washer
+    _ = book_east_and_west(depot)
+    shrink_freezer(depot, 2)
+    shown = packs.map(tag => desk_piece(wes, tag))
+    expect shown
+        .map(it => (it.next?.pantry else "", it.step, it.chill_from is not none))
+        .sorted_by(it => it.0[..])
+      == [
+        ("East", :wash_by(at(2, 11)), true),
+        ("East", :wash_by(at(2, 11)), true),
+        ("West", :wash_by(at(2, 8)), false),
+        ("West", :wash_by(at(2, 8)), false),
+      ]
+
+    make_move(wes, :wash, packs)
+    expect packs.count(tag => desk_piece(wes, tag).step is not none) == 2
+    _ = depot.coordinator.send(Server.stock.resize_freezer(Edit.of(2, 4)))
+    expect packs.count(tag => desk_piece(wes, tag).step == :chill_by(at(2, 9))) == 2
   })
 }

@@ -13,21 +13,20 @@ with scenarios
 
 // The desk once all that's ready for a booking has gone, or none if another booking needs it.
 pub fn after_hand_over(before: State, id: Str, booked: Terms, now: Moment) -> State? {
-  var db = copy before
-  for wanted in booked.lines {
+  going = booked.lines.flat_map(wanted => {
     tags = before.pieces.all_with_key(it => it.model, wanted.model_id).keys()
-    for i, tag in tags.filter(it => before.condition_of(it, now) == :ready) {
-      if i == wanted.quantity { break }
-      db.pieces.put(tag, Piece { model_id: wanted.model_id, place: :out(id, booked.due) })
-    }
-  }
+    tags.filter(it => before.condition_of(it, now) == :ready).first_items(wanted.quantity).list()
+  })
 
+  after_taking(before, id, booked, going, now)
+}
+
+// The same, for just these pieces.
+pub fn after_taking(before: State, id: Str, booked: Terms, tags: [Text], now: Moment) -> State? {
+  var db = copy before
+  for tag in tags { db.pieces.put(tag, Piece { ..before.piece(tag), place: :out(id, booked.due) }) }
   db.loans.put(id, Private("east", Loan { terms: booked, note: "", stage: :out }))
-  if takes_needed_gear(before, db, now, id, db.pieces.all_with_key(it => it.loan, id).keys()) {
-    return none
-  }
-
-  db
+  if takes_needed_gear(before, db, now, id, tags) { none } else { db }
 }
 
 test "a loan goes out ready, comes back dirty, and is over when its last piece is in" {

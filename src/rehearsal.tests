@@ -1,0 +1,142 @@
+// Plays out generated days, an hour at a time, in which the freezer is too small. Staff and
+// pantries do just as the desk's plan says, and nobody changes a booking.
+import server/private_rows { Private }
+import ../share/gear { Line, Model, Quantity, Recovery }
+import ../share/moves { Move }
+import ../share/terms { Terms }
+import ./counter
+import ./forecast { Forecast }
+import ./helpers { at, gel_pack, ice_plate, line, terms_for }
+import ./outline
+import ./pieces { Piece }
+import ./planning
+import ./state { Loan, State, empty_desk }
+
+type Count = Int where 0 <= it <= 2
+type Hour = Int where 0 <= it <= 9
+type Length = Int where 1 <= it <= 8
+type Room = Int where 1 <= it <= 6
+type Stock = Int where 2 <= it <= 6
+
+// With no plates, there's at least one pack.
+data Ask { packs: Count, plates: Count, pickup: Hour, length: Length }
+
+fn Ask.terms(self) -> Terms {
+  var lines = List<Line>()
+  if Quantity.of(@packs) is some(packs) { lines.push(line("gel", packs)) }
+  if Quantity.of(@plates) is some(plates) { lines.push(line("plate", plates)) }
+  if lines.is_empty() { lines.push(line("gel", 1)) }
+  terms_for(at(0, 4 + @pickup), at(0, 4 + @pickup + @length), lines)
+}
+
+// `on_track` has the waiting bookings that have been shown as on track at any time.
+type Rehearsal {
+  db: State,
+  now: Moment = at(0, 0),
+  waiting: Map<Text, Terms> = Map(),
+  on_track: Set<Text> = Set(),
+}
+
+// There are `stock` clean pieces of each model, and plenty of room.
+fn Rehearsal.new(stock: Stock) -> Rehearsal {
+  var db = empty_desk()
+  db.freezer_slots = 99
+  recovery = Recovery { wash_hours: 1, dry_hours: 0, chill_hours: 4, freezer_slots: 1 }
+  db.models.put("gel", Model { ..gel_pack(), recovery })
+  db.models.put("plate", Model {
+    ..ice_plate(),
+    recovery: Recovery { ..recovery, chill_hours: 2, freezer_slots: 2 },
+  })
+
+  for i in 0..stock {
+    db.pieces.put("G-{i}", Piece { model_id: "gel", place: :shelved })
+    db.pieces.put("P-{i}", Piece { model_id: "plate", place: :shelved })
+  }
+
+  Rehearsal { db }
+}
+
+fn Rehearsal.plan(self) -> Forecast { Forecast(planning.outlook(@db, @now)) }
+
+fn Rehearsal.book(edit self, id: Str, wanted: Terms) {
+  if wanted.pickup <= @now or not planning.can_promise(@db, @now, id, wanted) { return }
+  before = @plan()
+  @db.loans.put(id, Private("east", Loan { terms: wanted, note: "" }))
+  @waiting[id] = wanted
+  expect not @plan().is_worse_than(before)
+}
+
+fn Rehearsal.move(edit self, tag: Str, move: Move) {
+  piece = @db.piece(tag)
+  place = piece.place.after(move, @db.known_model(piece.model_id).recovery, @now)
+    else panic("the plan asks for what can be done")
+  @db.pieces.put(tag, Piece { ..piece, place })
+}
+
+fn Rehearsal.check_in_and_wash(edit self) {
+  for tag in @db.pieces.all().keys() {
+    match @db.piece(tag).place {
+      :out(_, back) if back == @now => @move(tag, :check_in)
+      :dirty(since) if since + 1h == @now => @move(tag, :wash)
+      else => {}
+    }
+  }
+}
+
+// A pantry comes when the last of its pieces is planned for, and not at all if there are none.
+fn Rehearsal.hand_over(edit self) {
+  for id, booked in copy @waiting {
+    stints = @plan().stints.filter(it => it.need.loan_id == id)
+    if stints.map(it => it.need.pickup).max() != @now { continue }
+    tags = stints.map(it => it.tag)
+    expect tags.all(tag => @db.condition_of(tag, @now) == :ready)
+    if @on_track.has(id) {
+      expect @now == booked.pickup and tags.size == booked.lines.sum(it => it.quantity)
+    }
+
+    @db = counter.after_taking(@db, id, booked, tags, @now)
+      else panic("a planned hand-over is refused")
+    _ = @waiting.swap_remove(id)
+  }
+}
+
+// Each piece goes in at its deadline, and every spare comes out.
+fn Rehearsal.chill(edit self) {
+  (stints, calendar) = (@plan().stints, @db.calendar(@now))
+  for tag in @db.pieces.all().keys() {
+    is_wanted_in = stints.first_where(it => it.tag == tag) is some(stint)
+      and outline.chill_by(stint.need, calendar, @now) is some(from)
+      and from <= @now
+    if is_wanted_in != (@db.piece(tag).place is :chilling(_)) {
+      @move(tag, if is_wanted_in { :chill } else { :take_out })
+    }
+  }
+
+  expect @db.slots_in_use() <= @db.freezer_slots
+}
+
+fn Rehearsal.work_for_an_hour(edit self) {
+  now = @now
+  @waiting.retain((_, booked) => now < booked.due)
+  @check_in_and_wash()
+  @hand_over()
+  @chill()
+  plan = @plan()
+  for id, booked in @waiting {
+    if not plan.is_at_risk(id) { @on_track.add(id) }
+    if @on_track.has(id) { expect now < booked.pickup }
+  }
+
+  @now += 1h
+}
+
+test "in a freezer that has shrunk, every planned chill fits, and what's on track leaves in full" (
+  stock: Stock,
+  asks: [Ask; 6],
+  room: Room,
+) {
+  var day = Rehearsal(stock)
+  for i, ask in asks { day.book("{i}", ask.terms()) }
+  day.db.freezer_slots = room
+  while not day.waiting.is_empty() { day.work_for_an_hour() }
+}

@@ -39,7 +39,13 @@ never learns who else has borrowed something.
 - Accepting a booking never puts another at risk, and nor does anything that a change or a remedy
   takes.
 - Gear that's given up, by a cancellation, a change or a remedy, goes to the earliest pickup that
-  lacks it, even if a later booking is then flagged.
+  lacks it, even if a later booking is then flagged. Freezer room that's given up goes to the
+  earliest booking that lacks it in the same way.
+- Warnings, the desk's plan and hand-overs agree on who has the freezer room. A booking that lacks
+  room takes no room or chilled pieces from one that's on track, even once its own pickup time has
+  passed. It still keeps its whole claim against new bookings.
+- If staff follow the desk's plan, and pantries collect when it plans, every booking that's shown as
+  on track leaves clean and cold, and no planned chill is refused for lack of room.
 - A late return never cancels or changes a booking by itself. It shows which ones will miss their
   chill and what could substitute, and a person decides. Nor does an overdue piece, a check-in, a
   change to the stock or someone else's booking.
@@ -116,12 +122,15 @@ never learns who else has borrowed something.
 - A booking that isn't collected on time keeps its gear and its freezer room until its return time,
   and then lapses.
 - When there isn't enough for everyone, the earlier pickup is served first. When there isn't enough
-  freezer room, gear that's past its pickup time stays in, and then the earlier booking is served.
+  freezer room, gear that had room at its pickup time stays in, and then the earlier booking is served.
+- Staff are told to chill only as many of a booking's pieces as fit. The rest are still listed for
+  washing, in case room comes free, but are kept from no other booking that has room.
 - A later pickup is offered only at an open time that's within about 8 hours of the one that was
   booked, or of now if that has passed.
 - A warning gives no ready time if any of the pieces that it's missing is overdue. It says that the
   gear can't be counted on.
-- A line that lacks both pieces and freezer room is shown with the worse of the two shortages.
+- A line that lacks both pieces and freezer room is shown with the worse of the two shortages. If
+  they're as bad, its warning is about the room.
 - A line waits for the late pieces that could be ready soonest, as many as it's missing, with ties as
   in the desk's plan. Its warning names the loan that has each of them last before this booking,
   whether that's out or still to be collected. So if an overdue piece is planned for an earlier
@@ -143,6 +152,8 @@ never learns who else has borrowed something.
   say that a dirty piece isn't ready in time, though the booking is on track and can keep it.
 - Staff may hand over early, or fewer than were booked, but never gear that another booking needs.
   That's judged as the warnings are, so an overdue piece can cover a pickup that's over a week off.
+  Until its own chill is due to start, a booking can't take pieces that one without room is waiting
+  for either.
 - A substitute is the same kind of gear, or a portable freezer for a cooler. It holds at least as
   much in all, and stays cold as long as the original or for the whole loan.
 - The coordinator may lengthen a recovery time or shrink the freezer, since those are facts. Bookings

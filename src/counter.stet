@@ -74,22 +74,28 @@ export mutation hand_over(
   }
 }
 
+// A hand-over only frees room, so it's judged with the room shared out as it was. A booking that
+// lacks room may yet get some, so pieces that aren't held for this one yet are also judged as if
+// there were room for all.
+//
 // What's left behind goes to the earliest pickup that lacks it, which can leave a later one short.
 // That isn't the doing of the pieces that go out, since asking for fewer would do the same.
-//
-// A hand-over only frees room, and a lack of room would hide the loss of a piece, so that's left
-// out.
 fn takes_needed_gear(before: State, after: State, now: Moment, id: Str, tags: [Text]) -> Bool {
-  outlook = planning.outlook(before, now)
-  forecast = Forecast.of_pieces(planning.outlook(after, now))
-  if not forecast.is_worse_than(Forecast.of_pieces(outlook)) { return false }
+  (outlook, afterward) = (planning.outlook(before, now), planning.outlook(after, now))
   models = tags.map(tag => before.piece(tag).model_id)
   needs = outlook.needs.filter_map(need => {
     if need.loan_id != id { return copy need }
     Need { ..need, quantity: try Quantity.of(models.count(it => it == need.model_id)) }
   })
 
-  forecast.is_worse_than(Forecast.of_pieces(Outlook { ..outlook, needs }))
+  with_fewer = Outlook { ..outlook, needs }
+  early = needs.filter(it => it.loan_id == id and now < it.hold(now).from).map(it => it.model_id)
+  limits = Forecast(outlook).limits
+  [copy limits, limits.filter(it => not early.has(it.model_id))].any(room => {
+    forecast = Forecast.of_pieces(afterward, room)
+    forecast.is_worse_than(Forecast.of_pieces(outlook, room))
+      and forecast.is_worse_than(Forecast.of_pieces(with_fewer, room))
+  })
 }
 
 // A loan lasts up to 14 days, and this allows a day for coming early.

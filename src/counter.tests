@@ -24,7 +24,10 @@ pub fn after_hand_over(before: State, id: Str, booked: Terms, now: Moment) -> St
 // The same, for just these pieces.
 pub fn after_taking(before: State, id: Str, booked: Terms, tags: [Text], now: Moment) -> State? {
   var db = copy before
-  for tag in tags { db.pieces.put(tag, Piece { ..before.piece(tag), place: :out(id, booked.due) }) }
+  for tag in tags {
+    db.pieces.put(tag, Piece { ..before.piece(tag), place: :out(id, booked.due) })
+  }
+
   db.loans.put(id, Private("east", Loan { terms: booked, note: "", stage: :out }))
   if takes_needed_gear(before, db, now, id, tags) { none } else { db }
 }

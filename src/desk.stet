@@ -27,7 +27,8 @@ pub data DeskPiece {
   moves: List<Move>,
   out_on: LoanLink?,
   next: LoanLink?,
-  chill_from: Moment?,  // when it has to be chilling by, for the next loan
+  chill_from: Moment?,  // when it has to be chilling by, for the next loan that has room for it
+  chill_for: Text?,     // that loan's pantry
   step: Step?,
   bars: List<Bar>,
 }
@@ -43,10 +44,18 @@ pub data Desk {
 
 export query show(staff: Staff, db: State, now: Now) -> Desk {
   outlook = planning.outlook(db, now)
-  stints = Forecast(outlook).stints
+  Forecast { stints, standby, .. } = Forecast(outlook)
   pieces = db.pieces.all().keys().map(tag => {
     needs = stints.filter(stint => stint.tag == tag).map(stint => stint.need)
-    describe(db, staff, outlook.calendar, now, tag, needs)
+    describe(
+      db,
+      staff,
+      outlook.calendar,
+      now,
+      tag,
+      needs,
+      standby.first_where(it => it.tag == tag)?.need,
+    )
   })
 
   closures = outlook.calendar.closures.filter(
@@ -62,9 +71,17 @@ fn describe(
   now: Moment,
   tag: Str,
   needs: [Need],
+  standby: Need?,
 ) -> DeskPiece {
   Piece { model_id, place } = db.piece(tag)
   Model { name, recovery, .. } = db.known_model(model_id)
+
+  // A piece that's on standby is washed for that booking, but not chilled.
+  wanted_for: List<Need> = match (place, standby) {
+    (:dirty(_), some(need)) if needs.all(it => need.pickup < it.pickup) => [need]
+    else => copy needs
+  }
+
   DeskPiece {
     seen: Sighting { tag, place },
     model_id,
@@ -75,7 +92,7 @@ fn describe(
     moves: access.moves_for(staff.role)
       .filter(move => place.after(move, recovery, now) is not none),
     out_on: if place is :out(id, expected) { link(db, staff, id, expected) } else { none },
-    next: if needs.first() is some(need) {
+    next: if wanted_for.first() is some(need) {
       link(db, staff, need.loan_id, need.pickup)
     } else {
       none
@@ -85,7 +102,12 @@ fn describe(
     } else {
       none
     },
-    step: outline.next_step(place, calendar, recovery, needs, now),
+    chill_for: if needs.first() is some(need) {
+      link(db, staff, need.loan_id, need.pickup).pantry
+    } else {
+      none
+    },
+    step: outline.next_step(place, calendar, recovery, wanted_for, now),
     bars: outline.bars(place, calendar, recovery, needs, now),
   }
 }

@@ -3,8 +3,10 @@
 import ../share/gear { Line }
 import ../share/terms { End }
 import ./calendar { Calendar }
+import ./crowding { Freezer, Request }
 import ./planning
 import ./schedule { Need, Outlook, Supply }
+import ./timeline { Span }
 
 // A piece, and a booking that it's meant for. If it's late, the pickup is when it can be collected,
 // unless it's overdue and so nobody knows.
@@ -22,17 +24,22 @@ pub data Risk { need: Need, missing: Int, cause: Cause, held_by: Map<Text, Int> 
 // A booking whose `ends` fall while the warehouse is closed. It keeps its gear all the same.
 pub data LockedOut { pickup: Moment, ends: List<End> }
 
-// Both lists are in order of the pickups that were booked, and `locked_out` is by loan id.
+// Only `pieces` of one line of a booking have freezer room.
+pub data Limit { loan_id: Text, model_id: Text, pickup: Moment, pieces: Int }
+
+// The lists are in order of the pickups that were booked, and `locked_out` is by loan id. Only the
+// pieces that have room get a stint. `standby` has others to wash for the rest, in case room comes
+// free, and keeps them from nobody.
 pub data Forecast {
   stints: List<Stint> = [],
+  standby: List<Stint> = [],
+  limits: List<Limit> = [],
   risks: List<Risk> = [],
   locked_out: Map<Text, LockedOut> = Map(),
 }
 
 pub fn Forecast.new(outlook: Outlook) -> Forecast {
-  var forecast = Forecast.of_pieces(outlook)
-  forecast.add_crowding(outlook)
-  forecast.risks.sort_by(risk => risk.need.pickup)
+  var forecast = Forecast.within(outlook, outlook.freezer_slots, [])
   for need in outlook.needs {
     ends = planning.closed_ends(outlook.calendar, need.pickup, need.due, none)
     if not ends.is_empty() {
@@ -43,57 +50,168 @@ pub fn Forecast.new(outlook: Outlook) -> Forecast {
   forecast
 }
 
-// As if the freezer had room for everything.
-pub fn Forecast.of_pieces(outlook: Outlook) -> Forecast {
-  var forecast = Forecast {}, supplies = copy outlook.supplies
-  for need in outlook.needs.sorted_by(need => need.pickup) {
-    forecast.serve(need, edit supplies, outlook.calendar, outlook.now)
-  }
-
-  forecast
+// As if the freezer had room for all that `limits` allow.
+pub fn Forecast.of_pieces(outlook: Outlook, limits: [Limit]) -> Forecast {
+  Forecast.within(outlook, Int.max_value(), limits)
 }
 
-// Gives a need the pieces that have been free for longest, which puts those in the freezer first.
-// It gets late ones too, as it would at the door, unless it will have lapsed by then.
-fn Forecast.serve(
-  edit self,
-  need: Need,
-  edit supplies: List<Supply>,
-  calendar: Calendar,
+fn Forecast.within(outlook: Outlook, freezer_slots: Int, limits: [Limit]) -> Forecast {
+  requests = requests_of(outlook.needs, limits)
+  var sharing = Sharing {
+    now: outlook.now,
+    calendar: outlook.calendar,
+    requests,
+    freezer: Freezer(freezer_slots, requests),
+  }
+
+  // Once its pickup has passed, a booking may be collected at any moment.
+  bookings = bookings_in(requests)
+  for (from, to) in bookings {
+    Need { pickup, due, .. } = requests[from].need
+    if pickup <= outlook.now { sharing.freezer.keep(from, to, due) }
+  }
+
+  var pools = outlook.supplies.group_by(it => it.model_id)
+  for line, request in requests {
+    sharing.serve(line, edit pools.get_or_insert(request.need.model_id, []))
+  }
+
+  take sharing.forecast
+}
+
+// In order of pickup, and then of booking.
+fn requests_of(needs: [Need], limits: [Limit]) -> List<Request> {
+  allowed = Map.of(limits, it => ((it.loan_id[..], it.model_id[..], it.pickup), it.pieces))
+  var requests = List<Request>()
+  for rank, need in needs {
+    limit = allowed.get((need.loan_id[..], need.model_id[..], need.pickup))
+    requests.push(Request { need, rank, most: min(need.quantity, limit else need.quantity) })
+  }
+
+  requests.sorted_by(it => it.need.pickup)
+}
+
+// Where each booking's lines start and end.
+fn bookings_in(requests: [Request]) -> List<(Int, Int)> {
+  var found = List<(Int, Int)>(), from = 0
+  for lines in requests.chunks_by(it => it.need.loan_id[..]) {
+    found.push((from, from + lines.size))
+    from += lines.size
+  }
+
+  found
+}
+
+// A forecast that's being worked out, a line at a time. A line is a position in `requests`.
+// `on_standby` says until when each piece is on standby, by its tag.
+type Sharing {
   now: Moment,
-) {
-  supplies.sort_by(supply => supply.planned_from)
-  hold = need.hold(now)
+  calendar: read Calendar,
+  requests: [Request],
+  freezer: Freezer,
+  on_standby: Map<Text, Moment> = Map(),
+  forecast: Forecast = Forecast {},
+}
+
+// Gives a line the pieces that have been free for longest, which puts those in the freezer first.
+// It gets late ones too, as it would at the door, unless it will have lapsed by then. If it's short
+// of both pieces and room, it's flagged for the worse of the two, and for room if they're as bad.
+fn Sharing.serve(edit self, line: Int, edit pool: List<Supply>) {
+  (need, room) = (@requests[line].need, @freezer.room_for(line))
+  pool.sort_by(supply => supply.planned_from)
+  spoken_for = if room < need.quantity { @chilling_for_others(line, pool) } else { [] }
+  hold = need.hold(@now)
   var considered = 0, missing: Int = need.quantity, ready_at: Moment? = none, is_guess = false
   var held_by = Map<Text, Int>()
-  for edit supply in supplies {
-    if supply.model_id != need.model_id { continue }
-    (ready, is_late) =
-      (supply.planned_from + need.recovery.chilling(), supply.planned_from > hold.from)
+  for i, edit supply in pool {
+    if spoken_for.has(i) { continue }
+    is_late = supply.planned_from > hold.from
     if not is_late { missing -= 1 }
     if is_late and supply.is_overdue { is_guess = true }
     if is_late and supply.last_loan is some(id) { held_by.get_or_insert(id, 0) += 1 }
-    if ready < need.due {
-      planned = if is_late and not supply.is_overdue {
-        put_off(need, ready, calendar)
-      } else {
-        copy need
-      }
+    considered += 1
+    if considered == need.quantity and not is_guess {
+      ready_at = supply.planned_from + need.recovery.chilling()
+    }
 
-      @stints.push(Stint { tag: supply.tag, need: planned })
+    if considered <= room and @stint_of(supply, need) is some(stint) {
+      @forecast.stints.push(stint)
       supply.planned_from = hold.until
       supply.last_loan = need.loan_id
     }
 
-    considered += 1
-    if considered == need.quantity {
-      if not is_guess { ready_at = ready }
-      break
-    }
+    if considered == need.quantity { break }
   }
 
-  if missing > 0 {
-    @risks.push(Risk { need, missing, cause: :not_in_time(ready_at), held_by })
+  crowded_out = need.quantity - room
+  if missing > crowded_out {
+    @forecast.risks.push(Risk { need, missing, cause: :not_in_time(ready_at), held_by })
+  } else if crowded_out > 0 {
+    @forecast.risks.push(Risk { need, missing: crowded_out, cause: :no_room })
+  }
+
+  if crowded_out > 0 {
+    Need { loan_id, model_id, pickup, .. } = need
+    @forecast.limits.push(Limit { loan_id, model_id, pickup, pieces: room })
+    @put_on_standby(line, crowded_out, pool)
+  }
+}
+
+// It's none if the piece can't be ready before the booking lapses.
+fn Sharing.stint_of(self, supply: Supply, need: Need) -> Stint? {
+  ready = supply.planned_from + need.recovery.chilling()
+  if ready >= need.due { return none }
+  is_put_off = supply.planned_from > need.hold(@now).from and not supply.is_overdue
+  Stint {
+    tag: supply.tag,
+    need: if is_put_off { put_off(need, ready, @calendar) } else { copy need },
+  }
+}
+
+// The later lines for the same model that have to be chilling before `until`, with their room.
+fn Sharing.rivals(self, line: Int, until: Moment) -> List<(Need, Int)> {
+  var found = List<(Need, Int)>()
+  for later in line + 1..@requests.size {
+    need = @requests[later].need
+    if need.model_id != @requests[line].need.model_id { continue }
+    if need.in_by >= until { break }
+    found.push((copy need, @freezer.room_for(later)))
+  }
+
+  found
+}
+
+// The positions of the pieces that are keeping a later line on track, once it's too late to put
+// others in for it. Each has the last ones that went in in time.
+fn Sharing.chilling_for_others(self, line: Int, pool: [Supply]) -> List<Int> {
+  var found = List<Int>()
+  for (need, room) in @rivals(line, @now) {
+    in_time = pool.partition_point(it => it.planned_from <= need.hold(@now).from)
+    free = List.filled_by(in_time, i => i).filter(i => not found.has(i))
+    if room == need.quantity and free.size >= room { found += free.last_items(room) }
+  }
+
+  found
+}
+
+// Passes over as many pieces as the later lines will be using at once.
+fn Sharing.put_on_standby(edit self, line: Int, count: Int, pool: [Supply]) {
+  need = @requests[line].need
+  hold = need.hold(@now)
+  in_use = @rivals(line, hold.until).map(((it, room)) => Span { ..it.hold(@now), amount: room })
+  var to_pass = schedule.peak(in_use, hold), wanted = count
+  for supply in pool {
+    if wanted == 0 { break }
+    stint = @stint_of(supply, need) else continue
+    if @on_standby.get(supply.tag) is some(until) and hold.from < until { continue }
+    if to_pass > 0 {
+      to_pass -= 1
+      continue
+    }
+
+    @forecast.standby.push(stint)
+    @on_standby[supply.tag] = hold.until
+    wanted -= 1
   }
 }
 
@@ -110,23 +228,6 @@ fn put_off(need: Need, ready: Moment, calendar: Calendar) -> Need {
     if opening < due { opening } else { ready },
     due,
   )
-}
-
-// No booking overfills the freezer when it's made, but a late pickup or a smaller freezer can.
-// Gear that's waiting to be collected keeps its room, and then the bookings that were made first
-// do. A line that's short of pieces too gets the worse of the two.
-fn Forecast.add_crowding(edit self, outlook: Outlook) {
-  uncollected = outlook.needs.filter(it => it.pickup <= outlook.now).sorted_by(it => it.pickup)
-  needs = uncollected + outlook.needs.filter(it => it.pickup > outlook.now)
-  spans = schedule.chills(needs, outlook.now)
-  for i, need in needs {
-    short = outlook.slots_short(need, spans[..i + 1])
-    if short == 0 { continue }
-    missing = min(need.quantity, short.ceil_div(need.recovery.freezer_slots))
-    if @risks.any(risk => risk.need == need and risk.missing >= missing) { continue }
-    @risks.retain(risk => risk.need != need)
-    @risks.push(Risk { need, missing, cause: :no_room })
-  }
 }
 
 // Their ids, in order of pickup.

@@ -38,7 +38,23 @@ test "when the freezer is too small, the later booking loses its room" {
 test "a line that's short of both packs and room is as short as the worse of them makes it" {
   booked = [packs("a", 3, 10, 12)]
   expect risks_in(outlook([0, 0], booked, freezer_slots: 1)) == [("a", 2, :no_room)]
-  expect risks_in(outlook([0], booked, freezer_slots: each(1, 2))) == [("a", 2, :not_in_time(none))]
+  expect risks_in(outlook([0], booked, freezer_slots: 2)) == [("a", 2, :not_in_time(none))]
+}
+
+test "a line that's as short of room as of packs is flagged for the room" {
+  expect risks_in(outlook([0], [packs("a", 3, 10, 12)], freezer_slots: 1)) == [("a", 2, :no_room)]
+}
+
+test "a booking that lacks room takes none from a later one, and none of its packs" {
+  booked = [packs("a", 2, 10, 12), packs("b", 2, 12, 20), packs("c", 2, 15, 20)]
+  expect risks_in(outlook([0, 0, 0, 0], booked, freezer_slots: 2)) == [("b", 2, :no_room)]
+}
+
+test "a booking with room for one doesn't take it from the packs that are chilling for another" {
+  booked = [packs("a", 2, 3, 12), packs("b", 2, 2, 12)]
+  stints = Forecast(outlook([-1, -1, 0, 0], booked, freezer_slots: 3)).stints
+  expect stints.map(it => (it.tag[..], it.need.loan_id[..]))
+    == [("G2", "b"), ("G0", "a"), ("G1", "a")]
 }
 
 test "an accepted booking is served, and puts no other at risk, even after a late return" (
@@ -79,7 +95,7 @@ test "every piece that's booked is planned in time or reported missing, and none
   }
 }
 
-test "uncollected gear never loses its room to a later pickup, and what isn't flagged fits" (
+test "uncollected gear keeps just the room that it had at its pickup, and what isn't flagged fits" (
   room: Few,
   asks: [Ask; 5],
   hours_later: Soon,
@@ -93,9 +109,9 @@ test "uncollected gear never loses its room to a later pickup, and what isn't fl
 
   stock.now = hour(hours_later)
   forecast = Forecast(stock)
-  for risk in forecast.risks.filter(it => it.need.pickup <= stock.now) {
-    expect stock.needs.filter(it => it.pickup <= risk.need.pickup).sum(it => it.quantity)
-      > stock.freezer_slots
+  for need in stock.needs.filter(it => it.pickup <= stock.now) {
+    at_pickup = Forecast(Outlook { ..stock, now: need.pickup - 1m })
+    expect forecast.risks_for(need.loan_id) == at_pickup.risks_for(need.loan_id)
   }
 
   for n in hours_later..20 {
@@ -253,9 +269,9 @@ test "nobody has a pack that's in the warehouse or set aside" {
 test "a line that's shown as short of room names nobody, though its packs are late too" {
   var stock =
     outlook_at(hour(0), tagged([Place.shelved, :shelved, lent("x", 5)]), [packs("a", 3, 10, 20)])
-  stock.freezer_slots = each(1, 2)
+  stock.freezer_slots = each(1, 2, 3)
   expect Forecast(stock).risks.map(it => (it.cause is :no_room, it.held_by.keys()))
-    == if stock.freezer_slots == 1 { [(true, [])] } else { [(false, ["x"])] }
+    == if stock.freezer_slots < 3 { [(true, [])] } else { [(false, ["x"])] }
 }
 
 type Whereabouts = shelved | dirty | aside | overdue(loan: Few) | out(loan: Few, until: Soon)

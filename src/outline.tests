@@ -85,6 +85,8 @@ test "staff who do just as the desk says, in open hours, serve every booking tha
         _ = waiting.swap_remove(stint.need.loan_id)
       }
 
+      // A piece isn't asked for until the pickup that frees its room is over.
+      for _ in 0..2 { follow_plan(edit db, recovery, now) }
       expect Forecast(planning.outlook(db, now)).risks.is_empty()
       expect db.slots_in_use() <= db.freezer_slots
     }

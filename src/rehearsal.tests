@@ -29,7 +29,8 @@ fn Ask.terms(self) -> Terms {
   terms_for(at(0, 4 + @pickup), at(0, 4 + @pickup + @length), lines)
 }
 
-// `on_track` has the waiting bookings that have been shown as on track at any time.
+// `on_track` has the waiting bookings that have been shown as on track at any time before their
+// pickup.
 type Rehearsal {
   db: State,
   now: Moment = at(0, 0),
@@ -87,7 +88,7 @@ fn Rehearsal.check_in_and_wash(edit self) {
 fn Rehearsal.hand_over(edit self) {
   for id, booked in copy @waiting {
     stints = @plan().stints.filter(it => it.need.loan_id == id)
-    if stints.map(it => it.need.pickup).max() != @now { continue }
+    if stints.map(it => max(it.need.pickup, @now)).max() != @now { continue }
     tags = stints.map(it => it.tag)
     expect tags.all(tag => @db.condition_of(tag, @now) == :ready)
     if @on_track.has(id) {
@@ -123,7 +124,7 @@ fn Rehearsal.work_for_an_hour(edit self) {
   @chill()
   plan = @plan()
   for id, booked in @waiting {
-    if not plan.is_at_risk(id) { @on_track.add(id) }
+    if now < booked.pickup and not plan.is_at_risk(id) { @on_track.add(id) }
     if @on_track.has(id) { expect now < booked.pickup }
   }
 

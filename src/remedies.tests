@@ -6,7 +6,7 @@ import ../share/gear { Kind, Recovery }
 import ../share/roles { Role }
 import ./bookings { Booking }
 import ./counter
-import ./forecast { Forecast }
+import ./forecast { Forecast, Limit }
 import ./helpers { at, cooler_with, gel_pack, ice_plate, line, terms_for }
 import ./pieces { Piece, Place }
 import ./planning { Rota, is_in }
@@ -91,8 +91,10 @@ fn changed(before: State, id: Str, booked: Terms, wanted: Terms) -> State? {
 
 // No other booking is shorter than it was. The one exception is that gear which was given up goes
 // to an earlier pickup that was short of it, and that may then hold it past a later one's turn.
+// Room that was given up may do the same, so the callers also try a freezer with plenty.
 fn expect_takes_nothing(before: State, after: State, id: Str) {
   (earlier, later) = (forecast_of(before), forecast_of(after))
+  if has_passed_room_on(before, after) { return }
   others = planning.outlook(after, now()).without(id).needs
   for need in others {
     ahead = others.filter(it => it.model_id == need.model_id and it.pickup <= need.pickup)
@@ -100,6 +102,45 @@ fn expect_takes_nothing(before: State, after: State, id: Str) {
     expect missing(later, need.loan_id, need.model_id)
       <= missing(earlier, need.loan_id, need.model_id) + gained
   }
+}
+
+// Whether a line that lacked room now has more of it.
+fn has_passed_room_on(before: State, after: State) -> Bool {
+  (earlier, later) = (forecast_of(before).limits, forecast_of(after).limits)
+  planning.outlook(after, now()).needs.any(need => room_of(need, later) > room_of(need, earlier))
+}
+
+fn room_of(need: Need, limits: [Limit]) -> Int {
+  own = limits.first_where(it => {
+    (it.loan_id, it.model_id, it.pickup) == (need.loan_id, need.model_id, need.pickup)
+  })
+
+  min(need.quantity, own?.pieces else need.quantity)
+}
+
+// Whatever a change gives up, what it asks for anew leaves no other booking shorter.
+fn expect_new_gear_takes_nothing(before: State, after: State, id: Str) {
+  (had, changed_to) = (planning.outlook(before, now()).needs, planning.outlook(after, now()))
+  needs = changed_to.needs.filter(need => {
+    had.any(it => {
+      (it.loan_id, it.model_id, it.pickup) == (need.loan_id, need.model_id, need.pickup)
+        and need.quantity <= it.quantity
+        and need.due <= it.due
+    })
+  })
+
+  (earlier, kept, later) =
+    (forecast_of(before), Forecast(Outlook { ..changed_to, needs }), Forecast(changed_to))
+  for Need { loan_id, model_id, .. } in needs.filter(it => it.loan_id != id) {
+    expect missing(later, loan_id, model_id)
+      <= max(missing(earlier, loan_id, model_id), missing(kept, loan_id, model_id))
+  }
+}
+
+fn Desk.saved_with_or_without_room(self) -> State {
+  var db = @saved()
+  db.freezer_slots = each(@room, 99)
+  db
 }
 
 fn planned(forecast: Forecast, need: Need) -> Int {
@@ -120,34 +161,40 @@ test "an accepted change takes nothing from another booking" (
   ask: Ask,
   keeps_pickup: Bool,
 ) {
-  (before, booked) = (desk.saved(), desk.asks[which])
+  (before, booked) = (desk.saved_with_or_without_room(), desk.asks[which])
   wanted = Ask { ..ask, pickup: if keeps_pickup { booked.pickup } else { ask.pickup } }
   after = changed(before, "{which}", booked.terms(), wanted.terms()) else return
   expect_takes_nothing(before, after, "{which}")
+  expect_new_gear_takes_nothing(before, after, "{which}")
 }
 
 test "every remedy is accepted, ends its shortage and takes nothing from another booking" (
   desk: Desk,
 ) {
-  before = desk.saved()
+  before = desk.saved_with_or_without_room()
   for risk in forecast_of(before).risks {
     id = risk.need.loan_id
     booked = desk.asks[id.to_int() else never].terms()
     for remedy in remedies_for(before.models, planning.outlook(before, now()), booked, risk) {
       after = changed(before, id, booked, remedy.terms) else panic("a remedy was refused")
       expect missing(forecast_of(after), id, risk.need.model_id) == 0
+        or (remedy.fix is not :pick_up_later(_) and has_passed_room_on(before, after))
       if remedy.fix is :pick_up_later(later) { expect is_in(desk.rota, later) }
       expect_takes_nothing(before, after, id)
+      expect_new_gear_takes_nothing(before, after, id)
     }
   }
 }
 
-// Room that's lacking may come free at any moment, so this judges with plenty.
+// Room that's lacking may come free at any moment, so this judges an early one with plenty too.
 test "a hand-over that's allowed takes no piece from another booking" (desk: Desk) {
+  saved = desk.saved_with_or_without_room()
   for which, ask in desk.asks {
     if ask.terms().due <= now() { continue }
-    var before = desk.saved()
+    var before = copy saved
     var after = counter.after_hand_over(before, "{which}", ask.terms(), now()) else continue
+    expect_takes_nothing(before, after, "{which}")
+    if ask.terms().pickup - 2h <= now() { continue }
     before.freezer_slots = 99
     after.freezer_slots = 99
     expect_takes_nothing(before, after, "{which}")

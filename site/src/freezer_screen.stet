@@ -95,7 +95,7 @@ view PieceLine(piece: DeskPiece, move: Move, children: view()) {
       <span><span class="tag">{piece.seen.tag}</span>" {piece.model}"</span>
       <small>
         children()
-        if piece.next is some(loan) { ", for {loan.pantry}" }
+        if piece.chill_for is some(pantry) { ", for {pantry}" }
       </small>
     </div>
     <span class="badge is-{piece.condition.name}">{piece.condition.title}</span>

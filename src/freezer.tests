@@ -1,12 +1,13 @@
 import calls { Edit }
 import test_tabs { css }
-import server/scenarios { TestClient, wait }
+import server/scenarios { TestClient, kill, start, wait }
 import ../share/gear { Slots }
+import ./bookings
 import ./desk
 import ./forecast { Cause }
 import ./helpers {
   Depot, at, book_for, desk_piece, hand_out, lead_of, line, make_move, make_ready, sample_week,
-  stocked, terms_for, wait_until,
+  seen_booking, stocked, terms_for, wait_until,
 }
 import ./loans
 import ./main { play }
@@ -220,5 +221,53 @@ test "packs that don't fit are still listed for washing, and for chilling once r
     expect packs.count(tag => desk_piece(wes, tag).step is not none) == 2
     _ = depot.coordinator.send(Server.stock.resize_freezer(Edit.of(2, 4)))
     expect packs.count(tag => desk_piece(wes, tag).step == :chill_by(at(2, 9))) == 2
+  })
+}
+
+// It's case 1, and East has just collected. South may have booked a plate for Friday at 01:00,
+// whose chill starts within the hour. Returns West's id, and South's if it has booked.
+fn after_east_has_collected(depot: Depot, west_due: Moment, has_south: Bool) -> (Text, Text?) {
+  wes = depot.washer
+  make_move(wes, :wash, packs + ["P-01"])
+  (east, west) = book_east_and_west(depot, west_due)
+  plate = terms_for(at(4, 1), at(4, 9), [line(depot.plate, 1)])
+  south = if has_south { some(book_for(lead_of("South", "sue").client, plate)) } else { none }
+  shrink_freezer(depot, 2)
+  wait_until(at(2, 11) + 55m)
+  make_move(wes, :chill, packs[..2])
+  wait_until(at(3, 12))
+  hand_out(wes, east, packs[..2])
+  (west, south)
+}
+
+test "a booking that missed its chill for lack of room doesn't then take the next one's" {
+  west_due = each(at(3, 17), at(5, 17))
+  play(() => {
+    depot = stocked()
+    wes = depot.washer
+    south = after_east_has_collected(depot, west_due, has_south: true).1 else never
+    kill()
+    start([])
+    expect warnings(wes) == [("West", 2, :no_room)]
+    expect desk_piece(wes, "P-01").step == :chill_by(at(3, 13))
+    wait_until(at(3, 12) + 55m)
+    make_move(wes, :chill, ["P-01"])
+    wait_until(at(4, 1))
+    hand_out(wes, south, ["P-01"])
+  })
+}
+
+test "it's chilled late in room that nobody else needs" {
+  play(() => {
+    depot = stocked()
+    wes = depot.washer
+    (west, south) = after_east_has_collected(depot, at(5, 17), has_south: each(false, true))
+    if south is some(id) { wes.send(Server.bookings.cancel(seen_booking(wes, id))) }
+    expect warnings(wes) is [(_, 2, :not_in_time(some(ready)))]
+      and ready.round_down(1m) == at(4, 12)
+    expect packs[2..].all(tag => desk_piece(wes, tag).step is some(:chill_by(_)))
+    make_move(wes, :chill, packs[2..])
+    wait(24h)
+    hand_out(wes, west, packs[2..])
   })
 }

@@ -125,6 +125,8 @@ never learns who else has borrowed something.
   freezer room, gear that had room at its pickup time stays in, and then the earlier booking is served.
 - Staff are told to chill only as many of a booking's pieces as fit. The rest are still listed for
   washing, in case room comes free, but are kept from no other booking that has room.
+- A line that still lacks room at a hand-over after its chill was due to start has missed that chill.
+  Unless its pickup is moved, it then gets more room only while that leaves no other line shorter.
 - A later pickup is offered only at an open time that's within about 8 hours of the one that was
   booked, or of now if that has passed.
 - A warning gives no ready time if any of the pieces that it's missing is overdue. It says that the

@@ -72,6 +72,8 @@ export mutation hand_over(
   if takes_needed_gear(before, db, tx.now, id, tags) {
     fail calls.invalid("Another booking needs that gear first. Hand over fewer, or wait.")
   }
+
+  db.missed_chills = forecast.missed_chills(planning.outlook(before, tx.now))
 }
 
 // A hand-over only frees room, so it's judged with the room shared out as it was. A booking that
@@ -92,9 +94,9 @@ fn takes_needed_gear(before: State, after: State, now: Moment, id: Str, tags: [T
   early = needs.filter(it => it.loan_id == id and now < it.hold(now).from).map(it => it.model_id)
   limits = Forecast(outlook).limits
   [copy limits, limits.filter(it => not early.has(it.model_id))].any(room => {
-    forecast = Forecast.of_pieces(afterward, room)
-    forecast.is_worse_than(Forecast.of_pieces(outlook, room))
-      and forecast.is_worse_than(Forecast.of_pieces(with_fewer, room))
+    later = Forecast.of_pieces(afterward, room)
+    later.is_worse_than(Forecast.of_pieces(outlook, room))
+      and later.is_worse_than(Forecast.of_pieces(with_fewer, room))
   })
 }
 

@@ -29,6 +29,7 @@ pub fn after_taking(before: State, id: Str, booked: Terms, tags: [Text], now: Mo
   }
 
   db.loans.put(id, Private("east", Loan { terms: booked, note: "", stage: :out }))
+  db.missed_chills = forecast.missed_chills(planning.outlook(before, now))
   if takes_needed_gear(before, db, now, id, tags) { none } else { db }
 }
 

@@ -5,7 +5,7 @@ import ../share/terms { End }
 import ./calendar { Calendar }
 import ./crowding { Freezer, Request }
 import ./planning
-import ./schedule { Need, Outlook, Supply }
+import ./schedule { Need, Outlook, RoomLimit, Supply }
 import ./timeline { Span }
 
 // A piece, and a booking that it's meant for. If it's late, the pickup is when it can be collected,
@@ -24,22 +24,19 @@ pub data Risk { need: Need, missing: Int, cause: Cause, held_by: Map<Text, Int> 
 // A booking whose `ends` fall while the warehouse is closed. It keeps its gear all the same.
 pub data LockedOut { pickup: Moment, ends: List<End> }
 
-// Only `pieces` of one line of a booking have freezer room.
-pub data Limit { loan_id: Text, model_id: Text, pickup: Moment, pieces: Int }
-
 // The lists are in order of the pickups that were booked, and `locked_out` is by loan id. Only the
 // pieces that have room get a stint. `standby` has others to wash for the rest, in case room comes
-// free, and keeps them from nobody.
+// free, and keeps them from nobody. `limits` has each line that lacks room, or has lacked it.
 pub data Forecast {
   stints: List<Stint> = [],
   standby: List<Stint> = [],
-  limits: List<Limit> = [],
+  limits: List<RoomLimit> = [],
   risks: List<Risk> = [],
   locked_out: Map<Text, LockedOut> = Map(),
 }
 
 pub fn Forecast.new(outlook: Outlook) -> Forecast {
-  var forecast = Forecast.within(outlook, outlook.freezer_slots, [])
+  var forecast = Forecast.of_gear(outlook, :until_return)
   for need in outlook.needs {
     ends = planning.closed_ends(outlook.calendar, need.pickup, need.due, none)
     if not ends.is_empty() {
@@ -51,11 +48,38 @@ pub fn Forecast.new(outlook: Outlook) -> Forecast {
 }
 
 // As if the freezer had room for all that `limits` allow.
-pub fn Forecast.of_pieces(outlook: Outlook, limits: [Limit]) -> Forecast {
-  Forecast.within(outlook, Int.max_value(), limits)
+pub fn Forecast.of_pieces(outlook: Outlook, limits: [RoomLimit]) -> Forecast {
+  Forecast.within(outlook, Int.max_value(), limits, :until_return)
 }
 
-fn Forecast.within(outlook: Outlook, freezer_slots: Int, limits: [Limit]) -> Forecast {
+// The lines that have lacked room since their chill was due to start, and not just because someone
+// is at the door. Once the booking in their way has been collected nothing else would show that,
+// and they'd be served first, as late pickups are.
+pub fn missed_chills(outlook: Outlook) -> List<RoomLimit> {
+  limits = outlook.missed_chills + Forecast.of_gear(outlook, :as_planned).limits
+  outlook.needs
+    .filter(need => need.in_by < outlook.now)
+    .filter_map(need => copy limits.filter(it => it.is_for(need)).min_by(it => it.pieces))
+}
+
+// How long gear that's past its pickup time is taken to stay in the freezer.
+type Stay = until_return | as_planned
+
+// A line that has missed its chill for lack of room gets more only if that costs nobody else.
+fn Forecast.of_gear(outlook: Outlook, stay: Stay) -> Forecast {
+  var limits = copy outlook.missed_chills
+  var forecast = Forecast.within(outlook, outlook.freezer_slots, limits, stay)
+  for i, missed in outlook.missed_chills {
+    need = outlook.needs.first_where(it => missed.is_for(it)) else continue
+    limits[i].pieces = need.quantity
+    trial = Forecast.within(outlook, outlook.freezer_slots, limits, stay)
+    if trial.is_worse_than(forecast) { limits[i] = missed } else { forecast = trial }
+  }
+
+  forecast
+}
+
+fn Forecast.within(outlook: Outlook, freezer_slots: Int, limits: [RoomLimit], stay: Stay) -> Forecast {
   requests = requests_of(outlook.needs, limits)
   var sharing = Sharing {
     now: outlook.now,
@@ -64,11 +88,11 @@ fn Forecast.within(outlook: Outlook, freezer_slots: Int, limits: [Limit]) -> For
     freezer: Freezer(freezer_slots, requests),
   }
 
-  // Once its pickup has passed, a booking may be collected at any moment.
   bookings = bookings_in(requests)
   for (from, to) in bookings {
     Need { pickup, due, .. } = requests[from].need
-    if pickup <= outlook.now { sharing.freezer.keep(from, to, due) }
+    if pickup > outlook.now { break }
+    sharing.freezer.keep(from, to, if stay is :until_return { due } else { outlook.now })
   }
 
   var pools = outlook.supplies.group_by(it => it.model_id)
@@ -80,12 +104,12 @@ fn Forecast.within(outlook: Outlook, freezer_slots: Int, limits: [Limit]) -> For
 }
 
 // In order of pickup, and then of booking.
-fn requests_of(needs: [Need], limits: [Limit]) -> List<Request> {
+fn requests_of(needs: [Need], limits: [RoomLimit]) -> List<Request> {
   allowed = Map.of(limits, it => ((it.loan_id[..], it.model_id[..], it.pickup), it.pieces))
   var requests = List<Request>()
   for rank, need in needs {
     limit = allowed.get((need.loan_id[..], need.model_id[..], need.pickup))
-    requests.push(Request { need, rank, most: min(need.quantity, limit else need.quantity) })
+    requests.push(Request { need, rank, limit })
   }
 
   requests.sorted_by(it => it.need.pickup)
@@ -119,7 +143,8 @@ type Sharing {
 fn Sharing.serve(edit self, line: Int, edit pool: List<Supply>) {
   (need, room) = (@requests[line].need, @freezer.room_for(line))
   pool.sort_by(supply => supply.planned_from)
-  spoken_for = if room < need.quantity { @chilling_for_others(line, pool) } else { [] }
+  has_lacked_room = room < need.quantity or @requests[line].limit is not none
+  spoken_for = if has_lacked_room { @chilling_for_others(line, pool) } else { [] }
   hold = need.hold(@now)
   var considered = 0, missing: Int = need.quantity, ready_at: Moment? = none, is_guess = false
   var held_by = Map<Text, Int>()
@@ -150,11 +175,12 @@ fn Sharing.serve(edit self, line: Int, edit pool: List<Supply>) {
     @forecast.risks.push(Risk { need, missing: crowded_out, cause: :no_room })
   }
 
-  if crowded_out > 0 {
+  if has_lacked_room {
     Need { loan_id, model_id, pickup, .. } = need
-    @forecast.limits.push(Limit { loan_id, model_id, pickup, pieces: room })
-    @put_on_standby(line, crowded_out, pool)
+    @forecast.limits.push(RoomLimit { loan_id, model_id, pickup, pieces: room })
   }
+
+  if crowded_out > 0 { @put_on_standby(line, crowded_out, pool) }
 }
 
 // It's none if the piece can't be ready before the booking lapses.
@@ -256,9 +282,6 @@ pub fn loans_holding_up(risks: [Risk]) -> List<Text> {
 
 // Whether a booking that's in both is shorter of anything here than it was `before`.
 pub fn Forecast.is_worse_than(self, before: Forecast) -> Bool {
-  @risks.any(risk => {
-    earlier =
-      before.risks_for(risk.need.loan_id).filter(it => it.need.model_id == risk.need.model_id)
-    risk.missing > earlier.sum(it => it.missing)
-  })
+  earlier = Map.of(before.risks, it => ((it.need.loan_id[..], it.need.model_id[..]), it.missing))
+  @risks.any(it => it.missing > (earlier.get((it.need.loan_id[..], it.need.model_id[..])) else 0))
 }

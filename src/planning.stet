@@ -24,6 +24,7 @@ pub fn outlook(db: State, now: Moment) -> Outlook {
     freezer_slots: db.freezer_slots,
     supplies: supplies(db.pieces, db.models, calendar, now),
     needs,
+    missed_chills: db.missed_chills,
   }
 }
 

@@ -29,14 +29,15 @@ spec fn held_terms(row: Private<Loan>?, now: Moment) -> Terms? {
 }
 
 // Whether two desks differ only in what this person mustn't learn: other pantries' loans, apart
-// from the terms of those that are waiting, and other pantries' names, contacts and leads.
+// from the terms of those that are waiting and whether they've lacked freezer room, and other
+// pantries' names, contacts and leads.
 pub spec fn look_alike(a: State, b: State, user_id: Str, rank: Int, now: Moment) -> Bool {
   own = a.leads.row(user_id)
   roles.with_rank(rank) is :lead
     and identical(b.leads.row(user_id), own)
     and identical(a.names.row(user_id), b.names.row(user_id))
     and identical((a.models, a.pieces, a.freezer_slots), (b.models, b.pieces, b.freezer_slots))
-    and identical(a.hours, b.hours)
+    and identical((a.hours, a.missed_chills), (b.hours, b.missed_chills))
     and (own is none or own is some(id) and identical(a.pantries.row(id), b.pantries.row(id)))
     and every id: Text {
       (one, other) = (a.loans.row(id), b.loans.row(id))

@@ -6,11 +6,11 @@ import ../share/gear { Kind, Recovery }
 import ../share/roles { Role }
 import ./bookings { Booking }
 import ./counter
-import ./forecast { Forecast, Limit }
+import ./forecast { Forecast }
 import ./helpers { at, cooler_with, gel_pack, ice_plate, line, terms_for }
 import ./pieces { Piece, Place }
 import ./planning { Rota, is_in }
-import ./schedule { Need }
+import ./schedule { Need, RoomLimit }
 import ./state { Loan, State, empty_desk }
 
 type Hour = Int where 0 <= it <= 12
@@ -110,12 +110,8 @@ fn has_passed_room_on(before: State, after: State) -> Bool {
   planning.outlook(after, now()).needs.any(need => room_of(need, later) > room_of(need, earlier))
 }
 
-fn room_of(need: Need, limits: [Limit]) -> Int {
-  own = limits.first_where(it => {
-    (it.loan_id, it.model_id, it.pickup) == (need.loan_id, need.model_id, need.pickup)
-  })
-
-  min(need.quantity, own?.pieces else need.quantity)
+fn room_of(need: Need, limits: [RoomLimit]) -> Int {
+  min(need.quantity, limits.first_where(it => it.is_for(need))?.pieces else need.quantity)
 }
 
 // Whatever a change gives up, what it asks for anew leaves no other booking shorter.

@@ -65,13 +65,22 @@ pub data Supply {
   last_loan: Text?,
 }
 
-// All that the decision depends on. It says nothing of who has booked what.
+// Only `pieces` of one line of a booking have freezer room.
+pub data RoomLimit { loan_id: Text, model_id: Text, pickup: Moment, pieces: Int }
+
+pub fn RoomLimit.is_for(self, need: Need) -> Bool {
+  @loan_id == need.loan_id and @model_id == need.model_id and @pickup == need.pickup
+}
+
+// All that the decision depends on. It says nothing of who has booked what. `missed_chills` is only
+// for the forecast.
 pub data Outlook {
   now: Moment,
   calendar: Calendar,
   freezer_slots: Slots,
   supplies: List<Supply>,
   needs: List<Need>,
+  missed_chills: List<RoomLimit> = [],
 }
 
 // The pieces that a need holds. Once its pickup has passed, it may be collected at any moment.

@@ -13,6 +13,7 @@ import ./calendar { Calendar }
 import ./local_days
 import ./pieces { Piece }
 import ./rules
+import ./schedule { RoomLimit }
 
 // A form shows the message that follows each `where`.
 pub type UserName = Text
@@ -72,6 +73,9 @@ pub type State {
   pub freezer_slots: Slots = 0,
   pub hours: OpeningHours? = none,  // Until they're set, the warehouse is always open.
   is_sample: Bool = false,
+
+  // The waiting lines that had missed their chill for lack of room, as of the last hand-over.
+  pub missed_chills: List<RoomLimit> = [],
 }
 
 pub State is store.Tables

@@ -1,16 +1,19 @@
 import calls { Edit }
 import test_tabs { css }
 import server/scenarios { TestClient, kill, start, wait }
-import ../share/gear { Slots }
-import ./bookings
+import ../share/gear { Quantity, Slots }
+import ../share/terms { Terms }
+import ./bookings { refusal_for }
+import ./counter
 import ./desk
 import ./forecast { Cause }
 import ./helpers {
-  Depot, at, book_for, desk_piece, hand_out, lead_of, line, make_move, make_ready, sample_week,
-  seen_booking, stocked, terms_for, wait_until,
+  Depot, Week, lent_out, at, book_for, desk_piece, hand_out, lead_of, line, make_move, make_ready,
+  sample_week, seen_booking, stocked, terms_for, wait_until,
 }
 import ./loans
 import ./main { play }
+import ./planning { shown_free }
 import ./stock
 
 with scenarios, test_tabs
@@ -269,5 +272,82 @@ test "it's chilled late in room that nobody else needs" {
     make_move(wes, :chill, packs[2..])
     wait(24h)
     hand_out(wes, west, packs[2..])
+  })
+}
+
+// ## A booking that's waiting for late pieces
+
+// It's Tuesday. Eastside has the only three packs, and Westside is next. Returns North's lead too.
+fn three_packs_out() -> (Week, TestClient) {
+  week = lent_out()
+  make_move(week.depot.washer, :set_aside, ["G-04"])
+  make_move(week.depot.washer, :wash, ["P-01", "P-02"])
+  (week, lead_of("North", "ned").client)
+}
+
+fn plates(depot: Depot, count: Quantity, pickup: Moment = at(3, 22)) -> Terms {
+  terms_for(pickup, at(4, 9), [line(depot.plate, count)])
+}
+
+const north_is_refused =
+  "The freezer would be 1 slot short before that pickup. Try less ice or another day."
+
+test "case 4: a late return flags at once the booking that loses its room to the wait" {
+  set_time_limit(3m)
+  play(() => {
+    (week, north) = three_packs_out()
+    wes = week.depot.washer
+    _ = book_for(north, plates(week.depot, 2))
+    wes.send(Server.counter.expect_back(week.out, at(2, 12)))
+    expect warnings(wes) == [("Westside", 3, :not_in_time(at(3, 15))), ("North", 1, :no_room)]
+    expect wes.open_tab("/freezer").texts(css(".stats dd"))[2] == "7 of 6"
+    expect listed(wes, "waiting") == (["P-01"], ["In by Thu 10:00 AM, for North"])
+    wes.send(Server.counter.expect_back(week.out, at(1, 20)))
+    expect warnings(wes).is_empty()
+  })
+}
+
+test "case 5: the room that's kept for the wait can't be booked" {
+  play(() => {
+    (week, north) = three_packs_out()
+    depot = week.depot
+    depot.washer.send(Server.counter.expect_back(week.out, at(2, 12)))
+    expect shown_free(north, plates(depot, 2)) == 1
+    expect refusal_for(north, plates(depot, 2)) == north_is_refused
+    expect north.send(Server.bookings.preview(plates(depot, 1), none)) is :fits
+    expect refusal_for(north, plates(depot, 2, at(4, 3) - 1m)) == north_is_refused
+    expect refusal_for(north, plates(depot, 2, at(4, 3))) == "accepted"
+  })
+}
+
+test "packs that are overdue, set aside or too late for the return add no time" {
+  way = each("overdue", "set aside", "too late")
+  play(() => {
+    (week, north) = three_packs_out()
+    wes = week.depot.washer
+    match way {
+      "overdue" => wait(8h)
+      "set aside" => make_move(wes, :set_aside, ["G-01", "G-02", "G-03"])
+      else => wes.send(Server.counter.expect_back(week.out, at(2, 14)))
+    }
+
+    expect wes.send(Server.freezer.levels())
+      == [Level { from: at(2, 9), until: at(3, 9), slots: 3 }]
+    expect refusal_for(north, plates(week.depot, 2)) == "accepted"
+    expect warnings(wes).map(it => it.0) == ["Westside"]
+  })
+}
+
+test "packs keep their room while a cooler is late, and until the return once the pickup has passed" {
+  play(() => {
+    (week, _) = three_packs_out()
+    wes = week.depot.washer
+    make_move(wes, :set_aside, ["C-02"])
+    make_move(wes, :check_in, ["G-01", "G-02", "G-03"])
+    wes.send(Server.counter.expect_back(week.out, at(3, 6)))
+    expect wes.send(Server.freezer.levels()).map(it => (it.slots, it.until)).last()
+      == (3, at(3, 12))
+    wait_until(at(3, 9) + 5m)
+    expect wes.send(Server.freezer.levels()).map(it => (it.slots, it.until)) == [(3, at(3, 17))]
   })
 }

@@ -1,5 +1,5 @@
-// Plays out generated days, an hour at a time, in which the freezer is too small. Staff and
-// pantries do just as the desk's plan says, and nobody changes a booking.
+// Plays out generated days, an hour at a time, in which the freezer is too small or gear is late.
+// Staff and pantries do just as the desk's plan says, and nobody changes a booking.
 import server/private_rows { Private }
 import ../share/gear { Line, Model, Quantity, Recovery }
 import ../share/moves { Move }
@@ -10,6 +10,8 @@ import ./helpers { at, gel_pack, ice_plate, line, terms_for }
 import ./outline
 import ./pieces { Piece }
 import ./planning
+import ./schedule
+import ./timeline { Span }
 import ./state { Loan, State, empty_desk }
 
 type Count = Int where 0 <= it <= 2
@@ -116,6 +118,27 @@ fn Rehearsal.chill(edit self) {
   expect @db.slots_in_use() <= @db.freezer_slots
 }
 
+// A booking that's past its pickup keeps any room that it has until its return time, however soon
+// it's planned for. That can cost another booking its chill with no notice (NOTES.md).
+fn Rehearsal.keeps_room_past_its_plan(self, plan: Forecast) -> Bool {
+  needs = planning.outlook(@db, @now).needs
+  longest = needs.map(need => Span {
+    ..need.chill(@now),
+    until: if need.pickup <= @now or plan.is_at_risk(need.loan_id) {
+      need.due
+    } else {
+      need.pickup
+    },
+  })
+
+  needs.any(need => {
+    has_room = not plan.limits.any(it => it.is_for(need) and it.pieces == 0)
+    planned = plan.stints.filter(it => it.need.loan_id == need.loan_id).map(it => it.need.pickup)
+    rest = Span { from: max(@now, planned.max() else @now), until: need.due, amount: 0 }
+    need.pickup <= @now and has_room and schedule.peak(longest, rest) > @db.freezer_slots
+  })
+}
+
 fn Rehearsal.work_for_an_hour(edit self) {
   now = @now
   @waiting.retain((_, booked) => now < booked.due)
@@ -123,8 +146,10 @@ fn Rehearsal.work_for_an_hour(edit self) {
   @hand_over()
   @chill()
   plan = @plan()
+  is_held_up = @keeps_room_past_its_plan(plan)
+  if is_held_up { @on_track = Set() }
   for id, booked in @waiting {
-    if now < booked.pickup and not plan.is_at_risk(id) { @on_track.add(id) }
+    if now < booked.pickup and not is_held_up and not plan.is_at_risk(id) { @on_track.add(id) }
     if @on_track.has(id) { expect now < booked.pickup }
   }
 
@@ -139,5 +164,28 @@ test "in a freezer that has shrunk, every planned chill fits, and what's on trac
   var day = Rehearsal(stock)
   for i, ask in asks { day.book("{i}", ask.terms()) }
   day.db.freezer_slots = room
+  while not day.waiting.is_empty() { day.work_for_an_hour() }
+}
+
+// Some packs turn out to be away, and bookings keep coming in.
+test "after a late return, every planned chill fits, and what's on track leaves in full" (
+  stock: Stock,
+  room: Room,
+  earlier: [Ask; 3],
+  returns: [Hour; 3],
+  later: [Ask; 4],
+) {
+  var day = Rehearsal(stock)
+  day.db.freezer_slots = room
+  for i, ask in earlier { day.book("{i}", ask.terms()) }
+  for i, hour in returns.first_items(stock) {
+    day.db.pieces.put("G-{i}", Piece { model_id: "gel", place: :out("late", at(0, hour)) })
+  }
+
+  for i, ask in later {
+    day.book("later {i}", ask.terms())
+    day.work_for_an_hour()
+  }
+
   while not day.waiting.is_empty() { day.work_for_an_hour() }
 }

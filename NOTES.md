@@ -1,7 +1,14 @@
 # Notes
 
 ## Open questions
-There are none.
+- May a booking that's waiting for late pieces add ice, if keeping that in for the wait would take
+  another booking's room? The owner said that a booking's own extra time never blocks its own change.
+  But nothing that a change takes may put another booking at risk, and that rule wins. So just that
+  change is refused.
+- Should a booking that's still waiting for late pieces at its pickup time keep its room only until
+  it's planned for? The owner said until its return time, so it does. A booking that counted on the
+  room in between is then flagged with no notice, and can miss its chill though everyone kept to
+  the plan. The same goes if the gear is overdue and the pantry has nothing to come for.
 
 ## Rules that always hold
 
@@ -46,6 +53,12 @@ never learns who else has borrowed something.
   passed. It still keeps its whole claim against new bookings.
 - If staff follow the desk's plan, and pantries collect when it plans, every booking that's shown as
   on track leaves clean and cold, and no planned chill is refused for lack of room.
+- A booking that's waiting for late pieces is a late pickup that's known in advance. All its gear
+  keeps its freezer room until the desk's plan has the last of those pieces collected, and that
+  extra time is served first. Pieces that are overdue, set aside or can't be ready before its return
+  add no time.
+- Whoever loses room to that is flagged at once. Bookings, changes, remedies, the catalog and the
+  freezer's chart all count it as taken. A booking's own extra time doesn't block its own change.
 - A late return never cancels or changes a booking by itself. It shows which ones will miss their
   chill and what could substitute, and a person decides. Nor does an overdue piece, a check-in, a
   change to the stock or someone else's booking.
@@ -149,6 +162,8 @@ never learns who else has borrowed something.
 - A booking that's at risk keeps its whole claim, so no new booking can take the gear that it's
   waiting for. A late piece is still planned for it, ahead of any later pickup, if it can be ready
   before the booking's return time.
+- A late piece that has no freezer room adds no time, since it isn't planned to be collected. A change
+  is judged with the extra time that the others would have once it has given up what it gives up.
 - Asking for fewer is always accepted, even if the booking is still short afterward.
 - While a booking is being changed, the catalog still shows what could be newly promised. So it may
   say that a dirty piece isn't ready in time, though the booking is on track and can keep it.

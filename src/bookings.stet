@@ -133,5 +133,6 @@ fn explain(models: Models, obstacle: Obstacle) -> Text {
       "{amount} can be {state} for those times. Try fewer, other gear or another day."
     }
     :no_room(short) => "The freezer would be {short.with_noun("slot", "slots")} short before that pickup. Try less ice or another day."
+    :no_room_to_wait => "This booking's gear is running late, and keeping more for it in the freezer would leave another booking without room. Try less ice or another day."
   }
 }

@@ -10,7 +10,7 @@ import ./schedule { Need }
 pub data Request { need: Need, rank: Int, limit: Int? }
 
 // `room` of a line's pieces, each of `slots`, are in the freezer for the `starts` in first..end.
-data Chill { rank: Int, most: Int, slots: Int, first: Int, end: Int, room: Int = 0 }
+data Chill { rank: Int, room: Int, slots: Int, first: Int, end: Int }
 
 // The load only rises as a chill starts, so `taken` has it for just those moments. `chills` are in
 // order of pickup, and `earliest[i]` is the first start of any of them from i on.
@@ -28,9 +28,11 @@ pub fn Freezer.new(slots: Int, requests: [Request]) -> Freezer {
   starts.dedup()
   var freezer = Freezer { slots, taken: List.filled(starts.size, 0), starts }
   for Request { need, rank, limit } in requests {
-    most = min(need.quantity, limit else need.quantity)
+    room = min(need.quantity, limit else need.quantity)
     (first, end) = (freezer.starts_before(need.in_by), freezer.starts_before(need.pickup))
-    freezer.chills.push(Chill { rank, most, slots: need.recovery.freezer_slots, first, end })
+    chill = Chill { rank, room, slots: need.recovery.freezer_slots, first, end }
+    freezer.add(chill, 1)
+    freezer.chills.push(chill)
     freezer.earliest.push(first)
   }
 
@@ -42,14 +44,14 @@ pub fn Freezer.new(slots: Int, requests: [Request]) -> Freezer {
   freezer
 }
 
-// How many of a line's pieces have room. That can change until the lines before it are settled.
+// How many of a line's pieces have room. That can fall until the lines before it are settled.
 pub fn Freezer.room_for(self, line: Int) -> Int { @chills[line].room }
 
 // Settles the lines from..to, which are the next booking's, by keeping their room until `until`.
 // They always fit, since every settled line that's in by then was in at their pickup too.
 pub fn Freezer.keep(edit self, from: Int, to: Int, until: Moment) {
   (pickup, end) = (@chills[from].end, @starts_before(until))
-  for line in from..to { @add(pickup, end, @chills[line].room * @chills[line].slots) }
+  for line in from..to { @add(Chill { ..@chills[line], first: pickup, end }, 1) }
   if @taken[pickup..end].all(it => it <= @slots) { return }
 
   // The lines that come after a gap can't be affected.
@@ -62,24 +64,20 @@ pub fn Freezer.keep(edit self, from: Int, to: Int, until: Moment) {
   @share_out(to, last)
 }
 
+// No line gets more than it had, or one that lacks room could take it from one that's on track.
 fn Freezer.share_out(edit self, from: Int, to: Int) {
   lines = List.filled_by(to - from, i => from + i).sorted_by(line => @chills[line].rank)
-  for line in lines { @set_room(line, 0) }
+  for line in lines { @add(copy @chills[line], -1) }
   for line in lines {
-    Chill { most, slots, first, end, .. } = copy @chills[line]
-    free = @slots - (@taken[first..end].max() else 0)
-    @set_room(line, if slots == 0 { most } else { min(most, free / slots) })
+    Chill { slots, first, end, room, .. } = copy @chills[line]
+    if slots == 0 { continue }
+    @chills[line].room = min(room, (@slots - (@taken[first..end].max() else 0)) / slots)
+    @add(copy @chills[line], 1)
   }
 }
 
-fn Freezer.set_room(edit self, line: Int, room: Int) {
-  chill = copy @chills[line]
-  @add(chill.first, chill.end, (room - chill.room) * chill.slots)
-  @chills[line].room = room
-}
-
-fn Freezer.add(edit self, first: Int, end: Int, slots: Int) {
-  for i in first..end { @taken[i] += slots }
+fn Freezer.add(edit self, chill: Chill, times: Int) {
+  for i in chill.first..chill.end { @taken[i] += times * chill.room * chill.slots }
 }
 
 fn Freezer.starts_before(self, at: Moment) -> Int { @starts.partition_point(it => it < at) }

@@ -4,8 +4,10 @@ import ../share/gear { Line, Recovery }
 import ../share/terms { Terms }
 import ./calendar { Calendar }
 import ./pieces { washed_and_free }
+import ./planning { Change, Waits }
 import ./schedule { Need, Outlook }
 import ./state { Models, Pieces, State, calendar_for }
+import ./timeline { Span, held }
 
 // One need for each line, with its model's recovery.
 pub spec fn needs_in(models: Models, calendar: Calendar, loan_id: Str, booked: Terms) -> [Need] {
@@ -86,15 +88,34 @@ pub spec fn afterward(db: State, now: Moment, loan_id: Str, wanted: Terms) -> [N
     + needs_in(db.models, calendar_for(db.hours, now), loan_id, wanted)
 }
 
+// The room that's kept for bookings whose pieces are late. It comes from the desk's plan, so this
+// is the one part that's taken from the code, and it's only tested.
+pub spec fn waits(db: State, now: Moment, loan_id: Str, wanted: Terms) -> Waits {
+  opaque
+
+  is_new = promised(db, now).all(it => it.loan_id != loan_id)
+  change = if is_new { none } else { some(Change { loan_id, wanted }) }
+  planning.waits_after(db.models, planning.outlook(db, now), change)
+}
+
+// It asks for no more than the loan has already. Or else it fits beside the room that's kept for
+// late pieces, and crowds nobody out while it waits for its own.
+pub spec fn fits(db: State, now: Moment, loan_id: Str, wanted: Terms) -> Bool {
+  asked = needs_in(db.models, calendar_for(db.hours, now), loan_id, wanted)
+  kept = waits(db, now, loan_id, wanted)
+  (every need in asked { has_already(promised(db, now), need) })
+    or (fits_beside(db, now, loan_id, wanted, kept.room) and not kept.crowds_out)
+}
+
 // Each line asks for no more than the loan has already, or else there are enough clean pieces for
 // everyone whenever it holds some, and enough freezer room for everyone whenever it takes some.
-pub spec fn fits(db: State, now: Moment, loan_id: Str, wanted: Terms) -> Bool {
+pub spec fn fits_beside(db: State, now: Moment, loan_id: Str, wanted: Terms, kept: [Span]) -> Bool {
   all = afterward(db, now, loan_id, wanted)
   every need in needs_in(db.models, calendar_for(db.hours, now), loan_id, wanted) {
     has_already(promised(db, now), need) or every at: Moment {
       has_pieces = pieces_held(all, now, need.model_id, at)
         <= clean_pieces(db.pieces, db.models, calendar_for(db.hours, now), now, need.model_id, at)
-      has_room = slots_held(all, now, at) <= db.freezer_slots
+      has_room = slots_held(all, now, at) + held(kept, at) <= db.freezer_slots
       (has_pieces or not need.hold(now).covers(at))
         and (has_room or need.chill(now).amount_at(at) == 0)
     }

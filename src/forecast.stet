@@ -27,10 +27,14 @@ pub data LockedOut { pickup: Moment, ends: List<End> }
 // The lists are in order of the pickups that were booked, and `locked_out` is by loan id. Only the
 // pieces that have room get a stint. `standby` has others to wash for the rest, in case room comes
 // free, and keeps them from nobody. `limits` has each line that lacks room, or has lacked it.
+//
+// A booking that's waiting for late pieces is a late pickup that's known in advance. `waits` is the
+// room that all of its gear claims from its pickup until the last of those pieces is collected.
 pub data Forecast {
   stints: List<Stint> = [],
   standby: List<Stint> = [],
   limits: List<RoomLimit> = [],
+  waits: List<Span> = [],
   risks: List<Risk> = [],
   locked_out: Map<Text, LockedOut> = Map(),
 }
@@ -46,6 +50,8 @@ pub fn Forecast.new(outlook: Outlook) -> Forecast {
 
   forecast
 }
+
+pub fn waits(outlook: Outlook) -> List<Span> { Forecast.of_gear(outlook, :until_return).waits }
 
 // As if the freezer had room for all that `limits` allow.
 pub fn Forecast.of_pieces(outlook: Outlook, limits: [RoomLimit]) -> Forecast {
@@ -65,21 +71,35 @@ pub fn missed_chills(outlook: Outlook) -> List<RoomLimit> {
 // How long gear that's past its pickup time is taken to stay in the freezer.
 type Stay = until_return | as_planned
 
-// A line that has missed its chill for lack of room gets more only if that costs nobody else.
 fn Forecast.of_gear(outlook: Outlook, stay: Stay) -> Forecast {
-  var limits = copy outlook.missed_chills
-  var forecast = Forecast.within(outlook, outlook.freezer_slots, limits, stay)
-  for i, missed in outlook.missed_chills {
-    need = outlook.needs.first_where(it => missed.is_for(it)) else continue
-    limits[i].pieces = need.quantity
-    trial = Forecast.within(outlook, outlook.freezer_slots, limits, stay)
-    if trial.is_worse_than(forecast) { limits[i] = missed } else { forecast = trial }
-  }
-
-  forecast
+  Forecast.within(outlook, outlook.freezer_slots, limits_in_force(outlook), stay)
 }
 
-fn Forecast.within(outlook: Outlook, freezer_slots: Int, limits: [RoomLimit], stay: Stay) -> Forecast {
+// A line that has missed its chill for lack of room gets more only if that costs nobody else,
+// whether or not pantries come when they're planned for.
+fn limits_in_force(outlook: Outlook) -> List<RoomLimit> {
+  var limits = copy outlook.missed_chills
+  if limits.is_empty() { return limits }
+  var best = Stay.all.map(stay => Forecast.within(outlook, outlook.freezer_slots, limits, stay))
+  for i, missed in outlook.missed_chills {
+    limits[i].pieces = (outlook.needs.first_where(it => missed.is_for(it)) else continue).quantity
+    trials = Stay.all.map(stay => Forecast.within(outlook, outlook.freezer_slots, limits, stay))
+    if Stay.all.any(stay => trials[Int(stay)].is_worse_than(best[Int(stay)])) {
+      limits[i] = missed
+    } else {
+      best = trials
+    }
+  }
+
+  limits
+}
+
+fn Forecast.within(
+  outlook: Outlook,
+  freezer_slots: Int,
+  limits: [RoomLimit],
+  stay: Stay,
+) -> Forecast {
   requests = requests_of(outlook.needs, limits)
   var sharing = Sharing {
     now: outlook.now,
@@ -88,16 +108,33 @@ fn Forecast.within(outlook: Outlook, freezer_slots: Int, limits: [RoomLimit], st
     freezer: Freezer(freezer_slots, requests),
   }
 
+  // Gear that's past its pickup may be collected at any moment. That's known before any piece is
+  // given out, so it's settled first.
   bookings = bookings_in(requests)
+  is_open_ended = stay is :until_return
   for (from, to) in bookings {
     Need { pickup, due, .. } = requests[from].need
-    if pickup > outlook.now { break }
-    sharing.freezer.keep(from, to, if stay is :until_return { due } else { outlook.now })
+    if is_open_ended and pickup <= outlook.now { sharing.freezer.keep(from, to, due) }
   }
 
   var pools = outlook.supplies.group_by(it => it.model_id)
-  for line, request in requests {
-    sharing.serve(line, edit pools.get_or_insert(request.need.model_id, []))
+  for (from, to) in bookings {
+    (pickup, planned) = (requests[from].need.pickup, sharing.forecast.stints.size)
+    for line in from..to {
+      sharing.serve(line, edit pools.get_or_insert(requests[line].need.model_id, []))
+    }
+
+    if is_open_ended and pickup <= outlook.now { continue }
+    collected = sharing.forecast.stints[planned..].map(it => it.need.pickup).max() else pickup
+    sharing.freezer.keep(from, to, max(collected, outlook.now))
+    if collected > pickup {
+      amounts = requests[from..to].map(it => it.need.chill(outlook.now).amount)
+      sharing.forecast.waits += amounts.map(amount => Span {
+        from: pickup,
+        until: collected,
+        amount,
+      })
+    }
   }
 
   take sharing.forecast
@@ -207,14 +244,15 @@ fn Sharing.rivals(self, line: Int, until: Moment) -> List<(Need, Int)> {
   found
 }
 
-// The positions of the pieces that are keeping a later line on track, once it's too late to put
-// others in for it. Each has the last ones that went in in time.
+// The positions of the pieces that went into the freezer for later lines, whose chills are under
+// way. Each has the last ones that were in time for it, of those that weren't early for this one.
 fn Sharing.chilling_for_others(self, line: Int, pool: [Supply]) -> List<Int> {
   var found = List<Int>()
+  early = pool.partition_point(it => it.planned_from < @requests[line].need.in_by)
   for (need, room) in @rivals(line, @now) {
     in_time = pool.partition_point(it => it.planned_from <= need.hold(@now).from)
-    free = List.filled_by(in_time, i => i).filter(i => not found.has(i))
-    if room == need.quantity and free.size >= room { found += free.last_items(room) }
+    free = List.filled_by(in_time - early, i => early + i).filter(i => not found.has(i))
+    found += free.last_items(room)
   }
 
   found
@@ -281,7 +319,12 @@ pub fn loans_holding_up(risks: [Risk]) -> List<Text> {
 }
 
 // Whether a booking that's in both is shorter of anything here than it was `before`.
-pub fn Forecast.is_worse_than(self, before: Forecast) -> Bool {
+pub fn Forecast.is_worse_than(self, before: Forecast) -> Bool { not @worse_than(before).is_empty() }
+
+// The risks that are new since `before`, or have grown.
+pub fn Forecast.worse_than(self, before: Forecast) -> List<Risk> {
   earlier = Map.of(before.risks, it => ((it.need.loan_id[..], it.need.model_id[..]), it.missing))
-  @risks.any(it => it.missing > (earlier.get((it.need.loan_id[..], it.need.model_id[..])) else 0))
+  @risks.filter(
+    it => it.missing > (earlier.get((it.need.loan_id[..], it.need.model_id[..])) else 0)
+  )
 }

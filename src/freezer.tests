@@ -351,3 +351,38 @@ test "packs keep their room while a cooler is late, and until the return once th
     expect wes.send(Server.freezer.levels()).map(it => (it.slots, it.until)) == [(3, at(3, 17))]
   })
 }
+
+test "a booking's own wait doesn't block its change, and another's does" {
+  play(() => {
+    (week, north) = three_packs_out()
+    Week { depot, bo, next, .. } = week
+    one_plate = book_for(north, plates(depot, 1))
+    depot.washer.send(Server.counter.expect_back(week.out, at(2, 12)))
+    expect north.send(Server.bookings.preview(plates(depot, 2), one_plate))
+      == :refused(north_is_refused)
+    later = Terms { ..seen_booking(bo, next).value.terms, pickup: at(3, 15) }
+    expect bo.send(Server.loans.one(next)).warnings[0].remedies.any(it => it.terms == later)
+    bo.send(Server.bookings.change(seen_booking(bo, next), later))
+    expect warnings(depot.washer).is_empty()
+  })
+}
+
+test "a booking that's waiting may add ice, unless keeping that in takes another's room" {
+  has_north = each(false, true)
+  play(() => {
+    (week, north) = three_packs_out()
+    Week { depot, bo, next, .. } = week
+    if has_north { _ = book_for(north, plates(depot, 1)) }
+    depot.washer.send(Server.counter.expect_back(week.out, at(2, 12)))
+    booked = seen_booking(bo, next).value.terms
+    more = Terms { ..booked, lines: booked.lines + [line(depot.plate, 1)] }
+    if has_north {
+      expect bo.send(Server.bookings.change(seen_booking(bo, next), more)) fails e
+        and e.message.contains("would leave another booking without room")
+    } else {
+      bo.send(Server.bookings.change(seen_booking(bo, next), more))
+    }
+
+    expect warnings(depot.washer).map(it => it.0) == ["Westside"]
+  })
+}

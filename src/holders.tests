@@ -3,7 +3,6 @@ import test_tabs { css }
 import server/scenarios { TestClient, wait }
 import ../share/gear { Quantity }
 import ./counter
-import ./forecast { Cause }
 import ./helpers {
   Depot, Lead, at, book_for, hand_out, lead_of, line, make_move, office_hours, seen_booking,
   set_hours, stocked, terms_for, wait_until,

@@ -6,10 +6,12 @@ import ./access
 import ./calendar { Calendar }
 import ./fit
 import ./fit_proofs
+import ./forecast { Forecast }
 import ./local_days
 import ./pieces { Piece }
 import ./schedule { Need, Obstacle, Outlook, Supply }
 import ./state { Models, Pieces, State, known_model }
+import ./timeline { Span }
 
 // The pieces that can be counted on, and the bookings that still hold gear, oldest first.
 pub fn outlook(db: State, now: Moment) -> Outlook {
@@ -85,8 +87,57 @@ pub fn needs_of(models: Models, calendar: Calendar, loan_id: Str, booked: Terms)
 // line that asks for no more than it has already isn't in question, even if it's at risk.
 pub fn obstacle(models: Models, current: Outlook, loan_id: Str, wanted: Terms) -> Obstacle? {
   claim every db: State {
-    if identical(db.models, models) and fit.is_outlook_of(current, db) {
+    if identical(db.models, models)
+        and fit.is_outlook_of(current, db)
+        and identical(current, outlook(db, current.now)) {
       (result is none) == fit.fits(db, current.now, loan_id, wanted)
+    }
+  }
+
+  promised = current.needs.filter(need => need.loan_id == loan_id)
+  asked = needs_of(models, current.calendar, loan_id, wanted)
+  if asked.all(need => promised.any(it => is_within(need, it))) { return none }
+  change = if promised.is_empty() { none } else { some(Change { loan_id, wanted }) }
+  Waits { room, crowds_out } = waits_after(models, current, change)
+  if obstacle_beside(models, current, loan_id, wanted, room) is some(found) { return found }
+  if crowds_out { :no_room_to_wait } else { none }
+}
+
+pub data Change { loan_id: Text, wanted: Terms }
+
+// The `room` that's kept for bookings whose pieces are late. `crowds_out` is for a change to one of
+// those, if keeping its new gear in for the wait would leave another booking shorter.
+pub data Waits { room: List<Span>, crowds_out: Bool = false }
+
+// What a change gives up can shorten a wait, or start one, so this plans again without it. New gear
+// that fits makes nobody wait.
+pub fn waits_after(models: Models, current: Outlook, change: Change?) -> Waits {
+  Change { loan_id, wanted } = change else return Waits { room: forecast.waits(current) }
+  asked = needs_of(models, current.calendar, loan_id, wanted)
+  kept =
+    asked.filter(need => current.needs.any(it => it.loan_id == loan_id and is_within(need, it)))
+  trimmed = Forecast(current.with_lines(loan_id, kept))
+  is_waiting =
+    trimmed.stints.any(it => it.need.loan_id == loan_id and it.need.pickup > wanted.pickup)
+  if not is_waiting { return Waits { room: trimmed.waits } }
+
+  // It's no harm to leave a booking as short as it is now, or as giving gear up would.
+  changed = Forecast(current.with_lines(loan_id, asked))
+  harmed = changed.worse_than(Forecast(current)).filter(it => it.need.loan_id != loan_id)
+  Waits { room: trimmed.waits, crowds_out: changed.worse_than(trimmed).any(it => harmed.has(it)) }
+}
+
+// The same, given the room that's kept for `waits`.
+pub fn obstacle_beside(
+  models: Models,
+  current: Outlook,
+  loan_id: Str,
+  wanted: Terms,
+  waits: [Span],
+) -> Obstacle? {
+  claim every db: State {
+    if identical(db.models, models) and fit.is_outlook_of(current, db) {
+      (result is none) == fit.fits_beside(db, current.now, loan_id, wanted, waits)
     }
   }
 
@@ -105,16 +156,17 @@ pub fn obstacle(models: Models, current: Outlook, loan_id: Str, wanted: Terms) -
   prove is_permutation(all, others.needs + more)
   proof fit_proofs.lines_are_different_models(models, current.calendar, loan_id, wanted)
   prove every need in more { more.count(it => it.model_id == need.model_id) == 1 }
-  spec chills = schedule.chills(others.needs, others.now) + schedule.chills(more, others.now)
+  spec chills =
+    schedule.chills(others.needs, others.now) + schedule.chills(more, others.now) + waits
   prove every need in more {
     (others.has_pieces_for(need) and others.has_room_for(need, chills))
-      == fit_proofs.is_served(current, all, need)
+      == fit_proofs.is_served(current, all, waits, need)
   } by {
-    fit_proofs.checks_agree(others, more, all, need)
+    fit_proofs.checks_agree(others, more, all, waits, need)
   }
 
-  found = others.obstacle(more)
-  prove (found is none) == every need in more { fit_proofs.is_served(current, all, need) }
+  found = others.obstacle(more, waits: waits)
+  prove (found is none) == every need in more { fit_proofs.is_served(current, all, waits, need) }
   found
 }
 

@@ -91,12 +91,15 @@ fn changed(before: State, id: Str, booked: Terms, wanted: Terms) -> State? {
 
 // No other booking is shorter than it was. The one exception is that gear which was given up goes
 // to an earlier pickup that was short of it, and that may then hold it past a later one's turn.
-// Room that was given up may do the same, so the callers also try a freezer with plenty.
+// Room that was given up may do the same, and a wait that comes of either may cost someone their
+// room. So the callers also try a freezer with plenty.
 fn expect_takes_nothing(before: State, after: State, id: Str) {
   (earlier, later) = (forecast_of(before), forecast_of(after))
   if has_passed_room_on(before, after) { return }
   others = planning.outlook(after, now()).without(id).needs
+  has_new_wait = later.waits.any(it => not earlier.waits.has(it))
   for need in others {
+    if has_new_wait and later.risks.any(it => it.need == need and it.cause is :no_room) { continue }
     ahead = others.filter(it => it.model_id == need.model_id and it.pickup <= need.pickup)
     gained = ahead.sum(it => max(0, planned(later, it) - planned(earlier, it)))
     expect missing(later, need.loan_id, need.model_id)
@@ -104,10 +107,13 @@ fn expect_takes_nothing(before: State, after: State, id: Str) {
   }
 }
 
-// Whether a line that lacked room now has more of it.
+// Whether a line that lacked room now has more of it, or all that it asks for.
 fn has_passed_room_on(before: State, after: State) -> Bool {
   (earlier, later) = (forecast_of(before).limits, forecast_of(after).limits)
-  planning.outlook(after, now()).needs.any(need => room_of(need, later) > room_of(need, earlier))
+  planning.outlook(after, now()).needs.any(need => {
+    room = room_of(need, later)
+    earlier.any(it => it.is_for(need) and (room > it.pieces or room == need.quantity))
+  })
 }
 
 fn room_of(need: Need, limits: [RoomLimit]) -> Int {
@@ -193,6 +199,7 @@ test "a hand-over that's allowed takes no piece from another booking" (desk: Des
     if ask.terms().pickup - 2h <= now() { continue }
     before.freezer_slots = 99
     after.freezer_slots = 99
+    after.missed_chills = []
     expect_takes_nothing(before, after, "{which}")
   }
 }

@@ -110,6 +110,14 @@ pub fn Outlook.without(self, loan_id: Str) -> Outlook {
   Outlook { ..self, needs: @needs.filter(need => need.loan_id != loan_id) }
 }
 
+// With `lines` in place of a loan's own, and still in its turn.
+pub fn Outlook.with_lines(self, loan_id: Str, lines: [Need]) -> Outlook {
+  turn = @needs.find_where(need => need.loan_id == loan_id) else @needs.size
+  var changed = @without(loan_id)
+  changed.needs.replace_range(turn, turn, lines.list())
+  changed
+}
+
 pub fn Outlook.holds(self, model_id: Str) -> List<Span> {
   @needs.filter(need => need.model_id == model_id).map(need => need.hold(@now))
 }
@@ -180,14 +188,17 @@ pub fn Outlook.slots_short(self, need: Need, spans: [Span]) -> Int {
   max(0, peak(spans, need.chill(@now)) - @freezer_slots)
 }
 
-pub type Obstacle = too_few(model_id: Text, free: Int) | no_room(slots_short: Int)
+// `no_room_to_wait` is for more gear that would crowd another booking out while this one waits.
+pub type Obstacle = too_few(model_id: Text, free: Int) | no_room(slots_short: Int) | no_room_to_wait
 
 // Returns what stops `wanted` from being promised on top of this outlook, or none if nothing does.
-// Each of them has to be for a different model.
-pub fn Outlook.obstacle(self, wanted: [Need]) -> Obstacle? {
+// Each of them has to be for a different model. `waits` is the room that's kept past their pickups
+// for bookings whose pieces are late.
+pub fn Outlook.obstacle(self, wanted: [Need], waits: [Span] = []) -> Obstacle? {
   require every need in wanted { @now < need.due }
   claim (result is none) == every need in wanted {
-    @has_pieces_for(need) and @has_room_for(need, chills(@needs, @now) + chills(wanted, @now))
+    @has_pieces_for(need)
+      and @has_room_for(need, chills(@needs, @now) + chills(wanted, @now) + waits)
   }
 
   for need in wanted {
@@ -195,7 +206,7 @@ pub fn Outlook.obstacle(self, wanted: [Need]) -> Obstacle? {
     if short != 0 { return :too_few(need.model_id, need.quantity - short) }
   }
 
-  all_chills = chills(@needs, @now) + chills(wanted, @now)
+  all_chills = chills(@needs, @now) + chills(wanted, @now) + waits
   for need in wanted {
     short = @slots_short(need, all_chills)
     if short != 0 { return :no_room(short) }

@@ -1,11 +1,12 @@
 import calls { Edit }
-import test_server
+import test_server { NetworkMode }
 import test_tabs { BrowserTab, css }
 import server/scenarios { TestClient, wait }
 import ../share/gear { TagPrefix }
 import ../share/moves { Move }
 import ./account { signed_in }
-import ./helpers { desk_piece, hand_out, lead_of, lent_out, make_move, make_ready, stocked }
+import ./counter
+import ./helpers { at, desk_piece, hand_out, lead_of, lent_out, make_move, make_ready, stocked }
 import ./main { play }
 import ./people { invited }
 import ./stock
@@ -395,6 +396,30 @@ test "an empty desk offers the coordinator the sample, and a lead can't open it"
     expect lead_of("Hill", "ann").client
       .open_tab("/desk")
       .is_visible("You don't have permission to do that.")
+  })
+}
+
+// ## When the warnings don't come
+
+const missing_warnings = "The warnings haven't loaded, so some bookings may be at risk."
+
+test "the grid works while the warnings are slow or failing, and the desk says that they're missing" {
+  set_time_limit(3m)
+  trouble = each(NetworkMode.late_reply(20s), NetworkMode.lost_request(test_server.every_time))
+  play(() => {
+    week = lent_out()
+    wes = week.depot.washer
+    wes.send(Server.counter.expect_back(week.out, at(2, 8)))
+    tab = wes.open_tab("/stock")
+    tab.set_network(trouble, only: "loans/at_risk")
+    tab.click("Desk")
+    expect rows(tab).size == 8 and tab.is_visible(missing_warnings)
+    press_each(tab, ["2", "w", "w"])
+    expect ["C-02", "G-04"].all(tag => desk_piece(wes, tag).condition is :drying)
+    expect not tab.is_visible("Every booking is on track.")
+    tab.set_network(:ok)
+    wait(1m)
+    expect tab.count(css(".risk")) == 1 and not tab.is_visible(missing_warnings)
   })
 }
 

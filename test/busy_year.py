@@ -3,7 +3,7 @@
 
 It checks that each screen's query stays quick, even with most of the ice lost and with opening
 hours that put most bookings at risk, and that of many pantries that ask for the last freezer at the
-same moment, just one gets it.
+same moment, just one gets it. Then it does the same for 1,750 bookings that meet a shortage.
 """
 import json
 import os
@@ -13,6 +13,7 @@ import urllib.error
 import urllib.request
 import uuid
 from concurrent.futures import ThreadPoolExecutor
+from contextlib import contextmanager
 from datetime import datetime, timedelta, timezone
 
 URL = os.environ["URL"]
@@ -57,11 +58,28 @@ def wait_until_up():
     raise TimeoutError("the server didn't start")
 
 
-def fill_the_year():
+@contextmanager
+def stocked_server(data):
+    settings = {"ADMIN_EMAIL": LOGIN["email"], "ADMIN_PASSWORD": LOGIN["password"], "DATA": data}
+    server = subprocess.Popen([os.environ["PROGRAM"]], env=os.environ | settings, stderr=subprocess.DEVNULL)
+    try:
+        wait_until_up()
+        call("account/sign_in", **LOGIN)
+        add_stock()
+        yield
+    finally:
+        server.terminate()
+        server.wait()
+
+
+def add_stock():
     call("sample/load", today=at(0, 0))
     call("stock/resize_freezer", slots={"was": 14, "now": 200})
     for model in ["CC", "ST", "GP", "IB"]:
         call("stock/add_pieces", model_id=model, prefix=model, count=90)
+
+
+def fill_the_year():
     for day in range(7, 360):
         for hour in range(8, 16 if day < 60 else 9):
             call("bookings/book", **booking(day, hour, CC=3, GP=6))
@@ -101,9 +119,13 @@ def time_the_screens():
         assert timed("loans/one", id=shown["summary"]["booking"]["id"])["warnings"] == shown["warnings"]
 
 
-def lose_most_of_the_ice():
+def keep_20_packs():
     packs = [piece["seen"] for piece in call("desk/show")["pieces"] if piece["model_id"] == "GP"]
     call("handling/move", move="set_aside", seen=packs[20:])
+
+
+def lose_most_of_the_ice():
+    keep_20_packs()
     at_risk = call("loans/at_risk")
     assert len(at_risk) > 200
     warnings = [warning for loan in at_risk for warning in loan["warnings"]]
@@ -122,11 +144,26 @@ def set_hours(week):
     assert warned == {loan["summary"]["booking"]["id"] for loan in call("loans/at_risk")} - before
 
 
-settings = {"ADMIN_EMAIL": LOGIN["email"], "ADMIN_PASSWORD": LOGIN["password"], "DATA": "data"}
-server = subprocess.Popen([os.environ["PROGRAM"]], env=os.environ | settings, stderr=subprocess.DEVNULL)
-try:
-    wait_until_up()
-    call("account/sign_in", **LOGIN)
+def fill_50_weeks():
+    monday = 14 - TODAY.weekday()
+    for day in range(monday, monday + 7 * 50):
+        for _ in range(7 if (day - monday) % 7 < 5 else 0):
+            call("bookings/book", **booking(day, 9, CC=2, GP=4, ST=1, IB=2))
+    return at(monday, 0)
+
+
+def resize_freezer(slots):
+    call("stock/resize_freezer", slots={"was": call("stock/list")["freezer_slots"], "now": slots})
+
+
+def warnings_from(start):
+    """Checks that the desk is quick, and returns the warnings of the bookings from `start` on."""
+    time_the_screens()
+    at_risk = [loan for loan in call("loans/at_risk") if loan["summary"]["booking"]["terms"]["pickup"] >= start]
+    return [loan["warnings"] for loan in at_risk]
+
+
+with stocked_server("busy"):
     fill_the_year()
     race_for_the_last_freezer()
     time_the_screens()
@@ -136,6 +173,16 @@ try:
     time_the_screens()
     set_hours([{"opens": "08:00", "closes": "08:01"}] + [None] * 6)  # the fewest that are allowed
     time_the_screens()
-finally:
-    server.terminate()
-    server.wait()
+
+with stocked_server("short"):
+    start = fill_50_weeks()
+    assert warnings_from(start) == []
+
+    # Three of a day's bookings fit, at 6 slots each.
+    resize_freezer(21)
+    assert len(warnings_from(start)) == 4 * 250
+
+    # Five fit on a Monday, and the next day's five have to wait for those packs.
+    resize_freezer(200)
+    keep_20_packs()
+    assert len(warnings_from(start)) > 1000

@@ -4,6 +4,7 @@ import server/private_rows { Private }
 import server/saved_state
 import ../share/gear { Kind, Recovery }
 import ../share/roles { Role }
+import ./access
 import ./bookings { Booking }
 import ./counter
 import ./forecast { Forecast }
@@ -185,6 +186,40 @@ test "every remedy is accepted, ends its shortage and takes nothing from another
       expect_takes_nothing(before, after, id)
       expect_new_gear_takes_nothing(before, after, id)
     }
+  }
+}
+
+type Day = Int where 0 <= it <= 3
+
+// The bookings are spread out, so that some are too far off to matter to the others.
+test "the first later pickup that a change would accept is offered, and so is a substitute" (
+  desk: Desk,
+  more: [(Ask, Day); 6],
+) {
+  var db = desk.saved()
+  for i, (ask, day) in more {
+    Terms { pickup, due, lines } = ask.terms()
+    terms = terms_for(pickup + 9h * day, due + 9h * day, lines)
+    db.loans.put("more {i}", Private("east", Loan { terms, note: "" }))
+  }
+
+  (outlook, all_terms) =
+    (planning.outlook(db, now()), Map.of(access.booked_terms(db, now()), it => it))
+  for risk in forecast_of(db).risks {
+    (id, booked) = (risk.need.loan_id, all_terms[risk.need.loan_id])
+    first = max(booked.pickup, now()) + 30m
+    later = List
+      .filled_by(17, n => first + 30m * n)
+      .filter(pickup => pickup < booked.due)
+      .map(pickup => Terms { ..booked, pickup })
+    kept = with_more(booked.lines, risk.need.model_id, -risk.missing) else never
+    swaps = substitutes(db.models, booked, kept, risk).map(it => it.terms)
+    accepted = [swaps, later].filter_map(tries => {
+      copy tries.first_where(it => changed(db, id, booked, it) is not none)
+    })
+
+    offered = remedies_for(db.models, outlook, booked, risk).filter(it => it.fix is not :go_without)
+    expect offered.map(it => it.terms) == accepted
   }
 }
 

@@ -115,7 +115,16 @@ def time_the_screens():
     ]:
         timed(name, **args)
 
-    for shown in call("loans/at_risk")[-1:]:
+    at_risk = call("loans/at_risk")
+    flagged = {loan["booking"]["id"] for loan in call("loans/list") if loan["status"] == "at_risk"}
+    assert flagged == {loan["summary"]["booking"]["id"] for loan in at_risk}
+
+    # Whatever is offered would be accepted.
+    for shown in at_risk[::50]:
+        for remedy in [remedy for warning in shown["warnings"] for remedy in warning["remedies"]]:
+            assert call("bookings/preview", terms=remedy["terms"], changing=shown["summary"]["booking"]["id"]) == "fits"
+
+    for shown in at_risk[-1:]:
         assert timed("loans/one", id=shown["summary"]["booking"]["id"])["warnings"] == shown["warnings"]
 
 
@@ -186,3 +195,11 @@ with stocked_server("short"):
     resize_freezer(200)
     keep_20_packs()
     assert len(warnings_from(start)) > 1000
+
+    # Every mix of the two shortages, always open and then closed at weekends.
+    for week in [None, [{"opens": "02:00", "closes": "13:00"}] * 5 + [None] * 2]:
+        if week:
+            set_hours(week)
+        for slots in [41, 30, 21]:
+            resize_freezer(slots)
+            time_the_screens()

@@ -163,7 +163,7 @@ never learns who else has borrowed something.
   waiting for. A late piece is still planned for it, ahead of any later pickup, if it can be ready
   before the booking's return time.
 - A late piece that has no freezer room adds no time, since it isn't planned to be collected. A change
-  is judged with the extra time that the others would have once it has given up what it gives up.
+  is judged against the others' extra time as it stands, though what it gives up may then alter that.
 - Asking for fewer is always accepted, even if the booking is still short afterward.
 - While a booking is being changed, the catalog still shows what could be newly promised. So it may
   say that a dirty piece isn't ready in time, though the booking is on track and can keep it.

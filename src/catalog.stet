@@ -2,11 +2,9 @@
 import server/backend { Now, User }
 import ../share/gear { Line, Model }
 import ./access
-import ./forecast
 import ./planning
 import ./schedule { Need, Outlook }
 import ./state { Models, Pieces, State }
-import ./timeline { Span }
 
 pub data Period { pickup: Moment, due: Moment }
 
@@ -34,7 +32,6 @@ export query search(user: User, db: State, now: Now, period: Period?, changing: 
 }
 
 fn offers_in(models: Models, pieces: Pieces, outlook: Outlook, period: Period?) -> List<Offer> {
-  waits = forecast.waits(outlook)
   var offers = List<Offer>()
   for row in models.all() {
     (id, model) = (row.key(), row.value())
@@ -43,7 +40,7 @@ fn offers_in(models: Models, pieces: Pieces, outlook: Outlook, period: Period?) 
     offers.push(Offer {
       id,
       model,
-      availability: period.map(it => availability(outlook, waits, id, model, it)),
+      availability: period.map(it => availability(outlook, id, model, it)),
     })
   }
 
@@ -51,21 +48,14 @@ fn offers_in(models: Models, pieces: Pieces, outlook: Outlook, period: Period?) 
   offers
 }
 
-fn availability(
-  outlook: Outlook,
-  waits: [Span],
-  model_id: Str,
-  model: Model,
-  period: Period,
-) -> Availability {
+fn availability(outlook: Outlook, model_id: Str, model: Model, period: Period) -> Availability {
   Period { pickup, due } = period
   need = Need(outlook.calendar, "", Line { model_id, quantity: 1 }, model.recovery, pickup, due)
   hold = need.hold(outlook.now)
   free = outlook.pieces_free(model_id, hold)
   slots = model.recovery.freezer_slots
   if slots > 0 {
-    taken =
-      schedule.peak(schedule.chills(outlook.needs, outlook.now) + waits, need.chill(outlook.now))
+    taken = schedule.peak(outlook.room_taken(), need.chill(outlook.now))
     fitting = max(0, outlook.freezer_slots - taken) / slots
     if fitting < free { return Availability { free: fitting, limit: :freezer_full } }
   }

@@ -8,6 +8,7 @@ import ./loans
 import ./main { play }
 import ./schedule { Ask, Few, Soon, small_stock }
 import ./stock
+import ./forecast
 
 with scenarios, test_tabs
 
@@ -22,17 +23,13 @@ test "the catalog shows as free the most that would be accepted" (
 ) {
   var outlook = small_stock(free_from, 2 + 2 * room)
   for i, other in earlier { outlook.needs += other.needs("{i}") }
-  waits = forecast.waits(outlook)
+  outlook.waits = forecast.waits(outlook)
   for need in ask.needs("new") {
     model = Model { ..gel_pack(), recovery: need.recovery }
-    shown = availability(outlook, waits, need.model_id, model, Period {
-      pickup: need.pickup,
-      due: need.due,
-    })
-
+    shown =
+      availability(outlook, need.model_id, model, Period { pickup: need.pickup, due: need.due })
     for quantity in 1..=4 {
-      expect (outlook.obstacle([Need { ..need, quantity }], waits: waits) is none)
-        == (quantity <= shown.free)
+      expect (outlook.obstacle([Need { ..need, quantity }]) is none) == (quantity <= shown.free)
     }
   }
 }

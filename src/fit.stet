@@ -1,13 +1,13 @@
 // What it means for a booking to fit, said of the saved rows. None of this runs. The claims in
-// planning.stet and bookings.stet hold the code to it, so don't have it call that code.
+// planning.stet and bookings.stet hold the code to it, so don't have it call that code, except
+// for the waits.
 import ../share/gear { Line, Recovery }
 import ../share/terms { Terms }
 import ./calendar { Calendar }
 import ./pieces { washed_and_free }
-import ./planning { Change, Waits }
-import ./schedule { Need, Outlook }
+import ./planning
+import ./schedule { Need, Outlook, Wait }
 import ./state { Models, Pieces, State, calendar_for }
-import ./timeline { Span, held }
 
 // One need for each line, with its model's recovery.
 pub spec fn needs_in(models: Models, calendar: Calendar, loan_id: Str, booked: Terms) -> [Need] {
@@ -88,34 +88,49 @@ pub spec fn afterward(db: State, now: Moment, loan_id: Str, wanted: Terms) -> [N
     + needs_in(db.models, calendar_for(db.hours, now), loan_id, wanted)
 }
 
-// The room that's kept for bookings whose pieces are late. It comes from the desk's plan, so this
-// is the one part that's taken from the code, and it's only tested.
-pub spec fn waits(db: State, now: Moment, loan_id: Str, wanted: Terms) -> Waits {
+// The room that's kept for bookings whose pieces are late. How long they wait comes from the desk's
+// plan, so this and `has_room_to_wait` are taken from the code, and are only tested.
+pub spec fn waits(db: State, now: Moment) -> [Wait] {
   opaque
 
-  is_new = promised(db, now).all(it => it.loan_id != loan_id)
-  change = if is_new { none } else { some(Change { loan_id, wanted }) }
-  planning.waits_after(db.models, planning.outlook(db, now), change)
+  planning.outlook(db, now).waits
 }
 
-// It asks for no more than the loan has already. Or else it fits beside the room that's kept for
-// late pieces, and crowds nobody out while it waits for its own.
+pub spec fn has_room_to_wait(db: State, now: Moment, loan_id: Str, wanted: Terms) -> Bool {
+  opaque
+
+  planning.has_room_to_wait(db.models, planning.outlook(db, now), loan_id, wanted)
+}
+
+pub spec fn slots_waiting(waits: [Wait], at: Moment) -> Int {
+  waits.sum(it => it.room.amount_at(at))
+}
+
+// A loan's own wait doesn't count against it.
+pub spec fn others_waits(db: State, now: Moment, loan_id: Str) -> [Wait] {
+  waits(db, now).filter(it => it.loan_id != loan_id)
+}
+
+// There's enough for it, and any ice that it adds can stay in while it waits for late pieces.
 pub spec fn fits(db: State, now: Moment, loan_id: Str, wanted: Terms) -> Bool {
-  asked = needs_in(db.models, calendar_for(db.hours, now), loan_id, wanted)
-  kept = waits(db, now, loan_id, wanted)
-  (every need in asked { has_already(promised(db, now), need) })
-    or (fits_beside(db, now, loan_id, wanted, kept.room) and not kept.crowds_out)
+  adds_ice = any need in needs_in(db.models, calendar_for(db.hours, now), loan_id, wanted) {
+    need.recovery.freezer_slots > 0 and not has_already(promised(db, now), need)
+  }
+
+  has_enough(db, now, loan_id, wanted)
+    and (not adds_ice or has_room_to_wait(db, now, loan_id, wanted))
 }
 
 // Each line asks for no more than the loan has already, or else there are enough clean pieces for
 // everyone whenever it holds some, and enough freezer room for everyone whenever it takes some.
-pub spec fn fits_beside(db: State, now: Moment, loan_id: Str, wanted: Terms, kept: [Span]) -> Bool {
+pub spec fn has_enough(db: State, now: Moment, loan_id: Str, wanted: Terms) -> Bool {
   all = afterward(db, now, loan_id, wanted)
   every need in needs_in(db.models, calendar_for(db.hours, now), loan_id, wanted) {
     has_already(promised(db, now), need) or every at: Moment {
       has_pieces = pieces_held(all, now, need.model_id, at)
         <= clean_pieces(db.pieces, db.models, calendar_for(db.hours, now), now, need.model_id, at)
-      has_room = slots_held(all, now, at) + held(kept, at) <= db.freezer_slots
+      has_room = slots_held(all, now, at) + slots_waiting(others_waits(db, now, loan_id), at)
+        <= db.freezer_slots
       (has_pieces or not need.hold(now).covers(at))
         and (has_room or need.chill(now).amount_at(at) == 0)
     }

@@ -1,10 +1,10 @@
 // The lemmas that take the booking check from schedule.stet's terms to fit.stet's.
 import ../share/terms { Terms }
 import ./calendar { Calendar }
-import ./fit { needs_in, pieces_held, pieces_of, slots_held }
+import ./fit { needs_in, pieces_held, pieces_of, slots_held, slots_waiting }
 import ./schedule { Need, Outlook, chills }
 import ./state { Models, State, calendar_for }
-import ./timeline { Span, held }
+import ./timeline { held }
 
 pub spec fn are_different_models(needs: [Need]) -> Bool {
   every need in needs { needs.count(it => it.model_id == need.model_id) == 1 }
@@ -20,25 +20,25 @@ pub proof fn lines_are_different_models(
 }
 
 // Whenever this need holds pieces or freezer room, an outlook has enough for `all`.
-pub spec fn is_served(outlook: Outlook, all: [Need], waits: [Span], need: Need) -> Bool {
+pub spec fn is_served(outlook: Outlook, all: [Need], need: Need) -> Bool {
   now = outlook.now
   every at: Moment {
     has_pieces = pieces_held(all, now, need.model_id, at) <= outlook.clean_by(need.model_id, at)
-    has_room = slots_held(all, now, at) + held(waits, at) <= outlook.freezer_slots
+    has_room = slots_held(all, now, at) + slots_waiting(outlook.waits, at) <= outlook.freezer_slots
     (has_pieces or not need.hold(now).covers(at))
       and (has_room or need.chill(now).amount_at(at) == 0)
   }
 }
 
 // Checking a need, as one of `more` on top of `others`, is the same as counting all of them.
-pub proof fn checks_agree(others: Outlook, more: [Need], all: [Need], waits: [Span], need: Need) {
+pub proof fn checks_agree(others: Outlook, more: [Need], all: [Need], need: Need) {
   require is_permutation(all, others.needs + more)
   require more.has(need) and more.count(it => it.model_id == need.model_id) == 1
 
   spec now = others.now
-  spec spans = chills(others.needs, now) + chills(more, now) + waits
+  spec spans = others.room_taken() + chills(more, now)
   claim (others.has_pieces_for(need) and others.has_room_for(need, spans))
-    == is_served(others, all, waits, need)
+    == is_served(others, all, need)
 
   prove every at: Moment {
     pieces_held(all, now, need.model_id, at)
@@ -50,7 +50,7 @@ pub proof fn checks_agree(others: Outlook, more: [Need], all: [Need], waits: [Sp
   }
 
   prove every at: Moment {
-    slots_held(all, now, at) + held(waits, at) == held(spans, at)
+    slots_held(all, now, at) + slots_waiting(others.waits, at) == held(spans, at)
   } by {
     permutation_sum(all, others.needs + more, it => it.chill(now).amount_at(at))
   }

@@ -5,7 +5,7 @@ import ../share/terms { End }
 import ./calendar { Calendar }
 import ./crowding { Freezer, Request }
 import ./planning
-import ./schedule { Need, Outlook, RoomLimit, Supply }
+import ./schedule { Need, Outlook, RoomLimit, Supply, Wait }
 import ./timeline { Span }
 
 // A piece, and a booking that it's meant for. If it's late, the pickup is when it can be collected,
@@ -27,14 +27,10 @@ pub data LockedOut { pickup: Moment, ends: List<End> }
 // The lists are in order of the pickups that were booked, and `locked_out` is by loan id. Only the
 // pieces that have room get a stint. `standby` has others to wash for the rest, in case room comes
 // free, and keeps them from nobody. `limits` has each line that lacks room, or has lacked it.
-//
-// A booking that's waiting for late pieces is a late pickup that's known in advance. `waits` is the
-// room that all of its gear claims from its pickup until the last of those pieces is collected.
 pub data Forecast {
   stints: List<Stint> = [],
   standby: List<Stint> = [],
   limits: List<RoomLimit> = [],
-  waits: List<Span> = [],
   risks: List<Risk> = [],
   locked_out: Map<Text, LockedOut> = Map(),
 }
@@ -51,7 +47,30 @@ pub fn Forecast.new(outlook: Outlook) -> Forecast {
   forecast
 }
 
-pub fn waits(outlook: Outlook) -> List<Span> { Forecast.of_gear(outlook, :until_return).waits }
+// A wait for each line of each booking that will be collected late, for the sake of late pieces.
+pub fn waits(outlook: Outlook) -> List<Wait> {
+  claim every wait in result {
+    any need in outlook.needs { need.loan_id == wait.loan_id }
+  }
+
+  Forecast { stints, limits, .. } = Forecast.of_gear(outlook, :until_return)
+  by_loan = stints.group_by(it => it.need.loan_id)
+  outlook.needs.filter_map(need => {
+    planned = try by_loan.get(need.loan_id)
+    until = try planned.map(it => it.need.pickup).max()
+    if need.pickup <= outlook.now or until == need.pickup { return none }
+    Wait {
+      loan_id: need.loan_id,
+      model_id: need.model_id,
+      room: Span { ..need.chill(outlook.now), from: need.pickup, until },
+      slots_held: (limits.first_where(it => it.is_for(need))?.pieces else need.quantity)
+        * need.recovery.freezer_slots,
+      collections: planned
+        .filter(it => it.need.model_id == need.model_id)
+        .map(it => it.need.pickup),
+    }
+  })
+}
 
 // As if the freezer had room for all that `limits` allow.
 pub fn Forecast.of_pieces(outlook: Outlook, limits: [RoomLimit]) -> Forecast {
@@ -127,14 +146,6 @@ fn Forecast.within(
     if is_open_ended and pickup <= outlook.now { continue }
     collected = sharing.forecast.stints[planned..].map(it => it.need.pickup).max() else pickup
     sharing.freezer.keep(from, to, max(collected, outlook.now))
-    if collected > pickup {
-      amounts = requests[from..to].map(it => it.need.chill(outlook.now).amount)
-      sharing.forecast.waits += amounts.map(amount => Span {
-        from: pickup,
-        until: collected,
-        amount,
-      })
-    }
   }
 
   take sharing.forecast
@@ -319,12 +330,7 @@ pub fn loans_holding_up(risks: [Risk]) -> List<Text> {
 }
 
 // Whether a booking that's in both is shorter of anything here than it was `before`.
-pub fn Forecast.is_worse_than(self, before: Forecast) -> Bool { not @worse_than(before).is_empty() }
-
-// The risks that are new since `before`, or have grown.
-pub fn Forecast.worse_than(self, before: Forecast) -> List<Risk> {
+pub fn Forecast.is_worse_than(self, before: Forecast) -> Bool {
   earlier = Map.of(before.risks, it => ((it.need.loan_id[..], it.need.model_id[..]), it.missing))
-  @risks.filter(
-    it => it.missing > (earlier.get((it.need.loan_id[..], it.need.model_id[..])) else 0)
-  )
+  @risks.any(it => it.missing > (earlier.get((it.need.loan_id[..], it.need.model_id[..])) else 0))
 }

@@ -66,7 +66,8 @@ test "an accepted booking is served, and puts no other at risk, even after a lat
   // The earlier ones aren't checked, so some of them are at risk already.
   var stock = small_stock(free_from, 2 + 2 * room)
   for i, other in earlier { stock.needs += other.needs("{i}") }
-  if stock.obstacle(ask.needs("new"), waits: waits(stock)) is not none { return }
+  stock.waits = waits(stock)
+  if stock.obstacle(ask.needs("new")) is not none { return }
   before = Forecast(stock)
   stock.needs += ask.needs("new")
   expect not Forecast(stock).is_worse_than(before)

@@ -1,9 +1,7 @@
 // How much of the freezer the bookings need over the coming week.
 import server/backend { Now, Staff }
-import ./forecast
 import ./outline { horizon }
 import ./planning
-import ./schedule
 import ./state { State }
 import ./timeline { load }
 
@@ -12,9 +10,7 @@ pub data Level { from: Moment, until: Moment, slots: Int }
 
 // They're in order, and leave out the times when nothing is booked.
 export query levels(_: Staff, db: State, now: Now) -> List<Level> {
-  outlook = planning.outlook(db, now)
-  spans =
-    (schedule.chills(outlook.needs, now) + forecast.waits(outlook)).filter(span => span.amount > 0)
+  spans = planning.outlook(db, now).room_taken().filter(span => span.amount > 0)
   edges = spans.flat_map(span => [span.from, span.until]).map(at => min(at, now + horizon)).sorted()
   var found = List<Level>()
   for i in 1..edges.size {

@@ -73,8 +73,7 @@ test "staff who do just as the desk says, in open hours, serve every booking tha
     }
 
     if is_in(shop.rota, now) {
-      // With no drying, one job can follow another at the same moment.
-      for _ in 0..2 { follow_plan(edit db, recovery, now) }
+      follow_plan(edit db, recovery, now, [:wash])
       stints = Forecast(planning.outlook(db, now)).stints.filter(it => it.need.pickup == now)
       expect stints.size
         == waiting.values().filter(it => it.pickup == now).sum(it => it.quantity_of("gel"))
@@ -85,8 +84,9 @@ test "staff who do just as the desk says, in open hours, serve every booking tha
         _ = waiting.swap_remove(stint.need.loan_id)
       }
 
-      // A piece isn't asked for until the pickup that frees its room is over.
-      for _ in 0..2 { follow_plan(edit db, recovery, now) }
+      // The freezer comes after the hand-overs, since a booking at the door still has its room.
+      // With no drying, one job can follow another at the same moment.
+      for _ in 0..2 { follow_plan(edit db, recovery, now, Move.all) }
       expect Forecast(planning.outlook(db, now)).risks.is_empty()
       expect db.slots_in_use() <= db.freezer_slots
     }
@@ -96,7 +96,7 @@ test "staff who do just as the desk says, in open hours, serve every booking tha
   }
 }
 
-fn follow_plan(edit db: State, recovery: Recovery, now: Moment) {
+fn follow_plan(edit db: State, recovery: Recovery, now: Moment, jobs: [Move]) {
   outlook = planning.outlook(db, now)
   stints = Forecast(outlook).stints
   for tag in db.pieces.all().keys() {
@@ -111,6 +111,7 @@ fn follow_plan(edit db: State, recovery: Recovery, now: Moment) {
       else => continue
     }
 
+    if not jobs.has(move) { continue }
     put(
       edit db,
       tag,

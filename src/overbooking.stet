@@ -9,7 +9,6 @@ import ./fit_proofs { are_different_models, lines_are_different_models }
 import ./pieces { later_return, washed_and_free }
 import ./schedule { Need }
 import ./state { Models, State, calendar_for, inside, is_waiting }
-import ./timeline { held }
 
 // A booking or a change never promises a piece that won't be clean, or a slot that isn't there.
 // Where there's a shortage already, as after a late return, it never adds to it.
@@ -29,7 +28,7 @@ pub proof fn never_overbooks(
     pieces_held(before, now, model_id, at),
     clean_pieces(db.pieces, db.models, calendar_for(db.hours, now), now, model_id, at),
   )
-  spec waiting = held(fit.waits(db, now, loan_id, wanted).room, at)
+  spec waiting = fit.slots_waiting(fit.others_waits(db, now, loan_id), at)
   claim slots_held(after, now, at) <= max(slots_held(before, now, at), db.freezer_slots - waiting)
 
   calendar = calendar_for(db.hours, now)

@@ -6,7 +6,7 @@ import ./access
 import ./calendar { Calendar }
 import ./fit
 import ./fit_proofs
-import ./forecast { Forecast }
+import ./forecast
 import ./local_days
 import ./pieces { Piece }
 import ./schedule { Need, Obstacle, Outlook, Supply }
@@ -16,11 +16,14 @@ import ./timeline { Span }
 // The pieces that can be counted on, and the bookings that still hold gear, oldest first.
 pub fn outlook(db: State, now: Moment) -> Outlook {
   claim result.now == now and fit.is_outlook_of(result, db)
+  claim every wait in result.waits {
+    any need in result.needs { need.loan_id == wait.loan_id }
+  }
 
   calendar = db.calendar(now)
   needs = access.booked_terms(db, now)
     .flat_map(((id, booked)) => needs_of(db.models, calendar, id, booked))
-  Outlook {
+  var found = Outlook {
     now,
     calendar,
     freezer_slots: db.freezer_slots,
@@ -28,6 +31,9 @@ pub fn outlook(db: State, now: Moment) -> Outlook {
     needs,
     missed_chills: db.missed_chills,
   }
+
+  found.waits = forecast.waits(found)
+  found
 }
 
 fn supplies(pieces: Pieces, models: Models, calendar: Calendar, now: Moment) -> List<Supply> {
@@ -96,53 +102,6 @@ pub fn obstacle(models: Models, current: Outlook, loan_id: Str, wanted: Terms) -
 
   promised = current.needs.filter(need => need.loan_id == loan_id)
   asked = needs_of(models, current.calendar, loan_id, wanted)
-  if asked.all(need => promised.any(it => is_within(need, it))) { return none }
-  change = if promised.is_empty() { none } else { some(Change { loan_id, wanted }) }
-  Waits { room, crowds_out } = waits_after(models, current, change)
-  if obstacle_beside(models, current, loan_id, wanted, room) is some(found) { return found }
-  if crowds_out { :no_room_to_wait } else { none }
-}
-
-pub data Change { loan_id: Text, wanted: Terms }
-
-// The `room` that's kept for bookings whose pieces are late. `crowds_out` is for a change to one of
-// those, if keeping its new gear in for the wait would leave another booking shorter.
-pub data Waits { room: List<Span>, crowds_out: Bool = false }
-
-// What a change gives up can shorten a wait, or start one, so this plans again without it. New gear
-// that fits makes nobody wait.
-pub fn waits_after(models: Models, current: Outlook, change: Change?) -> Waits {
-  Change { loan_id, wanted } = change else return Waits { room: forecast.waits(current) }
-  asked = needs_of(models, current.calendar, loan_id, wanted)
-  kept =
-    asked.filter(need => current.needs.any(it => it.loan_id == loan_id and is_within(need, it)))
-  trimmed = Forecast(current.with_lines(loan_id, kept))
-  is_waiting =
-    trimmed.stints.any(it => it.need.loan_id == loan_id and it.need.pickup > wanted.pickup)
-  if not is_waiting { return Waits { room: trimmed.waits } }
-
-  // It's no harm to leave a booking as short as it is now, or as giving gear up would.
-  changed = Forecast(current.with_lines(loan_id, asked))
-  harmed = changed.worse_than(Forecast(current)).filter(it => it.need.loan_id != loan_id)
-  Waits { room: trimmed.waits, crowds_out: changed.worse_than(trimmed).any(it => harmed.has(it)) }
-}
-
-// The same, given the room that's kept for `waits`.
-pub fn obstacle_beside(
-  models: Models,
-  current: Outlook,
-  loan_id: Str,
-  wanted: Terms,
-  waits: [Span],
-) -> Obstacle? {
-  claim every db: State {
-    if identical(db.models, models) and fit.is_outlook_of(current, db) {
-      (result is none) == fit.fits_beside(db, current.now, loan_id, wanted, waits)
-    }
-  }
-
-  promised = current.needs.filter(need => need.loan_id == loan_id)
-  asked = needs_of(models, current.calendar, loan_id, wanted)
   kept = asked.filter(need => promised.any(it => is_within(need, it)))
   more = asked.filter(need => not promised.any(it => is_within(need, it)))
   var others = current.without(loan_id)
@@ -156,18 +115,38 @@ pub fn obstacle_beside(
   prove is_permutation(all, others.needs + more)
   proof fit_proofs.lines_are_different_models(models, current.calendar, loan_id, wanted)
   prove every need in more { more.count(it => it.model_id == need.model_id) == 1 }
-  spec chills =
-    schedule.chills(others.needs, others.now) + schedule.chills(more, others.now) + waits
+  spec chills = others.room_taken() + schedule.chills(more, others.now)
   prove every need in more {
     (others.has_pieces_for(need) and others.has_room_for(need, chills))
-      == fit_proofs.is_served(current, all, waits, need)
+      == fit_proofs.is_served(others, all, need)
   } by {
-    fit_proofs.checks_agree(others, more, all, waits, need)
+    fit_proofs.checks_agree(others, more, all, need)
   }
 
-  found = others.obstacle(more, waits: waits)
-  prove (found is none) == every need in more { fit_proofs.is_served(current, all, waits, need) }
-  found
+  found = others.obstacle(more)
+  prove (found is none) == every need in more { fit_proofs.is_served(others, all, need) }
+  if found is not none or more.all(need => need.recovery.freezer_slots == 0) { return found }
+  if has_room_to_wait(models, current, loan_id, wanted) { none } else { :no_room_to_wait }
+}
+
+// A booking's own wait isn't in the way of its change, unless it would keep more in the freezer for
+// that wait than it does now, in room that others have.
+pub fn has_room_to_wait(models: Models, current: Outlook, loan_id: Str, wanted: Terms) -> Bool {
+  claim result or any wait in current.waits { wait.loan_id == loan_id }
+
+  own = current.waits.filter(it => it.loan_id == loan_id and it.room.from == wanted.pickup)
+  collections =
+    own.flat_map(it => it.collections.first_items(wanted.quantity_of(it.model_id)).list())
+  until = collections.filter(at => wanted.pickup < at <= wanted.due).max() else return true
+  asked = needs_of(models, current.calendar, loan_id, wanted)
+  slots = asked.sum(need => need.chill(current.now).amount)
+  taken = schedule.peak(current.without(loan_id).room_taken(), Span {
+    from: wanted.pickup,
+    until,
+    amount: 0,
+  })
+
+  slots <= own.sum(it => it.slots_held) or taken + slots <= current.freezer_slots
 }
 
 pub fn can_promise(db: State, now: Moment, loan_id: Str, wanted: Terms) -> Bool {

@@ -4,7 +4,7 @@ import ../share/gear { Line, Model, Quantity }
 import ../share/terms { Terms }
 import ./forecast { Risk }
 import ./planning
-import ./schedule { Outlook }
+import ./schedule { Need, Outlook }
 import ./state { Models, known_model }
 
 pub type Fix = substitute(name: Text, quantity: Int) | pick_up_later(at: Moment) | go_without
@@ -13,7 +13,8 @@ pub type Fix = substitute(name: Text, quantity: Int) | pick_up_later(at: Moment)
 pub data Remedy { fix: Fix, terms: Terms }
 
 // The closest substitutes come first.
-pub fn remedies_for(models: Models, outlook: Outlook, booked: Terms, risk: Risk) -> List<Remedy> {
+pub fn remedies_for(models: Models, whole: Outlook, booked: Terms, risk: Risk) -> List<Remedy> {
+  outlook = around(models, whole, booked)
   kept = with_more(booked.lines, risk.need.model_id, -risk.missing) else panic("fewer always fits")
   var found = substitutes(models, booked, kept, risk)
   found.retain(it => is_accepted(models, outlook, booked, risk, it.terms))
@@ -24,6 +25,19 @@ pub fn remedies_for(models: Models, outlook: Outlook, booked: Terms, risk: Risk)
   }
 
   found
+}
+
+// No remedy moves a pickup earlier or a return at all, so it can only meet the bookings that
+// overlap the longest chill before this one and the longest recovery after it.
+fn around(models: Models, outlook: Outlook, booked: Terms) -> Outlook {
+  var from = booked.pickup, until = booked.due
+  for row in models.all() {
+    line = Line { model_id: row.key(), quantity: 1 }
+    need = Need(outlook.calendar, "", line, row.value().recovery, booked.pickup, booked.due)
+    (from, until) = (min(from, need.in_by), max(until, need.recovered))
+  }
+
+  outlook.during(from, until)
 }
 
 fn is_accepted(models: Models, outlook: Outlook, booked: Terms, risk: Risk, wanted: Terms) -> Bool {

@@ -98,7 +98,7 @@ fn expect_takes_nothing(before: State, after: State, id: Str) {
   (earlier, later) = (forecast_of(before), forecast_of(after))
   if has_passed_room_on(before, after) { return }
   others = planning.outlook(after, now()).without(id).needs
-  has_new_wait = later.waits.any(it => not earlier.waits.has(it))
+  has_new_wait = starts_a_wait(before, after, id)
   for need in others {
     if has_new_wait and later.risks.any(it => it.need == need and it.cause is :no_room) { continue }
     ahead = others.filter(it => it.model_id == need.model_id and it.pickup <= need.pickup)
@@ -117,12 +117,22 @@ fn has_passed_room_on(before: State, after: State) -> Bool {
   })
 }
 
+// Whether another booking now waits for late pieces when it didn't, or for longer.
+fn starts_a_wait(before: State, after: State, id: Str) -> Bool {
+  earlier = planning.outlook(before, now()).waits
+  planning.outlook(after, now()).without(id).waits.any(wait => {
+    not earlier.any(it => it.loan_id == wait.loan_id and it.room.until >= wait.room.until)
+  })
+}
+
 fn room_of(need: Need, limits: [RoomLimit]) -> Int {
   min(need.quantity, limits.first_where(it => it.is_for(need))?.pieces else need.quantity)
 }
 
-// Whatever a change gives up, what it asks for anew leaves no other booking shorter.
+// What a change asks for anew leaves no other booking shorter, unless what it gives up starts a
+// wait.
 fn expect_new_gear_takes_nothing(before: State, after: State, id: Str) {
+  if starts_a_wait(before, after, id) { return }
   (had, changed_to) = (planning.outlook(before, now()).needs, planning.outlook(after, now()))
   needs = changed_to.needs.filter(need => {
     had.any(it => {
@@ -182,6 +192,7 @@ test "every remedy is accepted, ends its shortage and takes nothing from another
       after = changed(before, id, booked, remedy.terms) else panic("a remedy was refused")
       expect missing(forecast_of(after), id, risk.need.model_id) == 0
         or (remedy.fix is not :pick_up_later(_) and has_passed_room_on(before, after))
+        or starts_a_wait(before, after, id)
       if remedy.fix is :pick_up_later(later) { expect is_in(desk.rota, later) }
       expect_takes_nothing(before, after, id)
       expect_new_gear_takes_nothing(before, after, id)

@@ -72,6 +72,17 @@ pub fn RoomLimit.is_for(self, need: Need) -> Bool {
   @loan_id == need.loan_id and @model_id == need.model_id and @pickup == need.pickup
 }
 
+// A booking that's waiting for late pieces is a late pickup that's known in advance. `room` is what
+// one of its lines claims from the pickup until the last of those pieces is collected, and it
+// really has `slots_held` of that. `collections` says when each of the line's own pieces can go.
+pub data Wait {
+  loan_id: Text,
+  model_id: Text,
+  room: Span,
+  slots_held: Int,
+  collections: List<Moment>,
+}
+
 // All that the decision depends on. It says nothing of who has booked what. `missed_chills` is only
 // for the forecast.
 pub data Outlook {
@@ -80,6 +91,7 @@ pub data Outlook {
   freezer_slots: Slots,
   supplies: List<Supply>,
   needs: List<Need>,
+  waits: List<Wait> = [],
   missed_chills: List<RoomLimit> = [],
 }
 
@@ -107,15 +119,23 @@ pub fn Need.chill(self, now: Moment) -> Span {
 }
 
 pub fn Outlook.without(self, loan_id: Str) -> Outlook {
-  Outlook { ..self, needs: @needs.filter(need => need.loan_id != loan_id) }
+  Outlook {
+    ..self,
+    needs: @needs.filter(need => need.loan_id != loan_id),
+    waits: @waits.filter(wait => wait.loan_id != loan_id),
+  }
 }
 
-// With `lines` in place of a loan's own, and still in its turn.
-pub fn Outlook.with_lines(self, loan_id: Str, lines: [Need]) -> Outlook {
-  turn = @needs.find_where(need => need.loan_id == loan_id) else @needs.size
-  var changed = @without(loan_id)
-  changed.needs.replace_range(turn, turn, lines.list())
-  changed
+// Just what could hold pieces or room at some time from `from` to `until`.
+pub fn Outlook.during(self, from: Moment, until: Moment) -> Outlook {
+  Outlook {
+    now: @now,
+    calendar: @calendar,
+    freezer_slots: @freezer_slots,
+    supplies: @supplies,
+    needs: @needs.filter(need => need.in_by < until and from < need.recovered),
+    waits: @waits.filter(wait => wait.room.from < until and from < wait.room.until),
+  }
 }
 
 pub fn Outlook.holds(self, model_id: Str) -> List<Span> {
@@ -123,6 +143,11 @@ pub fn Outlook.holds(self, model_id: Str) -> List<Span> {
 }
 
 pub fn chills(needs: [Need], now: Moment) -> List<Span> { needs.map(need => need.chill(now)) }
+
+// All of the freezer room that's spoken for.
+pub fn Outlook.room_taken(self) -> List<Span> {
+  chills(@needs, @now) + @waits.map(wait => wait.room)
+}
 
 pub fn Outlook.clean_by(self, model_id: Str, at: Moment) -> Int {
   @supplies.count(supply => supply.model_id == model_id and supply.from <= at)
@@ -188,17 +213,15 @@ pub fn Outlook.slots_short(self, need: Need, spans: [Span]) -> Int {
   max(0, peak(spans, need.chill(@now)) - @freezer_slots)
 }
 
-// `no_room_to_wait` is for more gear that would crowd another booking out while this one waits.
+// `no_room_to_wait` is for more ice that would take another booking's room while this one waits.
 pub type Obstacle = too_few(model_id: Text, free: Int) | no_room(slots_short: Int) | no_room_to_wait
 
 // Returns what stops `wanted` from being promised on top of this outlook, or none if nothing does.
-// Each of them has to be for a different model. `waits` is the room that's kept past their pickups
-// for bookings whose pieces are late.
-pub fn Outlook.obstacle(self, wanted: [Need], waits: [Span] = []) -> Obstacle? {
+// Each of them has to be for a different model.
+pub fn Outlook.obstacle(self, wanted: [Need]) -> Obstacle? {
   require every need in wanted { @now < need.due }
   claim (result is none) == every need in wanted {
-    @has_pieces_for(need)
-      and @has_room_for(need, chills(@needs, @now) + chills(wanted, @now) + waits)
+    @has_pieces_for(need) and @has_room_for(need, @room_taken() + chills(wanted, @now))
   }
 
   for need in wanted {
@@ -206,7 +229,7 @@ pub fn Outlook.obstacle(self, wanted: [Need], waits: [Span] = []) -> Obstacle? {
     if short != 0 { return :too_few(need.model_id, need.quantity - short) }
   }
 
-  all_chills = chills(@needs, @now) + chills(wanted, @now) + waits
+  all_chills = @room_taken() + chills(wanted, @now)
   for need in wanted {
     short = @slots_short(need, all_chills)
     if short != 0 { return :no_room(short) }

@@ -112,6 +112,9 @@ never learns who else has borrowed something.
   changed without this person's doing, as when a colleague signs one off. So after one that's
   reported as failed, for any reason, it asks before acting on any other piece, unless they've
   chosen a row afresh. The same piece can be tried again with no question.
+- The desk opens within 3 seconds with a year of bookings and a shortage, and lists every booking at
+  risk with all of its remedies. Its grid never waits for the warnings. Until they've come, or once
+  they fail or take over 3 seconds, it says that they're missing, and never that all is on track.
 - The desk shows every tag whole, on a phone too.
 - A pickup is in the future, and within a year. A loan is booked for up to 14 days.
 - A pantry may book as much as fits.

@@ -423,6 +423,37 @@ test "the grid works while the warnings are slow or failing, and the desk says t
   })
 }
 
+test "warnings that turn slow hold up no key, and don't leave every booking shown as on track" {
+  set_time_limit(3m)
+  play(() => {
+    tab = lent_out().depot.washer.open_tab("/desk?show=dirty")
+    expect tab.is_visible("Every booking is on track.")
+
+    // A late reply is for one request, so it's set again for each that may follow.
+    for step in 0..10 {
+      tab.set_network(:late_reply(20s), only: "loans/at_risk", optional: true)
+      if step < 2 { tab.press("w") }
+      wait(500ms)
+      if step == 1 { expect listed_tags(tab) == ["P-01", "P-02"] }
+    }
+
+    expect tab.is_visible(missing_warnings) and not tab.is_visible("Every booking is on track.")
+  })
+}
+
+test "a move that's saved as the warnings start to fail says so, and holds up no other" {
+  set_time_limit(3m)
+  play(() => {
+    tab = lent_out().depot.washer.open_tab("/desk?show=dirty")
+    tab.set_network(:lost_request(test_server.every_time), only: "loans/at_risk")
+    press_each(tab, ["x", "enter", "w"])
+    expect listed_tags(tab) == ["P-01", "P-02"]
+    wait(8s)
+    expect tab.is_visible("C-02 set aside. The warnings couldn't be checked.")
+    expect tab.is_visible(missing_warnings) and not tab.is_visible("Every booking is on track.")
+  })
+}
+
 // ## Tags
 
 // Whether the piece's row can be found, with its tag inside its cell and inside the window.

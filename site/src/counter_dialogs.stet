@@ -83,7 +83,7 @@ pub view LateDialog(loan: Summary, on.close) {
 
     at = locale.moment_at(@day else return, @clock else return) else return
     await Server.counter.expect_back(loan.booking.id, at)
-    await risks.announce("Expected back {times.full(at)}.", loan.items.map(item => item.model_id))
+    risks.announce("Expected back {times.full(at)}.", loan.items.map(item => item.model_id))
     await on.close()
   }
 

@@ -10,7 +10,7 @@ pub fn make_move(move: Move, pieces: List<DeskPiece>) {
   await Server.handling.move(move, pieces.map(piece => piece.seen))
   news: Text = "{tags_of(pieces)} {move.done}."
   if move is :wash | :chill { return toasts.show(news, kind: :success) }
-  await risks.announce(news, pieces.map(piece => piece.model_id))
+  risks.announce(news, pieces.map(piece => piece.model_id))
 }
 
 // A wash or a chill gets a question only if it's in doubt which pieces were meant. A move that

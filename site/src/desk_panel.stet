@@ -6,6 +6,7 @@ import ./times
 
 pub view DeskPanel(
   at_risk: List<ShownLoan>,
+  has_warnings: Bool,
   loans: List<Summary>,
   now: Moment,
   on.hand_over: Text,
@@ -21,7 +22,11 @@ pub view DeskPanel(
       <h2>
         if are_just_short(at_risk) { "Will miss their chill" } else { "At risk" }
       </h2>
-      if at_risk.is_empty() { <p class="status success">"Every booking is on track."</p> }
+      if not has_warnings or (at_risk.is_empty() and loans.any(loan => loan.status is :at_risk)) {
+        <p class="warning">"The warnings haven't loaded, so some bookings may be at risk."</p>
+      } else if at_risk.is_empty() {
+        <p class="status success">"Every booking is on track."</p>
+      }
       for loan in at_risk key loan.summary.booking.id { <RiskCard loan={loan}/> }
     </section>
     if not @overdue.is_empty() {

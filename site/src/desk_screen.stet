@@ -33,7 +33,19 @@ view DeskScreen(edit show: View = :everything) at "/desk" in Shell {
   live me = await Server.account.me()
   live board = await Server.desk.show()
   live open_loans = await Server.loans.list()
-  live at_risk = await Server.loans.at_risk()
+
+  // The clock alone can change a warning, and so can what the desk doesn't show.
+  live warnings = risks.warnings(
+    (
+      @board.pieces.map(piece => piece.seen),
+      @open_loans,
+      @board.freezer_slots,
+      @board.closures,
+      @board.now.round_down(30s),
+    )
+  )
+
+  live at_risk = @warnings.at_risk else []
   var words = ""
   var overlay = Overlay.nothing
   var listener = shortcuts.Listener()
@@ -142,7 +154,9 @@ view DeskScreen(edit show: View = :everything) at "/desk" in Shell {
     if @board.pieces.is_empty() {
       <EmptyDesk may_manage={@me.role.may(:manage)}/>
     } else {
-      if not @at_risk.is_empty() {
+      if @warnings.are_missing {
+        <a class="alert warning narrow-only" href="#attention">"The warnings are missing"</a>
+      } else if not @at_risk.is_empty() {
         <a class="alert danger narrow-only" href="#attention">
           "{@at_risk.size.with_noun("booking", "bookings")} "
           if risks.are_just_short(@at_risk) { "will be short" } else { "at risk" }
@@ -206,6 +220,7 @@ view DeskScreen(edit show: View = :everything) at "/desk" in Shell {
         </div>
         <DeskPanel
           at_risk={@at_risk}
+          has_warnings={@warnings.at_risk is not none and not @warnings.are_missing}
           loans={@open_loans}
           now={@board.now}
           on.hand_over={@overlay = :hand_over(value)}

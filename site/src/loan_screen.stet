@@ -94,7 +94,7 @@ view ReturnButtons(loan: ShownLoan) {
         accept: "Check in",
       ) {
         await Server.handling.move(:check_in, out)
-        await risks.announce("Checked in.", loan.summary.items.map(item => item.model_id))
+        risks.announce("Checked in.", loan.summary.items.map(item => item.model_id))
       }
     }
   >

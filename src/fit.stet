@@ -93,13 +93,14 @@ pub spec fn afterward(db: State, now: Moment, loan_id: Str, wanted: Terms) -> [N
 pub spec fn waits(db: State, now: Moment) -> [Wait] {
   opaque
 
-  planning.outlook(db, now).waits
+  planning.outlook_if_any(db, now)?.waits else []
 }
 
 pub spec fn has_room_to_wait(db: State, now: Moment, loan_id: Str, wanted: Terms) -> Bool {
   opaque
 
-  planning.has_room_to_wait(db.models, planning.outlook(db, now), loan_id, wanted)
+  current = planning.outlook_if_any(db, now) else return true
+  planning.wait_obstacle(db.models, current, loan_id, wanted) is none
 }
 
 pub spec fn slots_waiting(waits: [Wait], at: Moment) -> Int {

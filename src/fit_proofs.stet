@@ -2,7 +2,7 @@
 import ../share/terms { Terms }
 import ./calendar { Calendar }
 import ./fit { needs_in, pieces_held, pieces_of, slots_held, slots_waiting }
-import ./schedule { Need, Outlook, chills }
+import ./schedule { Need, Outlook, Wait, chills }
 import ./state { Models, State, calendar_for }
 import ./timeline { held }
 
@@ -19,12 +19,12 @@ pub proof fn lines_are_different_models(
   claim are_different_models(needs_in(models, calendar, loan_id, booked))
 }
 
-// Whenever this need holds pieces or freezer room, an outlook has enough for `all`.
-pub spec fn is_served(outlook: Outlook, all: [Need], need: Need) -> Bool {
+// Whenever this need holds pieces or freezer room, an outlook has enough for `all` and `waits`.
+pub spec fn is_served(outlook: Outlook, all: [Need], waits: [Wait], need: Need) -> Bool {
   now = outlook.now
   every at: Moment {
     has_pieces = pieces_held(all, now, need.model_id, at) <= outlook.clean_by(need.model_id, at)
-    has_room = slots_held(all, now, at) + slots_waiting(outlook.waits, at) <= outlook.freezer_slots
+    has_room = slots_held(all, now, at) + slots_waiting(waits, at) <= outlook.freezer_slots
     (has_pieces or not need.hold(now).covers(at))
       and (has_room or need.chill(now).amount_at(at) == 0)
   }
@@ -36,9 +36,9 @@ pub proof fn checks_agree(others: Outlook, more: [Need], all: [Need], need: Need
   require more.has(need) and more.count(it => it.model_id == need.model_id) == 1
 
   spec now = others.now
-  spec spans = others.room_taken() + chills(more, now)
+  spec spans = others.room_promised() + chills(more, now)
   claim (others.has_pieces_for(need) and others.has_room_for(need, spans))
-    == is_served(others, all, need)
+    == is_served(others, all, others.waits, need)
 
   prove every at: Moment {
     pieces_held(all, now, need.model_id, at)
@@ -79,6 +79,12 @@ pub proof fn new_id_makes_no_difference(
   prove every need in promised { need.loan_id != id and need.loan_id != other_id }
   filter_all(promised, it => it.loan_id != id)
   filter_all(promised, it => it.loan_id != other_id)
+  waits = fit.waits(db, now)
+  prove every wait in waits { wait.loan_id != id and wait.loan_id != other_id }
+  filter_all(waits, it => it.loan_id != id)
+  filter_all(waits, it => it.loan_id != other_id)
+  prove fit.has_room_to_wait(db, now, id, wanted)
+    and fit.has_room_to_wait(db, now, other_id, wanted)
   (asked, other) = (
     needs_in(db.models, calendar_for(db.hours, now), id, wanted),
     needs_in(db.models, calendar_for(db.hours, now), other_id, wanted),
@@ -91,4 +97,5 @@ pub proof fn new_id_makes_no_difference(
   }
 
   prove every i in 0..asked.size { identical(other[i], Need { ..asked[i], loan_id: other_id }) }
+  prove fit.has_enough(db, now, id, wanted) == fit.has_enough(db, now, other_id, wanted)
 }

@@ -36,6 +36,9 @@ pub fn outlook(db: State, now: Moment) -> Outlook {
   found
 }
 
+// For claims, to which this is none if the call panics.
+pub fn outlook_if_any(db: State, now: Moment) -> Outlook? { outlook(db, now) }
+
 fn supplies(pieces: Pieces, models: Models, calendar: Calendar, now: Moment) -> List<Supply> {
   claim every model_id: Text {
     every at: Moment {
@@ -95,8 +98,25 @@ pub fn obstacle(models: Models, current: Outlook, loan_id: Str, wanted: Terms) -
   claim every db: State {
     if identical(db.models, models)
         and fit.is_outlook_of(current, db)
-        and identical(current, outlook(db, current.now)) {
+        and identical(some(current), outlook_if_any(db, current.now)) {
       (result is none) == fit.fits(db, current.now, loan_id, wanted)
+    }
+  }
+
+  if shortage(models, current, loan_id, wanted) is some(found) { return found }
+  if adds_ice(models, current, loan_id, wanted) {
+    wait_obstacle(models, current, loan_id, wanted)
+  } else {
+    none
+  }
+}
+
+fn shortage(models: Models, current: Outlook, loan_id: Str, wanted: Terms) -> Obstacle? {
+  claim every db: State {
+    if identical(db.models, models)
+        and fit.is_outlook_of(current, db)
+        and identical(current.waits, fit.waits(db, current.now)) {
+      (result is none) == fit.has_enough(db, current.now, loan_id, wanted)
     }
   }
 
@@ -109,35 +129,47 @@ pub fn obstacle(models: Models, current: Outlook, loan_id: Str, wanted: Terms) -
 
   // Checking `more` on top of `others` counts the same needs as `fit.afterward` does.
   spec all = current.needs.filter(it => it.loan_id != loan_id) + asked
+  spec waits = current.waits.filter(it => it.loan_id != loan_id)
+  prove identical(others.waits, waits)
   prove every need in asked { more.has(need) == not fit.has_already(current.needs, need) }
   prove every need in more { asked.has(need) }
   prove is_permutation(asked, kept + more)
   prove is_permutation(all, others.needs + more)
   proof fit_proofs.lines_are_different_models(models, current.calendar, loan_id, wanted)
   prove every need in more { more.count(it => it.model_id == need.model_id) == 1 }
-  spec chills = others.room_taken() + schedule.chills(more, others.now)
+  spec chills = others.room_promised() + schedule.chills(more, others.now)
   prove every need in more {
     (others.has_pieces_for(need) and others.has_room_for(need, chills))
-      == fit_proofs.is_served(others, all, need)
+      == fit_proofs.is_served(current, all, waits, need)
   } by {
     fit_proofs.checks_agree(others, more, all, need)
   }
 
   found = others.obstacle(more)
-  prove (found is none) == every need in more { fit_proofs.is_served(others, all, need) }
-  if found is not none or more.all(need => need.recovery.freezer_slots == 0) { return found }
-  if has_room_to_wait(models, current, loan_id, wanted) { none } else { :no_room_to_wait }
+  prove (found is none) == every need in more { fit_proofs.is_served(current, all, waits, need) }
+  found
+}
+
+fn adds_ice(models: Models, current: Outlook, loan_id: Str, wanted: Terms) -> Bool {
+  claim result == any need in fit.needs_in(models, current.calendar, loan_id, wanted) {
+    need.recovery.freezer_slots > 0 and not fit.has_already(current.needs, need)
+  }
+
+  needs_of(models, current.calendar, loan_id, wanted).any(need => {
+    need.recovery.freezer_slots > 0
+      and not current.needs.any(it => it.loan_id == loan_id and is_within(need, it))
+  })
 }
 
 // A booking's own wait isn't in the way of its change, unless it would keep more in the freezer for
 // that wait than it does now, in room that others have.
-pub fn has_room_to_wait(models: Models, current: Outlook, loan_id: Str, wanted: Terms) -> Bool {
-  claim result or any wait in current.waits { wait.loan_id == loan_id }
+pub fn wait_obstacle(models: Models, current: Outlook, loan_id: Str, wanted: Terms) -> Obstacle? {
+  claim result is none or any wait in current.waits { wait.loan_id == loan_id }
 
   own = current.waits.filter(it => it.loan_id == loan_id and it.room.from == wanted.pickup)
   collections =
     own.flat_map(it => it.collections.first_items(wanted.quantity_of(it.model_id)).list())
-  until = collections.filter(at => wanted.pickup < at <= wanted.due).max() else return true
+  until = collections.filter(at => wanted.pickup < at <= wanted.due).max() else return none
   asked = needs_of(models, current.calendar, loan_id, wanted)
   slots = asked.sum(need => need.chill(current.now).amount)
   taken = schedule.peak(current.without(loan_id).room_taken(), Span {
@@ -146,7 +178,8 @@ pub fn has_room_to_wait(models: Models, current: Outlook, loan_id: Str, wanted: 
     amount: 0,
   })
 
-  slots <= own.sum(it => it.slots_held) or taken + slots <= current.freezer_slots
+  if slots <= own.sum(it => it.slots_held) or taken + slots <= current.freezer_slots { return none }
+  :no_room_to_wait
 }
 
 pub fn can_promise(db: State, now: Moment, loan_id: Str, wanted: Terms) -> Bool {

@@ -145,7 +145,14 @@ pub fn Outlook.holds(self, model_id: Str) -> List<Span> {
 pub fn chills(needs: [Need], now: Moment) -> List<Span> { needs.map(need => need.chill(now)) }
 
 // All of the freezer room that's spoken for.
+pub spec fn Outlook.room_promised(self) -> [Span] {
+  chills(@needs, @now) + @waits.map(wait => wait.room)
+}
+
+// The same, for code to call.
 pub fn Outlook.room_taken(self) -> List<Span> {
+  claim identical(result, @room_promised())
+
   chills(@needs, @now) + @waits.map(wait => wait.room)
 }
 
@@ -221,7 +228,7 @@ pub type Obstacle = too_few(model_id: Text, free: Int) | no_room(slots_short: In
 pub fn Outlook.obstacle(self, wanted: [Need]) -> Obstacle? {
   require every need in wanted { @now < need.due }
   claim (result is none) == every need in wanted {
-    @has_pieces_for(need) and @has_room_for(need, @room_taken() + chills(wanted, @now))
+    @has_pieces_for(need) and @has_room_for(need, @room_promised() + chills(wanted, @now))
   }
 
   for need in wanted {

@@ -1,5 +1,5 @@
 // Shares the pieces out among the bookings, to tell staff what to prepare and what will fall short.
-// It's worked out afresh each time and never saved, so it can't change anyone's booking.
+// It's worked out afresh each time, and changes nobody's booking. Only `missed_chills` is saved.
 import ../share/gear { Line }
 import ../share/terms { End }
 import ./calendar { Calendar }
@@ -94,23 +94,30 @@ fn Forecast.of_gear(outlook: Outlook, stay: Stay) -> Forecast {
   Forecast.within(outlook, outlook.freezer_slots, limits_in_force(outlook), stay)
 }
 
-// A line that has missed its chill for lack of room gets more only if that costs nobody else,
-// whether or not pantries come when they're planned for.
+// A line that has missed its chill for lack of room gets more only if that costs nobody else. Each
+// is tried against just the bookings that it can meet, and then the outcome against all of them.
 fn limits_in_force(outlook: Outlook) -> List<RoomLimit> {
-  var limits = copy outlook.missed_chills
-  if limits.is_empty() { return limits }
-  var best = Stay.all.map(stay => Forecast.within(outlook, outlook.freezer_slots, limits, stay))
-  for i, missed in outlook.missed_chills {
-    limits[i].pieces = (outlook.needs.first_where(it => missed.is_for(it)) else continue).quantity
-    trials = Stay.all.map(stay => Forecast.within(outlook, outlook.freezer_slots, limits, stay))
-    if Stay.all.any(stay => trials[Int(stay)].is_worse_than(best[Int(stay)])) {
-      limits[i] = missed
-    } else {
-      best = trials
-    }
+  missed = outlook.missed_chills
+  lines = outlook.needs.filter(need => missed.any(it => it.is_for(need)))
+  near = outlook.during(outlook.now, lines.map(it => it.recovered).max() else return [])
+  var limits = copy missed, best = either_way(near, missed)
+  for i, limit in missed {
+    limits[i].pieces = (lines.first_where(it => limit.is_for(it)) else continue).quantity
+    trial = either_way(near, limits)
+    if is_worse(trial, best) { limits[i] = limit } else { best = trial }
   }
 
+  if is_worse(either_way(outlook, limits), either_way(outlook, missed)) { return copy missed }
   limits
+}
+
+// A forecast for if pantries come when they're planned for, and one for if they don't.
+fn either_way(outlook: Outlook, limits: [RoomLimit]) -> List<Forecast> {
+  Stay.all.map(stay => Forecast.within(outlook, outlook.freezer_slots, limits, stay))
+}
+
+fn is_worse(after: [Forecast], before: [Forecast]) -> Bool {
+  Stay.all.any(stay => after[Int(stay)].is_worse_than(before[Int(stay)]))
 }
 
 fn Forecast.within(

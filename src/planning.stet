@@ -93,7 +93,8 @@ pub fn needs_of(models: Models, calendar: Calendar, loan_id: Str, booked: Terms)
 }
 
 // What stops a loan from having the `wanted` terms, in place of any that it has in `current`. A
-// line that asks for no more than it has already isn't in question, even if it's at risk.
+// line that asks for no more than it has already isn't in question, even if it's at risk. New ice
+// also needs room for as long as the booking will be waiting for late pieces.
 pub fn obstacle(models: Models, current: Outlook, loan_id: Str, wanted: Terms) -> Obstacle? {
   claim every db: State {
     if identical(db.models, models)

@@ -126,7 +126,7 @@ pub fn Outlook.without(self, loan_id: Str) -> Outlook {
   }
 }
 
-// Just what could hold pieces or room at some time from `from` to `until`.
+// Just what could hold pieces or room at some time from `from` to `until`, with no missed chills.
 pub fn Outlook.during(self, from: Moment, until: Moment) -> Outlook {
   Outlook {
     now: @now,

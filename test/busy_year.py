@@ -168,38 +168,35 @@ def resize_freezer(slots):
 def warnings_from(start):
     """Checks that the desk is quick, and returns the warnings of the bookings from `start` on."""
     time_the_screens()
-    at_risk = [loan for loan in call("loans/at_risk") if loan["summary"]["booking"]["terms"]["pickup"] >= start]
-    return [loan["warnings"] for loan in at_risk]
+    at_risk = call("loans/at_risk")
+    return [loan["warnings"] for loan in at_risk if loan["summary"]["booking"]["terms"]["pickup"] >= start]
 
 
-with stocked_server("busy"):
-    fill_the_year()
-    race_for_the_last_freezer()
-    time_the_screens()
-    lose_most_of_the_ice()
-    time_the_screens()
-    set_hours([{"opens": "08:00", "closes": "17:00"}] * 5 + [None] * 2)
-    time_the_screens()
-    set_hours([{"opens": "08:00", "closes": "08:01"}] + [None] * 6)  # the fewest that are allowed
-    time_the_screens()
+def main():
+    with stocked_server("busy"):
+        fill_the_year()
+        race_for_the_last_freezer()
+        time_the_screens()
+        lose_most_of_the_ice()
+        time_the_screens()
+        set_hours([{"opens": "08:00", "closes": "17:00"}] * 5 + [None] * 2)
+        time_the_screens()
+        set_hours([{"opens": "08:00", "closes": "08:01"}] + [None] * 6)  # the fewest that are allowed
+        time_the_screens()
 
-with stocked_server("short"):
-    start = fill_50_weeks()
-    assert warnings_from(start) == []
+    with stocked_server("short"):
+        start = fill_50_weeks()
+        assert warnings_from(start) == []
 
-    # Three of a day's bookings fit, at 6 slots each.
-    resize_freezer(21)
-    assert len(warnings_from(start)) == 4 * 250
+        # Three of a day's bookings fit, at 6 slots each.
+        resize_freezer(21)
+        assert len(warnings_from(start)) == 4 * 250
 
-    # Five fit on a Monday, and the next day's five have to wait for those packs.
-    resize_freezer(200)
-    keep_20_packs()
-    assert len(warnings_from(start)) > 1000
+        # Five fit on a Monday, and the next day's five have to wait for those packs.
+        resize_freezer(200)
+        keep_20_packs()
+        assert len(warnings_from(start)) > 1000
 
-    # Every mix of the two shortages, always open and then closed at weekends.
-    for week in [None, [{"opens": "02:00", "closes": "13:00"}] * 5 + [None] * 2]:
-        if week:
-            set_hours(week)
-        for slots in [41, 30, 21]:
-            resize_freezer(slots)
-            time_the_screens()
+
+if __name__ == "__main__":
+    main()

@@ -10,6 +10,8 @@ Once the coordinator has set hours, on the Hours screen, everything is planned a
 
 Nobody knows when an overdue piece will be back, so it's counted on as if that will be 7 days from now. That's a guess: a booking can be accepted, and shown as on track, on a piece that never returns. The 7 days move with the clock, so such a booking is flagged at least a week before its pickup. Its warning gives no ready time, and says that the gear can't be counted on, until staff record when to expect it.
 
+When the freezer is too small for all that's booked, staff are told to chill only what fits, and whoever lacks room is flagged. A booking that's waiting for late pieces keeps its room until they can be collected, so a late return can flag a booking that's for other gear.
+
 [NOTES.md](NOTES.md) has the rules, and any open questions.
 
 ## Starting it
@@ -17,14 +19,15 @@ Nobody knows when an overdue piece will be back, so it's counted on as if that w
 
 That needs Node 22.15 or later. Sign in at http://127.0.0.1:8081 and press **Load sample data**. On People, invite someone as warehouse staff, since only they can sign off a wash, and invite a lead and give them a pantry. `stet run` prints the mail that it would send.
 
-The server is in src/, the page in site/, and what they share in share/. Start reading at src/schedule.stet, which decides whether a booking fits, src/fit.stet, which says what that has to mean, and src/state.stet, which has the data and its rules. To check a change, run `stet prove --thorough` and `stet test --thorough --scripts`.
+The server is in src/, the page in site/, and what they share in share/. Start reading at src/schedule.stet, which decides whether a booking fits, src/fit.stet, which says what that has to mean, and src/state.stet, which has the data and its rules. To check a change, run `stet prove --thorough` and `stet test --thorough --scripts`. After one that could slow the desk, run slow/shortages.py too.
 
 ## What's proved
 A proof is about the calls that return, so a call that panics saves nothing and is outside it. The proofs take Stet's word for how its store and its sign-in work.
 
 **Booking.** src/fit.stet says what it means to fit.
 - If someone may make or change a booking, it's accepted exactly when its times are allowed, its gear is in the catalog, and it fits. A pickup or a return has to be at an open time, unless a change leaves it as it was.
-- A booking fits when there are enough clean pieces, and enough freezer room, for it and for every booking that's waiting, at each moment that it needs them.
+- A booking fits when there are enough clean pieces, and enough freezer room, for it and for every booking that's waiting, at each moment that it needs them. The room that other bookings keep while they wait for late pieces counts as taken.
+- A booking's own wait can be in the way only of a change that asks for more ice, or for ice at other times. Which of those changes are refused for it is only tested.
 - Asking for fewer always fits, since gear that a booking has already isn't checked again. Even so, no booking or change reserves more pieces or freezer room than there are, or adds to a shortage.
 - A new promise counts on a piece exactly from when it can be back, washed and dry, and not at all if it's set aside. A dirty piece is given its whole wash from now, however long ago it was checked in. An overdue one is given 7 days from now to come back.
 - A piece is ready only after its whole chill, or once it's dry if it needs none.
@@ -32,7 +35,7 @@ A proof is about the calls that return, so a call that panics saves nothing and 
 - The times that are worked out for "Wash by", "Chill by" and "In by" are open ones. That each is the last that will do is only tested.
 
 These rules share three gaps.
-- They're about the freezer room that's reserved, which ends at the booked pickup until that time has passed. Gear that's back late may have to chill for longer, and that room can be promised to another booking ([REVIEWS.md](REVIEWS.md), bug 1).
+- They take from the desk's plan which bookings are waiting for late pieces, and for how long. Working that out is only tested, and the proofs assume that it finishes. So it's only tested that a booking or a change adds to nobody's wait.
 - They count pieces. That the pieces can then be shared out among the bookings is only tested.
 - They start from a list of the times when the warehouse is closed. Working that out from the saved hours is only tested, and the proofs assume that it finishes.
 
@@ -45,7 +48,7 @@ These rules share three gaps.
 The last three leave out one save, which loads the fixed sample into an empty desk. The compiler lets no other code use that exemption. None of them says anything of rows that an earlier release saved.
 
 **Privacy.** src/privacy.stet has the first of these.
-- A lead's replies and refusals don't depend on whose the other loans are, on their notes or history, or on other pantries' details. That includes the loans that are named under a warning. They may depend on where each piece is, and on the order, times and quantities of the bookings that are waiting, so a lead can work out how much is booked and when. This covers nine calls, and not how long they take: searching, previewing, booking, changing, canceling, and reading the hours, one loan, their list or their warnings.
+- A lead's replies and refusals don't depend on whose the other loans are, on their notes or history, or on other pantries' details. That includes the loans that are named under a warning. They may depend on where each piece is, on the order, times and quantities of the bookings that are waiting, and on which of those have missed a chill for lack of room, so a lead can work out how much is booked and when. This covers nine calls, and not how long they take: searching, previewing, booking, changing, canceling, and reading the hours, one loan, their list or their warnings.
 - The loans that are picked for someone's list are the 300 most recent that they may see, and their older ones that are open. What the list then shows of them is only tested.
 - Apart from the store's own indexes and rules, only two functions can look inside a saved loan. One opens it just for staff or its own pantry, and the other gives just the ids and terms of the bookings that are waiting.
 
@@ -59,17 +62,20 @@ The last three leave out one save, which loads the fixed sample into an empty de
 - That a booking is accepted exactly when staff who work only in open hours could serve it, against a search of every plan. Also that staff who do each job at the desk's deadline have everything ready, and never overfill the freezer. Both use generated hours and bookings.
 - Which times are closed, across clock changes, midnight and closed dates, and that bad hours are refused. The zones' rules are built into the program, so if a country changes its clocks, build it again with a newer Stet.
 - That a booking at a closed time is flagged, which bookings the coordinator is shown before saving hours, and that a later pickup is offered only at an open time.
-- That an accepted booking, change, remedy or hand-over takes nothing from another booking, and that each remedy is accepted and ends its shortage, on generated desks. Gear that's given up goes to the earliest pickup that lacks it, which can leave a later booking short.
+- That an accepted booking, change, remedy or hand-over takes nothing from another booking, and that each remedy is accepted and ends its shortage, on generated desks. Gear or freezer room that's given up goes to the earliest booking that lacks it. That can leave a later one short, or start a wait that costs someone their room, and the tests allow for both.
+- That the first later pickup and the first substitute that a change would accept are offered, on generated desks.
 - Which bookings a late return affects, what may substitute, which hand-overs are refused for another booking's sake, and the deadlines on the desk. These allow that a dirty piece's wash may be under way.
 - That the loans under a warning are those that have the awaited pieces last in the desk's plan, and that naming them changes no plan, count or ready time, on generated bookings. Their times, contacts and order are tested with examples.
 - That warnings and the desk's plan give an overdue piece its 7 days, and never show that guess as a time, on generated bookings.
 - That staff who follow the desk's plan have each booking ready, and that a chill which they start late holds up no other, on generated days. Also who loses freezer room when a pickup is late.
+- That every planned chill fits, and that what's on track leaves in full, on generated days in which the freezer has shrunk or a return is late. Those leave out the case in the second open question in NOTES.md.
+- That warnings, the plan and hand-overs agree on who has the room, what's listed for washing in case room comes free, and which chills have been missed.
 - That a hand-over is allowed at exactly 15 days.
 - That a late return's new time is saved, and that a loan is over when its last piece is back.
 - That no other route tells a pantry who else has booked, and that it can't call what's for staff. One scene has loans that are out, overdue, late and at risk. Also who may invite people, disable them and give roles.
 - Races for the last kit and the last freezer slot, a booking that races a change of hours, stale screens, lost replies and crashes.
-- Everything on the page. The tests read back its figures, lists and drawings.
-- Speed. test/busy_year.py runs the built server with about 400 pieces and 700 bookings, with and without opening hours.
+- Everything on the page. The tests read back its figures, lists and drawings. They include that a key asks before it acts on a piece that wasn't chosen, that every tag is whole, and that the grid works while the warnings are slow or failing.
+- Speed. test/busy_year.py runs the built server with about 400 pieces and 700 bookings, with and without opening hours, and with 1,750 that meet a shortage. Each screen's query has to take under 3 seconds. slow/shortages.py tries more shortages at that size.
 
 Nobody is mailed when their booking falls at risk. A lead sees it on signing in, and staff have the pantry's contact on the loan's screen.
 

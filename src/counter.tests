@@ -1,9 +1,9 @@
 import test_tabs { css }
 import server/private_rows { Private }
-import server/scenarios { wait }
+import server/scenarios { TestClient, wait }
 import ./helpers {
-  at, book_for, desk_piece, hand_out, lead_of, lent_out, line, make_move, make_ready, seen_booking,
-  stocked, terms_for,
+  Depot, at, book_for, desk_piece, hand_out, lead_of, lent_out, line, make_move, make_ready,
+  seen_booking, stocked, terms_for, wait_until,
 }
 import ./loans
 import ./main { play }
@@ -71,6 +71,27 @@ test "nothing is handed over dirty, warm, twice or beyond the booking" {
     hand_out(wes, ids[0], ["G-01"])
     expect hand_out(wes, ids[1], ["G-01"]) fails e
       and e.message == "G-01 is out, so it can't go out."
+  })
+}
+
+// Both coolers are washed and dry, and East has booked them for Tuesday from 09:00 to 17:00.
+// Returns its lead and the booking's id too.
+fn both_coolers_booked() -> (Depot, TestClient, Text) {
+  (depot, east) = (stocked(), lead_of("East", "eve").client)
+  make_move(depot.washer, :wash, ["C-01", "C-02"])
+  wait(4h)
+  id = book_for(east, terms_for(at(1, 9), at(1, 17), [line(depot.cooler, 2)]))
+  (depot, east, id)
+}
+
+test "a hand-over lists some pieces, each once, and a loan can't be late until it's out" {
+  play(() => {
+    (depot, _, id) = both_coolers_booked()
+    wes = depot.washer
+    expect hand_out(wes, id, []) fails e and e.message == "Tick the pieces that are going out."
+    expect hand_out(wes, id, ["C-01", "C-01"]) fails e and e.message == "List each piece once."
+    expect wes.send(Server.counter.expect_back(id, at(2, 9))) fails e
+      and e.message == "Nothing is out on that loan."
   })
 }
 
@@ -219,5 +240,47 @@ test "recording a late return shows at once who'll be short, and checking in cle
     tab.click("Check in")
     expect tab.is_visible("Checked in. No booking is affected.")
     expect tab.texts(css("h1")) == ["Tue, Mar 2 Returned"] and tab.count(css(".risk")) == 0
+  })
+}
+
+test "a loan's history says what was checked in and what was written off" with test_tabs {
+  play(() => {
+    (depot, east, id) = both_coolers_booked()
+    hand_out(depot.washer, id, ["C-01", "C-02"])
+    make_move(depot.washer, :check_in, ["C-01"])
+    make_move(depot.washer, :set_aside, ["C-02"])
+    tab = east.open_tab("/loans/{id}")
+    expect tab.texts(css("h1")) == ["Tue, Mar 2 Returned"]
+    expect tab.texts(css(".history li")).last_items(2) == [
+      "Checked in C-01 Mon, Mar 1, 1:00 PM, by wes",
+      "Written off C-02 Mon, Mar 1, 1:00 PM, by wes",
+    ]
+  })
+}
+
+test "a booking that nobody collects is listed as past, with what was booked" with test_tabs {
+  play(() => {
+    (_, east, _) = both_coolers_booked()
+    wait_until(at(1, 17) + 5m)
+    tab = east.open_tab("/loans")
+    tab.click("Past")
+    expect tab.texts(css("tbody tr"))
+      == ["Tue, Mar 2, 9:00 AM Not collected 2 × Cooler Tue, Mar 2, 5:00 PM"]
+  })
+}
+
+test "an overdue loan leaves the desk's list once it's given the suggested time" with test_tabs {
+  set_time_limit(3m)
+  play(() => {
+    (depot, _, id) = both_coolers_booked()
+    hand_out(depot.washer, id, ["C-01", "C-02"])
+    wait_until(at(1, 17) + 5m)
+    tab = depot.washer.open_tab("/desk")
+    expect tab.texts(css(".overdue li")) == ["East Was due Tue 5:00 PM 2 × Cooler New time"]
+    tab.click("New time for East")
+    tab.click("Record")
+    expect tab.texts(css("tbody tr:has(.tag)"))[..2]
+      == ["C-01 Cooler Out Due Wed 9:00 AM East", "C-02 Cooler Out Due Wed 9:00 AM East"]
+    expect tab.count(css(".overdue")) == 0
   })
 }

@@ -1,12 +1,16 @@
 import calls { Edit }
 import test_server { NetworkMode }
 import test_tabs { BrowserTab, css }
-import server/scenarios { TestClient, wait }
+import server/scenarios { TestClient, becomes_true, wait }
 import ../share/gear { TagPrefix }
 import ../share/moves { Move }
 import ./account { signed_in }
+import ./bookings
 import ./counter
-import ./helpers { at, desk_piece, hand_out, lead_of, lent_out, make_move, make_ready, stocked }
+import ./helpers {
+  at, book_for, desk_piece, hand_out, lead_of, lent_out, line, make_move, make_ready, seen_booking,
+  stocked, terms_for,
+}
 import ./main { play }
 import ./people { invited }
 import ./stock
@@ -301,6 +305,44 @@ test "a late return is recorded from the grid, and a substitute is chosen beside
     tab.click("Substitute 1 × Ice plate")
     expect tab.is_visible("Every booking is on track.")
     expect rows(tab).has("P-01 Ice plate Dirty Wash by Wed 8:00 PM Westside")
+  })
+}
+
+test "on a phone, the top of the desk says how many bookings will be short" {
+  set_time_limit(3m)
+  play(() => {
+    week = lent_out()
+    week.depot.washer.send(Server.counter.expect_back(week.out, at(2, 8)))
+    tab = week.depot.washer.open_tab("/desk")
+    tab.resize(390, 800)
+    expect tab.is_visible("1 booking will be short")
+    expect tab.bounding_box("1 booking will be short").y < tab.bounding_box(css(".views")).y
+  })
+}
+
+test "a click is dropped if another booking's warning has just moved under the pointer" {
+  set_time_limit(3m)
+  delay = each(0ms, 800ms)
+  play(() => {
+    (depot, east, west) = (stocked(), lead_of("East", "eve").client, lead_of("West", "wyn").client)
+    both = [line(depot.cooler, 2)]
+    first = book_for(east, terms_for(at(3, 9), at(3, 17), both))
+    second = book_for(west, terms_for(at(4, 9), at(4, 17), both))
+    make_move(depot.washer, :set_aside, ["C-02"])
+    tab = depot.washer.open_tab("/desk")
+    expect tab.texts(css(".risk button")) == ["Go with 1 fewer", "Go with 1 fewer"]
+    tab.hover(css(".risk:first-of-type button"))
+    wait(1s)
+
+    tab.set_network(:late_reply(delay), only: "loans/at_risk")
+    fewer = terms_for(at(3, 9), at(3, 17), [line(depot.cooler, 1)])
+    east.send(Server.bookings.change(seen_booking(east, first), fewer))
+    expect becomes_true(3s, () => tab.texts(css(".risk h3 a")) == ["West"])
+    wait(100ms)
+    tab.pointer_down()
+    tab.pointer_up()
+    expect tab.has_text(css("body"), "That changed just as you pressed it, so nothing was done.")
+    expect seen_booking(west, second).value.terms.lines == both
   })
 }
 

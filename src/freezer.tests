@@ -2,6 +2,7 @@ import calls { Edit }
 import test_tabs { css }
 import server/scenarios { TestClient, kill, start, wait }
 import ../share/gear { Quantity, Slots }
+import ../share/moves { Move }
 import ../share/terms { Terms }
 import ./bookings { refusal_for }
 import ./counter
@@ -13,7 +14,7 @@ import ./helpers {
 }
 import ./loans
 import ./main { play }
-import ./planning { shown_free }
+import ./planning { shown_free, status_of }
 import ./stock
 
 with scenarios, test_tabs
@@ -349,6 +350,32 @@ test "packs keep their room while a cooler is late, and until the return once th
       == (3, at(3, 12))
     wait_until(at(3, 9) + 5m)
     expect wes.send(Server.freezer.levels()).map(it => (it.slots, it.until)) == [(3, at(3, 17))]
+  })
+}
+
+test "a booking that's still waiting at its pickup time flags the next, until it's collected" {
+  play(() => {
+    (week, north) = three_packs_out()
+    (wes, late) = (week.depot.washer, packs[..3])
+    make_move(wes, :wash, ["C-02"])
+    wes.send(Server.counter.expect_back(week.out, at(2, 12)))
+    id = book_for(north, plates(week.depot, 2, at(4, 4)))
+    for (hour, move) in [(12, Move.check_in), (14, :wash), (15, :chill)] {
+      wait_until(at(2, hour))
+      make_move(wes, move, late)
+    }
+
+    wait_until(at(3, 8) + 55m)
+    expect status_of(north, id) is :booked
+    wait_until(at(3, 9) + 5m)
+    [warning] = north.send(Server.loans.one(id)).warnings else panic("it's flagged")
+    expect (warning.missing, warning.item.quantity, warning.cause) == (1, 2, :no_room)
+    expect warning.remedies.any(it => it.fix == :pick_up_later(at(4, 5)))
+
+    wait_until(at(3, 15) + 5m)
+    hand_out(wes, week.next, ["C-02"] + late)
+    expect status_of(north, id) is :booked
+    expect ["P-01", "P-02"].all(tag => desk_piece(wes, tag).chill_from == at(3, 16))
   })
 }
 

@@ -47,6 +47,18 @@ test "a model needs a name of its own, and a cooler's ice has to be ice" with sc
   })
 }
 
+test "a model keeps its kind, and only a cooler is packed with ice" with scenarios {
+  play(() => {
+    Depot { coordinator, gel, .. } = stocked()
+    to_cooler = Edit.of(gel_pack(), Model { ..gel_pack(), kind: :cooler })
+    expect coordinator.send(Server.stock.change_model(gel, to_cooler)) fails e
+      and e.message == "A model can't become another kind of gear."
+    packed = Model { ..gel_pack(), name: "Ice sheet", ice: Line { model_id: gel, quantity: 1 } }
+    expect coordinator.send(Server.stock.add_model(packed)) fails e
+      and e.message == "Only a cooler is packed with ice."
+  })
+}
+
 test "the coordinator adds a kit and its pieces, and edits it" with scenarios, test_tabs {
   set_time_limit(3m)
   play(() => {

@@ -2,16 +2,11 @@ import tasks
 import server/scenarios { TestClient, anonymous, kill, start, wait }
 import ../share/gear { Name }
 import ./account { joined }
-import ./helpers { at, book_for, lead_of, line, seen_booking, stocked, terms_for }
+import ./helpers { at, book_for, lead_of, line, refusal_for, seen_booking, stocked, terms_for }
 import ./loans
 import ./main { play }
 
 with scenarios
-
-pub fn refusal_for(client: TestClient, terms: Terms) -> Text {
-  _ = book_for(client, terms) catch error { return error.message }
-  "accepted"
-}
 
 test "dirty packs can't be booked until there's time to wash, dry and freeze them" {
   play(() => {

@@ -1,10 +1,10 @@
-import ./schedule { hour }
+import ./outlook_helpers { hour }
 
-pub type Gap = Int where 0 <= it <= 4
+type Gap = Int where 0 <= it <= 4
 type Start = Int where 0 <= it <= 30
 
 // From hour 0, it's open for so many hours, which may be none, and then closed for so many.
-pub fn calendar_of(gaps: [(Gap, Gap)]) -> Calendar {
+fn calendar_of(gaps: [(Gap, Gap)]) -> Calendar {
   var openings = List<Opening>(), n = 0
   for (open, closed) in gaps {
     openings.push(Opening { from: hour(n), until: hour(n + open) })
@@ -15,7 +15,7 @@ pub fn calendar_of(gaps: [(Gap, Gap)]) -> Calendar {
 }
 
 // Whether anyone is in at this moment, without asking the code that's under test.
-pub fn is_staffed(calendar: Calendar, at: Moment) -> Bool {
+fn is_staffed(calendar: Calendar, at: Moment) -> Bool {
   calendar.closures.all(it => at <= it.from or it.until <= at)
 }
 

@@ -6,7 +6,7 @@ import ./bookings
 import ./helpers { at, book_for, gel_pack, lead_of, line, make_move, stocked, terms_for }
 import ./loans
 import ./main { play }
-import ./schedule { Ask, Few, Soon, small_stock }
+import ./outlook_helpers { Few, Soon, Wish, small_stock }
 import ./stock
 import ./forecast
 
@@ -18,13 +18,13 @@ fn stock_shown(tab: BrowserTab) -> List<Text> { tab.texts(css(".offer .status"))
 test "the catalog shows as free the most that would be accepted" (
   free_from: [Soon; 5],
   room: Few,
-  earlier: [Ask; 3],
-  ask: Ask,
+  earlier: [Wish; 3],
+  wish: Wish,
 ) {
   var outlook = small_stock(free_from, 2 + 2 * room)
   for i, other in earlier { outlook.needs += other.needs("{i}") }
   outlook.waits = forecast.waits(outlook)
-  for need in ask.needs("new") {
+  for need in wish.needs("new") {
     model = Model { ..gel_pack(), recovery: need.recovery }
     shown =
       availability(outlook, need.model_id, model, Period { pickup: need.pickup, due: need.due })

@@ -1,6 +1,6 @@
+import ./outlook_helpers { Few, Soon, Wish, always, hour, outlook, pack, packs, small_stock }
 import ./pieces { Piece, Place }
 import ./planning
-import ./schedule { Ask, Few, Soon, always, hour, outlook, pack, packs, small_stock }
 
 fn risks_in(stock: Outlook) -> List<(Text, Int, Cause)> {
   Forecast(stock).risks.map(risk => (risk.need.loan_id, risk.missing, risk.cause))
@@ -60,25 +60,25 @@ test "a booking with room for one doesn't take it from the packs that are chilli
 test "an accepted booking is served, and puts no other at risk, even after a late return" (
   free_from: [Soon; 5],
   room: Few,
-  earlier: [Ask; 3],
-  ask: Ask,
+  earlier: [Wish; 3],
+  wish: Wish,
 ) {
   // The earlier ones aren't checked, so some of them are at risk already.
   var stock = small_stock(free_from, 2 + 2 * room)
   for i, other in earlier { stock.needs += other.needs("{i}") }
   stock.waits = waits(stock)
-  if stock.obstacle(ask.needs("new")) is not none { return }
+  if stock.obstacle(wish.needs("new")) is not none { return }
   before = Forecast(stock)
-  stock.needs += ask.needs("new")
+  stock.needs += wish.needs("new")
   expect not Forecast(stock).is_worse_than(before)
 }
 
 test "every piece that's booked is planned in time or reported missing, and none is used twice" (
   free_from: [Soon; 5],
-  asks: [Ask; 4],
+  wishes: [Wish; 4],
 ) {
   var stock = small_stock(free_from, 99)
-  for i, ask in asks { stock.needs += ask.needs("{i}") }
+  for i, wish in wishes { stock.needs += wish.needs("{i}") }
   Forecast { stints, risks, .. } = Forecast(stock)
   for need in stock.needs {
     own = stints.filter(it => it.need.loan_id == need.loan_id and it.need.model_id == need.model_id)
@@ -98,13 +98,13 @@ test "every piece that's booked is planned in time or reported missing, and none
 
 test "uncollected gear keeps just the room that it had at its pickup, and what isn't flagged fits" (
   room: Few,
-  asks: [Ask; 5],
+  wishes: [Wish; 5],
   hours_later: Soon,
 ) {
   // There are frozen packs to spare, so only room can be lacking.
   var stock = outlook(List.filled(15, -9), [], freezer_slots: 3 + room)
-  for i, ask in asks {
-    need = packs("{i}", ask.packs + 1, ask.pickup + 1, 20)
+  for i, wish in wishes {
+    need = packs("{i}", wish.packs + 1, wish.pickup + 1, 20)
     if stock.obstacle([need]) is none { stock.needs.push(need) }
   }
 
@@ -137,13 +137,13 @@ fn outlook_at(now: Moment, places: Map<Text, Place>, needs: List<Need>) -> Outlo
 // Staff never put a pack in until the plan says so, and they skip that in the `busy_hours`. A
 // pantry whose packs are late waits for them.
 test "if staff follow the plan, a chill that they start late holds up no other booking" (
-  asks: [Ask; 5],
+  wishes: [Wish; 5],
   busy_hours: [Soon; 4],
 ) {
   var places = Map.of(["G1", "G2", "G3", "G4", "G5"], tag => (Text(tag), Place.shelved))
   var waiting = List<Need>()
-  for i, ask in asks {
-    need = packs("{i}", ask.packs + 1, ask.pickup + 4, ask.pickup + 5 + 2 * ask.length)
+  for i, wish in wishes {
+    need = packs("{i}", wish.packs + 1, wish.pickup + 4, wish.pickup + 5 + 2 * wish.length)
     if outlook_at(hour(0), places, waiting).obstacle([need]) is none { waiting.push(need) }
   }
 
@@ -182,14 +182,14 @@ test "if staff follow the plan, a chill that they start late holds up no other b
 type Away = overdue | back_at(Soon)
 
 // It's a week before `guess`, and an overdue pack was expected at `expected`.
-fn week_ahead(guess: Moment, lent: [Away], asks: [Ask], expected: Moment) -> Forecast {
+fn week_ahead(guess: Moment, lent: [Away], wishes: [Wish], expected: Moment) -> Forecast {
   var places = Map<Text, Place>(), needs = List<Need>()
   for i, away in lent {
     places["G{i}"] = :out("lent", if away is :back_at(n) { hour(n) } else { expected })
   }
 
-  for i, ask in asks {
-    needs.push(packs("{i}", ask.packs + 1, 2 * ask.pickup, 2 * ask.pickup + 1 + 4 * ask.length))
+  for i, wish in wishes {
+    needs.push(packs("{i}", wish.packs + 1, 2 * wish.pickup, 2 * wish.pickup + 1 + 4 * wish.length))
   }
 
   Forecast(outlook_at(guess - 24h * 7, places, needs))
@@ -206,10 +206,10 @@ test "a warning gives a time only if none of the packs that it's missing is over
 test "an overdue pack is planned and missed just as if it were expected in 7 days" (
   guess: Soon,
   lent: [Away; 4],
-  asks: [Ask; 4],
+  wishes: [Wish; 4],
 ) {
-  overdue = week_ahead(hour(guess), lent, asks, hour(-999))
-  expected = week_ahead(hour(guess), lent, asks, hour(guess))
+  overdue = week_ahead(hour(guess), lent, wishes, hour(-999))
+  expected = week_ahead(hour(guess), lent, wishes, hour(guess))
   expect overdue.risks.map(it => (it.need, it.missing, it.held_by))
     == expected.risks.map(it => (it.need, it.missing, it.held_by))
   expect overdue.stints.map(it => (it.tag, it.need.loan_id))
@@ -220,9 +220,9 @@ test "an overdue pack is planned and missed just as if it were expected in 7 day
 test "no time in a plan or a warning comes from the guess, or counts on an overdue pack" (
   guess: Soon,
   lent: [Away; 4],
-  asks: [Ask; 4],
+  wishes: [Wish; 4],
 ) {
-  Forecast { stints, risks, .. } = week_ahead(hour(guess) + 1m, lent, asks, hour(-999))
+  Forecast { stints, risks, .. } = week_ahead(hour(guess) + 1m, lent, wishes, hour(-999))
   expect stints.all(it => it.need.pickup == it.need.pickup.round_down(1h))
   for risk in risks {
     :not_in_time(some(ready)) = risk.cause else continue
@@ -277,7 +277,7 @@ test "a line that's shown as short of room names nobody, though its packs are la
 
 type Whereabouts = shelved | dirty | aside | overdue(loan: Few) | out(loan: Few, until: Soon)
 
-fn scattered(spots: [Whereabouts], asks: [Ask]) -> (Map<Text, Place>, Outlook) {
+fn scattered(spots: [Whereabouts], wishes: [Wish]) -> (Map<Text, Place>, Outlook) {
   places = tagged(spots.map(spot => match spot {
     :shelved => Place.shelved
     :dirty => :dirty(hour(0))
@@ -287,8 +287,8 @@ fn scattered(spots: [Whereabouts], asks: [Ask]) -> (Map<Text, Place>, Outlook) {
   }))
 
   var needs = List<Need>()
-  for i, ask in asks {
-    needs.push(packs("{i}", ask.packs + 1, 2 * ask.pickup, 2 * ask.pickup + 1 + 6 * ask.length))
+  for i, wish in wishes {
+    needs.push(packs("{i}", wish.packs + 1, 2 * wish.pickup, 2 * wish.pickup + 1 + 6 * wish.length))
   }
 
   stock = outlook_at(hour(0), places, needs)
@@ -328,9 +328,9 @@ fn late_packs(
 
 test "the loans that are named are those that have the awaited packs last, in the desk's plan" (
   spots: [Whereabouts; 5],
-  asks: [Ask; 4],
+  wishes: [Wish; 4],
 ) {
-  (places, stock) = scattered(spots, asks)
+  (places, stock) = scattered(spots, wishes)
   Forecast { stints, risks, .. } = Forecast(stock)
   for risk in risks {
     late = late_packs(places, stock.needs, stints, risk.need)
@@ -357,9 +357,9 @@ test "the loans that are named are those that have the awaited packs last, in th
 
 test "who has the packs makes no difference to the plan, or to a warning's count or time" (
   spots: [Whereabouts; 5],
-  asks: [Ask; 4],
+  wishes: [Wish; 4],
 ) {
-  (_, stock) = scattered(spots, asks)
+  (_, stock) = scattered(spots, wishes)
   nameless = Outlook {
     ..stock,
     supplies: stock.supplies.map(it => Supply { ..it, last_loan: none }),

@@ -4,17 +4,16 @@ import server/scenarios { TestClient, kill, start, wait }
 import ../share/gear { Quantity, Slots }
 import ../share/moves { Move }
 import ../share/terms { Terms }
-import ./bookings { refusal_for }
+import ./bookings
 import ./counter
 import ./desk
-import ./forecast { Cause }
 import ./helpers {
-  Depot, Week, lent_out, at, book_for, desk_piece, hand_out, lead_of, line, make_move, make_ready,
-  sample_week, seen_booking, stocked, terms_for, wait_until,
+  Depot, Week, at, book_for, desk_piece, hand_out, lead_of, lent_out, line, make_move, make_ready,
+  refusal_for, sample_week, seen_booking, shown_free, status_of, stocked, terms_for, wait_until,
+  warnings,
 }
 import ./loans
 import ./main { play }
-import ./planning { shown_free, status_of }
 import ./stock
 
 with scenarios, test_tabs
@@ -103,12 +102,6 @@ test "an unused freezer's screen says so" {
 // ## Who has the room
 // The numbered cases are the owner's.
 
-// Each warning's pantry, count and cause.
-fn warnings(staff: TestClient) -> List<(Text, Int, Cause)> {
-  staff.send(Server.loans.at_risk())
-    .flat_map(loan => loan.warnings.map(it => (loan.summary.pantry, it.missing, it.cause)))
-}
-
 // The tags and the words of one of the Freezer screen's two lists.
 fn listed(staff: TestClient, list: Str) -> (List<Text>, List<Text>) {
   tab = staff.open_tab("/freezer")
@@ -159,14 +152,14 @@ test "cases 1 and 2: the booking that's on track has the room, and keeps the pac
       wait_until(at(2, 8) + 5m)
     }
 
-    expect warnings(wes) == [("West", 2, :no_room)]
+    expect warnings(wes) == [(west, 2, :no_room)]
     (tags, words) = listed(wes, "waiting")
     expect words == List.filled(2, Text("In by Wed 12:00 PM, for East"))
     wait_until(at(2, 11) + 55m)
     chill(wes, tags)
     for moment in [at(2, 11) + 56m, at(3, 9) + 5m, at(3, 11) + 58m] {
       wait_until(moment)
-      expect warnings(wes) == [("West", 2, :no_room)]
+      expect warnings(wes) == [(west, 2, :no_room)]
       expect tags.all(tag => desk_piece(wes, tag).next?.id == east)
       expect listed(wes, "waiting").0.is_empty()
     }
@@ -186,7 +179,7 @@ test "case 3: staff chill as many of the flagged booking's packs as fit" {
     make_move(wes, :wash, packs)
     (east, west) = book_east_and_west(depot)
     shrink_freezer(depot, 3)
-    expect warnings(wes) == [("West", 1, :no_room)]
+    expect warnings(wes) == [(west, 1, :no_room)]
     (tags, words) = listed(wes, "waiting")
     expect words
       == ["In by Wed 9:00 AM, for West"] + List.filled(2, Text("In by Wed 12:00 PM, for East"))
@@ -196,10 +189,10 @@ test "case 3: staff chill as many of the flagged booking's packs as fit" {
     expect listed(wes, "waiting").0 == tags[1..]
     chill(wes, tags[1..])
     wait_until(at(3, 9))
-    expect warnings(wes) == [("West", 1, :no_room)]
+    expect warnings(wes) == [(west, 1, :no_room)]
     if has_west_come { collect(wes, west, tags[..1]) }
     wait_until(at(3, 12))
-    expect warnings(wes).all(it => it.0 == "West")
+    expect warnings(wes).all(it => it.0 == west)
     collect(wes, east, tags[1..])
   })
 }
@@ -249,10 +242,10 @@ test "a booking that missed its chill for lack of room doesn't then take the nex
   play(() => {
     depot = stocked()
     wes = depot.washer
-    south = after_east_has_collected(depot, west_due, has_south: true).1 else never
+    (west, some(south)) = after_east_has_collected(depot, west_due, has_south: true) else never
     kill()
     start([])
-    expect warnings(wes) == [("West", 2, :no_room)]
+    expect warnings(wes) == [(west, 2, :no_room)]
     expect desk_piece(wes, "P-01").step == :chill_by(at(3, 13))
     wait_until(at(3, 12) + 55m)
     make_move(wes, :chill, ["P-01"])
@@ -298,9 +291,9 @@ test "case 4: a late return flags at once the booking that loses its room to the
   play(() => {
     (week, north) = three_packs_out()
     wes = week.depot.washer
-    _ = book_for(north, plates(week.depot, 2))
+    id = book_for(north, plates(week.depot, 2))
     wes.send(Server.counter.expect_back(week.out, at(2, 12)))
-    expect warnings(wes) == [("Westside", 3, :not_in_time(at(3, 15))), ("North", 1, :no_room)]
+    expect warnings(wes) == [(week.next, 3, :not_in_time(at(3, 15))), (id, 1, :no_room)]
     expect wes.open_tab("/freezer").texts(css(".stats dd"))[2] == "7 of 6"
     expect listed(wes, "waiting") == (["P-01"], ["In by Thu 10:00 AM, for North"])
     wes.send(Server.counter.expect_back(week.out, at(1, 20)))
@@ -335,7 +328,7 @@ test "packs that are overdue, set aside or too late for the return add no time" 
     expect wes.send(Server.freezer.levels())
       == [Level { from: at(2, 9), until: at(3, 9), slots: 3 }]
     expect refusal_for(north, plates(week.depot, 2)) == "accepted"
-    expect warnings(wes).map(it => it.0) == ["Westside"]
+    expect warnings(wes).map(it => it.0) == [week.next]
   })
 }
 
@@ -410,6 +403,6 @@ test "a booking that's waiting may add ice, unless keeping that in takes another
       bo.send(Server.bookings.change(seen_booking(bo, next), more))
     }
 
-    expect warnings(depot.washer).map(it => it.0) == ["Westside"]
+    expect warnings(depot.washer).map(it => it.0) == [week.next]
   })
 }

@@ -5,11 +5,13 @@ import server/scenarios { TestClient, wait }
 import ../share/gear { Line, Model, Name, Note, Quantity, Recovery }
 import ../share/moves { Move }
 import ../share/opening { ClockTime, OpeningHours, Shift }
-import ../share/terms { Terms }
+import ../share/terms { Status, Terms }
 import ./account { signed_in }
 import ./bookings { Booking }
+import ./catalog { Period }
 import ./counter
 import ./desk { DeskPiece }
+import ./forecast { Cause }
 import ./handling
 import ./hours
 import ./loans
@@ -98,8 +100,31 @@ pub fn book_for(lead: TestClient, terms: Terms) -> Text {
   lead.send(Server.bookings.book(terms, "", none))
 }
 
+// Tries to book, and returns why not, or "accepted".
+pub fn refusal_for(client: TestClient, terms: Terms) -> Text {
+  _ = book_for(client, terms) catch error { return error.message }
+  "accepted"
+}
+
 pub fn seen_booking(client: TestClient, id: Str) -> Seen<Booking> {
   Seen.of(client.send(Server.loans.one(id)).summary.booking)
+}
+
+pub fn status_of(client: TestClient, id: Str) -> Status {
+  client.send(Server.loans.one(id)).summary.status
+}
+
+// How many of the booking's first line the catalog shows as free.
+pub fn shown_free(client: TestClient, wanted: Terms) -> Int? {
+  period = Period { pickup: wanted.pickup, due: wanted.due }
+  offers = client.send(Server.catalog.search(period, none)).offers
+  offers.first_where(it => it.id == wanted.lines[0].model_id)?.availability?.free
+}
+
+// Each warning's loan id, the count that's missing and the cause.
+pub fn warnings(staff: TestClient) -> List<(Text, Int, Cause)> {
+  staff.send(Server.loans.at_risk())
+    .flat_map(loan => loan.warnings.map(it => (loan.summary.booking.id, it.missing, it.cause)))
 }
 
 pub fn desk_piece(staff: TestClient, tag: Str) -> DeskPiece {

@@ -5,18 +5,18 @@ import test_tabs { css, open_blank_tab }
 import server/scenarios { TestClient, kill, start, wait }
 import ../share/terms { Terms }
 import ./account { joined, sign_in_by_form, signed_in }
-import ./bookings { refusal_for }
+import ./bookings
 import ./catalog { Period }
 import ./counter
 import ./forecast { Cause }
 import ./freezer { Level }
 import ./helpers {
-  Depot, at, book_for, date, desk_piece, hand_out, wait_until, lead_of, line, make_move,
-  office_hours, seen_booking, set_hours, shift, stocked, terms_for,
+  Depot, at, book_for, date, desk_piece, hand_out, lead_of, line, make_move, office_hours,
+  refusal_for, seen_booking, set_hours, shift, shown_free, status_of, stocked, terms_for,
+  wait_until,
 }
 import ./loans
 import ./main { play }
-import ./planning { shown_free, status_of }
 import ./sample
 
 with scenarios
@@ -24,7 +24,7 @@ with scenarios
 fn saved_hours(client: TestClient) -> OpeningHours? { client.send(Server.hours.show())?.hours }
 
 // There's one cooler, which is washed, and one gel pack, which is dirty. Returns a lead too.
-pub fn one_of_each(hours: OpeningHours? = office_hours()) -> (Depot, TestClient) {
+fn one_of_each(hours: OpeningHours? = office_hours()) -> (Depot, TestClient) {
   depot = stocked()
   make_move(depot.washer, :set_aside, ["C-02", "G-02", "G-03", "G-04", "P-01", "P-02"])
   make_move(depot.washer, :wash, ["C-01"])
@@ -32,7 +32,7 @@ pub fn one_of_each(hours: OpeningHours? = office_hours()) -> (Depot, TestClient)
   (depot, lead_of("Eastside", "ann").client)
 }
 
-pub fn one(model_id: Str, pickup: Moment, due: Moment) -> Terms {
+fn one(model_id: Str, pickup: Moment, due: Moment) -> Terms {
   terms_for(pickup, due, [line(model_id, 1)])
 }
 

@@ -4,9 +4,10 @@ import ../share/terms { Terms }
 import ./forecast { Forecast }
 import ./helpers { line }
 import ./pieces { Piece }
-import ./planning { Workshop, is_in, rehearse }
+import ./planning
 import ./state { Loan, State }
-import ./schedule { always, hour, pack, packs }
+import ./state_helpers { Workshop, is_in, time_when_ready }
+import ./outlook_helpers { always, hour, pack, packs }
 
 test "a deadline leaves time for the drying and the whole chill" {
   next = [packs("a", 1, 20, 22), packs("b", 1, 50, 52)]
@@ -40,7 +41,7 @@ test "a deadline is the last open moment that will do" (shop: Workshop) {
   need = Need(calendar, "a", line("gel", 1), recovery, booked.pickup, booked.due)
   open = List.filled_by(24 * 4, n => booked.pickup - 1h * n).filter(it => is_in(shop.rota, it))
   wash_by = open.first_where(
-    it => (rehearse(:washed(it), recovery, shop.rota, it) else never) <= booked.pickup
+    it => (time_when_ready(:washed(it), recovery, shop.rota, it) else never) <= booked.pickup
   )
   expect next_step(:dirty(now), calendar, recovery, [need], now)
     == wash_by.map(it => Step.wash_by(it))

@@ -1,9 +1,7 @@
-import ./schedule { always }
+import ./outlook_helpers { always, hour }
 
 const pack = Recovery { wash_hours: 2, dry_hours: 1, chill_hours: 24, freezer_slots: 1 }
 const cooler = Recovery { wash_hours: 2, dry_hours: 6, chill_hours: 0, freezer_slots: 0 }
-
-fn hour(n: Int) -> Moment { Moment.epoch() + 1h * n }
 
 test "a pack dries, waits warm, and is ready only after its whole chill" {
   expect Place.washed(hour(10)).condition(pack, hour(11) - 1s) is :drying

@@ -1,82 +1,23 @@
 // When a piece that's dirty or overdue is counted on, for a new promise and for a warning.
-import time
 import server/private_rows { Private }
 import server/scenarios { TestClient }
 import ../share/gear { Model }
-import ../share/opening { Shift }
-import ../share/terms { Status }
 import ./bookings
-import ./catalog { Period }
 import ./counter
 import ./forecast { Cause }
 import ./helpers {
   Depot, at, book_for, date, desk_piece, gel_pack, hand_out, lead_of, line, make_move, make_ready,
-  seen_booking, stocked, terms_for, wait_until,
+  seen_booking, shown_free, status_of, stocked, terms_for, wait_until, warnings,
 }
 import ./loans
 import ./main { play }
 import ./pieces { Place }
 import ./state { Loan, empty_desk }
+import ./state_helpers { Ago, Hours, Rota, Workshop, is_in, time_when_ready }
 
 with scenarios
 
-pub fn status_of(client: TestClient, id: Str) -> Status {
-  client.send(Server.loans.one(id)).summary.status
-}
-
-// How many of the booking's first line the catalog shows as free.
-pub fn shown_free(client: TestClient, wanted: Terms) -> Int? {
-  period = Period { pickup: wanted.pickup, due: wanted.due }
-  offers = client.send(Server.catalog.search(period, none)).offers
-  offers.first_where(it => it.id == wanted.lines[0].model_id)?.availability?.free
-}
-
-// ## Against a rehearsal of the work
-
-type Hours = Int where 0 <= it <= 4
-type Ago = Int where 0 <= it <= 6
-
-type Opens = Int where 0 <= it <= 12
-type Length = Int where 1 <= it <= 12
-
-// The same hours every day, in UTC, except that it may be closed on the first Tuesday.
-pub data Rota { opens: Opens, length: Length, has_holiday: Bool }
-
-pub fn Rota.hours(self) -> OpeningHours {
-  (opens, closes) = (time.time_of_day(at(0, @opens)), time.time_of_day(at(0, @opens + @length)))
-  week = List.filled(7, some(Shift { opens, closes }))
-  OpeningHours { zone: "UTC", week, closed_dates: if @has_holiday { [date(1)] } else { [] } }
-}
-
-// Whether anyone is in, without asking the code that's under test.
-pub fn is_in(rota: Rota?, moment: Moment) -> Bool {
-  Rota { opens, length, has_holiday } = rota else return true
-  day = (moment - at(0, 0)) / 24h
-  [day - 1, day].any(
-    it => not (has_holiday and it == 1) and at(it, opens) <= moment <= at(it, opens + length)
-  )
-}
-
-// Staff start on a piece now, take each step's full time and pause only while they're not in.
-// Returns when it's ready.
-pub fn rehearse(start: Place, recovery: Recovery, rota: Rota?, now: Moment) -> Moment? {
-  var place = copy start, clock = now, washed_hours = 0
-  loop {
-    match place.condition(recovery, clock) {
-      :ready => return clock
-      :aside => return none
-      :overdue => place = :out("lent", now + 24h * 7)
-      :out if place == :out("lent", clock) => place = :dirty(clock)
-      :dirty if washed_hours >= recovery.wash_hours and is_in(rota, clock) => place = :washed(clock)
-      :dirty => {
-        if is_in(rota, clock + 30m) { washed_hours += 1 }
-        clock += 1h
-      }
-      :warm if is_in(rota, clock) => place = :chilling(clock)
-      :out | :drying | :warm | :chilling => clock += 1h
-    }
-  }
-}
+// ## Against following the clock
 
 test "a piece is promised for just the pickups that staff could have it ready for" (
   wash_hours: Hours,
@@ -95,7 +36,7 @@ test "a piece is promised for just the pickups that staff could have it ready fo
   (away, overdue) = (Place.out("lent", now + 1h * ago), Place.out("lent", then - 1m))
   for place in [away, overdue, :dirty(then), :washed(then), :chilling(then), :shelved, :aside] {
     db.pieces.put("G-01", Piece { model_id: "gel", place })
-    (ready, current) = (rehearse(place, recovery, rota, now), outlook(db, now))
+    (ready, current) = (time_when_ready(place, recovery, rota, now), outlook(db, now))
     for pickup in this_week + next_week {
       wanted = terms_for(pickup, pickup + 1h, [line("gel", 1)])
       expect (obstacle(db.models, current, "new", wanted) is none)
@@ -106,94 +47,35 @@ test "a piece is promised for just the pickups that staff could have it ready fo
 
 // ## Against a search of every plan, in opening hours
 
-type Few = Int where 1 <= it <= 3
-type Turn = Int where 0 <= it <= 15
-type Spot = shelved | dirty | drying | chilling(Ago) | back_in(Turn)
-
-// Its times count open hours from now.
-data Ask { is_double: Bool, pickup: Turn, length: Few }
-
-pub data Workshop {
-  rota: Rota,
-  wash: Hours,
-  dry: Hours,
-  chill: Ago,
-  room: Few,
-  hour: Turn,
-  spots: [Spot; 3],
-  asks: [Ask; 5],
-}
-
-pub fn Workshop.now(self) -> Moment { at(0, 8 + @hour) }
-
-pub fn Workshop.recovery(self) -> Recovery {
-  Recovery {
-    wash_hours: @wash,
-    dry_hours: @dry,
-    chill_hours: @chill,
-    freezer_slots: min(@chill, 1),
-  }
-}
-
-fn Workshop.place(self, piece: Int) -> Place {
-  match @spots[piece] {
-    :dirty => :dirty(@now())
-    :drying => :washed(@now())
-    :chilling(ago) if @chill > 0 => :chilling(@now() - 1h * ago)
-    :shelved | :chilling(_) => :shelved
-    :back_in(hours) => :out("lent", @now() + 1h * hours)
-  }
-}
-
-pub fn Workshop.saved(self) -> State {
-  var db = empty_desk()
-  db.hours = @rota.hours()
-  db.freezer_slots = @room
-  db.models.put("gel", Model { ..gel_pack(), recovery: @recovery() })
-  for i in 0..3 {
-    db.pieces.put("G-{i}", Piece { model_id: "gel", place: @place(i) })
-  }
-
-  db
-}
-
-pub fn Workshop.wanted(self) -> List<Terms> {
-  open = List.filled_by(24 * 12, n => @now() + 1h * (n + 1)).filter(it => is_in(@rota, it))
-  @asks.map(ask => {
-    terms_for(open[ask.pickup], open[ask.pickup + ask.length], [
-      line("gel", if ask.is_double { 2 } else { 1 }),
-    ])
-  })
-}
-
 // Tries every piece for each of `units`, which are for one piece each and in order of pickup.
 // `given` has the pieces of the first few.
-fn Workshop.has_plan(self, units: [Terms], given: List<Int>) -> Bool {
+fn has_plan(shop: Workshop, units: [Terms], given: List<Int>) -> Bool {
   unit = units.get(given.size) else return true
   any piece in 0..3 {
     place = match given.find_last_where(it => it == piece) {
       some(i) => Place.out("lent", units[i].due)
-      none => @place(piece)
+      none => shop.place(piece)
     }
 
-    rehearse(place, @recovery(), @rota, @now()) is some(ready)
+    time_when_ready(place, shop.recovery(), shop.rota, shop.now()) is some(ready)
       and ready <= unit.pickup
-      and @has_plan(units, given + [piece])
+      and has_plan(shop, units, given + [piece])
   }
 }
 
 // Staff put each piece in as late as they can, which takes the least room.
-fn Workshop.has_room(self, units: [Terms]) -> Bool {
+fn has_room(shop: Workshop, units: [Terms]) -> Bool {
   var taken = Map<Moment, Int>()
-  for unit in units.filter(_ => @chill > 0) {
+  for unit in units.filter(_ => shop.chill > 0) {
     var clock = unit.pickup
-    while clock > @now() and not (is_in(@rota, clock) and clock + 1h * @chill <= unit.pickup) {
+    while clock > shop.now()
+        and not (is_in(shop.rota, clock) and clock + 1h * shop.chill <= unit.pickup) {
       clock -= 1h
       taken.get_or_insert(clock, 0) += 1
     }
   }
 
-  taken.all((_, slots) => slots <= @room)
+  taken.all((_, slots) => slots <= shop.room)
 }
 
 test "a booking is accepted exactly when staff who keep the hours could serve it and the rest" (
@@ -205,7 +87,7 @@ test "a booking is accepted exactly when staff who keep the hours could serve it
       .flat_map(it => List.filled(it.quantity_of("gel"), it))
       .sorted_by(it => it.pickup)
     is_accepted = can_promise(db, shop.now(), "{i}", wanted)
-    expect is_accepted == (shop.has_plan(units, []) and shop.has_room(units))
+    expect is_accepted == (has_plan(shop, units, []) and has_room(shop, units))
     if is_accepted {
       promised.push(wanted)
       db.loans.put("{i}", Private("east", Loan { terms: wanted, note: "" }))
@@ -321,10 +203,6 @@ fn one_pack_out() -> (Depot, TestClient, Text) {
   (depot, ann, out)
 }
 
-fn warnings(staff: TestClient) -> List<(Text, Cause)> {
-  staff.send(Server.loans.at_risk()).map(it => (it.summary.booking.id, it.warnings[0].cause))
-}
-
 test "an overdue pack puts a booking at risk a week ahead, with no ready time until staff give one" {
   play(() => {
     (depot, ann, out) = one_pack_out()
@@ -333,19 +211,19 @@ test "an overdue pack puts a booking at risk a week ahead, with no ready time un
     as_booked = ids.map(id => seen_booking(ann, id).value)
     for moment in [on(0, 17) + 5m, on(2, 5) + 55m] {
       wait_until(moment)
-      expect warnings(wes) == [(ids[0], unknown)]
+      expect warnings(wes) == [(ids[0], 1, unknown)]
     }
 
     wait_until(on(2, 6) + 5m)
-    expect warnings(wes) == [(ids[0], unknown), (ids[1], unknown)]
+    expect warnings(wes) == [(ids[0], 1, unknown), (ids[1], 1, unknown)]
     expect ann.send(Server.loans.one(ids[1])).warnings[0].remedies.map(it => it.fix)
       == [:substitute("Ice plate", 1), :pick_up_later(on(10, 9) + 30m)]
     expect status_of(ann, out) is :overdue
       and ann.send(Server.loans.one(out)).summary.back == on(0, 17)
     wes.send(Server.counter.expect_back(out, on(2, 12)))
-    expect warnings(wes) == [(ids[0], :not_in_time(on(3, 15)))]
+    expect warnings(wes) == [(ids[0], 1, :not_in_time(on(3, 15)))]
     wait_until(on(2, 12) + 5m)
-    expect warnings(wes) == [(ids[0], unknown), (ids[1], unknown)]
+    expect warnings(wes) == [(ids[0], 1, unknown), (ids[1], 1, unknown)]
     expect ids.map(id => seen_booking(ann, id).value) == as_booked
   })
 }

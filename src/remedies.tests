@@ -10,9 +10,10 @@ import ./counter
 import ./forecast { Forecast }
 import ./helpers { at, cooler_with, gel_pack, ice_plate, line, terms_for }
 import ./pieces { Piece, Place }
-import ./planning { Rota, is_in }
+import ./planning
 import ./schedule { Need, RoomLimit }
 import ./state { Loan, State, empty_desk }
+import ./state_helpers { Rota, is_in }
 
 type Hour = Int where 0 <= it <= 12
 type Length = Int where 1 <= it <= 8

@@ -100,7 +100,6 @@ test "an unused freezer's screen says so" {
 }
 
 // ## Who has the room
-// The numbered cases are the owner's.
 
 // The tags and the words of one of the Freezer screen's two lists.
 fn listed(staff: TestClient, list: Str) -> (List<Text>, List<Text>) {
@@ -131,7 +130,7 @@ fn book_east_and_west(depot: Depot, west_due: Moment = at(3, 17)) -> (Text, Text
 
 const packs = ["G-01", "G-02", "G-03", "G-04"]
 
-test "cases 1 and 2: the booking that's on track has the room, and keeps the packs in it" {
+test "the booking that's on track has the room, and keeps the packs in it" {
   set_time_limit(3m)
   is_shrunk = each(true, false)
   play(() => {
@@ -170,7 +169,7 @@ test "cases 1 and 2: the booking that's on track has the room, and keeps the pac
   })
 }
 
-test "case 3: staff chill as many of the flagged booking's packs as fit" {
+test "staff chill as many of the flagged booking's packs as fit" {
   set_time_limit(3m)
   has_west_come = each(true, false)
   play(() => {
@@ -221,8 +220,9 @@ test "packs that don't fit are still listed for washing, and for chilling once r
   })
 }
 
-// It's case 1, and East has just collected. South may have booked a plate for Friday at 01:00,
-// whose chill starts within the hour. Returns West's id, and South's if it has booked.
+// The freezer has shrunk to two slots, so West lacked room, and East has just collected. South may
+// have booked a plate for Friday at 01:00, whose chill starts within the hour. Returns West's id,
+// and South's if it has booked.
 fn after_east_has_collected(depot: Depot, west_due: Moment, has_south: Bool) -> (Text, Text?) {
   wes = depot.washer
   make_move(wes, :wash, packs + ["P-01"])
@@ -254,7 +254,7 @@ test "a booking that missed its chill for lack of room doesn't then take the nex
   })
 }
 
-test "it's chilled late in room that nobody else needs" {
+test "a booking that missed its chill is chilled late, in room that nobody else needs" {
   play(() => {
     depot = stocked()
     wes = depot.washer
@@ -286,7 +286,7 @@ fn plates(depot: Depot, count: Quantity, pickup: Moment = at(3, 22)) -> Terms {
 const north_is_refused =
   "The freezer would be 1 slot short before that pickup. Try less ice or another day."
 
-test "case 4: a late return flags at once the booking that loses its room to the wait" {
+test "a late return flags at once the booking that loses its room to the wait" {
   set_time_limit(3m)
   play(() => {
     (week, north) = three_packs_out()
@@ -301,7 +301,7 @@ test "case 4: a late return flags at once the booking that loses its room to the
   })
 }
 
-test "case 5: the room that's kept for the wait can't be booked" {
+test "the room that's kept for the wait can't be booked" {
   play(() => {
     (week, north) = three_packs_out()
     depot = week.depot

@@ -1,4 +1,4 @@
-// The loans that are named under a warning. The numbered cases are the owner's.
+// The loans that are named under a warning.
 import test_tabs { css }
 import server/scenarios { TestClient, wait }
 import ../share/gear { Quantity }
@@ -61,7 +61,7 @@ fn named(warning: Warning) -> List<(Text, Int, Progress, Moment)> {
   warning.holders.map(it => (it.pantry, it.quantity, it.progress, it.back))
 }
 
-test "cases 1 and 2: a loan that's running late is named, until its cooler is checked in" {
+test "a loan that's running late is named, until its cooler is checked in" {
   play(() => {
     town = town_with(1, 1)
     lent = copy town.lend([(town.east, ["C-01"])])[0]
@@ -85,7 +85,7 @@ test "cases 1 and 2: a loan that's running late is named, until its cooler is ch
   })
 }
 
-test "case 3: an overdue loan is named, with the time when it was last expected" {
+test "an overdue loan is named, with the time when it was last expected" {
   play(() => {
     town = town_with(1, 1)
     lent = copy town.lend([(town.east, ["C-01"])])[0]
@@ -99,7 +99,7 @@ test "case 3: an overdue loan is named, with the time when it was last expected"
   })
 }
 
-test "case 4: each loan is named once, earliest first, and only while its coolers are late" {
+test "each loan is named once, earliest first, and only while its coolers are late" {
   play(() => {
     town = town_with(3, 3)
     ids = town.lend([(town.east, ["C-01", "C-02"]), (town.north, ["C-03"])])
@@ -117,7 +117,7 @@ test "case 4: each loan is named once, earliest first, and only while its cooler
   })
 }
 
-test "case 5: only the loan whose cooler could be ready soonest is named" {
+test "only the loan whose cooler could be ready soonest is named" {
   play(() => {
     town = town_with(2, 1)
     ids = town.lend([(town.east, ["C-01"]), (town.north, ["C-02"])])
@@ -128,7 +128,7 @@ test "case 5: only the loan whose cooler could be ready soonest is named" {
   })
 }
 
-test "case 6: an earlier booking is named, until it's canceled" {
+test "an earlier booking is named, until it's canceled" {
   play(() => {
     town = town_with(1, 1)
     earlier = town.book_tuesday(town.east, 1, due: 17)
@@ -142,7 +142,7 @@ test "case 6: an earlier booking is named, until it's canceled" {
   })
 }
 
-test "case 7: nobody is named for a cooler that's set aside, even if it was out" {
+test "nobody is named for a cooler that's set aside, even if it was out" {
   play(() => {
     town = town_with(1, 1)
     if each(false, true) {

@@ -1,4 +1,4 @@
-// Setting the hours, and what they do to bookings. The numbered cases are the owner's.
+// Setting the hours, and what they do to bookings.
 import json
 import tasks
 import test_tabs { css, open_blank_tab }
@@ -48,7 +48,7 @@ fn refusal_of_monday(client: TestClient, monday: Str) -> Text {
   reply.body
 }
 
-test "case 7: only the coordinator sets the hours, in a known zone, and they outlast a restart" {
+test "only the coordinator sets the hours, in a known zone, and they outlast a restart" {
   play(() => {
     (depot, ann) = (stocked(), lead_of("Eastside", "ann").client)
     expect saved_hours(ann) is none
@@ -95,7 +95,7 @@ test "the sample still loads once hours are set, and leaves them alone" {
 const thursday = "On Thursday, March 4, we're open from 08:00 to 17:00 (UTC time)."
 const saturday = "We're closed on Saturday, March 6 (UTC time)."
 
-test "case 1: a pickup and a return must each fall when we're open, once there are hours" {
+test "a pickup and a return must each fall when we're open, once there are hours" {
   has_hours = each(true, false)
   (pickup, due, answer) = each(
     (at(3, 7) + 30m, at(3, 17), Text("The pickup has to be while we're open. {thursday}")),
@@ -121,7 +121,7 @@ test "a refusal gives both reasons if both times are closed" {
   })
 }
 
-test "case 8: the hours follow the zone's clocks" {
+test "the hours follow the zone's clocks" {
   play(() => {
     (depot, ann) = one_of_each(office_hours("America/Chicago"))
     expect refusal_for(ann, one(depot.cooler, at(11, 13) + 30m, at(11, 20)))
@@ -152,7 +152,7 @@ test "a change may keep a closed time, but not move to one" {
 
 // ## Recovery
 
-test "case 2: a wash pauses at closing, and drying carries on" {
+test "a wash pauses at closing, and drying carries on" {
   play(() => {
     (depot, ann) = one_of_each()
     due = each(at(1, 16), at(1, 15))
@@ -168,7 +168,7 @@ test "case 2: a wash pauses at closing, and drying carries on" {
   })
 }
 
-test "case 3: a pack for Monday has to be dry by Friday's closing" {
+test "a pack for Monday has to be dry by Friday's closing" {
   play(() => {
     (depot, ann) = one_of_each()
     due = at(4, 14) + each(0m, 30m)
@@ -185,7 +185,7 @@ test "case 3: a pack for Monday has to be dry by Friday's closing" {
   })
 }
 
-test "case 4: deadlines are at open times, and a chill that's started after hours counts" {
+test "deadlines are at open times, and a chill that's started after hours counts" {
   play(() => {
     (depot, ann) = one_of_each()
     (wes, id) = (depot.washer, book_for(ann, one(depot.gel, at(7, 9), at(7, 17))))
@@ -209,7 +209,7 @@ test "case 4: deadlines are at open times, and a chill that's started after hour
   })
 }
 
-test "case 5: a late return may be for a closed time, but a later pickup may not" {
+test "a late return may be for a closed time, but a later pickup may not" {
   play(() => {
     (depot, ann) = one_of_each()
     (wes, out) = (depot.washer, book_for(ann, one(depot.cooler, at(1, 9), at(1, 15))))
@@ -258,7 +258,7 @@ fn three_bookings() -> (Depot, TestClient, List<Text>) {
   )
 }
 
-test "case 6: a closed date puts bookings at risk, and changes none of them" {
+test "a closed date puts bookings at risk, and changes none of them" {
   play(() => {
     (depot, ann, ids) = three_bookings()
     [_, b, c] = ids else never
@@ -434,7 +434,7 @@ test "the suggestion is the whole shift if that's outside the usual day" {
   expect suggest(days, date(0)) == Period { pickup: at(3, 18), due: at(4, 0) }
 }
 
-test "case 8: the answer is the same whatever zone the lead's device is in" with test_tabs {
+test "the answer is the same whatever zone the lead's device is in" with test_tabs {
   (device, pickup, back) = each(("UTC", "13:30", "20:00"), ("Asia/Tokyo", "22:30", "05:00"))
   play(() => {
     ann = one_of_each(office_hours("America/Chicago")).1
@@ -459,8 +459,7 @@ test "case 8: the answer is the same whatever zone the lead's device is in" with
 
 // ## The desk and the freezer
 
-test "case 4: the desk and the freezer show open deadlines, and shade the closed times"
-    with test_tabs {
+test "the desk and the freezer show open deadlines, and shade the closed times" with test_tabs {
   set_time_limit(3m)
   play(() => {
     (depot, ann) = one_of_each()

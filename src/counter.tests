@@ -11,18 +11,9 @@ import ./stock
 
 with scenarios
 
-// The desk once all that's ready for a booking has gone, or none if another booking needs it.
-pub fn after_hand_over(before: State, id: Str, booked: Terms, now: Moment) -> State? {
-  going = booked.lines.flat_map(wanted => {
-    tags = before.pieces.all_with_key(it => it.model, wanted.model_id).keys()
-    tags.filter(it => before.condition_of(it, now) == :ready).first_items(wanted.quantity).list()
-  })
-
-  after_taking(before, id, booked, going, now)
-}
-
-// The same, for just these pieces.
-pub fn after_taking(before: State, id: Str, booked: Terms, tags: [Text], now: Moment) -> State? {
+// The desk once these pieces have gone, or none if another booking needs them. It's for tests with
+// no server, which can't call `hand_over`, and is here so that it can reach `takes_needed_gear`.
+pub fn after_hand_over(before: State, id: Str, booked: Terms, tags: [Text], now: Moment) -> State? {
   var db = copy before
   for tag in tags {
     db.pieces.put(tag, Piece { ..before.piece(tag), place: :out(id, booked.due) })

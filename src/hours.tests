@@ -434,7 +434,8 @@ test "the suggestion is the whole shift if that's outside the usual day" {
   expect suggest(days, date(0)) == Period { pickup: at(3, 18), due: at(4, 0) }
 }
 
-test "the answer is the same whatever zone the lead's device is in" with test_tabs {
+test "a pickup goes by the warehouse's hours, whatever zone the lead's device is in"
+    with test_tabs {
   (device, pickup, back) = each(("UTC", "13:30", "20:00"), ("Asia/Tokyo", "22:30", "05:00"))
   play(() => {
     ann = one_of_each(office_hours("America/Chicago")).1

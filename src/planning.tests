@@ -1,19 +1,18 @@
 // When a piece that's dirty or overdue is counted on, for a new promise and for a warning.
-import server/private_rows { Private }
 import server/scenarios { TestClient }
-import ../share/gear { Model }
 import ./bookings
 import ./counter
 import ./forecast { Cause }
 import ./helpers {
-  Depot, at, book_for, date, desk_piece, gel_pack, hand_out, lead_of, line, make_move, make_ready,
+  Depot, at, book_for, date, desk_piece, hand_out, lead_of, line, make_move, make_ready,
   seen_booking, shown_free, status_of, stocked, terms_for, wait_until, warnings,
 }
 import ./loans
 import ./main { play }
 import ./pieces { Place }
-import ./state { Loan, empty_desk }
-import ./state_helpers { Ago, Hours, Rota, Workshop, is_in, time_when_ready }
+import ./state_helpers {
+  Ago, Hours, Rota, Workshop, desk_of_packs, is_in, put_booking, time_when_ready,
+}
 
 with scenarios
 
@@ -28,14 +27,12 @@ test "a piece is promised for just the pickups that staff could have it ready fo
 ) {
   (now, then, rota) = (at(0, 9), at(0, 9 - ago), each(none, some(some_rota)))
   recovery = Recovery { wash_hours, dry_hours, chill_hours, freezer_slots: 0 }
-  var db = empty_desk()
-  db.hours = rota.map(it => it.hours())
-  db.models.put("gel", Model { ..gel_pack(), recovery })
   (this_week, next_week) =
     (List.filled_by(60, i => at(0, 10 + i)), List.filled_by(60, i => at(7, 5 + i)))
   (away, overdue) = (Place.out("lent", now + 1h * ago), Place.out("lent", then - 1m))
   for place in [away, overdue, :dirty(then), :washed(then), :chilling(then), :shelved, :aside] {
-    db.pieces.put("G-01", Piece { model_id: "gel", place })
+    var db = desk_of_packs(recovery, [place], 0)
+    db.hours = rota.map(it => it.hours())
     (ready, current) = (time_when_ready(place, recovery, rota, now), outlook(db, now))
     for pickup in this_week + next_week {
       wanted = terms_for(pickup, pickup + 1h, [line("gel", 1)])
@@ -90,7 +87,7 @@ test "a booking is accepted exactly when staff who keep the hours could serve it
     expect is_accepted == (has_plan(shop, units, []) and has_room(shop, units))
     if is_accepted {
       promised.push(wanted)
-      db.loans.put("{i}", Private("east", Loan { terms: wanted, note: "" }))
+      put_booking(edit db, "{i}", wanted)
     }
   }
 }

@@ -1,62 +1,34 @@
 // Plays out generated days, an hour at a time, in which the freezer is too small or gear is late.
 // Staff and pantries do just as the desk's plan says, and nobody changes a booking.
-import server/private_rows { Private }
-import ../share/gear { Line, Model, Quantity, Recovery }
 import ../share/moves { Move }
 import ../share/terms { Terms }
 import ./counter
 import ./forecast { Forecast }
-import ./helpers { at, gel_pack, ice_plate, line, terms_for }
+import ./helpers { at }
 import ./outline
-import ./pieces { Piece }
+import ./pieces { Piece, Place }
 import ./planning
 import ./schedule
 import ./timeline { Span }
-import ./state { Loan, State, empty_desk }
+import ./state { State }
+import ./state_helpers { Ask, Hour, packs_and_plates, put_booking }
 
-type Count = Int where 0 <= it <= 2
-type Hour = Int where 0 <= it <= 9
-type Length = Int where 1 <= it <= 8
-type Room = Int where 1 <= it <= 6
-type Stock = Int where 2 <= it <= 6
-
-// With no plates, there's at least one pack.
-data Ask { packs: Count, plates: Count, pickup: Hour, length: Length }
-
-fn Ask.terms(self) -> Terms {
-  var lines = List<Line>()
-  if Quantity.of(@packs) is some(packs) { lines.push(line("gel", packs)) }
-  if Quantity.of(@plates) is some(plates) { lines.push(line("plate", plates)) }
-  if lines.is_empty() { lines.push(line("gel", 1)) }
-  terms_for(at(0, 4 + @pickup), at(0, 4 + @pickup + @length), lines)
-}
+type Room = Int where 1 <= it <= 9
+type Stock = Int where 2 <= it <= 9
 
 // `on_track` has the waiting bookings that have been shown as on track at any time before their
 // pickup.
 type Rehearsal {
   db: State,
-  now: Moment = at(0, 0),
+  now: Moment = at(0, -4),
   waiting: Map<Text, Terms> = Map(),
   on_track: Set<Text> = Set(),
 }
 
 // There are `stock` clean pieces of each model, and plenty of room.
 fn Rehearsal.new(stock: Stock) -> Rehearsal {
-  var db = empty_desk()
-  db.freezer_slots = 99
-  recovery = Recovery { wash_hours: 1, dry_hours: 0, chill_hours: 4, freezer_slots: 1 }
-  db.models.put("gel", Model { ..gel_pack(), recovery })
-  db.models.put("plate", Model {
-    ..ice_plate(),
-    recovery: Recovery { ..recovery, chill_hours: 2, freezer_slots: 2 },
-  })
-
-  for i in 0..stock {
-    db.pieces.put("G-{i}", Piece { model_id: "gel", place: :shelved })
-    db.pieces.put("P-{i}", Piece { model_id: "plate", place: :shelved })
-  }
-
-  Rehearsal { db }
+  places = List.filled(stock, Place.shelved)
+  Rehearsal { db: packs_and_plates(places, places, 99, 4) }
 }
 
 fn Rehearsal.plan(self) -> Forecast { Forecast(planning.outlook(@db, @now)) }
@@ -64,7 +36,7 @@ fn Rehearsal.plan(self) -> Forecast { Forecast(planning.outlook(@db, @now)) }
 fn Rehearsal.book(edit self, id: Str, wanted: Terms) {
   if wanted.pickup <= @now or not planning.can_promise(@db, @now, id, wanted) { return }
   before = @plan()
-  @db.loans.put(id, Private("east", Loan { terms: wanted, note: "" }))
+  put_booking(edit @db, id, wanted)
   @waiting[id] = wanted
   expect not @plan().is_worse_than(before)
 }
@@ -97,7 +69,7 @@ fn Rehearsal.hand_over(edit self) {
       expect @now == booked.pickup and tags.size == booked.lines.sum(it => it.quantity)
     }
 
-    @db = counter.after_taking(@db, id, booked, tags, @now)
+    @db = counter.after_hand_over(@db, id, booked, tags, @now)
       else panic("a planned hand-over is refused")
     _ = @waiting.swap_remove(id)
   }
@@ -179,7 +151,7 @@ test "after a late return, every planned chill fits, and what's on track leaves 
   day.db.freezer_slots = room
   for i, ask in earlier { day.book("{i}", ask.terms()) }
   for i, hour in returns.first_items(stock) {
-    day.db.pieces.put("G-{i}", Piece { model_id: "gel", place: :out("late", at(0, hour)) })
+    day.db.pieces.put("G-{i}", Piece { model_id: "gel", place: :out("late", at(0, hour - 4)) })
   }
 
   for i, ask in later {

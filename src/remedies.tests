@@ -1,6 +1,5 @@
 // Changes, remedies and hand-overs on generated desks, where several bookings may be short at once.
 import calls { Seen }
-import server/private_rows { Private }
 import server/saved_state
 import ../share/gear { Kind, Recovery }
 import ../share/roles { Role }
@@ -13,56 +12,25 @@ import ./pieces { Piece, Place }
 import ./planning
 import ./schedule { Need, RoomLimit }
 import ./state { Loan, State, empty_desk }
-import ./state_helpers { Rota, is_in }
+import ./state_helpers { Ask, Hour, Rota, desk_of_packs, is_in, packs_and_plates, put_booking }
 
-type Hour = Int where 0 <= it <= 12
-type Length = Int where 1 <= it <= 8
-type Count = Int where 0 <= it <= 3
 type Room = Int where 2 <= it <= 9
 type Index = Int where 0 <= it <= 3
 
 type Spot = shelved | frozen | dirty | long_dirty | lost | back_at(Hour)
 
-// It's hour 2, so a pickup may have passed. With no plates, there's at least one pack.
-data Ask { packs: Count, plates: Count, pickup: Hour, length: Length }
-
-fn Ask.terms(self) -> Terms {
-  var lines = List<Line>()
-  if Quantity.of(@plates) is some(plates) { lines.push(line("plate", plates)) }
-  if Quantity.of(@packs) is some(packs) { lines.push(line("gel", packs)) }
-  if lines.is_empty() { lines.push(line("gel", 1)) }
-  terms_for(at(0, @pickup), at(0, @pickup + @length), lines)
-}
-
 // The bookings aren't checked, as if gear had been lost or the freezer had shrunk, or the hours
 // had changed since.
 data Desk { packs: [Spot; 4], plates: [Spot; 3], room: Room, asks: [Ask; 4], rota: Rota? = none }
 
+// So a pickup may have passed.
 fn now() -> Moment { at(0, 2) }
 
 fn Desk.saved(self) -> State {
-  var db = empty_desk()
-  db.freezer_slots = @room
+  (packs, plates) = (@packs.map(it => it.place()), @plates.map(it => it.place()))
+  var db = packs_and_plates(packs, plates, @room, 2)
   db.hours = @rota.map(it => it.hours())
-  quick = Recovery { wash_hours: 1, dry_hours: 0, chill_hours: 2, freezer_slots: 1 }
-  db.models.put("gel", Model { ..gel_pack(), recovery: quick })
-  db.models.put("plate", Model {
-    ..ice_plate(),
-    recovery: Recovery { ..quick, chill_hours: 1, freezer_slots: 2 },
-  })
-
-  for i, spot in @packs {
-    db.pieces.put("G-{i}", Piece { model_id: "gel", place: spot.place() })
-  }
-
-  for i, spot in @plates {
-    db.pieces.put("P-{i}", Piece { model_id: "plate", place: spot.place() })
-  }
-
-  for i, ask in @asks {
-    db.loans.put("{i}", Private("east", Loan { terms: ask.terms(), note: "" }))
-  }
-
+  for i, ask in @asks { put_booking(edit db, "{i}", ask.terms()) }
   db
 }
 
@@ -89,6 +57,16 @@ fn changed(before: State, id: Str, booked: Terms, wanted: Terms) -> State? {
   seen = Seen.of(Booking { id, terms: booked, stage: :booked })
   bookings.change(edit db, edit tx, seen, wanted) catch _ { return none }
   db
+}
+
+// Returns the desk once all that's ready for a booking has gone, or none if another needs it.
+fn handed_over(before: State, id: Str, booked: Terms) -> State? {
+  going = booked.lines.flat_map(wanted => {
+    tags = before.pieces.all_with_key(it => it.model, wanted.model_id).keys()
+    tags.filter(it => before.condition_of(it, now()) == :ready).first_items(wanted.quantity).list()
+  })
+
+  counter.after_hand_over(before, id, booked, going, now())
 }
 
 // No other booking is shorter than it was. The one exception is that gear which was given up goes
@@ -165,7 +143,7 @@ test "an accepted booking is on track, and puts no other at risk" (desk: Desk, a
   before = desk.saved()
   if not planning.can_promise(before, now(), "new", ask.terms()) { return }
   var after = copy before
-  after.loans.put("new", Private("east", Loan { terms: ask.terms(), note: "" }))
+  put_booking(edit after, "new", ask.terms())
   expect not forecast_of(after).is_worse_than(forecast_of(before))
 }
 
@@ -212,7 +190,7 @@ test "the first later pickup that a change would accept is offered, and so is a 
   for i, (ask, day) in more {
     Terms { pickup, due, lines } = ask.terms()
     terms = terms_for(pickup + 9h * day, due + 9h * day, lines)
-    db.loans.put("more {i}", Private("east", Loan { terms, note: "" }))
+    put_booking(edit db, "more {i}", terms)
   }
 
   (outlook, all_terms) =
@@ -241,7 +219,7 @@ test "a hand-over that's allowed takes no piece from another booking" (desk: Des
   for which, ask in desk.asks {
     if ask.terms().due <= now() { continue }
     var before = copy saved
-    var after = counter.after_hand_over(before, "{which}", ask.terms(), now()) else continue
+    var after = handed_over(before, "{which}", ask.terms()) else continue
     expect_takes_nothing(before, after, "{which}")
     if ask.terms().pickup - 2h <= now() { continue }
     before.freezer_slots = 99
@@ -269,13 +247,10 @@ test "a pack that's given up goes to the earlier pickup, though a later one then
 }
 
 test "a later pickup isn't offered if it would be over a year ahead" {
-  var db = empty_desk()
-  db.freezer_slots = 1
-  db.models.put("gel", gel_pack())
   pickup = now() + 24h * 366 - each(0m, 30m)
-  db.pieces.put("G-01", Piece { model_id: "gel", place: :out("late", pickup - 26h - 30m) })
+  var db = desk_of_packs(gel_pack().recovery, [Place.out("late", pickup - 26h - 30m)], 1)
   booked = terms_for(pickup, pickup + 8h, [line("gel", 1)])
-  db.loans.put("far", Private("east", Loan { terms: booked, note: "" }))
+  put_booking(edit db, "far", booked)
   [risk] = forecast_of(db).risks else panic("it's half an hour short")
   offered = remedies_for(db.models, planning.outlook(db, now()), booked, risk)
   expect offered.all(it => changed(db, "far", booked, it.terms) is not none)
@@ -294,7 +269,7 @@ fn substitute_for_coolers(other: Model, hours: Int) -> Fix? {
   }
 
   booked = terms_for(at(3, 0), at(3, hours), [line("cooler", 2)])
-  db.loans.put("short", Private("east", Loan { terms: booked, note: "" }))
+  put_booking(edit db, "short", booked)
   [risk] = forecast_of(db).risks else panic("there are no coolers")
   remedies_for(db.models, planning.outlook(db, now()), booked, risk).first()?.fix
 }

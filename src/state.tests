@@ -25,6 +25,7 @@ fn ruling_on(before: State, role: Role, make_edit: fn(edit State)) -> Text {
   if tx.broken_rule is some(rule) { "{rule.text()}" } else { allowed }
 }
 
+// Other modules' tests can't build a State, since it has a private field.
 pub fn empty_desk() -> State { State {} }
 
 // `first` is where G-01 is.

@@ -1,11 +1,66 @@
 // Generated desks as saved rows, for tests that need no server.
 import time
-import ../share/gear { Model, Recovery }
+import server/private_rows { Private }
+import ../share/gear { Line, Model, Quantity, Recovery, Slots }
 import ../share/opening { OpeningHours, Shift }
 import ../share/terms { Terms }
-import ./helpers { at, date, gel_pack, line, terms_for }
+import ./helpers { at, date, gel_pack, ice_plate, line, terms_for }
 import ./pieces { Piece, Place }
-import ./state { State, empty_desk }
+import ./state { Loan, State, empty_desk }
+
+// There's a gel pack in each of `places`, and they're tagged from G-0 on. Their model's id is
+// "gel".
+pub fn desk_of_packs(recovery: Recovery, places: [Place], freezer_slots: Slots) -> State {
+  var db = empty_desk()
+  db.freezer_slots = freezer_slots
+  db.models.put("gel", Model { ..gel_pack(), recovery })
+  for i, place in places { db.pieces.put("G-{i}", Piece { model_id: "gel", place }) }
+  db
+}
+
+// It isn't checked, so it may not fit.
+pub fn put_booking(edit db: State, id: Str, terms: Terms) {
+  db.loans.put(id, Private("east", Loan { terms, note: "" }))
+}
+
+// ## Packs and plates
+
+// Both take an hour to wash and none to dry. A plate takes two slots, for half as long as a pack.
+pub fn packs_and_plates(
+  packs: [Place],
+  plates: [Place],
+  freezer_slots: Slots,
+  pack_chill_hours: Hours,
+) -> State {
+  pack = Recovery { wash_hours: 1, dry_hours: 0, chill_hours: pack_chill_hours, freezer_slots: 1 }
+  var db = desk_of_packs(pack, packs, freezer_slots)
+  recovery = Recovery { ..pack, chill_hours: pack_chill_hours / 2, freezer_slots: 2 }
+  db.models.put("plate", Model { ..ice_plate(), recovery })
+  for i, place in plates { db.pieces.put("P-{i}", Piece { model_id: "plate", place }) }
+  db
+}
+
+pub type Hour = Int where 0 <= it <= 12
+type Count = Int where 0 <= it <= 3
+type LoanLength = Int where 1 <= it <= 8
+
+// A booking for the first Monday. With no plates, there's at least one pack.
+pub data Ask {
+  packs: Count,
+  plates: Count,
+  pickup: Hour,
+  length: LoanLength,
+  lists_plates_first: Bool = false,
+}
+
+pub fn Ask.terms(self) -> Terms {
+  var lines = List<Line>()
+  if Quantity.of(@packs) is some(packs) { lines.push(line("gel", packs)) }
+  if Quantity.of(@plates) is some(plates) { lines.push(line("plate", plates)) }
+  if lines.is_empty() { lines.push(line("gel", 1)) }
+  if @lists_plates_first { lines.reverse() }
+  terms_for(at(0, @pickup), at(0, @pickup + @length), lines)
+}
 
 // ## Opening hours
 
@@ -97,14 +152,8 @@ pub fn Workshop.place(self, piece: Int) -> Place {
 }
 
 pub fn Workshop.saved(self) -> State {
-  var db = empty_desk()
+  var db = desk_of_packs(@recovery(), List.filled_by(3, i => @place(i)), @room)
   db.hours = @rota.hours()
-  db.freezer_slots = @room
-  db.models.put("gel", Model { ..gel_pack(), recovery: @recovery() })
-  for i in 0..3 {
-    db.pieces.put("G-{i}", Piece { model_id: "gel", place: @place(i) })
-  }
-
   db
 }
 

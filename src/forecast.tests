@@ -6,6 +6,16 @@ fn risks_in(stock: Outlook) -> List<(Text, Int, Cause)> {
   Forecast(stock).risks.map(risk => (risk.need.loan_id, risk.missing, risk.cause))
 }
 
+fn outlook_at(now: Moment, places: Map<Text, Place>, needs: List<Need>) -> Outlook {
+  var supplies = List<Supply>()
+  for tag, place in places {
+    piece = Piece { model_id: "pack", place }
+    supplies.push(planning.supply_of(tag, piece, always(), pack, now) else continue)
+  }
+
+  Outlook { now, calendar: always(), freezer_slots: 99, supplies, needs }
+}
+
 test "a spare covers for a late pack, and without one the booking misses its chill" {
   booked = [packs("a", 2, 10, 12)]
   expect risks_in(outlook([0, 7, 6], booked)).is_empty()
@@ -119,61 +129,6 @@ test "uncollected gear keeps just the room that it had at its pickup, and what i
     inside = stock.needs.filter(it => it.pickup <= stock.now or hour(n) < it.pickup <= hour(n + 4))
     expect inside.sum(it => it.quantity - forecast.risks_for(it.loan_id).sum(risk => risk.missing))
       <= stock.freezer_slots
-  }
-}
-
-// ## Following the plan, an hour at a time
-
-fn outlook_at(now: Moment, places: Map<Text, Place>, needs: List<Need>) -> Outlook {
-  var supplies = List<Supply>()
-  for tag, place in places {
-    piece = Piece { model_id: "pack", place }
-    supplies.push(planning.supply_of(tag, piece, always(), pack, now) else continue)
-  }
-
-  Outlook { now, calendar: always(), freezer_slots: 99, supplies, needs }
-}
-
-// Staff never put a pack in until the plan says so, and they skip that in the `busy_hours`. A
-// pantry whose packs are late waits for them.
-test "if staff follow the plan, a chill that they start late holds up no other booking" (
-  wishes: [Wish; 5],
-  busy_hours: [Soon; 4],
-) {
-  var places = Map.of(["G1", "G2", "G3", "G4", "G5"], tag => (Text(tag), Place.shelved))
-  var waiting = List<Need>()
-  for i, wish in wishes {
-    need = packs("{i}", wish.packs + 1, wish.pickup + 4, wish.pickup + 5 + 2 * wish.length)
-    if outlook_at(hour(0), places, waiting).obstacle([need]) is none { waiting.push(need) }
-  }
-
-  working = List.filled_by(25, n => hour(n)).filter(at => not busy_hours.any(n => hour(n) == at))
-  for n in 0..25 {
-    now = hour(n)
-    waiting.retain(need => now < need.due)
-    for tag in places.keys() {
-      match copy places[tag] {
-        :out(_, due) if due == now => places[tag] = :dirty(now)
-        :dirty(since) if since + 2h == now => places[tag] = :washed(now)
-        else => {}
-      }
-    }
-
-    plan = Forecast(outlook_at(now, places, waiting)).stints
-    for need in copy waiting {
-      tags = plan.filter(it => it.need.loan_id == need.loan_id).map(it => it.tag)
-      chill_start = working.first_where(at => at >= need.pickup - 4h) else panic("staff come back")
-      if chill_start + 4h != now { continue }
-      expect tags.count(tag => places[tag].condition(pack, now) is :ready) == need.quantity
-      for tag in tags { places[tag] = :out(need.loan_id, need.due) }
-      waiting.retain(it => it != need)
-    }
-
-    for stint in plan.filter(it => working.has(now) and it.need.hold(now).from <= now) {
-      if places[stint.tag].after(:chill, pack, now) is some(chilling) {
-        places[stint.tag] = chilling
-      }
-    }
   }
 }
 

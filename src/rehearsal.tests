@@ -1,93 +1,186 @@
-// Plays out generated days, an hour at a time, in which the freezer is too small or gear is late.
-// Staff and pantries do just as the desk's plan says, and nobody changes a booking.
+// Plays out generated days, an hour at a time. Staff and pantries do as the desk's plan says, and
+// nobody changes a booking.
+import ../share/gear { Recovery, Slots }
 import ../share/moves { Move }
 import ../share/terms { Terms }
 import ./counter
 import ./forecast { Forecast }
-import ./helpers { at }
-import ./outline
+import ./helpers { at, line, terms_for }
+import ./outline { Step }
+import ./outlook_helpers { Soon, Wish, pack }
 import ./pieces { Piece, Place }
 import ./planning
 import ./schedule
-import ./timeline { Span }
 import ./state { State }
-import ./state_helpers { Ask, Hour, packs_and_plates, put_booking }
+import ./state_helpers {
+  Ask, Hour, Rota, Workshop, desk_of_packs, is_in, packs_and_plates, put_booking,
+}
+import ./timeline { Span }
 
-type Room = Int where 1 <= it <= 9
-type Stock = Int where 2 <= it <= 9
+// When staff sign off a wash: once it has had its hours, or at the desk's "Wash by".
+type Washing = promptly | at_deadline
 
-// `on_track` has the waiting bookings that have been shown as on track at any time before their
-// pickup.
+// Staff are in as `rota` says, and leave the freezer alone in the `busy` hours. `booked` has every
+// booking that was accepted, and `collected` has when each went, and with how many pieces.
 type Rehearsal {
   db: State,
-  now: Moment = at(0, -4),
-  waiting: Map<Text, Terms> = Map(),
-  on_track: Set<Text> = Set(),
-}
-
-// There are `stock` clean pieces of each model, and plenty of room.
-fn Rehearsal.new(stock: Stock) -> Rehearsal {
-  places = List.filled(stock, Place.shelved)
-  Rehearsal { db: packs_and_plates(places, places, 99, 4) }
+  now: Moment,
+  rota: Rota? = none,
+  washing: Washing = :promptly,
+  busy: List<Moment> = [],
+  takes_spares_out: Bool = true,
+  booked: Map<Text, Terms> = Map(),
+  collected: Map<Text, (Moment, Int)> = Map(),
 }
 
 fn Rehearsal.plan(self) -> Forecast { Forecast(planning.outlook(@db, @now)) }
+
+fn Rehearsal.waiting(self) -> List<(Text, Terms)> {
+  @booked
+    .map((id, terms) => (id, terms))
+    .filter(((id, terms)) => @now < terms.due and not @collected.has(id))
+}
 
 fn Rehearsal.book(edit self, id: Str, wanted: Terms) {
   if wanted.pickup <= @now or not planning.can_promise(@db, @now, id, wanted) { return }
   before = @plan()
   put_booking(edit @db, id, wanted)
-  @waiting[id] = wanted
+  @booked[id] = wanted
   expect not @plan().is_worse_than(before)
 }
 
-fn Rehearsal.move(edit self, tag: Str, move: Move) {
-  piece = @db.piece(tag)
-  place = piece.place.after(move, @db.known_model(piece.model_id).recovery, @now)
-    else panic("the plan asks for what can be done")
-  @db.pieces.put(tag, Piece { ..piece, place })
+fn Rehearsal.left_in_full(self, id: Str, when: Moment) -> Bool {
+  @collected.get(id) == (when, @booked[id].lines.sum(it => it.quantity))
 }
 
-fn Rehearsal.check_in_and_wash(edit self) {
+// Does all that's due now. The freezer comes after the hand-overs, since a booking at the door
+// still has its room, and a hand-over can bring a wash forward.
+fn Rehearsal.work(edit self) {
+  @check_in()
+  if not is_in(@rota, @now) { return }
+  @wash()
+  @hand_over()
+  @wash()
+  if not @busy.has(@now) { @chill() }
+  expect @db.slots_in_use() <= @db.freezer_slots
+}
+
+fn Rehearsal.check_in(edit self) {
   for tag in @db.pieces.all().keys() {
-    match @db.piece(tag).place {
-      :out(_, back) if back == @now => @move(tag, :check_in)
-      :dirty(since) if since + 1h == @now => @move(tag, :wash)
-      else => {}
+    if @db.piece(tag).place is :out(_, back) and back == @now { @move(tag, :check_in) }
+  }
+}
+
+fn Rehearsal.wash(edit self) {
+  plan = @plan()
+  for tag in @db.pieces.all().keys() {
+    :dirty(since) = @db.piece(tag).place else continue
+    is_due = match @washing {
+      :promptly => since + @recovery_of(tag).washing() == @now
+      :at_deadline => @next_step(plan, tag) == :wash_by(@now)
     }
+
+    if is_due { @move(tag, :wash) }
   }
 }
 
 // A pantry comes when the last of its pieces is planned for, and not at all if there are none.
 fn Rehearsal.hand_over(edit self) {
-  for id, booked in copy @waiting {
+  for (id, terms) in @waiting() {
     stints = @plan().stints.filter(it => it.need.loan_id == id)
     if stints.map(it => max(it.need.pickup, @now)).max() != @now { continue }
     tags = stints.map(it => it.tag)
     expect tags.all(tag => @db.condition_of(tag, @now) == :ready)
-    if @on_track.has(id) {
-      expect @now == booked.pickup and tags.size == booked.lines.sum(it => it.quantity)
-    }
-
-    @db = counter.after_hand_over(@db, id, booked, tags, @now)
+    @db = counter.after_hand_over(@db, id, terms, tags, @now)
       else panic("a planned hand-over is refused")
-    _ = @waiting.swap_remove(id)
+    @collected[id] = (@now, tags.size)
   }
 }
 
-// Each piece goes in at its deadline, and every spare comes out.
+// Each piece goes in at its deadline, which the desk has to be showing as its next step.
 fn Rehearsal.chill(edit self) {
-  (stints, calendar) = (@plan().stints, @db.calendar(@now))
+  (plan, calendar) = (@plan(), @db.calendar(@now))
   for tag in @db.pieces.all().keys() {
-    is_wanted_in = stints.first_where(it => it.tag == tag) is some(stint)
-      and outline.chill_by(stint.need, calendar, @now) is some(from)
-      and from <= @now
-    if is_wanted_in != (@db.piece(tag).place is :chilling(_)) {
-      @move(tag, if is_wanted_in { :chill } else { :take_out })
+    is_inside = @db.piece(tag).place is :chilling(_)
+    need = plan.stints.first_where(it => it.tag == tag)?.need
+    if need is some(next)
+        and outline.chill_by(next, calendar, @now) is some(from)
+        and from <= @now {
+      if is_inside { continue }
+      expect @next_step(plan, tag) == :chill_by(@now)
+      @move(tag, :chill)
+    } else if is_inside and @takes_spares_out {
+      @move(tag, :take_out)
     }
   }
+}
 
-  expect @db.slots_in_use() <= @db.freezer_slots
+fn Rehearsal.next_step(self, plan: Forecast, tag: Str) -> Step? {
+  needs = plan.stints.filter(it => it.tag == tag).map(it => it.need)
+  outline.next_step(@db.piece(tag).place, @db.calendar(@now), @recovery_of(tag), needs, @now)
+}
+
+fn Rehearsal.move(edit self, tag: Str, move: Move) {
+  piece = @db.piece(tag)
+  place = piece.place.after(move, @recovery_of(tag), @now)
+    else panic("the plan asks for what can be done")
+  @db.pieces.put(tag, Piece { ..piece, place })
+}
+
+fn Rehearsal.recovery_of(self, tag: Str) -> Recovery {
+  @db.known_model(@db.piece(tag).model_id).recovery
+}
+
+// ## When there's enough for everyone
+
+test "staff who do just as the desk says, in open hours, serve every booking that was accepted" (
+  shop: Workshop,
+) {
+  var day = Rehearsal { db: shop.saved(), now: shop.now(), rota: shop.rota, washing: :at_deadline }
+  for i, wanted in shop.wanted() { day.book("{i}", wanted) }
+  while not day.waiting().is_empty() {
+    day.work()
+    if is_in(shop.rota, day.now) { expect day.plan().risks.is_empty() }
+    day.now += 1h
+  }
+
+  expect day.booked.all((id, terms) => day.left_in_full(id, terms.pickup))
+}
+
+test "if staff follow the plan, a chill that they start late holds up no other booking" (
+  wishes: [Wish; 5],
+  busy_hours: [Soon; 4],
+  takes_spares_out: Bool,
+) {
+  (db, busy) = (desk_of_packs(pack, [Place.shelved; 5], 99), busy_hours.map(hour => at(0, hour)))
+  var day = Rehearsal { db, now: at(0, 0), busy, takes_spares_out }
+  for i, wish in wishes {
+    pickup = at(0, wish.pickup + 4)
+    due = pickup + 1h * (1 + 2 * wish.length)
+    day.book("{i}", terms_for(pickup, due, [line("gel", wish.packs + 1)]))
+  }
+
+  while not day.waiting().is_empty() {
+    day.work()
+    day.now += 1h
+  }
+
+  for id, terms in day.booked {
+    var start = terms.pickup - 4h
+    while busy.has(start) { start += 1h }
+    if start + 4h < terms.due { expect day.left_in_full(id, start + 4h) }
+  }
+}
+
+// ## When the freezer is too small, or gear is late
+
+type Room = Int where 1 <= it <= 9
+type Stock = Int where 2 <= it <= 9
+
+// There are `stock` clean pieces of each model, with just time to chill them for the first pickup.
+fn early_start(stock: Stock, room: Slots) -> Rehearsal {
+  places = List.filled(stock, Place.shelved)
+  Rehearsal { db: packs_and_plates(places, places, room, 4), now: at(0, -4) }
 }
 
 // A booking that's past its pickup keeps any room that it has until its return time, however soon
@@ -111,21 +204,28 @@ fn Rehearsal.keeps_room_past_its_plan(self, plan: Forecast) -> Bool {
   })
 }
 
-fn Rehearsal.work_for_an_hour(edit self) {
-  now = @now
-  @waiting.retain((_, booked) => now < booked.due)
-  @check_in_and_wash()
-  @hand_over()
-  @chill()
-  plan = @plan()
-  is_held_up = @keeps_room_past_its_plan(plan)
-  if is_held_up { @on_track = Set() }
-  for id, booked in @waiting {
-    if now < booked.pickup and not is_held_up and not plan.is_at_risk(id) { @on_track.add(id) }
-    if @on_track.has(id) { expect now < booked.pickup }
-  }
+// Plays to the end, while one of `later` is booked each hour. A booking that's shown as on track at
+// any time before its pickup has to leave in full at that pickup.
+fn expect_on_track_leaves(edit day: Rehearsal, later: [Ask]) {
+  var on_track = Set<Text>(), hour = 0
+  while hour < later.size or not day.waiting().is_empty() {
+    if later.get(hour) is some(ask) { day.book("later {hour}", ask.terms()) }
+    day.work()
+    for id in on_track {
+      if day.collected.has(id) { expect day.left_in_full(id, day.booked[id].pickup) }
+    }
 
-  @now += 1h
+    plan = day.plan()
+    is_held_up = day.keeps_room_past_its_plan(plan)
+    if is_held_up { on_track = Set() }
+    for (id, terms) in day.waiting() {
+      if day.now < terms.pickup and not is_held_up and not plan.is_at_risk(id) { on_track.add(id) }
+      if on_track.has(id) { expect day.now < terms.pickup }
+    }
+
+    day.now += 1h
+    hour += 1
+  }
 }
 
 test "in a freezer that has shrunk, every planned chill fits, and what's on track leaves in full" (
@@ -133,10 +233,10 @@ test "in a freezer that has shrunk, every planned chill fits, and what's on trac
   asks: [Ask; 6],
   room: Room,
 ) {
-  var day = Rehearsal(stock)
+  var day = early_start(stock, 99)
   for i, ask in asks { day.book("{i}", ask.terms()) }
   day.db.freezer_slots = room
-  while not day.waiting.is_empty() { day.work_for_an_hour() }
+  expect_on_track_leaves(edit day, [])
 }
 
 // Some packs turn out to be away, and bookings keep coming in.
@@ -147,17 +247,11 @@ test "after a late return, every planned chill fits, and what's on track leaves 
   returns: [Hour; 3],
   later: [Ask; 4],
 ) {
-  var day = Rehearsal(stock)
-  day.db.freezer_slots = room
+  var day = early_start(stock, room)
   for i, ask in earlier { day.book("{i}", ask.terms()) }
-  for i, hour in returns.first_items(stock) {
-    day.db.pieces.put("G-{i}", Piece { model_id: "gel", place: :out("late", at(0, hour - 4)) })
+  for i, hours in returns.first_items(stock) {
+    day.db.pieces.put("G-{i}", Piece { model_id: "gel", place: :out("late", day.now + 1h * hours) })
   }
 
-  for i, ask in later {
-    day.book("later {i}", ask.terms())
-    day.work_for_an_hour()
-  }
-
-  while not day.waiting.is_empty() { day.work_for_an_hour() }
+  expect_on_track_leaves(edit day, later)
 }

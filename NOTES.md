@@ -1,5 +1,17 @@
 # Notes
 
+## Open questions
+Narrowing the generated tests' exceptions showed two things that the program has been doing. Either
+can be mended only by changing an answer, so both are as they were.
+- When an uncollected booking lapses, may one that it had crowded out then go ahead of one that's on
+  track? The first rule on freezer room says no, but a missed chill is only recorded at a hand-over.
+  Say there are 2 slots, and three bookings of 2 packs. A isn't collected on Wednesday, so B lacks
+  room for Thursday at 09:00. A lapses at 10:00, B keeps the room until Saturday, and C is flagged
+  for Friday. B can take C's chilled pieces in the same way.
+- May room that's given up flag a later booking when nobody ends up with it? It's first offered to an
+  earlier booking, which takes the later one's share too. If that then loses it to gear that's past
+  its pickup, the later one doesn't get its share back.
+
 ## Rules that always hold
 
 ### Who may do what

@@ -10,10 +10,11 @@ import ./outline { Step }
 import ./outlook_helpers { Soon, Wish, pack }
 import ./pieces { Piece, Place }
 import ./planning
-import ./schedule
+import ./schedule { Need, Outlook }
 import ./state { State }
 import ./state_helpers {
-  Ask, Hour, Rota, Workshop, desk_of_packs, is_in, packs_and_plates, put_booking,
+  Ask, Hour, Rota, Workshop, desk_of_packs, is_in, packs_and_plates, pieces_in, put_booking,
+  room_of,
 }
 import ./timeline { Span }
 
@@ -184,30 +185,52 @@ fn early_start(stock: Stock, room: Slots) -> Rehearsal {
 }
 
 // A booking that's past its pickup keeps any room that it has until its return time, however soon
-// it's planned for. That can cost another booking its chill with no notice (NOTES.md).
-fn Rehearsal.keeps_room_past_its_plan(self, plan: Forecast) -> Bool {
-  needs = planning.outlook(@db, @now).needs
-  longest = needs.map(need => Span {
-    ..need.chill(@now),
-    until: if need.pickup <= @now or plan.is_at_risk(need.loan_id) {
-      need.due
-    } else {
-      need.pickup
-    },
+// it's planned for (NOTES.md). This is that extra room, wherever the freezer may not have it to
+// spare. For one that has been `delayed` by another's, all the time since its pickup is extra.
+fn overstays(outlook: Outlook, plan: Forecast, delayed: [Need]) -> List<Span> {
+  now = outlook.now
+  longest = outlook.needs.map(need => Span {
+    ..need.chill(now),
+    until: if need.pickup <= now or plan.is_at_risk(need.loan_id) { need.due } else { need.pickup },
   })
 
-  needs.any(need => {
-    has_room = not plan.limits.any(it => it.is_for(need) and it.pieces == 0)
+  stays = outlook.needs.filter(need => need.pickup <= now).map(need => {
     planned = plan.stints.filter(it => it.need.loan_id == need.loan_id).map(it => it.need.pickup)
-    rest = Span { from: max(@now, planned.max() else @now), until: need.due, amount: 0 }
-    need.pickup <= @now and has_room and schedule.peak(longest, rest) > @db.freezer_slots
+    is_delayed = delayed.any(it => it.loan_id == need.loan_id)
+    from = if is_delayed { now } else { max(now, planned.max() else now) }
+    Span { from, until: need.due, amount: room_of(plan, need) * need.recovery.freezer_slots }
   })
+
+  stays.filter(stay => schedule.peak(longest, stay) > outlook.freezer_slots)
+}
+
+// The lines that lack room, and no more of it than the overstays account for.
+fn crowded_out(outlook: Outlook, plan: Forecast, delayed: [Need]) -> List<Need> {
+  taken = overstays(outlook, plan, delayed)
+  outlook.needs.filter(need => 0 < need.quantity - room_of(plan, need) <= pieces_in(taken, need))
+}
+
+// The lines that are short of no more pieces than `delayed` lines could have gone ahead and taken.
+fn left_short(plan: Forecast, delayed: [Need]) -> List<Need> {
+  short = plan.risks.filter(risk => {
+    Need { loan_id, model_id, pickup, in_by, .. } = risk.need
+    ahead = delayed.filter(it => {
+      it.loan_id != loan_id
+        and it.model_id == model_id
+        and it.pickup <= pickup
+        and in_by < it.recovered
+    })
+
+    risk.cause is not :no_room and risk.missing <= ahead.sum(it => it.quantity)
+  })
+
+  short.map(risk => risk.need)
 }
 
 // Plays to the end, while one of `later` is booked each hour. A booking that's shown as on track at
-// any time before its pickup has to leave in full at that pickup.
+// any time before its pickup has to leave in full at that pickup, unless an overstay is in its way.
 fn expect_on_track_leaves(edit day: Rehearsal, later: [Ask]) {
-  var on_track = Set<Text>(), hour = 0
+  var on_track = Set<Text>(), delayed = List<Need>(), hour = 0
   while hour < later.size or not day.waiting().is_empty() {
     if later.get(hour) is some(ask) { day.book("later {hour}", ask.terms()) }
     day.work()
@@ -216,10 +239,14 @@ fn expect_on_track_leaves(edit day: Rehearsal, later: [Ask]) {
     }
 
     plan = day.plan()
-    is_held_up = day.keeps_room_past_its_plan(plan)
-    if is_held_up { on_track = Set() }
+    crowded = crowded_out(planning.outlook(day.db, day.now), plan, delayed)
+    for need in crowded + left_short(plan, delayed) {
+      _ = on_track.swap_remove(need.loan_id)
+      if not delayed.has(need) { delayed.push(need) }
+    }
+
     for (id, terms) in day.waiting() {
-      if day.now < terms.pickup and not is_held_up and not plan.is_at_risk(id) { on_track.add(id) }
+      if day.now < terms.pickup and not plan.is_at_risk(id) { on_track.add(id) }
       if on_track.has(id) { expect day.now < terms.pickup }
     }
 
@@ -239,14 +266,8 @@ test "in a freezer that has shrunk, every planned chill fits, and what's on trac
   expect_on_track_leaves(edit day, [])
 }
 
-// Some packs turn out to be away, and bookings keep coming in.
-test "after a late return, every planned chill fits, and what's on track leaves in full" (
-  stock: Stock,
-  room: Room,
-  earlier: [Ask; 3],
-  returns: [Hour; 3],
-  later: [Ask; 4],
-) {
+// Some packs turn out to be away for so many hours, and bookings keep coming in.
+fn play_late_returns(stock: Stock, room: Room, earlier: [Ask], returns: [Hour], later: [Ask]) {
   var day = early_start(stock, room)
   for i, ask in earlier { day.book("{i}", ask.terms()) }
   for i, hours in returns.first_items(stock) {
@@ -254,4 +275,22 @@ test "after a late return, every planned chill fits, and what's on track leaves 
   }
 
   expect_on_track_leaves(edit day, later)
+}
+
+test "after a late return, every planned chill fits, and what's on track leaves in full" (
+  stock: Stock,
+  room: Room,
+  earlier: [Ask; 3],
+  returns: [Hour; 3],
+  later: [Ask; 4],
+) {
+  play_late_returns(stock, room, earlier, returns, later)
+}
+
+// Generated days rarely come to this, which is the open question in NOTES.md. In the first, the
+// booking that was crowded out then takes a third one's room, and in the second, its chilled pack.
+test "when an overstay lapses, only those that are behind the booking it delayed fall short" {
+  play_late_returns(3, 2, [Ask(2, 0, 2, 6), Ask(1, 0, 6, 8), Ask(0, 1, 10, 1)], [8, 8, 8], [])
+  (first, later) = (Ask(1, 0, 0, 3), [Ask(1, 0, 11, 1), Ask(1, 0, 8, 1)])
+  play_late_returns(3, 2, [first, first, Ask(1, 0, 7, 1)], [0, 7, 0], later)
 }

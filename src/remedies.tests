@@ -10,9 +10,12 @@ import ./forecast { Forecast }
 import ./helpers { at, cooler_with, gel_pack, ice_plate, line, terms_for }
 import ./pieces { Piece, Place }
 import ./planning
-import ./schedule { Need, RoomLimit }
+import ./schedule { Need, Outlook, Wait }
 import ./state { Loan, State, empty_desk }
-import ./state_helpers { Ask, Hour, Rota, desk_of_packs, is_in, packs_and_plates, put_booking }
+import ./state_helpers {
+  Ask, Hour, Rota, desk_of_packs, is_in, packs_and_plates, pieces_in, put_booking, room_of,
+}
+import ./timeline { Span }
 
 type Room = Int where 2 <= it <= 9
 type Index = Int where 0 <= it <= 3
@@ -34,6 +37,12 @@ fn Desk.saved(self) -> State {
   db
 }
 
+fn Desk.saved_with_or_without_room(self) -> State {
+  var db = @saved()
+  db.freezer_slots = each(@room, 99)
+  db
+}
+
 fn Spot.place(self) -> Place {
   match self {
     :shelved => :shelved
@@ -46,10 +55,6 @@ fn Spot.place(self) -> Place {
 }
 
 fn forecast_of(db: State) -> Forecast { Forecast(planning.outlook(db, now())) }
-
-fn missing(forecast: Forecast, loan_id: Str, model_id: Str) -> Int {
-  forecast.risks_for(loan_id).filter(it => it.need.model_id == model_id).sum(it => it.missing)
-}
 
 // Returns the desk after staff have made the change, or none if it's refused.
 fn changed(before: State, id: Str, booked: Terms, wanted: Terms) -> State? {
@@ -69,75 +74,149 @@ fn handed_over(before: State, id: Str, booked: Terms) -> State? {
   counter.after_hand_over(before, id, booked, going, now())
 }
 
-// No other booking is shorter than it was. The one exception is that gear which was given up goes
-// to an earlier pickup that was short of it, and that may then hold it past a later one's turn.
-// Room that was given up may do the same, and a wait that comes of either may cost someone their
-// room. So the callers also try a freezer with plenty.
-fn expect_takes_nothing(before: State, after: State, id: Str) {
-  (earlier, later) = (forecast_of(before), forecast_of(after))
-  if has_passed_room_on(before, after) { return }
-  others = planning.outlook(after, now()).without(id).needs
-  has_new_wait = starts_a_wait(before, after, id)
-  for need in others {
-    if has_new_wait and later.risks.any(it => it.need == need and it.cause is :no_room) { continue }
-    ahead = others.filter(it => it.model_id == need.model_id and it.pickup <= need.pickup)
-    gained = ahead.sum(it => max(0, planned(later, it) - planned(earlier, it)))
-    expect missing(later, need.loan_id, need.model_id)
-      <= missing(earlier, need.loan_id, need.model_id) + gained
+// ## What may be lost to another booking
+// A change or a hand-over takes nothing from anyone. But what it gives up goes to the lines that
+// lacked it, which may hold it past another's turn, or start to wait for it. So a line is let off
+// just as many pieces as those could take from it.
+
+// A desk before and after the booking `id` has been changed or handed over.
+data Outcome { id: Text, before: Outlook, after: Outlook, earlier: Forecast, later: Forecast }
+
+fn Outcome.new(db_before: State, db_after: State, id: Str) -> Outcome {
+  (before, after) = (planning.outlook(db_before, now()), planning.outlook(db_after, now()))
+  Outcome { id, earlier: Forecast(before), later: Forecast(after), before, after }
+}
+
+fn Outcome.others(self) -> List<Need> { @after.without(@id).needs }
+
+fn Outcome.expect_takes_nothing(self) {
+  // This booking's own line can gain pieces only if lack of room had kept it from them.
+  takers = @after.needs.filter(it => it.loan_id != @id or has_lacked_room(@earlier, it))
+  for need in @others() {
+    expect room_of(@earlier, need) - room_of(@later, need) <= @room_displaced(need)
+    if is_flagged_for_room(@later, need) { continue }
+    expect missing(@later, need) <= missing(@earlier, need) + @pieces_displaced(need, takers)
   }
 }
 
-// Whether a line that lacked room now has more of it, or all that it asks for.
-fn has_passed_room_on(before: State, after: State) -> Bool {
-  (earlier, later) = (forecast_of(before).limits, forecast_of(after).limits)
-  planning.outlook(after, now()).needs.any(need => {
-    room = room_of(need, later)
-    earlier.any(it => it.is_for(need) and (room > it.pieces or room == need.quantity))
-  })
-}
-
-// Whether another booking now waits for late pieces when it didn't, or for longer.
-fn starts_a_wait(before: State, after: State, id: Str) -> Bool {
-  earlier = planning.outlook(before, now()).waits
-  planning.outlook(after, now()).without(id).waits.any(wait => {
-    not earlier.any(it => it.loan_id == wait.loan_id and it.room.until >= wait.room.until)
-  })
-}
-
-fn room_of(need: Need, limits: [RoomLimit]) -> Int {
-  min(need.quantity, limits.first_where(it => it.is_for(need))?.pieces else need.quantity)
-}
-
-// What a change asks for anew leaves no other booking shorter, unless what it gives up starts a
-// wait.
-fn expect_new_gear_takes_nothing(before: State, after: State, id: Str) {
-  if starts_a_wait(before, after, id) { return }
-  (had, changed_to) = (planning.outlook(before, now()).needs, planning.outlook(after, now()))
-  needs = changed_to.needs.filter(need => {
-    had.any(it => {
-      (it.loan_id, it.model_id, it.pickup) == (need.loan_id, need.model_id, need.pickup)
-        and need.quantity <= it.quantity
-        and need.due <= it.due
-    })
-  })
-
-  (earlier, kept, later) =
-    (forecast_of(before), Forecast(Outlook { ..changed_to, needs }), Forecast(changed_to))
-  for Need { loan_id, model_id, .. } in needs.filter(it => it.loan_id != id) {
-    expect missing(later, loan_id, model_id)
-      <= max(missing(earlier, loan_id, model_id), missing(kept, loan_id, model_id))
+// What's asked for anew leaves no other line shorter than the giving up alone would.
+fn Outcome.expect_new_gear_takes_nothing(self) {
+  kept = Forecast(Outlook { ..@after, needs: @after.needs.filter(it => not @is_new(it)) })
+  for need in @others() {
+    expect missing(@later, need)
+      <= max(missing(@earlier, need), missing(kept, need)) + @lost_to_others_waits(need)
   }
 }
 
-fn Desk.saved_with_or_without_room(self) -> State {
-  var db = @saved()
-  db.freezer_slots = each(@room, 99)
-  db
+// A line that has only been cut can still lose out to one that the freed room went to.
+fn Outcome.expect_ends_shortage(self, model_id: Str) {
+  need = @after.needs.first_where(it => it.loan_id == @id and it.model_id == model_id) else return
+  excused = if @is_new(need) {
+    @lost_to_others_waits(need)
+  } else if is_flagged_for_room(@later, need) {
+    @room_displaced(need)
+  } else {
+    @pieces_displaced(need, @others().filter(it => @room_gained(it) > 0))
+  }
+
+  expect missing(@later, need) <= excused
 }
 
-fn planned(forecast: Forecast, need: Need) -> Int {
-  forecast.stints.count(it => it.need.loan_id == need.loan_id and it.need.model_id == need.model_id)
+fn Outcome.is_new(self, need: Need) -> Bool {
+  not @before.needs.any(it => {
+    (it.loan_id, it.model_id, it.pickup) == (need.loan_id, need.model_id, need.pickup)
+      and need.quantity <= it.quantity
+      and need.due <= it.due
+  })
 }
+
+// How many pieces have newly gone to those of `takers` that collect no later than this line. If it
+// lacks room, it also gives way to any line whose chill is under way.
+fn Outcome.pieces_displaced(self, need: Need, takers: [Need]) -> Int {
+  rivals = @after.needs.filter(it => it.model_id == need.model_id and it != need)
+  ahead = rivals.filter(it => {
+    (takers.has(it) and it.pickup <= need.pickup)
+      or (has_lacked_room(@later, need) and it.in_by < now())
+  })
+
+  ahead.sum(it => @pieces_gained(it))
+}
+
+// A piece that's in time is a gain even if it takes the place of a late one.
+fn Outcome.pieces_gained(self, need: Need) -> Int {
+  (had, has) = (collections(@earlier, need), collections(@later, need))
+  in_time = has.count(it => it == need.pickup) - had.count(it => it == need.pickup)
+  max(0, max(has.size - had.size, in_time))
+}
+
+// How many of a line's pieces may have lost their room, to a new wait or to a line that's served
+// first and lacked it. This booking's own wait counts only if some line has gained room.
+fn Outcome.room_displaced(self, need: Need) -> Int {
+  has_freed_room = @after.needs.any(it => @room_gained(it) > 0)
+  var taken = @extra_time(@after.waits.filter(it => it.loan_id != @id or has_freed_room))
+  position = @after.needs.find(need) else never
+  for i, other in @after.needs {
+    if i == position { continue }
+    amount = @room_offered(other) * other.recovery.freezer_slots
+    if i < position or other.pickup <= now() { taken.push(Span { ..stay_of(other), amount }) }
+    taken += @after.waits
+      .filter(it => it.loan_id == other.loan_id and it.model_id == other.model_id)
+      .map(it => Span { ..it.room, amount })
+  }
+
+  pieces_in(taken, need)
+}
+
+fn Outcome.lost_to_others_waits(self, need: Need) -> Int {
+  if not is_flagged_for_room(@later, need) { return 0 }
+  pieces_in(@extra_time(@after.without(@id).waits), need)
+}
+
+// The room that these hold at times when their bookings weren't waiting before.
+fn Outcome.extra_time(self, waits: [Wait]) -> List<Span> {
+  waits.map(wait => {
+    from = @before.waits.first_where(it => it.loan_id == wait.loan_id)?.room.until
+    Span { ..wait.room, from: from else wait.room.from, amount: wait.slots_held }
+  })
+}
+
+// Freed room is offered to a line that lacks it at that time, even if that then loses it again to
+// gear that's staying on. Any other line counts just for what it has gained.
+fn Outcome.room_offered(self, need: Need) -> Int {
+  freed = @before.needs.filter(it => not @after.needs.has(it)).map(stay_of)
+    + @before.waits.filter(it => not @after.waits.has(it)).map(it => it.room)
+  if schedule.peak(freed, stay_of(need)) == 0 { return @room_gained(need) }
+  need.quantity - room_of(@earlier, need)
+}
+
+fn Outcome.room_gained(self, need: Need) -> Int {
+  max(0, room_of(@later, need) - room_of(@earlier, need))
+}
+
+// All of a line's time in the freezer, including any that has passed.
+fn stay_of(need: Need) -> Span { Span { ..need.chill(now()), from: need.in_by } }
+
+fn missing(forecast: Forecast, need: Need) -> Int {
+  forecast.risks.filter(it => it.need == need).sum(it => it.missing)
+}
+
+fn is_flagged_for_room(forecast: Forecast, need: Need) -> Bool {
+  forecast.risks.any(it => it.need == need and it.cause is :no_room)
+}
+
+fn has_lacked_room(forecast: Forecast, need: Need) -> Bool {
+  forecast.limits.any(it => it.is_for(need))
+}
+
+// When each piece that's planned for a line is to be collected.
+fn collections(forecast: Forecast, need: Need) -> List<Moment> {
+  planned = forecast.stints.map(it => it.need)
+  planned
+    .filter(it => it.loan_id == need.loan_id and it.model_id == need.model_id)
+    .map(it => it.pickup)
+}
+
+// ## On generated desks
 
 test "an accepted booking is on track, and puts no other at risk" (desk: Desk, ask: Ask) {
   before = desk.saved()
@@ -156,27 +235,43 @@ test "an accepted change takes nothing from another booking" (
   (before, booked) = (desk.saved_with_or_without_room(), desk.asks[which])
   wanted = Ask { ..ask, pickup: if keeps_pickup { booked.pickup } else { ask.pickup } }
   after = changed(before, "{which}", booked.terms(), wanted.terms()) else return
-  expect_takes_nothing(before, after, "{which}")
-  expect_new_gear_takes_nothing(before, after, "{which}")
+  outcome = Outcome(before, after, "{which}")
+  outcome.expect_takes_nothing()
+  outcome.expect_new_gear_takes_nothing()
 }
 
-test "every remedy is accepted, ends its shortage and takes nothing from another booking" (
-  desk: Desk,
-) {
+fn expect_remedies_work(desk: Desk) {
   before = desk.saved_with_or_without_room()
   for risk in forecast_of(before).risks {
     id = risk.need.loan_id
     booked = desk.asks[id.to_int() else never].terms()
     for remedy in remedies_for(before.models, planning.outlook(before, now()), booked, risk) {
       after = changed(before, id, booked, remedy.terms) else panic("a remedy was refused")
-      expect missing(forecast_of(after), id, risk.need.model_id) == 0
-        or (remedy.fix is not :pick_up_later(_) and has_passed_room_on(before, after))
-        or starts_a_wait(before, after, id)
       if remedy.fix is :pick_up_later(later) { expect is_in(desk.rota, later) }
-      expect_takes_nothing(before, after, id)
-      expect_new_gear_takes_nothing(before, after, id)
+      outcome = Outcome(before, after, id)
+      outcome.expect_ends_shortage(risk.need.model_id)
+      outcome.expect_takes_nothing()
+      outcome.expect_new_gear_takes_nothing()
     }
   }
+}
+
+test "every remedy is accepted, ends its shortage and takes nothing from another booking" (
+  desk: Desk,
+) {
+  expect_remedies_work(desk)
+}
+
+// Generated desks rarely come to this. A remedy frees room, and the lines that it's offered to take
+// a later one's share, though gear that's past its pickup then leaves them without it.
+test "a remedy's freed room may cost a later booking its own, and still no more than that" {
+  asks = each(
+    [Ask(3, 0, 5, 1), Ask(1, 0, 4, 1), Ask(1, 1, 3, 1), Ask(0, 1, 1, 3)],
+    [Ask(1, 1, 9, 1), Ask(1, 1, 10, 1), Ask(1, 0, 11, 1), Ask(1, 0, 2, 7)],
+  )
+  var desk = Desk { packs: [Spot.frozen; 4], plates: [Spot.frozen; 3], room: 3, asks }
+  for edit ask in desk.asks { ask.lists_plates_first = true }
+  expect_remedies_work(desk)
 }
 
 type Day = Int where 0 <= it <= 3
@@ -220,14 +315,16 @@ test "a hand-over that's allowed takes no piece from another booking" (desk: Des
     if ask.terms().due <= now() { continue }
     var before = copy saved
     var after = handed_over(before, "{which}", ask.terms()) else continue
-    expect_takes_nothing(before, after, "{which}")
+    Outcome(before, after, "{which}").expect_takes_nothing()
     if ask.terms().pickup - 2h <= now() { continue }
     before.freezer_slots = 99
     after.freezer_slots = 99
     after.missed_chills = []
-    expect_takes_nothing(before, after, "{which}")
+    Outcome(before, after, "{which}").expect_takes_nothing()
   }
 }
+
+// ## By hand
 
 test "a pack that's given up goes to the earlier pickup, though a later one then falls short" {
   two = Ask { packs: 2, plates: 0, pickup: 4, length: 1 }

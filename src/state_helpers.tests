@@ -4,9 +4,12 @@ import server/private_rows { Private }
 import ../share/gear { Line, Model, Quantity, Recovery, Slots }
 import ../share/opening { OpeningHours, Shift }
 import ../share/terms { Terms }
+import ./forecast { Forecast }
 import ./helpers { at, date, gel_pack, ice_plate, line, terms_for }
 import ./pieces { Piece, Place }
+import ./schedule { Need }
 import ./state { Loan, State, empty_desk }
+import ./timeline { Span }
 
 // There's a gel pack in each of `places`, and they're tagged from G-0 on. Their model's id is
 // "gel".
@@ -53,6 +56,10 @@ pub data Ask {
   lists_plates_first: Bool = false,
 }
 
+pub fn Ask.new(packs: Count, plates: Count, pickup: Hour, length: LoanLength) -> Ask {
+  Ask { packs, plates, pickup, length }
+}
+
 pub fn Ask.terms(self) -> Terms {
   var lines = List<Line>()
   if Quantity.of(@packs) is some(packs) { lines.push(line("gel", packs)) }
@@ -60,6 +67,19 @@ pub fn Ask.terms(self) -> Terms {
   if lines.is_empty() { lines.push(line("gel", 1)) }
   if @lists_plates_first { lines.reverse() }
   terms_for(at(0, @pickup), at(0, @pickup + @length), lines)
+}
+
+// ## Freezer room
+
+// How many of a line's pieces have room.
+pub fn room_of(forecast: Forecast, need: Need) -> Int {
+  min(need.quantity, forecast.limits.first_where(it => it.is_for(need))?.pieces else need.quantity)
+}
+
+// How many of a line's pieces would need the room that's `taken` during its chill.
+pub fn pieces_in(taken: [Span], need: Need) -> Int {
+  chill = Span { from: need.in_by, until: need.pickup, amount: 0 }
+  schedule.peak(taken, chill).ceil_div(need.recovery.freezer_slots)
 }
 
 // ## Opening hours

@@ -6,9 +6,11 @@ import ../share/terms { Terms }
 import ./access
 import ./bookings { Booking }
 import ./forecast { Forecast }
+import ./missed_chills
 import ./pieces { Piece }
 import ./planning
 import ./schedule { Need, Outlook }
+import ./sharing { share_pieces_only }
 import ./state { Loan, State, inside }
 
 // The pieces of one model that could go out now. The first `quantity` of them are suggested.
@@ -73,7 +75,7 @@ export mutation hand_over(
     fail calls.invalid("Another booking needs that gear first. Hand over fewer, or wait.")
   }
 
-  db.missed_chills = forecast.missed_chills(planning.outlook(before, tx.now))
+  db.missed_chills = missed_chills.so_far(planning.outlook(before, tx.now))
 }
 
 // A hand-over only frees room, so it's judged with the room shared out as it was. A booking that
@@ -92,11 +94,13 @@ fn takes_needed_gear(before: State, after: State, now: Moment, id: Str, tags: [T
 
   with_fewer = Outlook { ..outlook, needs }
   early = needs.filter(it => it.loan_id == id and now < it.hold(now).from).map(it => it.model_id)
-  limits = Forecast(outlook).limits
-  [copy limits, limits.filter(it => not early.has(it.model_id))].any(room => {
-    later = Forecast.of_pieces(afterward, room)
-    later.is_worse_than(Forecast.of_pieces(outlook, room))
-      and later.is_worse_than(Forecast.of_pieces(with_fewer, room))
+  rations = Forecast(outlook).rations
+  var lifted = copy rations
+  lifted.retain((line, _) => not early.has(line.model_id))
+  [rations, lifted].any(room => {
+    later = share_pieces_only(afterward, room)
+    later.is_worse_than(share_pieces_only(outlook, room))
+      and later.is_worse_than(share_pieces_only(with_fewer, room))
   })
 }
 

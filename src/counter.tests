@@ -20,7 +20,7 @@ pub fn after_hand_over(before: State, id: Str, booked: Terms, tags: [Text], now:
   }
 
   db.loans.put(id, Private("east", Loan { terms: booked, note: "", stage: :out }))
-  db.missed_chills = forecast.missed_chills(planning.outlook(before, now))
+  db.missed_chills = missed_chills.so_far(planning.outlook(before, now))
   if takes_needed_gear(before, db, now, id, tags) { none } else { db }
 }
 

@@ -7,7 +7,7 @@
 import ./schedule { Need }
 
 // A line of a booking, and the most pieces of it that may have room. A lower `rank` booked earlier.
-pub data Request { need: Need, rank: Int, limit: Int? }
+pub data Request { need: Need, rank: Int, ration: Int? }
 
 // `room` of a line's pieces, each of `slots`, are in the freezer for the `starts` in first..end.
 data Chill { rank: Int, room: Int, slots: Int, first: Int, end: Int }
@@ -27,8 +27,8 @@ pub fn Freezer.new(slots: Int, requests: [Request]) -> Freezer {
   var starts = requests.map(it => it.need.in_by).sorted()
   starts.dedup()
   var freezer = Freezer { slots, taken: List.filled(starts.size, 0), starts }
-  for Request { need, rank, limit } in requests {
-    room = min(need.quantity, limit else need.quantity)
+  for Request { need, rank, ration } in requests {
+    room = min(need.quantity, ration else need.quantity)
     (first, end) = (freezer.starts_before(need.in_by), freezer.starts_before(need.pickup))
     chill = Chill { rank, room, slots: need.recovery.freezer_slots, first, end }
     freezer.add(chill, 1)

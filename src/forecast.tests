@@ -1,6 +1,7 @@
 import ./outlook_helpers { Few, Soon, Wish, always, hour, outlook, pack, packs, small_stock }
 import ./pieces { Piece, Place }
 import ./planning
+import ./schedule { Supply }
 
 fn risks_in(stock: Outlook) -> List<(Text, Int, Cause)> {
   Forecast(stock).risks.map(risk => (risk.need.loan_id, risk.missing, risk.cause))

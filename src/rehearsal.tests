@@ -14,7 +14,6 @@ import ./schedule { Need, Outlook }
 import ./state { State }
 import ./state_helpers {
   Ask, Hour, Rota, Workshop, desk_of_packs, is_in, packs_and_plates, pieces_in, put_booking,
-  room_of,
 }
 import ./timeline { Span }
 
@@ -198,7 +197,7 @@ fn overstays(outlook: Outlook, plan: Forecast, delayed: [Need]) -> List<Span> {
     planned = plan.stints.filter(it => it.need.loan_id == need.loan_id).map(it => it.need.pickup)
     is_delayed = delayed.any(it => it.loan_id == need.loan_id)
     from = if is_delayed { now } else { max(now, planned.max() else now) }
-    Span { from, until: need.due, amount: room_of(plan, need) * need.recovery.freezer_slots }
+    Span { from, until: need.due, amount: plan.room_for(need) * need.recovery.freezer_slots }
   })
 
   stays.filter(stay => schedule.peak(longest, stay) > outlook.freezer_slots)
@@ -207,7 +206,7 @@ fn overstays(outlook: Outlook, plan: Forecast, delayed: [Need]) -> List<Span> {
 // The lines that lack room, and no more of it than the overstays account for.
 fn crowded_out(outlook: Outlook, plan: Forecast, delayed: [Need]) -> List<Need> {
   taken = overstays(outlook, plan, delayed)
-  outlook.needs.filter(need => 0 < need.quantity - room_of(plan, need) <= pieces_in(taken, need))
+  outlook.needs.filter(need => 0 < need.quantity - plan.room_for(need) <= pieces_in(taken, need))
 }
 
 // The lines that are short of no more pieces than `delayed` lines could have gone ahead and taken.

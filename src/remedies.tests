@@ -13,7 +13,7 @@ import ./planning
 import ./schedule { Need, Outlook, Wait }
 import ./state { Loan, State, empty_desk }
 import ./state_helpers {
-  Ask, Hour, Rota, desk_of_packs, is_in, packs_and_plates, pieces_in, put_booking, room_of,
+  Ask, Hour, Rota, desk_of_packs, is_in, packs_and_plates, pieces_in, put_booking,
 }
 import ./timeline { Span }
 
@@ -91,9 +91,9 @@ fn Outcome.others(self) -> List<Need> { @after.without(@id).needs }
 
 fn Outcome.expect_takes_nothing(self) {
   // This booking's own line can gain pieces only if lack of room had kept it from them.
-  takers = @after.needs.filter(it => it.loan_id != @id or has_lacked_room(@earlier, it))
+  takers = @after.needs.filter(it => it.loan_id != @id or is_rationed(@earlier, it))
   for need in @others() {
-    expect room_of(@earlier, need) - room_of(@later, need) <= @room_displaced(need)
+    expect @earlier.room_for(need) - @later.room_for(need) <= @room_displaced(need)
     if is_flagged_for_room(@later, need) { continue }
     expect missing(@later, need) <= missing(@earlier, need) + @pieces_displaced(need, takers)
   }
@@ -136,7 +136,7 @@ fn Outcome.pieces_displaced(self, need: Need, takers: [Need]) -> Int {
   rivals = @after.needs.filter(it => it.model_id == need.model_id and it != need)
   ahead = rivals.filter(it => {
     (takers.has(it) and it.pickup <= need.pickup)
-      or (has_lacked_room(@later, need) and it.in_by < now())
+      or (is_rationed(@later, need) and it.in_by < now())
   })
 
   ahead.sum(it => @pieces_gained(it))
@@ -186,11 +186,11 @@ fn Outcome.room_offered(self, need: Need) -> Int {
   freed = @before.needs.filter(it => not @after.needs.has(it)).map(stay_of)
     + @before.waits.filter(it => not @after.waits.has(it)).map(it => it.room)
   if schedule.peak(freed, stay_of(need)) == 0 { return @room_gained(need) }
-  need.quantity - room_of(@earlier, need)
+  max(0, need.quantity - @earlier.room_for(need))
 }
 
 fn Outcome.room_gained(self, need: Need) -> Int {
-  max(0, room_of(@later, need) - room_of(@earlier, need))
+  max(0, @later.room_for(need) - @earlier.room_for(need))
 }
 
 // All of a line's time in the freezer, including any that has passed.
@@ -204,9 +204,7 @@ fn is_flagged_for_room(forecast: Forecast, need: Need) -> Bool {
   forecast.risks.any(it => it.need == need and it.cause is :no_room)
 }
 
-fn has_lacked_room(forecast: Forecast, need: Need) -> Bool {
-  forecast.limits.any(it => it.is_for(need))
-}
+fn is_rationed(forecast: Forecast, need: Need) -> Bool { forecast.rations.has(need.line_id()) }
 
 // When each piece that's planned for a line is to be collected.
 fn collections(forecast: Forecast, need: Need) -> List<Moment> {

@@ -16,6 +16,7 @@
 // more than are clean by then. schedule.tests compares that with trying every way to share them.
 import ../share/gear { Line, Quantity, Recovery, Slots }
 import ./calendar { Calendar }
+import ./missed_chills { MissedChill }
 import ./pieces { dry_after, free_after }
 import ./timeline { Span, held, load, turning_points }
 
@@ -65,11 +66,11 @@ pub data Supply {
   last_loan: Text?,
 }
 
-// Only `pieces` of one line of a booking have freezer room.
-pub data RoomLimit { loan_id: Text, model_id: Text, pickup: Moment, pieces: Int }
+// Names one line of a booking, for as long as its pickup isn't moved.
+pub data LineId { loan_id: Text, model_id: Text, pickup: Moment }
 
-pub fn RoomLimit.is_for(self, need: Need) -> Bool {
-  @loan_id == need.loan_id and @model_id == need.model_id and @pickup == need.pickup
+pub fn Need.line_id(self) -> LineId {
+  LineId { loan_id: @loan_id, model_id: @model_id, pickup: @pickup }
 }
 
 // A booking that's waiting for late pieces is a late pickup that's known in advance. `room` is what
@@ -92,7 +93,7 @@ pub data Outlook {
   supplies: List<Supply>,
   needs: List<Need>,
   waits: List<Wait> = [],
-  missed_chills: List<RoomLimit> = [],
+  missed_chills: List<MissedChill> = [],
 }
 
 // The pieces that a need holds. Once its pickup has passed, it may be collected at any moment.

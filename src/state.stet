@@ -11,9 +11,9 @@ import ../share/roles { Role }
 import ../share/terms { Event, Happening, Stage, Terms }
 import ./calendar { Calendar }
 import ./local_days
+import ./missed_chills { MissedChill }
 import ./pieces { Piece }
 import ./rules
-import ./schedule { RoomLimit }
 
 // A form shows the message that follows each `where`.
 pub type UserName = Text
@@ -75,7 +75,7 @@ pub type State {
   is_sample: Bool = false,
 
   // The waiting lines that had missed their chill for lack of room, as of the last hand-over.
-  pub missed_chills: List<RoomLimit> = [],
+  pub missed_chills: List<MissedChill> = [],
 }
 
 pub State is store.Tables

@@ -4,7 +4,6 @@ import server/private_rows { Private }
 import ../share/gear { Line, Model, Quantity, Recovery, Slots }
 import ../share/opening { OpeningHours, Shift }
 import ../share/terms { Terms }
-import ./forecast { Forecast }
 import ./helpers { at, date, gel_pack, ice_plate, line, terms_for }
 import ./pieces { Piece, Place }
 import ./schedule { Need }
@@ -70,11 +69,6 @@ pub fn Ask.terms(self) -> Terms {
 }
 
 // ## Freezer room
-
-// How many of a line's pieces have room.
-pub fn room_of(forecast: Forecast, need: Need) -> Int {
-  min(need.quantity, forecast.limits.first_where(it => it.is_for(need))?.pieces else need.quantity)
-}
 
 // How many of a line's pieces would need the room that's `taken` during its chill.
 pub fn pieces_in(taken: [Span], need: Need) -> Int {

@@ -100,7 +100,7 @@ pub spec fn has_room_to_wait(db: State, now: Moment, loan_id: Str, wanted: Terms
   opaque
 
   current = planning.outlook_if_any(db, now) else return true
-  planning.wait_obstacle(db.models, current, loan_id, wanted) is none
+  current.has_room_to_wait(loan_id, planning.needs_of(db.models, current.calendar, loan_id, wanted))
 }
 
 pub spec fn slots_waiting(waits: [Wait], at: Moment) -> Int {

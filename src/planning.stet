@@ -11,7 +11,6 @@ import ./local_days
 import ./pieces { Piece }
 import ./schedule { Need, Obstacle, Outlook, Supply }
 import ./state { Models, Pieces, State, known_model }
-import ./timeline { Span }
 
 // The pieces that can be counted on, and the bookings that still hold gear, oldest first.
 pub fn outlook(db: State, now: Moment) -> Outlook {
@@ -93,8 +92,7 @@ pub fn needs_of(models: Models, calendar: Calendar, loan_id: Str, booked: Terms)
 }
 
 // What stops a loan from having the `wanted` terms, in place of any that it has in `current`. A
-// line that asks for no more than it has already isn't in question, even if it's at risk. New ice
-// also needs room for as long as the booking will be waiting for late pieces.
+// line that asks for no more than it has already isn't in question, even if it's at risk.
 pub fn obstacle(models: Models, current: Outlook, loan_id: Str, wanted: Terms) -> Obstacle? {
   claim every db: State {
     if identical(db.models, models)
@@ -104,25 +102,8 @@ pub fn obstacle(models: Models, current: Outlook, loan_id: Str, wanted: Terms) -
     }
   }
 
-  if shortage(models, current, loan_id, wanted) is some(found) { return found }
-  if adds_ice(models, current, loan_id, wanted) {
-    wait_obstacle(models, current, loan_id, wanted)
-  } else {
-    none
-  }
-}
-
-fn shortage(models: Models, current: Outlook, loan_id: Str, wanted: Terms) -> Obstacle? {
-  claim every db: State {
-    if identical(db.models, models)
-        and fit.is_outlook_of(current, db)
-        and identical(current.waits, fit.waits(db, current.now)) {
-      (result is none) == fit.has_enough(db, current.now, loan_id, wanted)
-    }
-  }
-
-  promised = current.needs.filter(need => need.loan_id == loan_id)
   asked = needs_of(models, current.calendar, loan_id, wanted)
+  promised = current.needs.filter(need => need.loan_id == loan_id)
   kept = asked.filter(need => promised.any(it => is_within(need, it)))
   more = asked.filter(need => not promised.any(it => is_within(need, it)))
   var others = current.without(loan_id)
@@ -146,47 +127,10 @@ fn shortage(models: Models, current: Outlook, loan_id: Str, wanted: Terms) -> Ob
     fit_proofs.checks_agree(others, more, all, need)
   }
 
-  found = others.obstacle(more)
-  prove (found is none) == every need in more { fit_proofs.is_served(current, all, waits, need) }
-  found
-}
-
-fn adds_ice(models: Models, current: Outlook, loan_id: Str, wanted: Terms) -> Bool {
-  claim result == any need in fit.needs_in(models, current.calendar, loan_id, wanted) {
-    need.recovery.freezer_slots > 0 and not fit.has_already(current.needs, need)
-  }
-
-  needs_of(models, current.calendar, loan_id, wanted).any(need => {
-    need.recovery.freezer_slots > 0
-      and not current.needs.any(it => it.loan_id == loan_id and is_within(need, it))
-  })
-}
-
-// A booking's own wait isn't in the way of its change, unless it would keep more in the freezer for
-// that wait than it does now, in room that others have.
-pub fn wait_obstacle(models: Models, current: Outlook, loan_id: Str, wanted: Terms) -> Obstacle? {
-  claim result is none or any wait in current.waits { wait.loan_id == loan_id }
-
-  own = current.waits.filter(it => it.loan_id == loan_id and it.room.from == wanted.pickup)
-  collections =
-    own.flat_map(it => it.collections.first_items(wanted.quantity_of(it.model_id)).list())
-  until = collections.filter(at => wanted.pickup < at <= wanted.due).max() else return none
-  asked = needs_of(models, current.calendar, loan_id, wanted)
-  slots = asked.sum(need => need.chill(current.now).amount)
-  taken = schedule.peak(current.without(loan_id).room_taken(), Span {
-    from: wanted.pickup,
-    until,
-    amount: 0,
-  })
-
-  if slots <= own.sum(it => it.slots_held) or taken + slots <= current.freezer_slots { return none }
-  :no_room_to_wait
-}
-
-pub fn can_promise(db: State, now: Moment, loan_id: Str, wanted: Terms) -> Bool {
-  claim result == (now < wanted.due and fit.fits(db, now, loan_id, wanted))
-
-  now < wanted.due and obstacle(db.models, outlook(db, now), loan_id, wanted) is none
+  shortage = others.obstacle(more)
+  prove (shortage is none) == every need in more { fit_proofs.is_served(current, all, waits, need) }
+  if shortage is not none { return shortage }
+  current.wait_obstacle(loan_id, asked, more)
 }
 
 fn is_within(need: Need, promised: Need) -> Bool {
@@ -196,6 +140,12 @@ fn is_within(need: Need, promised: Need) -> Bool {
     and need.quantity <= promised.quantity
     and need.pickup == promised.pickup
     and need.due <= promised.due
+}
+
+pub fn can_promise(db: State, now: Moment, loan_id: Str, wanted: Terms) -> Bool {
+  claim result == (now < wanted.due and fit.fits(db, now, loan_id, wanted))
+
+  now < wanted.due and obstacle(db.models, outlook(db, now), loan_id, wanted) is none
 }
 
 const longest_loan = 24h * 14

@@ -245,3 +245,28 @@ pub fn Outlook.obstacle(self, wanted: [Need]) -> Obstacle? {
 
   none
 }
+
+// A booking's own wait is in the way of its change only if that adds ice. `asked` is all of its
+// lines, and `more` those of them that ask for more than it has.
+pub fn Outlook.wait_obstacle(self, loan_id: Str, asked: [Need], more: [Need]) -> Obstacle? {
+  adds_ice = more.any(need => need.recovery.freezer_slots > 0)
+  if adds_ice and not @has_room_to_wait(loan_id, asked) { :no_room_to_wait } else { none }
+}
+
+// Whether, for as long as a loan would wait for late pieces, its `asked` lines would keep no more
+// in the freezer than it does now, or would fit beside everyone else's.
+pub fn Outlook.has_room_to_wait(self, loan_id: Str, asked: [Need]) -> Bool {
+  claim result or any wait in @waits { wait.loan_id == loan_id }
+
+  Need { pickup, due, .. } = asked.first() else return true
+  own = @waits.filter(it => it.loan_id == loan_id and it.room.from == pickup)
+  collections = own.flat_map(wait => {
+    quantity = asked.first_where(it => it.model_id == wait.model_id)?.quantity else 0
+    wait.collections.first_items(quantity).list()
+  })
+
+  until = collections.filter(at => pickup < at <= due).max() else return true
+  slots = asked.sum(need => need.chill(@now).amount)
+  taken = peak(@without(loan_id).room_taken(), Span { from: pickup, until, amount: 0 })
+  slots <= own.sum(it => it.slots_held) or taken + slots <= @freezer_slots
+}

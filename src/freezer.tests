@@ -220,6 +220,22 @@ test "packs that don't fit are still listed for washing, and for chilling once r
   })
 }
 
+test "a pack is washed on standby for one booking, and chilled for a later one that has room" {
+  play(() => {
+    depot = stocked()
+    wes = depot.washer
+    (_, west) = book_east_and_west(depot)
+    south =
+      book_for(lead_of("South", "sue").client, terms_for(at(9, 9), at(9, 17), [line(depot.gel, 2)]))
+    shrink_freezer(depot, 2)
+    shown = desk_piece(wes, "G-03")
+    expect (shown.next?.id, shown.step) == (west, :wash_by(at(2, 8)))
+    expect (shown.chill_for, shown.chill_from) == ("South", at(8, 9))
+    make_move(wes, :wash, packs)
+    expect desk_piece(wes, "G-03").next?.id == south
+  })
+}
+
 // The freezer has shrunk to two slots, so West lacked room, and East has just collected. South may
 // have booked a plate for Friday at 01:00, whose chill starts within the hour. Returns West's id,
 // and South's if it has booked.

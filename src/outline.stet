@@ -1,4 +1,4 @@
-// One piece's time ahead. In each function, `needs` are those that it's planned for, in order.
+// One piece's time ahead.
 import ../share/gear { Recovery }
 import ./calendar { Calendar }
 import ./pieces { Place, dry_after, planned_dry }
@@ -11,13 +11,13 @@ pub fn next_step(
   place: Place,
   calendar: Calendar,
   recovery: Recovery,
-  needs: [Need],
+  next: Need?,
   now: Moment,
 ) -> Step? {
   // No deadline needs anyone in the warehouse while it's closed.
   claim if result is some(:wash_by(at) | :chill_by(at)) { calendar.is_open(at) }
 
-  need = try needs.first()
+  need = try next
   chill_start = chill_by(need, calendar, now)
   match place {
     :dirty(_) =>
@@ -48,7 +48,7 @@ pub data Bar { phase: Phase, from: Moment, until: Moment }
 
 pub const horizon = 24h * 7
 
-// What it will be doing from now to the horizon, in order.
+// What it will be doing from now to the horizon, in order. `needs` are those that it's planned for.
 pub fn bars(
   place: Place,
   calendar: Calendar,

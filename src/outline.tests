@@ -3,11 +3,11 @@ import ./outlook_helpers { always, hour, pack, packs }
 import ./state_helpers { Workshop, is_in, time_when_ready }
 
 test "a deadline leaves time for the drying and the whole chill" {
-  next = [packs("a", 1, 20, 22), packs("b", 1, 50, 52)]
+  next = packs("a", 1, 20, 22)
   expect next_step(:dirty(hour(0)), always(), pack, next, hour(0)) == :wash_by(hour(15))
   expect next_step(:shelved, always(), pack, next, hour(0)) == :chill_by(hour(16))
   expect next_step(:chilling(hour(0)), always(), pack, next, hour(0)) is none
-  expect next_step(:dirty(hour(0)), always(), pack, [], hour(0)) is none
+  expect next_step(:dirty(hour(0)), always(), pack, none, hour(0)) is none
 }
 
 test "the bars show each loan with its recovery, up to a week ahead" {
@@ -36,10 +36,10 @@ test "a deadline is the last open moment that will do" (shop: Workshop) {
   wash_by = open.first_where(
     it => (time_when_ready(:washed(it), recovery, shop.rota, it) else never) <= booked.pickup
   )
-  expect next_step(:dirty(now), calendar, recovery, [need], now)
+  expect next_step(:dirty(now), calendar, recovery, need, now)
     == wash_by.map(it => Step.wash_by(it))
   in_by = open.first_where(
     it => recovery.chill_hours > 0 and it + 1h * recovery.chill_hours <= booked.pickup
   )
-  expect next_step(:shelved, calendar, recovery, [need], now) == in_by.map(it => Step.chill_by(it))
+  expect next_step(:shelved, calendar, recovery, need, now) == in_by.map(it => Step.chill_by(it))
 }

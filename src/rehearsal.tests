@@ -116,8 +116,8 @@ fn Rehearsal.chill(edit self) {
 }
 
 fn Rehearsal.next_step(self, plan: Forecast, tag: Str) -> Step? {
-  needs = plan.stints.filter(it => it.tag == tag).map(it => it.need)
-  outline.next_step(@db.piece(tag).place, @db.calendar(@now), @recovery_of(tag), needs, @now)
+  next = plan.stints.first_where(it => it.tag == tag)?.need
+  outline.next_step(@db.piece(tag).place, @db.calendar(@now), @recovery_of(tag), next, @now)
 }
 
 fn Rehearsal.move(edit self, tag: Str, move: Move) {

@@ -60,114 +60,92 @@ pub data ShownLoan {
 export query list(user: User, db: State, now: Now) -> List<Summary> {
   viewer = access.viewer(db, user.id, user.role)
   listed = access.all_visible(db, viewer, access.listed_loans(db, viewer, now))
-  summaries(db.models, db.pieces, planning.outlook(db, now), listed)
+  Warehouse(db, now).summaries(listed)
 }
 
 export query one(user: User, db: State, now: Now, id: Text) -> ShownLoan {
   viewer = access.viewer(db, user.id, user.role)
   found = access.visible(db, viewer, id) else fail calls.not_found("There's no such loan.")
-  outlook = planning.outlook(db, now)
-  forecast = Forecast(outlook)
-  holding = access.all_visible(db, viewer, loans_holding_up(forecast.risks_for(id)))
-  show(db.models, db.pieces, outlook, forecast, holding, found)
+  warehouse = Warehouse(db, now)
+  holding = access.all_visible(db, viewer, loans_holding_up(warehouse.forecast.risks_for(id)))
+  warehouse.show(found, holding)
 }
 
 // The bookings that will be short or are for a closed time, in order of pickup.
 export query at_risk(user: User, db: State, now: Now) -> List<ShownLoan> {
   viewer = access.viewer(db, user.id, user.role)
+  warehouse = Warehouse(db, now)
+  short = access.all_visible(db, viewer, warehouse.forecast.loans_at_risk())
+  holding = access.all_visible(db, viewer, loans_holding_up(warehouse.forecast.risks))
+  warehouse.show_all(short, holding)
+}
+
+// What a loan is shown against. It has no State, so its methods can reach no loan but those that
+// they're handed.
+type Warehouse { models: read Models, pieces: read Pieces, outlook: Outlook, forecast: Forecast }
+
+fn Warehouse.new(db: State, now: Moment) -> Warehouse {
   outlook = planning.outlook(db, now)
-  forecast = Forecast(outlook)
-  short = access.all_visible(db, viewer, forecast.loans_at_risk())
-  holding = access.all_visible(db, viewer, loans_holding_up(forecast.risks))
-  show_all(db.models, db.pieces, outlook, forecast, holding, short)
+  Warehouse { models: db.models, pieces: db.pieces, forecast: Forecast(outlook), outlook }
 }
 
-// The rest isn't given the State, so it can show no loan but those that it's handed.
-
-fn show_all(
-  models: Models,
-  pieces: Pieces,
-  outlook: Outlook,
-  forecast: Forecast,
-  holding: [Visible],
-  loans: [Visible],
-) -> List<ShownLoan> {
-  loans.map(it => show(models, pieces, outlook, forecast, holding, it))
+fn Warehouse.show_all(self, loans: [Visible], holding: [Visible]) -> List<ShownLoan> {
+  loans.map(it => @show(it, holding))
 }
 
-fn show(
-  models: Models,
-  pieces: Pieces,
-  outlook: Outlook,
-  forecast: Forecast,
-  holding: [Visible],
-  visible: Visible,
-) -> ShownLoan {
+// `holding` has the loans that its warnings may name.
+fn Warehouse.show(self, visible: Visible, holding: [Visible]) -> ShownLoan {
   Visible { id, pantry, loan } = visible
   ShownLoan {
-    summary: summarize(models, pieces, forecast, outlook.now, visible),
+    summary: @summarize(visible),
     contact: pantry.contact,
     note: loan.note,
-    closed_ends: forecast.closed_ends(id),
-    warnings: forecast.risks_for(id).map(risk => Warning {
-      item: item(models, risk.need.model_id, risk.need.quantity),
+    closed_ends: @forecast.closed_ends(id),
+    warnings: @forecast.risks_for(id).map(risk => Warning {
+      item: @item(risk.need.model_id, risk.need.quantity),
       missing: risk.missing,
       cause: risk.cause,
-      holders: holders_of(risk, holding, pieces, outlook.now),
-      remedies: remedies_for(models, outlook, loan.terms, risk),
+      holders: @holders_of(risk, holding),
+      remedies: remedies_for(@models, @outlook, loan.terms, risk),
     }),
-    pieces: loan.tags.map(tag => {
-      piece = known_piece(pieces, tag)
-      is_out = piece.place is :out(loan_id, _) and loan_id == id
-      still_out = if is_out { Sighting { tag, place: piece.place } } else { none }
-      LentPiece { tag, name: known_model(models, piece.model_id).name, still_out }
-    }),
+    pieces: loan.tags.map(tag => @lent_piece(tag, id)),
     history: loan.history,
   }
 }
 
-// Those of `holding` that this line is waiting for, in the order that they're expected back.
-fn holders_of(risk: Risk, holding: [Visible], pieces: Pieces, now: Moment) -> List<Holder> {
-  found = holding.filter_map(visible => {
-    Visible { id, pantry, loan } = visible
-    quantity = try risk.held_by.get(id)
-    back = expected_back(pieces, id) else loan.terms.due
-    progress: Progress = match loan.stage {
-      :booked => :to_collect
-      _ if back < now => :overdue
-      _ if back > loan.terms.due => :running_late
-      else => :out
-    }
+fn Warehouse.lent_piece(self, tag: Str, lent_to: Str) -> LentPiece {
+  Piece { model_id, place } = @piece(tag)
+  is_out = place is :out(loan_id, _) and loan_id == lent_to
+  still_out = if is_out { Sighting { tag, place } } else { none }
+  LentPiece { tag, name: known_model(@models, model_id).name, still_out }
+}
 
+// Those of `holding` that this line is waiting for, in the order that they're expected back.
+fn Warehouse.holders_of(self, risk: Risk, holding: [Visible]) -> List<Holder> {
+  found = holding.filter_map(visible => {
+    Visible { id, pantry, .. } = visible
+    quantity = try risk.held_by.get(id)
+    (progress, back) = @progress_of(visible)
     Holder { loan_id: id, pantry: pantry.name, contact: pantry.contact, quantity, progress, back }
   })
 
   found.sorted_by(it => (it.back, unicode.lower(it.pantry), it.loan_id[..]))
 }
 
-fn summaries(models: Models, pieces: Pieces, outlook: Outlook, loans: [Visible]) -> List<Summary> {
-  forecast = Forecast(outlook)
-  loans.map(it => summarize(models, pieces, forecast, outlook.now, it))
-}
+fn Warehouse.summaries(self, loans: [Visible]) -> List<Summary> { loans.map(it => @summarize(it)) }
 
-fn summarize(
-  models: Models,
-  pieces: Pieces,
-  forecast: Forecast,
-  now: Moment,
-  visible: Visible,
-) -> Summary {
+fn Warehouse.summarize(self, visible: Visible) -> Summary {
   Visible { id, pantry, loan } = visible
-  back = expected_back(pieces, id) else loan.terms.due
+  (progress, back) = @progress_of(visible)
   status: Status = match loan.stage {
-    :booked if loan.terms.due <= now => :lapsed
-    :booked => if forecast.is_at_risk(id) { :at_risk } else { :booked }
-    :out => if back < now { :overdue } else { :out }
+    :booked if loan.terms.due <= @outlook.now => :lapsed
+    :booked => if @forecast.is_at_risk(id) { :at_risk } else { :booked }
+    :out => if progress is :overdue { :overdue } else { :out }
     :returned => :returned
     :canceled => :canceled
   }
 
-  lent = loan.tags.map(tag => known_piece(pieces, tag).model_id)
+  lent = loan.tags.map(tag => @piece(tag).model_id)
   items = loan.terms.lines.filter_map(line => {
     quantity = if lent.is_empty() {
       Int(line.quantity)
@@ -175,22 +153,36 @@ fn summarize(
       lent.count(it => it == line.model_id)
     }
 
-    if quantity > 0 { item(models, line.model_id, quantity) } else { none }
+    if quantity > 0 { @item(line.model_id, quantity) } else { none }
   })
 
   Summary { booking: Booking(id, loan), pantry: pantry.name, status, back, items }
 }
 
-fn item(models: Models, model_id: Str, quantity: Int) -> Item {
-  Item { model_id, name: known_model(models, model_id).name, quantity }
-}
+// How far an open loan has got, and when any loan is due or now expected back.
+fn Warehouse.progress_of(self, visible: Visible) -> (Progress, Moment) {
+  due = visible.loan.terms.due
+  back = @expected_back(visible.id) else due
+  progress: Progress = match visible.loan.stage {
+    :booked => :to_collect
+    _ if back < @outlook.now => :overdue
+    _ if back > due => :running_late
+    else => :out
+  }
 
-fn known_piece(pieces: Pieces, tag: Str) -> Piece {
-  pieces.get(tag) else panic("a piece is never removed")
+  (progress, back)
 }
 
 // A loan's pieces that are still out are all expected together.
-fn expected_back(pieces: Pieces, id: Str) -> Moment? {
-  still_out = pieces.all_with_key(it => it.loan, id).values()
+fn Warehouse.expected_back(self, id: Str) -> Moment? {
+  still_out = @pieces.all_with_key(it => it.loan, id).values()
   if (try still_out.first()).place is :out(_, expected) { expected } else { none }
+}
+
+fn Warehouse.item(self, model_id: Str, quantity: Int) -> Item {
+  Item { model_id, name: known_model(@models, model_id).name, quantity }
+}
+
+fn Warehouse.piece(self, tag: Str) -> Piece {
+  @pieces.get(tag) else panic("a piece is never removed")
 }

@@ -100,7 +100,8 @@ pub spec fn has_room_to_wait(db: State, now: Moment, loan_id: Str, wanted: Terms
   opaque
 
   current = planning.outlook_if_any(db, now) else return true
-  current.has_room_to_wait(loan_id, planning.needs_of(db.models, current.calendar, loan_id, wanted))
+  asked = planning.needs_of(db.models, current.calendar, loan_id, wanted)
+  if current.has_room_to_wait(loan_id, asked) returns answer { answer }
 }
 
 pub spec fn slots_waiting(waits: [Wait], at: Moment) -> Int {

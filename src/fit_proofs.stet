@@ -30,6 +30,69 @@ pub spec fn is_served(outlook: Outlook, all: [Need], waits: [Wait], need: Need) 
   }
 }
 
+// A booking has enough exactly when the lines that ask for `more` than it has are served.
+pub proof fn only_more_counts(
+  models: Models,
+  current: Outlook,
+  loan_id: Str,
+  wanted: Terms,
+  more: [Need],
+) {
+  spec asked = needs_in(models, current.calendar, loan_id, wanted)
+
+  require every need in more { asked.has(need) }
+  require every need in asked { more.has(need) == not fit.has_already(current.needs, need) }
+
+  spec all = current.needs.filter(it => it.loan_id != loan_id) + asked
+  spec waits = current.waits.filter(it => it.loan_id != loan_id)
+  claim every db: State {
+    if identical(db.models, models)
+        and fit.is_outlook_of(current, db)
+        and identical(current.waits, fit.waits(db, current.now)) {
+      fit.has_enough(db, current.now, loan_id, wanted)
+        == every need in more { is_served(current, all, waits, need) }
+    }
+  }
+}
+
+// Checking the lines that ask for `more`, on top of `others`, counts the same needs as
+// `fit.afterward` does.
+pub proof fn split_agrees(
+  current: Outlook,
+  others: Outlook,
+  loan_id: Str,
+  asked: [Need],
+  kept: [Need],
+  more: [Need],
+) {
+  spec rest = current.needs.filter(it => it.loan_id != loan_id)
+  spec waits = current.waits.filter(it => it.loan_id != loan_id)
+
+  require are_different_models(asked) and is_permutation(asked, kept + more)
+  require identical(others.needs, rest + kept) and identical(others.waits, waits)
+  require identical(others, Outlook { ..current, needs: others.needs, waits: others.waits })
+
+  spec spans = others.room_promised() + chills(more, others.now)
+  claim every need in more {
+    (others.has_pieces_for(need) and others.has_room_for(need, spans))
+      == is_served(current, rest + asked, waits, need)
+  }
+
+  all = rest + asked
+  prove is_permutation(all, others.needs + more)
+  prove every need in more { asked.has(need) }
+  prove every need in more { more.count(it => it.model_id == need.model_id) == 1 } by {
+    permutation_sum(asked, kept + more, it => if it.model_id == need.model_id { 1 } else { 0 })
+  }
+
+  prove every need in more {
+    (others.has_pieces_for(need) and others.has_room_for(need, spans))
+      == is_served(current, all, waits, need)
+  } by {
+    checks_agree(others, more, all, need)
+  }
+}
+
 // Checking a need, as one of `more` on top of `others`, is the same as counting all of them.
 pub proof fn checks_agree(others: Outlook, more: [Need], all: [Need], need: Need) {
   require is_permutation(all, others.needs + more)

@@ -108,29 +108,12 @@ pub fn obstacle(models: Models, current: Outlook, loan_id: Str, wanted: Terms) -
   more = asked.filter(need => not promised.any(it => is_within(need, it)))
   var others = current.without(loan_id)
   others.needs += kept
-
-  // Checking `more` on top of `others` counts the same needs as `fit.afterward` does.
-  spec all = current.needs.filter(it => it.loan_id != loan_id) + asked
-  spec waits = current.waits.filter(it => it.loan_id != loan_id)
-  prove identical(others.waits, waits)
-  prove every need in asked { more.has(need) == not fit.has_already(current.needs, need) }
-  prove every need in more { asked.has(need) }
-  prove is_permutation(asked, kept + more)
-  prove is_permutation(all, others.needs + more)
-  proof fit_proofs.lines_are_different_models(models, current.calendar, loan_id, wanted)
-  prove every need in more { more.count(it => it.model_id == need.model_id) == 1 }
-  spec chills = others.room_promised() + schedule.chills(more, others.now)
-  prove every need in more {
-    (others.has_pieces_for(need) and others.has_room_for(need, chills))
-      == fit_proofs.is_served(current, all, waits, need)
-  } by {
-    fit_proofs.checks_agree(others, more, all, need)
-  }
-
   shortage = others.obstacle(more)
-  prove (shortage is none) == every need in more { fit_proofs.is_served(current, all, waits, need) }
-  if shortage is not none { return shortage }
-  current.wait_obstacle(loan_id, asked, more)
+
+  proof fit_proofs.lines_are_different_models(models, current.calendar, loan_id, wanted)
+  proof fit_proofs.split_agrees(current, others, loan_id, asked, kept, more)
+  proof fit_proofs.only_more_counts(models, current, loan_id, wanted, more)
+  shortage else current.wait_obstacle(loan_id, asked, more)
 }
 
 fn is_within(need: Need, promised: Need) -> Bool {

@@ -1,12 +1,12 @@
 // What's beside the grid: bookings that are at risk, overdue loans, and the next pickups.
-import ../../src/loans { ShownLoan, Summary }
+import ../../src/loans { Summary }
+import ./desk_warnings { warnings }
 import ./loan_parts { gear_of }
 import ./risks { RiskCard, are_just_short }
 import ./times
 
 pub view DeskPanel(
-  at_risk: List<ShownLoan>,
-  has_warnings: Bool,
+  warnings: warnings,
   loans: List<Summary>,
   now: Moment,
   on.hand_over: Text,
@@ -20,14 +20,14 @@ pub view DeskPanel(
   <aside id="attention" class="desk-panel" tabindex="-1" aria-label="Needs attention">
     <section>
       <h2>
-        if are_just_short(at_risk) { "Will miss their chill" } else { "At risk" }
+        if are_just_short(warnings.at_risk) { "Will miss their chill" } else { "At risk" }
       </h2>
-      if not has_warnings or (at_risk.is_empty() and loans.any(loan => loan.status is :at_risk)) {
+      if warnings.standing is not :loaded {
         <p class="warning">"The warnings haven't loaded, so some bookings may be at risk."</p>
-      } else if at_risk.is_empty() {
+      } else if warnings.at_risk.is_empty() {
         <p class="status success">"Every booking is on track."</p>
       }
-      for loan in at_risk key loan.summary.booking.id { <RiskCard loan={loan}/> }
+      for loan in warnings.at_risk key loan.summary.booking.id { <RiskCard loan={loan}/> }
     </section>
     if not @overdue.is_empty() {
       <section class="overdue">

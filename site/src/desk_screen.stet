@@ -16,9 +16,9 @@ import ./desk_cells { PieceCell, PieceRow }
 import ./desk_keys { Action, View }
 import ./desk_moves { MoveQuestion }
 import ./desk_panel { DeskPanel }
+import ./desk_warnings { WarningsLink }
 import ./empty_desk { EmptyDesk }
 import ./layout { Shell }
-import ./risks
 import ./times
 
 type Overlay =
@@ -33,19 +33,7 @@ view DeskScreen(edit show: View = :everything) at "/desk" in Shell {
   live me = await Server.account.me()
   live board = await Server.desk.show()
   live open_loans = await Server.loans.list()
-
-  // The clock alone can change a warning, and so can what the desk doesn't show.
-  live warnings = risks.warnings(
-    (
-      @board.pieces.map(piece => piece.seen),
-      @open_loans,
-      @board.freezer_slots,
-      @board.closures,
-      @board.now.round_down(30s),
-    )
-  )
-
-  live at_risk = @warnings.at_risk else []
+  live warnings = desk_warnings.warnings(@board, @open_loans)
   var words = ""
   var overlay = Overlay.nothing
   var listener = shortcuts.Listener()
@@ -154,14 +142,7 @@ view DeskScreen(edit show: View = :everything) at "/desk" in Shell {
     if @board.pieces.is_empty() {
       <EmptyDesk may_manage={@me.role.may(:manage)}/>
     } else {
-      if @warnings.are_missing {
-        <a class="alert warning narrow-only" href="#attention">"The warnings are missing"</a>
-      } else if not @at_risk.is_empty() {
-        <a class="alert danger narrow-only" href="#attention">
-          "{@at_risk.size.with_noun("booking", "bookings")} "
-          if risks.are_just_short(@at_risk) { "will be short" } else { "at risk" }
-        </a>
-      }
+      <WarningsLink warnings={@warnings}/>
       <div class="views">
         for view in View.all {
           <button class="plain is-{view.name}" aria-pressed={@show == view} on.click={@show = view}>
@@ -219,8 +200,7 @@ view DeskScreen(edit show: View = :everything) at "/desk" in Shell {
           <Legend has_closures={not @board.closures.is_empty()} on.help={run(:help)}/>
         </div>
         <DeskPanel
-          at_risk={@at_risk}
-          has_warnings={@warnings.at_risk is not none and not @warnings.are_missing}
+          warnings={@warnings}
           loans={@open_loans}
           now={@board.now}
           on.hand_over={@overlay = :hand_over(value)}

@@ -12,34 +12,6 @@ pub fn are_just_short(at_risk: [ShownLoan]) -> Bool {
   at_risk.all(loan => loan.closed_ends.is_empty())
 }
 
-// The last warnings that came, which are fetched again whenever `basis` changes. As one of the
-// screen's own queries, they'd hold up every save for as long as they took.
-pub helper warnings<T: Owned + Copy + Equal>(basis: T) {
-  pub var at_risk: List<ShownLoan>? = none
-  pub var are_missing = false
-  var is_fetching = false
-  live latest = basis
-
-  task fetch {
-    restart on @latest
-
-    @is_fetching = true
-    @at_risk = await Server.loans.at_risk() catch _ {
-      @are_missing = true
-      return
-    }
-
-    (@is_fetching, @are_missing) = (false, false)
-  }
-
-  task lose_patience {
-    run while @is_fetching
-
-    await sleep(3s)
-    @are_missing = true
-  }
-}
-
 // Says what's been recorded about some gear, and whether any booking is now short of it.
 pub action announce(news: Text, model_ids: List<Text>) {
   overlap if running

@@ -13,6 +13,7 @@ import ../../src/desk { DeskPiece }
 import ../../src/loans { Summary }
 import ./counter_dialogs { HandOverDialog, LateDialog }
 import ./desk_cells { PieceCell, PieceRow }
+import ./desk_choice
 import ./desk_keys { Action, View }
 import ./desk_moves { MoveQuestion }
 import ./desk_panel { DeskPanel }
@@ -60,20 +61,8 @@ view DeskScreen(edit show: View = :everything) at "/desk" in Shell {
     },
   )
 
-  // The rows that are ticked, or else those that the cursor covers.
-  live chosen: List<DeskPiece> = if @table.selected.is_empty() {
-    lines = @cursor.block.map(block => @cursor.lines[block.top..=block.bottom].list()) else []
-    @table.rows_at(lines.filter_map(line => line.position())).map(row => row.piece)
-  } else {
-    @table.selected_rows().map(row => row.piece)
-  }
-
-  live chosen_tags = @chosen.map(piece => piece.seen.tag)
-
-  // The rows that this person chose. News from elsewhere can leave others chosen, as when a
-  // colleague signs one off and the cursor falls on the next.
-  var meant: List<Text> = []
-  var fetched_at = @board.now
+  live choice = desk_choice.choice(@table, @cursor, @board.pieces)
+  live chosen = @choice.pieces
 
   fn applies(wanted: Action) -> Bool {
     match wanted {
@@ -113,7 +102,7 @@ view DeskScreen(edit show: View = :everything) at "/desk" in Shell {
 
   fn begin(move: Move) {
     if @chosen.is_empty() { return }
-    if desk_moves.needs_question(move, @chosen, is_in_doubt: @chosen_tags != @meant) {
+    if desk_moves.needs_question(move, @chosen, is_in_doubt: @choice.is_in_doubt) {
       @overlay = :question(move, @chosen)
     } else {
       apply(move, @chosen)
@@ -123,17 +112,9 @@ view DeskScreen(edit show: View = :everything) at "/desk" in Shell {
   action apply(move: Move, pieces: List<DeskPiece>) {
     queue if running
 
-    tags = pieces.map(piece => piece.seen.tag)
-    others = rows_besides(tags)
+    listed = @rows
     await desk_moves.make_move(move, pieces)
-    @table.clear_selection()
-
-    // Where the cursor falls is no surprise if the move was saved, and nothing else has happened.
-    if @meant == tags and rows_besides(tags) == others { @meant = @chosen_tags }
-  }
-
-  fn rows_besides(tags: [Text]) -> List<Text> {
-    @rows.map(row => row.tag).filter(tag => not tags.has(tag))
+    @choice.follow_move(pieces, listed)
   }
 
   <div class="desk" on.keydown={press(event)}>
@@ -192,7 +173,7 @@ view DeskScreen(edit show: View = :everything) at "/desk" in Shell {
           >
             view cell(row, field) {
               // A click chooses a row even if the cursor has already fallen on it.
-              <span on.pointerup={@meant = @chosen_tags}>
+              <span on.pointerup={@choice.confirm(@chosen)}>
                 <PieceCell row={row} field={field} week={@week} now={@board.now}/>
               </span>
             }
@@ -221,7 +202,7 @@ view DeskScreen(edit show: View = :everything) at "/desk" in Shell {
         pieces={pieces}
         on.answer={
           if value {
-            @meant = pieces.map(piece => piece.seen.tag)
+            @choice.confirm(pieces)
             apply(move, pieces)
           }
 
@@ -241,14 +222,6 @@ view DeskScreen(edit show: View = :everything) at "/desk" in Shell {
     run while not @board.pieces.is_empty()
 
     Window.focus(@cursor.id)
-  }
-
-  // A change that didn't come with news from the server is this person's own.
-  task follow_choice {
-    restart on @chosen_tags, @table.selected, @board.now
-
-    if @fetched_at == @board.now { @meant = @chosen_tags }
-    @fetched_at = @board.now
   }
 
   // A key mustn't act on ticks that can no longer be seen.

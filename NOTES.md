@@ -1,8 +1,8 @@
 # Notes
 
 ## Open questions
-Narrowing the generated tests' exceptions showed two things that the program has been doing. Either
-can be mended only by changing an answer, so both are as they were.
+Narrowing the generated tests' exceptions showed three things that the program has been doing. None
+can be mended without changing an answer, so they're as they were.
 - When an uncollected booking lapses, may one that it had crowded out then go ahead of one that's on
   track? The first rule on freezer room says no, but a missed chill is only recorded at a hand-over.
   Say there are 2 slots, and three bookings of 2 packs. A isn't collected on Wednesday, so B lacks
@@ -11,6 +11,11 @@ can be mended only by changing an answer, so both are as they were.
 - May room that's given up flag a later booking when nobody ends up with it? It's first offered to an
   earlier booking, which takes the later one's share too. If that then loses it to gear that's past
   its pickup, the later one doesn't get its share back.
+- May a hand-over take a chilled piece that the desk has planned for another booking, which is on
+  track? The rule that they agree says no. It can if the booking at the door lacks room, and the plan
+  kept that piece from it for a third booking that then lost its own room to a wait.
+
+src/rehearsal.tests has examples of the first, and src/remedies.tests of the other two.
 
 ## Rules that always hold
 

@@ -341,6 +341,21 @@ test "a pack that's given up goes to the earlier pickup, though a later one then
   expect forecast_of(after).risks.map(it => (it.need.loan_id, it.missing)) == [("2", 1)]
 }
 
+// This is the third open question in NOTES.md, and not a rule. It shows what happens today, and a
+// long run of the test of hand-overs, with `--for`, can come upon the same.
+test "a booking that lacks room can be handed a pack that's planned for one on track" {
+  desk = Desk {
+    packs: [Spot.shelved, :shelved, :back_at(0), :frozen],
+    plates: [Spot.shelved; 3],
+    room: 7,
+    asks: [Ask(3, 0, 12, 1), Ask(1, 0, 11, 1), Ask(0, 2, 8, 4), Ask(3, 0, 0, 3)],
+    rota: Rota { opens: 10, length: 3, has_holiday: false },
+  }
+
+  after = handed_over(desk.saved(), "3", desk.asks[3].terms()) else panic("it's allowed")
+  expect not forecast_of(desk.saved()).is_at_risk("0") and forecast_of(after).is_at_risk("0")
+}
+
 test "a later pickup isn't offered if it would be over a year ahead" {
   pickup = now() + 24h * 366 - each(0m, 30m)
   var db = desk_of_packs(gel_pack().recovery, [Place.out("late", pickup - 26h - 30m)], 1)

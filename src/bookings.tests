@@ -1,5 +1,5 @@
 import tasks
-import server/scenarios { TestClient, anonymous, kill, start, wait }
+import server/scenarios { anonymous, kill, start, wait }
 import ../share/gear { Name }
 import ./account { joined }
 import ./helpers { at, book_for, lead_of, line, refusal_for, seen_booking, stocked, terms_for }

@@ -483,6 +483,19 @@ test "warnings that turn slow hold up no key, and don't leave every booking show
   })
 }
 
+test "on a phone, the top of the desk says so once the warnings have taken 3 seconds" {
+  set_time_limit(3m)
+  play(() => {
+    tab = lent_out().depot.washer.open_tab("/stock")
+    tab.resize(390, 800)
+    tab.set_network(:lost_request(test_server.every_time), only: "loans/at_risk")
+    tab.click("Desk")
+    expect tab.is_visible(missing_warnings) and not tab.is_visible("The warnings are missing")
+    wait(4s)
+    expect tab.is_visible("The warnings are missing")
+  })
+}
+
 test "a move that's saved as the warnings start to fail says so, and holds up no other" {
   set_time_limit(3m)
   play(() => {

@@ -4,8 +4,8 @@ import ./bookings
 import ./counter
 import ./forecast { Cause }
 import ./helpers {
-  Depot, at, book_for, date, desk_piece, hand_out, lead_of, line, make_move, make_ready,
-  seen_booking, shown_free, status_of, stocked, terms_for, wait_until, warnings,
+  Depot, at, book_for, desk_piece, hand_out, lead_of, line, make_move, make_ready, seen_booking,
+  shown_free, status_of, stocked, terms_for, wait_until, warnings,
 }
 import ./loans
 import ./main { play }

@@ -286,8 +286,8 @@ test "after a late return, every planned chill fits, and what's on track leaves 
   play_late_returns(stock, room, earlier, returns, later)
 }
 
-// Generated days rarely come to this, which is the first open question in NOTES.md. In the first, the
-// booking that was crowded out then takes a third one's room, and in the second, its chilled pack.
+// Generated days rarely come to this, which is the first open question in NOTES.md. The booking
+// that was crowded out goes on to take a third one's room, or on the other day its chilled pack.
 test "when an overstay lapses, only those that are behind the booking it delayed fall short" {
   play_late_returns(3, 2, [Ask(2, 0, 2, 6), Ask(1, 0, 6, 8), Ask(0, 1, 10, 1)], [8, 8, 8], [])
   (first, later) = (Ask(1, 0, 0, 3), [Ask(1, 0, 11, 1), Ask(1, 0, 8, 1)])

@@ -1,17 +1,17 @@
 // Changes, remedies and hand-overs on generated desks, where several bookings may be short at once.
 import calls { Seen }
 import server/saved_state
-import ../share/gear { Kind, Recovery }
+import ../share/gear { Kind }
 import ../share/roles { Role }
 import ./access
 import ./bookings { Booking }
 import ./counter
 import ./forecast { Forecast }
-import ./helpers { at, cooler_with, gel_pack, ice_plate, line, terms_for }
+import ./helpers { at, cooler_with, gel_pack, line, terms_for }
 import ./pieces { Piece, Place }
 import ./planning
 import ./schedule { Need, Outlook, Wait }
-import ./state { Loan, State, empty_desk }
+import ./state { State, empty_desk }
 import ./state_helpers {
   Ask, Hour, Rota, desk_of_packs, is_in, packs_and_plates, pieces_in, put_booking,
 }

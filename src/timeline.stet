@@ -60,6 +60,7 @@ proof fn no_rise_after_last_start(spans: [Span], floor: Moment, at: Moment) {
   require floor <= at
   claim held(spans, at) <= held(spans, last_start(spans, floor, at))
 
+  // Each span that covers `at` covers that start too.
   start = last_start(spans, floor, at)
   sum_le(spans, span => span.amount_at(at), span => span.amount_at(start))
 }

@@ -109,6 +109,7 @@ view DeskScreen(edit show: View = :everything) at "/desk" in Shell {
     }
   }
 
+  // This can't be an action of `choice`, which after the wait would see the rows as last drawn.
   action apply(move: Move, pieces: List<DeskPiece>) {
     queue if running
 
